@@ -1,0 +1,15 @@
+// Ordinary tanks and machines, for tests to start from.
+
+import ./setup { MachineSetup, TankId, TankSetup }
+
+pub fn tank(pumps: Int = 1, aerators: Int = 0) -> TankSetup {
+  TankSetup { duty_pumps: pumps, duty_aerators: aerators }
+}
+
+pub fn pump(worn: Duration = 0s, tanks: [TankId] = [0]) -> MachineSetup {
+  MachineSetup { kind: :pump, tanks, running_time: worn }
+}
+
+pub fn aerator(worn: Duration = 0s, tanks: [TankId] = [0]) -> MachineSetup {
+  MachineSetup { kind: :aerator, tanks, running_time: worn }
+}

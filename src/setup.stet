@@ -1,0 +1,70 @@
+// How the daemon describes its hatchery. These types accept any numbers, and `check` says what's
+// wrong with them, because a broken `where` would abort the daemon.
+
+// A tank's position in the list of tanks, counted from 0.
+pub type TankId = Int
+
+// A machine's position in the list of machines, counted from 0.
+pub type MachineId = Int
+
+// Litres a minute.
+pub type Flow = Int
+
+pub type Kind = pump | aerator
+
+pub data TankSetup {
+  // How many pumps serve the tank when all is well. It needs at least one.
+  duty_pumps: Int,
+  // How many aerators do, which may be 0.
+  duty_aerators: Int,
+}
+
+pub data MachineSetup {
+  kind: Kind,
+  // The tanks that it serves, all at once, whenever it runs.
+  tanks: List<TankId>,
+  // How long it has run in its life so far.
+  running_time: Duration = 0s,
+  // Whether it's running now, as it may be when the daemon restarts.
+  is_running: Bool = false,
+}
+
+// What's wrong with a setup, and which tank or machine has the mistake.
+pub type BadSetup =
+  // It has no duty pump, or a negative number of aerators.
+  | bad_duty(TankId)
+  // Fewer machines serve it than its duty asks for.
+  | too_few_machines(TankId)
+  // It serves no tank, or one that doesn't exist.
+  | bad_tank_list(MachineId)
+  | negative_running_time(MachineId)
+
+pub fn TankSetup.duty(self, kind: Kind) -> Int {
+  match kind {
+    :pump => @duty_pumps
+    :aerator => @duty_aerators
+  }
+}
+
+pub fn MachineSetup.serves(self, tank: TankId, kind: Kind) -> Bool {
+  @kind == kind and @tanks.has(tank)
+}
+
+// Fails with the first mistake that it finds.
+pub fn check(tanks: [TankSetup], machines: [MachineSetup]) fails BadSetup {
+  for id, machine in machines {
+    if machine.tanks.is_empty() or machine.tanks.any(tank => not 0 <= tank < tanks.size) {
+      fail :bad_tank_list(id)
+    }
+
+    if machine.running_time < 0s { fail :negative_running_time(id) }
+  }
+
+  for id, tank in tanks {
+    if tank.duty_pumps < 1 or tank.duty_aerators < 0 { fail :bad_duty(id) }
+    for kind in Kind.all {
+      installed = machines.count(machine => machine.serves(id, kind))
+      if installed < tank.duty(kind) { fail :too_few_machines(id) }
+    }
+  }
+}
