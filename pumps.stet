@@ -4,13 +4,48 @@
 // A panic would abort the daemon.
 must not panic
 
-import ./src/setup { BadSetup, MachineSetup, TankSetup }
+import ./src/machine { Machine }
+import ./src/rota
+import ./src/setup { BadSetup, Kind, MachineId, MachineSetup, TankSetup }
+
+// What the daemon has to do. Each is given once, when something changes.
+pub type Instruction = start(MachineId)
 
 // All that the library knows of one hatchery.
-pub type Hatchery { tanks: List<TankSetup>, machines: List<MachineSetup> }
+pub type Hatchery { tanks: List<TankSetup>, machines: List<Machine>, last_step: Duration? = none }
 
 // Begins to look after a hatchery. The lists are copied.
 export fn Hatchery.new(tanks: [TankSetup], machines: [MachineSetup]) -> Hatchery fails BadSetup {
   setup.check(tanks, machines)
-  Hatchery { tanks, machines }
+  Hatchery { tanks, machines: machines.map(machine => Machine(machine)) }
+}
+
+// Returns how long a machine has run in its life, up to the last step, or none if there's no such
+// machine. Save it now and then, for the next setup.
+export fn Hatchery.running_time(self, machine: MachineId) -> Duration? {
+  @machines.get(machine)?.running_time
+}
+
+// Decides what has to change, and assumes that the daemon does all of it, in order. Call it about
+// once a second. `now` is the time on a monotonic clock, from any origin.
+export fn Hatchery.step(edit self, now: Duration) -> List<Instruction> {
+  elapsed = time_between(@last_step, now)
+  @last_step = now
+
+  was_running = @machines.map(machine => machine.is_running)
+  for edit machine in @machines { machine.advance(elapsed) }
+  for kind in Kind.all { rota.fill_shortages(edit @machines, @tanks, kind) }
+
+  var instructions = List<Instruction>()
+  for id, machine in @machines {
+    if machine.is_running and not was_running[id] { instructions.push(:start(id)) }
+  }
+
+  instructions
+}
+
+// If the clock is set back, that step takes no time. Refusing it would leave the fish unwatched
+// until the clock caught up.
+fn time_between(last_step: Duration?, now: Duration) -> Duration {
+  if last_step is some(last) and last <= now { now - last } else { 0s }
 }
