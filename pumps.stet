@@ -9,7 +9,10 @@ import ./src/rota
 import ./src/setup { BadSetup, Kind, MachineId, MachineSetup, TankSetup }
 
 // What the daemon has to do. Each is given once, when something changes.
-pub type Instruction = start(MachineId)
+pub type Instruction = start(MachineId) | stop(MachineId)
+
+// Why a report was refused. It changed nothing.
+pub type BadReport = no_such_machine
 
 // All that the library knows of one hatchery.
 pub type Hatchery { tanks: List<TankSetup>, machines: List<Machine>, last_step: Duration? = none }
@@ -26,6 +29,19 @@ export fn Hatchery.running_time(self, machine: MachineId) -> Duration? {
   @machines.get(machine)?.running_time
 }
 
+// Reports a fault, such as a tripped overload. The next step stops the machine, and it isn't used
+// again until `clear_fault`.
+export fn Hatchery.report_fault(edit self, machine: MachineId) fails BadReport {
+  edit faulty = @machines.get(machine) else fail :no_such_machine
+  faulty.report_fault()
+}
+
+// Reports that a machine has been mended.
+export fn Hatchery.clear_fault(edit self, machine: MachineId) fails BadReport {
+  edit mended = @machines.get(machine) else fail :no_such_machine
+  mended.clear_fault()
+}
+
 // Decides what has to change, and assumes that the daemon does all of it, in order. Call it about
 // once a second. `now` is the time on a monotonic clock, from any origin.
 export fn Hatchery.step(edit self, now: Duration) -> List<Instruction> {
@@ -39,6 +55,10 @@ export fn Hatchery.step(edit self, now: Duration) -> List<Instruction> {
   var instructions = List<Instruction>()
   for id, machine in @machines {
     if machine.is_running and not was_running[id] { instructions.push(:start(id)) }
+  }
+
+  for id, machine in @machines {
+    if was_running[id] and not machine.is_running { instructions.push(:stop(id)) }
   }
 
   instructions

@@ -39,3 +39,41 @@ test "time goes on from wherever the clock is set back to" {
   for now in [1h, 1h + 3s, -5s, -1s] { _ = hatchery.step(now) }
   expect hatchery.running_time(0) == 7s
 }
+
+test "a machine with a fault is stopped, and a standby takes over" {
+  var hatchery = Hatchery([tank(1, 1)], [pump(), pump(1h), aerator(), aerator(1h)])
+  expect hatchery.step(0s) == [:start(0), :start(2)]
+  for machine in [0, 2] { hatchery.report_fault(machine) }
+  expect hatchery.step(1s) == [:start(1), :start(3), :stop(0), :stop(2)]
+}
+
+test "even a tank's only pump stays off until its fault is cleared" {
+  var hatchery = Hatchery([tank()], [pump()])
+  hatchery.report_fault(0)
+  expect not hatchery.step(0s).has(:start(0))
+  hatchery.clear_fault(0)
+  expect hatchery.step(1s) == [:start(0)]
+}
+
+test "a fault that comes and goes between two steps restarts the machine" {
+  var hatchery = Hatchery([tank()], [pump()])
+  _ = hatchery.step(0s)
+  hatchery.report_fault(0)
+  hatchery.clear_fault(0)
+  expect hatchery.step(1s).has(:stop(0))
+  expect hatchery.step(2s) == [:start(0)]
+}
+
+test "clearing a fault that wasn't reported doesn't disturb a machine" {
+  var hatchery = Hatchery([tank()], [pump()])
+  _ = hatchery.step(0s)
+  hatchery.clear_fault(0)
+  expect hatchery.step(1s) == []
+}
+
+test "a report about a machine that doesn't exist is refused" {
+  var hatchery = Hatchery([tank()], [pump()])
+  machine = each(-1, 1)
+  expect hatchery.report_fault(machine) fails :no_such_machine
+  expect hatchery.clear_fault(machine) fails :no_such_machine
+}

@@ -9,7 +9,7 @@ fn count_on_duty(machines: [Machine], tank: TankId, kind: Kind) -> Size {
 }
 
 fn is_standby(machine: Machine, tank: TankId, kind: Kind) -> Bool {
-  machine.serves(tank, kind) and not machine.is_running
+  machine.serves(tank, kind) and not machine.is_running and not machine.has_fault()
 }
 
 fn starts_before(a: Machine, b: Machine) -> Bool { a.running_time < b.running_time }
