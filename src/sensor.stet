@@ -1,0 +1,49 @@
+// What a flow meter or an oxygen sensor has said lately. Reports carry no time, so each is dated by
+// the step that follows it.
+
+pub type Sensor {
+  // A reading at or above this is good.
+  pub readonly good_level: Int,
+  // How long a reading is believed.
+  pub readonly patience: Duration,
+  // The lowest reading since the last step, so that a later one can't hide a dip.
+  pub readonly pending: Int? = none,
+  // The reading as of the last step. It's none if the sensor is silent.
+  pub readonly reading: Int? = none,
+  // The time since a reading last came.
+  pub readonly age: Duration = 0s,
+  // The time from the first to the last of the current unbroken run of good readings.
+  pub readonly good_for: Duration? = none,
+}
+
+pub fn Sensor.new(good_level: Int, patience: Duration) -> Sensor { Sensor { good_level, patience } }
+
+pub fn Sensor.report(edit self, value: Int) {
+  @pending = if @pending is some(earlier) { min(earlier, value) } else { value }
+}
+
+// Drops all the readings so far.
+pub fn Sensor.forget(edit self) { self = Sensor(@good_level, @patience) }
+
+// Accounts for the time and the reports since the last step.
+pub fn Sensor.advance(edit self, elapsed: Duration) {
+  @age += elapsed
+  if @age > @patience { (@reading, @good_for) = (none, none) }
+
+  value = @pending else return
+  if value < @good_level {
+    @good_for = none
+  } else {
+    @good_for = if @good_for is some(span) { span + @age } else { 0s }
+  }
+
+  (@pending, @reading, @age) = (none, value, 0s)
+}
+
+// A silent sensor reaches no level.
+pub fn Sensor.reaches(self, level: Int) -> Bool { @reading is some(value) and value >= level }
+
+// Returns whether good readings, and no others, have been coming for at least `span`.
+pub fn Sensor.has_been_good_for(self, span: Duration) -> Bool {
+  @good_for is some(so_far) and so_far >= span
+}
