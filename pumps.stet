@@ -6,27 +6,44 @@ must not panic
 
 import ./src/machine { Machine }
 import ./src/rota
-import ./src/setup { BadSetup, Kind, MachineId, MachineSetup, TankSetup }
+import ./src/setup { BadSetup, Flow, Kind, MachineId, MachineSetup, TankSetup }
+import ./src/timing { Timing }
 
 // What the daemon has to do. Each is given once, when something changes.
 pub type Instruction = start(MachineId) | stop(MachineId)
 
 // Why a report was refused. It changed nothing.
-pub type BadReport = no_such_machine
+pub type BadReport = no_such_machine | not_a_pump
 
 // All that the library knows of one hatchery.
-pub type Hatchery { tanks: List<TankSetup>, machines: List<Machine>, last_step: Duration? = none }
+pub type Hatchery {
+  tanks: List<TankSetup>,
+  machines: List<Machine>,
+  timing: Timing,
+  last_step: Duration? = none,
+}
 
 // Begins to look after a hatchery. The lists are copied.
-export fn Hatchery.new(tanks: [TankSetup], machines: [MachineSetup]) -> Hatchery fails BadSetup {
-  setup.check(tanks, machines)
-  Hatchery { tanks, machines: machines.map(machine => Machine(machine)) }
+export fn Hatchery.new(
+  tanks: [TankSetup],
+  machines: [MachineSetup],
+  timing: Timing = Timing {},
+) -> Hatchery fails BadSetup {
+  setup.check(tanks, machines, timing)
+  Hatchery { tanks, machines: machines.map(machine => Machine(machine, timing)), timing }
 }
 
 // Returns how long a machine has run in its life, up to the last step, or none if there's no such
 // machine. Save it now and then, for the next setup.
 export fn Hatchery.running_time(self, machine: MachineId) -> Duration? {
   @machines.get(machine)?.running_time
+}
+
+// Reports what a pump's own meter reads now.
+export fn Hatchery.report_flow(edit self, pump: MachineId, flow: Flow) fails BadReport {
+  edit metered = @machines.get(pump) else fail :no_such_machine
+  if metered.setup.kind is not :pump { fail :not_a_pump }
+  metered.report_flow(flow)
 }
 
 // Reports a fault, such as a tripped overload. The next step stops the machine, and it isn't used
@@ -36,7 +53,7 @@ export fn Hatchery.report_fault(edit self, machine: MachineId) fails BadReport {
   faulty.report_fault()
 }
 
-// Reports that a machine has been mended.
+// Reports that a machine has been mended, after a fault or a loss of flow.
 export fn Hatchery.clear_fault(edit self, machine: MachineId) fails BadReport {
   edit mended = @machines.get(machine) else fail :no_such_machine
   mended.clear_fault()
@@ -48,17 +65,17 @@ export fn Hatchery.step(edit self, now: Duration) -> List<Instruction> {
   elapsed = time_between(@last_step, now)
   @last_step = now
 
-  was_running = @machines.map(machine => machine.is_running)
-  for edit machine in @machines { machine.advance(elapsed) }
+  was_running = @machines.map(machine => machine.is_running())
+  for edit machine in @machines { machine.advance(elapsed, @timing) }
   for kind in Kind.all { rota.fill_shortages(edit @machines, @tanks, kind) }
 
   var instructions = List<Instruction>()
   for id, machine in @machines {
-    if machine.is_running and not was_running[id] { instructions.push(:start(id)) }
+    if machine.is_running() and not was_running[id] { instructions.push(:start(id)) }
   }
 
   for id, machine in @machines {
-    if was_running[id] and not machine.is_running { instructions.push(:stop(id)) }
+    if was_running[id] and not machine.is_running() { instructions.push(:stop(id)) }
   }
 
   instructions

@@ -74,6 +74,12 @@ test "clearing a fault that wasn't reported doesn't disturb a machine" {
 test "a report about a machine that doesn't exist is refused" {
   var hatchery = Hatchery([tank()], [pump()])
   machine = each(-1, 1)
+  expect hatchery.report_flow(machine, 100) fails :no_such_machine
   expect hatchery.report_fault(machine) fails :no_such_machine
   expect hatchery.clear_fault(machine) fails :no_such_machine
+}
+
+test "an aerator has no flow to report" {
+  var hatchery = Hatchery([tank()], [pump(), aerator()])
+  expect hatchery.report_flow(1, 100) fails :not_a_pump
 }

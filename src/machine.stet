@@ -1,6 +1,16 @@
-// One pump or aerator: whether it's running, and how worn it is.
+// One pump or aerator: whether it's running, whether it delivers, and how worn it is.
 
-import ./setup { MachineSetup, TankId, Kind }
+import ./sensor { Sensor }
+import ./setup { Flow, Kind, MachineSetup, TankId }
+import ./timing { Timing }
+
+pub type Phase =
+  | idle
+  // It has been started, and hasn't yet shown that it delivers.
+  | proving
+  | working
+  // It's a running pump that didn't prove its flow in time, or has lost it since.
+  | failing
 
 // A fault is `clearing` from when the daemon clears it until a step finds the machine stopped. That
 // way, one that comes and goes between two steps still stops the machine, whose relay has tripped.
@@ -8,31 +18,74 @@ type Fault = clear | reported | clearing
 
 pub type Machine {
   pub readonly setup: MachineSetup,
-  pub readonly is_running: Bool,
+  pub readonly phase: Phase,
   // How long it has run in its life.
   pub readonly running_time: Duration,
+  // The time since it was last started or stopped.
+  pub readonly since_switch: Duration = 0s,
+  // Whether it has been failing, and has neither proved its flow nor been mended since.
+  pub readonly is_suspect: Bool = false,
+  // Only a running pump's meter is read.
+  pub readonly meter: Sensor,
   fault: Fault = :clear,
 }
 
-pub fn Machine.new(setup: MachineSetup) -> Machine {
-  Machine { setup, is_running: setup.is_running, running_time: setup.running_time }
+pub fn Machine.new(setup: MachineSetup, timing: Timing) -> Machine {
+  Machine {
+    setup,
+    phase: if setup.is_running { :proving } else { :idle },
+    running_time: setup.running_time,
+    meter: Sensor(setup.min_flow, timing.flow_silence),
+  }
 }
 
 pub fn Machine.serves(self, tank: TankId, kind: Kind) -> Bool { @setup.serves(tank, kind) }
 
+pub fn Machine.is_running(self) -> Bool { @phase is not :idle }
+
 pub fn Machine.has_fault(self) -> Bool { @fault is not :clear }
+
+pub fn Machine.report_flow(edit self, flow: Flow) { @meter.report(flow) }
 
 pub fn Machine.report_fault(edit self) { @fault = :reported }
 
 pub fn Machine.clear_fault(edit self) {
   if @fault is :reported { @fault = :clearing }
+  @is_suspect = false
 }
 
 // Accounts for the time and the reports since the last step.
-pub fn Machine.advance(edit self, elapsed: Duration) {
-  if @is_running { @running_time += elapsed }
-  if @fault is :clearing and not @is_running { @fault = :clear }
-  if @has_fault() { @is_running = false }
+pub fn Machine.advance(edit self, elapsed: Duration, timing: Timing) {
+  @since_switch += elapsed
+  if not @is_running() {
+    if @fault is :clearing { @fault = :clear }
+    return
+  }
+
+  @running_time += elapsed
+  @meter.advance(elapsed)
+  if @has_fault() {
+    @stop()
+  } else if @is_delivering(timing) {
+    (@phase, @is_suspect) = (:working, false)
+  } else if @phase is not :proving or @since_switch >= timing.proving {
+    (@phase, @is_suspect) = (:failing, true)
+  }
 }
 
-pub fn Machine.start(edit self) { @is_running = true }
+// It takes a run of good readings to prove a pump, since the surge as it starts could give one. But
+// a single bad reading undoes the proof.
+fn Machine.is_delivering(self, timing: Timing) -> Bool {
+  match (@setup.kind, @phase) {
+    (:aerator, _) => @since_switch >= timing.proving
+    (:pump, :working) => @meter.reaches(@setup.min_flow)
+    (:pump, _) => @meter.has_been_good_for(timing.steady_flow)
+  }
+}
+
+pub fn Machine.start(edit self) {
+  (@phase, @since_switch) = (:proving, 0s)
+  @meter.forget()  // What it read before the start proves nothing.
+}
+
+pub fn Machine.stop(edit self) { (@phase, @since_switch) = (:idle, 0s) }

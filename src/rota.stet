@@ -3,16 +3,19 @@
 import ./machine { Machine }
 import ./setup { Kind, MachineId, TankId, TankSetup }
 
-// Counts the machines that a tank has running.
+// Counts the machines that deliver to a tank, or still have time to prove that they do.
 fn count_on_duty(machines: [Machine], tank: TankId, kind: Kind) -> Size {
-  machines.count(machine => machine.serves(tank, kind) and machine.is_running)
+  machines.count(machine => machine.serves(tank, kind) and machine.phase is :proving | :working)
 }
 
 fn is_standby(machine: Machine, tank: TankId, kind: Kind) -> Bool {
-  machine.serves(tank, kind) and not machine.is_running and not machine.has_fault()
+  machine.serves(tank, kind) and not machine.is_running() and not machine.has_fault()
 }
 
-fn starts_before(a: Machine, b: Machine) -> Bool { a.running_time < b.running_time }
+// A suspect pump is still tried as a last resort, since whatever blocked it may have cleared.
+fn starts_before(a: Machine, b: Machine) -> Bool {
+  (a.is_suspect, a.running_time) < (b.is_suspect, b.running_time)
+}
 
 // Chooses the machine that a tank gets next. A tie goes to the one that's listed first.
 fn next_standby(machines: [Machine], tank: TankId, kind: Kind) -> MachineId? {

@@ -7,7 +7,7 @@ pub fn tank(pumps: Int = 1, aerators: Int = 0) -> TankSetup {
 }
 
 pub fn pump(worn: Duration = 0s, tanks: [TankId] = [0]) -> MachineSetup {
-  MachineSetup { kind: :pump, tanks, running_time: worn }
+  MachineSetup { kind: :pump, tanks, min_flow: 100, running_time: worn }
 }
 
 pub fn aerator(worn: Duration = 0s, tanks: [TankId] = [0]) -> MachineSetup {

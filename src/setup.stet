@@ -1,6 +1,8 @@
 // How the daemon describes its hatchery. These types accept any numbers, and `check` says what's
 // wrong with them, because a broken `where` would abort the daemon.
 
+import ./timing { Timing }
+
 // A tank's position in the list of tanks, counted from 0.
 pub type TankId = Int
 
@@ -23,6 +25,9 @@ pub data MachineSetup {
   kind: Kind,
   // The tanks that it serves, all at once, whenever it runs.
   tanks: List<TankId>,
+  // The least flow at which a pump is delivering, which has to be more than 0. An aerator ignores
+  // it.
+  min_flow: Flow = 0,
   // How long it has run in its life so far.
   running_time: Duration = 0s,
   // Whether it's running now, as it may be when the daemon restarts.
@@ -37,7 +42,9 @@ pub type BadSetup =
   | too_few_machines(TankId)
   // It serves no tank, or one that doesn't exist.
   | bad_tank_list(MachineId)
+  | bad_min_flow(MachineId)
   | negative_running_time(MachineId)
+  | bad_timing
 
 pub fn TankSetup.duty(self, kind: Kind) -> Int {
   match kind {
@@ -51,12 +58,15 @@ pub fn MachineSetup.serves(self, tank: TankId, kind: Kind) -> Bool {
 }
 
 // Fails with the first mistake that it finds.
-pub fn check(tanks: [TankSetup], machines: [MachineSetup]) fails BadSetup {
+pub fn check(tanks: [TankSetup], machines: [MachineSetup], timing: Timing) fails BadSetup {
+  if not timing.is_valid() { fail :bad_timing }
+
   for id, machine in machines {
     if machine.tanks.is_empty() or machine.tanks.any(tank => not 0 <= tank < tanks.size) {
       fail :bad_tank_list(id)
     }
 
+    if machine.kind is :pump and machine.min_flow <= 0 { fail :bad_min_flow(id) }
     if machine.running_time < 0s { fail :negative_running_time(id) }
   }
 

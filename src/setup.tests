@@ -2,27 +2,45 @@ import ./samples { aerator, pump, tank }
 
 test "tanks may share machines" {
   machines = [pump(tanks: [0, 1]), pump(tanks: [1]), aerator()]
-  expect check([tank(1, 1), tank(2, 0)], machines) succeeds
+  expect check([tank(1, 1), tank(2, 0)], machines, Timing {}) succeeds
 }
 
 test "a tank needs a duty pump" {
-  expect check([each(tank(0), tank(-1), tank(1, -1))], [pump()]) fails :bad_duty(0)
+  expect check([each(tank(0), tank(-1), tank(1, -1))], [pump()], Timing {}) fails :bad_duty(0)
 }
 
 test "a tank needs the machines that its duty asks for" {
-  expect check([tank(), tank()], [pump(), aerator(tanks: [1])]) fails :too_few_machines(1)
-  expect check([tank(1, 1)], [pump(), pump()]) fails :too_few_machines(0)
+  expect check([tank(), tank()], [pump(), aerator(tanks: [1])], Timing {}) fails :too_few_machines(
+    1
+  )
+  expect check([tank(1, 1)], [pump(), pump()], Timing {}) fails :too_few_machines(0)
 }
 
 test "naming a tank twice doesn't make one pump count as two" {
-  expect check([tank(2)], [pump(tanks: [0, 0])]) fails :too_few_machines(0)
+  expect check([tank(2)], [pump(tanks: [0, 0])], Timing {}) fails :too_few_machines(0)
 }
 
 test "a machine serves at least one tank, and only tanks that exist" {
-  expect check([tank()], [pump(), pump(tanks: [])]) fails :bad_tank_list(1)
-  expect check([tank()], [pump(), pump(tanks: [0, each(-1, 1)])]) fails :bad_tank_list(1)
+  expect check([tank()], [pump(), pump(tanks: [])], Timing {}) fails :bad_tank_list(1)
+  expect check([tank()], [pump(), pump(tanks: [0, each(-1, 1)])], Timing {}) fails :bad_tank_list(1)
 }
 
 test "running time can't be negative" {
-  expect check([tank()], [pump(-1us)]) fails :negative_running_time(0)
+  expect check([tank()], [pump(-1us)], Timing {}) fails :negative_running_time(0)
+}
+
+test "a pump can't be proved by no flow at all" {
+  dry = MachineSetup { ..pump(), min_flow: each(0, -1) }
+  expect check([tank()], [dry], Timing {}) fails :bad_min_flow(0)
+}
+
+test "times that can't work are refused" {
+  times = each(
+    Timing { steady_flow: 0s },
+    Timing { steady_flow: 30s },
+    Timing { min_run: 29s },
+    Timing { flow_silence: 0s },
+  )
+
+  expect check([tank()], [pump()], times) fails :bad_timing
 }

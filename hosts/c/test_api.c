@@ -18,11 +18,12 @@
 static pumps_HatcheryOrBadSetup new_hatchery(int64_t served) {
   pumps_TankSetup tanks[] = {{.duty_pumps = 1}};
   pumps_MachineSetup machines[] = {
-    {.kind = pumps_Kind_pump, .tanks = {&served, 1, 0}},
-    {.kind = pumps_Kind_pump, .tanks = {&served, 1, 0}},
+    {.kind = pumps_Kind_pump, .tanks = {&served, 1, 0}, .min_flow = 100},
+    {.kind = pumps_Kind_pump, .tanks = {&served, 1, 0}, .min_flow = 100},
   };
+  pumps_Timing timing = pumps_default_timing();
   return pumps_Hatchery_new((pumps_TankSetupSlice){tanks, COUNT(tanks)},
-                            (pumps_MachineSetupSlice){machines, COUNT(machines)});
+                            (pumps_MachineSetupSlice){machines, COUNT(machines)}, &timing);
 }
 
 static void test_setup(void) {

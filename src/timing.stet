@@ -1,0 +1,22 @@
+// How long the library waits for things.
+
+// Start from `default_timing`, and change what doesn't suit. Every time has to be more than 0.
+pub data Timing {
+  // How long a started pump has to prove its flow. An aerator has no meter, and is proved by
+  // running for this long without a fault.
+  proving: Duration = 30s,
+  // How long a pump's readings have to stay good to prove it. It has to be less than `proving`.
+  steady_flow: Duration = 5s,
+  // A flow meter that has said nothing for longer than this counts as showing no flow.
+  flow_silence: Duration = 15s,
+  // How long a sound machine runs before it may be stopped again. It has to be at least `proving`,
+  // so that machines that start together all have time to prove themselves.
+  min_run: Duration = 5m,
+}
+
+// Returns times that suit meters that are read every second or so.
+export fn default_timing() -> Timing { Timing {} }
+
+pub fn Timing.is_valid(self) -> Bool {
+  0s < @steady_flow < @proving <= @min_run and @flow_silence > 0s
+}
