@@ -45,6 +45,10 @@ pub fn Machine.is_running(self) -> Bool { @phase is not :idle }
 
 pub fn Machine.has_fault(self) -> Bool { @fault is not :clear }
 
+pub fn Machine.has_done_min_run(self, timing: Timing) -> Bool {
+  @phase is :working and @since_switch >= timing.min_run
+}
+
 pub fn Machine.report_flow(edit self, flow: Flow) { @meter.report(flow) }
 
 pub fn Machine.report_fault(edit self) { @fault = :reported }

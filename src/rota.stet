@@ -2,10 +2,16 @@
 
 import ./machine { Machine }
 import ./setup { Kind, MachineId, TankId, TankSetup }
+import ./timing { Timing }
 
 // Counts the machines that deliver to a tank, or still have time to prove that they do.
 fn count_on_duty(machines: [Machine], tank: TankId, kind: Kind) -> Size {
   machines.count(machine => machine.serves(tank, kind) and machine.phase is :proving | :working)
+}
+
+// Counts the machines that are known to deliver to a tank.
+fn count_working(machines: [Machine], tank: TankId, kind: Kind) -> Size {
+  machines.count(machine => machine.serves(tank, kind) and machine.phase is :working)
 }
 
 fn is_standby(machine: Machine, tank: TankId, kind: Kind) -> Bool {
@@ -37,4 +43,34 @@ pub fn fill_shortages(edit machines: [Machine], tanks: [TankSetup], kind: Kind) 
       machines[standby].start()
     }
   }
+}
+
+// Returns whether a machine is running, and every tank that it serves can do without it.
+fn is_spare(machine: Machine, machines: [Machine], tanks: [TankSetup], timing: Timing) -> Bool {
+  if not (machine.phase is :failing or machine.has_done_min_run(timing)) { return false }
+
+  kind = machine.setup.kind
+  own_share = if machine.phase is :working { 1 } else { 0 }
+  for id, tank in tanks {
+    if not machine.serves(id, kind) { continue }
+    if count_working(machines, id, kind) - own_share < tank.duty(kind) { return false }
+  }
+
+  true
+}
+
+fn most_worn_spare(machines: [Machine], tanks: [TankSetup], timing: Timing) -> MachineId? {
+  var worst: MachineId? = none
+  for id, machine in machines {
+    if worst is some(rival) and machine.running_time <= machines[rival].running_time { continue }
+    if is_spare(machine, machines, tanks, timing) { worst = id }
+  }
+
+  worst
+}
+
+// Stops the machines that no tank depends on. It looks again after each one, since two machines may
+// each be spare only while the other runs.
+pub fn stop_spares(edit machines: [Machine], tanks: [TankSetup], timing: Timing) {
+  while most_worn_spare(machines, tanks, timing) is some(spare) { machines[spare].stop() }
 }

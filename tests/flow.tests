@@ -1,4 +1,5 @@
 import /src/samples { aerator, pump, tank }
+import /src/setup { MachineSetup }
 import ./rig { Rig }
 
 test "machines that deliver need no standby" {
@@ -38,4 +39,80 @@ test "a standby has to replace a shared pump in each of its tanks" {
   _ = rig.run_until(1m)
   rig.flows[0] = 0
   expect rig.run_until(61s) == [(60s, :start(1)), (60s, :start(2))]
+}
+
+test "a weak pump runs until its standby has proved its flow" {
+  var rig = Rig([tank()], [pump(), pump(1h)])
+  _ = rig.run_until(1m)
+  rig.flows[0] = 60
+  expect rig.run_until(10m) == [(60s, :start(1)), (66s, :stop(0))]
+}
+
+test "a reading from before a pump's start isn't part of its proof" {
+  var rig = Rig([tank()], [pump(), pump(1h)])
+  _ = rig.run_until(1m)
+  rig.flows = [0, 100]
+  _ = rig.run_until(61s)
+  rig.flows[1] = none
+  _ = rig.run_until(66s)
+  rig.flows[1] = 100
+  expect rig.run_until(10m) == [(71s, :stop(0))]
+}
+
+test "while no pump delivers, all of them run" {
+  var rig = Rig([tank()], [pump(), pump(1h), pump(2h)])
+  rig.flows = [0, 0, 0]
+  expect rig.run_until(10m) == [(0s, :start(0)), (30s, :start(1)), (60s, :start(2))]
+
+  rig.flows[1] = 100
+  expect rig.run_until(20m) == [(605s, :stop(0)), (605s, :stop(2))]
+}
+
+test "a shared pump runs on while any of its tanks lacks a replacement" {
+  var rig = Rig([tank(), tank()], [pump(0h, [0, 1]), pump(1h, [0])])
+  _ = rig.run_until(1m)
+  rig.flows[0] = 60
+  expect rig.run_until(10m) == [(60s, :start(1))]
+}
+
+test "after a brief dip, both pumps run until one has done its minimum run" {
+  var rig = Rig([tank()], [pump(), pump(1h)])
+  _ = rig.run_until(1m)
+  rig.flows[0] = 0
+  _ = rig.run_until(61s)
+  rig.flows[0] = 100
+  expect rig.run_until(5m) == []
+  expect rig.run_until(10m) == [(5m, :stop(0))]
+}
+
+// Pump 0 never delivered. Pump 1 took over, and has now failed in its turn.
+fn with_suspect_pump() -> Rig {
+  var rig = Rig([tank()], [pump(), pump(1h), pump(2h)])
+  rig.flows[0] = 0
+  _ = rig.run_until(1h)
+  rig.hatchery.report_fault(1)
+  rig
+}
+
+test "a pump that lost its flow is passed over, however little it has run" {
+  var rig = with_suspect_pump()
+  expect rig.run_until(1h + 1s) == [(1h, :start(2)), (1h, :stop(1))]
+}
+
+test "a pump that lost its flow is tried when there's no other" {
+  var rig = with_suspect_pump()
+  rig.hatchery.report_fault(2)
+  expect rig.run_until(1h + 1s) == [(1h, :start(0)), (1h, :stop(1))]
+}
+
+test "a pump that has been mended gets its turn again" {
+  var rig = with_suspect_pump()
+  rig.hatchery.clear_fault(0)
+  expect rig.run_until(1h + 1s) == [(1h, :start(0)), (1h, :stop(1))]
+}
+
+test "of the machines that a restart finds running, the most worn extra ones stop" {
+  machines = [pump(2h), pump(1h), pump(3h), aerator()]
+  var rig = Rig([tank()], machines.map(machine => MachineSetup { ..machine, is_running: true }))
+  expect rig.run_until(10m) == [(5m, :stop(0)), (5m, :stop(2)), (5m, :stop(3))]
 }
