@@ -67,7 +67,8 @@ export fn Hatchery.step(edit self, now: Duration) -> List<Instruction> {
 
   was_running = @machines.map(machine => machine.is_running())
   for edit machine in @machines { machine.advance(elapsed, @timing) }
-  for kind in Kind.all { rota.fill_shortages(edit @machines, @tanks, kind) }
+  for kind in Kind.all { rota.fill_shortages(edit @machines, @tanks, kind, @timing) }
+  rota.begin_swaps(edit @machines, @tanks, @timing)
   rota.stop_spares(edit @machines, @tanks, @timing)
 
   var instructions = List<Instruction>()

@@ -22,7 +22,7 @@ pub type Machine {
   // How long it has run in its life.
   pub readonly running_time: Duration,
   // The time since it was last started or stopped.
-  pub readonly since_switch: Duration = 0s,
+  pub readonly since_switch: Duration,
   // Whether it has been failing, and has neither proved its flow nor been mended since.
   pub readonly is_suspect: Bool = false,
   // Only a running pump's meter is read.
@@ -30,11 +30,13 @@ pub type Machine {
   fault: Fault = :clear,
 }
 
+// A machine that's found running is taken to have just started, and an idle one to be rested.
 pub fn Machine.new(setup: MachineSetup, timing: Timing) -> Machine {
   Machine {
     setup,
     phase: if setup.is_running { :proving } else { :idle },
     running_time: setup.running_time,
+    since_switch: if setup.is_running { 0s } else { timing.rest },
     meter: Sensor(setup.min_flow, timing.flow_silence),
   }
 }
@@ -44,6 +46,10 @@ pub fn Machine.serves(self, tank: TankId, kind: Kind) -> Bool { @setup.serves(ta
 pub fn Machine.is_running(self) -> Bool { @phase is not :idle }
 
 pub fn Machine.has_fault(self) -> Bool { @fault is not :clear }
+
+pub fn Machine.is_rested(self, timing: Timing) -> Bool {
+  @phase is :idle and @since_switch >= timing.rest
+}
 
 pub fn Machine.has_done_min_run(self, timing: Timing) -> Bool {
   @phase is :working and @since_switch >= timing.min_run

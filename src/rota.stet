@@ -18,17 +18,30 @@ fn is_standby(machine: Machine, tank: TankId, kind: Kind) -> Bool {
   machine.serves(tank, kind) and not machine.is_running() and not machine.has_fault()
 }
 
-// A suspect pump is still tried as a last resort, since whatever blocked it may have cleared.
-fn starts_before(a: Machine, b: Machine) -> Bool {
-  (a.is_suspect, a.running_time) < (b.is_suspect, b.running_time)
+// How suitable a standby is, best first. Only a rested one is used for a routine swap. A suspect
+// pump is still tried as a last resort, since whatever blocked it may have cleared.
+type Readiness = rested | unrested | suspect
+
+fn readiness(standby: Machine, timing: Timing) -> Readiness {
+  if standby.is_suspect {
+    :suspect
+  } else if standby.is_rested(timing) {
+    :rested
+  } else {
+    :unrested
+  }
+}
+
+fn starts_before(a: Machine, b: Machine, timing: Timing) -> Bool {
+  (Int(readiness(a, timing)), a.running_time) < (Int(readiness(b, timing)), b.running_time)
 }
 
 // Chooses the machine that a tank gets next. A tie goes to the one that's listed first.
-fn next_standby(machines: [Machine], tank: TankId, kind: Kind) -> MachineId? {
+fn next_standby(machines: [Machine], tank: TankId, kind: Kind, timing: Timing) -> MachineId? {
   var best: MachineId? = none
   for id, machine in machines {
     if not is_standby(machine, tank, kind) { continue }
-    if best is some(rival) and not starts_before(machine, machines[rival]) { continue }
+    if best is some(rival) and not starts_before(machine, machines[rival], timing) { continue }
     best = id
   }
 
@@ -36,11 +49,46 @@ fn next_standby(machines: [Machine], tank: TankId, kind: Kind) -> MachineId? {
 }
 
 // Starts machines until each tank has enough, or has no standby left.
-pub fn fill_shortages(edit machines: [Machine], tanks: [TankSetup], kind: Kind) {
+pub fn fill_shortages(edit machines: [Machine], tanks: [TankSetup], kind: Kind, timing: Timing) {
   for id, tank in tanks {
     while count_on_duty(machines, id, kind) < tank.duty(kind) {
-      standby = next_standby(machines, id, kind) else break
+      standby = next_standby(machines, id, kind, timing) else break
       machines[standby].start()
+    }
+  }
+}
+
+// Returns whether a tank would be short without this working machine. A replacement that's still
+// proving counts, so that a swap is begun only once.
+fn needs_cover(machine: Machine, machines: [Machine], id: TankId, tank: TankSetup) -> Bool {
+  kind = machine.setup.kind
+  machine.serves(id, kind) and count_on_duty(machines, id, kind) - 1 < tank.duty(kind)
+}
+
+// Returns whether each tank that depends on a machine has a rested standby that's well behind it in
+// wear. If one tank had none, the machine couldn't stop, and starting the others would be a waste.
+fn is_due(machine: Machine, machines: [Machine], tanks: [TankSetup], timing: Timing) -> Bool {
+  if not machine.has_done_min_run(timing) { return false }
+
+  for id, tank in tanks {
+    if not needs_cover(machine, machines, id, tank) { continue }
+    next = next_standby(machines, id, machine.setup.kind, timing) else return false
+    if readiness(machines[next], timing) is not :rested { return false }
+    if machine.running_time - machines[next].running_time < timing.swap_lead { return false }
+  }
+
+  true
+}
+
+// Starts replacements for the machines that are due a rest. That's all there is to a swap: once
+// they've proved themselves, the old machine is the most worn spare, and `stop_spares` stops it.
+pub fn begin_swaps(edit machines: [Machine], tanks: [TankSetup], timing: Timing) {
+  for worn in 0..machines.size {
+    if not is_due(machines[worn], machines, tanks, timing) { continue }
+    for id, tank in tanks {
+      if not needs_cover(machines[worn], machines, id, tank) { continue }
+      next = next_standby(machines, id, machines[worn].setup.kind, timing)
+      if next is some(standby) { machines[standby].start() }
     }
   }
 }

@@ -40,6 +40,8 @@ test "times that can't work are refused" {
     Timing { steady_flow: 30s },
     Timing { min_run: 29s },
     Timing { flow_silence: 0s },
+    Timing { rest: -1s },
+    Timing { swap_lead: 0s },
   )
 
   expect check([tank()], [pump()], times) fails :bad_timing

@@ -12,11 +12,17 @@ pub data Timing {
   // How long a sound machine runs before it may be stopped again. It has to be at least `proving`,
   // so that machines that start together all have time to prove themselves.
   min_run: Duration = 5m,
+  // How long after stopping a machine counts as rested.
+  rest: Duration = 15m,
+  // A machine is swapped for a rested standby once it has run this much longer, in its life, than
+  // the standby has. So two machines take turns of twice this length.
+  swap_lead: Duration = 6h,
 }
 
 // Returns times that suit meters that are read every second or so.
 export fn default_timing() -> Timing { Timing {} }
 
 pub fn Timing.is_valid(self) -> Bool {
-  0s < @steady_flow < @proving <= @min_run and @flow_silence > 0s
+  0s < @steady_flow < @proving <= @min_run
+    and [@flow_silence, @rest, @swap_lead].all(time => time > 0s)
 }
