@@ -6,18 +6,23 @@ must not panic
 
 import ./src/machine { Machine }
 import ./src/rota
-import ./src/setup { BadSetup, Flow, Kind, MachineId, MachineSetup, TankSetup }
+import ./src/setup { BadSetup, Flow, Kind, MachineId, MachineSetup, Oxygen, TankId, TankSetup }
+import ./src/tank { Tank }
 import ./src/timing { Timing }
 
 // What the daemon has to do. Each is given once, when something changes.
-pub type Instruction = start(MachineId) | stop(MachineId)
+pub type Instruction =
+  | start(MachineId)
+  | stop(MachineId)
+  | pause_feeding(TankId)
+  | resume_feeding(TankId)
 
 // Why a report was refused. It changed nothing.
-pub type BadReport = no_such_machine | not_a_pump
+pub type BadReport = no_such_machine | no_such_tank | not_a_pump | impossible_oxygen
 
 // All that the library knows of one hatchery.
 pub type Hatchery {
-  tanks: List<TankSetup>,
+  tanks: List<Tank>,
   machines: List<Machine>,
   timing: Timing,
   last_step: Duration? = none,
@@ -30,7 +35,11 @@ export fn Hatchery.new(
   timing: Timing = Timing {},
 ) -> Hatchery fails BadSetup {
   setup.check(tanks, machines, timing)
-  Hatchery { tanks, machines: machines.map(machine => Machine(machine, timing)), timing }
+  Hatchery {
+    tanks: tanks.map(tank => Tank(tank, timing)),
+    machines: machines.map(machine => Machine(machine, timing)),
+    timing,
+  }
 }
 
 // Returns how long a machine has run in its life, up to the last step, or none if there's no such
@@ -44,6 +53,14 @@ export fn Hatchery.report_flow(edit self, pump: MachineId, flow: Flow) fails Bad
   edit metered = @machines.get(pump) else fail :no_such_machine
   if metered.setup.kind is not :pump { fail :not_a_pump }
   metered.report_flow(flow)
+}
+
+// Reports what a tank's oxygen sensor reads now. If it can't be read, report nothing. A reading
+// over 100 mg/L is refused, so a sensor that gives only those counts as silent.
+export fn Hatchery.report_oxygen(edit self, tank: TankId, level: Oxygen) fails BadReport {
+  edit measured = @tanks.get(tank) else fail :no_such_tank
+  if level > setup.max_oxygen { fail :impossible_oxygen }
+  measured.report_oxygen(level)
 }
 
 // Reports a fault, such as a tripped overload. The next step stops the machine, and it isn't used
@@ -66,6 +83,8 @@ export fn Hatchery.step(edit self, now: Duration) -> List<Instruction> {
   @last_step = now
 
   was_running = @machines.map(machine => machine.is_running())
+  old_oxygen = @tanks.map(tank => tank.oxygen)
+  for edit tank in @tanks { tank.advance(elapsed, @timing) }
   for edit machine in @machines { machine.advance(elapsed, @timing) }
   for kind in Kind.all { rota.fill_shortages(edit @machines, @tanks, kind, @timing) }
   rota.begin_swaps(edit @machines, @tanks, @timing)
@@ -78,6 +97,11 @@ export fn Hatchery.step(edit self, now: Duration) -> List<Instruction> {
 
   for id, machine in @machines {
     if was_running[id] and not machine.is_running() { instructions.push(:stop(id)) }
+  }
+
+  for id, tank in @tanks {
+    if tank.oxygen == old_oxygen[id] { continue }
+    instructions.push(if tank.oxygen is :fine { :resume_feeding(id) } else { :pause_feeding(id) })
   }
 
   instructions

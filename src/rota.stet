@@ -1,7 +1,8 @@
 // Decides which machines run.
 
 import ./machine { Machine }
-import ./setup { Kind, MachineId, TankId, TankSetup }
+import ./setup { Kind, MachineId, TankId }
+import ./tank { Tank }
 import ./timing { Timing }
 
 // Counts the machines that deliver to a tank, or still have time to prove that they do.
@@ -49,9 +50,9 @@ fn next_standby(machines: [Machine], tank: TankId, kind: Kind, timing: Timing) -
 }
 
 // Starts machines until each tank has enough, or has no standby left.
-pub fn fill_shortages(edit machines: [Machine], tanks: [TankSetup], kind: Kind, timing: Timing) {
+pub fn fill_shortages(edit machines: [Machine], tanks: [Tank], kind: Kind, timing: Timing) {
   for id, tank in tanks {
-    while count_on_duty(machines, id, kind) < tank.duty(kind) {
+    while not tank.has_enough(kind, count_on_duty(machines, id, kind)) {
       standby = next_standby(machines, id, kind, timing) else break
       machines[standby].start()
     }
@@ -60,14 +61,14 @@ pub fn fill_shortages(edit machines: [Machine], tanks: [TankSetup], kind: Kind, 
 
 // Returns whether a tank would be short without this working machine. A replacement that's still
 // proving counts, so that a swap is begun only once.
-fn needs_cover(machine: Machine, machines: [Machine], id: TankId, tank: TankSetup) -> Bool {
+fn needs_cover(machine: Machine, machines: [Machine], id: TankId, tank: Tank) -> Bool {
   kind = machine.setup.kind
-  machine.serves(id, kind) and count_on_duty(machines, id, kind) - 1 < tank.duty(kind)
+  machine.serves(id, kind) and not tank.has_enough(kind, count_on_duty(machines, id, kind) - 1)
 }
 
 // Returns whether each tank that depends on a machine has a rested standby that's well behind it in
 // wear. If one tank had none, the machine couldn't stop, and starting the others would be a waste.
-fn is_due(machine: Machine, machines: [Machine], tanks: [TankSetup], timing: Timing) -> Bool {
+fn is_due(machine: Machine, machines: [Machine], tanks: [Tank], timing: Timing) -> Bool {
   if not machine.has_done_min_run(timing) { return false }
 
   for id, tank in tanks {
@@ -82,7 +83,7 @@ fn is_due(machine: Machine, machines: [Machine], tanks: [TankSetup], timing: Tim
 
 // Starts replacements for the machines that are due a rest. That's all there is to a swap: once
 // they've proved themselves, the old machine is the most worn spare, and `stop_spares` stops it.
-pub fn begin_swaps(edit machines: [Machine], tanks: [TankSetup], timing: Timing) {
+pub fn begin_swaps(edit machines: [Machine], tanks: [Tank], timing: Timing) {
   for worn in 0..machines.size {
     if not is_due(machines[worn], machines, tanks, timing) { continue }
     for id, tank in tanks {
@@ -94,20 +95,20 @@ pub fn begin_swaps(edit machines: [Machine], tanks: [TankSetup], timing: Timing)
 }
 
 // Returns whether a machine is running, and every tank that it serves can do without it.
-fn is_spare(machine: Machine, machines: [Machine], tanks: [TankSetup], timing: Timing) -> Bool {
+fn is_spare(machine: Machine, machines: [Machine], tanks: [Tank], timing: Timing) -> Bool {
   if not (machine.phase is :failing or machine.has_done_min_run(timing)) { return false }
 
   kind = machine.setup.kind
   own_share = if machine.phase is :working { 1 } else { 0 }
   for id, tank in tanks {
     if not machine.serves(id, kind) { continue }
-    if count_working(machines, id, kind) - own_share < tank.duty(kind) { return false }
+    if not tank.has_enough(kind, count_working(machines, id, kind) - own_share) { return false }
   }
 
   true
 }
 
-fn most_worn_spare(machines: [Machine], tanks: [TankSetup], timing: Timing) -> MachineId? {
+fn most_worn_spare(machines: [Machine], tanks: [Tank], timing: Timing) -> MachineId? {
   var worst: MachineId? = none
   for id, machine in machines {
     if worst is some(rival) and machine.running_time <= machines[rival].running_time { continue }
@@ -119,6 +120,6 @@ fn most_worn_spare(machines: [Machine], tanks: [TankSetup], timing: Timing) -> M
 
 // Stops the machines that no tank depends on. It looks again after each one, since two machines may
 // each be spare only while the other runs.
-pub fn stop_spares(edit machines: [Machine], tanks: [TankSetup], timing: Timing) {
+pub fn stop_spares(edit machines: [Machine], tanks: [Tank], timing: Timing) {
   while most_worn_spare(machines, tanks, timing) is some(spare) { machines[spare].stop() }
 }

@@ -3,7 +3,7 @@
 import ./setup { MachineSetup, TankId, TankSetup }
 
 pub fn tank(pumps: Int = 1, aerators: Int = 0) -> TankSetup {
-  TankSetup { duty_pumps: pumps, duty_aerators: aerators }
+  TankSetup { duty_pumps: pumps, duty_aerators: aerators, low_oxygen: 6.00, recovered_oxygen: 7.00 }
 }
 
 pub fn pump(worn: Duration = 0s, tanks: [TankId] = [0]) -> MachineSetup {

@@ -12,6 +12,13 @@ pub type MachineId = Int
 // Litres a minute.
 pub type Flow = Int
 
+// Dissolved oxygen, in milligrams a litre.
+pub type Oxygen = Decimal(2)
+
+// Even under pure oxygen, open water holds only about 70 mg/L. More than this is a sensor's error
+// code.
+pub const max_oxygen: Oxygen = 100.00
+
 pub type Kind = pump | aerator
 
 pub data TankSetup {
@@ -19,6 +26,10 @@ pub data TankSetup {
   duty_pumps: Int,
   // How many aerators do, which may be 0.
   duty_aerators: Int,
+  // A reading below this is low. It has to be more than 0.
+  low_oxygen: Oxygen,
+  // Once it's low, readings have to come back up to this, which can't be less than `low_oxygen`.
+  recovered_oxygen: Oxygen,
 }
 
 pub data MachineSetup {
@@ -38,6 +49,7 @@ pub data MachineSetup {
 pub type BadSetup =
   // It has no duty pump, or a negative number of aerators.
   | bad_duty(TankId)
+  | bad_oxygen_levels(TankId)
   // Fewer machines serve it than its duty asks for.
   | too_few_machines(TankId)
   // It serves no tank, or one that doesn't exist.
@@ -72,6 +84,10 @@ pub fn check(tanks: [TankSetup], machines: [MachineSetup], timing: Timing) fails
 
   for id, tank in tanks {
     if tank.duty_pumps < 1 or tank.duty_aerators < 0 { fail :bad_duty(id) }
+    if not 0.00 < tank.low_oxygen <= tank.recovered_oxygen <= max_oxygen {
+      fail :bad_oxygen_levels(id)
+    }
+
     for kind in Kind.all {
       installed = machines.count(machine => machine.serves(id, kind))
       if installed < tank.duty(kind) { fail :too_few_machines(id) }

@@ -40,9 +40,21 @@ test "times that can't work are refused" {
     Timing { steady_flow: 30s },
     Timing { min_run: 29s },
     Timing { flow_silence: 0s },
+    Timing { oxygen_silence: 0s },
+    Timing { oxygen_recovery: 0s },
     Timing { rest: -1s },
     Timing { swap_lead: 0s },
   )
 
   expect check([tank()], [pump()], times) fails :bad_timing
+}
+
+test "oxygen levels have to be possible, and in order" {
+  odd = each(
+    TankSetup { ..tank(), low_oxygen: 0.00 },
+    TankSetup { ..tank(), recovered_oxygen: 5.99 },
+    TankSetup { ..tank(), recovered_oxygen: 100.01 },
+  )
+
+  expect check([odd], [pump()], Timing {}) fails :bad_oxygen_levels(0)
 }

@@ -9,6 +9,10 @@ pub data Timing {
   steady_flow: Duration = 5s,
   // A flow meter that has said nothing for longer than this counts as showing no flow.
   flow_silence: Duration = 15s,
+  // An oxygen sensor that has said nothing for longer than this counts as reading low.
+  oxygen_silence: Duration = 1m,
+  // How long a tank's readings have to stay at its `recovered_oxygen` for it to be fed again.
+  oxygen_recovery: Duration = 10m,
   // How long a sound machine runs before it may be stopped again. It has to be at least `proving`,
   // so that machines that start together all have time to prove themselves.
   min_run: Duration = 5m,
@@ -19,10 +23,10 @@ pub data Timing {
   swap_lead: Duration = 6h,
 }
 
-// Returns times that suit meters that are read every second or so.
+// Returns times that suit sensors that are read every second or so.
 export fn default_timing() -> Timing { Timing {} }
 
 pub fn Timing.is_valid(self) -> Bool {
   0s < @steady_flow < @proving <= @min_run
-    and [@flow_silence, @rest, @swap_lead].all(time => time > 0s)
+    and [@flow_silence, @oxygen_silence, @oxygen_recovery, @rest, @swap_lead].all(time => time > 0s)
 }

@@ -1,7 +1,7 @@
 // A hatchery whose sensors report at every step, for tests that follow it over time.
 
 import /pumps { Hatchery, Instruction }
-import /src/setup { Flow, MachineSetup, TankSetup }
+import /src/setup { Flow, MachineSetup, Oxygen, TankSetup }
 import /src/timing { Timing }
 
 // Instructions, each with the time of the step that gave it.
@@ -11,6 +11,8 @@ pub data Rig {
   hatchery: Hatchery,
   // What each machine's meter reads, even while it's stopped. None is a silent meter.
   flows: List<Flow?>,
+  // What each tank's sensor reads, in the same way.
+  oxygen: List<Oxygen?>,
   // The time of the next step.
   now: Duration = 0s,
 }
@@ -19,15 +21,25 @@ pub fn Rig.new(tanks: [TankSetup], machines: [MachineSetup], timing: Timing = Ti
   Rig {
     hatchery: Hatchery(tanks, machines, timing),
     flows: machines.map(machine => if machine.kind is :pump { machine.min_flow } else { none }),
+    oxygen: tanks.map(tank => some(tank.recovered_oxygen)),
   }
 }
 
-// Steps every `tick`, up to but not including `end`.
+// Steps every `tick`, up to but not including `end`, and returns just the starts and stops.
 pub fn Rig.run_until(edit self, end: Duration, tick: Duration = 1s) -> History {
+  @history_until(end, tick).filter(((_, instruction)) => instruction is :start(_) | :stop(_))
+}
+
+// The same, with all of the instructions.
+pub fn Rig.history_until(edit self, end: Duration, tick: Duration = 1s) -> History {
   var history = History()
   while @now < end {
     for pump, reading in @flows {
       if reading is some(flow) { @hatchery.report_flow(pump, flow) }
+    }
+
+    for tank, reading in @oxygen {
+      if reading is some(level) { @hatchery.report_oxygen(tank, level) }
     }
 
     for instruction in @hatchery.step(@now) { history.push((@now, instruction)) }

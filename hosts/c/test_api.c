@@ -16,7 +16,7 @@
 // Describes two pumps that serve the tank `served`, in a hatchery that has one tank. It's all on the
 // stack, so the library has to keep its own copy.
 static pumps_HatcheryOrBadSetup new_hatchery(int64_t served) {
-  pumps_TankSetup tanks[] = {{.duty_pumps = 1}};
+  pumps_TankSetup tanks[] = {{.duty_pumps = 1, .low_oxygen = 600, .recovered_oxygen = 700}};
   pumps_MachineSetup machines[] = {
     {.kind = pumps_Kind_pump, .tanks = {&served, 1, 0}, .min_flow = 100},
     {.kind = pumps_Kind_pump, .tanks = {&served, 1, 0}, .min_flow = 100},

@@ -1,0 +1,40 @@
+// One tank: whether its oxygen is low, and so how many machines it wants.
+
+import ./sensor { Sensor }
+import ./setup { Kind, Oxygen, TankSetup }
+import ./timing { Timing }
+
+// It's `unknown` only until the first step, which then has a change to tell the daemon either way.
+pub type OxygenState = unknown | fine | low
+
+pub type Tank {
+  pub readonly setup: TankSetup,
+  pub readonly sensor: Sensor,
+  pub readonly oxygen: OxygenState = :unknown,
+}
+
+pub fn Tank.new(setup: TankSetup, timing: Timing) -> Tank {
+  Tank { setup, sensor: Sensor(setup.recovered_oxygen.units, timing.oxygen_silence) }
+}
+
+pub fn Tank.report_oxygen(edit self, level: Oxygen) { @sensor.report(level.units) }
+
+// Accounts for the time and the reports since the last step.
+pub fn Tank.advance(edit self, elapsed: Duration, timing: Timing) {
+  @sensor.advance(elapsed)
+  if not @sensor.reaches(@setup.low_oxygen.units) {
+    @oxygen = :low
+  } else if @oxygen is not :low or @sensor.has_been_good_for(timing.oxygen_recovery) {
+    @oxygen = :fine
+  }
+}
+
+// Returns whether this many machines are all that the tank wants now. While its oxygen is low, it
+// wants one pump more than its duty, and every aerator that there is.
+pub fn Tank.has_enough(self, kind: Kind, count: Int) -> Bool {
+  if @oxygen is :low {
+    kind is :pump and count > @setup.duty_pumps
+  } else {
+    count >= @setup.duty(kind)
+  }
+}
