@@ -4,6 +4,7 @@
 // A panic would abort the daemon.
 must not panic
 
+import ./src/keeper { Pager, Problem }
 import ./src/machine { Machine }
 import ./src/rota
 import ./src/setup { BadSetup, Flow, Kind, MachineId, MachineSetup, Oxygen, TankId, TankSetup }
@@ -16,6 +17,7 @@ pub type Instruction =
   | stop(MachineId)
   | pause_feeding(TankId)
   | resume_feeding(TankId)
+  | call_keeper(Problem)
 
 // Why a report was refused. It changed nothing.
 pub type BadReport = no_such_machine | no_such_tank | not_a_pump | impossible_oxygen
@@ -25,6 +27,7 @@ pub type Hatchery {
   tanks: List<Tank>,
   machines: List<Machine>,
   timing: Timing,
+  pager: Pager = Pager(),
   last_step: Duration? = none,
 }
 
@@ -76,6 +79,13 @@ export fn Hatchery.clear_fault(edit self, machine: MachineId) fails BadReport {
   mended.clear_fault()
 }
 
+// Reports that the keeper knows of a problem, so they aren't called about it again unless it ends
+// and comes back. It does nothing if the problem is already over.
+export fn Hatchery.acknowledge(edit self, problem: Problem) { @pager.acknowledge(problem) }
+
+// Returns all that was wrong at the last step, whether or not it has been acknowledged.
+export fn Hatchery.problems(self) -> List<Problem> { @pager.problems() }
+
 // Decides what has to change, and assumes that the daemon does all of it, in order. Call it about
 // once a second. `now` is the time on a monotonic clock, from any origin.
 export fn Hatchery.step(edit self, now: Duration) -> List<Instruction> {
@@ -102,6 +112,11 @@ export fn Hatchery.step(edit self, now: Duration) -> List<Instruction> {
   for id, tank in @tanks {
     if tank.oxygen == old_oxygen[id] { continue }
     instructions.push(if tank.oxygen is :fine { :resume_feeding(id) } else { :pause_feeding(id) })
+  }
+
+  problems = keeper.find_problems(@tanks, @machines)
+  for problem in @pager.advance(problems, elapsed, @timing.reminder) {
+    instructions.push(:call_keeper(problem))
   }
 
   instructions

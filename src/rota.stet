@@ -6,7 +6,7 @@ import ./tank { Tank }
 import ./timing { Timing }
 
 // Counts the machines that deliver to a tank, or still have time to prove that they do.
-fn count_on_duty(machines: [Machine], tank: TankId, kind: Kind) -> Size {
+pub fn count_on_duty(machines: [Machine], tank: TankId, kind: Kind) -> Size {
   machines.count(machine => machine.serves(tank, kind) and machine.phase is :proving | :working)
 }
 

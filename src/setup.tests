@@ -42,6 +42,7 @@ test "times that can't work are refused" {
     Timing { flow_silence: 0s },
     Timing { oxygen_silence: 0s },
     Timing { oxygen_recovery: 0s },
+    Timing { reminder: 0s },
     Timing { rest: -1s },
     Timing { swap_lead: 0s },
   )

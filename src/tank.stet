@@ -11,6 +11,9 @@ pub type Tank {
   pub readonly setup: TankSetup,
   pub readonly sensor: Sensor,
   pub readonly oxygen: OxygenState = :unknown,
+  // Whether it's low by a real reading, and not just by silence. The keeper is called about each
+  // separately, so that acknowledging a broken sensor doesn't hush a real shortage later.
+  pub readonly has_read_low: Bool = false,
 }
 
 pub fn Tank.new(setup: TankSetup, timing: Timing) -> Tank {
@@ -24,8 +27,9 @@ pub fn Tank.advance(edit self, elapsed: Duration, timing: Timing) {
   @sensor.advance(elapsed)
   if not @sensor.reaches(@setup.low_oxygen.units) {
     @oxygen = :low
+    if @sensor.reading is not none { @has_read_low = true }
   } else if @oxygen is not :low or @sensor.has_been_good_for(timing.oxygen_recovery) {
-    @oxygen = :fine
+    (@oxygen, @has_read_low) = (:fine, false)
   }
 }
 

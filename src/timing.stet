@@ -21,6 +21,8 @@ pub data Timing {
   // A machine is swapped for a rested standby once it has run this much longer, in its life, than
   // the standby has. So two machines take turns of twice this length.
   swap_lead: Duration = 6h,
+  // How often the keeper is called again about a problem that they haven't acknowledged.
+  reminder: Duration = 10m,
 }
 
 // Returns times that suit sensors that are read every second or so.
@@ -28,5 +30,7 @@ export fn default_timing() -> Timing { Timing {} }
 
 pub fn Timing.is_valid(self) -> Bool {
   0s < @steady_flow < @proving <= @min_run
-    and [@flow_silence, @oxygen_silence, @oxygen_recovery, @rest, @swap_lead].all(time => time > 0s)
+    and [@flow_silence, @oxygen_silence, @oxygen_recovery, @rest, @swap_lead, @reminder].all(
+      time => time > 0s
+    )
 }

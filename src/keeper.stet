@@ -1,0 +1,80 @@
+// Decides what the keeper is called about, and when.
+
+import ./machine { Machine }
+import ./rota
+import ./setup { MachineId, TankId }
+import ./tank { Tank }
+
+pub type Problem =
+  // Its sensor has read low, and it hasn't recovered yet.
+  | low_oxygen(TankId)
+  | silent_oxygen_sensor(TankId)
+  // It has fewer pumps than its duty, and there's no standby left to try.
+  | short_of_pumps(TankId)
+  | short_of_aerators(TankId)
+  // It didn't prove its flow, or lost it, or its meter went silent.
+  | no_flow(MachineId)
+  | fault(MachineId)
+
+// Lists what's wrong, once the standbys have been started. The tanks come first, as they're more
+// urgent.
+pub fn find_problems(tanks: [Tank], machines: [Machine]) -> List<Problem> {
+  var problems = List<Problem>()
+  for id, tank in tanks {
+    if tank.has_read_low { problems.push(:low_oxygen(id)) }
+    if tank.sensor.reading is none { problems.push(:silent_oxygen_sensor(id)) }
+    if rota.count_on_duty(machines, id, :pump) < tank.setup.duty_pumps {
+      problems.push(:short_of_pumps(id))
+    }
+
+    if rota.count_on_duty(machines, id, :aerator) < tank.setup.duty_aerators {
+      problems.push(:short_of_aerators(id))
+    }
+  }
+
+  for id, machine in machines {
+    if machine.is_suspect { problems.push(:no_flow(id)) }
+    if machine.has_fault() { problems.push(:fault(id)) }
+  }
+
+  problems
+}
+
+// An unanswered call holds how long ago it was made.
+type Call = unanswered(Duration) | acknowledged
+
+// The last call about each problem that's still going on.
+pub type Pager { calls: Map<Problem, Call> }
+
+pub fn Pager.new() -> Pager { Pager { calls: Map() } }
+
+pub fn Pager.problems(self) -> List<Problem> { @calls.keys() }
+
+pub fn Pager.acknowledge(edit self, problem: Problem) {
+  if @calls.has(problem) { @calls[problem] = :acknowledged }
+}
+
+// Returns the problems to call about now: the new ones, and those whose call has gone unanswered
+// for `reminder`. A problem that has ended is forgotten, so it's new if it comes back.
+pub fn Pager.advance(
+  edit self,
+  problems: [Problem],
+  elapsed: Duration,
+  reminder: Duration,
+) -> List<Problem> {
+  var calls = Map<Problem, Call>(), due = List<Problem>()
+  for problem in problems {
+    match @calls.get(problem) {
+      some(:acknowledged) => calls[problem] = :acknowledged
+      some(:unanswered(ago)) if ago + elapsed < reminder =>
+        calls[problem] = :unanswered(ago + elapsed)
+      else => {
+        calls[problem] = :unanswered(0s)
+        due.push(problem)
+      }
+    }
+  }
+
+  @calls = calls
+  due
+}

@@ -1,0 +1,90 @@
+import /src/keeper { Problem }
+import /src/samples { aerator, pump, tank }
+import ./rig { Rig }
+
+fn Rig.calls_until(edit self, end: Duration) -> List<(Duration, Problem)> {
+  @history_until(end).filter_map(((time, told)) => {
+    if told is :call_keeper(problem) { some((time, problem)) } else { none }
+  })
+}
+
+test "a routine swap doesn't wake the keeper" {
+  var rig = Rig([tank(1, 1)], [pump(), pump(), aerator(), aerator()])
+  expect rig.calls_until(7h) == []
+}
+
+test "a call is repeated until it's acknowledged" {
+  var rig = Rig([tank()], [pump(), pump()])
+  rig.hatchery.report_fault(1)
+  expect rig.calls_until(25m) == [(0m, :fault(1)), (10m, :fault(1)), (20m, :fault(1))]
+  rig.hatchery.acknowledge(:fault(1))
+  expect rig.calls_until(2h) == []
+  expect rig.hatchery.problems() == [:fault(1)]
+}
+
+test "a problem that ends and comes back gets a new call" {
+  var rig = Rig([tank()], [pump(), pump()])
+  rig.hatchery.report_fault(1)
+  _ = rig.run_until(1m)
+  rig.hatchery.acknowledge(:fault(1))
+  rig.hatchery.clear_fault(1)
+  expect rig.calls_until(2m) == [] and rig.hatchery.problems() == []
+  rig.hatchery.report_fault(1)
+  expect rig.calls_until(3m) == [(2m, :fault(1))]
+}
+
+test "a problem can't be acknowledged before it begins" {
+  var rig = Rig([tank()], [pump()])
+  rig.hatchery.acknowledge(:low_oxygen(0))
+  rig.oxygen[0] = 4.00
+  expect rig.calls_until(1m) == [(0s, :low_oxygen(0))]
+}
+
+test "a pump's loss of flow is a problem even after a standby has taken over" {
+  var rig = Rig([tank()], [pump(), pump()])
+  rig.flows[0] = 0
+  expect rig.calls_until(11m) == [(30s, :no_flow(0)), (10m + 30s, :no_flow(0))]
+  rig.hatchery.clear_fault(0)
+  expect rig.calls_until(1h) == []
+}
+
+test "the keeper hears when a tank has run out of standbys" {
+  var rig = Rig([tank(1, 1)], [pump(), pump(), aerator()])
+  rig.flows = [0, 0, none]
+  rig.hatchery.report_fault(2)
+  expect rig.calls_until(5m) == [
+    (0s, :short_of_aerators(0)),
+    (0s, :fault(2)),
+    (30s, :no_flow(0)),
+    (60s, :short_of_pumps(0)),
+    (60s, :no_flow(1)),
+  ]
+}
+
+test "acknowledging a silent sensor doesn't hush the low reading that it comes back with" {
+  var rig = Rig([tank()], [pump()])
+  rig.oxygen[0] = none
+  expect rig.calls_until(1m) == [(0s, :silent_oxygen_sensor(0))]
+  for problem in rig.hatchery.problems() { rig.hatchery.acknowledge(problem) }
+  rig.oxygen[0] = 3.00
+  expect rig.calls_until(2m) == [(1m, :low_oxygen(0))]
+}
+
+test "a sensor that comes back with good readings raises no new alarm" {
+  var rig = Rig([tank()], [pump()])
+  rig.oxygen[0] = none
+  _ = rig.run_until(1m)
+  rig.oxygen[0] = 9.00
+  expect rig.calls_until(1h) == []
+}
+
+test "oxygen that hovers around the low level is one problem" {
+  var rig = Rig([tank()], [pump()])
+  var calls = List<(Duration, Problem)>()
+  for minute in 1..=9 {
+    rig.oxygen[0] = if minute % 2 == 1 { 5.99 } else { 6.01 }
+    calls += rig.calls_until(minute * 1m)
+  }
+
+  expect calls == [(0s, :low_oxygen(0))]
+}
