@@ -73,10 +73,18 @@ export fn Hatchery.report_fault(edit self, machine: MachineId) fails BadReport {
   faulty.report_fault()
 }
 
-// Reports that a machine has been mended, after a fault or a loss of flow.
+// Reports that a machine has no fault now. It does nothing to one that had none, so it can be
+// called at every poll.
 export fn Hatchery.clear_fault(edit self, machine: MachineId) fails BadReport {
-  edit mended = @machines.get(machine) else fail :no_such_machine
-  mended.clear_fault()
+  edit sound = @machines.get(machine) else fail :no_such_machine
+  sound.clear_fault()
+}
+
+// Reports that the keeper has seen to a pump that lost its flow, so that it takes its turn again.
+export fn Hatchery.report_mended(edit self, pump: MachineId) fails BadReport {
+  edit mended = @machines.get(pump) else fail :no_such_machine
+  if mended.setup.kind is not :pump { fail :not_a_pump }
+  mended.clear_suspicion()
 }
 
 // Reports that the keeper knows of a problem, so they aren't called about it again unless it ends

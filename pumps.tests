@@ -83,11 +83,13 @@ test "a report about a machine that doesn't exist is refused" {
   expect hatchery.report_flow(machine, 100) fails :no_such_machine
   expect hatchery.report_fault(machine) fails :no_such_machine
   expect hatchery.clear_fault(machine) fails :no_such_machine
+  expect hatchery.report_mended(machine) fails :no_such_machine
 }
 
 test "an aerator has no flow to report" {
   var hatchery = Hatchery([tank()], [pump(), aerator()])
   expect hatchery.report_flow(1, 100) fails :not_a_pump
+  expect hatchery.report_mended(1) fails :not_a_pump
 }
 
 test "oxygen for a tank that doesn't exist is refused" {

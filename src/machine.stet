@@ -61,8 +61,9 @@ pub fn Machine.report_fault(edit self) { @fault = :reported }
 
 pub fn Machine.clear_fault(edit self) {
   if @fault is :reported { @fault = :clearing }
-  @is_suspect = false
 }
+
+pub fn Machine.clear_suspicion(edit self) { @is_suspect = false }
 
 // Accounts for the time and the reports since the last step.
 pub fn Machine.advance(edit self, elapsed: Duration, timing: Timing) {

@@ -44,7 +44,7 @@ test "a pump's loss of flow is a problem even after a standby has taken over" {
   var rig = Rig([tank()], [pump(), pump()])
   rig.flows[0] = 0
   expect rig.calls_until(11m) == [(30s, :no_flow(0)), (10m + 30s, :no_flow(0))]
-  rig.hatchery.clear_fault(0)
+  rig.hatchery.report_mended(0)
   expect rig.calls_until(1h) == []
 }
 

@@ -96,6 +96,7 @@ fn with_suspect_pump() -> Rig {
 
 test "a pump that lost its flow is passed over, however little it has run" {
   var rig = with_suspect_pump()
+  rig.hatchery.clear_fault(0)  // A quiet fault line says nothing about its flow.
   expect rig.run_until(1h + 1s) == [(1h, :start(2)), (1h, :stop(1))]
 }
 
@@ -107,7 +108,7 @@ test "a pump that lost its flow is tried when there's no other" {
 
 test "a pump that has been mended gets its turn again" {
   var rig = with_suspect_pump()
-  rig.hatchery.clear_fault(0)
+  rig.hatchery.report_mended(0)
   expect rig.run_until(1h + 1s) == [(1h, :start(0)), (1h, :stop(1))]
 }
 
