@@ -10,3 +10,7 @@ compile() {
 
 compile test_api
 dist/test_api
+
+compile daemon
+dist/daemon > dist/daemon.out 2>&1
+diff hosts/c/daemon.expected dist/daemon.out

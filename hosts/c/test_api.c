@@ -36,6 +36,41 @@ static void test_setup(void) {
   EXPECT(made.failed.kind == pumps_BadSetup_bad_tank_list && made.failed.bad_tank_list == 0);
 }
 
+static void test_refused_reports(void) {
+  pumps_Hatchery hatchery = new_hatchery(0).ok;
+  pumps_NothingOrBadReport report = pumps_Hatchery_report_flow(&hatchery, INT64_MAX, 100);
+  EXPECT(report.kind == pumps_NothingOrBadReport_failed && report.failed == pumps_BadReport_no_such_machine);
+  report = pumps_Hatchery_report_oxygen(&hatchery, INT64_MIN, 900);
+  EXPECT(report.kind == pumps_NothingOrBadReport_failed && report.failed == pumps_BadReport_no_such_tank);
+  report = pumps_Hatchery_report_oxygen(&hatchery, 0, 0xFFFF);
+  EXPECT(report.kind == pumps_NothingOrBadReport_failed && report.failed == pumps_BadReport_impossible_oxygen);
+  EXPECT(!pumps_Hatchery_running_time(&hatchery, 2).is_some);
+  pumps_drop_Hatchery(&hatchery);
+}
+
+// The extremes of the clock and of the readings are survived, and the fish are still looked after.
+static void test_extremes(void) {
+  pumps_Hatchery hatchery = new_hatchery(0).ok;
+  pumps_Duration far = (pumps_Duration)1 << 60, times[] = {-far, far, -far, far, 0};
+  for (size_t i = 0; i < COUNT(times); i++) {
+    int64_t flow = i % 2 ? INT64_MAX : INT64_MIN;
+    EXPECT(pumps_Hatchery_report_flow(&hatchery, 0, flow).kind == pumps_NothingOrBadReport_ok);
+    EXPECT(pumps_Hatchery_report_oxygen(&hatchery, 0, INT64_MIN).kind == pumps_NothingOrBadReport_ok);
+    pumps_InstructionList told = pumps_Hatchery_step(&hatchery, times[i]);
+    for (size_t at = 0; at < told.size; at++) {
+      EXPECT(told.data[at].kind != pumps_Instruction_stop && told.data[at].kind != pumps_Instruction_resume_feeding);
+    }
+    pumps_drop_InstructionList(&told);
+  }
+
+  pumps_ProblemList problems = pumps_Hatchery_problems(&hatchery);
+  EXPECT(problems.size > 0 && problems.data[0].kind == pumps_Problem_low_oxygen);
+  pumps_drop_ProblemList(&problems);
+  pumps_drop_Hatchery(&hatchery);
+}
+
 int main(void) {
   test_setup();
+  test_refused_reports();
+  test_extremes();
 }
