@@ -117,3 +117,9 @@ test "of the machines that a restart finds running, the most worn extra ones sto
   var rig = Rig([tank()], machines.map(machine => MachineSetup { ..machine, is_running: true }))
   expect rig.run_until(10m) == [(5m, :stop(0)), (5m, :stop(2)), (5m, :stop(3))]
 }
+
+test "a late step that brings good readings doesn't count against a pump" {
+  var rig = Rig([tank()], [pump(), pump(1h)])
+  _ = rig.run_until(1m)
+  expect rig.history_until(1h, tick: 5m) == []
+}
