@@ -29,6 +29,11 @@ pub type Machine {
   pub readonly meter: Sensor,
   fault: Fault = :clear,
 }
+  claim @meter.good_level == @setup.min_flow
+  // A pump counts as working only while its meter shows enough flow.
+  claim if @setup.kind is :pump and @phase is :working {
+    @meter.reading is some(flow) and flow >= @setup.min_flow
+  }
 
 // A machine that's found running is taken to have just started, and an idle one to be rested.
 pub fn Machine.new(setup: MachineSetup, timing: Timing) -> Machine {
@@ -67,6 +72,22 @@ pub fn Machine.clear_suspicion(edit self) { @is_suspect = false }
 
 // Accounts for the time and the reports since the last step.
 pub fn Machine.advance(edit self, elapsed: Duration, timing: Timing) {
+  claim @setup == old @setup
+  claim @running_time == old @running_time + if (old self).is_running() { elapsed } else { 0s }
+
+  // Only a fault stops it here, and a fault ends only when it has been cleared.
+  claim @is_running() == ((old self).is_running() and not @has_fault())
+  claim if old @fault is :reported { @has_fault() }
+  claim if old @fault is :clear { not @has_fault() }
+
+  // A pump is proved only by steady flow, and no machine is given longer than the proving time.
+  claim if @setup.kind is :pump and @phase is :working and old @phase is not :working {
+    @meter.good_for is some(span) and span >= timing.steady_flow
+  }
+
+  claim if @phase is :proving { old @phase is :proving and @since_switch < timing.proving }
+  claim if @phase is :failing { @is_suspect }
+
   @since_switch += elapsed
   if not @is_running() {
     if @fault is :clearing { @fault = :clear }
@@ -74,27 +95,30 @@ pub fn Machine.advance(edit self, elapsed: Duration, timing: Timing) {
   }
 
   @running_time += elapsed
-  @meter.advance(elapsed)
   if @has_fault() {
     @stop()
-  } else if @is_delivering(timing) {
+    return
+  }
+
+  // It takes a run of good readings to prove a pump, since the surge as it starts could give one.
+  // But a single bad reading undoes the proof.
+  @meter.advance(elapsed)
+  is_delivering = match (@setup.kind, @phase) {
+    (:aerator, _) => @since_switch >= timing.proving
+    (:pump, :working) => @meter.reaches(@setup.min_flow)
+    (:pump, _) => @meter.has_been_good_for(timing.steady_flow)
+  }
+
+  if is_delivering {
     (@phase, @is_suspect) = (:working, false)
   } else if @phase is not :proving or @since_switch >= timing.proving {
     (@phase, @is_suspect) = (:failing, true)
   }
 }
 
-// It takes a run of good readings to prove a pump, since the surge as it starts could give one. But
-// a single bad reading undoes the proof.
-fn Machine.is_delivering(self, timing: Timing) -> Bool {
-  match (@setup.kind, @phase) {
-    (:aerator, _) => @since_switch >= timing.proving
-    (:pump, :working) => @meter.reaches(@setup.min_flow)
-    (:pump, _) => @meter.has_been_good_for(timing.steady_flow)
-  }
-}
-
 pub fn Machine.start(edit self) {
+  claim @meter.pending is none and @meter.reading is none
+
   (@phase, @since_switch) = (:proving, 0s)
   @meter.forget()  // What it read before the start proves nothing.
 }

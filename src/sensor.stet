@@ -15,10 +15,14 @@ pub type Sensor {
   // The time from the first to the last of the current unbroken run of good readings.
   pub readonly good_for: Duration? = none,
 }
+  claim if @good_for is not none { @reading is some(value) and value >= @good_level }
 
 pub fn Sensor.new(good_level: Int, patience: Duration) -> Sensor { Sensor { good_level, patience } }
 
 pub fn Sensor.report(edit self, value: Int) {
+  claim @pending is some(lowest) and lowest <= value
+  claim if old @pending is some(earlier) { @pending is some(lowest) and lowest <= earlier }
+
   @pending = if @pending is some(earlier) { min(earlier, value) } else { value }
 }
 
@@ -27,6 +31,25 @@ pub fn Sensor.forget(edit self) { self = Sensor(@good_level, @patience) }
 
 // Accounts for the time and the reports since the last step.
 pub fn Sensor.advance(edit self, elapsed: Duration) {
+  // A new reading is believed. An old one is believed until the sensor has been quiet for too long.
+  claim if old @pending is some(value) {
+    @reading == value and @age == 0s
+  } else {
+    @age == old @age + elapsed and @reading == if @age > @patience { none } else { old @reading }
+  }
+
+  // A run of good readings grows only when another comes in time, and a bad one ends it.
+  claim if @good_for is some(span) {
+    match old @pending {
+      none => old @good_for == span
+      some(value) => value >= @good_level
+        and (span == 0s
+          or (old @good_for is some(so_far)
+            and span == so_far + (old @age + elapsed)
+            and old @age + elapsed <= @patience))
+    }
+  }
+
   @age += elapsed
   if @age > @patience { (@reading, @good_for) = (none, none) }
 

@@ -24,6 +24,14 @@ pub fn Tank.report_oxygen(edit self, level: Oxygen) { @sensor.report(level.units
 
 // Accounts for the time and the reports since the last step.
 pub fn Tank.advance(edit self, elapsed: Duration, timing: Timing) {
+  claim @setup == old @setup and @oxygen is not :unknown
+
+  // Oxygen is low if the sensor is silent or reads low. Otherwise it's fine, once it has recovered.
+  claim (@oxygen is :fine)
+    == (@sensor.reading is some(level)
+      and level >= @setup.low_oxygen.units
+      and (old @oxygen is not :low or @sensor.has_been_good_for(timing.oxygen_recovery)))
+
   @sensor.advance(elapsed)
   if not @sensor.reaches(@setup.low_oxygen.units) {
     @oxygen = :low
