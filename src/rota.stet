@@ -1,17 +1,22 @@
 // Decides which machines run.
 
 import ./machine { Machine }
+import ./rules
 import ./setup { Kind, MachineId, TankId }
 import ./tank { Tank }
 import ./timing { Timing }
 
 // Counts the machines that deliver to a tank, or still have time to prove that they do.
 pub fn count_on_duty(machines: [Machine], tank: TankId, kind: Kind) -> Size {
+  claim result == rules.on_duty(machines, tank, kind)
+
   machines.count(machine => machine.serves(tank, kind) and machine.phase is :proving | :working)
 }
 
 // Counts the machines that are known to deliver to a tank.
 fn count_working(machines: [Machine], tank: TankId, kind: Kind) -> Size {
+  claim result == rules.working(machines, tank, kind)
+
   machines.count(machine => machine.serves(tank, kind) and machine.phase is :working)
 }
 
@@ -39,6 +44,16 @@ fn starts_before(a: Machine, b: Machine, timing: Timing) -> Bool {
 
 // Chooses the machine that a tank gets next. A tie goes to the one that's listed first.
 fn next_standby(machines: [Machine], tank: TankId, kind: Kind, timing: Timing) -> MachineId? {
+  claim if result is some(chosen) {
+    0 <= chosen < machines.size and is_standby(machines[chosen], tank, kind)
+  }
+
+  claim every machine in machines {
+    if is_standby(machine, tank, kind) {
+      result is some(chosen) and not starts_before(machine, machines[chosen], timing)
+    }
+  }
+
   var best: MachineId? = none
   for id, machine in machines {
     if not is_standby(machine, tank, kind) { continue }
@@ -49,12 +64,40 @@ fn next_standby(machines: [Machine], tank: TankId, kind: Kind, timing: Timing) -
   best
 }
 
+// Returns false if the tank has no standby left.
+fn start_standby(edit machines: [Machine], tank: TankId, kind: Kind, timing: Timing) -> Bool {
+  claim rules.only_starts(old machines, machines)
+  claim rules.starts_in_turn(old machines, machines, timing)
+  claim result or every machine in machines {
+    not (rules.reaches(machine, tank, kind) and rules.is_available(machine))
+  }
+
+  standby = next_standby(machines, tank, kind, timing) else return false
+  machines[standby].start()
+  true
+}
+
 // Starts machines until each tank has enough, or has no standby left.
 pub fn fill_shortages(edit machines: [Machine], tanks: [Tank], kind: Kind, timing: Timing) {
+  claim rules.only_starts(old machines, machines)
+  claim rules.starts_in_turn(old machines, machines, timing)
+  claim every id, tank in tanks { rules.is_served(machines, id, tank, kind) }
+
   for id, tank in tanks {
+    invariant rules.only_starts(old machines, machines)
+    invariant rules.starts_in_turn(old machines, machines, timing)
+    invariant every done in 0..id { rules.is_served(machines, done, tanks[done], kind) }
+
     while not tank.has_enough(kind, count_on_duty(machines, id, kind)) {
-      standby = next_standby(machines, id, kind, timing) else break
-      machines[standby].start()
+      invariant rules.only_starts(old machines, machines)
+      invariant rules.starts_in_turn(old machines, machines, timing)
+      invariant every done in 0..id { rules.is_served(machines, done, tanks[done], kind) }
+
+      spec before = machines
+      has_started = start_standby(edit machines, id, kind, timing)
+      proof rules.starts_keep_tanks_served(before, machines, tanks, kind)
+      proof rules.starts_add_up(old machines, before, machines, timing)
+      if not has_started { break }
     }
   }
 }
@@ -84,12 +127,22 @@ fn is_due(machine: Machine, machines: [Machine], tanks: [Tank], timing: Timing) 
 // Starts replacements for the machines that are due a rest. That's all there is to a swap: once
 // they've proved themselves, the old machine is the most worn spare, and `stop_spares` stops it.
 pub fn begin_swaps(edit machines: [Machine], tanks: [Tank], timing: Timing) {
+  claim rules.only_starts(old machines, machines)
+  claim rules.starts_in_turn(old machines, machines, timing)
+
   for worn in 0..machines.size {
+    invariant rules.only_starts(old machines, machines)
+    invariant rules.starts_in_turn(old machines, machines, timing)
+
     if not is_due(machines[worn], machines, tanks, timing) { continue }
     for id, tank in tanks {
+      invariant rules.only_starts(old machines, machines)
+      invariant rules.starts_in_turn(old machines, machines, timing)
+
       if not needs_cover(machines[worn], machines, id, tank) { continue }
-      next = next_standby(machines, id, machines[worn].setup.kind, timing)
-      if next is some(standby) { machines[standby].start() }
+      spec before = machines
+      _ = start_standby(edit machines, id, machines[worn].setup.kind, timing)
+      proof rules.starts_add_up(old machines, before, machines, timing)
     }
   }
 }

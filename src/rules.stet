@@ -1,0 +1,95 @@
+// The terms that the claims about the rota are stated in. They deliberately repeat some of the
+// code, so that a slip there doesn't also change what's claimed.
+
+import ./machine { Machine }
+import ./setup { Kind, TankId }
+import ./tank { Tank }
+import ./timing { Timing }
+
+pub spec fn reaches(machine: Machine, tank: TankId, kind: Kind) -> Bool {
+  machine.setup.kind == kind and machine.setup.tanks.has(tank)
+}
+
+pub spec fn is_available(machine: Machine) -> Bool {
+  machine.phase is :idle and not machine.has_fault()
+}
+
+pub spec fn working(machines: [Machine], tank: TankId, kind: Kind) -> Int {
+  machines.count(machine => reaches(machine, tank, kind) and machine.phase is :working)
+}
+
+pub spec fn on_duty(machines: [Machine], tank: TankId, kind: Kind) -> Int {
+  machines.count(machine => reaches(machine, tank, kind) and machine.phase is :proving | :working)
+}
+
+// Whether this many machines are enough for a tank. With low oxygen, no number of aerators is.
+pub spec fn suffices(count: Int, tank: Tank, kind: Kind) -> Bool {
+  match kind {
+    :pump => count >= tank.setup.duty_pumps + if tank.oxygen is :low { 1 } else { 0 }
+    :aerator => count >= tank.setup.duty_aerators and tank.oxygen is not :low
+  }
+}
+
+// The tank has enough machines on duty, or there's none left that could be started for it.
+pub spec fn is_served(machines: [Machine], id: TankId, tank: Tank, kind: Kind) -> Bool {
+  suffices(on_duty(machines, id, kind), tank, kind)
+    or every machine in machines { not (reaches(machine, id, kind) and is_available(machine)) }
+}
+
+// Everything but its phase and its timers is as it was.
+pub spec fn is_same_machine(before: Machine, after: Machine) -> Bool {
+  after.setup == before.setup
+    and after.running_time == before.running_time
+    and after.has_fault() == before.has_fault()
+}
+
+// All that has changed is that available machines have started.
+pub spec fn only_starts(before: [Machine], after: [Machine]) -> Bool {
+  before.size == after.size and every id in 0..before.size {
+    identical(after[id], before[id])
+      or (is_available(before[id])
+        and after[id].phase is :proving
+        and is_same_machine(before[id], after[id]))
+  }
+}
+
+// `other` could have done the job that `chosen` was started for, and was rested and sound.
+pub spec fn was_as_suitable(other: Machine, chosen: Machine, timing: Timing) -> Bool {
+  is_available(other)
+    and not other.is_suspect
+    and other.since_switch >= timing.rest
+    and other.setup.kind == chosen.setup.kind
+    and every tank in chosen.setup.tanks { other.setup.tanks.has(tank) }
+}
+
+// No machine has started while one that was as suitable, and had run less, was left idle.
+pub spec fn starts_in_turn(before: [Machine], after: [Machine], timing: Timing) -> Bool {
+  before.size == after.size and every chosen in 0..before.size {
+    every other in 0..before.size {
+      if before[chosen].phase is :idle
+          and after[chosen].phase is not :idle
+          and after[other].phase is :idle
+          and was_as_suitable(before[other], before[chosen], timing) {
+        before[chosen].running_time <= before[other].running_time
+      }
+    }
+  }
+}
+
+pub proof fn starts_add_up(first: [Machine], second: [Machine], third: [Machine], timing: Timing) {
+  require only_starts(first, second), only_starts(second, third)
+  require starts_in_turn(first, second, timing), starts_in_turn(second, third, timing)
+  claim only_starts(first, third) and starts_in_turn(first, third, timing)
+}
+
+pub proof fn starts_keep_tanks_served(
+  before: [Machine],
+  after: [Machine],
+  tanks: [Tank],
+  kind: Kind,
+) {
+  require only_starts(before, after)
+  claim every id, tank in tanks {
+    if is_served(before, id, tank, kind) { is_served(after, id, tank, kind) }
+  }
+}
