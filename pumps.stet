@@ -7,7 +7,7 @@ must not panic
 import ./src/keeper { Pager, Problem }
 import ./src/machine { Machine }
 import ./src/rota
-import ./src/setup { BadSetup, Flow, Kind, MachineId, MachineSetup, Oxygen, TankId, TankSetup }
+import ./src/setup { BadSetup, Flow, MachineId, MachineSetup, Oxygen, TankId, TankSetup }
 import ./src/tank { Tank }
 import ./src/timing { Timing }
 
@@ -104,9 +104,7 @@ export fn Hatchery.step(edit self, now: Duration) -> List<Instruction> {
   old_oxygen = @tanks.map(tank => tank.oxygen)
   for edit tank in @tanks { tank.advance(elapsed, @timing) }
   for edit machine in @machines { machine.advance(elapsed, @timing) }
-  for kind in Kind.all { rota.fill_shortages(edit @machines, @tanks, kind, @timing) }
-  rota.begin_swaps(edit @machines, @tanks, @timing)
-  rota.stop_spares(edit @machines, @tanks, @timing)
+  rota.update(edit @machines, @tanks, @timing)
 
   var instructions = List<Instruction>()
   for id, machine in @machines {

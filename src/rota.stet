@@ -6,6 +6,41 @@ import ./setup { Kind, MachineId, TankId }
 import ./tank { Tank }
 import ./timing { Timing }
 
+// Makes all of one step's starts and stops.
+pub fn update(edit machines: [Machine], tanks: [Tank], timing: Timing) {
+  claim machines.size == old machines.size
+  claim every id, machine in machines { rules.is_same_machine((old machines)[id], machine) }
+  claim every id, machine in machines {
+    was = (old machines)[id]
+    identical(machine, was)
+      or (rules.is_available(was) and machine.phase is :proving)
+      or (was.phase is not :idle
+        and machine.phase is :idle
+        and rules.is_covered(machine, machines, tanks))
+  }
+
+  claim rules.starts_in_turn(old machines, machines, timing)
+  claim every id, tank in tanks {
+    rules.is_served(machines, id, tank, :pump) and rules.is_served(machines, id, tank, :aerator)
+  }
+
+  fill_shortages(edit machines, tanks, :pump, timing)
+  spec with_pumps = machines
+  fill_shortages(edit machines, tanks, :aerator, timing)
+  spec filled = machines
+  begin_swaps(edit machines, tanks, timing)
+  spec started = machines
+  stop_spares(edit machines, tanks, timing)
+
+  proof rules.starts_add_up(old machines, with_pumps, filled, timing)
+  proof rules.starts_add_up(old machines, filled, started, timing)
+  proof rules.starts_keep_tanks_served(with_pumps, filled, tanks, :pump)
+  proof rules.starts_keep_tanks_served(filled, started, tanks, :pump)
+  proof rules.starts_keep_tanks_served(filled, started, tanks, :aerator)
+  proof rules.safe_stops_keep_tanks_served(started, machines, tanks, :pump)
+  proof rules.safe_stops_keep_tanks_served(started, machines, tanks, :aerator)
+}
+
 // Counts the machines that deliver to a tank, or still have time to prove that they do.
 pub fn count_on_duty(machines: [Machine], tank: TankId, kind: Kind) -> Size {
   claim result == rules.on_duty(machines, tank, kind)
@@ -78,7 +113,7 @@ fn start_standby(edit machines: [Machine], tank: TankId, kind: Kind, timing: Tim
 }
 
 // Starts machines until each tank has enough, or has no standby left.
-pub fn fill_shortages(edit machines: [Machine], tanks: [Tank], kind: Kind, timing: Timing) {
+fn fill_shortages(edit machines: [Machine], tanks: [Tank], kind: Kind, timing: Timing) {
   claim rules.only_starts(old machines, machines)
   claim rules.starts_in_turn(old machines, machines, timing)
   claim every id, tank in tanks { rules.is_served(machines, id, tank, kind) }
@@ -126,7 +161,7 @@ fn is_due(machine: Machine, machines: [Machine], tanks: [Tank], timing: Timing) 
 
 // Starts replacements for the machines that are due a rest. That's all there is to a swap: once
 // they've proved themselves, the old machine is the most worn spare, and `stop_spares` stops it.
-pub fn begin_swaps(edit machines: [Machine], tanks: [Tank], timing: Timing) {
+fn begin_swaps(edit machines: [Machine], tanks: [Tank], timing: Timing) {
   claim rules.only_starts(old machines, machines)
   claim rules.starts_in_turn(old machines, machines, timing)
 
@@ -149,6 +184,20 @@ pub fn begin_swaps(edit machines: [Machine], tanks: [Tank], timing: Timing) {
 
 // Returns whether a machine is running, and every tank that it serves can do without it.
 fn is_spare(machine: Machine, machines: [Machine], tanks: [Tank], timing: Timing) -> Bool {
+  claim if result { machine.phase is :working | :failing }
+  claim if result {
+    every id, tank in tanks {
+      if rules.reaches(machine, id, machine.setup.kind) {
+        rules.suffices(
+          rules.working(machines, id, machine.setup.kind)
+            - (if machine.phase is :working { 1 } else { 0 }),
+          tank,
+          machine.setup.kind,
+        )
+      }
+    }
+  }
+
   if not (machine.phase is :failing or machine.has_done_min_run(timing)) { return false }
 
   kind = machine.setup.kind
@@ -162,6 +211,10 @@ fn is_spare(machine: Machine, machines: [Machine], tanks: [Tank], timing: Timing
 }
 
 fn most_worn_spare(machines: [Machine], tanks: [Tank], timing: Timing) -> MachineId? {
+  claim if result is some(id) {
+    0 <= id < machines.size and is_spare(machines[id], machines, tanks, timing)
+  }
+
   var worst: MachineId? = none
   for id, machine in machines {
     if worst is some(rival) and machine.running_time <= machines[rival].running_time { continue }
@@ -173,6 +226,12 @@ fn most_worn_spare(machines: [Machine], tanks: [Tank], timing: Timing) -> Machin
 
 // Stops the machines that no tank depends on. It looks again after each one, since two machines may
 // each be spare only while the other runs.
-pub fn stop_spares(edit machines: [Machine], tanks: [Tank], timing: Timing) {
-  while most_worn_spare(machines, tanks, timing) is some(spare) { machines[spare].stop() }
+fn stop_spares(edit machines: [Machine], tanks: [Tank], timing: Timing) {
+  claim rules.only_safe_stops(old machines, machines, tanks)
+
+  while most_worn_spare(machines, tanks, timing) is some(spare) {
+    invariant rules.only_safe_stops(old machines, machines, tanks)
+
+    machines[spare].stop()
+  }
 }

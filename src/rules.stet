@@ -76,6 +76,37 @@ pub spec fn starts_in_turn(before: [Machine], after: [Machine], timing: Timing) 
   }
 }
 
+// Each tank that a machine serves has enough others that are known to deliver.
+pub spec fn is_covered(stopped: Machine, machines: [Machine], tanks: [Tank]) -> Bool {
+  kind = stopped.setup.kind
+  every id, tank in tanks {
+    if reaches(stopped, id, kind) { suffices(working(machines, id, kind), tank, kind) }
+  }
+}
+
+// All that has changed is that machines have stopped which no tank depends on.
+pub spec fn only_safe_stops(before: [Machine], after: [Machine], tanks: [Tank]) -> Bool {
+  before.size == after.size and every id in 0..before.size {
+    identical(after[id], before[id])
+      or (before[id].phase is :working | :failing
+        and after[id].phase is :idle
+        and is_same_machine(before[id], after[id])
+        and is_covered(after[id], after, tanks))
+  }
+}
+
+pub proof fn safe_stops_keep_tanks_served(
+  before: [Machine],
+  after: [Machine],
+  tanks: [Tank],
+  kind: Kind,
+) {
+  require only_safe_stops(before, after, tanks)
+  claim every id, tank in tanks {
+    if is_served(before, id, tank, kind) { is_served(after, id, tank, kind) }
+  }
+}
+
 pub proof fn starts_add_up(first: [Machine], second: [Machine], third: [Machine], timing: Timing) {
   require only_starts(first, second), only_starts(second, third)
   require starts_in_turn(first, second, timing), starts_in_turn(second, third, timing)
