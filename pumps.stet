@@ -7,8 +7,9 @@ must not panic
 import ./src/keeper { Pager, Problem }
 import ./src/machine { Machine }
 import ./src/rota
+import ./src/rules
 import ./src/setup { BadSetup, Flow, MachineId, MachineSetup, Oxygen, TankId, TankSetup }
-import ./src/tank { Tank }
+import ./src/tank { OxygenState, Tank }
 import ./src/timing { Timing }
 
 // What the daemon has to do. Each is given once, when something changes.
@@ -30,6 +31,13 @@ pub type Hatchery {
   pager: Pager = Pager(),
   last_step: Duration? = none,
 }
+  claim every tank in @tanks { tank.sensor.patience == @timing.oxygen_silence }
+  claim every machine in @machines { machine.meter.patience == @timing.flow_silence }
+  // Only a step changes what's running or being fed, since only a step can tell the daemon.
+  claim every method except [step] {
+    @machines.map(machine => machine.phase) == (old @machines).map(machine => machine.phase)
+      and @tanks.map(tank => tank.oxygen) == (old @tanks).map(tank => tank.oxygen)
+  }
 
 // Begins to look after a hatchery. The lists are copied.
 export fn Hatchery.new(
@@ -37,6 +45,17 @@ export fn Hatchery.new(
   machines: [MachineSetup],
   timing: Timing = Timing {},
 ) -> Hatchery fails BadSetup {
+  claim if succeeds {
+    result.timing == timing
+      and result.tanks.map(tank => tank.setup) == tanks
+      and result.machines.map(machine => machine.setup) == machines
+      and every id, machine in result.machines {
+        machine.is_running() == machines[id].is_running
+          and machine.running_time == machines[id].running_time
+      }
+      and every tank in result.tanks { tank.oxygen is :unknown and tank.sensor.reading is none }
+  }
+
   setup.check(tanks, machines, timing)
   Hatchery {
     tanks: tanks.map(tank => Tank(tank, timing)),
@@ -61,6 +80,11 @@ export fn Hatchery.report_flow(edit self, pump: MachineId, flow: Flow) fails Bad
 // Reports what a tank's oxygen sensor reads now. If it can't be read, report nothing. A reading
 // over 100 mg/L is refused, so a sensor that gives only those counts as silent.
 export fn Hatchery.report_oxygen(edit self, tank: TankId, level: Oxygen) fails BadReport {
+  claim succeeds == (0 <= tank < @tanks.size and level <= setup.max_oxygen)
+  claim if succeeds {
+    @tanks[tank].sensor.pending is some(lowest) and lowest <= level.units
+  }
+
   edit measured = @tanks.get(tank) else fail :no_such_tank
   if level > setup.max_oxygen { fail :impossible_oxygen }
   measured.report_oxygen(level)
@@ -69,6 +93,9 @@ export fn Hatchery.report_oxygen(edit self, tank: TankId, level: Oxygen) fails B
 // Reports a fault, such as a tripped overload. The next step stops the machine, and it isn't used
 // again until `clear_fault`.
 export fn Hatchery.report_fault(edit self, machine: MachineId) fails BadReport {
+  claim succeeds == (0 <= machine < @machines.size)
+  claim if succeeds { @machines[machine].fault is :reported }
+
   edit faulty = @machines.get(machine) else fail :no_such_machine
   faulty.report_fault()
 }
@@ -97,6 +124,81 @@ export fn Hatchery.problems(self) -> List<Problem> { @pager.problems() }
 // Decides what has to change, and assumes that the daemon does all of it, in order. Call it about
 // once a second. `now` is the time on a monotonic clock, from any origin.
 export fn Hatchery.step(edit self, now: Duration) -> List<Instruction> {
+  spec before = old self
+  claim @machines.size == before.machines.size and @tanks.size == before.tanks.size
+
+  // The instructions say exactly which machines have started and stopped.
+  claim every id, machine in @machines {
+    was_running = before.machines[id].is_running()
+    result.has(:start(id)) == (machine.is_running() and not was_running)
+      and result.has(:stop(id)) == (was_running and not machine.is_running())
+  }
+
+  // No machine is stopped while a tank depends on it, unless it has a fault.
+  claim every id, machine in @machines {
+    if result.has(:stop(id)) {
+      machine.has_fault() or rules.is_covered(machine, @machines, @tanks)
+    }
+  }
+
+  // A pump comes to count as working only by a steady run of good readings.
+  claim every id, machine in @machines {
+    if machine.setup.kind is :pump
+        and machine.phase is :working
+        and before.machines[id].phase is not :working {
+      machine.meter.good_for is some(span) and span >= @timing.steady_flow
+    }
+  }
+
+  // No tank is short of machines while one that could serve it stands idle.
+  claim every id, tank in @tanks {
+    rules.is_served(@machines, id, tank, :pump) and rules.is_served(@machines, id, tank, :aerator)
+  }
+
+  // A machine whose fault hasn't been cleared isn't running.
+  claim every id, machine in @machines {
+    if before.machines[id].fault is :reported {
+      machine.fault is :reported and not machine.is_running()
+    }
+  }
+
+  // No machine is started while a rested one that has run less, and could do its job, stays idle.
+  claim every id, machine in @machines {
+    every other_id, other in @machines {
+      was_idle = not before.machines[other_id].is_running()
+      if result.has(:start(id)) and was_idle and rules.was_as_suitable(other, machine, @timing) {
+        machine.running_time <= other.running_time
+      }
+    }
+  }
+
+  // Wear is the time spent running.
+  claim every id, machine in @machines {
+    was = before.machines[id]
+    machine.running_time
+      == was.running_time + if was.is_running() { time_between(before.last_step, now) } else { 0s }
+  }
+
+  // Feeding is paused and resumed exactly as the oxygen becomes low and fine.
+  claim every id, tank in @tanks {
+    was = before.tanks[id].oxygen
+    result.has(:pause_feeding(id)) == (tank.oxygen is :low and was is not :low)
+      and result.has(:resume_feeding(id)) == (tank.oxygen is :fine and was is not :fine)
+  }
+
+  // A low reading makes it low, and so does a sensor that has been quiet for too long.
+  claim every id, tank in @tanks {
+    sensor = before.tanks[id].sensor
+    if sensor.pending is some(level) {
+      if level < tank.setup.low_oxygen.units { tank.oxygen is :low }
+    } else {
+      if sensor.age + time_between(before.last_step, now) > @timing.oxygen_silence
+          or sensor.reading is none {
+        tank.oxygen is :low
+      }
+    }
+  }
+
   elapsed = time_between(@last_step, now)
   @last_step = now
 
@@ -104,28 +206,54 @@ export fn Hatchery.step(edit self, now: Duration) -> List<Instruction> {
   old_oxygen = @tanks.map(tank => tank.oxygen)
   for edit tank in @tanks { tank.advance(elapsed, @timing) }
   for edit machine in @machines { machine.advance(elapsed, @timing) }
+  spec advanced = @machines
   rota.update(edit @machines, @tanks, @timing)
-
-  var instructions = List<Instruction>()
-  for id, machine in @machines {
-    if machine.is_running() and not was_running[id] { instructions.push(:start(id)) }
+  prove every id, machine in @machines {
+    if not was_running[id] {
+      advanced[id].phase is :idle and (machine.is_running() or identical(machine, advanced[id]))
+    }
   }
 
-  for id, machine in @machines {
-    if was_running[id] and not machine.is_running() { instructions.push(:stop(id)) }
+  calls = @pager.advance(keeper.find_problems(@tanks, @machines), elapsed, @timing.reminder)
+
+  switches(was_running, @machines)
+    + feeding_changes(old_oxygen, @tanks)
+    + calls.map(problem => Instruction.call_keeper(problem))
+}
+
+// Lists the starts before the stops, so that a tank's water is interrupted as little as it can be.
+fn switches(was_running: [Bool], machines: [Machine]) -> List<Instruction> {
+  require was_running.size == machines.size
+  claim every told in result { told is :start(_) | :stop(_) }
+  claim every id, machine in machines {
+    result.has(:start(id)) == (machine.is_running() and not was_running[id])
+      and result.has(:stop(id)) == (was_running[id] and not machine.is_running())
   }
 
-  for id, tank in @tanks {
-    if tank.oxygen == old_oxygen[id] { continue }
-    instructions.push(if tank.oxygen is :fine { :resume_feeding(id) } else { :pause_feeding(id) })
+  var starts = List<Instruction>(), stops = List<Instruction>()
+  for id, machine in machines {
+    if machine.is_running() and not was_running[id] { starts.push(:start(id)) }
+    if was_running[id] and not machine.is_running() { stops.push(:stop(id)) }
   }
 
-  problems = keeper.find_problems(@tanks, @machines)
-  for problem in @pager.advance(problems, elapsed, @timing.reminder) {
-    instructions.push(:call_keeper(problem))
+  starts + stops
+}
+
+fn feeding_changes(old_oxygen: [OxygenState], tanks: [Tank]) -> List<Instruction> {
+  require old_oxygen.size == tanks.size
+  claim every told in result { told is :pause_feeding(_) | :resume_feeding(_) }
+  claim every id, tank in tanks {
+    result.has(:pause_feeding(id)) == (tank.oxygen is :low and old_oxygen[id] is not :low)
+      and result.has(:resume_feeding(id)) == (tank.oxygen is :fine and old_oxygen[id] is not :fine)
   }
 
-  instructions
+  var changes = List<Instruction>()
+  for id, tank in tanks {
+    if tank.oxygen is :low and old_oxygen[id] is not :low { changes.push(:pause_feeding(id)) }
+    if tank.oxygen is :fine and old_oxygen[id] is not :fine { changes.push(:resume_feeding(id)) }
+  }
+
+  changes
 }
 
 // If the clock is set back, that step takes no time. Refusing it would leave the fish unwatched

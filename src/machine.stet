@@ -14,7 +14,7 @@ pub type Phase =
 
 // A fault is `clearing` from when the daemon clears it until a step finds the machine stopped. That
 // way, one that comes and goes between two steps still stops the machine, whose relay has tripped.
-type Fault = clear | reported | clearing
+pub type Fault = clear | reported | clearing
 
 pub type Machine {
   pub readonly setup: MachineSetup,
@@ -27,7 +27,7 @@ pub type Machine {
   pub readonly is_suspect: Bool = false,
   // Only a running pump's meter is read.
   pub readonly meter: Sensor,
-  fault: Fault = :clear,
+  pub readonly fault: Fault = :clear,
 }
   claim @meter.good_level == @setup.min_flow
   // A pump counts as working only while its meter shows enough flow.
@@ -72,12 +72,12 @@ pub fn Machine.clear_suspicion(edit self) { @is_suspect = false }
 
 // Accounts for the time and the reports since the last step.
 pub fn Machine.advance(edit self, elapsed: Duration, timing: Timing) {
-  claim @setup == old @setup
+  claim @setup == old @setup and @meter.patience == old @meter.patience
   claim @running_time == old @running_time + if (old self).is_running() { elapsed } else { 0s }
 
   // Only a fault stops it here, and a fault ends only when it has been cleared.
   claim @is_running() == ((old self).is_running() and not @has_fault())
-  claim if old @fault is :reported { @has_fault() }
+  claim if old @fault is :reported { @fault is :reported }
   claim if old @fault is :clear { not @has_fault() }
 
   // A pump is proved only by steady flow, and no machine is given longer than the proving time.

@@ -11,7 +11,7 @@ pub spec fn reaches(machine: Machine, tank: TankId, kind: Kind) -> Bool {
 }
 
 pub spec fn is_available(machine: Machine) -> Bool {
-  machine.phase is :idle and not machine.has_fault()
+  machine.phase is :idle and machine.fault is :clear
 }
 
 pub spec fn working(machines: [Machine], tank: TankId, kind: Kind) -> Int {
@@ -36,11 +36,12 @@ pub spec fn is_served(machines: [Machine], id: TankId, tank: Tank, kind: Kind) -
     or every machine in machines { not (reaches(machine, id, kind) and is_available(machine)) }
 }
 
-// Everything but its phase and its timers is as it was.
+// All that a start or a stop should leave alone is as it was.
 pub spec fn is_same_machine(before: Machine, after: Machine) -> Bool {
   after.setup == before.setup
     and after.running_time == before.running_time
-    and after.has_fault() == before.has_fault()
+    and after.meter.patience == before.meter.patience
+    and after.fault == before.fault
 }
 
 // All that has changed is that available machines have started.
