@@ -33,6 +33,19 @@ pub type Hatchery {
 }
   claim every tank in @tanks { tank.sensor.patience == @timing.oxygen_silence }
   claim every machine in @machines { machine.meter.patience == @timing.flow_silence }
+  // No other call loses a fault or a low reading before a step has acted on it.
+  claim every method except [step, clear_fault] {
+    every id, was in old @machines {
+      if was.fault is :reported { id < @machines.size and @machines[id].fault is :reported }
+    }
+  }
+  claim every method except [step] {
+    every id, was in old @tanks {
+      if was.sensor.pending is some(level) {
+        id < @tanks.size and @tanks[id].sensor.pending is some(lowest) and lowest <= level
+      }
+    }
+  }
   // Only a step changes what's running or being fed, since only a step can tell the daemon.
   claim every method except [step] {
     @machines.map(machine => machine.phase) == (old @machines).map(machine => machine.phase)
@@ -125,6 +138,7 @@ export fn Hatchery.problems(self) -> List<Problem> { @pager.problems() }
 // once a second. `now` is the time on a monotonic clock, from any origin.
 export fn Hatchery.step(edit self, now: Duration) -> List<Instruction> {
   spec before = old self
+  claim terminates
   claim @machines.size == before.machines.size and @tanks.size == before.tanks.size
 
   // The instructions say exactly which machines have started and stopped.
@@ -197,6 +211,12 @@ export fn Hatchery.step(edit self, now: Duration) -> List<Instruction> {
         tank.oxygen is :low
       }
     }
+  }
+
+  // The keeper is called about each problem, unless they know of it or have just been called.
+  claim every problem in keeper.find_problems(@tanks, @machines) {
+    result.has(:call_keeper(problem))
+      or before.pager.can_wait(problem, time_between(before.last_step, now), @timing.reminder)
   }
 
   elapsed = time_between(@last_step, now)

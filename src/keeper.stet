@@ -2,6 +2,7 @@
 
 import ./machine { Machine }
 import ./rota
+import ./rules
 import ./setup { MachineId, TankId }
 import ./tank { Tank }
 
@@ -19,6 +20,22 @@ pub type Problem =
 // Lists what's wrong, once the standbys have been started. The tanks come first, as they're more
 // urgent.
 pub fn find_problems(tanks: [Tank], machines: [Machine]) -> List<Problem> {
+  claim every id, tank in tanks {
+    (if tank.has_read_low { result.has(:low_oxygen(id)) })
+      and (if tank.sensor.reading is none { result.has(:silent_oxygen_sensor(id)) })
+      and (if rules.on_duty(machines, id, :pump) < tank.setup.duty_pumps {
+        result.has(:short_of_pumps(id))
+      })
+      and (if rules.on_duty(machines, id, :aerator) < tank.setup.duty_aerators {
+        result.has(:short_of_aerators(id))
+      })
+  }
+
+  claim every id, machine in machines {
+    (if machine.is_suspect { result.has(:no_flow(id)) })
+      and (if machine.fault is not :clear { result.has(:fault(id)) })
+  }
+
   var problems = List<Problem>()
   for id, tank in tanks {
     if tank.has_read_low { problems.push(:low_oxygen(id)) }
@@ -54,6 +71,15 @@ pub fn Pager.acknowledge(edit self, problem: Problem) {
   if @calls.has(problem) { @calls[problem] = :acknowledged }
 }
 
+// The keeper has acknowledged the problem, or was called about it less than `reminder` ago.
+pub spec fn Pager.can_wait(self, problem: Problem, elapsed: Duration, reminder: Duration) -> Bool {
+  match @calls.get(problem) {
+    some(:acknowledged) => true
+    some(:unanswered(ago)) => ago + elapsed < reminder
+    none => false
+  }
+}
+
 // Returns the problems to call about now: the new ones, and those whose call has gone unanswered
 // for `reminder`. A problem that has ended is forgotten, so it's new if it comes back.
 pub fn Pager.advance(
@@ -62,6 +88,10 @@ pub fn Pager.advance(
   elapsed: Duration,
   reminder: Duration,
 ) -> List<Problem> {
+  claim every problem in problems {
+    result.has(problem) or (old self).can_wait(problem, elapsed, reminder)
+  }
+
   var calls = Map<Problem, Call>(), due = List<Problem>()
   for problem in problems {
     match @calls.get(problem) {

@@ -103,6 +103,11 @@ fn next_standby(machines: [Machine], tank: TankId, kind: Kind, timing: Timing) -
 fn start_standby(edit machines: [Machine], tank: TankId, kind: Kind, timing: Timing) -> Bool {
   claim rules.only_starts(old machines, machines)
   claim rules.starts_in_turn(old machines, machines, timing)
+  claim if result {
+    machines.count(machine => machine.phase is :idle)
+      < (old machines).count(machine => machine.phase is :idle)
+  }
+
   claim result or every machine in machines {
     not (rules.reaches(machine, tank, kind) and rules.is_available(machine))
   }
@@ -124,6 +129,7 @@ fn fill_shortages(edit machines: [Machine], tanks: [Tank], kind: Kind, timing: T
     invariant every done in 0..id { rules.is_served(machines, done, tanks[done], kind) }
 
     while not tank.has_enough(kind, count_on_duty(machines, id, kind)) {
+      decreases machines.count(machine => machine.phase is :idle)
       invariant rules.only_starts(old machines, machines)
       invariant rules.starts_in_turn(old machines, machines, timing)
       invariant every done in 0..id { rules.is_served(machines, done, tanks[done], kind) }
@@ -230,6 +236,7 @@ fn stop_spares(edit machines: [Machine], tanks: [Tank], timing: Timing) {
   claim rules.only_safe_stops(old machines, machines, tanks)
 
   while most_worn_spare(machines, tanks, timing) is some(spare) {
+    decreases machines.count(machine => machine.phase is not :idle)
     invariant rules.only_safe_stops(old machines, machines, tanks)
 
     machines[spare].stop()

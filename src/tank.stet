@@ -32,6 +32,8 @@ pub fn Tank.advance(edit self, elapsed: Duration, timing: Timing) {
       and level >= @setup.low_oxygen.units
       and (old @oxygen is not :low or @sensor.has_been_good_for(timing.oxygen_recovery)))
 
+  claim if @sensor.reading is some(level) and level < @setup.low_oxygen.units { @has_read_low }
+
   @sensor.advance(elapsed)
   if not @sensor.reaches(@setup.low_oxygen.units) {
     @oxygen = :low
