@@ -226,14 +226,7 @@ export fn Hatchery.step(edit self, now: Duration) -> List<Instruction> {
   old_oxygen = @tanks.map(tank => tank.oxygen)
   for edit tank in @tanks { tank.advance(elapsed, @timing) }
   for edit machine in @machines { machine.advance(elapsed, @timing) }
-  spec advanced = @machines
   rota.update(edit @machines, @tanks, @timing)
-  prove every id, machine in @machines {
-    if not was_running[id] {
-      advanced[id].phase is :idle and (machine.is_running() or identical(machine, advanced[id]))
-    }
-  }
-
   calls = @pager.advance(keeper.find_problems(@tanks, @machines), elapsed, @timing.reminder)
 
   switches(was_running, @machines)

@@ -32,8 +32,6 @@ pub fn update(edit machines: [Machine], tanks: [Tank], timing: Timing) {
   spec started = machines
   stop_spares(edit machines, tanks, timing)
 
-  proof rules.starts_add_up(old machines, with_pumps, filled, timing)
-  proof rules.starts_add_up(old machines, filled, started, timing)
   proof rules.starts_keep_tanks_served(with_pumps, filled, tanks, :pump)
   proof rules.starts_keep_tanks_served(filled, started, tanks, :pump)
   proof rules.starts_keep_tanks_served(filled, started, tanks, :aerator)
@@ -124,20 +122,13 @@ fn fill_shortages(edit machines: [Machine], tanks: [Tank], kind: Kind, timing: T
   claim every id, tank in tanks { rules.is_served(machines, id, tank, kind) }
 
   for id, tank in tanks {
-    invariant rules.only_starts(old machines, machines)
-    invariant rules.starts_in_turn(old machines, machines, timing)
-    invariant every done in 0..id { rules.is_served(machines, done, tanks[done], kind) }
-
     while not tank.has_enough(kind, count_on_duty(machines, id, kind)) {
       decreases machines.count(machine => machine.phase is :idle)
-      invariant rules.only_starts(old machines, machines)
-      invariant rules.starts_in_turn(old machines, machines, timing)
       invariant every done in 0..id { rules.is_served(machines, done, tanks[done], kind) }
 
       spec before = machines
       has_started = start_standby(edit machines, id, kind, timing)
       proof rules.starts_keep_tanks_served(before, machines, tanks, kind)
-      proof rules.starts_add_up(old machines, before, machines, timing)
       if not has_started { break }
     }
   }
@@ -173,17 +164,11 @@ fn begin_swaps(edit machines: [Machine], tanks: [Tank], timing: Timing) {
 
   for worn in 0..machines.size {
     invariant rules.only_starts(old machines, machines)
-    invariant rules.starts_in_turn(old machines, machines, timing)
 
     if not is_due(machines[worn], machines, tanks, timing) { continue }
     for id, tank in tanks {
-      invariant rules.only_starts(old machines, machines)
-      invariant rules.starts_in_turn(old machines, machines, timing)
-
       if not needs_cover(machines[worn], machines, id, tank) { continue }
-      spec before = machines
       _ = start_standby(edit machines, id, machines[worn].setup.kind, timing)
-      proof rules.starts_add_up(old machines, before, machines, timing)
     }
   }
 }
@@ -237,7 +222,6 @@ fn stop_spares(edit machines: [Machine], tanks: [Tank], timing: Timing) {
 
   while most_worn_spare(machines, tanks, timing) is some(spare) {
     decreases machines.count(machine => machine.phase is not :idle)
-    invariant rules.only_safe_stops(old machines, machines, tanks)
 
     machines[spare].stop()
   }

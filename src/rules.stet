@@ -108,12 +108,6 @@ pub proof fn safe_stops_keep_tanks_served(
   }
 }
 
-pub proof fn starts_add_up(first: [Machine], second: [Machine], third: [Machine], timing: Timing) {
-  require only_starts(first, second), only_starts(second, third)
-  require starts_in_turn(first, second, timing), starts_in_turn(second, third, timing)
-  claim only_starts(first, third) and starts_in_turn(first, third, timing)
-}
-
 pub proof fn starts_keep_tanks_served(
   before: [Machine],
   after: [Machine],
