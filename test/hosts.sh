@@ -14,3 +14,6 @@ dist/test_api
 compile daemon
 dist/daemon > dist/daemon.out 2>&1
 diff hosts/c/daemon.expected dist/daemon.out
+
+compile test_large
+dist/test_large
