@@ -85,6 +85,11 @@ export fn Hatchery.running_time(self, machine: MachineId) -> Duration? {
 
 // Reports what a pump's own meter reads now.
 export fn Hatchery.report_flow(edit self, pump: MachineId, flow: Flow) fails BadReport {
+  claim succeeds == (0 <= pump < @machines.size and @machines[pump].setup.kind is :pump)
+  claim if succeeds {
+    @machines[pump].meter.pending is some(lowest) and lowest <= flow
+  }
+
   edit metered = @machines.get(pump) else fail :no_such_machine
   if metered.setup.kind is not :pump { fail :not_a_pump }
   metered.report_flow(flow)
@@ -139,7 +144,17 @@ export fn Hatchery.problems(self) -> List<Problem> { @pager.problems() }
 export fn Hatchery.step(edit self, now: Duration) -> List<Instruction> {
   spec before = old self
   claim terminates
+  claim @last_step == now and @timing == before.timing
   claim @machines.size == before.machines.size and @tanks.size == before.tanks.size
+
+  // The daemon can index its arrays by what it's told to switch.
+  claim every told in result {
+    match told {
+      :start(id) | :stop(id) => 0 <= id < @machines.size
+      :pause_feeding(id) | :resume_feeding(id) => 0 <= id < @tanks.size
+      :call_keeper(_) => true
+    }
+  }
 
   // The instructions say exactly which machines have started and stopped.
   claim every id, machine in @machines {
@@ -161,6 +176,17 @@ export fn Hatchery.step(edit self, now: Duration) -> List<Instruction> {
         and machine.phase is :working
         and before.machines[id].phase is not :working {
       machine.meter.good_for is some(span) and span >= @timing.steady_flow
+    }
+  }
+
+  // It stops counting at a low reading, or when its meter has been quiet for too long.
+  claim every id, machine in @machines {
+    meter = before.machines[id].meter
+    if machine.setup.kind is :pump and machine.phase is :working {
+      match meter.pending {
+        some(flow) => flow >= machine.setup.min_flow
+        none => meter.age + time_between(before.last_step, now) <= @timing.flow_silence
+      }
     }
   }
 
@@ -237,7 +263,7 @@ export fn Hatchery.step(edit self, now: Duration) -> List<Instruction> {
 // Lists the starts before the stops, so that a tank's water is interrupted as little as it can be.
 fn switches(was_running: [Bool], machines: [Machine]) -> List<Instruction> {
   require was_running.size == machines.size
-  claim every told in result { told is :start(_) | :stop(_) }
+  claim every told in result { told is :start(id) | :stop(id) and 0 <= id < machines.size }
   claim every id, machine in machines {
     result.has(:start(id)) == (machine.is_running() and not was_running[id])
       and result.has(:stop(id)) == (was_running[id] and not machine.is_running())
@@ -254,7 +280,10 @@ fn switches(was_running: [Bool], machines: [Machine]) -> List<Instruction> {
 
 fn feeding_changes(old_oxygen: [OxygenState], tanks: [Tank]) -> List<Instruction> {
   require old_oxygen.size == tanks.size
-  claim every told in result { told is :pause_feeding(_) | :resume_feeding(_) }
+  claim every told in result {
+    told is :pause_feeding(id) | :resume_feeding(id) and 0 <= id < tanks.size
+  }
+
   claim every id, tank in tanks {
     result.has(:pause_feeding(id)) == (tank.oxygen is :low and old_oxygen[id] is not :low)
       and result.has(:resume_feeding(id)) == (tank.oxygen is :fine and old_oxygen[id] is not :fine)
@@ -272,5 +301,7 @@ fn feeding_changes(old_oxygen: [OxygenState], tanks: [Tank]) -> List<Instruction
 // If the clock is set back, that step takes no time. Refusing it would leave the fish unwatched
 // until the clock caught up.
 fn time_between(last_step: Duration?, now: Duration) -> Duration {
+  claim result == max(now - (last_step else now), 0s)
+
   if last_step is some(last) and last <= now { now - last } else { 0s }
 }

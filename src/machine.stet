@@ -48,9 +48,17 @@ pub fn Machine.new(setup: MachineSetup, timing: Timing) -> Machine {
 
 pub fn Machine.serves(self, tank: TankId, kind: Kind) -> Bool { @setup.serves(tank, kind) }
 
-pub fn Machine.is_running(self) -> Bool { @phase is not :idle }
+pub fn Machine.is_running(self) -> Bool {
+  claim result == (@phase is :proving | :working | :failing)
 
-pub fn Machine.has_fault(self) -> Bool { @fault is not :clear }
+  @phase is not :idle
+}
+
+pub fn Machine.has_fault(self) -> Bool {
+  claim result == (@fault is :reported | :clearing)
+
+  @fault is not :clear
+}
 
 pub fn Machine.is_rested(self, timing: Timing) -> Bool {
   @phase is :idle and @since_switch >= timing.rest
