@@ -24,3 +24,26 @@
 5. Among equally suitable rested machines, the one with the fewest running minutes starts first.
 6. The keeper is called about every problem, as soon as it's known.
 7. A daemon that follows the instructions has its relays as the library believes them to be.
+
+## Other rules
+- A machine is swapped once it has run `swap_lead` longer, over its life, than a rested standby. So a
+  new pump among old ones stays on duty until it has caught up, and the old ones aren't exercised.
+- A shared machine is swapped only if each tank that depends on it has such a standby.
+- Standbys start in this order: rested, not yet rested, and then pumps that have lost their flow.
+  Within each, the least worn goes first, and a tie goes to the one that's listed first.
+- Tanks get their standbys in the order they're listed. If a later tank's shared pump makes an earlier
+  choice needless, the extra machine stops after `min_run`.
+- Of the machines that can be spared, the most worn stops first. A sound one runs for at least `min_run`.
+- One low flow reading brings in a standby and calls the keeper, so the daemon should smooth a noisy meter.
+- A pump that lost its flow stays out of the rota until it's reported mended, or proves its flow again.
+- A stopped pump's meter is ignored.
+- Of several readings between two steps, the lowest counts. A negative one is just low, and oxygen over
+  100 mg/L is refused as a sensor's error code.
+- After low oxygen or silence, feeding resumes and the standbys stand down once readings have stayed at
+  `recovered_oxygen` for `oxygen_recovery`. A restart forgets that wait, and which pumps lost their flow.
+- The first step tells the daemon to pause or resume feeding in every tank. A sensor that hasn't
+  reported by then is silent.
+- A fault that comes and goes between two steps still stops a running machine. On an idle one it's ignored.
+- A call is repeated every `reminder` until it's acknowledged. An acknowledgement lasts until that
+  problem ends.
+- If the clock goes back, that step counts as taking no time. A jump forward counts as real time.
