@@ -239,6 +239,23 @@ export fn Hatchery.step(edit self, now: Duration) -> List<Instruction> {
     }
   }
 
+  // A machine can't go on proving for ever, and a failing pump or a low reading is a problem.
+  claim every id, machine in @machines {
+    if before.machines[id].is_running() and machine.phase is :proving {
+      machine.since_switch < @timing.proving
+    }
+  }
+
+  claim every machine in @machines {
+    if machine.phase is :failing { machine.is_suspect }
+  }
+
+  claim every id, tank in @tanks {
+    if before.tanks[id].sensor.pending is some(level) and level < tank.setup.low_oxygen.units {
+      tank.has_read_low
+    }
+  }
+
   // The keeper is called about each problem, unless they know of it or have just been called.
   claim every problem in keeper.find_problems(@tanks, @machines) {
     result.has(:call_keeper(problem))

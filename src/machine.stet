@@ -93,6 +93,13 @@ pub fn Machine.advance(edit self, elapsed: Duration, timing: Timing) {
     @meter.good_for is some(span) and span >= timing.steady_flow
   }
 
+  claim if @setup.kind is :pump and @phase is :working {
+    match old @meter.pending {
+      some(flow) => flow >= @setup.min_flow
+      none => old @meter.age + elapsed <= @meter.patience
+    }
+  }
+
   claim if @phase is :proving { old @phase is :proving and @since_switch < timing.proving }
   claim if @phase is :failing { @is_suspect }
 
