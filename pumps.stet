@@ -51,6 +51,30 @@ pub type Hatchery {
     @machines.map(machine => machine.phase) == (old @machines).map(machine => machine.phase)
       and @tanks.map(tank => tank.oxygen) == (old @tanks).map(tank => tank.oxygen)
   }
+  // Only a step moves the time on.
+  claim every method except [step] {
+    @last_step == old @last_step
+      and @machines.map(machine => (machine.running_time, machine.since_switch))
+        == (old @machines).map(machine => (machine.running_time, machine.since_switch))
+  }
+  // Between steps, each thing that the library knows is changed only by the call that reports it.
+  claim every method except [step, report_oxygen] { identical(@tanks, old @tanks) }
+  claim every method except [step, report_flow] {
+    @machines.map(machine => machine.meter) == (old @machines).map(machine => machine.meter)
+  }
+  claim every method except [step, report_fault, clear_fault] {
+    @machines.map(machine => machine.fault) == (old @machines).map(machine => machine.fault)
+  }
+  claim every method except [step, report_mended] {
+    @machines.map(machine => machine.is_suspect)
+      == (old @machines).map(machine => machine.is_suspect)
+  }
+  // No call changes the hatchery's description, which the other claims are stated in terms of.
+  claim every method {
+    @timing == old @timing
+      and @tanks.map(tank => tank.setup) == (old @tanks).map(tank => tank.setup)
+      and @machines.map(machine => machine.setup) == (old @machines).map(machine => machine.setup)
+  }
 
 // Begins to look after a hatchery. The lists are copied.
 export fn Hatchery.new(
@@ -86,8 +110,10 @@ export fn Hatchery.running_time(self, machine: MachineId) -> Duration? {
 // Reports what a pump's own meter reads now.
 export fn Hatchery.report_flow(edit self, pump: MachineId, flow: Flow) fails BadReport {
   claim succeeds == (0 <= pump < @machines.size and @machines[pump].setup.kind is :pump)
+  claim if fails { identical(self, old self) }
+  claim rules.changes_only(pump, old @machines, @machines)
   claim if succeeds {
-    @machines[pump].meter.pending is some(lowest) and lowest <= flow
+    @machines[pump].meter.has_noted(flow, (old @machines)[pump].meter)
   }
 
   edit metered = @machines.get(pump) else fail :no_such_machine
@@ -99,8 +125,12 @@ export fn Hatchery.report_flow(edit self, pump: MachineId, flow: Flow) fails Bad
 // over 100 mg/L is refused, so a sensor that gives only those counts as silent.
 export fn Hatchery.report_oxygen(edit self, tank: TankId, level: Oxygen) fails BadReport {
   claim succeeds == (0 <= tank < @tanks.size and level <= setup.max_oxygen)
+  claim if fails { identical(self, old self) }
+  claim rules.changes_only(tank, old @tanks, @tanks)
   claim if succeeds {
-    @tanks[tank].sensor.pending is some(lowest) and lowest <= level.units
+    was = (old @tanks)[tank]
+    @tanks[tank].sensor.has_noted(level.units, was.sensor)
+      and @tanks[tank].has_read_low == was.has_read_low
   }
 
   edit measured = @tanks.get(tank) else fail :no_such_tank
@@ -112,6 +142,8 @@ export fn Hatchery.report_oxygen(edit self, tank: TankId, level: Oxygen) fails B
 // again until `clear_fault`.
 export fn Hatchery.report_fault(edit self, machine: MachineId) fails BadReport {
   claim succeeds == (0 <= machine < @machines.size)
+  claim if fails { identical(self, old self) }
+  claim rules.changes_only(machine, old @machines, @machines)
   claim if succeeds { @machines[machine].fault is :reported }
 
   edit faulty = @machines.get(machine) else fail :no_such_machine
@@ -121,12 +153,25 @@ export fn Hatchery.report_fault(edit self, machine: MachineId) fails BadReport {
 // Reports that a machine has no fault now. It does nothing to one that had none, so it can be
 // called at every poll.
 export fn Hatchery.clear_fault(edit self, machine: MachineId) fails BadReport {
+  claim succeeds == (0 <= machine < @machines.size)
+  claim if fails { identical(self, old self) }
+  claim rules.changes_only(machine, old @machines, @machines)
+  claim if succeeds {
+    @machines[machine].fault
+      == if (old @machines)[machine].fault is :clear { :clear } else { :clearing }
+  }
+
   edit sound = @machines.get(machine) else fail :no_such_machine
   sound.clear_fault()
 }
 
 // Reports that the keeper has seen to a pump that lost its flow, so that it takes its turn again.
 export fn Hatchery.report_mended(edit self, pump: MachineId) fails BadReport {
+  claim succeeds == (0 <= pump < @machines.size and @machines[pump].setup.kind is :pump)
+  claim if fails { identical(self, old self) }
+  claim rules.changes_only(pump, old @machines, @machines)
+  claim if succeeds { not @machines[pump].is_suspect }
+
   edit mended = @machines.get(pump) else fail :no_such_machine
   if mended.setup.kind is not :pump { fail :not_a_pump }
   mended.clear_suspicion()

@@ -36,6 +36,12 @@ pub spec fn is_served(machines: [Machine], id: TankId, tank: Tank, kind: Kind) -
     or every machine in machines { not (reaches(machine, id, kind) and is_available(machine)) }
 }
 
+// Every tank or machine but the one that's named is as it was.
+pub spec fn changes_only<T: Exact>(named: Int, before: [T], after: [T]) -> Bool {
+  before.size == after.size
+    and every id in 0..before.size { id == named or identical(after[id], before[id]) }
+}
+
 // All that a start or a stop should leave alone is as it was.
 pub spec fn is_same_machine(before: Machine, after: Machine) -> Bool {
   after.setup == before.setup

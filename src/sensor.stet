@@ -19,6 +19,11 @@ pub type Sensor {
 
 pub fn Sensor.new(good_level: Int, patience: Duration) -> Sensor { Sensor { good_level, patience } }
 
+// It's as it was `before`, except that `value` is pending, unless a lower reading already was.
+pub spec fn Sensor.has_noted(self, value: Int, before: Sensor) -> Bool {
+  self == Sensor { ..before, pending: min(before.pending else value, value) }
+}
+
 pub fn Sensor.report(edit self, value: Int) {
   claim @pending is some(lowest) and lowest <= value
   claim if old @pending is some(earlier) { @pending is some(lowest) and lowest <= earlier }

@@ -112,6 +112,26 @@ test "a pump that has been mended gets its turn again" {
   expect rig.run_until(1h + 1s) == [(1h, :start(0)), (1h, :stop(1))]
 }
 
+test "mending one pump leaves another out of the rota" {
+  var rig = Rig([tank()], [pump(), pump(1h), pump(2h)])
+  rig.flows = [0, 0, 100]
+  _ = rig.run_until(1h)
+  rig.hatchery.report_mended(1)
+  rig.hatchery.report_fault(2)
+  expect rig.run_until(1h + 1s) == [(1h, :start(1)), (1h, :stop(2))]
+  expect rig.hatchery.problems() == [:no_flow(0), :fault(2)]
+}
+
+test "reporting a pump mended doesn't hide a dip while it's proving its flow" {
+  var rig = Rig([tank()], [pump(), pump(1h)])
+  _ = rig.run_until(1m)
+  rig.flows[0] = 0
+  _ = rig.run_until(61s)
+  rig.hatchery.report_flow(1, 99)
+  rig.hatchery.report_mended(1)
+  expect rig.run_until(10m) == [(67s, :stop(0))]  // Without the dip, that's at 66s.
+}
+
 test "of the machines that a restart finds running, the most worn extra ones stop" {
   machines = [pump(2h), pump(1h), pump(3h), aerator()]
   var rig = Rig([tank()], machines.map(machine => MachineSetup { ..machine, is_running: true }))
