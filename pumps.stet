@@ -69,6 +69,7 @@ pub type Hatchery {
     @machines.map(machine => machine.is_suspect)
       == (old @machines).map(machine => machine.is_suspect)
   }
+  claim every method except [step, acknowledge] { identical(@pager, old @pager) }
   // No call changes the hatchery's description, which the other claims are stated in terms of.
   claim every method {
     @timing == old @timing
@@ -91,6 +92,7 @@ export fn Hatchery.new(
           and machine.running_time == machines[id].running_time
       }
       and every tank in result.tanks { tank.oxygen is :unknown and tank.sensor.reading is none }
+      and every problem: Problem { result.pager.last_call(problem) is none }
   }
 
   setup.check(tanks, machines, timing)
@@ -179,10 +181,26 @@ export fn Hatchery.report_mended(edit self, pump: MachineId) fails BadReport {
 
 // Reports that the keeper knows of a problem, so they aren't called about it again unless it ends
 // and comes back. It does nothing if the problem is already over.
-export fn Hatchery.acknowledge(edit self, problem: Problem) { @pager.acknowledge(problem) }
+export fn Hatchery.acknowledge(edit self, problem: Problem) {
+  claim @pager.last_call(problem)
+    == if (old @pager).last_call(problem) is none { none } else { some(:acknowledged) }
+
+  // Answering one call hushes no other.
+  claim every other: Problem {
+    other == problem or @pager.last_call(other) == (old @pager).last_call(other)
+  }
+
+  @pager.acknowledge(problem)
+}
 
 // Returns all that was wrong at the last step, whether or not it has been acknowledged.
-export fn Hatchery.problems(self) -> List<Problem> { @pager.problems() }
+export fn Hatchery.problems(self) -> List<Problem> {
+  claim every problem: Problem {
+    result.has(problem) == (@pager.last_call(problem) is not none)
+  }
+
+  @pager.problems()
+}
 
 // Decides what has to change, and assumes that the daemon does all of it, in order. Call it about
 // once a second. `now` is the time on a monotonic clock, from any origin.
@@ -305,6 +323,18 @@ export fn Hatchery.step(edit self, now: Duration) -> List<Instruction> {
   claim every problem in keeper.find_problems(@tanks, @machines) {
     result.has(:call_keeper(problem))
       or before.pager.can_wait(problem, time_between(before.last_step, now), @timing.reminder)
+  }
+
+  // The record of calls is true: a step notes each call that it makes, and acknowledges none.
+  claim every problem: Problem {
+    if @pager.last_call(problem) is some(call) {
+      if result.has(:call_keeper(problem)) {
+        call == :unanswered(0s)
+      } else {
+        before.pager.last_call(problem) is some(earlier)
+          and call == earlier.aged(time_between(before.last_step, now))
+      }
+    }
   }
 
   elapsed = time_between(@last_step, now)

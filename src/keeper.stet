@@ -58,12 +58,21 @@ pub fn find_problems(tanks: [Tank], machines: [Machine]) -> List<Problem> {
 }
 
 // An unanswered call holds how long ago it was made.
-type Call = unanswered(Duration) | acknowledged
+pub type Call = unanswered(Duration) | acknowledged
+
+pub spec fn Call.aged(self, elapsed: Duration) -> Call {
+  match self {
+    :unanswered(ago) => :unanswered(ago + elapsed)
+    :acknowledged => :acknowledged
+  }
+}
 
 // The last call about each problem that's still going on.
 pub type Pager { calls: Map<Problem, Call> }
 
 pub fn Pager.new() -> Pager { Pager { calls: Map() } }
+
+pub spec fn Pager.last_call(self, problem: Problem) -> Call? { @calls.get(problem) }
 
 pub fn Pager.problems(self) -> List<Problem> { @calls.keys() }
 
@@ -88,8 +97,19 @@ pub fn Pager.advance(
   elapsed: Duration,
   reminder: Duration,
 ) -> List<Problem> {
-  claim every problem in problems {
-    result.has(problem) or (old self).can_wait(problem, elapsed, reminder)
+  claim every problem: Problem {
+    result.has(problem)
+      == (problems.has(problem) and not (old self).can_wait(problem, elapsed, reminder))
+  }
+
+  claim every problem: Problem {
+    match @last_call(problem) {
+      none => not problems.has(problem)
+      some(call) if result.has(problem) => call == :unanswered(0s)
+      some(call) => problems.has(problem)
+        and (old self).last_call(problem) is some(earlier)
+        and call == earlier.aged(elapsed)
+    }
   }
 
   var calls = Map<Problem, Call>(), due = List<Problem>()

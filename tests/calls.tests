@@ -22,6 +22,15 @@ test "a call is repeated until it's acknowledged" {
   expect rig.hatchery.problems() == [:fault(1)]
 }
 
+test "answering a call about a pump doesn't stop the reminders of low oxygen elsewhere" {
+  var rig = Rig([tank(), tank()], [pump(0h, [0]), pump(0h, [0]), pump(0h, [1])])
+  rig.hatchery.report_fault(1)
+  rig.oxygen[1] = 4.00
+  expect rig.calls_until(1m) == [(0m, :low_oxygen(1)), (0m, :fault(1))]
+  rig.hatchery.acknowledge(:fault(1))
+  expect rig.calls_until(25m) == [(10m, :low_oxygen(1)), (20m, :low_oxygen(1))]
+}
+
 test "a problem that ends and comes back gets a new call" {
   var rig = Rig([tank()], [pump(), pump()])
   rig.hatchery.report_fault(1)
