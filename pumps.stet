@@ -206,6 +206,7 @@ export fn Hatchery.problems(self) -> List<Problem> {
 // once a second. `now` is the time on a monotonic clock, from any origin.
 export fn Hatchery.step(edit self, now: Duration) -> List<Instruction> {
   spec before = old self
+  spec passed = time_between(before.last_step, now)
   claim terminates
   claim @last_step == now and @timing == before.timing
   claim @machines.size == before.machines.size and @tanks.size == before.tanks.size
@@ -233,6 +234,19 @@ export fn Hatchery.step(edit self, now: Duration) -> List<Instruction> {
     }
   }
 
+  // Each sensor's record follows its readings and the clock. A started pump's begins afresh.
+  claim every id, tank in @tanks { tank.sensor.follows(before.tanks[id].sensor, passed) }
+  claim every id, machine in @machines {
+    was = before.machines[id]
+    if was.is_running() and was.fault is :clear { machine.meter.follows(was.meter, passed) }
+  }
+
+  claim every id, machine in @machines {
+    if result.has(:start(id)) {
+      machine.meter.pending is none and machine.meter.reading is none
+    }
+  }
+
   // A pump comes to count as working only by a steady run of good readings.
   claim every id, machine in @machines {
     if machine.setup.kind is :pump
@@ -248,7 +262,7 @@ export fn Hatchery.step(edit self, now: Duration) -> List<Instruction> {
     if machine.setup.kind is :pump and machine.phase is :working {
       match meter.pending {
         some(flow) => flow >= machine.setup.min_flow
-        none => meter.age + time_between(before.last_step, now) <= @timing.flow_silence
+        none => meter.age + passed <= @timing.flow_silence
       }
     }
   }
@@ -278,8 +292,7 @@ export fn Hatchery.step(edit self, now: Duration) -> List<Instruction> {
   // Wear is the time spent running.
   claim every id, machine in @machines {
     was = before.machines[id]
-    machine.running_time
-      == was.running_time + if was.is_running() { time_between(before.last_step, now) } else { 0s }
+    machine.running_time == was.running_time + if was.is_running() { passed } else { 0s }
   }
 
   // Feeding is paused and resumed exactly as the oxygen becomes low and fine.
@@ -295,11 +308,24 @@ export fn Hatchery.step(edit self, now: Duration) -> List<Instruction> {
     if sensor.pending is some(level) {
       if level < tank.setup.low_oxygen.units { tank.oxygen is :low }
     } else {
-      if sensor.age + time_between(before.last_step, now) > @timing.oxygen_silence
-          or sensor.reading is none {
+      if sensor.age + passed > @timing.oxygen_silence or sensor.reading is none {
         tank.oxygen is :low
       }
     }
+  }
+
+  // Feeding stays paused for the whole recovery time, and no longer. Nothing else pauses it.
+  claim every id, tank in @tanks {
+    tank.oxygen is not :unknown
+      and (tank.oxygen is :fine)
+        == if before.tanks[id].oxygen is :low {
+          tank.sensor.reading is some(level)
+            and level >= max(tank.setup.low_oxygen, tank.setup.recovered_oxygen).units
+            and tank.sensor.good_for is some(span)
+            and span >= @timing.oxygen_recovery
+        } else {
+          tank.sensor.reading is some(level) and level >= tank.setup.low_oxygen.units
+        }
   }
 
   // A machine can't go on proving for ever, and a failing pump or a low reading is a problem.
@@ -321,8 +347,7 @@ export fn Hatchery.step(edit self, now: Duration) -> List<Instruction> {
 
   // The keeper is called about each problem, unless they know of it or have just been called.
   claim every problem in keeper.find_problems(@tanks, @machines) {
-    result.has(:call_keeper(problem))
-      or before.pager.can_wait(problem, time_between(before.last_step, now), @timing.reminder)
+    result.has(:call_keeper(problem)) or before.pager.can_wait(problem, passed, @timing.reminder)
   }
 
   // The record of calls is true: a step notes each call that it makes, and acknowledges none.
@@ -331,8 +356,7 @@ export fn Hatchery.step(edit self, now: Duration) -> List<Instruction> {
       if result.has(:call_keeper(problem)) {
         call == :unanswered(0s)
       } else {
-        before.pager.last_call(problem) is some(earlier)
-          and call == earlier.aged(time_between(before.last_step, now))
+        before.pager.last_call(problem) is some(earlier) and call == earlier.aged(passed)
       }
     }
   }

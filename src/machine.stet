@@ -83,6 +83,8 @@ pub fn Machine.advance(edit self, elapsed: Duration, timing: Timing) {
   claim @setup == old @setup and @meter.patience == old @meter.patience
   claim @running_time == old @running_time + if (old self).is_running() { elapsed } else { 0s }
 
+  claim if @is_running() { @meter.follows(old @meter, elapsed) }
+
   // Only a fault stops it here, and a fault ends only when it has been cleared.
   claim @is_running() == ((old self).is_running() and not @has_fault())
   claim if old @fault is :reported { @fault is :reported }

@@ -13,7 +13,7 @@ pub fn update(edit machines: [Machine], tanks: [Tank], timing: Timing) {
   claim every id, machine in machines {
     was = (old machines)[id]
     identical(machine, was)
-      or (rules.is_available(was) and machine.phase is :proving)
+      or (rules.is_available(was) and rules.has_just_started(machine))
       or (was.phase is not :idle
         and machine.phase is :idle
         and rules.is_covered(machine, machines, tanks))

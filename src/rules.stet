@@ -14,6 +14,13 @@ pub spec fn is_available(machine: Machine) -> Bool {
   machine.phase is :idle and machine.fault is :clear
 }
 
+pub spec fn has_just_started(machine: Machine) -> Bool {
+  machine.phase is :proving
+    and machine.since_switch == 0s
+    and machine.meter.pending is none
+    and machine.meter.reading is none
+}
+
 pub spec fn working(machines: [Machine], tank: TankId, kind: Kind) -> Int {
   machines.count(machine => reaches(machine, tank, kind) and machine.phase is :working)
 }
@@ -47,6 +54,7 @@ pub spec fn is_same_machine(before: Machine, after: Machine) -> Bool {
   after.setup == before.setup
     and after.running_time == before.running_time
     and after.meter.patience == before.meter.patience
+    and (before.phase is :idle or after.meter == before.meter)
     and after.fault == before.fault
 }
 
@@ -55,7 +63,7 @@ pub spec fn only_starts(before: [Machine], after: [Machine]) -> Bool {
   before.size == after.size and every id in 0..before.size {
     identical(after[id], before[id])
       or (is_available(before[id])
-        and after[id].phase is :proving
+        and has_just_started(after[id])
         and is_same_machine(before[id], after[id]))
   }
 }

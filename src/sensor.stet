@@ -34,8 +34,25 @@ pub fn Sensor.report(edit self, value: Int) {
 // Drops all the readings so far.
 pub fn Sensor.forget(edit self) { self = Sensor(@good_level, @patience) }
 
+// It's what a step should make of `before`, and of the reading that was pending there, if any.
+pub spec fn Sensor.follows(self, before: Sensor, elapsed: Duration) -> Bool {
+  gap = before.age + elapsed
+  is_late = gap > before.patience
+  @pending is none and match before.pending {
+    none if is_late => @age == gap and @reading is none and @good_for is none
+    none => @age == gap and @reading == before.reading and @good_for == before.good_for
+    some(value) => @age == 0s and @reading == value and match before.good_for {
+      _ if value < before.good_level => @good_for is none
+      some(span) if not is_late => @good_for == span + gap
+      else => @good_for == 0s
+    }
+  }
+}
+
 // Accounts for the time and the reports since the last step.
 pub fn Sensor.advance(edit self, elapsed: Duration) {
+  claim @follows(old self, elapsed)
+
   // A new reading is believed. An old one is believed until the sensor has been quiet for too long.
   claim if old @pending is some(value) {
     @reading == value and @age == 0s

@@ -15,6 +15,7 @@ pub type Tank {
   // separately, so that acknowledging a broken sensor doesn't hush a real shortage later.
   pub readonly has_read_low: Bool = false,
 }
+  claim @sensor.good_level == @setup.recovered_oxygen.units
 
 pub fn Tank.new(setup: TankSetup, timing: Timing) -> Tank {
   Tank { setup, sensor: Sensor(setup.recovered_oxygen.units, timing.oxygen_silence) }
@@ -25,6 +26,7 @@ pub fn Tank.report_oxygen(edit self, level: Oxygen) { @sensor.report(level.units
 // Accounts for the time and the reports since the last step.
 pub fn Tank.advance(edit self, elapsed: Duration, timing: Timing) {
   claim @setup == old @setup and @oxygen is not :unknown
+  claim @sensor.follows(old @sensor, elapsed)
 
   // Oxygen is low if the sensor is silent or reads low. Otherwise it's fine, once it has recovered.
   claim (@oxygen is :fine)
