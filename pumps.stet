@@ -211,12 +211,16 @@ export fn Hatchery.step(edit self, now: Duration) -> List<Instruction> {
   claim @last_step == now and @timing == before.timing
   claim @machines.size == before.machines.size and @tanks.size == before.tanks.size
 
-  // The daemon can index its arrays by what it's told to switch.
+  // The daemon can index its arrays by any tank or machine that it's told of.
   claim every told in result {
     match told {
       :start(id) | :stop(id) => 0 <= id < @machines.size
       :pause_feeding(id) | :resume_feeding(id) => 0 <= id < @tanks.size
-      :call_keeper(_) => true
+      :call_keeper(problem) => match problem {
+        :low_oxygen(id) | :silent_oxygen_sensor(id) => 0 <= id < @tanks.size
+        :short_of_pumps(id) | :short_of_aerators(id) => 0 <= id < @tanks.size
+        :no_flow(id) | :fault(id) => 0 <= id < @machines.size
+      }
     }
   }
 
@@ -345,9 +349,17 @@ export fn Hatchery.step(edit self, now: Duration) -> List<Instruction> {
     }
   }
 
-  // The keeper is called about each problem, unless they know of it or have just been called.
-  claim every problem in keeper.find_problems(@tanks, @machines) {
-    result.has(:call_keeper(problem)) or before.pager.can_wait(problem, passed, @timing.reminder)
+  // The keeper is called about each problem, unless they know of it or have just been called, and
+  // about nothing else.
+  claim every problem: Problem {
+    result.has(:call_keeper(problem))
+      == (problem.is_real(@tanks, @machines)
+        and not before.pager.can_wait(problem, passed, @timing.reminder))
+  }
+
+  // `problems` lists the real ones, so one that has ended is new if it comes back.
+  claim every problem: Problem {
+    (@pager.last_call(problem) is not none) == problem.is_real(@tanks, @machines)
   }
 
   // The record of calls is true: a step notes each call that it makes, and acknowledges none.

@@ -17,24 +17,24 @@ pub type Problem =
   | no_flow(MachineId)
   | fault(MachineId)
 
+// Its tank or machine exists, and has that problem now.
+pub spec fn Problem.is_real(self, tanks: [Tank], machines: [Machine]) -> Bool {
+  match self {
+    :low_oxygen(id) => 0 <= id < tanks.size and tanks[id].has_read_low
+    :silent_oxygen_sensor(id) => 0 <= id < tanks.size and tanks[id].sensor.reading is none
+    :short_of_pumps(id) =>
+      0 <= id < tanks.size and rules.on_duty(machines, id, :pump) < tanks[id].setup.duty_pumps
+    :short_of_aerators(id) =>
+      0 <= id < tanks.size and rules.on_duty(machines, id, :aerator) < tanks[id].setup.duty_aerators
+    :no_flow(id) => 0 <= id < machines.size and machines[id].is_suspect
+    :fault(id) => 0 <= id < machines.size and machines[id].fault is not :clear
+  }
+}
+
 // Lists what's wrong, once the standbys have been started. The tanks come first, as they're more
 // urgent.
 pub fn find_problems(tanks: [Tank], machines: [Machine]) -> List<Problem> {
-  claim every id, tank in tanks {
-    (if tank.has_read_low { result.has(:low_oxygen(id)) })
-      and (if tank.sensor.reading is none { result.has(:silent_oxygen_sensor(id)) })
-      and (if rules.on_duty(machines, id, :pump) < tank.setup.duty_pumps {
-        result.has(:short_of_pumps(id))
-      })
-      and (if rules.on_duty(machines, id, :aerator) < tank.setup.duty_aerators {
-        result.has(:short_of_aerators(id))
-      })
-  }
-
-  claim every id, machine in machines {
-    (if machine.is_suspect { result.has(:no_flow(id)) })
-      and (if machine.fault is not :clear { result.has(:fault(id)) })
-  }
+  claim every problem: Problem { result.has(problem) == problem.is_real(tanks, machines) }
 
   var problems = List<Problem>()
   for id, tank in tanks {
