@@ -33,6 +33,9 @@ pub type Hatchery {
 }
   claim every tank in @tanks { tank.sensor.patience == @timing.oxygen_silence }
   claim every machine in @machines { machine.meter.patience == @timing.flow_silence }
+  claim every machine in @machines {
+    if machine.setup.kind is :aerator { machine.is_judged_by_time(@timing) }
+  }
   // No other call loses a fault or a low reading before a step has acted on it.
   claim every method except [step, clear_fault] {
     every id, was in old @machines {
@@ -90,8 +93,20 @@ export fn Hatchery.new(
       and every id, machine in result.machines {
         machine.is_running() == machines[id].is_running
           and machine.running_time == machines[id].running_time
+          and machine.phase is :idle | :proving
+          and machine.since_switch == (if machine.is_running() { 0s } else { timing.rest })
+          and machine.fault is :clear
+          and not machine.is_suspect
+          and machine.meter.pending is none
+          and machine.meter.reading is none
       }
-      and every tank in result.tanks { tank.oxygen is :unknown and tank.sensor.reading is none }
+      and every tank in result.tanks {
+        tank.oxygen is :unknown
+          and not tank.has_read_low
+          and tank.sensor.pending is none
+          and tank.sensor.reading is none
+      }
+      and result.last_step is none
       and every problem: Problem { result.pager.last_call(problem) is none }
   }
 
@@ -299,6 +314,13 @@ export fn Hatchery.step(edit self, now: Duration) -> List<Instruction> {
     machine.running_time == was.running_time + if was.is_running() { passed } else { 0s }
   }
 
+  // A rest, a run and a proving time are each counted from the last start or stop.
+  claim every id, machine in @machines {
+    was = before.machines[id]
+    machine.since_switch
+      == if machine.is_running() == was.is_running() { was.since_switch + passed } else { 0s }
+  }
+
   // Feeding is paused and resumed exactly as the oxygen becomes low and fine.
   claim every id, tank in @tanks {
     was = before.tanks[id].oxygen
@@ -349,6 +371,34 @@ export fn Hatchery.step(edit self, now: Duration) -> List<Instruction> {
     }
   }
 
+  // What the calls are based on is true. A tank has read low from a low reading until it's fed
+  // again.
+  claim every id, tank in @tanks {
+    tank.has_read_low
+      == ((tank.sensor.reading is some(level) and level < tank.setup.low_oxygen.units)
+        or (before.tanks[id].has_read_low and tank.oxygen is :low))
+  }
+
+  // A pump is suspect from when it fails until it proves its flow, even if this step stops it.
+  claim every id, machine in @machines {
+    was = before.machines[id]
+    if was.is_running() and was.fault is :clear {
+      earned = was.earned_phase(machine.meter, passed, @timing)
+      (machine.phase == earned or machine.phase is :idle)
+        and machine.is_suspect == (earned is :failing or (earned is :proving and was.is_suspect))
+    } else {
+      machine.phase is :idle | :proving and machine.is_suspect == was.is_suspect
+    }
+  }
+
+  // A step invents no fault. One that has come and gone since the last step still stops a machine.
+  claim every id, machine in @machines {
+    was = before.machines[id]
+    machine.fault
+        == (if was.fault is :clearing and not was.is_running() { :clear } else { was.fault })
+      and (machine.fault is :clear or not machine.is_running())
+  }
+
   // The keeper is called about each problem, unless they know of it or have just been called, and
   // about nothing else.
   claim every problem: Problem {
@@ -380,7 +430,16 @@ export fn Hatchery.step(edit self, now: Duration) -> List<Instruction> {
   old_oxygen = @tanks.map(tank => tank.oxygen)
   for edit tank in @tanks { tank.advance(elapsed, @timing) }
   for edit machine in @machines { machine.advance(elapsed, @timing) }
+  spec advanced = @machines
   rota.update(edit @machines, @tanks, @timing)
+
+  // The rota leaves a running pump's meter alone. Saying so here saves the prover a long search.
+  prove every id, was in before.machines {
+    if was.is_running() and was.fault is :clear {
+      advanced[id].meter.follows(was.meter, passed) and @machines[id].meter == advanced[id].meter
+    }
+  }
+
   calls = @pager.advance(keeper.find_problems(@tanks, @machines), elapsed, @timing.reminder)
 
   switches(was_running, @machines)

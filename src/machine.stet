@@ -78,6 +78,29 @@ pub fn Machine.clear_fault(edit self) {
 
 pub fn Machine.clear_suspicion(edit self) { @is_suspect = false }
 
+// The phase that a running machine has earned, `elapsed` later, if its meter is then `meter`.
+pub spec fn Machine.earned_phase(self, meter: Sensor, elapsed: Duration, timing: Timing) -> Phase {
+  is_time_up = @since_switch + elapsed >= timing.proving
+  match (@setup.kind, @phase) {
+    (:aerator, _) => if is_time_up { :working } else { :proving }
+    (:pump, :working) => if meter.reading is some(flow) and flow >= @setup.min_flow {
+      :working
+    } else {
+      :failing
+    }
+    (:pump, _) if meter.good_for is some(span) and span >= timing.steady_flow => :working
+    (:pump, :proving) if not is_time_up => :proving
+    (:pump, _) => :failing
+  }
+}
+
+// An aerator has no flow to lose, and counts as working only after the proving time.
+pub spec fn Machine.is_judged_by_time(self, timing: Timing) -> Bool {
+  not @is_suspect
+    and @phase is not :failing
+    and (@phase is not :working or @since_switch >= timing.proving)
+}
+
 // Accounts for the time and the reports since the last step.
 pub fn Machine.advance(edit self, elapsed: Duration, timing: Timing) {
   claim @setup == old @setup and @meter.patience == old @meter.patience

@@ -16,6 +16,7 @@ pub fn update(edit machines: [Machine], tanks: [Tank], timing: Timing) {
       or (rules.is_available(was) and rules.has_just_started(machine))
       or (was.phase is not :idle
         and machine.phase is :idle
+        and machine.since_switch == 0s
         and rules.is_covered(machine, machines, tanks))
   }
 

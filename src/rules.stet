@@ -56,6 +56,7 @@ pub spec fn is_same_machine(before: Machine, after: Machine) -> Bool {
     and after.meter.patience == before.meter.patience
     and (before.phase is :idle or after.meter == before.meter)
     and after.fault == before.fault
+    and after.is_suspect == before.is_suspect
 }
 
 // All that has changed is that available machines have started.
@@ -105,6 +106,7 @@ pub spec fn only_safe_stops(before: [Machine], after: [Machine], tanks: [Tank]) 
     identical(after[id], before[id])
       or (before[id].phase is :working | :failing
         and after[id].phase is :idle
+        and after[id].since_switch == 0s
         and is_same_machine(before[id], after[id])
         and is_covered(after[id], after, tanks))
   }

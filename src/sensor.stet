@@ -36,6 +36,8 @@ pub fn Sensor.forget(edit self) { self = Sensor(@good_level, @patience) }
 
 // It's what a step should make of `before`, and of the reading that was pending there, if any.
 pub spec fn Sensor.follows(self, before: Sensor, elapsed: Duration) -> Bool {
+  opaque
+
   gap = before.age + elapsed
   is_late = gap > before.patience
   @pending is none and match before.pending {
