@@ -253,6 +253,15 @@ export fn Hatchery.step(edit self, now: Duration) -> List<Instruction> {
     }
   }
 
+  // A sound machine runs for at least `min_run`, and is stopped as soon as it can be spared.
+  claim every id, machine in @machines {
+    if result.has(:stop(id)) and machine.fault is :clear and not machine.is_suspect {
+      before.machines[id].since_switch + passed >= @timing.min_run
+    }
+  }
+
+  claim every machine in @machines { not rules.is_needless(machine, @machines, @tanks, @timing) }
+
   // Each sensor's record follows its readings and the clock. A started pump's begins afresh.
   claim every id, tank in @tanks { tank.sensor.follows(before.tanks[id].sensor, passed) }
   claim every id, machine in @machines {

@@ -14,7 +14,7 @@ pub fn update(edit machines: [Machine], tanks: [Tank], timing: Timing) {
     was = (old machines)[id]
     identical(machine, was)
       or (rules.is_available(was) and rules.has_just_started(machine))
-      or (was.phase is not :idle
+      or (rules.may_stop(was, timing)
         and machine.phase is :idle
         and machine.since_switch == 0s
         and rules.is_covered(machine, machines, tanks))
@@ -24,6 +24,8 @@ pub fn update(edit machines: [Machine], tanks: [Tank], timing: Timing) {
   claim every id, tank in tanks {
     rules.is_served(machines, id, tank, :pump) and rules.is_served(machines, id, tank, :aerator)
   }
+
+  claim every machine in machines { not rules.is_needless(machine, machines, tanks, timing) }
 
   fill_shortages(edit machines, tanks, :pump, timing)
   spec with_pumps = machines
@@ -176,19 +178,7 @@ fn begin_swaps(edit machines: [Machine], tanks: [Tank], timing: Timing) {
 
 // Returns whether a machine is running, and every tank that it serves can do without it.
 fn is_spare(machine: Machine, machines: [Machine], tanks: [Tank], timing: Timing) -> Bool {
-  claim if result { machine.phase is :working | :failing }
-  claim if result {
-    every id, tank in tanks {
-      if rules.reaches(machine, id, machine.setup.kind) {
-        rules.suffices(
-          rules.working(machines, id, machine.setup.kind)
-            - (if machine.phase is :working { 1 } else { 0 }),
-          tank,
-          machine.setup.kind,
-        )
-      }
-    }
-  }
+  claim result == rules.is_needless(machine, machines, tanks, timing)
 
   if not (machine.phase is :failing or machine.has_done_min_run(timing)) { return false }
 
@@ -207,6 +197,10 @@ fn most_worn_spare(machines: [Machine], tanks: [Tank], timing: Timing) -> Machin
     0 <= id < machines.size and is_spare(machines[id], machines, tanks, timing)
   }
 
+  claim if result is none {
+    every machine in machines { not rules.is_needless(machine, machines, tanks, timing) }
+  }
+
   var worst: MachineId? = none
   for id, machine in machines {
     if worst is some(rival) and machine.running_time <= machines[rival].running_time { continue }
@@ -220,6 +214,11 @@ fn most_worn_spare(machines: [Machine], tanks: [Tank], timing: Timing) -> Machin
 // each be spare only while the other runs.
 fn stop_spares(edit machines: [Machine], tanks: [Tank], timing: Timing) {
   claim rules.only_safe_stops(old machines, machines, tanks)
+  claim every id, was in old machines {
+    identical(machines[id], was) or rules.may_stop(was, timing)
+  }
+
+  claim every machine in machines { not rules.is_needless(machine, machines, tanks, timing) }
 
   while most_worn_spare(machines, tanks, timing) is some(spare) {
     decreases machines.count(machine => machine.phase is not :idle)

@@ -100,6 +100,28 @@ pub spec fn is_covered(stopped: Machine, machines: [Machine], tanks: [Tank]) -> 
   }
 }
 
+// A machine that has lost its flow may be stopped at any time, and a sound one after `min_run`.
+pub spec fn may_stop(machine: Machine, timing: Timing) -> Bool {
+  machine.phase is :failing
+    or (machine.phase is :working and machine.since_switch >= timing.min_run)
+}
+
+// It may be stopped, and each tank that it serves has enough others that are known to deliver.
+pub spec fn is_needless(
+  machine: Machine,
+  machines: [Machine],
+  tanks: [Tank],
+  timing: Timing,
+) -> Bool {
+  kind = machine.setup.kind
+  own_share = if machine.phase is :working { 1 } else { 0 }
+  may_stop(machine, timing) and every id, tank in tanks {
+    if reaches(machine, id, kind) {
+      suffices(working(machines, id, kind) - own_share, tank, kind)
+    }
+  }
+}
+
 // All that has changed is that machines have stopped which no tank depends on.
 pub spec fn only_safe_stops(before: [Machine], after: [Machine], tanks: [Tank]) -> Bool {
   before.size == after.size and every id in 0..before.size {
