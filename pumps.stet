@@ -317,6 +317,17 @@ export fn Hatchery.step(edit self, now: Duration) -> List<Instruction> {
     }
   }
 
+  // Wear is shared in every tank. A swap that's due is left for the next step only if this one has
+  // just started or stopped a machine of that kind in one of the same tanks.
+  claim every worn in @machines {
+    if rules.is_overdue(worn, @machines, @tanks, @timing) {
+      any id, other in @machines {
+        rules.are_neighbours(worn.setup, other.setup)
+          and (result.has(:start(id)) or result.has(:stop(id)))
+      }
+    }
+  }
+
   // Wear is the time spent running.
   claim every id, machine in @machines {
     was = before.machines[id]

@@ -26,6 +26,11 @@ pub fn update(edit machines: [Machine], tanks: [Tank], timing: Timing) {
   }
 
   claim every machine in machines { not rules.is_needless(machine, machines, tanks, timing) }
+  claim every machine in machines {
+    if rules.is_overdue(machine, machines, tanks, timing) {
+      not rules.is_undisturbed(machine, old machines, machines)
+    }
+  }
 
   fill_shortages(edit machines, tanks, :pump, timing)
   spec with_pumps = machines
@@ -40,6 +45,16 @@ pub fn update(edit machines: [Machine], tanks: [Tank], timing: Timing) {
   proof rules.starts_keep_tanks_served(filled, started, tanks, :aerator)
   proof rules.safe_stops_keep_tanks_served(started, machines, tanks, :pump)
   proof rules.safe_stops_keep_tanks_served(started, machines, tanks, :aerator)
+  prove every id, machine in machines {
+    if rules.is_undisturbed(machine, old machines, machines) {
+      not rules.is_overdue(machine, machines, tanks, timing)
+    }
+  } by {
+    prove rules.is_undisturbed(machine, filled, started)
+    prove rules.is_undisturbed(machine, filled, machines)
+    rules.only_neighbours_matter(machine, filled, machines, tanks, timing)
+    prove if machine.phase is :working { identical(machine, filled[id]) }
+  }
 }
 
 // Counts the machines that deliver to a tank, or still have time to prove that they do.
@@ -113,6 +128,14 @@ fn start_standby(edit machines: [Machine], tank: TankId, kind: Kind, timing: Tim
     not (rules.reaches(machine, tank, kind) and rules.is_available(machine))
   }
 
+  claim if result {
+    any id, was in old machines {
+      rules.reaches(was, tank, kind) and was.phase is :idle and machines[id].phase is :proving
+    }
+  } else {
+    identical(machines, old machines)
+  }
+
   standby = next_standby(machines, tank, kind, timing) else return false
   machines[standby].start()
   true
@@ -140,6 +163,8 @@ fn fill_shortages(edit machines: [Machine], tanks: [Tank], kind: Kind, timing: T
 // Returns whether a tank would be short without this working machine. A replacement that's still
 // proving counts, so that a swap is begun only once.
 fn needs_cover(machine: Machine, machines: [Machine], id: TankId, tank: Tank) -> Bool {
+  claim result == rules.depends_on(machine, machines, id, tank)
+
   kind = machine.setup.kind
   machine.serves(id, kind) and not tank.has_enough(kind, count_on_duty(machines, id, kind) - 1)
 }
@@ -147,6 +172,8 @@ fn needs_cover(machine: Machine, machines: [Machine], id: TankId, tank: Tank) ->
 // Returns whether each tank that depends on a machine has a rested standby that's well behind it in
 // wear. If one tank had none, the machine couldn't stop, and starting the others would be a waste.
 fn is_due(machine: Machine, machines: [Machine], tanks: [Tank], timing: Timing) -> Bool {
+  claim result == rules.can_rest(machine, machines, tanks, timing)
+
   if not machine.has_done_min_run(timing) { return false }
 
   for id, tank in tanks {
@@ -164,15 +191,44 @@ fn is_due(machine: Machine, machines: [Machine], tanks: [Tank], timing: Timing) 
 fn begin_swaps(edit machines: [Machine], tanks: [Tank], timing: Timing) {
   claim rules.only_starts(old machines, machines)
   claim rules.starts_in_turn(old machines, machines, timing)
+  claim every was in old machines {
+    if rules.is_overdue(was, old machines, tanks, timing) {
+      not rules.is_undisturbed(was, old machines, machines)
+    }
+  }
 
   for worn in 0..machines.size {
     invariant rules.only_starts(old machines, machines)
-
-    if not is_due(machines[worn], machines, tanks, timing) { continue }
-    for id, tank in tanks {
-      if not needs_cover(machines[worn], machines, id, tank) { continue }
-      _ = start_standby(edit machines, id, machines[worn].setup.kind, timing)
+    invariant every done in 0..worn {
+      if rules.is_overdue((old machines)[done], old machines, tanks, timing) {
+        not rules.is_undisturbed((old machines)[done], old machines, machines)
+      }
     }
+
+    spec before = machines
+    begin_swap(edit machines, worn, tanks, timing)
+    proof rules.only_neighbours_matter((old machines)[worn], old machines, before, tanks, timing)
+  }
+}
+
+fn begin_swap(edit machines: [Machine], worn: MachineId, tanks: [Tank], timing: Timing) {
+  require 0 <= worn < machines.size
+  claim rules.only_starts(old machines, machines)
+  claim rules.starts_in_turn(old machines, machines, timing)
+  claim if rules.is_overdue((old machines)[worn], old machines, tanks, timing) {
+    not rules.is_undisturbed((old machines)[worn], old machines, machines)
+  }
+
+  if not is_due(machines[worn], machines, tanks, timing) { return }
+  for id, tank in tanks {
+    invariant rules.only_starts(old machines, machines)
+    invariant not rules.is_undisturbed((old machines)[worn], old machines, machines)
+      or (identical(machines, old machines) and every done in 0..id {
+        not rules.depends_on((old machines)[worn], old machines, done, tanks[done])
+      })
+
+    if not needs_cover(machines[worn], machines, id, tank) { continue }
+    _ = start_standby(edit machines, id, machines[worn].setup.kind, timing)
   }
 }
 

@@ -2,7 +2,7 @@
 // code, so that a slip there doesn't also change what's claimed.
 
 import ./machine { Machine }
-import ./setup { Kind, TankId }
+import ./setup { Kind, MachineSetup, TankId }
 import ./tank { Tank }
 import ./timing { Timing }
 
@@ -19,6 +19,10 @@ pub spec fn has_just_started(machine: Machine) -> Bool {
     and machine.since_switch == 0s
     and machine.meter.pending is none
     and machine.meter.reading is none
+}
+
+pub spec fn is_rested_and_sound(machine: Machine, timing: Timing) -> Bool {
+  is_available(machine) and not machine.is_suspect and machine.since_switch >= timing.rest
 }
 
 pub spec fn working(machines: [Machine], tank: TankId, kind: Kind) -> Int {
@@ -71,9 +75,7 @@ pub spec fn only_starts(before: [Machine], after: [Machine]) -> Bool {
 
 // `other` could have done the job that `chosen` was started for, and was rested and sound.
 pub spec fn was_as_suitable(other: Machine, chosen: Machine, timing: Timing) -> Bool {
-  is_available(other)
-    and not other.is_suspect
-    and other.since_switch >= timing.rest
+  is_rested_and_sound(other, timing)
     and other.setup.kind == chosen.setup.kind
     and every tank in chosen.setup.tanks { other.setup.tanks.has(tank) }
 }
@@ -131,6 +133,64 @@ pub spec fn only_safe_stops(before: [Machine], after: [Machine], tanks: [Tank]) 
         and after[id].since_switch == 0s
         and is_same_machine(before[id], after[id])
         and is_covered(after[id], after, tanks))
+  }
+}
+
+// The tank would be short without `worn`, even if every machine that's still proving came good.
+pub spec fn depends_on(worn: Machine, machines: [Machine], id: TankId, tank: Tank) -> Bool {
+  kind = worn.setup.kind
+  reaches(worn, id, kind) and not suffices(on_duty(machines, id, kind) - 1, tank, kind)
+}
+
+pub spec fn can_relieve(standby: Machine, worn: Machine, id: TankId, timing: Timing) -> Bool {
+  reaches(standby, id, worn.setup.kind)
+    and is_rested_and_sound(standby, timing)
+    and worn.running_time - standby.running_time >= timing.swap_lead
+}
+
+// It has done its minimum run, and each tank that depends on it has a standby that can relieve it.
+pub spec fn can_rest(worn: Machine, machines: [Machine], tanks: [Tank], timing: Timing) -> Bool {
+  worn.phase is :working and worn.since_switch >= timing.min_run and every id, tank in tanks {
+    if depends_on(worn, machines, id, tank) {
+      any standby in machines { can_relieve(standby, worn, id, timing) }
+    }
+  }
+}
+
+// It can rest, and its swap hasn't been begun.
+pub spec fn is_overdue(worn: Machine, machines: [Machine], tanks: [Tank], timing: Timing) -> Bool {
+  can_rest(worn, machines, tanks, timing)
+    and any id, tank in tanks { depends_on(worn, machines, id, tank) }
+}
+
+// They're of the same kind, and have a tank in common.
+pub spec fn are_neighbours(a: MachineSetup, b: MachineSetup) -> Bool {
+  a.kind == b.kind and any tank in a.tanks { b.tanks.has(tank) }
+}
+
+// None of a machine's neighbours has been started or stopped.
+pub spec fn is_undisturbed(worn: Machine, before: [Machine], after: [Machine]) -> Bool {
+  before.size == after.size and every id in 0..before.size {
+    after[id].setup == before[id].setup
+      and (identical(after[id], before[id]) or not are_neighbours(worn.setup, before[id].setup))
+  }
+}
+
+pub proof fn only_neighbours_matter(
+  worn: Machine,
+  before: [Machine],
+  after: [Machine],
+  tanks: [Tank],
+  timing: Timing,
+) {
+  claim if is_undisturbed(worn, before, after) {
+    is_overdue(worn, before, tanks, timing) == is_overdue(worn, after, tanks, timing)
+  }
+
+  if not is_undisturbed(worn, before, after) { return }
+  kind = worn.setup.kind
+  prove every id in 0..tanks.size {
+    if reaches(worn, id, kind) { on_duty(before, id, kind) == on_duty(after, id, kind) }
   }
 }
 

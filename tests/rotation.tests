@@ -13,6 +13,18 @@ test "a pump is swapped when it's six hours ahead, and runs until the new one ha
   expect rig.run_until(7h) == [(0s, :start(0)), (6h, :start(1)), (6h + 6s, :stop(0))]
 }
 
+test "each tank's own machines take turns, whichever tank it is" {
+  worn = each(0..3)
+  var machines = List<MachineSetup>()
+  for id in 0..3 { machines += [pump(0h, [id]), aerator(0h, [id])] }
+  machines[2 * worn].running_time = 6h
+  machines[2 * worn + 1].running_time = 6h
+  machines += [pump(0h, [worn]), aerator(0h, [worn])]
+  var rig = Rig([tank(1, 1), tank(1, 1), tank(1, 1)], running(6, machines))
+  expect rig.run_until(1h)
+    == [(300s, :start(6)), (300s, :start(7)), (306s, :stop(2 * worn)), (330s, :stop(2 * worn + 1))]
+}
+
 test "an aerator runs until its replacement has run for the proving time" {
   var rig = Rig([tank(1, 1)], running(2, [pump(), aerator(6h), aerator()]))
   expect rig.run_until(1h) == [(5m, :start(2)), (5m + 30s, :stop(1))]
