@@ -8,7 +8,7 @@ import ./src/keeper { Pager, Problem }
 import ./src/machine { Machine }
 import ./src/rota
 import ./src/rules
-import ./src/setup { BadSetup, Flow, MachineId, MachineSetup, Oxygen, TankId, TankSetup }
+import ./src/setup { BadSetup, Flow, Kind, MachineId, MachineSetup, Oxygen, TankId, TankSetup }
 import ./src/tank { OxygenState, Tank }
 import ./src/timing { Timing }
 
@@ -317,6 +317,30 @@ export fn Hatchery.step(edit self, now: Duration) -> List<Instruction> {
     }
   }
 
+  // A machine is started only for a tank that would be short, or for a swap. A swap takes a rested,
+  // sound machine that's `swap_lead` behind one that was running.
+  claim every id, machine in @machines {
+    kind = machine.setup.kind
+    is_for_shortage = any at, tank in @tanks {
+      rules.reaches(machine, at, kind)
+        and not rules.suffices(
+          rules.still_on_duty(before.machines, @machines, at, kind),
+          tank,
+          kind,
+        )
+    }
+
+    is_for_swap = not machine.is_suspect
+      and before.machines[id].since_switch + passed >= @timing.rest
+      and any at, worn in @machines {
+        before.machines[at].is_running()
+          and rules.are_neighbours(worn.setup, machine.setup)
+          and worn.running_time - machine.running_time >= @timing.swap_lead
+      }
+
+    if result.has(:start(id)) { is_for_shortage or is_for_swap }
+  }
+
   // Wear is shared in every tank. A swap that's due is left for the next step only if this one has
   // just started or stopped a machine of that kind in one of the same tanks.
   claim every worn in @machines {
@@ -457,6 +481,12 @@ export fn Hatchery.step(edit self, now: Duration) -> List<Instruction> {
   prove every id, was in before.machines {
     if was.is_running() and was.fault is :clear {
       advanced[id].meter.follows(was.meter, passed) and @machines[id].meter == advanced[id].meter
+    }
+  }
+
+  prove every id in 0..@tanks.size {
+    every kind: Kind {
+      rules.still_on_duty(before.machines, @machines, id, kind) <= rules.on_duty(advanced, id, kind)
     }
   }
 

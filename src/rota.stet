@@ -32,15 +32,27 @@ pub fn update(edit machines: [Machine], tanks: [Tank], timing: Timing) {
     }
   }
 
+  claim every id, was in old machines {
+    if was.phase is :idle and machines[id].phase is not :idle {
+      rules.is_needed(was, old machines, tanks) or rules.is_relief(was, old machines, timing)
+    }
+  }
+
   fill_shortages(edit machines, tanks, :pump, timing)
   spec with_pumps = machines
   fill_shortages(edit machines, tanks, :aerator, timing)
   spec filled = machines
+  proof rules.starts_keep_tanks_served(with_pumps, filled, tanks, :pump)
   begin_swaps(edit machines, tanks, timing)
   spec started = machines
   stop_spares(edit machines, tanks, timing)
 
-  proof rules.starts_keep_tanks_served(with_pumps, filled, tanks, :pump)
+  prove every id in 0..tanks.size {
+    rules.on_duty(with_pumps, id, :aerator) >= rules.on_duty(old machines, id, :aerator)
+  } by {
+    rules.starts_add_to_duty(old machines, with_pumps, id, :aerator)
+  }
+
   proof rules.starts_keep_tanks_served(filled, started, tanks, :pump)
   proof rules.starts_keep_tanks_served(filled, started, tanks, :aerator)
   proof rules.safe_stops_keep_tanks_served(started, machines, tanks, :pump)
@@ -136,6 +148,10 @@ fn start_standby(edit machines: [Machine], tank: TankId, kind: Kind, timing: Tim
     identical(machines, old machines)
   }
 
+  claim every id, was in old machines {
+    identical(machines[id], was) or next_standby(old machines, tank, kind, timing) == id
+  }
+
   standby = next_standby(machines, tank, kind, timing) else return false
   machines[standby].start()
   true
@@ -146,6 +162,9 @@ fn fill_shortages(edit machines: [Machine], tanks: [Tank], kind: Kind, timing: T
   claim rules.only_starts(old machines, machines)
   claim rules.starts_in_turn(old machines, machines, timing)
   claim every id, tank in tanks { rules.is_served(machines, id, tank, kind) }
+  claim every id, was in old machines {
+    identical(machines[id], was) or rules.is_needed(was, old machines, tanks)
+  }
 
   for id, tank in tanks {
     while not tank.has_enough(kind, count_on_duty(machines, id, kind)) {
@@ -153,6 +172,7 @@ fn fill_shortages(edit machines: [Machine], tanks: [Tank], kind: Kind, timing: T
       invariant every done in 0..id { rules.is_served(machines, done, tanks[done], kind) }
 
       spec before = machines
+      proof rules.starts_add_to_duty(old machines, before, id, kind)
       has_started = start_standby(edit machines, id, kind, timing)
       proof rules.starts_keep_tanks_served(before, machines, tanks, kind)
       if not has_started { break }
@@ -189,6 +209,11 @@ fn is_due(machine: Machine, machines: [Machine], tanks: [Tank], timing: Timing) 
 // Starts replacements for the machines that are due a rest. That's all there is to a swap: once
 // they've proved themselves, the old machine is the most worn spare, and `stop_spares` stops it.
 fn begin_swaps(edit machines: [Machine], tanks: [Tank], timing: Timing) {
+  proved require rules.are_all_served(machines, tanks)
+  claim every id, was in old machines {
+    identical(machines[id], was) or rules.is_relief(was, old machines, timing)
+  }
+
   claim rules.only_starts(old machines, machines)
   claim rules.starts_in_turn(old machines, machines, timing)
   claim every was in old machines {
@@ -206,6 +231,8 @@ fn begin_swaps(edit machines: [Machine], tanks: [Tank], timing: Timing) {
     }
 
     spec before = machines
+    proof rules.starts_keep_tanks_served(old machines, before, tanks, :pump)
+    proof rules.starts_keep_tanks_served(old machines, before, tanks, :aerator)
     begin_swap(edit machines, worn, tanks, timing)
     proof rules.only_neighbours_matter((old machines)[worn], old machines, before, tanks, timing)
   }
@@ -213,6 +240,11 @@ fn begin_swaps(edit machines: [Machine], tanks: [Tank], timing: Timing) {
 
 fn begin_swap(edit machines: [Machine], worn: MachineId, tanks: [Tank], timing: Timing) {
   require 0 <= worn < machines.size
+  proved require rules.are_all_served(machines, tanks)
+  claim every id, was in old machines {
+    identical(machines[id], was) or rules.is_relief(was, old machines, timing)
+  }
+
   claim rules.only_starts(old machines, machines)
   claim rules.starts_in_turn(old machines, machines, timing)
   claim if rules.is_overdue((old machines)[worn], old machines, tanks, timing) {
@@ -227,7 +259,17 @@ fn begin_swap(edit machines: [Machine], worn: MachineId, tanks: [Tank], timing: 
         not rules.depends_on((old machines)[worn], old machines, done, tanks[done])
       })
 
+    invariant every at, was in old machines {
+      identical(machines[at], was) or rules.is_relief(was, old machines, timing)
+    }
+
+    proof rules.starts_add_to_duty(old machines, machines, id, machines[worn].setup.kind)
     if not needs_cover(machines[worn], machines, id, tank) { continue }
+    prove identical(machines[worn], (old machines)[worn])
+    prove rules.depends_on(machines[worn], old machines, id, tank)
+    prove any standby in machines { rules.can_relieve(standby, machines[worn], id, timing) }
+    prove next_standby(machines, id, machines[worn].setup.kind, timing) is some(next)
+      and rules.can_relieve(machines[next], machines[worn], id, timing)
     _ = start_standby(edit machines, id, machines[worn].setup.kind, timing)
   }
 }

@@ -33,6 +33,15 @@ pub spec fn on_duty(machines: [Machine], tank: TankId, kind: Kind) -> Int {
   machines.count(machine => reaches(machine, tank, kind) and machine.phase is :proving | :working)
 }
 
+// Those on duty `after` a step that were already running `before` it.
+pub spec fn still_on_duty(before: [Machine], after: [Machine], tank: TankId, kind: Kind) -> Int {
+  range_list(0, min(before.size, after.size)).count(
+    id => before[id].phase is not :idle
+      and reaches(after[id], tank, kind)
+      and after[id].phase is :proving | :working
+  )
+}
+
 // Whether this many machines are enough for a tank. With low oxygen, no number of aerators is.
 pub spec fn suffices(count: Int, tank: Tank, kind: Kind) -> Bool {
   match kind {
@@ -163,6 +172,27 @@ pub spec fn is_overdue(worn: Machine, machines: [Machine], tanks: [Tank], timing
     and any id, tank in tanks { depends_on(worn, machines, id, tank) }
 }
 
+// `standby` is rested and sound, and well behind a working machine in one of its tanks.
+pub spec fn is_relief(standby: Machine, machines: [Machine], timing: Timing) -> Bool {
+  any worn in machines {
+    worn.phase is :working and any id in worn.setup.tanks { can_relieve(standby, worn, id, timing) }
+  }
+}
+
+// One of a machine's tanks has too few on duty.
+pub spec fn is_needed(machine: Machine, machines: [Machine], tanks: [Tank]) -> Bool {
+  kind = machine.setup.kind
+  any id, tank in tanks {
+    reaches(machine, id, kind) and not suffices(on_duty(machines, id, kind), tank, kind)
+  }
+}
+
+pub spec fn are_all_served(machines: [Machine], tanks: [Tank]) -> Bool {
+  every id, tank in tanks {
+    is_served(machines, id, tank, :pump) and is_served(machines, id, tank, :aerator)
+  }
+}
+
 // They're of the same kind, and have a tank in common.
 pub spec fn are_neighbours(a: MachineSetup, b: MachineSetup) -> Bool {
   a.kind == b.kind and any tank in a.tanks { b.tanks.has(tank) }
@@ -191,6 +221,17 @@ pub proof fn only_neighbours_matter(
   kind = worn.setup.kind
   prove every id in 0..tanks.size {
     if reaches(worn, id, kind) { on_duty(before, id, kind) == on_duty(after, id, kind) }
+  }
+}
+
+pub proof fn starts_add_to_duty(before: [Machine], after: [Machine], id: TankId, kind: Kind) {
+  require only_starts(before, after)
+  claim if any at, was in before {
+    reaches(was, id, kind) and was.phase is :idle and after[at].phase is not :idle
+  } {
+    on_duty(after, id, kind) > on_duty(before, id, kind)
+  } else {
+    on_duty(after, id, kind) == on_duty(before, id, kind)
   }
 }
 
