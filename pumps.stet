@@ -86,6 +86,7 @@ export fn Hatchery.new(
   machines: [MachineSetup],
   timing: Timing = Timing {},
 ) -> Hatchery fails BadSetup {
+  claim succeeds == setup.is_workable(tanks, machines, timing)
   claim if succeeds {
     result.timing == timing
       and result.tanks.map(tank => tank.setup) == tanks
@@ -121,6 +122,9 @@ export fn Hatchery.new(
 // Returns how long a machine has run in its life, up to the last step, or none if there's no such
 // machine. Save it now and then, for the next setup.
 export fn Hatchery.running_time(self, machine: MachineId) -> Duration? {
+  claim result
+    == if 0 <= machine < @machines.size { some(@machines[machine].running_time) } else { none }
+
   @machines.get(machine)?.running_time
 }
 

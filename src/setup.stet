@@ -69,8 +69,36 @@ pub fn MachineSetup.serves(self, tank: TankId, kind: Kind) -> Bool {
   @kind == kind and @tanks.has(tank)
 }
 
+// All that the comments on the fields ask of a setup.
+pub spec fn is_workable(tanks: [TankSetup], machines: [MachineSetup], timing: Timing) -> Bool {
+  0s < timing.steady_flow < timing.proving <= timing.min_run
+    and timing.flow_silence > 0s
+    and timing.oxygen_silence > 0s
+    and timing.oxygen_recovery > 0s
+    and timing.rest > 0s
+    and timing.swap_lead > 0s
+    and timing.reminder > 0s
+    and every machine in machines {
+      machine.tanks.size > 0
+        and every tank in machine.tanks { 0 <= tank < tanks.size }
+        and (machine.kind is :aerator or machine.min_flow > 0)
+        and machine.running_time >= 0s
+    }
+    and every id, tank in tanks {
+      1 <= tank.duty_pumps <= count_installed(machines, id, :pump)
+        and 0 <= tank.duty_aerators <= count_installed(machines, id, :aerator)
+        and 0.00 < tank.low_oxygen <= tank.recovered_oxygen <= 100.00
+    }
+}
+
+spec fn count_installed(machines: [MachineSetup], tank: TankId, kind: Kind) -> Int {
+  machines.count(machine => machine.kind == kind and machine.tanks.has(tank))
+}
+
 // Fails with the first mistake that it finds.
 pub fn check(tanks: [TankSetup], machines: [MachineSetup], timing: Timing) fails BadSetup {
+  claim succeeds == is_workable(tanks, machines, timing)
+
   if not timing.is_valid() { fail :bad_timing }
 
   for id, machine in machines {
