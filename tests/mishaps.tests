@@ -44,33 +44,54 @@ fn random_hatchery(edit rng: random.Rng) -> (List<TankSetup>, List<MachineSetup>
 const flows: [Int?] = [none, 0, 99, 100, 100, 150]
 const oxygen_levels: [Oxygen?] = [none, 5.99, 6.00, 7.00, 7.00, 9.00]
 
+// Steps that come late, twice at one time, or after the clock has been set back or forward.
+const odd_ticks = [4s, 4s, 0s, -1s, -1h, 20s]
+
 fn cause_mishap(edit rig: Rig, edit referee: Referee, edit rng: random.Rng) {
   id = rng.below(referee.machines.size)
+  tank_id = rng.below(referee.tanks.size)
   is_pump = referee.machines[id].setup.kind is :pump
-  match rng.below(6) {
+  flow = flows[rng.below(flows.size)]
+  level = oxygen_levels[rng.below(oxygen_levels.size)]
+  match rng.below(9) {
     0 => set_fault(edit rig, edit referee, id, rng.below(2) == 0)
-    1 => if is_pump { rig.hatchery.report_mended(id) }
-    2 => rig.oxygen[rng.below(referee.tanks.size)] = oxygen_levels[rng.below(oxygen_levels.size)]
-    else => if is_pump { rig.flows[id] = flows[rng.below(flows.size)] }
+    1 => for has_fault in [true, false] { set_fault(edit rig, edit referee, id, has_fault) }
+    2 => if is_pump { rig.hatchery.report_mended(id) }
+    // A stray reading, beside the regular one.
+    3 => report_oxygen(edit rig, edit referee, tank_id, level)
+    4 => if is_pump { report_flow(edit rig, edit referee, id, flow) }
+    // A lasting change.
+    5 => rig.oxygen[tank_id] = level
+    else => if is_pump { rig.flows[id] = flow }
   }
 }
 
 fn set_fault(edit rig: Rig, edit referee: Referee, id: Int, has_fault: Bool) {
   if has_fault { rig.hatchery.report_fault(id) } else { rig.hatchery.clear_fault(id) }
-  referee.machines[id].has_fault = has_fault
+  referee.see_fault_line(id, has_fault)
+}
+
+fn report_flow(edit rig: Rig, edit referee: Referee, id: Int, reading: Int?) {
+  flow = reading else return
+  rig.hatchery.report_flow(id, flow)
+  referee.machines[id].new_flows.push(flow)
+}
+
+fn report_oxygen(edit rig: Rig, edit referee: Referee, id: Int, reading: Oxygen?) {
+  level = reading else return
+  rig.hatchery.report_oxygen(id, level)
+  referee.tanks[id].new_levels.push(level)
+}
+
+fn read_sensors(edit rig: Rig, edit referee: Referee) {
+  for id in 0..rig.flows.size { report_flow(edit rig, edit referee, id, rig.flows[id]) }
+  for id in 0..rig.oxygen.size { report_oxygen(edit rig, edit referee, id, rig.oxygen[id]) }
 }
 
 fn take_step(edit rig: Rig, edit referee: Referee, tick: Duration) {
-  for id, reading in rig.flows {
-    if reading is some(flow) { referee.machines[id].flows.push((rig.now, flow)) }
-  }
-
-  for id, reading in rig.oxygen {
-    if reading is some(level) { referee.tanks[id].last_oxygen = (rig.now, level) }
-  }
-
-  referee.judge(rig.history_until(rig.now + tick, tick).map(((_, instruction)) => instruction))
+  referee.judge(rig.hatchery.step(rig.now))
   for id, machine in referee.machines { expect rig.hatchery.running_time(id) == machine.worn }
+  rig.now += tick
   referee.wait(tick)
 }
 
@@ -78,10 +99,14 @@ test "the rules hold through any mishaps, and all is well once they're put right
   var rng = random.new(seed)
   (tanks, machines) = random_hatchery(edit rng)
   var rig = Rig(tanks, machines, brisk), referee = Referee(tanks, machines, brisk)
-  calm = 1 + rng.below(8)
+  calm = 2 + rng.below(14)
   for _ in 0..200 {
-    if rng.below(calm) == 0 { cause_mishap(edit rig, edit referee, edit rng) }
-    take_step(edit rig, edit referee, if rng.below(30) == 0 { 4s } else { 1s })
+    // Mishaps come both before and after the regular readings.
+    while rng.below(calm) == 0 { cause_mishap(edit rig, edit referee, edit rng) }
+    read_sensors(edit rig, edit referee)
+    while rng.below(calm) == 0 { cause_mishap(edit rig, edit referee, edit rng) }
+    tick = if rng.below(10) == 0 { odd_ticks[rng.below(odd_ticks.size)] } else { 1s }
+    take_step(edit rig, edit referee, tick)
   }
 
   for edit level in rig.oxygen { level = 9.00 }
@@ -90,8 +115,12 @@ test "the rules hold through any mishaps, and all is well once they're put right
     if machine.kind is :pump { rig.flows[id] = 100 }
   }
 
-  for _ in 0..20 { take_step(edit rig, edit referee, 1s) }
-  expect referee.tanks.all(seen => seen.is_fed)
+  for _ in 0..20 {
+    read_sensors(edit rig, edit referee)
+    take_step(edit rig, edit referee, 1s)
+  }
+
+  expect referee.tanks.all(seen => seen.is_fed == true)
 
   // Pumps that were stopped for lack of flow wait for the keeper.
   for problem in rig.hatchery.problems() {

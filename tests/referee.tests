@@ -12,19 +12,34 @@ pub data SeenMachine {
   worn: Duration,
   switched_at: Duration,
   has_fault: Bool = false,
-  // Its readings since it was last started.
+  // A fault was reported since the last step, while it was on. That counts even if it has cleared.
+  has_tripped: Bool = false,
+  // Its readings since the last step.
+  new_flows: List<Flow> = [],
+  // The lowest of each step's readings since it was last started.
   flows: List<(Duration, Flow)> = [],
   was_proved_last_step: Bool = false,
   was_proved_since_start: Bool = false,
   has_ever_faltered: Bool = false,
 }
 
-pub data SeenTank { setup: TankSetup, is_fed: Bool = true, last_oxygen: (Duration, Oxygen)? = none }
+fn SeenMachine.is_faulty(self) -> Bool { @has_fault or @has_tripped }
+
+pub data SeenTank {
+  setup: TankSetup,
+  // It's none until the daemon has been told either way.
+  is_fed: Bool? = none,
+  // Its readings since the last step.
+  new_levels: List<Oxygen> = [],
+  // The lowest of each step's readings.
+  levels: List<(Duration, Oxygen)> = [],
+}
 
 pub data Referee {
   tanks: List<SeenTank>,
   machines: List<SeenMachine>,
   timing: Timing,
+  // The time that has passed, which isn't what the daemon's clock says if that was set back.
   now: Duration = 0s,
   last_calls: Map<Problem, Duration> = Map(),
 }
@@ -42,7 +57,15 @@ pub fn Referee.new(tanks: [TankSetup], machines: [MachineSetup], timing: Timing)
   }
 }
 
-pub fn Referee.wait(edit self, time: Duration) {
+pub fn Referee.see_fault_line(edit self, id: Int, has_fault: Bool) {
+  edit machine = @machines[id]
+  machine.has_fault = has_fault
+  if has_fault and machine.is_on { machine.has_tripped = true }
+}
+
+// The daemon's clock has moved by `tick`. If that's backward, no time has passed.
+pub fn Referee.wait(edit self, tick: Duration) {
+  time = max(tick, 0s)
   @now += time
   for edit machine in @machines {
     if machine.is_on { machine.worn += time }
@@ -51,26 +74,45 @@ pub fn Referee.wait(edit self, time: Duration) {
 
 // Carries out one step's instructions, and checks every rule.
 pub fn Referee.judge(edit self, instructions: [Instruction]) {
+  @date_readings()
+  should_feed = @tanks.map(tank => some(@should_feed(tank)))
   for id in 0..@machines.size {
     if @has_faltered(@machines[id]) { @machines[id].has_ever_faltered = true }
   }
 
   for instruction in instructions { @obey(instruction) }
+  expect @tanks.map(tank => tank.is_fed) == should_feed
   for instruction in instructions {
     if instruction is :start(id) { @check_turn(@machines[id]) }
+    if instruction is :stop(id) and not @machines[id].is_faulty() {
+      @check_cover(@machines[id].setup)
+    }
   }
 
   for id, tank in @tanks { @check_tank(id, tank) }
   for id, machine in @machines {
-    if machine.has_fault { expect not machine.is_on and @was_called(:fault(id)) }
+    if machine.is_faulty() { expect not machine.is_on and @was_called(:fault(id)) }
     if @has_faltered(machine) { expect @was_called(:no_flow(id)) }
   }
 
   for id in 0..@machines.size {
     is_proved = @is_proved(@machines[id])
     edit machine = @machines[id]
+    machine.has_tripped = false
     machine.was_proved_last_step = is_proved
     machine.was_proved_since_start = machine.is_on and (is_proved or machine.was_proved_since_start)
+  }
+}
+
+fn Referee.date_readings(edit self) {
+  for edit machine in @machines {
+    if machine.new_flows.min() is some(lowest) { machine.flows.push((@now, lowest)) }
+    machine.new_flows.clear()
+  }
+
+  for edit tank in @tanks {
+    if tank.new_levels.min() is some(lowest) { tank.levels.push((@now, lowest)) }
+    tank.new_levels.clear()
   }
 }
 
@@ -83,10 +125,9 @@ fn Referee.obey(edit self, instruction: Instruction) {
     :stop(id) => {
       expect @machines[id].is_on
       @machines[id] = SeenMachine { ..@machines[id], is_on: false, switched_at: @now }
-      if not @machines[id].has_fault { @check_cover(@machines[id].setup) }
     }
-    :pause_feeding(id) => @tanks[id].is_fed = false
-    :resume_feeding(id) => @tanks[id].is_fed = true
+    :pause_feeding(id) => expect replace(edit @tanks[id].is_fed, false) != false
+    :resume_feeding(id) => expect replace(edit @tanks[id].is_fed, true) != true
     :call_keeper(problem) => @last_calls[problem] = @now
   }
 }
@@ -94,7 +135,7 @@ fn Referee.obey(edit self, instruction: Instruction) {
 fn Referee.check_cover(self, stopped: MachineSetup) {
   for tank in stopped.tanks {
     proved = @serving(tank, stopped.kind).count(machine => @is_proved(machine))
-    expect proved >= @duty(tank, stopped.kind)
+    expect proved >= @wanted(tank, stopped.kind)
   }
 }
 
@@ -103,26 +144,23 @@ fn Referee.check_turn(self, started: SeenMachine) {
   for other in @machines {
     is_alike = other.setup.kind == started.setup.kind and other.setup.tanks == started.setup.tanks
     is_rested = not other.is_on and @now - other.switched_at >= @timing.rest
-    if is_alike and is_rested and not other.has_fault and not other.has_ever_faltered {
+    if is_alike and is_rested and not other.is_faulty() and not other.has_ever_faltered {
       expect started.worn <= other.worn
     }
   }
 }
 
 fn Referee.check_tank(self, id: Int, tank: SeenTank) {
-  is_silent = not (tank.last_oxygen is some((at, _)) and @now - at <= @timing.oxygen_silence)
-  is_low = is_silent or (tank.last_oxygen is some((_, level)) and level < tank.setup.low_oxygen)
-  if is_low {
-    expect not tank.is_fed
-    expect @was_called(if is_silent { :silent_oxygen_sensor(id) } else { :low_oxygen(id) })
-    expect @serving(id, :aerator).all(machine => machine.is_on or machine.has_fault)
+  match @oxygen(tank) {
+    none => expect @was_called(:silent_oxygen_sensor(id))
+    some(level) => if level < tank.setup.low_oxygen { expect @was_called(:low_oxygen(id)) }
   }
 
   for kind in Kind.all {
     machines = @serving(id, kind)
     useful = machines.count(machine => machine.is_on and not @has_faltered(machine))
-    if useful < @duty(id, kind) + (if is_low { 1 } else { 0 }) {
-      expect machines.all(machine => machine.is_on or machine.has_fault)
+    if useful < @wanted(id, kind) {
+      expect machines.all(machine => machine.is_on or machine.is_faulty())
     }
 
     if useful < @duty(id, kind) {
@@ -139,6 +177,36 @@ fn Referee.duty(self, tank: Int, kind: Kind) -> Int {
   if kind is :pump { @tanks[tank].setup.duty_pumps } else { @tanks[tank].setup.duty_aerators }
 }
 
+// While feeding is paused, a tank wants one more pump, and more aerators than there are.
+fn Referee.wanted(self, tank: Int, kind: Kind) -> Int {
+  if @tanks[tank].is_fed == true { return @duty(tank, kind) }
+  if kind is :pump { @duty(tank, kind) + 1 } else { @machines.size + 1 }
+}
+
+// Returns none if the sensor is silent.
+fn Referee.oxygen(self, tank: SeenTank) -> Oxygen? {
+  (at, level) = try tank.levels.last()
+  if @now - at <= @timing.oxygen_silence { level } else { none }
+}
+
+// After a pause, it looks back through unbroken readings at the recovered level for a long enough
+// run.
+fn Referee.should_feed(self, tank: SeenTank) -> Bool {
+  if tank.is_fed != false {
+    return @oxygen(tank) is some(level) and level >= tank.setup.low_oxygen
+  }
+
+  (newest, _) = tank.levels.last() else return false
+  var later = @now
+  for (at, level) in reverse tank.levels {
+    if level < tank.setup.recovered_oxygen or later - at > @timing.oxygen_silence { return false }
+    if newest - at >= @timing.oxygen_recovery { return true }
+    later = at
+  }
+
+  false
+}
+
 fn Referee.was_called(self, problem: Problem) -> Bool {
   @last_calls.get(problem) is some(at) and @now - at < @timing.reminder
 }
@@ -146,7 +214,7 @@ fn Referee.was_called(self, problem: Problem) -> Bool {
 // Looks back from now, through good readings that aren't too far apart, for a long enough run. A
 // pump that was proved only needs a good, fresh reading: a late step isn't a silent meter.
 fn Referee.is_proved(self, machine: SeenMachine) -> Bool {
-  if not machine.is_on or machine.has_fault { return false }
+  if not machine.is_on or machine.is_faulty() { return false }
   if machine.setup.kind is :aerator { return @now - machine.switched_at >= @timing.proving }
 
   (newest, _) = machine.flows.last() else return false
@@ -163,5 +231,5 @@ fn Referee.is_proved(self, machine: SeenMachine) -> Bool {
 fn Referee.has_faltered(self, machine: SeenMachine) -> Bool {
   has_had_its_chance =
     machine.was_proved_since_start or @now - machine.switched_at >= @timing.proving
-  machine.is_on and not machine.has_fault and has_had_its_chance and not @is_proved(machine)
+  machine.is_on and not machine.is_faulty() and has_had_its_chance and not @is_proved(machine)
 }
