@@ -1,6 +1,7 @@
 // Runs random hatcheries through random mishaps, under the referee's eye.
 
 import random
+import /src/keeper { Problem }
 import /src/samples { aerator, pump, tank }
 import /src/setup { MachineSetup, Oxygen, TankSetup }
 import /src/timing { Timing }
@@ -53,15 +54,31 @@ fn cause_mishap(edit rig: Rig, edit referee: Referee, edit rng: random.Rng) {
   is_pump = referee.machines[id].setup.kind is :pump
   flow = flows[rng.below(flows.size)]
   level = oxygen_levels[rng.below(oxygen_levels.size)]
-  match rng.below(9) {
+  match rng.below(11) {
     0 => set_fault(edit rig, edit referee, id, rng.below(2) == 0)
     1 => for has_fault in [true, false] { set_fault(edit rig, edit referee, id, has_fault) }
-    2 => if is_pump { rig.hatchery.report_mended(id) }
+    2 => if is_pump {
+      rig.hatchery.report_mended(id)
+      referee.machines[id].is_suspect = false
+    }
     // A stray reading, beside the regular one.
     3 => report_oxygen(edit rig, edit referee, tank_id, level)
     4 => if is_pump { report_flow(edit rig, edit referee, id, flow) }
+    5 => if rng.choice(rig.hatchery.problems()) is some(problem) {
+      acknowledge(edit rig, edit referee, problem)
+    }
+    // This one may not have begun, or may be about a machine that doesn't exist.
+    6 => {
+      guesses = [
+        Problem.low_oxygen(tank_id),
+        :short_of_pumps(tank_id),
+        :no_flow(id),
+        :fault(id - 1),
+      ]
+      acknowledge(edit rig, edit referee, guesses[rng.below(guesses.size)])
+    }
     // A lasting change.
-    5 => rig.oxygen[tank_id] = level
+    7 => rig.oxygen[tank_id] = level
     else => if is_pump { rig.flows[id] = flow }
   }
 }
@@ -69,6 +86,11 @@ fn cause_mishap(edit rig: Rig, edit referee: Referee, edit rng: random.Rng) {
 fn set_fault(edit rig: Rig, edit referee: Referee, id: Int, has_fault: Bool) {
   if has_fault { rig.hatchery.report_fault(id) } else { rig.hatchery.clear_fault(id) }
   referee.see_fault_line(id, has_fault)
+}
+
+fn acknowledge(edit rig: Rig, edit referee: Referee, problem: Problem) {
+  rig.hatchery.acknowledge(problem)
+  referee.see_acknowledgement(problem)
 }
 
 fn report_flow(edit rig: Rig, edit referee: Referee, id: Int, reading: Int?) {
@@ -91,6 +113,7 @@ fn read_sensors(edit rig: Rig, edit referee: Referee) {
 fn take_step(edit rig: Rig, edit referee: Referee, tick: Duration) {
   referee.judge(rig.hatchery.step(rig.now))
   for id, machine in referee.machines { expect rig.hatchery.running_time(id) == machine.worn }
+  expect Set.of(rig.hatchery.problems()) == Set.of(referee.last_calls.keys())
   rig.now += tick
   referee.wait(tick)
 }

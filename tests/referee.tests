@@ -20,7 +20,8 @@ pub data SeenMachine {
   flows: List<(Duration, Flow)> = [],
   was_proved_last_step: Bool = false,
   was_proved_since_start: Bool = false,
-  has_ever_faltered: Bool = false,
+  // It has faltered, and has neither proved its flow nor been mended since.
+  is_suspect: Bool = false,
 }
 
 fn SeenMachine.is_faulty(self) -> Bool { @has_fault or @has_tripped }
@@ -33,6 +34,8 @@ pub data SeenTank {
   new_levels: List<Oxygen> = [],
   // The lowest of each step's readings.
   levels: List<(Duration, Oxygen)> = [],
+  // There has been a low reading since it was last fed.
+  has_read_low: Bool = false,
 }
 
 pub data Referee {
@@ -41,7 +44,9 @@ pub data Referee {
   timing: Timing,
   // The time that has passed, which isn't what the daemon's clock says if that was set back.
   now: Duration = 0s,
+  // The problems that the last step should have found, each with the time of its last call.
   last_calls: Map<Problem, Duration> = Map(),
+  acknowledged: Set<Problem> = Set(),
 }
 
 pub fn Referee.new(tanks: [TankSetup], machines: [MachineSetup], timing: Timing) -> Referee {
@@ -63,6 +68,10 @@ pub fn Referee.see_fault_line(edit self, id: Int, has_fault: Bool) {
   if has_fault and machine.is_on { machine.has_tripped = true }
 }
 
+pub fn Referee.see_acknowledgement(edit self, problem: Problem) {
+  if @last_calls.has(problem) { @acknowledged.add(problem) }
+}
+
 // The daemon's clock has moved by `tick`. If that's backward, no time has passed.
 pub fn Referee.wait(edit self, tick: Duration) {
   time = max(tick, 0s)
@@ -77,7 +86,8 @@ pub fn Referee.judge(edit self, instructions: [Instruction]) {
   @date_readings()
   should_feed = @tanks.map(tank => some(@should_feed(tank)))
   for id in 0..@machines.size {
-    if @has_faltered(@machines[id]) { @machines[id].has_ever_faltered = true }
+    if @has_faltered(@machines[id]) { @machines[id].is_suspect = true }
+    if @is_proved(@machines[id]) { @machines[id].is_suspect = false }
   }
 
   for instruction in instructions { @obey(instruction) }
@@ -89,11 +99,9 @@ pub fn Referee.judge(edit self, instructions: [Instruction]) {
     }
   }
 
-  for id, tank in @tanks { @check_tank(id, tank) }
-  for id, machine in @machines {
-    if machine.is_faulty() { expect not machine.is_on and @was_called(:fault(id)) }
-    if @has_faltered(machine) { expect @was_called(:no_flow(id)) }
-  }
+  for id in 0..@tanks.size { @check_tank(id) }
+  expect not @machines.any(machine => machine.is_on and machine.is_faulty())
+  @check_calls(instructions)
 
   for id in 0..@machines.size {
     is_proved = @is_proved(@machines[id])
@@ -112,6 +120,7 @@ fn Referee.date_readings(edit self) {
 
   for edit tank in @tanks {
     if tank.new_levels.min() is some(lowest) { tank.levels.push((@now, lowest)) }
+    if tank.new_levels.any(level => level < tank.setup.low_oxygen) { tank.has_read_low = true }
     tank.new_levels.clear()
   }
 }
@@ -127,8 +136,11 @@ fn Referee.obey(edit self, instruction: Instruction) {
       @machines[id] = SeenMachine { ..@machines[id], is_on: false, switched_at: @now }
     }
     :pause_feeding(id) => expect replace(edit @tanks[id].is_fed, false) != false
-    :resume_feeding(id) => expect replace(edit @tanks[id].is_fed, true) != true
-    :call_keeper(problem) => @last_calls[problem] = @now
+    :resume_feeding(id) => {
+      expect replace(edit @tanks[id].is_fed, true) != true
+      @tanks[id].has_read_low = false
+    }
+    :call_keeper(_) => {}
   }
 }
 
@@ -144,29 +156,51 @@ fn Referee.check_turn(self, started: SeenMachine) {
   for other in @machines {
     is_alike = other.setup.kind == started.setup.kind and other.setup.tanks == started.setup.tanks
     is_rested = not other.is_on and @now - other.switched_at >= @timing.rest
-    if is_alike and is_rested and not other.is_faulty() and not other.has_ever_faltered {
+    if is_alike and is_rested and not other.is_faulty() and not other.is_suspect {
       expect started.worn <= other.worn
     }
   }
 }
 
-fn Referee.check_tank(self, id: Int, tank: SeenTank) {
-  match @oxygen(tank) {
-    none => expect @was_called(:silent_oxygen_sensor(id))
-    some(level) => if level < tank.setup.low_oxygen { expect @was_called(:low_oxygen(id)) }
-  }
-
+fn Referee.check_tank(self, id: Int) {
   for kind in Kind.all {
-    machines = @serving(id, kind)
-    useful = machines.count(machine => machine.is_on and not @has_faltered(machine))
-    if useful < @wanted(id, kind) {
-      expect machines.all(machine => machine.is_on or machine.is_faulty())
-    }
-
-    if useful < @duty(id, kind) {
-      expect @was_called(if kind is :pump { :short_of_pumps(id) } else { :short_of_aerators(id) })
+    if @count_useful(id, kind) < @wanted(id, kind) {
+      expect @serving(id, kind).all(machine => machine.is_on or machine.is_faulty())
     }
   }
+}
+
+// The keeper gets one call about each problem that's new or due a reminder, and no other.
+fn Referee.check_calls(edit self, instructions: [Instruction]) {
+  problems = @find_problems()
+  @last_calls.retain((problem, _) => problems.has(problem))
+  @acknowledged.retain(problem => problems.has(problem))
+  due = problems.filter(problem => not @acknowledged.has(problem) and not @was_called(problem))
+  expect instructions.filter(told => told is :call_keeper(_))
+    == due.map(problem => Instruction.call_keeper(problem))
+
+  for problem in due { @last_calls[problem] = @now }
+}
+
+fn Referee.find_problems(self) -> List<Problem> {
+  var problems = List<Problem>()
+  for id, tank in @tanks {
+    if tank.has_read_low { problems.push(:low_oxygen(id)) }
+    if @oxygen(tank) is none { problems.push(:silent_oxygen_sensor(id)) }
+    if @count_useful(id, :pump) < @duty(id, :pump) { problems.push(:short_of_pumps(id)) }
+    if @count_useful(id, :aerator) < @duty(id, :aerator) { problems.push(:short_of_aerators(id)) }
+  }
+
+  for id, machine in @machines {
+    if machine.is_suspect { problems.push(:no_flow(id)) }
+    if machine.is_faulty() { problems.push(:fault(id)) }
+  }
+
+  problems
+}
+
+fn Referee.count_useful(self, tank: Int, kind: Kind) -> Int {
+  @serving(tank, kind).count(machine => machine.is_on and not @has_faltered(machine))
 }
 
 fn Referee.serving(self, tank: Int, kind: Kind) -> List<SeenMachine> {
