@@ -166,3 +166,32 @@ test "swaps average no more than one start a machine in each swap_lead" (seed: I
   starts = rig.run_until(1000s, tick: 2s).count(((_, told)) => told is :start(_))
   expect starts <= machines.size * 10
 }
+
+test "wear evens out in every tank whose machines are its own" (seed: Int) {
+  var rng = random.new(seed)
+  tanks = List.filled_by(3, _ => tank(1 + rng.below(2), 1 + rng.below(2)))
+  var machines = List<MachineSetup>()
+  for id, setup in tanks {
+    for _ in 0..setup.duty_pumps + 1 + rng.below(2) {
+      machines.push(pump(rng.below(300) * 1s, [id]))
+    }
+
+    for _ in 0..setup.duty_aerators + 1 + rng.below(2) {
+      machines.push(aerator(rng.below(300) * 1s, [id]))
+    }
+  }
+
+  rng.shuffle(edit machines)
+  var rig = Rig(tanks, machines, Timing { ..brisk, swap_lead: 30s })
+  _ = rig.run_until(1500s)
+
+  // The lead can grow while a standby rests, and while it proves itself.
+  for id, machine in machines {
+    for other_id, other in machines {
+      if machine.kind != other.kind or machine.tanks != other.tanks { continue }
+      expect rig.hatchery.running_time(id) is some(worn)
+        and rig.hatchery.running_time(other_id) is some(other_worn)
+        and worn - other_worn <= 30s + brisk.rest + brisk.proving
+    }
+  }
+}

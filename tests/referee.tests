@@ -26,6 +26,10 @@ pub data SeenMachine {
 
 fn SeenMachine.is_faulty(self) -> Bool { @has_fault or @has_tripped }
 
+fn SeenMachine.is_like(self, other: SeenMachine) -> Bool {
+  @setup.kind == other.setup.kind and @setup.tanks == other.setup.tanks
+}
+
 pub data SeenTank {
   setup: TankSetup,
   // It's none until the daemon has been told either way.
@@ -90,13 +94,18 @@ pub fn Referee.judge(edit self, instructions: [Instruction]) {
     if @is_proved(@machines[id]) { @machines[id].is_suspect = false }
   }
 
+  before = copy self
   for instruction in instructions { @obey(instruction) }
   expect @tanks.map(tank => tank.is_fed) == should_feed
+  expect instructions.map(place_in_order).is_sorted()
   for instruction in instructions {
-    if instruction is :start(id) { @check_turn(@machines[id]) }
-    if instruction is :stop(id) and not @machines[id].is_faulty() {
-      @check_cover(@machines[id].setup)
-    }
+    if instruction is :start(id) { @check_start(id, before) }
+    if instruction is :stop(id) and not @machines[id].is_faulty() { @check_stop(id, before) }
+  }
+
+  for machine in @machines {
+    expect not @is_spare(machine)
+    if @is_overdue(machine) { expect @has_switched_near(machine, before) }
   }
 
   for id in 0..@tanks.size { @check_tank(id) }
@@ -144,22 +153,88 @@ fn Referee.obey(edit self, instruction: Instruction) {
   }
 }
 
-fn Referee.check_cover(self, stopped: MachineSetup) {
-  for tank in stopped.tanks {
-    proved = @serving(tank, stopped.kind).count(machine => @is_proved(machine))
-    expect proved >= @wanted(tank, stopped.kind)
+// Starts come before stops, so that the water isn't interrupted.
+table place_in_order(instruction: Instruction) -> Int {
+  :start(_)                               => 0
+  :stop(_)                                => 1
+  :pause_feeding(_) or :resume_feeding(_) => 2
+  :call_keeper(_)                         => 3
+}
+
+// It was started for a shortage or a swap, and it was the first in line among its like.
+fn Referee.check_start(self, id: Int, before: Referee) {
+  started = before.machines[id]
+  kind = started.setup.kind
+  expect started.setup.tanks.any(
+    tank => before.count_useful(tank, kind) < @wanted(tank, kind)
+      or before.serving(tank, kind)
+        .any(worn => before.has_done_min_run(worn) and @can_relieve(started, worn))
+  )
+
+  for other_id, other in @machines {
+    is_idle = not other.is_on and not before.machines[other_id].is_on
+    if other.is_like(started) and is_idle and not other.is_faulty() {
+      expect (@unreadiness(started), started.worn, id) < (@unreadiness(other), other.worn, other_id)
+    }
   }
 }
 
-// No machine that could have done the same job, and was rested and sound, had run less.
-fn Referee.check_turn(self, started: SeenMachine) {
+// Its tanks can do without it. If it was sound, it had done its run, and was the most worn that
+// had.
+fn Referee.check_stop(self, id: Int, before: Referee) {
+  stopped = before.machines[id]
+  kind = stopped.setup.kind
+  for tank in stopped.setup.tanks { expect @count_proved(tank, kind) >= @wanted(tank, kind) }
+  if @has_faltered(stopped) { return }
+
+  expect @has_done_min_run(stopped)
   for other in @machines {
-    is_alike = other.setup.kind == started.setup.kind and other.setup.tanks == started.setup.tanks
-    is_rested = not other.is_on and @now - other.switched_at >= @timing.rest
-    if is_alike and is_rested and not other.is_faulty() and not other.is_suspect {
-      expect started.worn <= other.worn
-    }
+    if other.is_like(stopped) and @has_done_min_run(other) { expect other.worn <= stopped.worn }
   }
+}
+
+fn Referee.is_spare(self, machine: SeenMachine) -> Bool {
+  kind = machine.setup.kind
+  own_share = if @is_proved(machine) { 1 } else { 0 }
+  (@has_faltered(machine) or @has_done_min_run(machine))
+    and machine.setup.tanks.all(
+      tank => @count_proved(tank, kind) - own_share >= @wanted(tank, kind)
+    )
+}
+
+// Some tanks still depend on it, though each has a standby that could take over.
+fn Referee.is_overdue(self, worn: SeenMachine) -> Bool {
+  kind = worn.setup.kind
+  dependents = worn.setup.tanks.filter(tank => @count_useful(tank, kind) <= @wanted(tank, kind))
+  @has_done_min_run(worn)
+    and not dependents.is_empty()
+    and dependents.all(tank => @serving(tank, kind).any(standby => @can_relieve(standby, worn)))
+}
+
+// This step started or stopped a machine of its kind in one of its tanks, so a swap may wait a
+// step.
+fn Referee.has_switched_near(self, machine: SeenMachine, before: Referee) -> Bool {
+  kind = machine.setup.kind
+  machine.setup.tanks.any(
+    tank => @serving(tank, kind).map(other => other.is_on)
+      != before.serving(tank, kind).map(other => other.is_on)
+  )
+}
+
+fn Referee.can_relieve(self, standby: SeenMachine, worn: SeenMachine) -> Bool {
+  not standby.is_on
+    and not standby.is_faulty()
+    and @unreadiness(standby) == 0
+    and worn.worn - standby.worn >= @timing.swap_lead
+}
+
+// Rested standbys come first, then unrested ones, and then pumps that have lost their flow.
+fn Referee.unreadiness(self, standby: SeenMachine) -> Int {
+  if standby.is_suspect { 2 } else if @now - standby.switched_at < @timing.rest { 1 } else { 0 }
+}
+
+fn Referee.has_done_min_run(self, machine: SeenMachine) -> Bool {
+  @is_proved(machine) and @now - machine.switched_at >= @timing.min_run
 }
 
 fn Referee.check_tank(self, id: Int) {
@@ -199,8 +274,13 @@ fn Referee.find_problems(self) -> List<Problem> {
   problems
 }
 
+fn Referee.count_proved(self, tank: Int, kind: Kind) -> Int {
+  @serving(tank, kind).count(machine => @is_proved(machine))
+}
+
 fn Referee.count_useful(self, tank: Int, kind: Kind) -> Int {
-  @serving(tank, kind).count(machine => machine.is_on and not @has_faltered(machine))
+  @serving(tank, kind)
+    .count(machine => machine.is_on and not machine.is_faulty() and not @has_faltered(machine))
 }
 
 fn Referee.serving(self, tank: Int, kind: Kind) -> List<SeenMachine> {
