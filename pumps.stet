@@ -481,6 +481,14 @@ export fn Hatchery.step(edit self, now: Duration) -> List<Instruction> {
   spec advanced = @machines
   rota.update(edit @machines, @tanks, @timing)
 
+  // A machine that the rota stops had either lost its flow or done its minimum run.
+  prove every id, machine in @machines {
+    if advanced[id].is_running() and not machine.is_running() and not machine.is_suspect {
+      advanced[id].since_switch >= @timing.min_run
+        and advanced[id].since_switch == before.machines[id].since_switch + passed
+    }
+  }
+
   // The rota leaves a running pump's meter alone. Saying so here saves the prover a long search.
   prove every id, was in before.machines {
     if was.is_running() and was.fault is :clear {
@@ -488,6 +496,7 @@ export fn Hatchery.step(edit self, now: Duration) -> List<Instruction> {
     }
   }
 
+  // A tank that the rota found short is also short by the count that the claim uses.
   prove every id in 0..@tanks.size {
     every kind: Kind {
       rules.still_on_duty(before.machines, @machines, id, kind) <= rules.on_duty(advanced, id, kind)

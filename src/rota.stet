@@ -57,6 +57,9 @@ pub fn update(edit machines: [Machine], tanks: [Tank], timing: Timing) {
   proof rules.starts_keep_tanks_served(filled, started, tanks, :aerator)
   proof rules.safe_stops_keep_tanks_served(started, machines, tanks, :pump)
   proof rules.safe_stops_keep_tanks_served(started, machines, tanks, :aerator)
+
+  // If a machine's neighbours are as they were, `begin_swaps` saw what's there now, and passed it
+  // by.
   prove every id, machine in machines {
     if rules.is_undisturbed(machine, old machines, machines) {
       not rules.is_overdue(machine, machines, tanks, timing)
@@ -171,11 +174,8 @@ fn fill_shortages(edit machines: [Machine], tanks: [Tank], kind: Kind, timing: T
       decreases machines.count(machine => machine.phase is :idle)
       invariant every done in 0..id { rules.is_served(machines, done, tanks[done], kind) }
 
-      spec before = machines
-      proof rules.starts_add_to_duty(old machines, before, id, kind)
-      has_started = start_standby(edit machines, id, kind, timing)
-      proof rules.starts_keep_tanks_served(before, machines, tanks, kind)
-      if not has_started { break }
+      proof rules.starts_add_to_duty(old machines, machines, id, kind)
+      if not start_standby(edit machines, id, kind, timing) { break }
     }
   }
 }
@@ -223,7 +223,6 @@ fn begin_swaps(edit machines: [Machine], tanks: [Tank], timing: Timing) {
   }
 
   for worn in 0..machines.size {
-    invariant rules.only_starts(old machines, machines)
     invariant every done in 0..worn {
       if rules.is_overdue((old machines)[done], old machines, tanks, timing) {
         not rules.is_undisturbed((old machines)[done], old machines, machines)
@@ -238,6 +237,7 @@ fn begin_swaps(edit machines: [Machine], tanks: [Tank], timing: Timing) {
   }
 }
 
+// If one machine is due a rest, starts a replacement in each tank that depends on it.
 fn begin_swap(edit machines: [Machine], worn: MachineId, tanks: [Tank], timing: Timing) {
   require 0 <= worn < machines.size
   proved require rules.are_all_served(machines, tanks)
@@ -253,7 +253,6 @@ fn begin_swap(edit machines: [Machine], worn: MachineId, tanks: [Tank], timing: 
 
   if not is_due(machines[worn], machines, tanks, timing) { return }
   for id, tank in tanks {
-    invariant rules.only_starts(old machines, machines)
     invariant not rules.is_undisturbed((old machines)[worn], old machines, machines)
       or (identical(machines, old machines) and every done in 0..id {
         not rules.depends_on((old machines)[worn], old machines, done, tanks[done])
@@ -265,11 +264,15 @@ fn begin_swap(edit machines: [Machine], worn: MachineId, tanks: [Tank], timing: 
 
     proof rules.starts_add_to_duty(old machines, machines, id, machines[worn].setup.kind)
     if not needs_cover(machines[worn], machines, id, tank) { continue }
+
+    // No standby of this tank has been started yet, or it wouldn't need cover. So the one that
+    // `is_due` found is still there.
     prove identical(machines[worn], (old machines)[worn])
     prove rules.depends_on(machines[worn], old machines, id, tank)
     prove any standby in machines { rules.can_relieve(standby, machines[worn], id, timing) }
     prove next_standby(machines, id, machines[worn].setup.kind, timing) is some(next)
       and rules.can_relieve(machines[next], machines[worn], id, timing)
+
     _ = start_standby(edit machines, id, machines[worn].setup.kind, timing)
   }
 }
