@@ -479,22 +479,28 @@ export fn Hatchery.step(edit self, now: Duration) -> List<Instruction> {
   for edit tank in @tanks { tank.advance(elapsed, @timing) }
   for edit machine in @machines { machine.advance(elapsed, @timing) }
   spec advanced = @machines
+
+  // What each machine was like when the rota saw it. This saves the prover a long search.
+  prove every id, machine in advanced {
+    was = before.machines[id]
+    machine.setup == was.setup
+      and machine.running_time == was.running_time + (if was.is_running() { passed } else { 0s })
+      and machine.is_running() == (was.is_running() and was.fault is :clear)
+      and machine.fault
+        == (if was.fault is :clearing and not was.is_running() { :clear } else { was.fault })
+      and machine.since_switch
+        == (if machine.is_running() == was.is_running() { was.since_switch + passed } else { 0s })
+      and if machine.is_running() {
+        machine.meter.follows(was.meter, passed)
+          and machine.phase == was.earned_phase(machine.meter, passed, @timing)
+          and machine.is_suspect
+            == (machine.phase is :failing or (machine.phase is :proving and was.is_suspect))
+      } else {
+        machine.is_suspect == was.is_suspect
+      }
+  }
+
   rota.update(edit @machines, @tanks, @timing)
-
-  // A machine that the rota stops had either lost its flow or done its minimum run.
-  prove every id, machine in @machines {
-    if advanced[id].is_running() and not machine.is_running() and not machine.is_suspect {
-      advanced[id].since_switch >= @timing.min_run
-        and advanced[id].since_switch == before.machines[id].since_switch + passed
-    }
-  }
-
-  // The rota leaves a running pump's meter alone. Saying so here saves the prover a long search.
-  prove every id, was in before.machines {
-    if was.is_running() and was.fault is :clear {
-      advanced[id].meter.follows(was.meter, passed) and @machines[id].meter == advanced[id].meter
-    }
-  }
 
   // A tank that the rota found short is also short by the count that the claim uses.
   prove every id in 0..@tanks.size {

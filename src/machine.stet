@@ -103,15 +103,30 @@ pub spec fn Machine.is_judged_by_time(self, timing: Timing) -> Bool {
 
 // Accounts for the time and the reports since the last step.
 pub fn Machine.advance(edit self, elapsed: Duration, timing: Timing) {
+  proved require elapsed >= 0s
+  proved require if @setup.kind is :aerator { @is_judged_by_time(timing) }
+  claim if @setup.kind is :aerator { @is_judged_by_time(timing) }
   claim @setup == old @setup and @meter.patience == old @meter.patience
   claim @running_time == old @running_time + if (old self).is_running() { elapsed } else { 0s }
 
-  claim if @is_running() { @meter.follows(old @meter, elapsed) }
+  claim @since_switch
+    == if @is_running() == (old self).is_running() { old @since_switch + elapsed } else { 0s }
+
+  claim if @is_running() {
+    @meter.follows(old @meter, elapsed)
+      and @phase == (old self).earned_phase(@meter, elapsed, timing)
+      and @is_suspect == (@phase is :failing or (@phase is :proving and old @is_suspect))
+  } else {
+    @is_suspect == old @is_suspect
+  }
 
   // Only a fault stops it here, and a fault ends only when it has been cleared.
   claim @is_running() == ((old self).is_running() and not @has_fault())
   claim if old @fault is :reported { @fault is :reported }
   claim if old @fault is :clear { not @has_fault() }
+  claim if old @fault is :clearing {
+    @fault == if (old self).is_running() { :clearing } else { :clear }
+  }
 
   // A pump is proved only by steady flow, and no machine is given longer than the proving time.
   claim if @setup.kind is :pump and @phase is :working and old @phase is not :working {
