@@ -22,8 +22,10 @@
 3. Fish aren't fed while their oxygen is low, and a silent sensor counts as low.
 4. A machine with a fault is never left running or started.
 5. Among equally suitable rested machines, the one with the fewest running minutes starts first.
-6. The keeper is called about every problem, as soon as it's known.
+6. The keeper is called about every problem, as soon as it's known, and about nothing else.
 7. A daemon that follows the instructions has its relays as the library believes them to be.
+8. Wear is shared in every tank: a swap that's due is begun, and a machine that can be spared is stopped.
+9. A report or an acknowledgement changes only what it names.
 
 ## Other rules
 - A machine is swapped once it has run `swap_lead` longer, over its life, than a rested standby. So a

@@ -47,30 +47,63 @@ The default times are in [src/timing.stet](src/timing.stet), and the finer rules
 
 ## What's proved
 These hold for every step, whatever was reported.
+
+**The machines**
 - A machine with no fault is stopped only if each of its tanks has its full duty in other working machines.
   A pump counts as working only after a steady run of good readings, and no longer once its meter reads
-  low or goes silent.
+  low or goes silent. An aerator counts once it has run for the proving time.
 - No tank is short of machines while one that serves it stands idle without a fault. A machine that's
   still within its proving time counts here. With low oxygen, a tank wants one more pump and every aerator.
-- A low oxygen reading or a silent sensor leaves that tank's feeding paused.
-- A machine with a reported fault is stopped, and stays off until the fault is cleared.
+- A machine with a reported fault is stopped, even if the fault has cleared by then, and stays off until
+  the fault is cleared.
+- A machine is started only for a tank that would be short, or for a swap. A swap takes a rested, sound
+  machine that's `swap_lead` behind one that was running in one of its tanks.
+- A swap that's due is begun, in any tank. It waits for another step only if this one started or stopped
+  a machine of the same kind in one of the same tanks.
 - No machine is started while a rested, sound one that serves all the same tanks, and has run less,
   stays idle. Running time grows by just the time spent running.
+- A sound machine runs for at least `min_run`. After that, it's stopped as soon as its tanks can spare it.
+
+**The fish and the keeper**
+- A low oxygen reading or a silent sensor pauses that tank's feeding, and nothing else does. Feeding
+  resumes when readings have stayed at `recovered_oxygen` for the whole recovery time, and no sooner.
 - The keeper is called about low oxygen, a silent sensor, a tank that's short, a pump with no flow and
-  a fault, unless the library's record shows that problem as acknowledged or recently called about.
-- The starts, stops, pauses and resumes are exactly the changes in what the library believes, and they
-  name machines and tanks that exist.
+  a fault, and again after each `reminder` until they acknowledge that very problem.
+- They're called about nothing else. Each problem rests on a reading, a silence, a reported fault or a
+  shortage, and `problems` lists just those that are going on.
+
+**The daemon**
+- The starts, stops, pauses and resumes are exactly the changes in what the library believes. Every
+  instruction, including a call, names a machine or a tank that exists.
+- A report or an acknowledgement changes only the thing that it reports, of the machine, tank or problem
+  that it names. So none loses a low flow or oxygen reading, and a refused report changes nothing.
+- A setup or a report is refused exactly when it breaks one of the documented limits.
 - A step ends, and no call panics.
 
-## What's only tested
-That swaps happen when they're due and even out the wear, that spare machines do get stopped, how long
-an aerator takes to count as working, the record of calls and acknowledgements, the order of the
-instructions, which setups are refused, and the C interface.
+### Where the proofs stop
+Each claim is about one call of the Stet source, and they're on `Hatchery` and its methods in
+[pumps.stet](pumps.stet). None is about the compiled code, the C interface or the daemon, and none says
+where a long run of steps leads.
 
-Besides the examples, random hatcheries are run through random mishaps, and judged by a referee that
-sees only what a daemon sees. With 200 tanks and 600 machines, a step took about 2 ms, and the slowest,
-in a scare across the whole site, about 140 ms.
+A release's pumps.h lists `Hatchery`'s `every method` claims as "not proved". **They are proved,** once
+for each method that they cover, as `stet prove --list-claims -v` shows, and a new method that breaks
+one fails `stet prove`. They don't cover a plain function in pumps.stet that edits a `Hatchery`, and
+there is none. The header from `stet build`, which proves nothing, lists every claim as not proved.
+
+## What's only tested
+- That wear evens out over time, and that a hatchery with nothing wrong settles down. Evening out is
+  tested only among machines that serve the same tanks, and share them with no others.
+- That the most worn spare stops first, and the order among tied, unrested and suspect standbys.
+- The order of the instructions, and that a step gives none twice.
+- Which reason a refusal gives, and the C interface.
+
+Besides the examples, random hatcheries are run through random mishaps: lasting and stray readings,
+faults, repairs, acknowledgements, and a clock that stalls or jumps either way. A referee that sees only
+what a daemon sees checks each start and stop, and expects exactly the right feeding and calls. With 200
+tanks and 600 machines, a step took 2 to 3 ms, and the slowest, in a scare across the whole site, 150 to
+200 ms.
 
 ## What it can't know
 It assumes that the daemon obeys it. It can't detect a sensor that's stuck at a good value, or an
-aerator that stops without a fault, until the oxygen falls. The daemon needs a watchdog of its own.
+aerator that stops without a fault, until the oxygen falls. While the daemon's clock stands still, no
+sensor goes silent and no reminder comes. The daemon needs a watchdog of its own.
