@@ -106,6 +106,27 @@ test "a pump that lost its flow is tried when there's no other" {
   expect rig.run_until(1h + 1s) == [(1h, :start(0)), (1h, :stop(1))]
 }
 
+test "two pumps that trip as soon as they start don't keep a sound one idle" {
+  var rig = Rig([tank()], [MachineSetup { ..pump(9h), is_running: true }, pump(), pump(1h)])
+  expect rig.run_until(6m) == [(300s, :start(1)), (306s, :stop(0))]
+  rig.hatchery.report_fault(1)
+  expect rig.run_until(361s) == [(360s, :start(2)), (360s, :stop(1))]
+  rig.hatchery.clear_fault(1)  // Its fault shows only while it's switched on.
+  rig.hatchery.report_fault(2)
+  expect rig.run_until(362s) == [(361s, :start(0)), (361s, :stop(2))]
+}
+
+test "two pumps that keep losing their flow don't keep a third from another try" {
+  var rig = Rig([tank()], [MachineSetup { ..pump(2h), is_running: true }, pump(), pump(1h)])
+  _ = rig.run_until(1m)
+  rig.flows = [0, 100, 100]
+  expect rig.run_until(2m) == [(60s, :start(1)), (66s, :stop(0))]
+  rig.flows = [100, 0, 100]
+  expect rig.run_until(3m) == [(120s, :start(2)), (126s, :stop(1))]
+  rig.flows = [100, 100, 0]
+  expect rig.run_until(4m) == [(180s, :start(0)), (186s, :stop(2))]
+}
+
 test "a pump that has been mended gets its turn again" {
   var rig = with_suspect_pump()
   rig.hatchery.report_mended(0)
