@@ -3,7 +3,7 @@
 import random
 import /src/keeper { Problem }
 import /src/samples { aerator, pump, tank }
-import /src/setup { MachineSetup, Oxygen, TankSetup }
+import /src/setup { Kind, MachineSetup, Oxygen, TankSetup }
 import /src/timing { Timing }
 import ./referee { Referee }
 import ./rig { Rig }
@@ -118,12 +118,9 @@ fn take_step(edit rig: Rig, edit referee: Referee, tick: Duration) {
   referee.wait(tick)
 }
 
-test "the rules hold through any mishaps, and all is well once they're put right" (seed: Int) {
-  var rng = random.new(seed)
-  (tanks, machines) = random_hatchery(edit rng)
-  var rig = Rig(tanks, machines, brisk), referee = Referee(tanks, machines, brisk)
+fn suffer_mishaps(edit rig: Rig, edit referee: Referee, edit rng: random.Rng, steps: Int) {
   calm = 2 + rng.below(14)
-  for _ in 0..200 {
+  for _ in 0..steps {
     // Mishaps come both before and after the regular readings.
     while rng.below(calm) == 0 { cause_mishap(edit rig, edit referee, edit rng) }
     read_sensors(edit rig, edit referee)
@@ -131,23 +128,92 @@ test "the rules hold through any mishaps, and all is well once they're put right
     tick = if rng.below(10) == 0 { odd_ticks[rng.below(odd_ticks.size)] } else { 1s }
     take_step(edit rig, edit referee, tick)
   }
+}
 
+fn put_all_right(edit rig: Rig, edit referee: Referee) {
   for edit level in rig.oxygen { level = 9.00 }
-  for id, machine in machines {
+  for id in 0..referee.machines.size {
     set_fault(edit rig, edit referee, id, false)
-    if machine.kind is :pump { rig.flows[id] = 100 }
+    if referee.machines[id].setup.kind is :pump { rig.flows[id] = 100 }
   }
 
   for _ in 0..20 {
     read_sensors(edit rig, edit referee)
     take_step(edit rig, edit referee, 1s)
   }
+}
 
+test "the rules hold through any mishaps, and all is well once they're put right" (seed: Int) {
+  var rng = random.new(seed)
+  (tanks, machines) = random_hatchery(edit rng)
+  var rig = Rig(tanks, machines, brisk), referee = Referee(tanks, machines, brisk)
+  suffer_mishaps(edit rig, edit referee, edit rng, 200)
+  put_all_right(edit rig, edit referee)
   expect referee.tanks.all(seen => seen.is_fed == true)
 
   // Pumps that were stopped for lack of flow wait for the keeper.
   for problem in rig.hatchery.problems() {
     expect problem is :no_flow(id) and not referee.machines[id].is_on
+  }
+}
+
+// What goes wrong with a machine each time it has run for so long. Stopping it puts that right.
+type Ailment = sound | trips(Duration) | loses_flow(Duration)
+
+const latest_onset = 6s
+
+fn random_ailment(kind: Kind, edit rng: random.Rng) -> Ailment {
+  onset = rng.below(latest_onset.seconds() + 1) * 1s
+  match rng.below(3) {
+    0 => :trips(onset)
+    1 if kind is :pump => :loses_flow(onset)
+    else => :sound
+  }
+}
+
+fn show_ailment(edit rig: Rig, edit referee: Referee, id: Int, ailment: Ailment) {
+  is_on = referee.machines[id].is_on
+  run = referee.now - referee.machines[id].switched_at
+  match ailment {
+    :sound => {}
+    :trips(onset) => set_fault(edit rig, edit referee, id, is_on and run >= onset)
+    :loses_flow(onset) => rig.flows[id] = if run >= onset { 0 } else { 100 }
+  }
+}
+
+// Sound machines make up the tank's duty, or all that it has are running.
+fn has_sound_machines(referee: Referee, ailments: [Ailment], tank_id: Int, kind: Kind) -> Bool {
+  var running = 0, idle = 0
+  for id, machine in referee.machines {
+    if ailments[id] is not :sound or not machine.setup.serves(tank_id, kind) { continue }
+    if machine.is_on { running += 1 } else { idle += 1 }
+  }
+
+  idle == 0 or running >= referee.tanks[tank_id].setup.duty(kind)
+}
+
+test "however the other machines fail, no tank waits long for its sound ones" (seed: Int) {
+  var rng = random.new(seed)
+  (tanks, machines) = random_hatchery(edit rng)
+  timing = Timing { ..brisk, rest: 1h }
+  var rig = Rig(tanks, machines, timing), referee = Referee(tanks, machines, timing)
+  suffer_mishaps(edit rig, edit referee, edit rng, 40)  // This leaves some unrested or suspect.
+  put_all_right(edit rig, edit referee)
+
+  ailments = machines.map(machine => random_ailment(machine.kind, edit rng))
+  var last_served = List.filled(tanks.size, referee.now)
+  for _ in 0..200 {
+    for id, ailment in ailments { show_ailment(edit rig, edit referee, id, ailment) }
+    read_sensors(edit rig, edit referee)
+    take_step(edit rig, edit referee, 1s)
+    for id in 0..tanks.size {
+      if Kind.all.all(kind => has_sound_machines(referee, ailments, id, kind)) {
+        last_served[id] = referee.now
+      }
+
+      // That's time for each machine to be tried, and to fail.
+      expect referee.now - last_served[id] <= machines.size * (latest_onset + 1s)
+    }
   }
 }
 
