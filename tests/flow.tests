@@ -116,6 +116,22 @@ test "two pumps that trip as soon as they start don't keep a sound one idle" {
   expect rig.run_until(362s) == [(361s, :start(0)), (361s, :stop(2))]
 }
 
+test "a shared pump that's tried again for one tank doesn't keep another's standby idle" {
+  var rig = Rig([tank(), tank()], [pump(0h, [0, 1]), pump(1h, [0, 1]), pump(2h, [1])])
+  _ = rig.run_until(1m)
+  rig.hatchery.report_fault(0)
+  expect rig.run_until(61s) == [(60s, :start(1)), (60s, :stop(0))]
+  rig.hatchery.clear_fault(0)
+  rig.hatchery.report_fault(1)
+  expect rig.history_until(62s) == [
+    (61s, :start(0)),
+    (61s, :start(2)),
+    (61s, :stop(1)),
+    (61s, :call_keeper(:short_of_pumps(0))),
+    (61s, :call_keeper(:fault(1))),
+  ]
+}
+
 test "two pumps that keep losing their flow don't keep a third from another try" {
   var rig = Rig([tank()], [MachineSetup { ..pump(2h), is_running: true }, pump(), pump(1h)])
   _ = rig.run_until(1m)
