@@ -18,7 +18,8 @@
 ## Rules that must always hold
 1. No machine is stopped while a tank depends on it, unless it has a fault. In a swap, the old pump
    runs until its replacement has proved its flow.
-2. No tank goes short of pumps or aerators while one that could serve it stands idle.
+2. No tank goes short of pumps or aerators while one that could serve it stands idle. Machines that
+   keep failing never keep a sound one idle.
 3. Fish aren't fed while their oxygen is low, and a silent sensor counts as low.
 4. A machine with a fault is never left running or started.
 5. Among equally suitable rested machines, the one with the fewest running minutes starts first.
@@ -31,8 +32,12 @@
 - A machine is swapped once it has run `swap_lead` longer, over its life, than a rested standby. So a
   new pump among old ones stays on duty until it has caught up, and the old ones aren't exercised.
 - A shared machine is swapped only if each tank that depends on it has such a standby.
-- Standbys start in this order: rested, not yet rested, and then pumps that have lost their flow.
-  Within each, the least worn goes first, and a tie goes to the one that's listed first.
+- Standbys start in this order: rested, not yet rested, and then the last resorts, which have lost their
+  flow or haven't rested since a fault stopped them. Within each, the least worn goes first, and a tie
+  goes to the one that's listed first.
+- A machine that lost its flow or was stopped by a fault doesn't count toward a tank's duty until it has
+  proved itself again. So a short tank starts its next standby as well, and if that still leaves it
+  short, the keeper is called.
 - Tanks get their standbys in the order they're listed. If a later tank's shared pump makes an earlier
   choice needless, the extra machine stops after `min_run`.
 - Of the machines that can be spared, the most worn stops first. A sound one runs for at least `min_run`.
@@ -42,7 +47,7 @@
 - Of several readings between two steps, the lowest counts. A negative one is just low, and oxygen over
   100 mg/L is refused as a sensor's error code.
 - After low oxygen or silence, feeding resumes and the standbys stand down once readings have stayed at
-  `recovered_oxygen` for `oxygen_recovery`. A restart forgets that wait, and which pumps lost their flow.
+  `recovered_oxygen` for `oxygen_recovery`. A restart forgets that wait, and which machines failed.
 - The first step tells the daemon to pause or resume feeding in every tank. A sensor that hasn't
   reported by then is silent.
 - A fault that comes and goes between two steps still stops a running machine. On an idle one it's ignored.

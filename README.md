@@ -53,7 +53,8 @@ These hold for every step, whatever was reported.
   A pump counts as working only after a steady run of good readings, and no longer once its meter reads
   low or goes silent. An aerator counts once it has run for the proving time.
 - No tank is short of machines while one that serves it stands idle without a fault. A machine that's
-  still within its proving time counts here. With low oxygen, a tank wants one more pump and every aerator.
+  still within its proving time counts here, unless it lost its flow or tripped last time. With low
+  oxygen, a tank wants one more pump and every aerator.
 - A machine with a reported fault is stopped, even if the fault has cleared by then, and stays off until
   the fault is cleared.
 - A machine is started only for a tank that would be short, or for a swap. A swap takes a rested, sound
@@ -93,7 +94,8 @@ there is none. The header from `stet build`, which proves nothing, lists every c
 ## What's only tested
 - That wear evens out over time, and that a hatchery with nothing wrong settles down. Evening out is
   tested only among machines that serve the same tanks, and share them with no others.
-- That the most worn spare stops first, and the order among tied, unrested and suspect standbys.
+- That a tank soon gets its sound machines, when others fail each time they're started.
+- That the most worn spare stops first, and the order among tied, unrested and last-resort standbys.
 - The order of the instructions, and that a step gives none twice.
 - Which reason a refusal gives, and the C interface.
 

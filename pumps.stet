@@ -72,6 +72,10 @@ pub type Hatchery {
     @machines.map(machine => machine.is_suspect)
       == (old @machines).map(machine => machine.is_suspect)
   }
+  claim every method except [step] {
+    @machines.map(machine => machine.has_tripped)
+      == (old @machines).map(machine => machine.has_tripped)
+  }
   claim every method except [step, acknowledge] { identical(@pager, old @pager) }
   // No call changes the hatchery's description, which the other claims are stated in terms of.
   claim every method {
@@ -98,6 +102,7 @@ export fn Hatchery.new(
           and machine.since_switch == (if machine.is_running() { 0s } else { timing.rest })
           and machine.fault is :clear
           and not machine.is_suspect
+          and not machine.has_tripped
           and machine.meter.pending is none
           and machine.meter.reading is none
       }
@@ -328,7 +333,7 @@ export fn Hatchery.step(edit self, now: Duration) -> List<Instruction> {
     is_for_shortage = any at, tank in @tanks {
       rules.reaches(machine, at, kind)
         and not rules.suffices(
-          rules.still_on_duty(before.machines, @machines, at, kind),
+          rules.still_dependable(before.machines, @machines, at, kind),
           tank,
           kind,
         )
@@ -439,6 +444,18 @@ export fn Hatchery.step(edit self, now: Duration) -> List<Instruction> {
     }
   }
 
+  // A machine has tripped from when a fault stops it until it proves itself again.
+  claim every id, machine in @machines {
+    was = before.machines[id]
+    machine.has_tripped
+      == if not was.is_running() {
+        was.has_tripped
+      } else {
+        was.fault is not :clear
+          or (was.has_tripped and was.earned_phase(machine.meter, passed, @timing) is not :working)
+      }
+  }
+
   // A step invents no fault. One that has come and gone since the last step still stops a machine.
   claim every id, machine in @machines {
     was = before.machines[id]
@@ -490,6 +507,9 @@ export fn Hatchery.step(edit self, now: Duration) -> List<Instruction> {
         == (if was.fault is :clearing and not was.is_running() { :clear } else { was.fault })
       and machine.since_switch
         == (if machine.is_running() == was.is_running() { was.since_switch + passed } else { 0s })
+      and machine.has_tripped
+        == ((was.is_running() and not machine.is_running())
+          or (was.has_tripped and machine.phase is not :working))
       and if machine.is_running() {
         machine.meter.follows(was.meter, passed)
           and machine.phase == was.earned_phase(machine.meter, passed, @timing)
@@ -505,7 +525,8 @@ export fn Hatchery.step(edit self, now: Duration) -> List<Instruction> {
   // A tank that the rota found short is also short by the count that the claim uses.
   prove every id in 0..@tanks.size {
     every kind: Kind {
-      rules.still_on_duty(before.machines, @machines, id, kind) <= rules.on_duty(advanced, id, kind)
+      rules.still_dependable(before.machines, @machines, id, kind)
+        <= rules.dependable(advanced, id, kind)
     }
   }
 

@@ -10,7 +10,8 @@ pub type Problem =
   // Its sensor has read low, and it hasn't recovered yet.
   | low_oxygen(TankId)
   | silent_oxygen_sensor(TankId)
-  // It has fewer pumps than its duty, and there's no standby left to try.
+  // It has fewer pumps than its duty, and there's no standby left to try. One that failed last time
+  // doesn't count until it has proved itself.
   | short_of_pumps(TankId)
   | short_of_aerators(TankId)
   // It didn't prove its flow, or lost it, or its meter went silent.
@@ -23,9 +24,9 @@ pub spec fn Problem.is_real(self, tanks: [Tank], machines: [Machine]) -> Bool {
     :low_oxygen(id) => 0 <= id < tanks.size and tanks[id].has_read_low
     :silent_oxygen_sensor(id) => 0 <= id < tanks.size and tanks[id].sensor.reading is none
     :short_of_pumps(id) =>
-      0 <= id < tanks.size and rules.on_duty(machines, id, :pump) < tanks[id].setup.duty_pumps
-    :short_of_aerators(id) =>
-      0 <= id < tanks.size and rules.on_duty(machines, id, :aerator) < tanks[id].setup.duty_aerators
+      0 <= id < tanks.size and rules.dependable(machines, id, :pump) < tanks[id].setup.duty_pumps
+    :short_of_aerators(id) => 0 <= id < tanks.size
+      and rules.dependable(machines, id, :aerator) < tanks[id].setup.duty_aerators
     :no_flow(id) => 0 <= id < machines.size and machines[id].is_suspect
     :fault(id) => 0 <= id < machines.size and machines[id].fault is not :clear
   }
@@ -40,11 +41,11 @@ pub fn find_problems(tanks: [Tank], machines: [Machine]) -> List<Problem> {
   for id, tank in tanks {
     if tank.has_read_low { problems.push(:low_oxygen(id)) }
     if tank.sensor.reading is none { problems.push(:silent_oxygen_sensor(id)) }
-    if rota.count_on_duty(machines, id, :pump) < tank.setup.duty_pumps {
+    if rota.count_dependable(machines, id, :pump) < tank.setup.duty_pumps {
       problems.push(:short_of_pumps(id))
     }
 
-    if rota.count_on_duty(machines, id, :aerator) < tank.setup.duty_aerators {
+    if rota.count_dependable(machines, id, :aerator) < tank.setup.duty_aerators {
       problems.push(:short_of_aerators(id))
     }
   }

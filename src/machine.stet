@@ -25,6 +25,8 @@ pub type Machine {
   pub readonly since_switch: Duration,
   // Whether it has been failing, and has neither proved its flow nor been mended since.
   pub readonly is_suspect: Bool = false,
+  // Whether a fault has stopped it, and it hasn't proved itself since.
+  pub readonly has_tripped: Bool = false,
   // Only a running pump's meter is read.
   pub readonly meter: Sensor,
   pub readonly fault: Fault = :clear,
@@ -58,6 +60,11 @@ pub fn Machine.has_fault(self) -> Bool {
   claim result == (@fault is :reported | :clearing)
 
   @fault is not :clear
+}
+
+// A machine that has just been started is trusted to come good, unless it failed last time.
+pub fn Machine.is_dependable(self) -> Bool {
+  @phase is :working or (@phase is :proving and not @is_suspect and not @has_tripped)
 }
 
 pub fn Machine.is_rested(self, timing: Timing) -> Bool {
@@ -120,6 +127,10 @@ pub fn Machine.advance(edit self, elapsed: Duration, timing: Timing) {
     @is_suspect == old @is_suspect
   }
 
+  claim @has_tripped
+    == (((old self).is_running() and not @is_running())
+      or (old @has_tripped and @phase is not :working))
+
   // Only a fault stops it here, and a fault ends only when it has been cleared.
   claim @is_running() == ((old self).is_running() and not @has_fault())
   claim if old @fault is :reported { @fault is :reported }
@@ -152,6 +163,7 @@ pub fn Machine.advance(edit self, elapsed: Duration, timing: Timing) {
   @running_time += elapsed
   if @has_fault() {
     @stop()
+    @has_tripped = true
     return
   }
 
@@ -165,7 +177,7 @@ pub fn Machine.advance(edit self, elapsed: Duration, timing: Timing) {
   }
 
   if is_delivering {
-    (@phase, @is_suspect) = (:working, false)
+    (@phase, @is_suspect, @has_tripped) = (:working, false, false)
   } else if @phase is not :proving or @since_switch >= timing.proving {
     (@phase, @is_suspect) = (:failing, true)
   }

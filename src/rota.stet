@@ -48,7 +48,7 @@ pub fn update(edit machines: [Machine], tanks: [Tank], timing: Timing) {
   stop_spares(edit machines, tanks, timing)
 
   prove every id in 0..tanks.size {
-    rules.on_duty(with_pumps, id, :aerator) >= rules.on_duty(old machines, id, :aerator)
+    rules.dependable(with_pumps, id, :aerator) >= rules.dependable(old machines, id, :aerator)
   } by {
     rules.starts_add_to_duty(old machines, with_pumps, id, :aerator)
   }
@@ -73,10 +73,18 @@ pub fn update(edit machines: [Machine], tanks: [Tank], timing: Timing) {
 }
 
 // Counts the machines that deliver to a tank, or still have time to prove that they do.
-pub fn count_on_duty(machines: [Machine], tank: TankId, kind: Kind) -> Size {
+fn count_on_duty(machines: [Machine], tank: TankId, kind: Kind) -> Size {
   claim result == rules.on_duty(machines, tank, kind)
 
   machines.count(machine => machine.serves(tank, kind) and machine.phase is :proving | :working)
+}
+
+// Counts those of them that a tank can depend on. If one that failed last time counted, two that
+// keep failing would be started in turn for ever, while a sound one stood idle.
+pub fn count_dependable(machines: [Machine], tank: TankId, kind: Kind) -> Size {
+  claim result == rules.dependable(machines, tank, kind)
+
+  machines.count(machine => machine.serves(tank, kind) and machine.is_dependable())
 }
 
 // Counts the machines that are known to deliver to a tank.
@@ -90,15 +98,18 @@ fn is_standby(machine: Machine, tank: TankId, kind: Kind) -> Bool {
   machine.serves(tank, kind) and not machine.is_running() and not machine.has_fault()
 }
 
-// How suitable a standby is, best first. Only a rested one is used for a routine swap. A suspect
-// pump is still tried as a last resort, since whatever blocked it may have cleared.
-type Readiness = rested | unrested | suspect
+// How suitable a standby is, best first. Only a rested one is used for a routine swap. One that has
+// lost its flow or just tripped is still tried as a last resort, since its trouble may have
+// cleared.
+type Readiness = rested | unrested | last_resort
 
 fn readiness(standby: Machine, timing: Timing) -> Readiness {
   if standby.is_suspect {
-    :suspect
+    :last_resort
   } else if standby.is_rested(timing) {
     :rested
+  } else if standby.has_tripped {
+    :last_resort
   } else {
     :unrested
   }
@@ -170,7 +181,7 @@ fn fill_shortages(edit machines: [Machine], tanks: [Tank], kind: Kind, timing: T
   }
 
   for id, tank in tanks {
-    while not tank.has_enough(kind, count_on_duty(machines, id, kind)) {
+    while not tank.has_enough(kind, count_dependable(machines, id, kind)) {
       decreases machines.count(machine => machine.phase is :idle)
       invariant every done in 0..id { rules.is_served(machines, done, tanks[done], kind) }
 

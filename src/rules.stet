@@ -33,12 +33,25 @@ pub spec fn on_duty(machines: [Machine], tank: TankId, kind: Kind) -> Int {
   machines.count(machine => reaches(machine, tank, kind) and machine.phase is :proving | :working)
 }
 
-// Those on duty `after` a step that were already running `before` it.
-pub spec fn still_on_duty(before: [Machine], after: [Machine], tank: TankId, kind: Kind) -> Int {
+// It's known to deliver, or it still has time to prove that it does and didn't fail last time.
+pub spec fn is_dependable(machine: Machine) -> Bool {
+  match machine.phase {
+    :working => true
+    :proving => not (machine.is_suspect or machine.has_tripped)
+    :idle | :failing => false
+  }
+}
+
+pub spec fn dependable(machines: [Machine], tank: TankId, kind: Kind) -> Int {
+  machines.count(machine => reaches(machine, tank, kind) and is_dependable(machine))
+}
+
+// Those that are dependable `after` a step, and were already running `before` it.
+pub spec fn still_dependable(before: [Machine], after: [Machine], tank: TankId, kind: Kind) -> Int {
   range_list(0, min(before.size, after.size)).count(
     id => before[id].phase is not :idle
       and reaches(after[id], tank, kind)
-      and after[id].phase is :proving | :working
+      and is_dependable(after[id])
   )
 }
 
@@ -50,9 +63,9 @@ pub spec fn suffices(count: Int, tank: Tank, kind: Kind) -> Bool {
   }
 }
 
-// The tank has enough machines on duty, or there's none left that could be started for it.
+// The tank has enough dependable machines, or there's none left that could be started for it.
 pub spec fn is_served(machines: [Machine], id: TankId, tank: Tank, kind: Kind) -> Bool {
-  suffices(on_duty(machines, id, kind), tank, kind)
+  suffices(dependable(machines, id, kind), tank, kind)
     or every machine in machines { not (reaches(machine, id, kind) and is_available(machine)) }
 }
 
@@ -70,6 +83,7 @@ pub spec fn is_same_machine(before: Machine, after: Machine) -> Bool {
     and (before.phase is :idle or after.meter == before.meter)
     and after.fault == before.fault
     and after.is_suspect == before.is_suspect
+    and after.has_tripped == before.has_tripped
 }
 
 // All that has changed is that available machines have started.
@@ -179,11 +193,11 @@ pub spec fn is_relief(standby: Machine, machines: [Machine], timing: Timing) -> 
   }
 }
 
-// One of a machine's tanks has too few on duty.
+// One of a machine's tanks has too few that are dependable.
 pub spec fn is_needed(machine: Machine, machines: [Machine], tanks: [Tank]) -> Bool {
   kind = machine.setup.kind
   any id, tank in tanks {
-    reaches(machine, id, kind) and not suffices(on_duty(machines, id, kind), tank, kind)
+    reaches(machine, id, kind) and not suffices(dependable(machines, id, kind), tank, kind)
   }
 }
 
@@ -226,6 +240,8 @@ pub proof fn only_neighbours_matter(
 
 pub proof fn starts_add_to_duty(before: [Machine], after: [Machine], id: TankId, kind: Kind) {
   require only_starts(before, after)
+  claim dependable(before, id, kind) <= dependable(after, id, kind)
+  claim dependable(before, id, kind) <= on_duty(before, id, kind)
   claim if any at, was in before {
     reaches(was, id, kind) and was.phase is :idle and after[at].phase is not :idle
   } {

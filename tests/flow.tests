@@ -140,7 +140,7 @@ test "two pumps that keep losing their flow don't keep a third from another try"
   rig.flows = [100, 0, 100]
   expect rig.run_until(3m) == [(120s, :start(2)), (126s, :stop(1))]
   rig.flows = [100, 100, 0]
-  expect rig.run_until(4m) == [(180s, :start(0)), (186s, :stop(2))]
+  expect rig.run_until(4m) == [(180s, :start(0)), (180s, :start(1)), (186s, :stop(2))]
 }
 
 test "a pump that has been mended gets its turn again" {

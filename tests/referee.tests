@@ -22,6 +22,8 @@ pub data SeenMachine {
   was_proved_since_start: Bool = false,
   // It has faltered, and has neither proved its flow nor been mended since.
   is_suspect: Bool = false,
+  // A fault has stopped it, and it hasn't been proved since.
+  was_stopped_by_fault: Bool = false,
 }
 
 fn SeenMachine.is_faulty(self) -> Bool { @has_fault or @has_tripped }
@@ -91,7 +93,13 @@ pub fn Referee.judge(edit self, instructions: [Instruction]) {
   should_feed = @tanks.map(tank => some(@should_feed(tank)))
   for id in 0..@machines.size {
     if @has_faltered(@machines[id]) { @machines[id].is_suspect = true }
-    if @is_proved(@machines[id]) { @machines[id].is_suspect = false }
+    if @is_proved(@machines[id]) {
+      @machines[id] = SeenMachine {
+        ..@machines[id],
+        is_suspect: false,
+        was_stopped_by_fault: false,
+      }
+    }
   }
 
   before = copy self
@@ -143,6 +151,7 @@ fn Referee.obey(edit self, instruction: Instruction) {
     :stop(id) => {
       expect @machines[id].is_on
       @machines[id] = SeenMachine { ..@machines[id], is_on: false, switched_at: @now }
+      if @machines[id].is_faulty() { @machines[id].was_stopped_by_fault = true }
     }
     :pause_feeding(id) => expect replace(edit @tanks[id].is_fed, false) != false
     :resume_feeding(id) => {
@@ -166,7 +175,7 @@ fn Referee.check_start(self, id: Int, before: Referee) {
   started = before.machines[id]
   kind = started.setup.kind
   expect started.setup.tanks.any(
-    tank => before.count_useful(tank, kind) < @wanted(tank, kind)
+    tank => before.count_dependable(tank, kind) < @wanted(tank, kind)
       or before.serving(tank, kind)
         .any(worn => before.has_done_min_run(worn) and @can_relieve(started, worn))
   )
@@ -228,9 +237,12 @@ fn Referee.can_relieve(self, standby: SeenMachine, worn: SeenMachine) -> Bool {
     and worn.worn - standby.worn >= @timing.swap_lead
 }
 
-// Rested standbys come first, then unrested ones, and then pumps that have lost their flow.
+// Rested standbys come first, then unrested ones, and then those that have lost their flow or just
+// tripped.
 fn Referee.unreadiness(self, standby: SeenMachine) -> Int {
-  if standby.is_suspect { 2 } else if @now - standby.switched_at < @timing.rest { 1 } else { 0 }
+  if standby.is_suspect { return 2 }
+  if @now - standby.switched_at >= @timing.rest { return 0 }
+  if standby.was_stopped_by_fault { 2 } else { 1 }
 }
 
 fn Referee.has_done_min_run(self, machine: SeenMachine) -> Bool {
@@ -239,7 +251,7 @@ fn Referee.has_done_min_run(self, machine: SeenMachine) -> Bool {
 
 fn Referee.check_tank(self, id: Int) {
   for kind in Kind.all {
-    if @count_useful(id, kind) < @wanted(id, kind) {
+    if @count_dependable(id, kind) < @wanted(id, kind) {
       expect @serving(id, kind).all(machine => machine.is_on or machine.is_faulty())
     }
   }
@@ -262,8 +274,10 @@ fn Referee.find_problems(self) -> List<Problem> {
   for id, tank in @tanks {
     if tank.has_read_low { problems.push(:low_oxygen(id)) }
     if @oxygen(tank) is none { problems.push(:silent_oxygen_sensor(id)) }
-    if @count_useful(id, :pump) < @duty(id, :pump) { problems.push(:short_of_pumps(id)) }
-    if @count_useful(id, :aerator) < @duty(id, :aerator) { problems.push(:short_of_aerators(id)) }
+    if @count_dependable(id, :pump) < @duty(id, :pump) { problems.push(:short_of_pumps(id)) }
+    if @count_dependable(id, :aerator) < @duty(id, :aerator) {
+      problems.push(:short_of_aerators(id))
+    }
   }
 
   for id, machine in @machines {
@@ -279,8 +293,18 @@ fn Referee.count_proved(self, tank: Int, kind: Kind) -> Int {
 }
 
 fn Referee.count_useful(self, tank: Int, kind: Kind) -> Int {
-  @serving(tank, kind)
-    .count(machine => machine.is_on and not machine.is_faulty() and not @has_faltered(machine))
+  @serving(tank, kind).count(machine => @is_useful(machine))
+}
+
+// One that failed last time counts only once it's proved.
+fn Referee.count_dependable(self, tank: Int, kind: Kind) -> Int {
+  @serving(tank, kind).count(
+    machine => @is_useful(machine) and not machine.is_suspect and not machine.was_stopped_by_fault
+  )
+}
+
+fn Referee.is_useful(self, machine: SeenMachine) -> Bool {
+  machine.is_on and not machine.is_faulty() and not @has_faltered(machine)
 }
 
 fn Referee.serving(self, tank: Int, kind: Kind) -> List<SeenMachine> {
