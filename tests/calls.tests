@@ -97,3 +97,22 @@ test "oxygen that hovers around the low level is one problem" {
 
   expect calls == [(0s, :low_oxygen(0))]
 }
+
+test "the keeper hears if a sensor comes back with readings too low for feeding to resume" {
+  var rig = Rig([tank()], [pump()])
+  rig.oxygen[0] = none
+  _ = rig.run_until(1m)
+  rig.oxygen[0] = 6.50
+  expect rig.calls_until(30m).map(((time, _)) => time) == [12m, 22m]
+}
+
+test "the keeper hears if a sensor comes back too slow for feeding to resume" {
+  var rig = Rig([tank()], [pump()])
+  var calls = List<Duration>()
+  for second in 0..15 * 60 {
+    rig.oxygen[0] = if second % 61 == 1 { 9.00 } else { none }
+    calls += rig.calls_until(rig.now + 1s).map(((time, _)) => time)
+  }
+
+  expect calls == [0s, 11m + 1s]
+}
