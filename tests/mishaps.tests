@@ -217,6 +217,26 @@ test "however the other machines fail, no tank waits long for its sound ones" (s
   }
 }
 
+test "whatever its sensor does, a tank isn't left unfed with no problem listed" (seed: Int) {
+  var rng = random.new(seed)
+  var rig = Rig([tank()], [pump()], brisk), referee = Referee([tank()], [pump()], brisk)
+  var unexplained = 0s
+  for _ in 0..10 {
+    level = oxygen_levels[rng.below(oxygen_levels.size)]
+    period = 1 + rng.below(5)
+    for second in 0..rng.below(30) {
+      rig.oxygen[0] = if second % period == 0 { level } else { none }
+      read_sensors(edit rig, edit referee)
+      take_step(edit rig, edit referee, 1s)
+      is_unexplained = referee.tanks[0].is_fed == false and rig.hatchery.problems().is_empty()
+      unexplained = if is_unexplained { unexplained + 1s } else { 0s }
+
+      // That's the longest that a recovery can take, if nothing interrupts it.
+      expect unexplained <= brisk.oxygen_recovery + brisk.oxygen_silence
+    }
+  }
+}
+
 test "a hatchery with nothing wrong doesn't keep switching machines" (seed: Int) {
   var rng = random.new(seed)
   (tanks, machines) = random_hatchery(edit rng)
