@@ -23,7 +23,8 @@
 3. Fish aren't fed while their oxygen is low, and a silent sensor counts as low.
 4. A machine with a fault is never left running or started.
 5. Among equally suitable rested machines, the one with the fewest running minutes starts first.
-6. The keeper is called about every problem, as soon as it's known, and about nothing else.
+6. The keeper is called about every problem, as soon as it's known, and about nothing else. Fish never
+   go unfed with no problem listed, for longer than a recovery takes.
 7. A daemon that follows the instructions has its relays as the library believes them to be.
 8. Wear is shared in every tank: a swap that's due is begun, and a machine that can be spared is stopped.
 9. A report or an acknowledgement changes only what it names.
@@ -48,6 +49,8 @@
   100 mg/L is refused as a sensor's error code.
 - After low oxygen or silence, feeding resumes and the standbys stand down once readings have stayed at
   `recovered_oxygen` for `oxygen_recovery`. A restart forgets that wait, and which machines failed.
+- If a silent sensor has been back for `oxygen_recovery` plus `oxygen_silence`, and feeding hasn't
+  resumed, the keeper is called about `still_unfed`. If it has read low, the call is about that instead.
 - The first step tells the daemon to pause or resume feeding in every tank. A sensor that hasn't
   reported by then is silent.
 - A fault that comes and goes between two steps still stops a running machine. On an idle one it's ignored.

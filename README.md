@@ -68,8 +68,10 @@ These hold for every step, whatever was reported.
 **The fish and the keeper**
 - A low oxygen reading or a silent sensor pauses that tank's feeding, and nothing else does. Feeding
   resumes when readings have stayed at `recovered_oxygen` for the whole recovery time, and no sooner.
-- The keeper is called about low oxygen, a silent sensor, a tank that's short, a pump with no flow and
-  a fault, and again after each `reminder` until they acknowledge that very problem.
+- The keeper is called about low oxygen, a silent sensor, a tank that's short of its duty, a pump with no
+  flow and a fault, and again after each `reminder` until they acknowledge that very problem.
+- They're called too if a silent sensor has come back, and its tank is still unfed after the longest that
+  a recovery takes. Apart from that wait, an unfed tank always has a problem listed.
 - They're called about nothing else. Each problem rests on a reading, a silence, a reported fault or a
   shortage, and `problems` lists just those that are going on.
 

@@ -157,6 +157,7 @@ export fn Hatchery.report_oxygen(edit self, tank: TankId, level: Oxygen) fails B
     was = (old @tanks)[tank]
     @tanks[tank].sensor.has_noted(level.units, was.sensor)
       and @tanks[tank].has_read_low == was.has_read_low
+      and @tanks[tank].heard_for == was.heard_for
   }
 
   edit measured = @tanks.get(tank) else fail :no_such_tank
@@ -241,7 +242,7 @@ export fn Hatchery.step(edit self, now: Duration) -> List<Instruction> {
       :start(id) | :stop(id) => 0 <= id < @machines.size
       :pause_feeding(id) | :resume_feeding(id) => 0 <= id < @tanks.size
       :call_keeper(problem) => match problem {
-        :low_oxygen(id) | :silent_oxygen_sensor(id) => 0 <= id < @tanks.size
+        :low_oxygen(id) | :silent_oxygen_sensor(id) | :still_unfed(id) => 0 <= id < @tanks.size
         :short_of_pumps(id) | :short_of_aerators(id) => 0 <= id < @tanks.size
         :no_flow(id) | :fault(id) => 0 <= id < @machines.size
       }
@@ -432,6 +433,12 @@ export fn Hatchery.step(edit self, now: Duration) -> List<Instruction> {
         or (before.tanks[id].has_read_low and tank.oxygen is :low))
   }
 
+  claim every id, tank in @tanks {
+    was = before.tanks[id]
+    is_unbroken = was.sensor.reading is not none and tank.sensor.reading is not none
+    tank.heard_for == if is_unbroken { was.heard_for + passed } else { 0s }
+  }
+
   // A pump is suspect from when it fails until it proves its flow, even if this step stops it.
   claim every id, machine in @machines {
     was = before.machines[id]
@@ -468,13 +475,23 @@ export fn Hatchery.step(edit self, now: Duration) -> List<Instruction> {
   // about nothing else.
   claim every problem: Problem {
     result.has(:call_keeper(problem))
-      == (problem.is_real(@tanks, @machines)
+      == (problem.is_real(@tanks, @machines, @timing)
         and not before.pager.can_wait(problem, passed, @timing.reminder))
   }
 
   // `problems` lists the real ones, so one that has ended is new if it comes back.
   claim every problem: Problem {
-    (@pager.last_call(problem) is not none) == problem.is_real(@tanks, @machines)
+    (@pager.last_call(problem) is not none) == problem.is_real(@tanks, @machines, @timing)
+  }
+
+  // Fish never go unfed with no problem listed, once their sensor has had time to show a recovery.
+  claim every id, tank in @tanks {
+    tank.oxygen is :fine
+      or (tank.sensor.reading is not none
+        and tank.heard_for < @timing.oxygen_recovery + @timing.oxygen_silence)
+      or @pager.last_call(:low_oxygen(id)) is not none
+      or @pager.last_call(:silent_oxygen_sensor(id)) is not none
+      or @pager.last_call(:still_unfed(id)) is not none
   }
 
   // The record of calls is true: a step notes each call that it makes, and acknowledges none.
@@ -530,7 +547,8 @@ export fn Hatchery.step(edit self, now: Duration) -> List<Instruction> {
     }
   }
 
-  calls = @pager.advance(keeper.find_problems(@tanks, @machines), elapsed, @timing.reminder)
+  calls =
+    @pager.advance(keeper.find_problems(@tanks, @machines, @timing), elapsed, @timing.reminder)
 
   switches(was_running, @machines)
     + feeding_changes(old_oxygen, @tanks)

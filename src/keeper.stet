@@ -5,6 +5,7 @@ import ./rota
 import ./rules
 import ./setup { MachineId, TankId }
 import ./tank { Tank }
+import ./timing { Timing }
 
 pub type Problem =
   // Its sensor has read low, and it hasn't recovered yet.
@@ -17,9 +18,11 @@ pub type Problem =
   // It didn't prove its flow, or lost it, or its meter went silent.
   | no_flow(MachineId)
   | fault(MachineId)
+  // Its silent sensor has come back, but with readings too low or too far apart to resume feeding.
+  | still_unfed(TankId)
 
 // Its tank or machine exists, and has that problem now.
-pub spec fn Problem.is_real(self, tanks: [Tank], machines: [Machine]) -> Bool {
+pub spec fn Problem.is_real(self, tanks: [Tank], machines: [Machine], timing: Timing) -> Bool {
   match self {
     :low_oxygen(id) => 0 <= id < tanks.size and tanks[id].has_read_low
     :silent_oxygen_sensor(id) => 0 <= id < tanks.size and tanks[id].sensor.reading is none
@@ -29,18 +32,25 @@ pub spec fn Problem.is_real(self, tanks: [Tank], machines: [Machine]) -> Bool {
       and rules.dependable(machines, id, :aerator) < tanks[id].setup.duty_aerators
     :no_flow(id) => 0 <= id < machines.size and machines[id].is_suspect
     :fault(id) => 0 <= id < machines.size and machines[id].fault is not :clear
+    :still_unfed(id) => 0 <= id < tanks.size
+      and tanks[id].oxygen is :low
+      and not tanks[id].has_read_low
+      and tanks[id].heard_for >= timing.oxygen_recovery + timing.oxygen_silence
   }
 }
 
 // Lists what's wrong, once the standbys have been started. The tanks come first, as they're more
 // urgent.
-pub fn find_problems(tanks: [Tank], machines: [Machine]) -> List<Problem> {
-  claim every problem: Problem { result.has(problem) == problem.is_real(tanks, machines) }
+pub fn find_problems(tanks: [Tank], machines: [Machine], timing: Timing) -> List<Problem> {
+  claim every problem: Problem {
+    result.has(problem) == problem.is_real(tanks, machines, timing)
+  }
 
   var problems = List<Problem>()
   for id, tank in tanks {
     if tank.has_read_low { problems.push(:low_oxygen(id)) }
     if tank.sensor.reading is none { problems.push(:silent_oxygen_sensor(id)) }
+    if tank.is_still_unfed(timing) { problems.push(:still_unfed(id)) }
     if rota.count_dependable(machines, id, :pump) < tank.setup.duty_pumps {
       problems.push(:short_of_pumps(id))
     }

@@ -14,6 +14,8 @@ pub type Tank {
   // Whether it's low by a real reading, and not just by silence. The keeper is called about each
   // separately, so that acknowledging a broken sensor doesn't hush a real shortage later.
   pub readonly has_read_low: Bool = false,
+  // The time since the reading that ended its sensor's last silence.
+  pub readonly heard_for: Duration = 0s,
 }
   claim @sensor.good_level == @setup.recovered_oxygen.units
 
@@ -36,13 +38,23 @@ pub fn Tank.advance(edit self, elapsed: Duration, timing: Timing) {
 
   claim if @sensor.reading is some(level) and level < @setup.low_oxygen.units { @has_read_low }
 
+  was_silent = @sensor.reading is none
   @sensor.advance(elapsed)
+  @heard_for = if was_silent or @sensor.reading is none { 0s } else { @heard_for + elapsed }
   if not @sensor.reaches(@setup.low_oxygen.units) {
     @oxygen = :low
     if @sensor.reading is not none { @has_read_low = true }
   } else if @oxygen is not :low or @sensor.has_been_good_for(timing.oxygen_recovery) {
     (@oxygen, @has_read_low) = (:fine, false)
   }
+}
+
+// Returns whether a silence paused its feeding, and its sensor has been back for longer than an
+// unbroken recovery can take.
+pub fn Tank.is_still_unfed(self, timing: Timing) -> Bool {
+  @oxygen is :low
+    and not @has_read_low
+    and @heard_for >= timing.oxygen_recovery + timing.oxygen_silence
 }
 
 // Returns whether this many machines are all that the tank wants now. While its oxygen is low, it

@@ -82,9 +82,10 @@ test "acknowledging a silent sensor doesn't hush the low reading that it comes b
 test "a sensor that comes back with good readings raises no new alarm" {
   var rig = Rig([tank()], [pump()])
   rig.oxygen[0] = none
-  _ = rig.run_until(1m)
+  _ = rig.run_until(each(1m, 30m))
   rig.oxygen[0] = 9.00
-  expect rig.calls_until(1h) == []
+  expect rig.history_until(1h, tick: each(1s, 59s, 1m)).map(((_, told)) => told)
+    == [:resume_feeding(0)]
 }
 
 test "oxygen that hovers around the low level is one problem" {
@@ -103,16 +104,21 @@ test "the keeper hears if a sensor comes back with readings too low for feeding 
   rig.oxygen[0] = none
   _ = rig.run_until(1m)
   rig.oxygen[0] = 6.50
-  expect rig.calls_until(30m).map(((time, _)) => time) == [12m, 22m]
+  expect rig.calls_until(30m) == [(12m, :still_unfed(0)), (22m, :still_unfed(0))]
+
+  // Answering that doesn't hush a real shortage.
+  rig.hatchery.acknowledge(:still_unfed(0))
+  rig.oxygen[0] = 3.00
+  expect rig.calls_until(31m) == [(30m, :low_oxygen(0))]
 }
 
 test "the keeper hears if a sensor comes back too slow for feeding to resume" {
   var rig = Rig([tank()], [pump()])
-  var calls = List<Duration>()
+  var calls = List<(Duration, Problem)>()
   for second in 0..15 * 60 {
     rig.oxygen[0] = if second % 61 == 1 { 9.00 } else { none }
-    calls += rig.calls_until(rig.now + 1s).map(((time, _)) => time)
+    calls += rig.calls_until(rig.now + 1s)
   }
 
-  expect calls == [0s, 11m + 1s]
+  expect calls == [(0s, :silent_oxygen_sensor(0)), (11m + 1s, :still_unfed(0))]
 }

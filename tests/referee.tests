@@ -42,6 +42,8 @@ pub data SeenTank {
   levels: List<(Duration, Oxygen)> = [],
   // There has been a low reading since it was last fed.
   has_read_low: Bool = false,
+  // When its sensor's last silence ended. It's none during one.
+  heard_since: Duration? = none,
 }
 
 pub data Referee {
@@ -139,6 +141,11 @@ fn Referee.date_readings(edit self) {
     if tank.new_levels.min() is some(lowest) { tank.levels.push((@now, lowest)) }
     if tank.new_levels.any(level => level < tank.setup.low_oxygen) { tank.has_read_low = true }
     tank.new_levels.clear()
+  }
+
+  for id in 0..@tanks.size {
+    is_silent = @oxygen(@tanks[id]) is none
+    @tanks[id].heard_since = if is_silent { none } else { some(@tanks[id].heard_since else @now) }
   }
 }
 
@@ -274,6 +281,7 @@ fn Referee.find_problems(self) -> List<Problem> {
   for id, tank in @tanks {
     if tank.has_read_low { problems.push(:low_oxygen(id)) }
     if @oxygen(tank) is none { problems.push(:silent_oxygen_sensor(id)) }
+    if @is_still_unfed(tank) { problems.push(:still_unfed(id)) }
     if @count_dependable(id, :pump) < @duty(id, :pump) { problems.push(:short_of_pumps(id)) }
     if @count_dependable(id, :aerator) < @duty(id, :aerator) {
       problems.push(:short_of_aerators(id))
@@ -286,6 +294,13 @@ fn Referee.find_problems(self) -> List<Problem> {
   }
 
   problems
+}
+
+fn Referee.is_still_unfed(self, tank: SeenTank) -> Bool {
+  tank.is_fed == false
+    and not tank.has_read_low
+    and tank.heard_since is some(since)
+    and @now - since >= @timing.oxygen_recovery + @timing.oxygen_silence
 }
 
 fn Referee.count_proved(self, tank: Int, kind: Kind) -> Int {
