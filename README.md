@@ -61,8 +61,8 @@ These hold for every step, whatever was reported.
   machine that's `swap_lead` behind one that was running in one of its tanks.
 - A swap that's due is begun, in any tank. It waits for another step only if this one started or stopped
   a machine of the same kind in one of the same tanks.
-- No machine is started while a rested, sound one that serves all the same tanks, and has run less,
-  stays idle. Running time grows by just the time spent running.
+- A machine is started only in its turn: in at least one of its tanks, no rested, sound machine of its
+  kind that has run less stays idle. Running time grows by just the time spent running.
 - A sound machine runs for at least `min_run`. After that, it's stopped as soon as its tanks can spare it.
 
 **The fish and the keeper**

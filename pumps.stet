@@ -317,12 +317,15 @@ export fn Hatchery.step(edit self, now: Duration) -> List<Instruction> {
     }
   }
 
-  // No machine is started while a rested one that has run less, and could do its job, stays idle.
+  // A machine is started only in its turn: in one of its tanks, no rested one that has run less
+  // stays idle.
   claim every id, machine in @machines {
-    every other_id, other in @machines {
-      was_idle = not before.machines[other_id].is_running()
-      if result.has(:start(id)) and was_idle and rules.was_as_suitable(other, machine, @timing) {
-        machine.running_time <= other.running_time
+    if result.has(:start(id)) {
+      any tank in machine.setup.tanks {
+        every other_id, other in @machines {
+          before.machines[other_id].is_running()
+            or not rules.is_ahead_of(other, machine, tank, @timing)
+        }
       }
     }
   }

@@ -96,22 +96,22 @@ pub spec fn only_starts(before: [Machine], after: [Machine]) -> Bool {
   }
 }
 
-// `other` could have done the job that `chosen` was started for, and was rested and sound.
-pub spec fn was_as_suitable(other: Machine, chosen: Machine, timing: Timing) -> Bool {
+// `other` is rested and sound, could serve the tank in place of `chosen`, and has run less.
+pub spec fn is_ahead_of(other: Machine, chosen: Machine, tank: TankId, timing: Timing) -> Bool {
   is_rested_and_sound(other, timing)
-    and other.setup.kind == chosen.setup.kind
-    and every tank in chosen.setup.tanks { other.setup.tanks.has(tank) }
+    and reaches(other, tank, chosen.setup.kind)
+    and other.running_time < chosen.running_time
 }
 
-// No machine has started while one that was as suitable, and had run less, was left idle.
+// Each machine that has started has a tank in which none that was ahead of it was left idle.
 pub spec fn starts_in_turn(before: [Machine], after: [Machine], timing: Timing) -> Bool {
   before.size == after.size and every chosen in 0..before.size {
-    every other in 0..before.size {
-      if before[chosen].phase is :idle
-          and after[chosen].phase is not :idle
-          and after[other].phase is :idle
-          and was_as_suitable(before[other], before[chosen], timing) {
-        before[chosen].running_time <= before[other].running_time
+    if before[chosen].phase is :idle and after[chosen].phase is not :idle {
+      any tank in before[chosen].setup.tanks {
+        every other in 0..before.size {
+          not (after[other].phase is :idle
+            and is_ahead_of(before[other], before[chosen], tank, timing))
+        }
       }
     }
   }
