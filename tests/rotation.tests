@@ -64,6 +64,12 @@ test "a shared pump runs until the replacements for all its tanks have proved th
   expect rig.run_until(1h) == [(325s, :stop(0))]
 }
 
+test "a spare that a shared pump's swap is counting on runs until the swap is done" {
+  machines = running(2, [pump(100h, [0, 1]), pump(0h, [0]), pump(0h, [1])])
+  var rig = Rig([tank(), tank()], machines, Timing { min_run: 10m, rest: 10m })
+  expect rig.run_until(1h) == [(10m, :start(2)), (10m + 6s, :stop(0))]
+}
+
 test "no swap begins unless all of a shared pump's tanks have a replacement" {
   var rig = Rig([tank(), tank()], running(1, [pump(100h, [0, 1]), pump(0h, [0])]))
   expect rig.run_until(1h) == []
