@@ -245,6 +245,18 @@ test "a hatchery with nothing wrong doesn't keep switching machines" (seed: Int)
   expect rig.history_until(2m) == []
 }
 
+test "every swap comes to an end, whatever the times and the wear" (seed: Int) {
+  var rng = random.new(seed)
+  for _ in 0..10 {
+    (tanks, fresh) = random_hatchery(edit rng)
+    machines = fresh.map(machine => MachineSetup { ..machine, running_time: rng.below(9) * 10h })
+    (min_run, rest) = (brisk.proving + rng.below(5) * 1s, 1s + rng.below(10) * 1s)
+    var rig = Rig(tanks, machines, Timing { ..brisk, min_run, rest, swap_lead: 1h })
+    _ = rig.run_until(3m)
+    expect rig.history_until(4m) == []
+  }
+}
+
 test "swaps average no more than one start a machine in each swap_lead" (seed: Int) {
   var rng = random.new(seed)
   (tanks, machines) = random_hatchery(edit rng)
