@@ -26,7 +26,8 @@
 6. The keeper is called about every problem, as soon as it's known, and about nothing else. Fish never
    go unfed with no problem listed, for longer than a recovery takes.
 7. A daemon that follows the instructions has its relays as the library believes them to be.
-8. Wear is shared in every tank: a swap that's due is begun, and a machine that can be spared is stopped.
+8. Wear is shared in every tank: a swap that's due is begun and comes to an end, and a machine
+   that can be spared is stopped.
 9. A report or an acknowledgement changes only what it names.
 
 ## Other rules
@@ -41,7 +42,8 @@
   short, the keeper is called.
 - Tanks get their standbys in the order they're listed. If a later tank's shared pump makes an earlier
   choice needless, the extra machine stops after `min_run`.
-- Of the machines that can be spared, the most worn stops first. A sound one runs for at least `min_run`.
+- Of the machines that can be spared, the most worn stops first. A sound one runs for at least `min_run`,
+  and runs on while a more worn machine in one of its tanks is waiting for a replacement to prove itself.
 - One low flow reading brings in a standby and calls the keeper, so the daemon should smooth a noisy meter.
 - A pump that lost its flow stays out of the rota until it's reported mended, or proves its flow again.
 - A stopped pump's meter is ignored.

@@ -63,7 +63,8 @@ These hold for every step, whatever was reported.
   a machine of the same kind in one of the same tanks.
 - A machine is started only in its turn: in at least one of its tanks, no rested, sound machine of its
   kind that has run less stays idle. Running time grows by just the time spent running.
-- A sound machine runs for at least `min_run`. After that, it's stopped as soon as its tanks can spare it.
+- A sound machine runs for at least `min_run`. After that, it's stopped as soon as its tanks can spare it,
+  unless a more worn machine in one of them is waiting for a replacement to prove itself.
 
 **The fish and the keeper**
 - A low oxygen reading or a silent sensor pauses that tank's feeding, and nothing else does. Feeding
@@ -94,8 +95,8 @@ one fails `stet prove`. They don't cover a plain function in pumps.stet that edi
 there is none. The header from `stet build`, which proves nothing, lists every claim as not proved.
 
 ## What's only tested
-- That wear evens out over time, and that a hatchery with nothing wrong settles down. Evening out is
-  tested only among machines that serve the same tanks, and share them with no others.
+- That swaps come to an end, that a hatchery with nothing wrong settles down, and that wear evens out.
+  That last is tested only among machines that serve the same tanks, and share them with no others.
 - That a tank soon gets its sound machines, when others fail each time they're started.
 - That the most worn spare stops first, and the order among tied, unrested and last-resort standbys.
 - The order of the instructions, and that a step gives none twice.

@@ -263,7 +263,8 @@ export fn Hatchery.step(edit self, now: Duration) -> List<Instruction> {
     }
   }
 
-  // A sound machine runs for at least `min_run`, and is stopped as soon as it can be spared.
+  // A sound machine runs for at least `min_run`, and is stopped as soon as it can be spared,
+  // unless a more worn neighbour's swap may be counting on it.
   claim every id, machine in @machines {
     if result.has(:stop(id)) and machine.fault is :clear and not machine.is_suspect {
       before.machines[id].since_switch + passed >= @timing.min_run

@@ -288,7 +288,25 @@ fn begin_swap(edit machines: [Machine], worn: MachineId, tanks: [Tank], timing: 
   }
 }
 
-// Returns whether a machine is running, and every tank that it serves can do without it.
+// Returns whether a more worn neighbour's swap may be counting on a working machine. If it stopped
+// before the other replacements had proved themselves, that swap would have to begin again.
+fn is_held_for_swap(machine: Machine, machines: [Machine]) -> Bool {
+  claim result == rules.is_held(machine, machines)
+
+  machine.phase is :working
+    and machines.any(
+      worn => worn.phase is :working
+        and worn.running_time > machine.running_time
+        and worn.setup.is_neighbour_of(machine.setup)
+        and machines.any(
+          relief => relief.phase is :proving
+            and relief.is_dependable()
+            and worn.setup.is_neighbour_of(relief.setup)
+        )
+    )
+}
+
+// Returns whether a machine is running, and neither its tanks nor a swap need it.
 fn is_spare(machine: Machine, machines: [Machine], tanks: [Tank], timing: Timing) -> Bool {
   claim result == rules.is_needless(machine, machines, tanks, timing)
 
@@ -301,7 +319,7 @@ fn is_spare(machine: Machine, machines: [Machine], tanks: [Tank], timing: Timing
     if not tank.has_enough(kind, count_working(machines, id, kind) - own_share) { return false }
   }
 
-  true
+  not is_held_for_swap(machine, machines)
 }
 
 fn most_worn_spare(machines: [Machine], tanks: [Tank], timing: Timing) -> MachineId? {

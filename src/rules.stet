@@ -131,6 +131,20 @@ pub spec fn may_stop(machine: Machine, timing: Timing) -> Bool {
     or (machine.phase is :working and machine.since_switch >= timing.min_run)
 }
 
+// It's working, and so is a more worn neighbour, one of whose replacements may still be proving.
+pub spec fn is_held(machine: Machine, machines: [Machine]) -> Bool {
+  machine.phase is :working and any worn in machines {
+    worn.phase is :working
+      and worn.running_time > machine.running_time
+      and are_neighbours(worn.setup, machine.setup)
+      and any relief in machines {
+        relief.phase is :proving
+          and is_dependable(relief)
+          and are_neighbours(worn.setup, relief.setup)
+      }
+  }
+}
+
 // It may be stopped, and each tank that it serves has enough others that are known to deliver.
 pub spec fn is_needless(
   machine: Machine,
@@ -140,7 +154,7 @@ pub spec fn is_needless(
 ) -> Bool {
   kind = machine.setup.kind
   own_share = if machine.phase is :working { 1 } else { 0 }
-  may_stop(machine, timing) and every id, tank in tanks {
+  may_stop(machine, timing) and not is_held(machine, machines) and every id, tank in tanks {
     if reaches(machine, id, kind) {
       suffices(working(machines, id, kind) - own_share, tank, kind)
     }

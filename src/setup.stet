@@ -69,6 +69,10 @@ pub fn MachineSetup.serves(self, tank: TankId, kind: Kind) -> Bool {
   @kind == kind and @tanks.has(tank)
 }
 
+pub fn MachineSetup.is_neighbour_of(self, other: MachineSetup) -> Bool {
+  @kind == other.kind and @tanks.any(tank => other.tanks.has(tank))
+}
+
 // All that the comments on the fields ask of a setup.
 pub spec fn is_workable(tanks: [TankSetup], machines: [MachineSetup], timing: Timing) -> Bool {
   0s < timing.steady_flow < timing.proving <= timing.min_run

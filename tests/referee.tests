@@ -212,9 +212,21 @@ fn Referee.check_stop(self, id: Int, before: Referee) {
 fn Referee.is_spare(self, machine: SeenMachine) -> Bool {
   kind = machine.setup.kind
   own_share = if @is_proved(machine) { 1 } else { 0 }
-  (@has_faltered(machine) or @has_done_min_run(machine))
+  (@has_faltered(machine) or (@has_done_min_run(machine) and not @is_held(machine)))
     and machine.setup.tanks.all(
       tank => @count_proved(tank, kind) - own_share >= @wanted(tank, kind)
+    )
+}
+
+// A more worn neighbour is waiting for a machine that has a clean record to prove itself.
+fn Referee.is_held(self, machine: SeenMachine) -> Bool {
+  kind = machine.setup.kind
+  machine.setup.tanks
+    .flat_map(tank => @serving(tank, kind))
+    .any(
+      worn => @is_proved(worn)
+        and worn.worn > machine.worn
+        and worn.setup.tanks.any(tank => @count_dependable(tank, kind) > @count_proved(tank, kind))
     )
 }
 
