@@ -96,7 +96,7 @@ there is none. The header from `stet build`, which proves nothing, lists every c
 
 ## What's only tested
 - That swaps come to an end, that a hatchery with nothing wrong settles down, and that wear evens out.
-  That last is tested only among machines that serve the same tanks, and share them with no others.
+  That last is tested only among machines that serve the same tanks.
 - That a tank soon gets its sound machines, when others fail each time they're started.
 - That the most worn spare stops first, and the order among tied, unrested and last-resort standbys.
 - The order of the instructions, and that a step gives none twice.

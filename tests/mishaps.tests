@@ -293,3 +293,21 @@ test "wear evens out in every tank whose machines are its own" (seed: Int) {
     }
   }
 }
+
+test "machines that serve the same tanks don't drift apart, whatever shares them" (seed: Int) {
+  var rng = random.new(seed)
+  (tanks, machines) = random_hatchery(edit rng)
+  var rig = Rig(tanks, machines, Timing { ..brisk, swap_lead: 30s })
+  _ = rig.run_until(1500s)
+
+  // A swap may also wait for a minimum run, and for the other machines' swaps.
+  slack = brisk.rest + brisk.min_run + machines.size * brisk.proving
+  for id, machine in machines {
+    for other_id, other in machines {
+      if machine.kind != other.kind or machine.tanks != other.tanks { continue }
+      expect rig.hatchery.running_time(id) is some(worn)
+        and rig.hatchery.running_time(other_id) is some(other_worn)
+        and worn - other_worn <= 30s + slack
+    }
+  }
+}
