@@ -1,6 +1,18 @@
 # Notes
 
 ## Open questions about the spec
+- **Should a problem that gets worse call the keeper again?** Here it doesn't. If they acknowledge 5.9 mg/L,
+  and the oxygen stays just under `recovered_oxygen` for days and then falls to 2.0, there's no call. Nor is
+  there if a running pump that they report mended still shows no flow. A fresh call would be safer, but noisier.
+- **Should a flow meter be believed whatever it reads?** Here it is. One that's stuck high, or gives an
+  error code such as 65535, proves a dead pump, and the good one is stopped. The library could refuse
+  flows over a limit, or distrust a meter that shows flow while its pump is off.
+- **Should a machine that keeps tripping be locked out?** Here it's restarted whenever its fault clears
+  and a tank is short, even every other step, and each trip is a new call.
+- **Should a restart remember a pause in feeding?** Here a first reading at `low_oxygen` resumes it, with no
+  recovery time. The daemon would have to save more than the running times.
+- **Should a late step count against a pump that's proving?** Here it does. If the daemon stalls for the
+  proving time as a swap begins, a good replacement is stopped, and left out until it's reported mended.
 - **Where is flow measured?** The spec doesn't say. Each pump is taken to have its own meter, since a
   meter on a tank can't tell a replacement's flow from the old pump's while both run. So a blocked
   pipe between a shared pump and one tank shows only when that tank's oxygen falls.
@@ -41,7 +53,7 @@
   proved itself again. So a short tank starts its next standby as well, and if that still leaves it
   short, the keeper is called.
 - Tanks get their standbys in the order they're listed. If a later tank's shared pump makes an earlier
-  choice needless, the extra machine stops after `min_run`.
+  choice needless, the extra machine stops after `min_run`. That can happen at every swap.
 - Of the machines that can be spared, the most worn stops first. A sound one runs for at least `min_run`,
   and runs on while a more worn machine in one of its tanks is waiting for a replacement to prove itself.
 - One low flow reading brings in a standby and calls the keeper, so the daemon should smooth a noisy meter.
@@ -50,7 +62,8 @@
 - Of several readings between two steps, the lowest counts. A negative one is just low, and oxygen over
   100 mg/L is refused as a sensor's error code.
 - After low oxygen or silence, feeding resumes and the standbys stand down once readings have stayed at
-  `recovered_oxygen` for `oxygen_recovery`. A restart forgets that wait, and which machines failed.
+  `recovered_oxygen` for `oxygen_recovery`. A restart forgets that wait, and which machines failed,
+  and takes every idle machine to be rested.
 - If a silent sensor has been back for `oxygen_recovery` plus `oxygen_silence`, and feeding hasn't
   resumed, the keeper is called about `still_unfed`. If it has read low, the call is about that instead.
 - The first step tells the daemon to pause or resume feeding in every tank. A sensor that hasn't

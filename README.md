@@ -42,6 +42,7 @@ it's running, and report the faults and readings before the first step.
 
 A bad setup or report is refused with a reason. Three things abort the process, unless the call is made
 inside `pumps_TRY`: an enum value that doesn't exist, a time beyond ±2^60, and running out of memory.
+Even there, the hatchery that the call was editing is lost, and the daemon has to make a new one.
 
 The default times are in [src/timing.stet](src/timing.stet), and the finer rules are in [NOTES.md](NOTES.md).
 
