@@ -55,7 +55,7 @@
 - Tanks get their standbys in the order they're listed. If a later tank's shared pump makes an earlier
   choice needless, the extra machine stops after `min_run`. That can happen at every swap.
 - Of the machines that can be spared, the most worn stops first. A sound one runs for at least `min_run`,
-  and runs on while a more worn machine in one of its tanks is waiting for a replacement to prove itself.
+  and runs on while a more worn machine in one of its tanks may be waiting for a replacement to prove itself.
 - One low flow reading brings in a standby and calls the keeper, so the daemon should smooth a noisy meter.
 - A pump that lost its flow stays out of the rota until it's reported mended, or proves its flow again.
 - A stopped pump's meter is ignored.

@@ -65,7 +65,7 @@ These hold for every step, whatever was reported.
 - A machine is started only in its turn: in at least one of its tanks, no rested, sound machine of its
   kind that has run less stays idle. Running time grows by just the time spent running.
 - A sound machine runs for at least `min_run`. After that, it's stopped as soon as its tanks can spare it,
-  unless a more worn machine in one of them is waiting for a replacement to prove itself.
+  unless a more worn machine in one of them shares a tank with one that's still proving, as in a swap.
 
 **The fish and the keeper**
 - A low oxygen reading or a silent sensor pauses that tank's feeding, and nothing else does. Feeding
