@@ -122,3 +122,71 @@ test "the keeper hears if a sensor comes back too slow for feeding to resume" {
 
   expect calls == [(0s, :silent_oxygen_sensor(0)), (11m + 1s, :still_unfed(0))]
 }
+
+// Runs until `time`, and has the keeper acknowledge a problem then. Returns the calls on the way.
+fn Rig.acknowledge_at(edit self, time: Duration, problem: Problem) -> List<(Duration, Problem)> {
+  calls = @calls_until(time)
+  @hatchery.acknowledge(problem)
+  calls
+}
+
+// The keeper has been called about 5.90 mg/L, and acknowledges it a minute later, which is now.
+fn with_low_oxygen_acknowledged() -> Rig {
+  var rig = Rig([tank()], [pump()])
+  rig.oxygen[0] = 5.90
+  expect rig.acknowledge_at(1m, :low_oxygen(0)) == [(0s, :low_oxygen(0))]
+  rig
+}
+
+test "an acknowledgement lapses when the oxygen is 1.00 under its highest reading since" {
+  var rig = with_low_oxygen_acknowledged()
+  expect rig.calls_until(20m) == []
+  rig.oxygen[0] = 6.80
+  expect rig.calls_until(7h) == []
+  rig.oxygen[0] = 5.81
+  expect rig.calls_until(8h) == []
+  rig.oxygen[0] = 5.80
+  expect rig.calls_until(8h + 15m) == [(8h, :low_oxygen(0)), (8h + 10m, :low_oxygen(0))]
+}
+
+test "acknowledging low oxygen starts the comparison afresh only if it answers a call" {
+  var rig = with_low_oxygen_acknowledged()
+  expect rig.calls_until(5m) == []
+  rig.oxygen[0] = 4.91
+  expect rig.acknowledge_at(6m, :low_oxygen(0)) == []
+  expect rig.calls_until(8m) == []
+  rig.oxygen[0] = 4.90
+  expect rig.acknowledge_at(9m, :low_oxygen(0)) == [(8m, :low_oxygen(0))]
+  expect rig.calls_until(2h) == []
+}
+
+test "a fall doesn't end an acknowledgement until the reading is low" {
+  var rig = with_low_oxygen_acknowledged()
+  expect rig.calls_until(2m) == []
+  rig.oxygen[0] = 9.00
+  expect rig.calls_until(3m) == []
+  rig.oxygen[0] = 6.00
+  expect rig.calls_until(1h) == []
+  rig.oxygen[0] = 5.99
+  expect rig.calls_until(1h + 1m) == [(1h, :low_oxygen(0))]
+}
+
+test "an acknowledgement doesn't cover a fall that no step has seen yet" {
+  var rig = Rig([tank()], [pump()])
+  rig.oxygen[0] = 5.90
+  _ = rig.run_until(1m)
+  rig.hatchery.report_oxygen(0, 4.90)
+  rig.hatchery.acknowledge(:low_oxygen(0))
+  expect rig.calls_until(2m) == [(1m, :low_oxygen(0))]
+}
+
+test "if the sensor is silent at the acknowledgement, a fall counts from its last reading" {
+  var rig = Rig([tank()], [pump()])
+  rig.oxygen[0] = 5.90
+  _ = rig.run_until(1m)
+  rig.oxygen[0] = none
+  expect rig.acknowledge_at(5m, :low_oxygen(0)) == [(2m, :silent_oxygen_sensor(0))]
+  expect rig.calls_until(6m) == []
+  rig.oxygen[0] = 4.90
+  expect rig.calls_until(7m) == [(6m, :low_oxygen(0))]
+}
