@@ -237,6 +237,32 @@ test "whatever its sensor does, a tank isn't left unfed with no problem listed" 
   }
 }
 
+// Steps that add up to just under, just on and well over a fall of 1.00.
+const drifts: [Oxygen] = [0.00, 0.01, -0.01, 0.50, -0.50, 0.99, -0.99, 2.00, -2.00]
+
+test "however oxygen drifts, no acknowledgement hushes a further fall of 1.00" (seed: Int) {
+  var rng = random.new(seed)
+  var rig = Rig([tank()], [pump()], brisk), referee = Referee([tank()], [pump()], brisk)
+  var level: Oxygen = 5.90, last_taken = level, answered_for = level
+  for _ in 0..200 {
+    if rng.below(4) == 0 {
+      acknowledge(edit rig, edit referee, :low_oxygen(0))
+      answered_for = last_taken
+    }
+
+    level = min(level + drifts[rng.below(drifts.size)], 8.00)
+    rig.oxygen[0] = if rng.below(3) == 0 { none } else { level }
+    last_taken = rig.oxygen[0] else last_taken
+    read_sensors(edit rig, edit referee)
+    take_step(edit rig, edit referee, if rng.below(5) == 0 { 4s } else { 1s })
+    if last_taken < 6.00 and last_taken <= answered_for - 1.00 {
+      // The next reminder is still to come.
+      var later = copy rig.hatchery
+      expect later.step(rig.now + brisk.reminder).has(:call_keeper(:low_oxygen(0)))
+    }
+  }
+}
+
 test "a hatchery with nothing wrong doesn't keep switching machines" (seed: Int) {
   var rng = random.new(seed)
   (tanks, machines) = random_hatchery(edit rng)

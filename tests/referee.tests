@@ -44,6 +44,8 @@ pub data SeenTank {
   has_read_low: Bool = false,
   // When its sensor's last silence ended. It's none during one.
   heard_since: Duration? = none,
+  // How many `levels` there were when the keeper last answered a call about its low oxygen.
+  levels_when_answered: Int = 0,
 }
 
 pub data Referee {
@@ -77,7 +79,9 @@ pub fn Referee.see_fault_line(edit self, id: Int, has_fault: Bool) {
 }
 
 pub fn Referee.see_acknowledgement(edit self, problem: Problem) {
-  if @last_calls.has(problem) { @acknowledged.add(problem) }
+  if not @last_calls.has(problem) or @acknowledged.has(problem) { return }
+  @acknowledged.add(problem)
+  if problem is :low_oxygen(id) { @tanks[id].levels_when_answered = @tanks[id].levels.size }
 }
 
 // The daemon's clock has moved by `tick`. If that's backward, no time has passed.
@@ -279,13 +283,26 @@ fn Referee.check_tank(self, id: Int) {
 // The keeper gets one call about each problem that's new or due a reminder, and no other.
 fn Referee.check_calls(edit self, instructions: [Instruction]) {
   problems = @find_problems()
-  @last_calls.retain((problem, _) => problems.has(problem))
-  @acknowledged.retain(problem => problems.has(problem))
+  continuing = problems.filter(problem => not @is_new_again(problem))
+  @last_calls.retain((problem, _) => continuing.has(problem))
+  @acknowledged.retain(problem => continuing.has(problem))
   due = problems.filter(problem => not @acknowledged.has(problem) and not @was_called(problem))
   expect instructions.filter(told => told is :call_keeper(_))
     == due.map(problem => Instruction.call_keeper(problem))
 
   for problem in due { @last_calls[problem] = @now }
+}
+
+// What the keeper was last told, or answered, no longer covers it.
+fn Referee.is_new_again(self, problem: Problem) -> Bool {
+  problem is :low_oxygen(id) and @acknowledged.has(problem) and @has_fallen_further(@tanks[id])
+}
+
+// It reads low, and 1.00 under some reading since the keeper answered, or the last one before.
+fn Referee.has_fallen_further(self, tank: SeenTank) -> Bool {
+  level = @oxygen(tank) else return false
+  level < tank.setup.low_oxygen
+    and tank.levels[tank.levels_when_answered - 1..].any(((_, earlier)) => earlier - level >= 1.00)
 }
 
 fn Referee.find_problems(self) -> List<Problem> {
