@@ -1,9 +1,8 @@
 # Notes
 
 ## Open questions about the spec
-- **Should a problem that gets worse call the keeper again?** Here it doesn't. If they acknowledge 5.9 mg/L,
-  and the oxygen stays just under `recovered_oxygen` for days and then falls to 2.0, there's no call. Nor is
-  there if a running pump that they report mended still shows no flow. A fresh call would be safer, but noisier.
+- **Should a mend that didn't work call the keeper again?** Here there's no call if a running pump that
+  they report mended still shows no flow. A fresh call would be safer, but noisier.
 - **Should a flow meter be believed whatever it reads?** Here it is. One that's stuck high, or gives an
   error code such as 65535, proves a dead pump, and the good one is stopped. The library could refuse
   flows over a limit, or distrust a meter that shows flow while its pump is off.
@@ -41,6 +40,7 @@
 8. Wear is shared in every tank: a swap that's due is begun and comes to an end, and a machine
    that can be spared is stopped.
 9. A report or an acknowledgement changes only what it names.
+10. No acknowledgement hushes low oxygen that has fallen by a further 1.00 mg/L.
 
 ## Other rules
 - A machine is swapped once it has run `swap_lead` longer, over its life, than a rested standby. So a
@@ -70,5 +70,8 @@
   reported by then is silent.
 - A fault that comes and goes between two steps still stops a running machine. On an idle one it's ignored.
 - A call is repeated every `reminder` until it's acknowledged. An acknowledgement lasts until that
-  problem ends.
+  problem ends, and repeating it changes nothing.
+- An acknowledgement of low oxygen also lapses when a step's reading is low, and at least 1.00 mg/L under
+  the highest that a step has taken since, counting the last one before it, however old. That step calls
+  the keeper, and their next acknowledgement begins the comparison afresh.
 - If the clock goes back, that step counts as taking no time. A jump forward counts as real time.

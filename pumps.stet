@@ -36,6 +36,19 @@ pub type Hatchery {
   claim every machine in @machines {
     if machine.setup.kind is :aerator { machine.is_judged_by_time(@timing) }
   }
+  // No acknowledgement hushes low oxygen that has fallen by a further 1.00 mg/L.
+  claim every id, tank in @tanks {
+    if @pager.last_call(:low_oxygen(id)) is some(:acknowledged) {
+      tank.peak is not none and not tank.is_far_under(tank.peak)
+    }
+  }
+  // Until the keeper answers, the peak is the latest reading, so that's what they answer for.
+  claim every id, tank in @tanks {
+    if @pager.last_call(:low_oxygen(id)) is some(:unanswered(_) | :lapsed) {
+      tank.peak is not none and (tank.sensor.reading is none or tank.sensor.reading == tank.peak)
+    }
+  }
+  claim every tank in @tanks { tank.peak is not none or not tank.has_read_low }
   // No other call loses a fault or a low reading before a step has acted on it.
   claim every method except [step, clear_fault] {
     every id, was in old @machines {
@@ -109,6 +122,7 @@ export fn Hatchery.new(
       and every tank in result.tanks {
         tank.oxygen is :unknown
           and not tank.has_read_low
+          and tank.peak is none
           and tank.sensor.pending is none
           and tank.sensor.reading is none
       }
@@ -158,6 +172,7 @@ export fn Hatchery.report_oxygen(edit self, tank: TankId, level: Oxygen) fails B
     @tanks[tank].sensor.has_noted(level.units, was.sensor)
       and @tanks[tank].has_read_low == was.has_read_low
       and @tanks[tank].heard_for == was.heard_for
+      and @tanks[tank].peak == was.peak
   }
 
   edit measured = @tanks.get(tank) else fail :no_such_tank
@@ -205,7 +220,9 @@ export fn Hatchery.report_mended(edit self, pump: MachineId) fails BadReport {
 }
 
 // Reports that the keeper knows of a problem, so they aren't called about it again unless it ends
-// and comes back. It does nothing if the problem is already over.
+// and comes back. They're also called if a tank reads low, and 1.00 mg/L under its highest reading
+// since they acknowledged its low oxygen. It does nothing if the problem is already over, or
+// acknowledged.
 export fn Hatchery.acknowledge(edit self, problem: Problem) {
   claim @pager.last_call(problem)
     == if (old @pager).last_call(problem) is none { none } else { some(:acknowledged) }
@@ -476,11 +493,23 @@ export fn Hatchery.step(edit self, now: Duration) -> List<Instruction> {
   }
 
   // The keeper is called about each problem, unless they know of it or have just been called, and
-  // about nothing else.
+  // about nothing else. What they know doesn't cover a further fall in oxygen.
   claim every problem: Problem {
+    has_fallen = problem is :low_oxygen(id)
+      and 0 <= id < @tanks.size
+      and before.pager.last_call(problem) is some(:acknowledged)
+      and @tanks[id].is_far_under(before.tanks[id].peak)
+
     result.has(:call_keeper(problem))
       == (problem.is_real(@tanks, @machines, @timing)
-        and not before.pager.can_wait(problem, passed, @timing.reminder))
+        and (has_fallen or not before.pager.can_wait(problem, passed, @timing.reminder)))
+  }
+
+  // A tank's peak can only rise while its low oxygen stays acknowledged. Otherwise it follows the
+  // readings. A silence leaves it alone.
+  claim every id, tank in @tanks {
+    is_acknowledged = @pager.last_call(:low_oxygen(id)) is some(:acknowledged)
+    tank.peak == tank.peak_after(before.tanks[id].peak, is_acknowledged)
   }
 
   // `problems` lists the real ones, so one that has ended is new if it comes back.
@@ -515,6 +544,17 @@ export fn Hatchery.step(edit self, now: Duration) -> List<Instruction> {
   was_running = @machines.map(machine => machine.is_running())
   old_oxygen = @tanks.map(tank => tank.oxygen)
   for edit tank in @tanks { tank.advance(elapsed, @timing) }
+
+  // What the readings made of each tank. This saves the prover a long search.
+  prove every id, tank in @tanks {
+    was = before.tanks[id]
+    is_unbroken = was.sensor.reading is not none and tank.sensor.reading is not none
+    tank.heard_for == (if is_unbroken { was.heard_for + passed } else { 0s })
+      and tank.has_read_low
+        == ((tank.sensor.reading is some(level) and level < tank.setup.low_oxygen.units)
+          or (was.has_read_low and tank.oxygen is :low))
+  }
+
   for edit machine in @machines { machine.advance(elapsed, @timing) }
   spec advanced = @machines
 
@@ -551,8 +591,11 @@ export fn Hatchery.step(edit self, now: Duration) -> List<Instruction> {
     }
   }
 
+  @pager.lapse_where_fallen(@tanks)
   calls =
     @pager.advance(keeper.find_problems(@tanks, @machines, @timing), elapsed, @timing.reminder)
+
+  keeper.update_peaks(edit @tanks, @pager)
 
   switches(was_running, @machines)
     + feeding_changes(old_oxygen, @tanks)

@@ -68,13 +68,17 @@ pub fn find_problems(tanks: [Tank], machines: [Machine], timing: Timing) -> List
   problems
 }
 
-// An unanswered call holds how long ago it was made.
-pub type Call = unanswered(Duration) | acknowledged
+pub type Call =
+  // It holds how long ago it was made.
+  | unanswered(Duration)
+  | acknowledged
+  // It no longer covers its problem, which is as good as new.
+  | lapsed
 
 pub spec fn Call.aged(self, elapsed: Duration) -> Call {
   match self {
     :unanswered(ago) => :unanswered(ago + elapsed)
-    :acknowledged => :acknowledged
+    :acknowledged | :lapsed => self
   }
 }
 
@@ -91,12 +95,45 @@ pub fn Pager.acknowledge(edit self, problem: Problem) {
   if @calls.has(problem) { @calls[problem] = :acknowledged }
 }
 
+pub fn Pager.is_acknowledged(self, problem: Problem) -> Bool {
+  @calls.get(problem) is some(:acknowledged)
+}
+
+// Has the next `advance` call about a problem, if it's still going on.
+pub fn Pager.lapse(edit self, problem: Problem) {
+  if @calls.has(problem) { @calls[problem] = :lapsed }
+}
+
+// Ends each acknowledgement of low oxygen that a further fall has overtaken.
+pub fn Pager.lapse_where_fallen(edit self, tanks: [Tank]) {
+  claim every problem: Problem {
+    @last_call(problem)
+      == if (old self).is_overtaken(problem, tanks) {
+        some(:lapsed)
+      } else {
+        (old self).last_call(problem)
+      }
+  }
+
+  for id, tank in tanks {
+    if tank.has_fallen_further() and @is_acknowledged(:low_oxygen(id)) { @lapse(:low_oxygen(id)) }
+  }
+}
+
+// It's acknowledged low oxygen, in a tank that reads low and at least 1.00 mg/L under its peak.
+pub spec fn Pager.is_overtaken(self, problem: Problem, tanks: [Tank]) -> Bool {
+  @calls.get(problem) is some(:acknowledged)
+    and problem is :low_oxygen(id)
+    and 0 <= id < tanks.size
+    and tanks[id].is_far_under(tanks[id].peak)
+}
+
 // The keeper has acknowledged the problem, or was called about it less than `reminder` ago.
 pub spec fn Pager.can_wait(self, problem: Problem, elapsed: Duration, reminder: Duration) -> Bool {
   match @calls.get(problem) {
     some(:acknowledged) => true
     some(:unanswered(ago)) => ago + elapsed < reminder
-    none => false
+    some(:lapsed) | none => false
   }
 }
 
@@ -138,4 +175,18 @@ pub fn Pager.advance(
 
   @calls = calls
   due
+}
+
+// Brings each tank's peak up to date, once a step's calls have been made.
+pub fn update_peaks(edit tanks: [Tank], pager: Pager) {
+  claim tanks.size == old tanks.size
+  claim every id, tank in tanks {
+    was = (old tanks)[id]
+    is_acknowledged = pager.last_call(:low_oxygen(id)) is some(:acknowledged)
+    tank.peak == was.peak_after(was.peak, is_acknowledged)
+      and (tank.setup, tank.sensor, tank.oxygen) == (was.setup, was.sensor, was.oxygen)
+      and (tank.has_read_low, tank.heard_for) == (was.has_read_low, was.heard_for)
+  }
+
+  for id, edit tank in tanks { tank.update_peak(pager.is_acknowledged(:low_oxygen(id))) }
 }
