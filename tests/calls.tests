@@ -198,3 +198,37 @@ test "a fall to the lowest reading that there is calls the keeper once" {
   expect rig.acknowledge_at(2m, :low_oxygen(0)) == [(1m, :low_oxygen(0))]
   expect rig.calls_until(1h) == []
 }
+
+// The tank's only pump has never given water, and the keeper acknowledges that now, at a minute.
+fn with_no_flow_acknowledged() -> Rig {
+  var rig = Rig([tank()], [pump()])
+  rig.flows[0] = 0
+  expect rig.acknowledge_at(1m, :no_flow(0)) == [(30s, :short_of_pumps(0)), (30s, :no_flow(0))]
+  rig.hatchery.acknowledge(:short_of_pumps(0))
+  rig
+}
+
+test "a pump that still has no flow after a mend is a new problem" {
+  var rig = with_no_flow_acknowledged()
+  expect rig.calls_until(20m) == []
+  rig.hatchery.report_mended(0)
+  expect rig.calls_until(35m) == [(20m, :no_flow(0)), (30m, :no_flow(0))]
+}
+
+test "a mend that didn't work can't be acknowledged before a step has found that out" {
+  var rig = with_no_flow_acknowledged()
+  rig.hatchery.report_mended(0)
+  expect rig.hatchery.problems() == [:short_of_pumps(0), :no_flow(0)]
+  rig.hatchery.acknowledge(:no_flow(0))
+  expect rig.acknowledge_at(2m, :no_flow(0)) == [(1m, :no_flow(0))]
+  expect rig.calls_until(1h) == []
+}
+
+test "a mend that didn't work doesn't wait for a reminder that's on its way" {
+  var rig = Rig([tank()], [pump()])
+  rig.flows[0] = 0
+  _ = rig.run_until(1m)
+  rig.hatchery.report_mended(0)
+  expect rig.calls_until(12m)
+    == [(1m, :no_flow(0)), (10m + 30s, :short_of_pumps(0)), (11m, :no_flow(0))]
+}
