@@ -49,6 +49,12 @@ pub type Hatchery {
     }
   }
   claim every tank in @tanks { tank.peak is not none or not tank.has_read_low }
+  // Once a call has lapsed, nothing stops the next step from making it again.
+  claim every method except [step] {
+    every problem: Problem {
+      (old @pager).last_call(problem) != some(:lapsed) or @pager.last_call(problem) == some(:lapsed)
+    }
+  }
   // No other call loses a fault or a low reading before a step has acted on it.
   claim every method except [step, clear_fault] {
     every id, was in old @machines {
@@ -213,6 +219,9 @@ export fn Hatchery.report_mended(edit self, pump: MachineId) fails BadReport {
   claim if fails { identical(self, old self) }
   claim rules.changes_only(pump, old @machines, @machines)
   claim if succeeds { not @machines[pump].is_suspect }
+
+  // Nothing that was said before the mend lets the next step keep quiet about the pump's flow.
+  claim if succeeds { @pager.last_call(:no_flow(pump)) is none | some(:lapsed) }
 
   edit mended = @machines.get(pump) else fail :no_such_machine
   if mended.setup.kind is not :pump { fail :not_a_pump }

@@ -59,7 +59,7 @@ fn cause_mishap(edit rig: Rig, edit referee: Referee, edit rng: random.Rng) {
     1 => for has_fault in [true, false] { set_fault(edit rig, edit referee, id, has_fault) }
     2 => if is_pump {
       rig.hatchery.report_mended(id)
-      referee.machines[id].is_suspect = false
+      referee.see_mend(id)
     }
     // A stray reading, beside the regular one.
     3 => report_oxygen(edit rig, edit referee, tank_id, level)

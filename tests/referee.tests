@@ -22,6 +22,8 @@ pub data SeenMachine {
   was_proved_since_start: Bool = false,
   // It has faltered, and has neither proved its flow nor been mended since.
   is_suspect: Bool = false,
+  // It has been reported mended since the last step.
+  is_newly_mended: Bool = false,
   // A fault has stopped it, and it hasn't been proved since.
   was_stopped_by_fault: Bool = false,
 }
@@ -78,6 +80,10 @@ pub fn Referee.see_fault_line(edit self, id: Int, has_fault: Bool) {
   if has_fault and machine.is_on { machine.has_tripped = true }
 }
 
+pub fn Referee.see_mend(edit self, id: Int) {
+  @machines[id] = SeenMachine { ..@machines[id], is_suspect: false, is_newly_mended: true }
+}
+
 pub fn Referee.see_acknowledgement(edit self, problem: Problem) {
   if not @last_calls.has(problem) or @acknowledged.has(problem) { return }
   @acknowledged.add(problem)
@@ -130,6 +136,7 @@ pub fn Referee.judge(edit self, instructions: [Instruction]) {
     is_proved = @is_proved(@machines[id])
     edit machine = @machines[id]
     machine.has_tripped = false
+    machine.is_newly_mended = false
     machine.was_proved_last_step = is_proved
     machine.was_proved_since_start = machine.is_on and (is_proved or machine.was_proved_since_start)
   }
@@ -295,7 +302,11 @@ fn Referee.check_calls(edit self, instructions: [Instruction]) {
 
 // What the keeper was last told, or answered, no longer covers it.
 fn Referee.is_new_again(self, problem: Problem) -> Bool {
-  problem is :low_oxygen(id) and @acknowledged.has(problem) and @has_fallen_further(@tanks[id])
+  match problem {
+    :low_oxygen(id) => @acknowledged.has(problem) and @has_fallen_further(@tanks[id])
+    :no_flow(id) => @machines[id].is_newly_mended
+    else => false
+  }
 }
 
 // It reads low, and 1.00 under some reading since the keeper answered, or the last one before.
