@@ -1,8 +1,6 @@
 # Notes
 
 ## Open questions about the spec
-- **Should a mend that didn't work call the keeper again?** Here there's no call if a running pump that
-  they report mended still shows no flow. A fresh call would be safer, but noisier.
 - **Should a flow meter be believed whatever it reads?** Here it is. One that's stuck high, or gives an
   error code such as 65535, proves a dead pump, and the good one is stopped. The library could refuse
   flows over a limit, or distrust a meter that shows flow while its pump is off.
@@ -58,6 +56,8 @@
   and runs on while a more worn machine in one of its tanks may be waiting for a replacement to prove itself.
 - One low flow reading brings in a standby and calls the keeper, so the daemon should smooth a noisy meter.
 - A pump that lost its flow stays out of the rota until it's reported mended, or proves its flow again.
+- After a pump is reported mended, any lack of flow that the next step finds is a new problem, whatever
+  was acknowledged before that step. That includes flow that's back, but not yet for `steady_flow`.
 - A stopped pump's meter is ignored.
 - Of several readings between two steps, the lowest counts. A negative one is just low, and oxygen over
   100 mg/L is refused as a sensor's error code.

@@ -44,7 +44,7 @@ pub type Hatchery {
   }
   // Until the keeper answers, the peak is the latest reading, so that's what they answer for.
   claim every id, tank in @tanks {
-    if @pager.last_call(:low_oxygen(id)) is some(:unanswered(_) | :lapsed) {
+    if @pager.last_call(:low_oxygen(id)) is some(:unanswered(_)) {
       tank.peak is not none and (tank.sensor.reading is none or tank.sensor.reading == tank.peak)
     }
   }
@@ -95,7 +95,7 @@ pub type Hatchery {
     @machines.map(machine => machine.has_tripped)
       == (old @machines).map(machine => machine.has_tripped)
   }
-  claim every method except [step, acknowledge] { identical(@pager, old @pager) }
+  claim every method except [step, acknowledge, report_mended] { identical(@pager, old @pager) }
   // No call changes the hatchery's description, which the other claims are stated in terms of.
   claim every method {
     @timing == old @timing
@@ -214,6 +214,7 @@ export fn Hatchery.clear_fault(edit self, machine: MachineId) fails BadReport {
 }
 
 // Reports that the keeper has seen to a pump that lost its flow, so that it takes its turn again.
+// If the next step still finds no flow, that's a new problem.
 export fn Hatchery.report_mended(edit self, pump: MachineId) fails BadReport {
   claim succeeds == (0 <= pump < @machines.size and @machines[pump].setup.kind is :pump)
   claim if fails { identical(self, old self) }
@@ -221,11 +222,19 @@ export fn Hatchery.report_mended(edit self, pump: MachineId) fails BadReport {
   claim if succeeds { not @machines[pump].is_suspect }
 
   // Nothing that was said before the mend lets the next step keep quiet about the pump's flow.
-  claim if succeeds { @pager.last_call(:no_flow(pump)) is none | some(:lapsed) }
+  claim if succeeds {
+    @pager.last_call(:no_flow(pump))
+      == if (old @pager).last_call(:no_flow(pump)) is none { none } else { some(:lapsed) }
+  }
+
+  claim every other: Problem {
+    other == :no_flow(pump) or @pager.last_call(other) == (old @pager).last_call(other)
+  }
 
   edit mended = @machines.get(pump) else fail :no_such_machine
   if mended.setup.kind is not :pump { fail :not_a_pump }
   mended.clear_suspicion()
+  @pager.lapse(:no_flow(pump))
 }
 
 // Reports that the keeper knows of a problem, so they aren't called about it again unless it ends
@@ -233,8 +242,9 @@ export fn Hatchery.report_mended(edit self, pump: MachineId) fails BadReport {
 // since they acknowledged its low oxygen. It does nothing if the problem is already over, or
 // acknowledged.
 export fn Hatchery.acknowledge(edit self, problem: Problem) {
+  spec call = (old @pager).last_call(problem)
   claim @pager.last_call(problem)
-    == if (old @pager).last_call(problem) is none { none } else { some(:acknowledged) }
+    == if call is some(:unanswered(_)) { some(:acknowledged) } else { call }
 
   // Answering one call hushes no other.
   claim every other: Problem {

@@ -91,8 +91,9 @@ pub spec fn Pager.last_call(self, problem: Problem) -> Call? { @calls.get(proble
 
 pub fn Pager.problems(self) -> List<Problem> { @calls.keys() }
 
+// A lapsed call can't be answered, since the keeper hasn't yet heard what the next step finds.
 pub fn Pager.acknowledge(edit self, problem: Problem) {
-  if @calls.has(problem) { @calls[problem] = :acknowledged }
+  if @calls.get(problem) is some(:unanswered(_)) { @calls[problem] = :acknowledged }
 }
 
 pub fn Pager.is_acknowledged(self, problem: Problem) -> Bool {
