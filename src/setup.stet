@@ -43,6 +43,9 @@ pub data MachineSetup {
   running_time: Duration = 0s,
   // Whether it's running now, as it may be when the daemon restarts.
   is_running: Bool = false,
+  // The greatest flow that a pump's meter can truly show, which can't be less than `min_flow`, or 0
+  // for no limit. An aerator ignores it.
+  max_flow: Flow = 0,
 }
 
 // What's wrong with a setup, and which tank or machine has the mistake.

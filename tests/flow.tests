@@ -180,3 +180,22 @@ test "a late step that brings good readings doesn't count against a pump" {
   _ = rig.run_until(1m)
   expect rig.history_until(1h, tick: 5m) == []
 }
+
+test "a meter's error code doesn't prove a replacement" {
+  var rig = Rig([tank()], [pump(), MachineSetup { ..pump(), max_flow: 500 }])
+  rig.flows = [150, 0]
+  expect rig.run_until(6h + 1s) == [(0s, :start(0)), (6h, :start(1))]
+  rig.flows[1] = 65535
+  expect rig.history_until(6h + 31s)
+    == [(6h + 30s, :stop(1)), (6h + 30s, :call_keeper(:no_flow(1)))]
+
+  expect rig.refused_flows == 30
+  expect rig.run_until(13h) == []
+}
+
+test "a working pump's meter that turns to error codes has gone silent" {
+  var rig = Rig([tank()], [MachineSetup { ..pump(), max_flow: 500 }, pump(1h)])
+  _ = rig.run_until(1m)
+  rig.flows[0] = 501
+  expect rig.run_until(76s) == [(75s, :start(1))]
+}

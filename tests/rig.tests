@@ -15,6 +15,7 @@ pub data Rig {
   oxygen: List<Oxygen?>,
   // The time of the next step.
   now: Duration = 0s,
+  refused_flows: Int = 0,
 }
 
 pub fn Rig.new(tanks: [TankSetup], machines: [MachineSetup], timing: Timing = Timing {}) -> Rig {
@@ -35,7 +36,8 @@ pub fn Rig.history_until(edit self, end: Duration, tick: Duration = 1s) -> Histo
   var history = History()
   while @now < end {
     for pump, reading in @flows {
-      if reading is some(flow) { @hatchery.report_flow(pump, flow) }
+      flow = reading else continue
+      @hatchery.report_flow(pump, flow) catch _ { @refused_flows += 1 }
     }
 
     for tank, reading in @oxygen {
