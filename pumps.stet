@@ -36,6 +36,11 @@ pub type Hatchery {
   claim every machine in @machines {
     if machine.setup.kind is :aerator { machine.is_judged_by_time(@timing) }
   }
+  // Whatever a pump is judged by, its meter could truly have shown.
+  claim every machine in @machines {
+    (machine.meter.pending is not some(flow) or machine.setup.can_show(flow))
+      and (machine.meter.reading is not some(flow) or machine.setup.can_show(flow))
+  }
   // No acknowledgement hushes low oxygen that has fallen by a further 1.00 mg/L.
   claim every id, tank in @tanks {
     if @pager.last_call(:low_oxygen(id)) is some(:acknowledged) {

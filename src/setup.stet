@@ -72,6 +72,9 @@ pub fn MachineSetup.serves(self, tank: TankId, kind: Kind) -> Bool {
   @kind == kind and @tanks.has(tank)
 }
 
+// Its meter can truly show this flow.
+pub spec fn MachineSetup.can_show(self, flow: Flow) -> Bool { @max_flow == 0 or flow <= @max_flow }
+
 pub fn MachineSetup.is_neighbour_of(self, other: MachineSetup) -> Bool {
   @kind == other.kind and @tanks.any(tank => other.tanks.has(tank))
 }

@@ -35,14 +35,15 @@ fn random_hatchery(edit rng: random.Rng) -> (List<TankSetup>, List<MachineSetup>
 
       worn = rng.below(30) * 1s
       machine = if number < pumps { pump(worn, served) } else { aerator(worn, served) }
-      machines.push(MachineSetup { ..machine, is_running: rng.below(4) == 0 })
+      max_flow = [0, 100, 150][rng.below(3)]
+      machines.push(MachineSetup { ..machine, is_running: rng.below(4) == 0, max_flow })
     }
   }
 
   (tanks, machines)
 }
 
-const flows: [Int?] = [none, 0, 99, 100, 100, 150]
+const flows: [Int?] = [none, 0, 99, 100, 100, 150, 151, 65535]
 const oxygen_levels: [Oxygen?] = [none, 5.99, 6.00, 7.00, 7.00, 9.00]
 
 // Steps that come late, twice at one time, or after the clock has been set back or forward.
@@ -95,8 +96,9 @@ fn acknowledge(edit rig: Rig, edit referee: Referee, problem: Problem) {
 
 fn report_flow(edit rig: Rig, edit referee: Referee, id: Int, reading: Int?) {
   flow = reading else return
-  rig.hatchery.report_flow(id, flow)
-  referee.machines[id].new_flows.push(flow)
+  var is_refused = false
+  rig.hatchery.report_flow(id, flow) catch _ { is_refused = true }
+  referee.see_flow(id, flow, is_refused)
 }
 
 fn report_oxygen(edit rig: Rig, edit referee: Referee, id: Int, reading: Oxygen?) {

@@ -80,6 +80,13 @@ pub fn Referee.see_fault_line(edit self, id: Int, has_fault: Bool) {
   if has_fault and machine.is_on { machine.has_tripped = true }
 }
 
+// A reading over the meter's limit has to be refused, and is then as if it had never come.
+pub fn Referee.see_flow(edit self, id: Int, flow: Flow, is_refused: Bool) {
+  edit machine = @machines[id]
+  expect is_refused == (0 < machine.setup.max_flow < flow)
+  if not is_refused { machine.new_flows.push(flow) }
+}
+
 pub fn Referee.see_mend(edit self, id: Int) {
   @machines[id] = SeenMachine { ..@machines[id], is_suspect: false, is_newly_mended: true }
 }
