@@ -1,9 +1,6 @@
 # Notes
 
 ## Open questions about the spec
-- **Should a flow meter be believed whatever it reads?** Here it is. One that's stuck high, or gives an
-  error code such as 65535, proves a dead pump, and the good one is stopped. The library could refuse
-  flows over a limit, or distrust a meter that shows flow while its pump is off.
 - **Should a machine that keeps tripping be locked out?** Here it's restarted whenever its fault clears
   and a tank is short, even every other step, and each trip is a new call.
 - **Should a restart remember a pause in feeding?** Here a first reading at `low_oxygen` resumes it, with no
@@ -39,6 +36,7 @@
    that can be spared is stopped.
 9. A report or an acknowledgement changes only what it names.
 10. No acknowledgement hushes low oxygen that has fallen by a further 1.00 mg/L.
+11. A refused flow reading never helps to prove a pump.
 
 ## Other rules
 - A machine is swapped once it has run `swap_lead` longer, over its life, than a rested standby. So a
@@ -59,6 +57,9 @@
 - After a pump is reported mended, any lack of flow that the next step finds is a new problem, whatever
   was acknowledged before that step. That includes flow that's back, but not yet for `steady_flow`.
 - A stopped pump's meter is ignored.
+- A flow over a pump's `max_flow` is refused, and is as if it had never come. So it doesn't break a run of
+  good readings, and a meter that gives only those is silent. A `max_flow` of 0 is no limit, any other
+  under `min_flow` is refused, and an aerator's is ignored.
 - Of several readings between two steps, the lowest counts. A negative one is just low, and oxygen over
   100 mg/L is refused as a sensor's error code.
 - After low oxygen or silence, feeding resumes and the standbys stand down once readings have stayed at

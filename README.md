@@ -28,7 +28,7 @@ out/pumps.h documents each call. These all begin with `pumps_Hatchery_`.
 | Call | When |
 |-|-|
 | `new` | Once, with the tanks, the machines and `pumps_default_timing()`, changed as you like. A machine may serve several tanks. |
-| `report_flow`, `report_oxygen` | For each reading. Each pump has its own meter. If a sensor can't be read, report nothing. |
+| `report_flow`, `report_oxygen` | For each reading. Each pump has its own meter. If a sensor can't be read, report nothing. Give each pump a `max_flow`, so that its meter's error codes are refused. |
 | `report_fault`, `clear_fault` | When a fault line changes, or at every poll. |
 | `step` | About once a second, after the reports. Carry out its instructions in order, and free the list. |
 | `acknowledge`, `report_mended` | When the keeper answers a call, or has seen to a pump that lost its flow. |
@@ -111,5 +111,6 @@ tanks and 600 machines, a step took 2 to 3 ms, and the slowest, in a scare acros
 
 ## What it can't know
 It assumes that the daemon obeys it. It can't detect a sensor that's stuck at a good value, or an
-aerator that stops without a fault, until the oxygen falls. While the daemon's clock stands still, no
-sensor goes silent and no reminder comes. The daemon needs a watchdog of its own.
+aerator that stops without a fault, until the oxygen falls. A flow meter that's stuck within its limit is
+still believed. While the daemon's clock stands still, no sensor goes silent and no reminder comes. The
+daemon needs a watchdog of its own.

@@ -21,7 +21,12 @@ pub type Instruction =
   | call_keeper(Problem)
 
 // Why a report was refused. It changed nothing.
-pub type BadReport = no_such_machine | no_such_tank | not_a_pump | impossible_oxygen
+pub type BadReport =
+  | no_such_machine
+  | no_such_tank
+  | not_a_pump
+  | impossible_oxygen
+  | impossible_flow
 
 // All that the library knows of one hatchery.
 pub type Hatchery {
@@ -158,9 +163,14 @@ export fn Hatchery.running_time(self, machine: MachineId) -> Duration? {
   @machines.get(machine)?.running_time
 }
 
-// Reports what a pump's own meter reads now.
+// Reports what a pump's own meter reads now. A reading over its `max_flow` is refused, so a meter
+// that gives only those counts as silent.
 export fn Hatchery.report_flow(edit self, pump: MachineId, flow: Flow) fails BadReport {
-  claim succeeds == (0 <= pump < @machines.size and @machines[pump].setup.kind is :pump)
+  claim succeeds
+    == (0 <= pump < @machines.size
+      and @machines[pump].setup.kind is :pump
+      and @machines[pump].setup.can_show(flow))
+
   claim if fails { identical(self, old self) }
   claim rules.changes_only(pump, old @machines, @machines)
   claim if succeeds {
@@ -169,6 +179,7 @@ export fn Hatchery.report_flow(edit self, pump: MachineId, flow: Flow) fails Bad
 
   edit metered = @machines.get(pump) else fail :no_such_machine
   if metered.setup.kind is not :pump { fail :not_a_pump }
+  if metered.setup.is_over_limit(flow) { fail :impossible_flow }
   metered.report_flow(flow)
 }
 

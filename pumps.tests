@@ -102,3 +102,10 @@ test "an impossible oxygen reading doesn't get the fish fed" {
   expect hatchery.report_oxygen(0, 100.01) fails :impossible_oxygen
   expect hatchery.step(0s).has(:pause_feeding(0))
 }
+
+test "a flow is refused only if it's over its own pump's limit" {
+  var hatchery = Hatchery([tank()], [pump(), MachineSetup { ..pump(), max_flow: 500 }])
+  expect hatchery.report_flow(0, Int.max_value()) succeeds
+  expect hatchery.report_flow(1, 500) succeeds
+  expect hatchery.report_flow(1, 501) fails :impossible_flow
+}

@@ -60,6 +60,7 @@ pub type BadSetup =
   | bad_min_flow(MachineId)
   | negative_running_time(MachineId)
   | bad_timing
+  | bad_max_flow(MachineId)
 
 pub fn TankSetup.duty(self, kind: Kind) -> Int {
   match kind {
@@ -74,6 +75,8 @@ pub fn MachineSetup.serves(self, tank: TankId, kind: Kind) -> Bool {
 
 // Its meter can truly show this flow.
 pub spec fn MachineSetup.can_show(self, flow: Flow) -> Bool { @max_flow == 0 or flow <= @max_flow }
+
+pub fn MachineSetup.is_over_limit(self, flow: Flow) -> Bool { @max_flow != 0 and flow > @max_flow }
 
 pub fn MachineSetup.is_neighbour_of(self, other: MachineSetup) -> Bool {
   @kind == other.kind and @tanks.any(tank => other.tanks.has(tank))
@@ -92,6 +95,7 @@ pub spec fn is_workable(tanks: [TankSetup], machines: [MachineSetup], timing: Ti
       machine.tanks.size > 0
         and every tank in machine.tanks { 0 <= tank < tanks.size }
         and (machine.kind is :aerator or machine.min_flow > 0)
+        and (machine.kind is :aerator or machine.can_show(machine.min_flow))
         and machine.running_time >= 0s
     }
     and every id, tank in tanks {
@@ -117,6 +121,7 @@ pub fn check(tanks: [TankSetup], machines: [MachineSetup], timing: Timing) fails
     }
 
     if machine.kind is :pump and machine.min_flow <= 0 { fail :bad_min_flow(id) }
+    if machine.kind is :pump and machine.is_over_limit(machine.min_flow) { fail :bad_max_flow(id) }
     if machine.running_time < 0s { fail :negative_running_time(id) }
   }
 

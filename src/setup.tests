@@ -34,6 +34,18 @@ test "a pump can't be proved by no flow at all" {
   expect check([tank()], [dry], Timing {}) fails :bad_min_flow(0)
 }
 
+test "a pump's meter has to be able to show its least flow" {
+  fine = MachineSetup { ..pump(), max_flow: each(0, 100) }
+  narrow = MachineSetup { ..pump(), max_flow: each(99, -1) }
+  expect check([tank()], [fine], Timing {}) succeeds
+  expect check([tank()], [fine, narrow], Timing {}) fails :bad_max_flow(1)
+}
+
+test "an aerator ignores the greatest flow" {
+  odd = MachineSetup { ..aerator(), min_flow: 100, max_flow: each(99, -1) }
+  expect check([tank()], [pump(), odd], Timing {}) succeeds
+}
+
 test "times that can't work are refused" {
   times = each(
     Timing { steady_flow: 0s },

@@ -25,10 +25,14 @@ static const pumps_TankSetup tanks[TANKS] = {
 
 static int64_t fry[] = {FRY}, parr[] = {PARR}, both[] = {FRY, PARR};
 
+// The meters read up to 1000 litres a minute, so anything more is an error code.
 static const pumps_MachineSetup machines[MACHINES] = {
-  [PUMP_A] = {.kind = pumps_Kind_pump, .tanks = {both, 2, 0}, .min_flow = 300, .running_time = 100 * HOUR},
-  [PUMP_B] = {.kind = pumps_Kind_pump, .tanks = {both, 2, 0}, .min_flow = 300, .running_time = 98 * HOUR},
-  [PUMP_C] = {.kind = pumps_Kind_pump, .tanks = {both, 2, 0}, .min_flow = 300, .running_time = 103 * HOUR},
+  [PUMP_A] = {.kind = pumps_Kind_pump, .tanks = {both, 2, 0}, .min_flow = 300, .max_flow = 1000,
+              .running_time = 100 * HOUR},
+  [PUMP_B] = {.kind = pumps_Kind_pump, .tanks = {both, 2, 0}, .min_flow = 300, .max_flow = 1000,
+              .running_time = 98 * HOUR},
+  [PUMP_C] = {.kind = pumps_Kind_pump, .tanks = {both, 2, 0}, .min_flow = 300, .max_flow = 1000,
+              .running_time = 103 * HOUR},
   [FRY_AERATOR] = {.kind = pumps_Kind_aerator, .tanks = {fry, 1, 0}},
   [PARR_AERATOR] = {.kind = pumps_Kind_aerator, .tanks = {parr, 1, 0}},
 };

@@ -19,7 +19,7 @@ static pumps_HatcheryOrBadSetup new_hatchery(int64_t served) {
   pumps_TankSetup tanks[] = {{.duty_pumps = 1, .low_oxygen = 600, .recovered_oxygen = 700}};
   pumps_MachineSetup machines[] = {
     {.kind = pumps_Kind_pump, .tanks = {&served, 1, 0}, .min_flow = 100},
-    {.kind = pumps_Kind_pump, .tanks = {&served, 1, 0}, .min_flow = 100},
+    {.kind = pumps_Kind_pump, .tanks = {&served, 1, 0}, .min_flow = 100, .max_flow = 500},
   };
   pumps_Timing timing = pumps_default_timing();
   return pumps_Hatchery_new((pumps_TankSetupSlice){tanks, COUNT(tanks)},
@@ -44,6 +44,8 @@ static void test_refused_reports(void) {
   EXPECT(report.kind == pumps_NothingOrBadReport_failed && report.failed == pumps_BadReport_no_such_tank);
   report = pumps_Hatchery_report_oxygen(&hatchery, 0, 0xFFFF);
   EXPECT(report.kind == pumps_NothingOrBadReport_failed && report.failed == pumps_BadReport_impossible_oxygen);
+  report = pumps_Hatchery_report_flow(&hatchery, 1, 0xFFFF);
+  EXPECT(report.kind == pumps_NothingOrBadReport_failed && report.failed == pumps_BadReport_impossible_flow);
   EXPECT(!pumps_Hatchery_running_time(&hatchery, 2).is_some);
   pumps_drop_Hatchery(&hatchery);
 }
