@@ -23,6 +23,8 @@ pub data Timing {
   swap_lead: Duration = 6h,
   // How often the keeper is called again about a problem that they haven't acknowledged.
   reminder: Duration = 10m,
+  // How long a machine has to run without a break for its count of trips to return to 0.
+  trip_free_run: Duration = 1h,
 }
 
 // Returns times that suit sensors that are read every second or so.

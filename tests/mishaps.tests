@@ -19,6 +19,7 @@ const brisk = Timing {
   rest: 8s,
   swap_lead: 10s,
   reminder: 9s,
+  trip_free_run: 25s,
 }
 
 // Each tank gets the machines that its duty needs, and there are a few more. Any may be shared.
@@ -215,6 +216,22 @@ test "however the other machines fail, no tank waits long for its sound ones" (s
 
       // That's time for each machine to be tried, and to fail.
       expect referee.now - last_served[id] <= machines.size * (latest_onset + 1s)
+    }
+  }
+}
+
+test "machines that trip now and then lose their turns, and win them back" (seed: Int) {
+  var rng = random.new(seed)
+  (tanks, machines) = random_hatchery(edit rng)
+  var rig = Rig(tanks, machines, brisk), referee = Referee(tanks, machines, brisk)
+  for _ in 0..3 {
+    // Some trip as they start, and some at about the end of a trip-free run.
+    onsets = machines.map(_ => [0s, 3s, 6s, 9s, 24s, 25s, 26s, 1h][rng.below(8)])
+    for _ in 0..80 {
+      for id, onset in onsets { show_ailment(edit rig, edit referee, id, :trips(onset)) }
+      if rng.below(20) == 0 { cause_mishap(edit rig, edit referee, edit rng) }
+      read_sensors(edit rig, edit referee)
+      take_step(edit rig, edit referee, 1s)
     }
   }
 }

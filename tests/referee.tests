@@ -26,7 +26,11 @@ pub data SeenMachine {
   is_newly_mended: Bool = false,
   // A fault has stopped it, and it hasn't been proved since.
   was_stopped_by_fault: Bool = false,
+  // The times that a fault has stopped it, since it was last mended or had a long run.
+  trips: Int = 0,
 }
+
+fn SeenMachine.keeps_tripping(self) -> Bool { @trips >= 3 }
 
 fn SeenMachine.is_faulty(self) -> Bool { @has_fault or @has_tripped }
 
@@ -88,7 +92,7 @@ pub fn Referee.see_flow(edit self, id: Int, flow: Flow, is_refused: Bool) {
 }
 
 pub fn Referee.see_mend(edit self, id: Int) {
-  @machines[id] = SeenMachine { ..@machines[id], is_suspect: false, is_newly_mended: true }
+  @machines[id] = SeenMachine { ..@machines[id], is_suspect: false, is_newly_mended: true, trips: 0 }
 }
 
 pub fn Referee.see_acknowledgement(edit self, problem: Problem) {
@@ -111,6 +115,10 @@ pub fn Referee.judge(edit self, instructions: [Instruction]) {
   @date_readings()
   should_feed = @tanks.map(tank => some(@should_feed(tank)))
   for id in 0..@machines.size {
+    if @machines[id].is_on and @now - @machines[id].switched_at >= @timing.trip_free_run {
+      @machines[id].trips = 0
+    }
+
     if @has_faltered(@machines[id]) { @machines[id].is_suspect = true }
     if @is_proved(@machines[id]) {
       @machines[id] = SeenMachine {
@@ -176,7 +184,10 @@ fn Referee.obey(edit self, instruction: Instruction) {
     :stop(id) => {
       expect @machines[id].is_on
       @machines[id] = SeenMachine { ..@machines[id], is_on: false, switched_at: @now }
-      if @machines[id].is_faulty() { @machines[id].was_stopped_by_fault = true }
+      if @machines[id].is_faulty() {
+        @machines[id].was_stopped_by_fault = true
+        @machines[id].trips += 1
+      }
     }
     :pause_feeding(id) => expect replace(edit @tanks[id].is_fed, false) != false
     :resume_feeding(id) => {
@@ -204,6 +215,13 @@ fn Referee.check_start(self, id: Int, before: Referee) {
       or before.serving(tank, kind)
         .any(worn => before.has_done_min_run(worn) and @can_relieve(started, worn))
   )
+
+  if started.keeps_tripping() {
+    expect started.setup.tanks.any(
+      tank => before.count_dependable(tank, kind) + before.count_sound_standbys(tank, kind)
+        < @wanted(tank, kind)
+    )
+  }
 
   for other_id, other in @machines {
     is_idle = not other.is_on and not before.machines[other_id].is_on
@@ -274,10 +292,10 @@ fn Referee.can_relieve(self, standby: SeenMachine, worn: SeenMachine) -> Bool {
     and worn.worn - standby.worn >= @timing.swap_lead
 }
 
-// Rested standbys come first, then unrested ones, and then those that have lost their flow or just
-// tripped.
+// Rested standbys come first, then unrested ones, and then those that have lost their flow, keep
+// tripping or have just tripped.
 fn Referee.unreadiness(self, standby: SeenMachine) -> Int {
-  if standby.is_suspect { return 2 }
+  if standby.is_suspect or standby.keeps_tripping() { return 2 }
   if @now - standby.switched_at >= @timing.rest { return 0 }
   if standby.was_stopped_by_fault { 2 } else { 1 }
 }
@@ -362,6 +380,13 @@ fn Referee.count_useful(self, tank: Int, kind: Kind) -> Int {
 fn Referee.count_dependable(self, tank: Int, kind: Kind) -> Int {
   @serving(tank, kind).count(
     machine => @is_useful(machine) and not machine.is_suspect and not machine.was_stopped_by_fault
+  )
+}
+
+fn Referee.count_sound_standbys(self, tank: Int, kind: Kind) -> Int {
+  @serving(tank, kind).count(
+    machine => not (machine.is_on or machine.is_faulty() or machine.keeps_tripping())
+      and not (machine.is_suspect or machine.was_stopped_by_fault)
   )
 }
 
