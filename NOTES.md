@@ -1,8 +1,6 @@
 # Notes
 
 ## Open questions about the spec
-- **Should a machine that keeps tripping be locked out?** Here it's restarted whenever its fault clears
-  and a tank is short, even every other step, and each trip is a new call.
 - **Should a restart remember a pause in feeding?** Here a first reading at `low_oxygen` resumes it, with no
   recovery time. The daemon would have to save more than the running times.
 - **Should a late step count against a pump that's proving?** Here it does. If the daemon stalls for the
@@ -37,14 +35,21 @@
 9. A report or an acknowledgement changes only what it names.
 10. No acknowledgement hushes low oxygen that has fallen by a further 1.00 mg/L.
 11. A refused flow reading never helps to prove a pump.
+12. A machine that keeps tripping is started only for a tank that would otherwise be short.
 
 ## Other rules
 - A machine is swapped once it has run `swap_lead` longer, over its life, than a rested standby. So a
   new pump among old ones stays on duty until it has caught up, and the old ones aren't exercised.
 - A shared machine is swapped only if each tank that depends on it has such a standby.
 - Standbys start in this order: rested, not yet rested, and then the last resorts, which have lost their
-  flow or haven't rested since a fault stopped them. Within each, the least worn goes first, and a tie
-  goes to the one that's listed first.
+  flow, keep tripping, or haven't rested since a fault stopped them. Within each, the least worn goes
+  first, and a tie goes to the one that's listed first.
+- A machine keeps tripping once a fault has stopped it three times. The count returns to 0 when it's
+  reported mended, which does nothing else to an aerator, or has run for `trip_free_run` without a break.
+  A fault at the very step that completes that run is the first of a new count.
+- A machine that keeps tripping is never started for a swap. A short tank, which includes one with low
+  oxygen, restarts it whenever its fault clears, and each trip is a new call. Once it has proved itself it
+  counts like any other, so a more worn, sound machine may then be stopped as the spare.
 - A machine that lost its flow or was stopped by a fault doesn't count toward a tank's duty until it has
   proved itself again. So a short tank starts its next standby as well, and if that still leaves it
   short, the keeper is called.

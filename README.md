@@ -31,7 +31,7 @@ out/pumps.h documents each call. These all begin with `pumps_Hatchery_`.
 | `report_flow`, `report_oxygen` | For each reading. Each pump has its own meter. If a sensor can't be read, report nothing. Give each pump a `max_flow`, so that its meter's error codes are refused. |
 | `report_fault`, `clear_fault` | When a fault line changes, or at every poll. |
 | `step` | About once a second, after the reports. Carry out its instructions in order, and free the list. |
-| `acknowledge`, `report_mended` | When the keeper answers a call, or has seen to a pump that lost its flow. |
+| `acknowledge`, `report_mended` | When the keeper answers a call, or has seen to a machine that lost its flow or tripped. |
 | `problems`, `running_time` | For a status display, and to save each machine's wear. |
 
 Tanks and machines are numbered by their places in the lists, from 0. Times are in microseconds, flow

@@ -98,8 +98,8 @@ pub type Hatchery {
     @machines.map(machine => machine.fault) == (old @machines).map(machine => machine.fault)
   }
   claim every method except [step, report_mended] {
-    @machines.map(machine => machine.is_suspect)
-      == (old @machines).map(machine => machine.is_suspect)
+    @machines.map(machine => (machine.is_suspect, machine.trips))
+      == (old @machines).map(machine => (machine.is_suspect, machine.trips))
   }
   claim every method except [step] {
     @machines.map(machine => machine.has_tripped)
@@ -132,6 +132,7 @@ export fn Hatchery.new(
           and machine.fault is :clear
           and not machine.is_suspect
           and not machine.has_tripped
+          and machine.trips == 0
           and machine.meter.pending is none
           and machine.meter.reading is none
       }
@@ -229,28 +230,30 @@ export fn Hatchery.clear_fault(edit self, machine: MachineId) fails BadReport {
   sound.clear_fault()
 }
 
-// Reports that the keeper has seen to a pump that lost its flow, so that it takes its turn again.
-// If the next step still finds no flow, that's a new problem.
-export fn Hatchery.report_mended(edit self, pump: MachineId) fails BadReport {
-  claim succeeds == (0 <= pump < @machines.size and @machines[pump].setup.kind is :pump)
+// Reports that the keeper has seen to a machine that lost its flow or tripped, so that it takes its
+// turn again, and its count of trips returns to 0. If the next step still finds that a pump has no
+// flow, that's a new problem.
+export fn Hatchery.report_mended(edit self, machine: MachineId) fails BadReport {
+  claim succeeds == (0 <= machine < @machines.size)
   claim if fails { identical(self, old self) }
-  claim rules.changes_only(pump, old @machines, @machines)
-  claim if succeeds { not @machines[pump].is_suspect }
+  claim rules.changes_only(machine, old @machines, @machines)
+  claim if succeeds {
+    not @machines[machine].is_suspect and @machines[machine].trips == 0
+  }
 
   // Nothing that was said before the mend lets the next step keep quiet about the pump's flow.
   claim if succeeds {
-    @pager.last_call(:no_flow(pump))
-      == if (old @pager).last_call(:no_flow(pump)) is none { none } else { some(:lapsed) }
+    @pager.last_call(:no_flow(machine))
+      == if (old @pager).last_call(:no_flow(machine)) is none { none } else { some(:lapsed) }
   }
 
   claim every other: Problem {
-    other == :no_flow(pump) or @pager.last_call(other) == (old @pager).last_call(other)
+    other == :no_flow(machine) or @pager.last_call(other) == (old @pager).last_call(other)
   }
 
-  edit mended = @machines.get(pump) else fail :no_such_machine
-  if mended.setup.kind is not :pump { fail :not_a_pump }
-  mended.clear_suspicion()
-  @pager.lapse(:no_flow(pump))
+  edit mended = @machines.get(machine) else fail :no_such_machine
+  mended.report_mended()
+  @pager.lapse(:no_flow(machine))
 }
 
 // Reports that the keeper knows of a problem, so they aren't called about it again unless it ends
@@ -397,6 +400,7 @@ export fn Hatchery.step(edit self, now: Duration) -> List<Instruction> {
     }
 
     is_for_swap = not machine.is_suspect
+      and not rules.keeps_tripping(machine)
       and before.machines[id].since_switch + passed >= @timing.rest
       and any at, worn in @machines {
         before.machines[at].is_running()
@@ -519,6 +523,11 @@ export fn Hatchery.step(edit self, now: Duration) -> List<Instruction> {
       }
   }
 
+  // Each stop by a fault is counted, and only a long run wipes the count.
+  claim every id, machine in @machines {
+    machine.trips == before.machines[id].trips_after(passed, @timing)
+  }
+
   // A step invents no fault. One that has come and gone since the last step still stops a machine.
   claim every id, machine in @machines {
     was = before.machines[id]
@@ -606,6 +615,7 @@ export fn Hatchery.step(edit self, now: Duration) -> List<Instruction> {
       and machine.has_tripped
         == ((was.is_running() and not machine.is_running())
           or (was.has_tripped and machine.phase is not :working))
+      and machine.trips == was.trips_after(passed, @timing)
       and if machine.is_running() {
         machine.meter.follows(was.meter, passed)
           and machine.phase == was.earned_phase(machine.meter, passed, @timing)

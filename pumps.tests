@@ -86,10 +86,10 @@ test "a report about a machine that doesn't exist is refused" {
   expect hatchery.report_mended(machine) fails :no_such_machine
 }
 
-test "an aerator has no flow to report" {
+test "an aerator has no flow to report, but can be mended" {
   var hatchery = Hatchery([tank()], [pump(), aerator()])
   expect hatchery.report_flow(1, 100) fails :not_a_pump
-  expect hatchery.report_mended(1) fails :not_a_pump
+  expect hatchery.report_mended(1) succeeds
 }
 
 test "oxygen for a tank that doesn't exist is refused" {

@@ -16,6 +16,9 @@ pub type Phase =
 // way, one that comes and goes between two steps still stops the machine, whose relay has tripped.
 pub type Fault = clear | reported | clearing
 
+// A machine keeps tripping once a fault has stopped it this many times.
+const many_trips = 3
+
 pub type Machine {
   pub readonly setup: MachineSetup,
   pub readonly phase: Phase,
@@ -27,6 +30,9 @@ pub type Machine {
   pub readonly is_suspect: Bool = false,
   // Whether a fault has stopped it, and it hasn't proved itself since.
   pub readonly has_tripped: Bool = false,
+  // How often a fault has stopped it since it was mended, or ran for `trip_free_run`. More than
+  // `many_trips` would change nothing, so the count stops there.
+  pub readonly trips: Int = 0,
   // Only a running pump's meter is read.
   pub readonly meter: Sensor,
   pub readonly fault: Fault = :clear,
@@ -67,6 +73,8 @@ pub fn Machine.is_dependable(self) -> Bool {
   @phase is :working or (@phase is :proving and not @is_suspect and not @has_tripped)
 }
 
+pub fn Machine.keeps_tripping(self) -> Bool { @trips >= many_trips }
+
 pub fn Machine.is_rested(self, timing: Timing) -> Bool {
   @phase is :idle and @since_switch >= timing.rest
 }
@@ -83,7 +91,15 @@ pub fn Machine.clear_fault(edit self) {
   if @fault is :reported { @fault = :clearing }
 }
 
-pub fn Machine.clear_suspicion(edit self) { @is_suspect = false }
+pub fn Machine.report_mended(edit self) { (@is_suspect, @trips) = (false, 0) }
+
+// Its count of trips `elapsed` later. A long run wipes the count, even if a fault then ends the
+// run.
+pub spec fn Machine.trips_after(self, elapsed: Duration, timing: Timing) -> Int {
+  if @phase is :idle { return @trips }
+  so_far = if @since_switch + elapsed >= timing.trip_free_run { 0 } else { @trips }
+  if @fault is :clear or so_far >= 3 { so_far } else { so_far + 1 }
+}
 
 // The phase that a running machine has earned, `elapsed` later, if its meter is then `meter`.
 pub spec fn Machine.earned_phase(self, meter: Sensor, elapsed: Duration, timing: Timing) -> Phase {
@@ -131,6 +147,8 @@ pub fn Machine.advance(edit self, elapsed: Duration, timing: Timing) {
     == (((old self).is_running() and not @is_running())
       or (old @has_tripped and @phase is not :working))
 
+  claim @trips == (old self).trips_after(elapsed, timing)
+
   // Only a fault stops it here, and a fault ends only when it has been cleared.
   claim @is_running() == ((old self).is_running() and not @has_fault())
   claim if old @fault is :reported { @fault is :reported }
@@ -161,9 +179,11 @@ pub fn Machine.advance(edit self, elapsed: Duration, timing: Timing) {
   }
 
   @running_time += elapsed
+  if @since_switch >= timing.trip_free_run { @trips = 0 }
   if @has_fault() {
     @stop()
     @has_tripped = true
+    if not @keeps_tripping() { @trips += 1 }
     return
   }
 

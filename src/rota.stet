@@ -99,12 +99,12 @@ fn is_standby(machine: Machine, tank: TankId, kind: Kind) -> Bool {
 }
 
 // How suitable a standby is, best first. Only a rested one is used for a routine swap. One that has
-// lost its flow or just tripped is still tried as a last resort, since its trouble may have
-// cleared.
+// lost its flow, keeps tripping or has just tripped is still tried as a last resort, since its
+// trouble may have cleared.
 type Readiness = rested | unrested | last_resort
 
 fn readiness(standby: Machine, timing: Timing) -> Readiness {
-  if standby.is_suspect {
+  if standby.is_suspect or standby.keeps_tripping() {
     :last_resort
   } else if standby.is_rested(timing) {
     :rested

@@ -21,8 +21,13 @@ pub spec fn has_just_started(machine: Machine) -> Bool {
     and machine.meter.reading is none
 }
 
+pub spec fn keeps_tripping(machine: Machine) -> Bool { machine.trips >= 3 }
+
 pub spec fn is_rested_and_sound(machine: Machine, timing: Timing) -> Bool {
-  is_available(machine) and not machine.is_suspect and machine.since_switch >= timing.rest
+  is_available(machine)
+    and not machine.is_suspect
+    and not keeps_tripping(machine)
+    and machine.since_switch >= timing.rest
 }
 
 pub spec fn working(machines: [Machine], tank: TankId, kind: Kind) -> Int {
@@ -84,6 +89,7 @@ pub spec fn is_same_machine(before: Machine, after: Machine) -> Bool {
     and after.fault == before.fault
     and after.is_suspect == before.is_suspect
     and after.has_tripped == before.has_tripped
+    and after.trips == before.trips
 }
 
 // All that has changed is that available machines have started.

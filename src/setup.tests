@@ -57,6 +57,7 @@ test "times that can't work are refused" {
     Timing { reminder: 0s },
     Timing { rest: -1s },
     Timing { swap_lead: 0s },
+    Timing { trip_free_run: 0s },
   )
 
   expect check([tank()], [pump()], times) fails :bad_timing

@@ -59,7 +59,7 @@ fn cause_mishap(edit rig: Rig, edit referee: Referee, edit rng: random.Rng) {
   match rng.below(11) {
     0 => set_fault(edit rig, edit referee, id, rng.below(2) == 0)
     1 => for has_fault in [true, false] { set_fault(edit rig, edit referee, id, has_fault) }
-    2 => if is_pump {
+    2 => {
       rig.hatchery.report_mended(id)
       referee.see_mend(id)
     }

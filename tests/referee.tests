@@ -92,7 +92,12 @@ pub fn Referee.see_flow(edit self, id: Int, flow: Flow, is_refused: Bool) {
 }
 
 pub fn Referee.see_mend(edit self, id: Int) {
-  @machines[id] = SeenMachine { ..@machines[id], is_suspect: false, is_newly_mended: true, trips: 0 }
+  @machines[id] = SeenMachine {
+    ..@machines[id],
+    is_suspect: false,
+    is_newly_mended: true,
+    trips: 0,
+  }
 }
 
 pub fn Referee.see_acknowledgement(edit self, problem: Problem) {

@@ -55,3 +55,25 @@ test "an aerator loses its turns in the same way, and a mend begins its count ag
   tripper.rig.hatchery.report_mended(1)
   expect tripper.starts_until(3h) == [1h, 1h + 15m + 20s, 1h + 30m + 40s]
 }
+
+test "a pump that keeps tripping goes behind a standby that hasn't rested" {
+  machines = [pump(), pump(100h), pump(101h)]
+  var tripper = Tripper { rig: Rig([tank()], machines), machine: 0 }
+  expect tripper.starts_until(2h).size == 3
+
+  // Low oxygen brings in the other sound pump, and the first one stands down afterward.
+  var rig = tripper.rig
+  rig.oxygen[0] = 5.00
+  expect rig.run_until(2h + 1m) == [(2h, :start(2))]
+  rig.oxygen[0] = 9.00
+  expect rig.run_until(2h + 12m) == [(2h + 11m, :stop(1))]
+  rig.hatchery.report_fault(2)
+  expect rig.run_until(3h) == [(2h + 12m, :start(1)), (2h + 12m, :stop(2))]
+}
+
+test "low oxygen still brings in a machine that keeps tripping" {
+  var tripper = tripping_pump()
+  _ = tripper.history_until(1h)
+  tripper.rig.oxygen[0] = 5.00
+  expect tripper.starts_until(1h + 61s) == [1h, 1h + 30s, 1h + 60s]
+}
