@@ -44,9 +44,9 @@
 - Standbys start in this order: rested, not yet rested, and then the last resorts, which have lost their
   flow, keep tripping, or haven't rested since a fault stopped them. Within each, the least worn goes
   first, and a tie goes to the one that's listed first.
-- A machine keeps tripping once a fault has stopped it three times. The count returns to 0 when it's
-  reported mended, which does nothing else to an aerator, or has run for `trip_free_run` without a break.
-  A fault at the very step that completes that run is the first of a new count.
+- A machine keeps tripping once a fault has stopped it three times, which is a problem like any other. The
+  count returns to 0 when it's reported mended, which does nothing else to an aerator, or has run for
+  `trip_free_run` without a break. A fault at the very step that completes that run is the first of a new count.
 - A machine that keeps tripping is never started for a swap. A short tank, which includes one with low
   oxygen, restarts it whenever its fault clears, and each trip is a new call. Once it has proved itself it
   counts like any other, so a more worn, sound machine may then be stopped as the spare.

@@ -299,7 +299,7 @@ export fn Hatchery.step(edit self, now: Duration) -> List<Instruction> {
       :call_keeper(problem) => match problem {
         :low_oxygen(id) | :silent_oxygen_sensor(id) | :still_unfed(id) => 0 <= id < @tanks.size
         :short_of_pumps(id) | :short_of_aerators(id) => 0 <= id < @tanks.size
-        :no_flow(id) | :fault(id) => 0 <= id < @machines.size
+        :no_flow(id) | :fault(id) | :keeps_tripping(id) => 0 <= id < @machines.size
       }
     }
   }

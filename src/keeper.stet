@@ -20,6 +20,8 @@ pub type Problem =
   | fault(MachineId)
   // Its silent sensor has come back, but with readings too low or too far apart to resume feeding.
   | still_unfed(TankId)
+  // A fault has stopped it three times or more, with no mend or `trip_free_run` since the first.
+  | keeps_tripping(MachineId)
 
 // Its tank or machine exists, and has that problem now.
 pub spec fn Problem.is_real(self, tanks: [Tank], machines: [Machine], timing: Timing) -> Bool {
@@ -36,6 +38,7 @@ pub spec fn Problem.is_real(self, tanks: [Tank], machines: [Machine], timing: Ti
       and tanks[id].oxygen is :low
       and not tanks[id].has_read_low
       and tanks[id].heard_for >= timing.oxygen_recovery + timing.oxygen_silence
+    :keeps_tripping(id) => 0 <= id < machines.size and rules.keeps_tripping(machines[id])
   }
 }
 
@@ -63,6 +66,7 @@ pub fn find_problems(tanks: [Tank], machines: [Machine], timing: Timing) -> List
   for id, machine in machines {
     if machine.is_suspect { problems.push(:no_flow(id)) }
     if machine.has_fault() { problems.push(:fault(id)) }
+    if machine.keeps_tripping() { problems.push(:keeps_tripping(id)) }
   }
 
   problems

@@ -59,10 +59,7 @@ fn cause_mishap(edit rig: Rig, edit referee: Referee, edit rng: random.Rng) {
   match rng.below(11) {
     0 => set_fault(edit rig, edit referee, id, rng.below(2) == 0)
     1 => for has_fault in [true, false] { set_fault(edit rig, edit referee, id, has_fault) }
-    2 => {
-      rig.hatchery.report_mended(id)
-      referee.see_mend(id)
-    }
+    2 => mend(edit rig, edit referee, id)
     // A stray reading, beside the regular one.
     3 => report_oxygen(edit rig, edit referee, tank_id, level)
     4 => if is_pump { report_flow(edit rig, edit referee, id, flow) }
@@ -88,6 +85,11 @@ fn cause_mishap(edit rig: Rig, edit referee: Referee, edit rng: random.Rng) {
 fn set_fault(edit rig: Rig, edit referee: Referee, id: Int, has_fault: Bool) {
   if has_fault { rig.hatchery.report_fault(id) } else { rig.hatchery.clear_fault(id) }
   referee.see_fault_line(id, has_fault)
+}
+
+fn mend(edit rig: Rig, edit referee: Referee, id: Int) {
+  rig.hatchery.report_mended(id)
+  referee.see_mend(id)
 }
 
 fn acknowledge(edit rig: Rig, edit referee: Referee, problem: Problem) {
@@ -154,10 +156,17 @@ test "the rules hold through any mishaps, and all is well once they're put right
   put_all_right(edit rig, edit referee)
   expect referee.tanks.all(seen => seen.is_fed == true)
 
-  // Pumps that were stopped for lack of flow wait for the keeper.
+  // Pumps that were stopped for lack of flow wait for the keeper. So do machines that kept
+  // tripping, unless they get a long run.
   for problem in rig.hatchery.problems() {
-    expect problem is :no_flow(id) and not referee.machines[id].is_on
+    expect problem is :keeps_tripping(_)
+      or (problem is :no_flow(id) and not referee.machines[id].is_on)
   }
+
+  for id in 0..machines.size { mend(edit rig, edit referee, id) }
+  read_sensors(edit rig, edit referee)
+  take_step(edit rig, edit referee, 1s)
+  expect rig.hatchery.problems() == []
 }
 
 // What goes wrong with a machine each time it has run for so long. Stopping it puts that right.

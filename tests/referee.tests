@@ -361,6 +361,7 @@ fn Referee.find_problems(self) -> List<Problem> {
   for id, machine in @machines {
     if machine.is_suspect { problems.push(:no_flow(id)) }
     if machine.is_faulty() { problems.push(:fault(id)) }
+    if machine.keeps_tripping() { problems.push(:keeps_tripping(id)) }
   }
 
   problems

@@ -90,6 +90,7 @@ static void call_keeper(pumps_Problem problem) {
     case pumps_Problem_no_flow: say("CALL: no flow from", machine_names[problem.no_flow]); break;
     case pumps_Problem_fault: say("CALL: fault in", machine_names[problem.fault]); break;
     case pumps_Problem_still_unfed: say("CALL: feeding is still paused in", tank_names[problem.still_unfed]); break;
+    case pumps_Problem_keeps_tripping: say("CALL: repeated trips in", machine_names[problem.keeps_tripping]); break;
   }
 }
 

@@ -71,7 +71,16 @@ static void test_extremes(void) {
   pumps_drop_Hatchery(&hatchery);
 }
 
+// A daemon may have stored or sent these numbers, so new cases go last.
+static void test_numbers(void) {
+  EXPECT(pumps_Problem_low_oxygen == 0 && pumps_Problem_silent_oxygen_sensor == 1);
+  EXPECT(pumps_Problem_short_of_pumps == 2 && pumps_Problem_short_of_aerators == 3);
+  EXPECT(pumps_Problem_no_flow == 4 && pumps_Problem_fault == 5);
+  EXPECT(pumps_Problem_still_unfed == 6 && pumps_Problem_keeps_tripping == 7);
+}
+
 int main(void) {
+  test_numbers();
   test_setup();
   test_refused_reports();
   test_extremes();
