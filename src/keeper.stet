@@ -106,7 +106,7 @@ pub fn Pager.is_acknowledged(self, problem: Problem) -> Bool {
 
 // Has the next `advance` call about a problem, if it's still going on.
 pub fn Pager.lapse(edit self, problem: Problem) {
-  if @calls.has(problem) { @calls[problem] = :lapsed }
+  if edit @calls.get(problem) is some(call) { call = :lapsed }
 }
 
 // Ends each acknowledgement of low oxygen that a further fall has overtaken.
