@@ -411,6 +411,18 @@ export fn Hatchery.step(edit self, now: Duration) -> List<Instruction> {
     if result.has(:start(id)) { is_for_shortage or is_for_swap }
   }
 
+  // One that keeps tripping is started only for a tank that would be short even with all of its
+  // sound standbys.
+  claim every id, machine in @machines {
+    kind = machine.setup.kind
+    if result.has(:start(id)) and rules.keeps_tripping(machine) {
+      any at, tank in @tanks {
+        others = rules.still_within_reach(before.machines, @machines, at, kind)
+        rules.reaches(machine, at, kind) and not rules.suffices(others, tank, kind)
+      }
+    }
+  }
+
   // Wear is shared in every tank. A swap that's due is left for the next step only if this one has
   // just started or stopped a machine of that kind in one of the same tanks.
   claim every worn in @machines {
@@ -633,6 +645,13 @@ export fn Hatchery.step(edit self, now: Duration) -> List<Instruction> {
     every kind: Kind {
       rules.still_dependable(before.machines, @machines, id, kind)
         <= rules.dependable(advanced, id, kind)
+    }
+  }
+
+  prove every id in 0..@tanks.size {
+    every kind: Kind {
+      rules.still_within_reach(before.machines, @machines, id, kind)
+        <= rules.within_reach(advanced, id, kind)
     }
   }
 

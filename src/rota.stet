@@ -38,6 +38,12 @@ pub fn update(edit machines: [Machine], tanks: [Tank], timing: Timing) {
     }
   }
 
+  claim every id, was in old machines {
+    if was.phase is :idle and machines[id].phase is not :idle and rules.keeps_tripping(was) {
+      rules.is_last_hope(was, old machines, tanks)
+    }
+  }
+
   fill_shortages(edit machines, tanks, :pump, timing)
   spec with_pumps = machines
   fill_shortages(edit machines, tanks, :aerator, timing)
@@ -49,6 +55,8 @@ pub fn update(edit machines: [Machine], tanks: [Tank], timing: Timing) {
 
   prove every id in 0..tanks.size {
     rules.dependable(with_pumps, id, :aerator) >= rules.dependable(old machines, id, :aerator)
+      and rules.within_reach(with_pumps, id, :aerator)
+        >= rules.within_reach(old machines, id, :aerator)
   } by {
     rules.starts_add_to_duty(old machines, with_pumps, id, :aerator)
   }
@@ -166,6 +174,13 @@ fn start_standby(edit machines: [Machine], tank: TankId, kind: Kind, timing: Tim
     identical(machines[id], was) or next_standby(old machines, tank, kind, timing) == id
   }
 
+  // One that keeps tripping is started only when no sound standby is left.
+  claim every id, was in old machines {
+    if rules.keeps_tripping(was) and not identical(machines[id], was) {
+      rules.within_reach(old machines, tank, kind) == rules.dependable(old machines, tank, kind)
+    }
+  }
+
   standby = next_standby(machines, tank, kind, timing) else return false
   machines[standby].start()
   true
@@ -178,6 +193,12 @@ fn fill_shortages(edit machines: [Machine], tanks: [Tank], kind: Kind, timing: T
   claim every id, tank in tanks { rules.is_served(machines, id, tank, kind) }
   claim every id, was in old machines {
     identical(machines[id], was) or rules.is_needed(was, old machines, tanks)
+  }
+
+  claim every id, was in old machines {
+    if rules.keeps_tripping(was) and not identical(machines[id], was) {
+      was.setup.kind == kind and rules.is_last_hope(was, old machines, tanks)
+    }
   }
 
   for id, tank in tanks {

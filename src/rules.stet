@@ -60,6 +60,37 @@ pub spec fn still_dependable(before: [Machine], after: [Machine], tank: TankId, 
   )
 }
 
+// It's idle with nothing against it, so a tank could depend on it as soon as it was started.
+pub spec fn is_sound_standby(machine: Machine) -> Bool {
+  is_available(machine)
+    and not (machine.is_suspect or machine.has_tripped or keeps_tripping(machine))
+}
+
+// How many a tank could depend on, if all of its sound standbys were started.
+pub spec fn within_reach(machines: [Machine], tank: TankId, kind: Kind) -> Int {
+  machines.count(
+    machine => reaches(machine, tank, kind)
+      and (is_dependable(machine) or is_sound_standby(machine))
+  )
+}
+
+// Those that were sound standbys `before` a step, or were running and are dependable `after` it.
+pub spec fn still_within_reach(
+  before: [Machine],
+  after: [Machine],
+  tank: TankId,
+  kind: Kind,
+) -> Int {
+  range_list(0, min(before.size, after.size)).count(
+    id => reaches(after[id], tank, kind)
+      and if before[id].phase is :idle {
+        is_sound_standby(before[id])
+      } else {
+        is_dependable(after[id])
+      }
+  )
+}
+
 // Whether this many machines are enough for a tank. With low oxygen, no number of aerators is.
 pub spec fn suffices(count: Int, tank: Tank, kind: Kind) -> Bool {
   match kind {
@@ -221,6 +252,14 @@ pub spec fn is_needed(machine: Machine, machines: [Machine], tanks: [Tank]) -> B
   }
 }
 
+// One of a machine's tanks would have too few, even with all of its sound standbys.
+pub spec fn is_last_hope(machine: Machine, machines: [Machine], tanks: [Tank]) -> Bool {
+  kind = machine.setup.kind
+  any id, tank in tanks {
+    reaches(machine, id, kind) and not suffices(within_reach(machines, id, kind), tank, kind)
+  }
+}
+
 pub spec fn are_all_served(machines: [Machine], tanks: [Tank]) -> Bool {
   every id, tank in tanks {
     is_served(machines, id, tank, :pump) and is_served(machines, id, tank, :aerator)
@@ -262,6 +301,7 @@ pub proof fn starts_add_to_duty(before: [Machine], after: [Machine], id: TankId,
   require only_starts(before, after)
   claim dependable(before, id, kind) <= dependable(after, id, kind)
   claim dependable(before, id, kind) <= on_duty(before, id, kind)
+  claim within_reach(before, id, kind) <= within_reach(after, id, kind)
   claim if any at, was in before {
     reaches(was, id, kind) and was.phase is :idle and after[at].phase is not :idle
   } {
