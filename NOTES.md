@@ -1,23 +1,7 @@
 # Notes
 
 ## Open questions about the spec
-- **Should a restart remember a pause in feeding?** Here a first reading at `low_oxygen` resumes it, with no
-  recovery time. The daemon would have to save more than the running times.
-- **Should a late step count against a pump that's proving?** Here it does. If the daemon stalls for the
-  proving time as a swap begins, a good replacement is stopped, and left out until it's reported mended.
-- **Where is flow measured?** The spec doesn't say. Each pump is taken to have its own meter, since a
-  meter on a tank can't tell a replacement's flow from the old pump's while both run. So a blocked
-  pipe between a shared pump and one tank shows only when that tank's oxygen falls.
-- **What makes pumps "equally suitable"?** Here, they serve the tank, and none has a fault or has
-  lost its flow. Size and efficiency aren't compared.
-- **May a pump start before it has rested?** Here it may if a tank would otherwise go short, and never
-  for a routine swap. The fish come before the motor.
-- **Should a pump that shows no flow be stopped at once?** Here it runs until others have taken
-  over, since it may be giving some water, or only its meter may be broken. To protect a pump from
-  running dry, the daemon reports a fault.
-- **Which standbys does low oxygen bring in?** Here, all of the tank's aerators, and one pump more
-  than its duty.
-- **The spec gives no times.** The defaults are guesses, which the keeper should go over.
+None.
 
 ## Rules that must always hold
 1. No machine is stopped while a tank depends on it, unless it has a fault. In a swap, the old pump
@@ -38,6 +22,12 @@
 12. A machine that keeps tripping is started only for a tank that would otherwise be short.
 
 ## Other rules
+- The spec gives no times. The owner has accepted the defaults, and the daemon can change them.
+- Pumps are "equally suitable" if they serve the tank, and none has a fault, has lost its flow or keeps
+  tripping. Size and efficiency aren't compared.
+- A machine may start before it has rested if a tank would otherwise go short, and never for a routine
+  swap. The fish come before the motor.
+- Low oxygen brings in all of the tank's aerators, and one pump more than its duty.
 - A machine is swapped once it has run `swap_lead` longer, over its life, than a rested standby. So a
   new pump among old ones stays on duty until it has caught up, and the old ones aren't exercised.
 - A shared machine is swapped only if each tank that depends on it has such a standby.
@@ -46,7 +36,8 @@
   first, and a tie goes to the one that's listed first.
 - A machine keeps tripping once a fault has stopped it three times, which is a problem like any other. The
   count returns to 0 when it's reported mended, which does nothing else to an aerator, or has run for
-  `trip_free_run` without a break. A fault at the very step that completes that run is the first of a new count.
+  `trip_free_run` without a break. A fault at the very step that completes that run is the first of a
+  new count.
 - A machine that keeps tripping is never started for a swap. A short tank, which includes one with low
   oxygen, restarts it whenever its fault clears, and each trip is a new call. Once it has proved itself it
   counts like any other, so a more worn, sound machine may then be stopped as the spare.
@@ -54,9 +45,16 @@
   proved itself again. So a short tank starts its next standby as well, and if that still leaves it
   short, the keeper is called.
 - Tanks get their standbys in the order they're listed. If a later tank's shared pump makes an earlier
-  choice needless, the extra machine stops after `min_run`. That can happen at every swap.
+  choice needless, the extra machine stops after `min_run`. That can happen at every swap, and the owner
+  accepts it.
 - Of the machines that can be spared, the most worn stops first. A sound one runs for at least `min_run`,
   and runs on while a more worn machine in one of its tanks may be waiting for a replacement to prove itself.
+- Each pump has its own meter, since one on a tank can't tell a replacement's flow from the old pump's. So
+  a blocked pipe between a shared pump and one tank shows only when that tank's oxygen falls.
+- A pump that shows no flow runs until others have taken over, since it may be giving some water, or only
+  its meter may be broken. To protect a pump from running dry, the daemon reports a fault.
+- A late step counts against a pump that's proving. If the daemon stalls for the proving time as a swap
+  begins, a good replacement is stopped, and called as having no flow.
 - One low flow reading brings in a standby and calls the keeper, so the daemon should smooth a noisy meter.
 - A pump that lost its flow stays out of the rota until it's reported mended, or proves its flow again.
 - After a pump is reported mended, any lack of flow that the next step finds is a new problem, whatever
@@ -68,8 +66,9 @@
 - Of several readings between two steps, the lowest counts. A negative one is just low, and oxygen over
   100 mg/L is refused as a sensor's error code.
 - After low oxygen or silence, feeding resumes and the standbys stand down once readings have stayed at
-  `recovered_oxygen` for `oxygen_recovery`. A restart forgets that wait, and which machines failed,
-  and takes every idle machine to be rested.
+  `recovered_oxygen` for `oxygen_recovery`. A restart forgets that wait, so a first reading at `low_oxygen`
+  resumes feeding. It also forgets which machines failed and their counts of trips, and takes every idle
+  machine to be rested.
 - If a silent sensor has been back for `oxygen_recovery` plus `oxygen_silence`, and feeding hasn't
   resumed, the keeper is called about `still_unfed`. If it has read low, the call is about that instead.
 - The first step tells the daemon to pause or resume feeding in every tank. A sensor that hasn't
@@ -80,4 +79,5 @@
 - An acknowledgement of low oxygen also lapses when a step's reading is low, and at least 1.00 mg/L under
   the highest that a step has taken since, counting the last one before it, however old. That step calls
   the keeper, and their next acknowledgement begins the comparison afresh.
-- If the clock goes back, that step counts as taking no time. A jump forward counts as real time.
+- If the clock goes back, that step counts as taking no time. A jump forward counts as real time. While
+  it's frozen no time passes, so the daemon needs its own watchdog.

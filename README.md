@@ -53,13 +53,18 @@ These hold for every step, whatever was reported.
 - A machine with no fault is stopped only if each of its tanks has its full duty in other working machines.
   A pump counts as working only after a steady run of good readings, and no longer once its meter reads
   low or goes silent. An aerator counts once it has run for the proving time.
+- A flow over a pump's `max_flow` is refused and changes nothing, so it never helps to prove the pump.
 - No tank is short of machines while one that serves it stands idle without a fault. A machine that's
   still within its proving time counts here, unless it lost its flow or tripped last time. With low
   oxygen, a tank wants one more pump and every aerator.
 - A machine with a reported fault is stopped, even if the fault has cleared by then, and stays off until
   the fault is cleared.
 - A machine is started only for a tank that would be short, or for a swap. A swap takes a rested, sound
-  machine that's `swap_lead` behind one that was running in one of its tanks.
+  machine that's `swap_lead` behind one that was running in one of its tanks. A standby isn't sound if it
+  has lost its flow or keeps tripping.
+- A machine keeps tripping once a fault has stopped it three times, until it's reported mended or has run
+  for `trip_free_run` without a break. It's never started for a swap, but only for a tank that would be
+  short even with all of its other standbys, leaving out those that keep tripping or failed last time.
 - A swap that's due is begun, in any tank. It waits for another step only if this one started or stopped
   a machine of the same kind in one of the same tanks.
 - A machine is started only in its turn: in at least one of its tanks, no rested, sound machine of its
@@ -71,17 +76,22 @@ These hold for every step, whatever was reported.
 - A low oxygen reading or a silent sensor pauses that tank's feeding, and nothing else does. Feeding
   resumes when readings have stayed at `recovered_oxygen` for the whole recovery time, and no sooner.
 - The keeper is called about low oxygen, a silent sensor, a tank that's short of its duty, a pump with no
-  flow and a fault, and again after each `reminder` until they acknowledge that very problem.
+  flow, a fault and a machine that keeps tripping, and again after each `reminder` until they acknowledge
+  that very problem.
 - They're called too if a silent sensor has come back, and its tank is still unfed after the longest that
   a recovery takes. Apart from that wait, an unfed tank always has a problem listed.
-- They're called about nothing else. Each problem rests on a reading, a silence, a reported fault or a
+- An acknowledgement of low oxygen lapses, with a call, at the step whose reading is low and 1.00 mg/L or
+  more under the highest since, counting the last one before it. Acknowledging it twice changes nothing.
+- If the step after a mend finds that the pump has no flow, it calls the keeper, whatever they acknowledged.
+- They're called about nothing else. Each problem rests on a reading, a silence, reported faults or a
   shortage, and `problems` lists just those that are going on.
 
 **The daemon**
 - The starts, stops, pauses and resumes are exactly the changes in what the library believes. Every
   instruction, including a call, names a machine or a tank that exists.
 - A report or an acknowledgement changes only the thing that it reports, of the machine, tank or problem
-  that it names. So none loses a low flow or oxygen reading, and a refused report changes nothing.
+  that it names, except that a mend also lapses the call about that pump's flow. So none loses a low flow
+  or oxygen reading, and a refused report changes nothing.
 - A setup or a report is refused exactly when it breaks one of the documented limits.
 - A step ends, and no call panics.
 
@@ -104,13 +114,19 @@ there is none. The header from `stet build`, which proves nothing, lists every c
 - Which reason a refusal gives, and the C interface.
 
 Besides the examples, random hatcheries are run through random mishaps: lasting and stray readings,
-faults, repairs, acknowledgements, and a clock that stalls or jumps either way. A referee that sees only
-what a daemon sees checks each start and stop, and expects exactly the right feeding and calls. With 200
-tanks and 600 machines, a step took 2 to 3 ms, and the slowest, in a scare across the whole site, 150 to
-200 ms.
+error codes, faults, repeated trips, repairs, acknowledgements, and a clock that stalls or jumps either way.
+A referee that sees only what a daemon sees checks each start and stop, and expects exactly the right
+feeding and calls. With 200 tanks and 600 machines, a step took 2 to 3 ms, and the slowest, in a scare
+across the whole site, 150 to 200 ms.
 
-## What it can't know
-It assumes that the daemon obeys it. It can't detect a sensor that's stuck at a good value, or an
-aerator that stops without a fault, until the oxygen falls. A flow meter that's stuck within its limit is
-still believed. While the daemon's clock stands still, no sensor goes silent and no reminder comes. The
-daemon needs a watchdog of its own.
+## Limits
+- It assumes that the daemon obeys it.
+- It can't detect an oxygen sensor that's stuck at a good value. A flow meter that's stuck within its
+  limit is still believed, and can prove a dead pump.
+- An aerator that stops without a fault, or a blocked pipe from a shared pump, shows only as low oxygen.
+- A restart forgets the recovery wait, so a first reading at `low_oxygen` resumes feeding. It forgets each
+  machine's count of trips too.
+- A late step counts against a pump that's proving. If the daemon stalls for the proving time as a swap
+  begins, a good replacement is stopped, and the keeper is told that it has no flow.
+- While the daemon's clock is frozen, no sensor goes silent and no reminder comes. The daemon needs a
+  watchdog of its own.
