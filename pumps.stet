@@ -58,6 +58,7 @@ pub type Hatchery {
       tank.peak is not none and (tank.sensor.reading is none or tank.sensor.reading == tank.peak)
     }
   }
+  // So there's always a reading to measure a fall from, even if the sensor has gone silent.
   claim every tank in @tanks { tank.peak is not none or not tank.has_read_low }
   // Once a call has lapsed, nothing stops the next step from making it again.
   claim every method except [step] {
@@ -412,7 +413,7 @@ export fn Hatchery.step(edit self, now: Duration) -> List<Instruction> {
   }
 
   // One that keeps tripping is started only for a tank that would be short even with all of its
-  // sound standbys.
+  // trusted standbys.
   claim every id, machine in @machines {
     kind = machine.setup.kind
     if result.has(:start(id)) and rules.keeps_tripping(machine) {
@@ -640,7 +641,7 @@ export fn Hatchery.step(edit self, now: Duration) -> List<Instruction> {
 
   rota.update(edit @machines, @tanks, @timing)
 
-  // A tank that the rota found short is also short by the count that the claim uses.
+  // A tank that the rota found short is also short by the counts that the claims use.
   prove every id in 0..@tanks.size {
     every kind: Kind {
       rules.still_dependable(before.machines, @machines, id, kind)

@@ -174,7 +174,7 @@ fn start_standby(edit machines: [Machine], tank: TankId, kind: Kind, timing: Tim
     identical(machines[id], was) or next_standby(old machines, tank, kind, timing) == id
   }
 
-  // One that keeps tripping is started only when no sound standby is left.
+  // One that keeps tripping is started only when no trusted standby is left.
   claim every id, was in old machines {
     if rules.keeps_tripping(was) and not identical(machines[id], was) {
       rules.within_reach(old machines, tank, kind) == rules.dependable(old machines, tank, kind)

@@ -61,20 +61,20 @@ pub spec fn still_dependable(before: [Machine], after: [Machine], tank: TankId, 
 }
 
 // It's idle with nothing against it, so a tank could depend on it as soon as it was started.
-pub spec fn is_sound_standby(machine: Machine) -> Bool {
+pub spec fn is_trusted_standby(machine: Machine) -> Bool {
   is_available(machine)
     and not (machine.is_suspect or machine.has_tripped or keeps_tripping(machine))
 }
 
-// How many a tank could depend on, if all of its sound standbys were started.
+// How many a tank could depend on, if all of its trusted standbys were started.
 pub spec fn within_reach(machines: [Machine], tank: TankId, kind: Kind) -> Int {
   machines.count(
     machine => reaches(machine, tank, kind)
-      and (is_dependable(machine) or is_sound_standby(machine))
+      and (is_dependable(machine) or is_trusted_standby(machine))
   )
 }
 
-// Those that were sound standbys `before` a step, or were running and are dependable `after` it.
+// Those that were trusted standbys `before` a step, or were running and are dependable `after` it.
 pub spec fn still_within_reach(
   before: [Machine],
   after: [Machine],
@@ -84,7 +84,7 @@ pub spec fn still_within_reach(
   range_list(0, min(before.size, after.size)).count(
     id => reaches(after[id], tank, kind)
       and if before[id].phase is :idle {
-        is_sound_standby(before[id])
+        is_trusted_standby(before[id])
       } else {
         is_dependable(after[id])
       }
@@ -252,7 +252,7 @@ pub spec fn is_needed(machine: Machine, machines: [Machine], tanks: [Tank]) -> B
   }
 }
 
-// One of a machine's tanks would have too few, even with all of its sound standbys.
+// One of a machine's tanks would have too few, even with all of its trusted standbys.
 pub spec fn is_last_hope(machine: Machine, machines: [Machine], tanks: [Tank]) -> Bool {
   kind = machine.setup.kind
   any id, tank in tanks {

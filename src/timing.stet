@@ -31,9 +31,15 @@ pub data Timing {
 export fn default_timing() -> Timing { Timing {} }
 
 pub fn Timing.is_valid(self) -> Bool {
-  0s < @steady_flow < @proving <= @min_run
-    and @trip_free_run > 0s
-    and [@flow_silence, @oxygen_silence, @oxygen_recovery, @rest, @swap_lead, @reminder].all(
-      time => time > 0s
-    )
+  others = [
+    @flow_silence,
+    @oxygen_silence,
+    @oxygen_recovery,
+    @rest,
+    @swap_lead,
+    @reminder,
+    @trip_free_run,
+  ]
+
+  0s < @steady_flow < @proving <= @min_run and others.all(time => time > 0s)
 }

@@ -223,7 +223,7 @@ fn Referee.check_start(self, id: Int, before: Referee) {
 
   if started.keeps_tripping() {
     expect started.setup.tanks.any(
-      tank => before.count_dependable(tank, kind) + before.count_sound_standbys(tank, kind)
+      tank => before.count_dependable(tank, kind) + before.count_trusted_standbys(tank, kind)
         < @wanted(tank, kind)
     )
   }
@@ -389,7 +389,7 @@ fn Referee.count_dependable(self, tank: Int, kind: Kind) -> Int {
   )
 }
 
-fn Referee.count_sound_standbys(self, tank: Int, kind: Kind) -> Int {
+fn Referee.count_trusted_standbys(self, tank: Int, kind: Kind) -> Int {
   @serving(tank, kind).count(
     machine => not (machine.is_on or machine.is_faulty() or machine.keeps_tripping())
       and not (machine.is_suspect or machine.was_stopped_by_fault)
