@@ -6,11 +6,12 @@ None.
 ## Rules that must always hold
 1. No machine is stopped while a tank depends on it, unless it has a fault. In a swap, the old pump
    runs until its replacement has proved its flow.
-2. No tank goes short of pumps or aerators while one that could serve it stands idle. Machines that
-   keep failing never keep a sound one idle.
+2. No tank goes short of pumps or aerators while one that could serve it stands idle, unless the keeper
+   has asked for it. Machines that keep failing never keep a sound one idle.
 3. Fish aren't fed while their oxygen is low, and a silent sensor counts as low.
 4. A machine with a fault is never left running or started.
-5. Among equally suitable rested machines, the one with the fewest running minutes starts first.
+5. Among equally suitable rested machines, the one with the fewest running minutes starts first. A test
+   run doesn't wait its turn.
 6. The keeper is called about every problem, as soon as it's known, and about nothing else. Fish never
    go unfed with no problem listed, for longer than a recovery takes.
 7. A daemon that follows the instructions has its relays as the library believes them to be.
@@ -20,6 +21,11 @@ None.
 10. No acknowledgement hushes low oxygen that has fallen by a further 1.00 mg/L.
 11. A refused flow reading never helps to prove a pump.
 12. A machine that keeps tripping is started only for a tank that would otherwise be short.
+13. A machine is released only when it's stopped, and is never started between being asked for and being
+    given back.
+14. Asking for a machine never stops one that a tank can't spare.
+15. A request never stalls in silence: the machine is released, a replacement is proving or on test, or a
+    problem says that it can't be spared.
 
 ## Other rules
 - The spec gives no times. The owner has accepted the defaults, and the daemon can change them.
@@ -81,3 +87,22 @@ None.
   the keeper, and their next acknowledgement begins the comparison afresh.
 - If the clock goes back, that step counts as taking no time. A jump forward counts as real time. While
   it's frozen no time passes, so the daemon needs its own watchdog.
+
+### Taking a machine out for service
+- A running machine that's asked for is stopped as soon as its tanks can spare it, even while it's proving,
+  within `min_run` or part of a swap. It goes ahead of any other spare, and of two, the one listed first goes.
+- A tank depends on it if the tank would have fewer machines than it wants without it, low oxygen included.
+  Those that are proving, on a test run or also asked for count, but not a pump that shows no flow. So two
+  that are asked for in one tank are replaced in turn, the second from the step that stops the first.
+- Each tank that depends on it starts its next standby, but never a last resort, after shortages are filled
+  and before any swap. If one of them has none, no tank starts one, and the machine can't be spared.
+- The other sound machines in its tanks run on while a replacement is proving. They also run on while it's
+  waiting only for a test run to end, or a short tank's last resort to prove itself, since one that stopped
+  could be wanted back at once.
+- A step's releases come straight after its stops. If a fault stops a machine that's asked for, it's out
+  from that step, so the fault isn't called until it's given back.
+- A test run starts before any standby is chosen, and ends after `min_run` or when the machine is stopped.
+  Until then no other machine is stopped on its account, not even a pump with no flow. If a fault stopped it
+  last time, it doesn't count toward a duty until it has proved itself, as after any mend.
+- A machine on test can be asked for, and then reads as asked for. If that's withdrawn before it's out, its
+  test stands. Withdrawing a request mends nothing, and a replacement that has started runs for `min_run`.
