@@ -19,6 +19,15 @@ pub type Instruction =
   | pause_feeding(TankId)
   | resume_feeding(TankId)
   | call_keeper(Problem)
+  // The machine that was asked for is stopped, and is the keeper's until it's given back. They
+  // still have to isolate its motor.
+  | release(MachineId)
+
+pub type ServiceState =
+  | in_service
+  // It's never started, but it hasn't been released, and may still be running.
+  | asked_for
+  | out
 
 // Why a report was refused. It changed nothing.
 pub type BadReport =
@@ -98,7 +107,7 @@ pub type Hatchery {
   claim every method except [step, report_fault, clear_fault] {
     @machines.map(machine => machine.fault) == (old @machines).map(machine => machine.fault)
   }
-  claim every method except [step, report_mended] {
+  claim every method except [step, report_mended, give_back] {
     @machines.map(machine => (machine.is_suspect, machine.trips))
       == (old @machines).map(machine => (machine.is_suspect, machine.trips))
   }
@@ -106,7 +115,9 @@ pub type Hatchery {
     @machines.map(machine => machine.has_tripped)
       == (old @machines).map(machine => machine.has_tripped)
   }
-  claim every method except [step, acknowledge, report_mended] { identical(@pager, old @pager) }
+  claim every method except [step, acknowledge, report_mended, give_back] {
+    identical(@pager, old @pager)
+  }
   // No call changes the hatchery's description, which the other claims are stated in terms of.
   claim every method {
     @timing == old @timing
@@ -257,6 +268,31 @@ export fn Hatchery.report_mended(edit self, machine: MachineId) fails BadReport 
   @pager.lapse(:no_flow(machine))
 }
 
+// Asks for a machine, so that the keeper can service it. It's never started again until
+// `give_back`, and the first step that leaves it stopped releases it. Asking twice changes nothing.
+export fn Hatchery.ask_for(edit self, machine: MachineId) fails BadReport {
+  edit wanted = @machines.get(machine) else fail :no_such_machine
+  wanted.ask_for()
+}
+
+// Gives back a machine that's out, which counts as reporting it mended. If it's asked for but not
+// yet out, this only withdraws the request. It does nothing to any other.
+export fn Hatchery.give_back(edit self, machine: MachineId) fails BadReport {
+  state = @service_state(machine) else fail :no_such_machine
+  if state is :out { @report_mended(machine) }
+  @machines[machine].give_back()
+}
+
+// Returns how far a machine's service has got, or none if there's no such machine.
+export fn Hatchery.service_state(self, machine: MachineId) -> ServiceState? {
+  found = try @machines.get(machine)
+  match found.custody {
+    :in_rota => :in_service
+    :asked_for => :asked_for
+    :out => :out
+  }
+}
+
 // Reports that the keeper knows of a problem, so they aren't called about it again unless it ends
 // and comes back. They're also called if a tank reads low, and 1.00 mg/L under its highest reading
 // since they acknowledged its low oxygen. It does nothing if the problem is already over, or
@@ -295,7 +331,7 @@ export fn Hatchery.step(edit self, now: Duration) -> List<Instruction> {
   // The daemon can index its arrays by any tank or machine that it's told of.
   claim every told in result {
     match told {
-      :start(id) | :stop(id) => 0 <= id < @machines.size
+      :start(id) | :stop(id) | :release(id) => 0 <= id < @machines.size
       :pause_feeding(id) | :resume_feeding(id) => 0 <= id < @tanks.size
       :call_keeper(problem) => match problem {
         :low_oxygen(id) | :silent_oxygen_sensor(id) | :still_unfed(id) => 0 <= id < @tanks.size
@@ -656,6 +692,7 @@ export fn Hatchery.step(edit self, now: Duration) -> List<Instruction> {
     }
   }
 
+  releases = release_stopped(edit @machines)
   @pager.lapse_where_fallen(@tanks)
   calls =
     @pager.advance(keeper.find_problems(@tanks, @machines, @timing), elapsed, @timing.reminder)
@@ -663,6 +700,7 @@ export fn Hatchery.step(edit self, now: Duration) -> List<Instruction> {
   keeper.update_peaks(edit @tanks, @pager)
 
   switches(was_running, @machines)
+    + releases
     + feeding_changes(old_oxygen, @tanks)
     + calls.map(problem => Instruction.call_keeper(problem))
 }
@@ -683,6 +721,16 @@ fn switches(was_running: [Bool], machines: [Machine]) -> List<Instruction> {
   }
 
   starts + stops
+}
+
+// Puts out each machine that's asked for and stopped.
+fn release_stopped(edit machines: [Machine]) -> List<Instruction> {
+  var releases = List<Instruction>()
+  for id, edit machine in machines {
+    if machine.release_if_stopped() { releases.push(:release(id)) }
+  }
+
+  releases
 }
 
 fn feeding_changes(old_oxygen: [OxygenState], tanks: [Tank]) -> List<Instruction> {

@@ -84,6 +84,9 @@ test "a report about a machine that doesn't exist is refused" {
   expect hatchery.report_fault(machine) fails :no_such_machine
   expect hatchery.clear_fault(machine) fails :no_such_machine
   expect hatchery.report_mended(machine) fails :no_such_machine
+  expect hatchery.ask_for(machine) fails :no_such_machine
+  expect hatchery.give_back(machine) fails :no_such_machine
+  expect hatchery.service_state(machine) is none
 }
 
 test "an aerator has no flow to report, but can be mended" {

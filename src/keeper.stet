@@ -23,6 +23,11 @@ pub type Problem =
   // A fault has stopped it three times or more, with no mend or `trip_free_run` since the first.
   | keeps_tripping(MachineId)
 
+// The machine exists, and the keeper doesn't have it out.
+spec fn is_watched(machines: [Machine], id: MachineId) -> Bool {
+  0 <= id < machines.size and machines[id].custody is not :out
+}
+
 // Its tank or machine exists, and has that problem now.
 pub spec fn Problem.is_real(self, tanks: [Tank], machines: [Machine], timing: Timing) -> Bool {
   match self {
@@ -32,13 +37,13 @@ pub spec fn Problem.is_real(self, tanks: [Tank], machines: [Machine], timing: Ti
       0 <= id < tanks.size and rules.dependable(machines, id, :pump) < tanks[id].setup.duty_pumps
     :short_of_aerators(id) => 0 <= id < tanks.size
       and rules.dependable(machines, id, :aerator) < tanks[id].setup.duty_aerators
-    :no_flow(id) => 0 <= id < machines.size and machines[id].is_suspect
-    :fault(id) => 0 <= id < machines.size and machines[id].fault is not :clear
+    :no_flow(id) => is_watched(machines, id) and machines[id].is_suspect
+    :fault(id) => is_watched(machines, id) and machines[id].fault is not :clear
     :still_unfed(id) => 0 <= id < tanks.size
       and tanks[id].oxygen is :low
       and not tanks[id].has_read_low
       and tanks[id].heard_for >= timing.oxygen_recovery + timing.oxygen_silence
-    :keeps_tripping(id) => 0 <= id < machines.size and rules.keeps_tripping(machines[id])
+    :keeps_tripping(id) => is_watched(machines, id) and rules.keeps_tripping(machines[id])
   }
 }
 
@@ -64,6 +69,7 @@ pub fn find_problems(tanks: [Tank], machines: [Machine], timing: Timing) -> List
   }
 
   for id, machine in machines {
+    if machine.custody is :out { continue }
     if machine.is_suspect { problems.push(:no_flow(id)) }
     if machine.has_fault() { problems.push(:fault(id)) }
     if machine.keeps_tripping() { problems.push(:keeps_tripping(id)) }

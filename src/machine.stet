@@ -16,6 +16,9 @@ pub type Phase =
 // way, one that comes and goes between two steps still stops the machine, whose relay has tripped.
 pub type Fault = clear | reported | clearing
 
+// Whose a machine is. One that the keeper has asked for is theirs once a step leaves it stopped.
+pub type Custody = in_rota | asked_for | out
+
 // A machine keeps tripping once a fault has stopped it this many times.
 const many_trips = 3
 
@@ -36,12 +39,14 @@ pub type Machine {
   // Only a running pump's meter is read.
   pub readonly meter: Sensor,
   pub readonly fault: Fault = :clear,
+  pub readonly custody: Custody = :in_rota,
 }
   claim @meter.good_level == @setup.min_flow
   // A pump counts as working only while its meter shows enough flow.
   claim if @setup.kind is :pump and @phase is :working {
     @meter.reading is some(flow) and flow >= @setup.min_flow
   }
+  claim if @custody is :out { @phase is :idle }
 
 // A machine that's found running is taken to have just started, and an idle one to be rested.
 pub fn Machine.new(setup: MachineSetup, timing: Timing) -> Machine {
@@ -68,6 +73,10 @@ pub fn Machine.has_fault(self) -> Bool {
   @fault is not :clear
 }
 
+pub fn Machine.can_start(self) -> Bool {
+  not @is_running() and not @has_fault() and @custody is :in_rota
+}
+
 // A machine that has just been started is trusted to come good, unless it failed last time.
 pub fn Machine.is_dependable(self) -> Bool {
   @phase is :working or (@phase is :proving and not @is_suspect and not @has_tripped)
@@ -92,6 +101,19 @@ pub fn Machine.clear_fault(edit self) {
 }
 
 pub fn Machine.report_mended(edit self) { (@is_suspect, @trips) = (false, 0) }
+
+pub fn Machine.ask_for(edit self) {
+  if @custody is :in_rota { @custody = :asked_for }
+}
+
+// Returns whether it has just become the keeper's.
+pub fn Machine.release_if_stopped(edit self) -> Bool {
+  if @custody is not :asked_for or @is_running() { return false }
+  @custody = :out
+  true
+}
+
+pub fn Machine.give_back(edit self) { @custody = :in_rota }
 
 // Its count of trips `elapsed` later. A long run wipes the count, even if a fault then ends the
 // run.
@@ -204,6 +226,7 @@ pub fn Machine.advance(edit self, elapsed: Duration, timing: Timing) {
 }
 
 pub fn Machine.start(edit self) {
+  proved require @custody is :in_rota
   claim @meter.pending is none and @meter.reading is none
 
   (@phase, @since_switch) = (:proving, 0s)

@@ -103,7 +103,7 @@ fn count_working(machines: [Machine], tank: TankId, kind: Kind) -> Size {
 }
 
 fn is_standby(machine: Machine, tank: TankId, kind: Kind) -> Bool {
-  machine.serves(tank, kind) and not machine.is_running() and not machine.has_fault()
+  machine.serves(tank, kind) and machine.can_start()
 }
 
 // How suitable a standby is, best first. Only a rested one is used for a routine swap. One that has

@@ -11,7 +11,7 @@ pub spec fn reaches(machine: Machine, tank: TankId, kind: Kind) -> Bool {
 }
 
 pub spec fn is_available(machine: Machine) -> Bool {
-  machine.phase is :idle and machine.fault is :clear
+  machine.phase is :idle and machine.fault is :clear and machine.custody is :in_rota
 }
 
 pub spec fn has_just_started(machine: Machine) -> Bool {
@@ -121,6 +121,7 @@ pub spec fn is_same_machine(before: Machine, after: Machine) -> Bool {
     and after.is_suspect == before.is_suspect
     and after.has_tripped == before.has_tripped
     and after.trips == before.trips
+    and after.custody == before.custody
 }
 
 // All that has changed is that available machines have started.

@@ -199,7 +199,7 @@ fn Referee.obey(edit self, instruction: Instruction) {
       expect replace(edit @tanks[id].is_fed, true) != true
       @tanks[id].has_read_low = false
     }
-    :call_keeper(_) => {}
+    :call_keeper(_) | :release(_) => {}
   }
 }
 
@@ -207,8 +207,9 @@ fn Referee.obey(edit self, instruction: Instruction) {
 table place_in_order(instruction: Instruction) -> Int {
   :start(_)                               => 0
   :stop(_)                                => 1
-  :pause_feeding(_) or :resume_feeding(_) => 2
-  :call_keeper(_)                         => 3
+  :release(_)                             => 2
+  :pause_feeding(_) or :resume_feeding(_) => 3
+  :call_keeper(_)                         => 4
 }
 
 // It was started for a shortage or a swap, and it was the first in line among its like.

@@ -115,6 +115,9 @@ static void obey(pumps_Instruction told) {
     case pumps_Instruction_call_keeper:
       call_keeper(told.call_keeper);
       break;
+    case pumps_Instruction_release:
+      say("release", machine_names[told.release]);
+      break;
   }
 }
 
