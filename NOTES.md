@@ -105,4 +105,5 @@ None.
   Until then no other machine is stopped on its account, not even a pump with no flow. If a fault stopped it
   last time, it doesn't count toward a duty until it has proved itself, as after any mend.
 - A machine on test can be asked for, and then reads as asked for. If that's withdrawn before it's out, its
-  test stands. Withdrawing a request mends nothing, and a replacement that has started runs for `min_run`.
+  test stands. Withdrawing a request mends nothing, and a replacement that has started runs for `min_run`,
+  so the machine that was asked for may still be stopped as the spare. It isn't released.

@@ -269,7 +269,8 @@ export fn Hatchery.report_mended(edit self, machine: MachineId) fails BadReport 
 }
 
 // Asks for a machine, so that the keeper can service it. It's never started again until
-// `give_back`, and the first step that leaves it stopped releases it. Asking twice changes nothing.
+// `give_back`. If it's running, it's replaced, and stopped once its tanks can spare it. The first
+// step that leaves it stopped releases it. Asking twice changes nothing.
 export fn Hatchery.ask_for(edit self, machine: MachineId) fails BadReport {
   edit wanted = @machines.get(machine) else fail :no_such_machine
   wanted.ask_for()

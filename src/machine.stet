@@ -77,6 +77,9 @@ pub fn Machine.can_start(self) -> Bool {
   not @is_running() and not @has_fault() and @custody is :in_rota
 }
 
+// Returns whether it's asked for, and still running.
+pub fn Machine.is_leaving(self) -> Bool { @custody is :asked_for and @is_running() }
+
 // A machine that has just been started is trusted to come good, unless it failed last time.
 pub fn Machine.is_dependable(self) -> Bool {
   @phase is :working or (@phase is :proving and not @is_suspect and not @has_tripped)

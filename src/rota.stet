@@ -49,6 +49,10 @@ pub fn update(edit machines: [Machine], tanks: [Tank], timing: Timing) {
   fill_shortages(edit machines, tanks, :aerator, timing)
   spec filled = machines
   proof rules.starts_keep_tanks_served(with_pumps, filled, tanks, :pump)
+
+  // These stops come first, since each may leave a tank depending on another that's asked for.
+  stop_leavers(edit machines, tanks, timing)
+  begin_handovers(edit machines, tanks, timing)
   begin_swaps(edit machines, tanks, timing)
   spec started = machines
   stop_spares(edit machines, tanks, timing)
@@ -212,13 +216,15 @@ fn fill_shortages(edit machines: [Machine], tanks: [Tank], kind: Kind, timing: T
   }
 }
 
-// Returns whether a tank would be short without this working machine. A replacement that's still
-// proving counts, so that a swap is begun only once.
+// Returns whether a tank would be short without this machine. A replacement that's still proving
+// counts, so that a swap or a handover is begun only once.
 fn needs_cover(machine: Machine, machines: [Machine], id: TankId, tank: Tank) -> Bool {
   claim result == rules.depends_on(machine, machines, id, tank)
 
   kind = machine.setup.kind
-  machine.serves(id, kind) and not tank.has_enough(kind, count_on_duty(machines, id, kind) - 1)
+  own_share = if machine.phase is :proving | :working { 1 } else { 0 }
+  machine.serves(id, kind)
+    and not tank.has_enough(kind, count_on_duty(machines, id, kind) - own_share)
 }
 
 // Returns whether each tank that depends on a machine has a rested standby that's well behind it in
@@ -309,6 +315,74 @@ fn begin_swap(edit machines: [Machine], worn: MachineId, tanks: [Tank], timing: 
   }
 }
 
+// Chooses the standby that takes over a tank from a machine that's asked for.
+fn next_replacement(machines: [Machine], tank: TankId, kind: Kind, timing: Timing) -> MachineId? {
+  next = try next_standby(machines, tank, kind, timing)
+  if readiness(machines[next], timing) is :last_resort { none } else { next }
+}
+
+// Returns whether a machine is asked for, and a tank that depends on it has no replacement.
+pub fn cannot_be_spared(
+  machine: Machine,
+  machines: [Machine],
+  tanks: [Tank],
+  timing: Timing,
+) -> Bool {
+  if not machine.is_leaving() { return false }
+
+  for id, tank in tanks {
+    if not needs_cover(machine, machines, id, tank) { continue }
+    if next_replacement(machines, id, machine.setup.kind, timing) is none { return true }
+  }
+
+  false
+}
+
+fn begin_handovers(edit machines: [Machine], tanks: [Tank], timing: Timing) {
+  for leaver in 0..machines.size { begin_handover(edit machines, leaver, tanks, timing) }
+}
+
+// If a running machine is asked for, starts a replacement in each tank that depends on it. If one
+// tank had none, the machine couldn't stop, and starting the others would be a waste.
+fn begin_handover(edit machines: [Machine], leaver: MachineId, tanks: [Tank], timing: Timing) {
+  require 0 <= leaver < machines.size
+
+  if not machines[leaver].is_leaving() { return }
+  if cannot_be_spared(machines[leaver], machines, tanks, timing) { return }
+
+  kind = machines[leaver].setup.kind
+  for id, tank in tanks {
+    if not needs_cover(machines[leaver], machines, id, tank) { continue }
+    if next_replacement(machines, id, kind, timing) is some(next) { machines[next].start() }
+  }
+}
+
+// Returns whether a machine shares a tank with one that's proving, and is trusted to come good.
+fn has_relief_proving(machine: Machine, machines: [Machine]) -> Bool {
+  machines.any(
+    relief => relief.phase is :proving
+      and relief.is_dependable()
+      and machine.setup.is_neighbour_of(relief.setup)
+  )
+}
+
+// Returns whether the handover of a neighbour that's asked for may be counting on a working
+// machine. If it stopped before the other tanks were ready, it would be wanted back at once.
+fn is_held_for_handover(
+  machine: Machine,
+  machines: [Machine],
+  tanks: [Tank],
+  timing: Timing,
+) -> Bool {
+  machine.phase is :working
+    and machines.any(
+      leaver => leaver.is_leaving()
+        and leaver.setup.is_neighbour_of(machine.setup)
+        and (has_relief_proving(leaver, machines)
+          or not cannot_be_spared(leaver, machines, tanks, timing))
+    )
+}
+
 // Returns whether a more worn neighbour's swap may be counting on a working machine. If it stopped
 // before the other replacements had proved themselves, that swap would have to begin again.
 fn is_held_for_swap(machine: Machine, machines: [Machine]) -> Bool {
@@ -319,19 +393,17 @@ fn is_held_for_swap(machine: Machine, machines: [Machine]) -> Bool {
       worn => worn.phase is :working
         and worn.running_time > machine.running_time
         and worn.setup.is_neighbour_of(machine.setup)
-        and machines.any(
-          relief => relief.phase is :proving
-            and relief.is_dependable()
-            and worn.setup.is_neighbour_of(relief.setup)
-        )
+        and has_relief_proving(worn, machines)
     )
 }
 
-// Returns whether a machine is running, and neither its tanks nor a swap need it.
+// Returns whether a machine is running, and isn't needed by its tanks, a swap or a handover.
 fn is_spare(machine: Machine, machines: [Machine], tanks: [Tank], timing: Timing) -> Bool {
   claim result == rules.is_needless(machine, machines, tanks, timing)
 
-  if not (machine.phase is :failing or machine.has_done_min_run(timing)) { return false }
+  if not (machine.is_leaving() or machine.phase is :failing or machine.has_done_min_run(timing)) {
+    return false
+  }
 
   kind = machine.setup.kind
   own_share = if machine.phase is :working { 1 } else { 0 }
@@ -340,7 +412,18 @@ fn is_spare(machine: Machine, machines: [Machine], tanks: [Tank], timing: Timing
     if not tank.has_enough(kind, count_working(machines, id, kind) - own_share) { return false }
   }
 
-  not is_held_for_swap(machine, machines)
+  machine.is_leaving()
+    or not (is_held_for_swap(machine, machines)
+      or is_held_for_handover(machine, machines, tanks, timing))
+}
+
+// Stops the machines that are asked for and can be spared, in the order they're listed.
+fn stop_leavers(edit machines: [Machine], tanks: [Tank], timing: Timing) {
+  for id in 0..machines.size {
+    if machines[id].is_leaving() and is_spare(machines[id], machines, tanks, timing) {
+      machines[id].stop()
+    }
+  }
 }
 
 fn most_worn_spare(machines: [Machine], tanks: [Tank], timing: Timing) -> MachineId? {

@@ -1,4 +1,5 @@
 import /src/samples { pump, tank }
+import /src/setup { MachineSetup }
 import ./rig { History, Rig }
 
 // Steps up to and including `last`, and returns every start, stop, release and call.
@@ -9,6 +10,8 @@ fn Rig.through(edit self, last: Duration) -> History {
 
 // The same, leaving the step at `time` to come next.
 fn Rig.until(edit self, time: Duration) -> History { @through(time - 1s) }
+
+fn running(machine: MachineSetup) -> MachineSetup { MachineSetup { ..machine, is_running: true } }
 
 test "a machine that's out stays off for a short tank, and its fault waits until it's back" {
   var rig = Rig([tank()], [pump(), pump(1h)])
@@ -64,4 +67,76 @@ test "giving a pump back mends it only if it was out" {
   rig.hatchery.give_back(0)
   _ = rig.through(3m)
   expect rig.hatchery.problems() == []
+}
+
+test "a running pump is released once its replacement has proved itself" {
+  var rig = Rig([tank()], [pump(), pump(100h)])
+  expect rig.until(1m) == [(0s, :start(0))]
+  rig.hatchery.ask_for(0)
+  expect rig.through(1m + 5s) == [(1m, :start(1))]
+  expect rig.hatchery.service_state(0) == :asked_for
+  expect rig.through(1m + 6s) == [(1m + 6s, :stop(0)), (1m + 6s, :release(0))]
+  expect rig.hatchery.service_state(0) == :out
+  expect rig.until(2m) == []
+  rig.hatchery.ask_for(0)
+  expect rig.until(1h) == []
+}
+
+test "if a replacement fails, the next is tried" {
+  var rig = Rig([tank()], [pump(), pump(1h), pump(2h)])
+  rig.flows[1] = 0
+  expect rig.until(10m) == [(0s, :start(0))]
+  rig.hatchery.ask_for(0)
+  expect rig.through(10m + 36s) == [
+    (10m, :start(1)),
+    (10m + 30s, :start(2)),
+    (10m + 30s, :stop(1)),
+    (10m + 30s, :call_keeper(:no_flow(1))),
+    (10m + 36s, :stop(0)),
+    (10m + 36s, :release(0)),
+  ]
+}
+
+test "two pumps that are asked for are replaced in turn, with no step between" {
+  var rig = Rig([tank(2)], [pump(), pump(1h), pump(2h), pump(3h)])
+  _ = rig.until(10m)
+  for id in [1, 0] { rig.hatchery.ask_for(id) }
+  expect rig.until(1h) == [
+    (10m, :start(2)),
+    (10m + 6s, :start(3)),
+    (10m + 6s, :stop(0)),
+    (10m + 6s, :release(0)),
+    (10m + 12s, :stop(1)),
+    (10m + 12s, :release(1)),
+  ]
+}
+
+test "a swap's replacement that's asked for is stopped even while it's proving" {
+  var rig = Rig([tank()], [running(pump(100h)), pump()])
+  expect rig.through(5m) == [(5m, :start(1))]
+  rig.hatchery.ask_for(1)
+  expect rig.until(1h) == [(5m + 1s, :stop(1)), (5m + 1s, :release(1))]
+}
+
+test "a pump that's asked for while it's proving is replaced like any other" {
+  var rig = Rig([tank()], [running(pump()), pump(1h)])
+  rig.hatchery.ask_for(0)
+  expect rig.until(1h) == [(0s, :start(1)), (6s, :stop(0)), (6s, :release(0))]
+}
+
+test "a spare in one tank runs on while another tank's replacement is proving" {
+  machines = [running(pump(0h, [0, 1])), running(pump(1h, [0])), pump(1h, [1])]
+  var rig = Rig([tank(), tank()], machines)
+  expect rig.until(5m) == []
+  rig.hatchery.ask_for(0)
+  expect rig.until(1h) == [(5m, :start(2)), (5m + 6s, :stop(0)), (5m + 6s, :release(0))]
+}
+
+test "if a request is withdrawn, its replacement runs on, and nothing is released" {
+  var rig = Rig([tank()], [pump(), pump(1h)])
+  _ = rig.until(10m)
+  rig.hatchery.ask_for(0)
+  expect rig.through(10m) == [(10m, :start(1))]
+  rig.hatchery.give_back(0)
+  expect rig.until(1h) == [(10m + 6s, :stop(0))]
 }
