@@ -22,6 +22,9 @@ pub type Problem =
   | still_unfed(TankId)
   // A fault has stopped it three times or more, with no mend or `trip_free_run` since the first.
   | keeps_tripping(MachineId)
+  // It's asked for, and a tank that depends on it has no standby but a last resort. The request
+  // stands.
+  | cannot_be_spared(MachineId)
 
 // The machine exists, and the keeper doesn't have it out.
 spec fn is_watched(machines: [Machine], id: MachineId) -> Bool {
@@ -44,6 +47,8 @@ pub spec fn Problem.is_real(self, tanks: [Tank], machines: [Machine], timing: Ti
       and not tanks[id].has_read_low
       and tanks[id].heard_for >= timing.oxygen_recovery + timing.oxygen_silence
     :keeps_tripping(id) => is_watched(machines, id) and rules.keeps_tripping(machines[id])
+    :cannot_be_spared(id) =>
+      0 <= id < machines.size and rules.is_stuck(machines[id], machines, tanks, timing)
   }
 }
 
@@ -73,6 +78,9 @@ pub fn find_problems(tanks: [Tank], machines: [Machine], timing: Timing) -> List
     if machine.is_suspect { problems.push(:no_flow(id)) }
     if machine.has_fault() { problems.push(:fault(id)) }
     if machine.keeps_tripping() { problems.push(:keeps_tripping(id)) }
+    if rota.cannot_be_spared(machine, machines, tanks, timing) {
+      problems.push(:cannot_be_spared(id))
+    }
   }
 
   problems

@@ -214,7 +214,8 @@ pub spec fn only_safe_stops(before: [Machine], after: [Machine], tanks: [Tank]) 
 // The tank would be short without `worn`, even if every machine that's still proving came good.
 pub spec fn depends_on(worn: Machine, machines: [Machine], id: TankId, tank: Tank) -> Bool {
   kind = worn.setup.kind
-  reaches(worn, id, kind) and not suffices(on_duty(machines, id, kind) - 1, tank, kind)
+  own_share = if worn.phase is :proving | :working { 1 } else { 0 }
+  reaches(worn, id, kind) and not suffices(on_duty(machines, id, kind) - own_share, tank, kind)
 }
 
 pub spec fn can_relieve(standby: Machine, worn: Machine, id: TankId, timing: Timing) -> Bool {
@@ -258,6 +259,29 @@ pub spec fn is_last_hope(machine: Machine, machines: [Machine], tanks: [Tank]) -
   kind = machine.setup.kind
   any id, tank in tanks {
     reaches(machine, id, kind) and not suffices(within_reach(machines, id, kind), tank, kind)
+  }
+}
+
+pub spec fn is_leaving(machine: Machine) -> Bool {
+  machine.custody is :asked_for and machine.phase is not :idle
+}
+
+// It could be started, and isn't a last resort.
+pub spec fn can_replace(standby: Machine, timing: Timing) -> Bool {
+  is_available(standby)
+    and not (standby.is_suspect or keeps_tripping(standby))
+    and (standby.since_switch >= timing.rest or not standby.has_tripped)
+}
+
+pub spec fn has_replacement(machines: [Machine], id: TankId, kind: Kind, timing: Timing) -> Bool {
+  any standby in machines { reaches(standby, id, kind) and can_replace(standby, timing) }
+}
+
+// It's asked for and running, and a tank that depends on it has nothing to replace it with.
+pub spec fn is_stuck(machine: Machine, machines: [Machine], tanks: [Tank], timing: Timing) -> Bool {
+  is_leaving(machine) and any id, tank in tanks {
+    depends_on(machine, machines, id, tank)
+      and not has_replacement(machines, id, machine.setup.kind, timing)
   }
 }
 

@@ -1,4 +1,4 @@
-import /src/samples { pump, tank }
+import /src/samples { aerator, pump, tank }
 import /src/setup { MachineSetup }
 import ./rig { History, Rig }
 
@@ -139,4 +139,71 @@ test "if a request is withdrawn, its replacement runs on, and nothing is release
   expect rig.through(10m) == [(10m, :start(1))]
   rig.hatchery.give_back(0)
   expect rig.until(1h) == [(10m + 6s, :stop(0))]
+}
+
+test "a last resort is no replacement, so the pump can't be spared" {
+  var rig = Rig([tank()], [pump(), pump(1h)])
+  rig.flows[1] = 0
+  expect rig.until(10m) == [(0s, :start(0))]
+  rig.hatchery.ask_for(0)
+  expect rig.through(20m + 30s) == [
+    (10m, :start(1)),
+    (10m + 30s, :stop(1)),
+    (10m + 30s, :call_keeper(:cannot_be_spared(0))),
+    (10m + 30s, :call_keeper(:no_flow(1))),
+    (20m + 30s, :call_keeper(:cannot_be_spared(0))),
+    (20m + 30s, :call_keeper(:no_flow(1))),
+  ]
+}
+
+test "a tank's only pump can't be spared, even with no flow" {
+  var rig = Rig([tank()], [pump()])
+  rig.flows[0] = 0
+  _ = rig.until(1m)
+  rig.hatchery.ask_for(0)
+  expect rig.until(5m) == [(1m, :call_keeper(:cannot_be_spared(0)))]
+}
+
+test "no tank starts a replacement until all that need one have one" {
+  var rig = Rig([tank(), tank()], [pump(0h, [0, 1]), pump(1h, [0]), pump(1h, [1])])
+  expect rig.until(5m) == [(0s, :start(0))]
+  rig.hatchery.ask_for(2)
+  expect rig.until(10m) == [(5m, :release(2))]
+  rig.hatchery.ask_for(0)
+  expect rig.until(25m)
+    == [(10m, :call_keeper(:cannot_be_spared(0))), (20m, :call_keeper(:cannot_be_spared(0)))]
+
+  rig.hatchery.give_back(2)
+  expect rig.through(25m) == [(25m, :start(1)), (25m, :start(2))]
+  expect rig.hatchery.problems() == []
+}
+
+test "no aerator can be spared in low oxygen, and afterward the asked one stops first" {
+  var rig = Rig([tank(1, 1)], [pump(), aerator(), aerator(1h)])
+  expect rig.until(10m) == [(0s, :start(0)), (0s, :start(1))]
+  rig.oxygen[0] = 5.00
+  expect rig.until(12m) == [(10m, :start(2)), (10m, :call_keeper(:low_oxygen(0)))]
+  rig.hatchery.ask_for(1)
+  expect rig.until(13m) == [(12m, :call_keeper(:cannot_be_spared(1)))]
+  for problem in rig.hatchery.problems() { rig.hatchery.acknowledge(problem) }
+  expect rig.until(15m) == []
+  rig.oxygen[0] = 9.00
+  expect rig.history_until(1h) == [(25m, :stop(1)), (25m, :release(1)), (25m, :resume_feeding(0))]
+}
+
+test "of two that are asked for, the one that's listed first gets the only standby" {
+  var rig = Rig([tank(2)], [pump(), pump(1h), pump(2h)])
+  expect rig.until(10m) == [(0s, :start(0)), (0s, :start(1))]
+  for id in [1, 0] { rig.hatchery.ask_for(id) }
+  expect rig.until(15m) == [
+    (10m, :start(2)),
+    (10m + 6s, :stop(0)),
+    (10m + 6s, :release(0)),
+    (10m + 6s, :call_keeper(:cannot_be_spared(1))),
+  ]
+
+  rig.hatchery.give_back(1)
+  expect rig.through(15m) == []
+  expect rig.hatchery.service_state(1) == :in_service and rig.hatchery.problems() == []
+  expect rig.through(1h) == []
 }
