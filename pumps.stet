@@ -28,6 +28,8 @@ pub type ServiceState =
   // It's never started, but it hasn't been released, and may still be running.
   | asked_for
   | out
+  // It has been given back, and is on its test run or waiting for it.
+  | on_test
 
 // Why a report was refused. It changed nothing.
 pub type BadReport =
@@ -276,8 +278,9 @@ export fn Hatchery.ask_for(edit self, machine: MachineId) fails BadReport {
   wanted.ask_for()
 }
 
-// Gives back a machine that's out, which counts as reporting it mended. If it's asked for but not
-// yet out, this only withdraws the request. It does nothing to any other.
+// Gives back a machine that's out, which counts as reporting it mended. The first step at which it
+// has no fault starts it for a test run. If it's asked for but not yet out, this only withdraws the
+// request. It does nothing to any other.
 export fn Hatchery.give_back(edit self, machine: MachineId) fails BadReport {
   state = @service_state(machine) else fail :no_such_machine
   if state is :out { @report_mended(machine) }
@@ -288,7 +291,7 @@ export fn Hatchery.give_back(edit self, machine: MachineId) fails BadReport {
 export fn Hatchery.service_state(self, machine: MachineId) -> ServiceState? {
   found = try @machines.get(machine)
   match found.custody {
-    :in_rota => :in_service
+    :in_rota => if found.is_on_test { :on_test } else { :in_service }
     :asked_for => :asked_for
     :out => :out
   }

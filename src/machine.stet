@@ -40,6 +40,8 @@ pub type Machine {
   pub readonly meter: Sensor,
   pub readonly fault: Fault = :clear,
   pub readonly custody: Custody = :in_rota,
+  // Whether it has been given back, and its test run hasn't ended. It may not have begun, either.
+  pub readonly is_on_test: Bool = false,
 }
   claim @meter.good_level == @setup.min_flow
   // A pump counts as working only while its meter shows enough flow.
@@ -85,6 +87,9 @@ pub fn Machine.is_dependable(self) -> Bool {
   @phase is :working or (@phase is :proving and not @is_suspect and not @has_tripped)
 }
 
+// Returns whether another machine may be stopped on its account.
+pub fn Machine.is_established(self) -> Bool { @phase is :working and not @is_on_test }
+
 pub fn Machine.keeps_tripping(self) -> Bool { @trips >= many_trips }
 
 pub fn Machine.is_rested(self, timing: Timing) -> Bool {
@@ -112,11 +117,14 @@ pub fn Machine.ask_for(edit self) {
 // Returns whether it has just become the keeper's.
 pub fn Machine.release_if_stopped(edit self) -> Bool {
   if @custody is not :asked_for or @is_running() { return false }
-  @custody = :out
+  (@custody, @is_on_test) = (:out, false)
   true
 }
 
-pub fn Machine.give_back(edit self) { @custody = :in_rota }
+pub fn Machine.give_back(edit self) {
+  if @custody is :out { @is_on_test = true }
+  @custody = :in_rota
+}
 
 // Its count of trips `elapsed` later. A long run wipes the count, even if a fault then ends the
 // run.
@@ -205,6 +213,7 @@ pub fn Machine.advance(edit self, elapsed: Duration, timing: Timing) {
 
   @running_time += elapsed
   if @since_switch >= timing.trip_free_run { @trips = 0 }
+  if @since_switch >= timing.min_run { @is_on_test = false }
   if @has_fault() {
     @stop()
     @has_tripped = true
@@ -236,4 +245,4 @@ pub fn Machine.start(edit self) {
   @meter.forget()  // What it read before the start proves nothing.
 }
 
-pub fn Machine.stop(edit self) { (@phase, @since_switch) = (:idle, 0s) }
+pub fn Machine.stop(edit self) { (@phase, @since_switch, @is_on_test) = (:idle, 0s, false) }

@@ -44,6 +44,7 @@ pub fn update(edit machines: [Machine], tanks: [Tank], timing: Timing) {
     }
   }
 
+  begin_tests(edit machines)
   fill_shortages(edit machines, tanks, :pump, timing)
   spec with_pumps = machines
   fill_shortages(edit machines, tanks, :aerator, timing)
@@ -99,11 +100,11 @@ pub fn count_dependable(machines: [Machine], tank: TankId, kind: Kind) -> Size {
   machines.count(machine => machine.serves(tank, kind) and machine.is_dependable())
 }
 
-// Counts the machines that are known to deliver to a tank.
-fn count_working(machines: [Machine], tank: TankId, kind: Kind) -> Size {
+// Counts the machines that are known to deliver to a tank, and aren't on test.
+fn count_established(machines: [Machine], tank: TankId, kind: Kind) -> Size {
   claim result == rules.working(machines, tank, kind)
 
-  machines.count(machine => machine.serves(tank, kind) and machine.phase is :working)
+  machines.count(machine => machine.serves(tank, kind) and machine.is_established())
 }
 
 fn is_standby(machine: Machine, tank: TankId, kind: Kind) -> Bool {
@@ -188,6 +189,13 @@ fn start_standby(edit machines: [Machine], tank: TankId, kind: Kind, timing: Tim
   standby = next_standby(machines, tank, kind, timing) else return false
   machines[standby].start()
   true
+}
+
+// Starts each machine that has been given back, once it has no fault.
+fn begin_tests(edit machines: [Machine]) {
+  for edit machine in machines {
+    if machine.is_on_test and machine.can_start() { machine.start() }
+  }
 }
 
 // Starts machines until each tank has enough, or has no standby left.
@@ -406,10 +414,10 @@ fn is_spare(machine: Machine, machines: [Machine], tanks: [Tank], timing: Timing
   }
 
   kind = machine.setup.kind
-  own_share = if machine.phase is :working { 1 } else { 0 }
+  own_share = if machine.is_established() { 1 } else { 0 }
   for id, tank in tanks {
     if not machine.serves(id, kind) { continue }
-    if not tank.has_enough(kind, count_working(machines, id, kind) - own_share) { return false }
+    if not tank.has_enough(kind, count_established(machines, id, kind) - own_share) { return false }
   }
 
   machine.is_leaving()

@@ -29,6 +29,7 @@ test "a machine that's out stays off for a short tank, and its fault waits until
   expect rig.until(25m) == []
   rig.hatchery.give_back(0)
   expect rig.until(27m) == [(25m, :call_keeper(:fault(0)))]
+  expect rig.hatchery.service_state(0) == :on_test
   rig.hatchery.clear_fault(0)
   expect rig.through(27m) == [(27m, :start(0))]
 }
@@ -69,7 +70,7 @@ test "giving a pump back mends it only if it was out" {
   expect rig.hatchery.problems() == []
 }
 
-test "a running pump is released once its replacement has proved itself" {
+test "a running pump is replaced, released, given back and tested" {
   var rig = Rig([tank()], [pump(), pump(100h)])
   expect rig.until(1m) == [(0s, :start(0))]
   rig.hatchery.ask_for(0)
@@ -80,6 +81,11 @@ test "a running pump is released once its replacement has proved itself" {
   expect rig.until(2m) == []
   rig.hatchery.ask_for(0)
   expect rig.until(1h) == []
+  rig.hatchery.give_back(0)
+  expect rig.until(1h + 5m) == [(1h, :start(0))]
+  expect rig.hatchery.service_state(0) == :on_test
+  expect rig.through(1h + 5m) == [(1h + 5m, :stop(1))]
+  expect rig.hatchery.service_state(0) == :in_service
 }
 
 test "if a replacement fails, the next is tried" {
@@ -176,6 +182,7 @@ test "no tank starts a replacement until all that need one have one" {
   rig.hatchery.give_back(2)
   expect rig.through(25m) == [(25m, :start(1)), (25m, :start(2))]
   expect rig.hatchery.problems() == []
+  expect rig.through(30m) == [(30m, :stop(0)), (30m, :release(0))]
 }
 
 test "no aerator can be spared in low oxygen, and afterward the asked one stops first" {
@@ -206,4 +213,73 @@ test "of two that are asked for, the one that's listed first gets the only stand
   expect rig.through(15m) == []
   expect rig.hatchery.service_state(1) == :in_service and rig.hatchery.problems() == []
   expect rig.through(1h) == []
+}
+
+test "a replacement needn't have rested, and one on test takes over only when the test ends" {
+  var rig = Rig([tank()], [pump(), pump(1h)])
+  expect rig.until(10m) == [(0s, :start(0))]
+  rig.hatchery.ask_for(0)
+  expect rig.until(20m) == [(10m, :start(1)), (10m + 6s, :stop(0)), (10m + 6s, :release(0))]
+  rig.hatchery.give_back(0)
+  expect rig.until(26m) == [(20m, :start(0)), (25m, :stop(1))]
+  rig.hatchery.ask_for(0)
+  expect rig.until(30m) == [(26m, :start(1)), (26m + 6s, :stop(0)), (26m + 6s, :release(0))]
+  rig.hatchery.give_back(0)
+  rig.hatchery.ask_for(1)
+  expect rig.through(35m) == [(30m, :start(0)), (35m, :stop(1)), (35m, :release(1))]
+}
+
+// Pump 0 is on duty. Pump 1, which is far more worn, is given back before the step at 10 minutes.
+fn worn_pump_given_back() -> Rig {
+  var rig = Rig([tank()], [pump(), pump(100h)])
+  rig.hatchery.ask_for(1)
+  _ = rig.until(10m)
+  rig.hatchery.give_back(1)
+  rig
+}
+
+test "after its test, a machine is stopped like any other spare" {
+  var rig = worn_pump_given_back()
+  expect rig.until(1h) == [(10m, :start(1)), (15m, :stop(1))]
+}
+
+test "a fault ends a test, which isn't begun again" {
+  var rig = worn_pump_given_back()
+  _ = rig.until(11m)
+  rig.hatchery.report_fault(1)
+  rig.hatchery.clear_fault(1)
+  expect rig.until(1h) == [(11m, :stop(1)), (11m, :call_keeper(:fault(1)))]
+  expect rig.hatchery.service_state(1) == :in_service
+}
+
+test "not even a pump with no flow is stopped on account of one that's on test" {
+  var rig = worn_pump_given_back()
+  _ = rig.until(11m)
+  rig.flows[0] = 0
+  expect rig.until(20m) == [(11m, :call_keeper(:no_flow(0))), (15m, :stop(0))]
+}
+
+test "a test outlasts a request that's withdrawn, and a second giving back" {
+  var rig = worn_pump_given_back()
+  earlier = rig.until(each(10m, 11m))
+  if each(false, true) { rig.hatchery.ask_for(1) }
+  rig.hatchery.give_back(1)
+  expect rig.hatchery.service_state(1) == :on_test
+  expect earlier + rig.until(1h) == [(10m, :start(1)), (15m, :stop(1))]
+}
+
+test "a machine that's asked for again before its test is released, and not started" {
+  var rig = worn_pump_given_back()
+  rig.hatchery.ask_for(1)
+  expect rig.hatchery.service_state(1) == :asked_for
+  expect rig.until(1h) == [(10m, :release(1))]
+}
+
+test "a test run begins before a standby is chosen" {
+  var rig = Rig([tank()], [pump(), pump(1h), pump(2h)])
+  rig.hatchery.ask_for(2)
+  _ = rig.until(10m)
+  rig.hatchery.report_fault(0)
+  rig.hatchery.give_back(2)
+  expect rig.run_until(1h) == [(10m, :start(2)), (10m, :stop(0))]
 }
