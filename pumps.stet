@@ -341,7 +341,7 @@ export fn Hatchery.step(edit self, now: Duration) -> List<Instruction> {
         :low_oxygen(id) | :silent_oxygen_sensor(id) | :still_unfed(id) => 0 <= id < @tanks.size
         :short_of_pumps(id) | :short_of_aerators(id) => 0 <= id < @tanks.size
         :no_flow(id) | :fault(id) | :keeps_tripping(id) => 0 <= id < @machines.size
-        :cannot_be_spared(id) => 0 <= id < @machines.size
+        :cannot_be_spared(id) | :left_out(id) => 0 <= id < @machines.size
       }
     }
   }

@@ -25,6 +25,8 @@ pub type Problem =
   // It's asked for, and a tank that depends on it has no standby but a last resort. The request
   // stands.
   | cannot_be_spared(MachineId)
+  // It was released at least `left_out` ago, and hasn't been given back.
+  | left_out(MachineId)
 
 // The machine exists, and the keeper doesn't have it out.
 spec fn is_watched(machines: [Machine], id: MachineId) -> Bool {
@@ -49,6 +51,9 @@ pub spec fn Problem.is_real(self, tanks: [Tank], machines: [Machine], timing: Ti
     :keeps_tripping(id) => is_watched(machines, id) and rules.keeps_tripping(machines[id])
     :cannot_be_spared(id) =>
       0 <= id < machines.size and rules.is_stuck(machines[id], machines, tanks, timing)
+    :left_out(id) => 0 <= id < machines.size
+      and machines[id].custody is :out
+      and machines[id].out_for >= timing.left_out
   }
 }
 
@@ -74,7 +79,11 @@ pub fn find_problems(tanks: [Tank], machines: [Machine], timing: Timing) -> List
   }
 
   for id, machine in machines {
-    if machine.custody is :out { continue }
+    if machine.custody is :out {
+      if machine.out_for >= timing.left_out { problems.push(:left_out(id)) }
+      continue
+    }
+
     if machine.is_suspect { problems.push(:no_flow(id)) }
     if machine.has_fault() { problems.push(:fault(id)) }
     if machine.keeps_tripping() { problems.push(:keeps_tripping(id)) }

@@ -40,6 +40,8 @@ pub type Machine {
   pub readonly meter: Sensor,
   pub readonly fault: Fault = :clear,
   pub readonly custody: Custody = :in_rota,
+  // While it's out, the time since it was released.
+  pub readonly out_for: Duration = 0s,
   // Whether it has been given back, and its test run hasn't ended. It may not have begun, either.
   pub readonly is_on_test: Bool = false,
 }
@@ -117,7 +119,7 @@ pub fn Machine.ask_for(edit self) {
 // Returns whether it has just become the keeper's.
 pub fn Machine.release_if_stopped(edit self) -> Bool {
   if @custody is not :asked_for or @is_running() { return false }
-  (@custody, @is_on_test) = (:out, false)
+  (@custody, @out_for, @is_on_test) = (:out, 0s, false)
   true
 }
 
@@ -208,6 +210,7 @@ pub fn Machine.advance(edit self, elapsed: Duration, timing: Timing) {
   @since_switch += elapsed
   if not @is_running() {
     if @fault is :clearing { @fault = :clear }
+    if @custody is :out { @out_for += elapsed }
     return
   }
 

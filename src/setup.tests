@@ -58,6 +58,7 @@ test "times that can't work are refused" {
     Timing { rest: -1s },
     Timing { swap_lead: 0s },
     Timing { trip_free_run: 0s },
+    Timing { left_out: 0s },
   )
 
   expect check([tank()], [pump()], times) fails :bad_timing

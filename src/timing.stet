@@ -25,6 +25,8 @@ pub data Timing {
   reminder: Duration = 10m,
   // How long a machine has to run without a break for its count of trips to return to 0.
   trip_free_run: Duration = 1h,
+  // How long after its release a machine that hasn't been given back has been left out.
+  left_out: Duration = 8h,
 }
 
 // Returns times that suit sensors that are read every second or so.
@@ -39,6 +41,7 @@ pub fn Timing.is_valid(self) -> Bool {
     @swap_lead,
     @reminder,
     @trip_free_run,
+    @left_out,
   ]
 
   0s < @steady_flow < @proving <= @min_run and others.all(time => time > 0s)

@@ -1,5 +1,6 @@
 import /src/samples { aerator, pump, tank }
 import /src/setup { MachineSetup }
+import /src/timing { Timing }
 import ./rig { History, Rig }
 
 // Steps up to and including `last`, and returns every start, stop, release and call.
@@ -282,4 +283,36 @@ test "a test run begins before a standby is chosen" {
   rig.hatchery.report_fault(0)
   rig.hatchery.give_back(2)
   expect rig.run_until(1h) == [(10m, :start(2)), (10m, :stop(0))]
+}
+
+test "a pump is left out after eight hours, and if it fails its test the other runs on" {
+  var rig = Rig([tank()], [pump(), pump(100h)])
+  rig.flows[1] = 0
+  expect rig.until(1m) == [(0s, :start(0))]
+  rig.hatchery.ask_for(1)
+  expect rig.until(8h + 15m) == [
+    (1m, :release(1)),
+    (8h + 1m, :call_keeper(:left_out(1))),
+    (8h + 11m, :call_keeper(:left_out(1))),
+  ]
+
+  rig.hatchery.give_back(1)
+  expect rig.until(8h + 25m) == [
+    (8h + 15m, :start(1)),
+    (8h + 15m + 30s, :stop(1)),
+    (8h + 15m + 30s, :call_keeper(:no_flow(1))),
+  ]
+}
+
+test "the daemon sets the time for being left out, and each release begins it afresh" {
+  var rig = Rig([tank()], [pump(), aerator()], Timing { left_out: 1m })
+  rig.hatchery.ask_for(1)
+  _ = rig.until(30s)
+  rig.hatchery.ask_for(1)
+  expect rig.until(2m) == [(1m, :call_keeper(:left_out(1)))]
+  rig.hatchery.acknowledge(:left_out(1))
+  expect rig.until(30m) == [] and rig.hatchery.problems() == [:left_out(1)]
+  rig.hatchery.give_back(1)
+  rig.hatchery.ask_for(1)
+  expect rig.until(35m) == [(30m, :release(1)), (31m, :call_keeper(:left_out(1)))]
 }

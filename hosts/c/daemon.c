@@ -92,6 +92,7 @@ static void call_keeper(pumps_Problem problem) {
     case pumps_Problem_still_unfed: say("CALL: feeding is still paused in", tank_names[problem.still_unfed]); break;
     case pumps_Problem_keeps_tripping: say("CALL: repeated trips in", machine_names[problem.keeps_tripping]); break;
     case pumps_Problem_cannot_be_spared: say("CALL: can't spare", machine_names[problem.cannot_be_spared]); break;
+    case pumps_Problem_left_out: say("CALL: nobody has given back", machine_names[problem.left_out]); break;
   }
 }
 
