@@ -20,6 +20,7 @@ const brisk = Timing {
   swap_lead: 10s,
   reminder: 9s,
   trip_free_run: 25s,
+  left_out: 12s,
 }
 
 // Each tank gets the machines that its duty needs, and there are a few more. Any may be shared.
@@ -49,6 +50,10 @@ const oxygen_levels: [Oxygen?] = [none, 5.99, 6.00, 7.00, 7.00, 9.00]
 
 // Steps that come late, twice at one time, or after the clock has been set back or forward.
 const odd_ticks = [4s, 4s, 0s, -1s, -1h, 20s]
+
+fn random_tick(edit rng: random.Rng) -> Duration {
+  if rng.below(10) == 0 { odd_ticks[rng.below(odd_ticks.size)] } else { 1s }
+}
 
 fn cause_mishap(edit rig: Rig, edit referee: Referee, edit rng: random.Rng) {
   id = rng.below(referee.machines.size)
@@ -117,7 +122,11 @@ fn read_sensors(edit rig: Rig, edit referee: Referee) {
 
 fn take_step(edit rig: Rig, edit referee: Referee, tick: Duration) {
   referee.judge(rig.hatchery.step(rig.now))
-  for id, machine in referee.machines { expect rig.hatchery.running_time(id) == machine.worn }
+  for id, machine in referee.machines {
+    expect rig.hatchery.running_time(id) == machine.worn
+    expect rig.hatchery.service_state(id) == machine.service_state()
+  }
+
   expect Set.of(rig.hatchery.problems()) == Set.of(referee.last_calls.keys())
   rig.now += tick
   referee.wait(tick)
@@ -130,8 +139,7 @@ fn suffer_mishaps(edit rig: Rig, edit referee: Referee, edit rng: random.Rng, st
     while rng.below(calm) == 0 { cause_mishap(edit rig, edit referee, edit rng) }
     read_sensors(edit rig, edit referee)
     while rng.below(calm) == 0 { cause_mishap(edit rig, edit referee, edit rng) }
-    tick = if rng.below(10) == 0 { odd_ticks[rng.below(odd_ticks.size)] } else { 1s }
-    take_step(edit rig, edit referee, tick)
+    take_step(edit rig, edit referee, random_tick(edit rng))
   }
 }
 
@@ -167,6 +175,61 @@ test "the rules hold through any mishaps, and all is well once they're put right
   read_sensors(edit rig, edit referee)
   take_step(edit rig, edit referee, 1s)
   expect rig.hatchery.problems() == []
+}
+
+fn ask_for(edit rig: Rig, edit referee: Referee, id: Int) {
+  rig.hatchery.ask_for(id)
+  referee.machines[id].is_asked_for = true
+}
+
+fn give_back(edit rig: Rig, edit referee: Referee, id: Int) {
+  rig.hatchery.give_back(id)
+  referee.see_giving_back(id)
+}
+
+test "the rules hold while machines are asked for and given back, through any mishaps" (seed: Int) {
+  var rng = random.new(seed)
+  (tanks, machines) = random_hatchery(edit rng)
+  var rig = Rig(tanks, machines, brisk), referee = Referee(tanks, machines, brisk)
+  (patience, calm) = (2 + rng.below(8), 2 + rng.below(30))
+  for _ in 0..200 {
+    while rng.below(patience) == 0 {
+      id = rng.below(machines.size)
+      if rng.below(3) == 0 {
+        ask_for(edit rig, edit referee, id)
+      } else {
+        give_back(edit rig, edit referee, id)
+      }
+    }
+
+    while rng.below(calm) == 0 { cause_mishap(edit rig, edit referee, edit rng) }
+    read_sensors(edit rig, edit referee)
+    take_step(edit rig, edit referee, random_tick(edit rng))
+  }
+
+  for id in 0..machines.size { give_back(edit rig, edit referee, id) }
+  put_all_right(edit rig, edit referee)
+  for id in 0..machines.size { expect rig.hatchery.service_state(id) == :in_service }
+}
+
+test "each request ends in a release or a problem, and then the hatchery settles" (seed: Int) {
+  var rng = random.new(seed)
+  for _ in 0..10 {
+    (tanks, machines) = random_hatchery(edit rng)
+    var rig = Rig(tanks, machines, Timing { ..brisk, swap_lead: 1h })
+    for _ in 0..6 {
+      id = rng.below(machines.size)
+      if rng.below(3) == 0 { rig.hatchery.give_back(id) } else { rig.hatchery.ask_for(id) }
+      _ = rig.run_until(rig.now + rng.below(10) * 1s)
+    }
+
+    _ = rig.run_until(2m)
+    expect rig.run_until(3m) == []
+    for id in 0..machines.size {
+      expect (rig.hatchery.service_state(id) == :asked_for)
+        == rig.hatchery.problems().has(:cannot_be_spared(id))
+    }
+  }
 }
 
 // What goes wrong with a machine each time it has run for so long. Stopping it puts that right.

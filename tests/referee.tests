@@ -1,7 +1,7 @@
 // Judges a hatchery by the rules in NOTES.md. It sees only what the daemon sees, which is the
 // reports and the instructions, and it calls none of the library's own logic.
 
-import /pumps { Instruction }
+import /pumps { Instruction, ServiceState }
 import /src/keeper { Problem }
 import /src/setup { Flow, Kind, MachineSetup, Oxygen, TankSetup }
 import /src/timing { Timing }
@@ -28,7 +28,20 @@ pub data SeenMachine {
   was_stopped_by_fault: Bool = false,
   // The times that a fault has stopped it, since it was last mended or had a long run.
   trips: Int = 0,
+  // The keeper has asked for it, and hasn't given it back.
+  is_asked_for: Bool = false,
+  released_at: Duration? = none,
+  // It's on its test run, or waiting for it.
+  is_on_test: Bool = false,
 }
+
+pub fn SeenMachine.service_state(self) -> ServiceState {
+  if @released_at is not none { return :out }
+  if @is_asked_for { return :asked_for }
+  if @is_on_test { :on_test } else { :in_service }
+}
+
+fn SeenMachine.is_standby(self) -> Bool { not (@is_on or @is_faulty() or @is_asked_for) }
 
 fn SeenMachine.keeps_tripping(self) -> Bool { @trips >= 3 }
 
@@ -100,6 +113,13 @@ pub fn Referee.see_mend(edit self, id: Int) {
   }
 }
 
+pub fn Referee.see_giving_back(edit self, id: Int) {
+  @machines[id].is_asked_for = false
+  if @machines[id].released_at.take() is none { return }
+  @see_mend(id)
+  @machines[id].is_on_test = true
+}
+
 pub fn Referee.see_acknowledgement(edit self, problem: Problem) {
   if not @last_calls.has(problem) or @acknowledged.has(problem) { return }
   @acknowledged.add(problem)
@@ -124,6 +144,10 @@ pub fn Referee.judge(edit self, instructions: [Instruction]) {
       @machines[id].trips = 0
     }
 
+    if @machines[id].is_on and @now - @machines[id].switched_at >= @timing.min_run {
+      @machines[id].is_on_test = false
+    }
+
     if @has_faltered(@machines[id]) { @machines[id].is_suspect = true }
     if @is_proved(@machines[id]) {
       @machines[id] = SeenMachine {
@@ -135,16 +159,18 @@ pub fn Referee.judge(edit self, instructions: [Instruction]) {
   }
 
   before = copy self
+  choosing = @when_standbys_are_chosen(instructions)
   for instruction in instructions { @obey(instruction) }
   expect @tanks.map(tank => tank.is_fed) == should_feed
   expect instructions.map(place_in_order).is_sorted()
   for instruction in instructions {
-    if instruction is :start(id) { @check_start(id, before) }
+    if instruction is :start(id) and not @machines[id].is_on_test { @check_start(id, choosing) }
     if instruction is :stop(id) and not @machines[id].is_faulty() { @check_stop(id, before) }
   }
 
   for machine in @machines {
     expect not @is_spare(machine)
+    @check_service(machine)
     if @is_overdue(machine) { expect @has_switched_near(machine, before) }
   }
 
@@ -160,6 +186,19 @@ pub fn Referee.judge(edit self, instructions: [Instruction]) {
     machine.was_proved_last_step = is_proved
     machine.was_proved_since_start = machine.is_on and (is_proved or machine.was_proved_since_start)
   }
+}
+
+// By then, each tank's oxygen is known, the test runs have begun, and the machines that were asked
+// for have stopped.
+fn Referee.when_standbys_are_chosen(self, instructions: [Instruction]) -> Referee {
+  var then = copy self
+  for told in instructions {
+    if told is :pause_feeding(_) | :resume_feeding(_) { then.obey(told) }
+    if told is :start(id) and @machines[id].is_on_test { then.obey(told) }
+    if told is :stop(id) and @machines[id].is_asked_for { then.obey(told) }
+  }
+
+  then
 }
 
 fn Referee.date_readings(edit self) {
@@ -183,12 +222,18 @@ fn Referee.date_readings(edit self) {
 fn Referee.obey(edit self, instruction: Instruction) {
   match instruction {
     :start(id) => {
-      expect not @machines[id].is_on
+      expect @machines[id].is_standby()
       @machines[id] = SeenMachine { ..@machines[id], is_on: true, switched_at: @now, flows: [] }
     }
     :stop(id) => {
       expect @machines[id].is_on
-      @machines[id] = SeenMachine { ..@machines[id], is_on: false, switched_at: @now }
+      @machines[id] = SeenMachine {
+        ..@machines[id],
+        is_on: false,
+        switched_at: @now,
+        is_on_test: false,
+      }
+
       if @machines[id].is_faulty() {
         @machines[id].was_stopped_by_fault = true
         @machines[id].trips += 1
@@ -199,7 +244,11 @@ fn Referee.obey(edit self, instruction: Instruction) {
       expect replace(edit @tanks[id].is_fed, true) != true
       @tanks[id].has_read_low = false
     }
-    :call_keeper(_) | :release(_) => {}
+    :call_keeper(_) => {}
+    :release(id) => {
+      expect @machines[id].service_state() is :asked_for and not @machines[id].is_on
+      @machines[id].released_at = @now
+    }
   }
 }
 
@@ -212,7 +261,7 @@ table place_in_order(instruction: Instruction) -> Int {
   :call_keeper(_)                         => 4
 }
 
-// It was started for a shortage or a swap, and it was the first in line among its like.
+// It was started for a shortage, a swap or a handover, and it was the first in line among its like.
 fn Referee.check_start(self, id: Int, before: Referee) {
   started = before.machines[id]
   kind = started.setup.kind
@@ -220,6 +269,9 @@ fn Referee.check_start(self, id: Int, before: Referee) {
     tank => before.count_dependable(tank, kind) < @wanted(tank, kind)
       or before.serving(tank, kind)
         .any(worn => before.has_done_min_run(worn) and @can_relieve(started, worn))
+      or (@can_replace(started)
+        and before.serving(tank, kind)
+          .any(asked => asked.is_asked_for and before.dependents(asked).has(tank)))
   )
 
   if started.keeps_tripping() {
@@ -231,21 +283,29 @@ fn Referee.check_start(self, id: Int, before: Referee) {
 
   for other_id, other in @machines {
     is_idle = not other.is_on and not before.machines[other_id].is_on
-    if other.is_like(started) and is_idle and not other.is_faulty() {
+    if other.is_like(started) and is_idle and other.is_standby() {
       expect (@unreadiness(started), started.worn, id) < (@unreadiness(other), other.worn, other_id)
     }
   }
 }
 
-// Its tanks can do without it. If it was sound, it had done its run, and was the most worn that
-// had.
+// Its tanks can do without it. If it was sound and wasn't asked for, it had done its run, and was
+// the most worn that had.
 fn Referee.check_stop(self, id: Int, before: Referee) {
   stopped = before.machines[id]
   kind = stopped.setup.kind
-  for tank in stopped.setup.tanks { expect @count_proved(tank, kind) >= @wanted(tank, kind) }
-  if @has_faltered(stopped) { return }
+  for tank in stopped.setup.tanks { expect @count_established(tank, kind) >= @wanted(tank, kind) }
 
-  expect @has_done_min_run(stopped)
+  // It didn't take the place of one that was asked for, unless it was too, and is listed first.
+  for other_id, other in @machines {
+    if other.is_asked_for and other.is_on and other.is_like(stopped) and @is_established(stopped) {
+      expect stopped.is_asked_for and id < other_id
+    }
+  }
+
+  if @has_faltered(stopped) or stopped.is_asked_for { return }
+
+  expect @has_done_min_run(stopped) and not @is_held_for_handover(stopped)
   for other in @machines {
     if other.is_like(stopped) and @has_done_min_run(other) { expect other.worn <= stopped.worn }
   }
@@ -253,10 +313,14 @@ fn Referee.check_stop(self, id: Int, before: Referee) {
 
 fn Referee.is_spare(self, machine: SeenMachine) -> Bool {
   kind = machine.setup.kind
-  own_share = if @is_proved(machine) { 1 } else { 0 }
-  (@has_faltered(machine) or (@has_done_min_run(machine) and not @is_held(machine)))
+  own_share = if @is_established(machine) { 1 } else { 0 }
+  may_stop = (machine.is_on and machine.is_asked_for)
+    or @has_faltered(machine)
+    or (@has_done_min_run(machine) and not @is_held(machine) and not @is_held_for_handover(machine))
+
+  may_stop
     and machine.setup.tanks.all(
-      tank => @count_proved(tank, kind) - own_share >= @wanted(tank, kind)
+      tank => @count_established(tank, kind) - own_share >= @wanted(tank, kind)
     )
 }
 
@@ -272,10 +336,52 @@ fn Referee.is_held(self, machine: SeenMachine) -> Bool {
     )
 }
 
+// A neighbour that's asked for has a replacement proving, or is on its way out anyway.
+fn Referee.is_held_for_handover(self, machine: SeenMachine) -> Bool {
+  kind = machine.setup.kind
+  @machines.any(
+    asked => asked.is_asked_for
+      and asked.is_on
+      and asked.setup.kind == kind
+      and asked.setup.tanks.any(tank => machine.setup.tanks.has(tank))
+      and (not @cannot_be_spared(asked)
+        or asked.setup.tanks.any(tank => @count_dependable(tank, kind) > @count_proved(tank, kind)))
+  )
+}
+
+// The tanks that would have fewer machines than they want without this running one.
+fn Referee.dependents(self, machine: SeenMachine) -> List<Int> {
+  if not machine.is_on { return [] }
+  kind = machine.setup.kind
+  own_share = if @is_useful(machine) { 1 } else { 0 }
+  machine.setup.tanks.filter(tank => @count_useful(tank, kind) - own_share < @wanted(tank, kind))
+}
+
+fn Referee.can_replace(self, standby: SeenMachine) -> Bool {
+  standby.is_standby() and @unreadiness(standby) < 2
+}
+
+fn Referee.cannot_be_spared(self, machine: SeenMachine) -> Bool {
+  machine.is_asked_for
+    and @dependents(machine)
+      .any(tank => not @serving(tank, machine.setup.kind).any(standby => @can_replace(standby)))
+}
+
+// No test is kept waiting, and no request stalls in silence.
+fn Referee.check_service(self, machine: SeenMachine) {
+  expect not (machine.is_on_test and machine.is_standby())
+  if machine.service_state() is not :asked_for or @cannot_be_spared(machine) { return }
+
+  expect machine.is_on and @dependents(machine).is_empty()
+  expect machine.setup.tanks
+    .flat_map(tank => @serving(tank, machine.setup.kind))
+    .any(other => @is_useful(other) and not @is_established(other))
+}
+
 // Some tanks still depend on it, though each has a standby that could take over.
 fn Referee.is_overdue(self, worn: SeenMachine) -> Bool {
   kind = worn.setup.kind
-  dependents = worn.setup.tanks.filter(tank => @count_useful(tank, kind) <= @wanted(tank, kind))
+  dependents = @dependents(worn)
   @has_done_min_run(worn)
     and not dependents.is_empty()
     and dependents.all(tank => @serving(tank, kind).any(standby => @can_relieve(standby, worn)))
@@ -292,8 +398,7 @@ fn Referee.has_switched_near(self, machine: SeenMachine, before: Referee) -> Boo
 }
 
 fn Referee.can_relieve(self, standby: SeenMachine, worn: SeenMachine) -> Bool {
-  not standby.is_on
-    and not standby.is_faulty()
+  standby.is_standby()
     and @unreadiness(standby) == 0
     and worn.worn - standby.worn >= @timing.swap_lead
 }
@@ -313,7 +418,7 @@ fn Referee.has_done_min_run(self, machine: SeenMachine) -> Bool {
 fn Referee.check_tank(self, id: Int) {
   for kind in Kind.all {
     if @count_dependable(id, kind) < @wanted(id, kind) {
-      expect @serving(id, kind).all(machine => machine.is_on or machine.is_faulty())
+      expect @serving(id, kind).all(machine => not machine.is_standby())
     }
   }
 }
@@ -360,9 +465,15 @@ fn Referee.find_problems(self) -> List<Problem> {
   }
 
   for id, machine in @machines {
+    if machine.released_at is some(at) {
+      if @now - at >= @timing.left_out { problems.push(:left_out(id)) }
+      continue
+    }
+
     if machine.is_suspect { problems.push(:no_flow(id)) }
     if machine.is_faulty() { problems.push(:fault(id)) }
     if machine.keeps_tripping() { problems.push(:keeps_tripping(id)) }
+    if @cannot_be_spared(machine) { problems.push(:cannot_be_spared(id)) }
   }
 
   problems
@@ -379,6 +490,14 @@ fn Referee.count_proved(self, tank: Int, kind: Kind) -> Int {
   @serving(tank, kind).count(machine => @is_proved(machine))
 }
 
+fn Referee.is_established(self, machine: SeenMachine) -> Bool {
+  @is_proved(machine) and not machine.is_on_test
+}
+
+fn Referee.count_established(self, tank: Int, kind: Kind) -> Int {
+  @serving(tank, kind).count(machine => @is_established(machine))
+}
+
 fn Referee.count_useful(self, tank: Int, kind: Kind) -> Int {
   @serving(tank, kind).count(machine => @is_useful(machine))
 }
@@ -392,7 +511,8 @@ fn Referee.count_dependable(self, tank: Int, kind: Kind) -> Int {
 
 fn Referee.count_trusted_standbys(self, tank: Int, kind: Kind) -> Int {
   @serving(tank, kind).count(
-    machine => not (machine.is_on or machine.is_faulty() or machine.keeps_tripping())
+    machine => machine.is_standby()
+      and not machine.keeps_tripping()
       and not (machine.is_suspect or machine.was_stopped_by_fault)
   )
 }
