@@ -123,10 +123,15 @@ static void obey(pumps_Instruction told) {
   }
 }
 
-// The keeper checks their phone at a quarter past each hour, and clears the leaves at 11:00. Only a
-// person should acknowledge a problem, since that stops the reminders.
+// The keeper checks their phone at a quarter past each hour, and clears the leaves at 11:00. They
+// ask for pump A at 23:00, and have cleaned it by 23:40. Only a person should acknowledge a problem,
+// since that stops the reminders, or give a machine back, since that starts it.
 static void hear_from_keeper(pumps_Hatchery *hatchery) {
   if (now == 11 * HOUR) check_report(pumps_Hatchery_report_mended(hatchery, PUMP_A));
+
+  // A real daemon would save each request, and make it again before its first step after a restart.
+  if (now == 23 * HOUR) check_report(pumps_Hatchery_ask_for(hatchery, PUMP_A));
+  if (now == 23 * HOUR + 40 * MINUTE) check_report(pumps_Hatchery_give_back(hatchery, PUMP_A));
   if (now % HOUR != 15 * MINUTE) return;
 
   pumps_ProblemList problems = pumps_Hatchery_problems(hatchery);

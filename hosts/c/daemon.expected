@@ -26,8 +26,13 @@
 22:00:00  stop pump B
 22:00:00  CALL: fault in pump B
 22:10:00  CALL: fault in pump B
-pump A has run for 6495 minutes
+23:00:00  start pump C
+23:00:06  stop pump A
+23:00:06  release pump A
+23:40:00  start pump A
+23:45:00  stop pump C
+pump A has run for 6455 minutes
 pump B has run for 6539 minutes
-pump C has run for 6510 minutes
+pump C has run for 6555 minutes
 fry aerator has run for 14 minutes
 parr aerator has run for 30 minutes

@@ -50,6 +50,25 @@ static void test_refused_reports(void) {
   pumps_drop_Hatchery(&hatchery);
 }
 
+static void test_service(void) {
+  pumps_Hatchery hatchery = new_hatchery(0).ok;
+  EXPECT(pumps_Hatchery_ask_for(&hatchery, 2).kind == pumps_NothingOrBadReport_failed);
+  EXPECT(pumps_Hatchery_give_back(&hatchery, -1).kind == pumps_NothingOrBadReport_failed);
+  EXPECT(!pumps_Hatchery_service_state(&hatchery, 2).is_some);
+  EXPECT(pumps_Hatchery_service_state(&hatchery, 0).value == pumps_ServiceState_in_service);
+
+  EXPECT(pumps_Hatchery_ask_for(&hatchery, 0).kind == pumps_NothingOrBadReport_ok);
+  EXPECT(pumps_Hatchery_service_state(&hatchery, 0).value == pumps_ServiceState_asked_for);
+  pumps_InstructionList told = pumps_Hatchery_step(&hatchery, 0);
+  EXPECT(told.size > 1 && told.data[1].kind == pumps_Instruction_release && told.data[1].release == 0);
+  pumps_drop_InstructionList(&told);
+  EXPECT(pumps_Hatchery_service_state(&hatchery, 0).value == pumps_ServiceState_out);
+
+  EXPECT(pumps_Hatchery_give_back(&hatchery, 0).kind == pumps_NothingOrBadReport_ok);
+  EXPECT(pumps_Hatchery_service_state(&hatchery, 0).value == pumps_ServiceState_on_test);
+  pumps_drop_Hatchery(&hatchery);
+}
+
 // The extremes of the clock and of the readings are survived, and the fish are still looked after.
 static void test_extremes(void) {
   pumps_Hatchery hatchery = new_hatchery(0).ok;
@@ -77,11 +96,16 @@ static void test_numbers(void) {
   EXPECT(pumps_Problem_short_of_pumps == 2 && pumps_Problem_short_of_aerators == 3);
   EXPECT(pumps_Problem_no_flow == 4 && pumps_Problem_fault == 5);
   EXPECT(pumps_Problem_still_unfed == 6 && pumps_Problem_keeps_tripping == 7);
+  EXPECT(pumps_Problem_cannot_be_spared == 8 && pumps_Problem_left_out == 9);
+  EXPECT(pumps_Instruction_start == 0 && pumps_Instruction_stop == 1);
+  EXPECT(pumps_Instruction_pause_feeding == 2 && pumps_Instruction_resume_feeding == 3);
+  EXPECT(pumps_Instruction_call_keeper == 4 && pumps_Instruction_release == 5);
 }
 
 int main(void) {
   test_numbers();
   test_setup();
   test_refused_reports();
+  test_service();
   test_extremes();
 }

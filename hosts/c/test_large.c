@@ -1,12 +1,14 @@
-// Runs a far larger hatchery than a daemon is likely to have through a site-wide scare, and prints how
-// long the steps take. The tanks stand in rows, and each row shares its pumps.
+// Runs a far larger hatchery than a daemon is likely to have through a site-wide scare, and then a
+// request for every machine, and prints how long the steps take. The tanks stand in rows, and
+// each row shares its pumps.
 #include <stdio.h>
 #include <stdlib.h>
 #include <time.h>
 
 #include "pumps.h"
 
-enum { ROWS = 50, ROW_TANKS = 4, ROW_PUMPS = 4, TANK_AERATORS = 2, STEPS = 400 };
+enum { ROWS = 50, ROW_TANKS = 4, ROW_PUMPS = 4, TANK_AERATORS = 2 };
+enum { ASKING = 400, GIVING_BACK = 450, STEPS = 550 };
 enum { TANKS = ROWS * ROW_TANKS, PUMPS = ROWS * ROW_PUMPS, MACHINES = PUMPS + TANKS * TANK_AERATORS };
 
 static pumps_TankSetup tanks[TANKS];
@@ -39,11 +41,15 @@ int main(void) {
     pumps_Hatchery_new((pumps_TankSetupSlice){tanks, TANKS}, (pumps_MachineSetupSlice){machines, MACHINES}, &timing);
   if (made.kind != pumps_HatcheryOrBadSetup_ok) return EXIT_FAILURE;
 
-  int running = 0, most_running = 0;
+  int running = 0, most_running = 0, released = 0;
   clock_t total = 0, slowest = 0;
   for (int step = 0; step < STEPS; step++) {
     for (int id = 0; id < TANKS; id++) pumps_Hatchery_report_oxygen(&made.ok, id, step == 100 ? 400 : 900);
     for (int id = 0; id < PUMPS; id++) pumps_Hatchery_report_flow(&made.ok, id, 100);
+    for (int id = 0; id < MACHINES; id++) {
+      if (step == ASKING + id % 2 * 10) pumps_Hatchery_ask_for(&made.ok, id);
+      if (step == GIVING_BACK) pumps_Hatchery_give_back(&made.ok, id);
+    }
 
     clock_t began = clock();
     pumps_InstructionList told = pumps_Hatchery_step(&made.ok, (pumps_Duration)step * 5000000);
@@ -53,8 +59,9 @@ int main(void) {
 
     for (size_t i = 0; i < told.size; i++) {
       running += (told.data[i].kind == pumps_Instruction_start) - (told.data[i].kind == pumps_Instruction_stop);
+      released += told.data[i].kind == pumps_Instruction_release;
     }
-    if (running > most_running) most_running = running;
+    if (step < ASKING && running > most_running) most_running = running;
     pumps_drop_InstructionList(&told);
   }
 
@@ -62,5 +69,7 @@ int main(void) {
   printf("%d tanks and %d machines: a step takes %.1f ms, and %.1f at most\n", TANKS, MACHINES,
          1000.0 * total / STEPS / CLOCKS_PER_SEC, 1000.0 * slowest / CLOCKS_PER_SEC);
   printf("%d machines ran during the scare, and %d afterward\n", most_running, running);
+  printf("%d machines could be released at once\n", released);
+  if (released != MACHINES - (ROWS * 2 + TANKS)) return EXIT_FAILURE;
   return most_running == ROWS * 3 + TANKS * TANK_AERATORS && running == ROWS * 2 + TANKS ? EXIT_SUCCESS : EXIT_FAILURE;
 }
