@@ -71,6 +71,10 @@ pub type Hatchery {
   }
   // So there's always a reading to measure a fall from, even if the sensor has gone silent.
   claim every tank in @tanks { tank.peak is not none or not tank.has_read_low }
+  // No call about a fault outlasts a release, so one that's still there afterward is a new problem.
+  claim every id, machine in @machines {
+    if machine.custody is :out { @pager.last_call(:fault(id)) is none }
+  }
   // Once a call has lapsed, nothing stops the next step from making it again.
   claim every method except [step] {
     every problem: Problem {
@@ -98,8 +102,10 @@ pub type Hatchery {
   // Only a step moves the time on.
   claim every method except [step] {
     @last_step == old @last_step
-      and @machines.map(machine => (machine.running_time, machine.since_switch))
-        == (old @machines).map(machine => (machine.running_time, machine.since_switch))
+      and @machines.map(machine => (machine.running_time, machine.since_switch, machine.out_for))
+        == (old @machines).map(
+          machine => (machine.running_time, machine.since_switch, machine.out_for)
+        )
   }
   // Between steps, each thing that the library knows is changed only by the call that reports it.
   claim every method except [step, report_oxygen] { identical(@tanks, old @tanks) }
@@ -116,6 +122,13 @@ pub type Hatchery {
   claim every method except [step] {
     @machines.map(machine => machine.has_tripped)
       == (old @machines).map(machine => machine.has_tripped)
+  }
+  claim every method except [step, ask_for, give_back] {
+    @machines.map(machine => machine.custody) == (old @machines).map(machine => machine.custody)
+  }
+  claim every method except [step, give_back] {
+    @machines.map(machine => machine.is_on_test)
+      == (old @machines).map(machine => machine.is_on_test)
   }
   claim every method except [step, acknowledge, report_mended, give_back] {
     identical(@pager, old @pager)
@@ -147,6 +160,8 @@ export fn Hatchery.new(
           and not machine.is_suspect
           and not machine.has_tripped
           and machine.trips == 0
+          and machine.custody is :in_rota
+          and not machine.is_on_test
           and machine.meter.pending is none
           and machine.meter.reading is none
       }
@@ -274,6 +289,14 @@ export fn Hatchery.report_mended(edit self, machine: MachineId) fails BadReport 
 // `give_back`. If it's running, it's replaced, and stopped once its tanks can spare it. The first
 // step that leaves it stopped releases it. Asking twice changes nothing.
 export fn Hatchery.ask_for(edit self, machine: MachineId) fails BadReport {
+  claim succeeds == (0 <= machine < @machines.size)
+  claim if fails { identical(self, old self) }
+  claim rules.changes_only(machine, old @machines, @machines)
+  claim if succeeds {
+    @machines[machine].custody
+      == if (old @machines)[machine].custody is :out { :out } else { :asked_for }
+  }
+
   edit wanted = @machines.get(machine) else fail :no_such_machine
   wanted.ask_for()
 }
@@ -282,6 +305,28 @@ export fn Hatchery.ask_for(edit self, machine: MachineId) fails BadReport {
 // has no fault starts it for a test run. If it's asked for but not yet out, this only withdraws the
 // request. It does nothing to any other.
 export fn Hatchery.give_back(edit self, machine: MachineId) fails BadReport {
+  spec was_out = 0 <= machine < old @machines.size and (old @machines)[machine].custody is :out
+  claim succeeds == (0 <= machine < @machines.size)
+  claim if fails { identical(self, old self) }
+  claim rules.changes_only(machine, old @machines, @machines)
+  claim if succeeds {
+    was = (old @machines)[machine]
+    given = @machines[machine]
+    given.custody is :in_rota
+      and (given.is_on_test, given.is_suspect, given.trips)
+        == if was_out { (true, false, 0) } else { (was.is_on_test, was.is_suspect, was.trips) }
+  }
+
+  claim every problem: Problem {
+    call = (old @pager).last_call(problem)
+    @pager.last_call(problem)
+      == if was_out and problem == :no_flow(machine) and call is not none {
+        some(:lapsed)
+      } else {
+        call
+      }
+  }
+
   state = @service_state(machine) else fail :no_such_machine
   if state is :out { @report_mended(machine) }
   @machines[machine].give_back()
@@ -289,6 +334,14 @@ export fn Hatchery.give_back(edit self, machine: MachineId) fails BadReport {
 
 // Returns how far a machine's service has got, or none if there's no such machine.
 export fn Hatchery.service_state(self, machine: MachineId) -> ServiceState? {
+  claim (result is not none) == (0 <= machine < @machines.size)
+  claim if result is some(state) {
+    (state is :out) == (@machines[machine].custody is :out)
+      and (state is :asked_for) == (@machines[machine].custody is :asked_for)
+      and (state is :on_test)
+        == (@machines[machine].custody is :in_rota and @machines[machine].is_on_test)
+  }
+
   found = try @machines.get(machine)
   match found.custody {
     :in_rota => if found.is_on_test { :on_test } else { :in_service }
@@ -353,7 +406,48 @@ export fn Hatchery.step(edit self, now: Duration) -> List<Instruction> {
       and result.has(:stop(id)) == (was_running and not machine.is_running())
   }
 
-  // No machine is stopped while a tank depends on it, unless it has a fault.
+  // A machine that's asked for is released by the first step that leaves it stopped, and by no
+  // other.
+  claim every id, machine in @machines {
+    was = before.machines[id]
+    result.has(:release(id)) == (was.custody is :asked_for and not machine.is_running())
+      and machine.custody == (if result.has(:release(id)) { :out } else { was.custody })
+  }
+
+  claim every id, machine in @machines {
+    was = before.machines[id]
+    if machine.custody is :out {
+      machine.out_for == if was.custody is :out { was.out_for + passed } else { 0s }
+    }
+  }
+
+  // No motor starts under the keeper's hands.
+  claim every id, was in before.machines {
+    if was.custody is not :in_rota { not result.has(:start(id)) }
+  }
+
+  // A request never stalls in silence. Unless a problem says that the machine can't be spared, each
+  // of its tanks has a replacement, and one of those is still proving or on test.
+  claim every id, machine in @machines {
+    if machine.custody is :asked_for and @pager.last_call(:cannot_be_spared(id)) is none {
+      rules.is_replaced(machine, @machines, @tanks) and rules.is_waiting_on_another(id, @machines)
+    }
+  }
+
+  // A test run begins at the first step with no fault. Only `min_run`, a stop or a release ends it.
+  claim every machine in @machines {
+    if machine.is_on_test and machine.fault is :clear { machine.is_running() }
+  }
+
+  claim every id, machine in @machines {
+    was = before.machines[id]
+    has_ended =
+      was.is_running() and (not machine.is_running() or machine.since_switch >= @timing.min_run)
+    machine.is_on_test == (was.is_on_test and not has_ended and not result.has(:release(id)))
+  }
+
+  // No machine is stopped while a tank depends on it, unless it has a fault. Asking for it makes no
+  // difference, and one that's on test is no cover.
   claim every id, machine in @machines {
     if result.has(:stop(id)) {
       machine.has_fault() or rules.is_covered(machine, @machines, @tanks)
@@ -361,9 +455,12 @@ export fn Hatchery.step(edit self, now: Duration) -> List<Instruction> {
   }
 
   // A sound machine runs for at least `min_run`, and is stopped as soon as it can be spared,
-  // unless a more worn neighbour's swap may be counting on it.
+  // unless a neighbour's swap or handover may be counting on it. One that's asked for doesn't wait.
   claim every id, machine in @machines {
-    if result.has(:stop(id)) and machine.fault is :clear and not machine.is_suspect {
+    if result.has(:stop(id))
+        and machine.fault is :clear
+        and not machine.is_suspect
+        and machine.custody is :in_rota {
       before.machines[id].since_switch + passed >= @timing.min_run
     }
   }
@@ -416,9 +513,9 @@ export fn Hatchery.step(edit self, now: Duration) -> List<Instruction> {
   }
 
   // A machine is started only in its turn: in one of its tanks, no rested one that has run less
-  // stays idle.
+  // stays idle. A test run doesn't wait its turn.
   claim every id, machine in @machines {
-    if result.has(:start(id)) {
+    if result.has(:start(id)) and not machine.is_on_test {
       any tank in machine.setup.tanks {
         every other_id, other in @machines {
           before.machines[other_id].is_running()
@@ -428,8 +525,9 @@ export fn Hatchery.step(edit self, now: Duration) -> List<Instruction> {
     }
   }
 
-  // A machine is started only for a tank that would be short, or for a swap. A swap takes a rested,
-  // sound machine that's `swap_lead` behind one that was running.
+  // A machine is started only for a tank that would be short, a swap, a handover or its test run. A
+  // swap takes a rested, sound machine that's `swap_lead` behind one that was running, and a
+  // handover takes no last resort.
   claim every id, machine in @machines {
     kind = machine.setup.kind
     is_for_shortage = any at, tank in @tanks {
@@ -450,7 +548,22 @@ export fn Hatchery.step(edit self, now: Duration) -> List<Instruction> {
           and worn.running_time - machine.running_time >= @timing.swap_lead
       }
 
-    if result.has(:start(id)) { is_for_shortage or is_for_swap }
+    is_for_handover = not machine.is_suspect
+      and not rules.keeps_tripping(machine)
+      and (before.machines[id].since_switch + passed >= @timing.rest or not machine.has_tripped)
+      and any at, tank in @tanks {
+        rules.reaches(machine, at, kind)
+          and rules.has_leaver(@machines, at, kind)
+          and not rules.suffices(
+            rules.still_dependable(before.machines, @machines, at, kind) - 1,
+            tank,
+            kind,
+          )
+      }
+
+    if result.has(:start(id)) {
+      is_for_shortage or is_for_swap or is_for_handover or machine.is_on_test
+    }
   }
 
   // One that keeps tripping is started only for a tank that would be short even with all of its
@@ -670,6 +783,12 @@ export fn Hatchery.step(edit self, now: Duration) -> List<Instruction> {
         == ((was.is_running() and not machine.is_running())
           or (was.has_tripped and machine.phase is not :working))
       and machine.trips == was.trips_after(passed, @timing)
+      and machine.custody == was.custody
+      and machine.out_for == (if was.custody is :out { was.out_for + passed } else { was.out_for })
+      and machine.is_on_test
+        == (was.is_on_test
+          and (was.phase is :idle
+            or (machine.is_running() and machine.since_switch < @timing.min_run)))
       and if machine.is_running() {
         machine.meter.follows(was.meter, passed)
           and machine.phase == was.earned_phase(machine.meter, passed, @timing)
@@ -681,6 +800,41 @@ export fn Hatchery.step(edit self, now: Duration) -> List<Instruction> {
   }
 
   rota.update(edit @machines, @tanks, @timing)
+  spec switched = @machines
+  releases = release_stopped(edit @machines)
+
+  // A release changes nothing that the rota went by.
+  prove every id, machine in @machines {
+    was = switched[id]
+    (machine.setup, machine.phase, machine.meter, machine.fault)
+        == (was.setup, was.phase, was.meter, was.fault)
+      and (machine.running_time, machine.since_switch) == (was.running_time, was.since_switch)
+      and (machine.is_suspect, machine.has_tripped, machine.trips)
+        == (was.is_suspect, was.has_tripped, was.trips)
+  }
+
+  prove every id in 0..@tanks.size {
+    every kind: Kind {
+      rules.has_leaver(@machines, id, kind) == rules.has_leaver(switched, id, kind)
+    }
+  }
+
+  prove every id in 0..@tanks.size {
+    every kind: Kind {
+      rules.still_dependable(before.machines, @machines, id, kind)
+        <= rules.still_dependable(advanced, switched, id, kind)
+    }
+  }
+
+  proof rules.releases_change_no_count(switched, @machines, @tanks)
+  proof rules.releases_change_no_verdict(switched, @machines, @tanks, @timing)
+  prove every id, machine in @machines {
+    if machine.custody is :asked_for and not rules.is_stuck(machine, @machines, @tanks, @timing) {
+      rules.is_replaced(machine, @machines, @tanks) and rules.is_waiting_on_another(id, @machines)
+    }
+  } by {
+    rules.a_wait_has_a_cause(id, @machines, @tanks)
+  }
 
   // A tank that the rota found short is also short by the counts that the claims use.
   prove every id in 0..@tanks.size {
@@ -697,7 +851,6 @@ export fn Hatchery.step(edit self, now: Duration) -> List<Instruction> {
     }
   }
 
-  releases = release_stopped(edit @machines)
   @pager.lapse_where_fallen(@tanks)
   calls =
     @pager.advance(keeper.find_problems(@tanks, @machines, @timing), elapsed, @timing.reminder)
@@ -730,6 +883,12 @@ fn switches(was_running: [Bool], machines: [Machine]) -> List<Instruction> {
 
 // Puts out each machine that's asked for and stopped.
 fn release_stopped(edit machines: [Machine]) -> List<Instruction> {
+  claim rules.only_releases(old machines, machines)
+  claim every told in result { told is :release(id) and 0 <= id < machines.size }
+  claim every id, was in old machines {
+    result.has(:release(id)) == (was.custody is :asked_for and was.phase is :idle)
+  }
+
   var releases = List<Instruction>()
   for id, edit machine in machines {
     if machine.release_if_stopped() { releases.push(:release(id)) }

@@ -28,6 +28,14 @@ pub type Problem =
   // It was released at least `left_out` ago, and hasn't been given back.
   | left_out(MachineId)
 
+// The machine that it's about, or none if it's about a tank.
+spec fn Problem.machine(self) -> MachineId? {
+  match self {
+    :no_flow(id) | :fault(id) | :keeps_tripping(id) | :cannot_be_spared(id) | :left_out(id) => id
+    else => none
+  }
+}
+
 // The machine exists, and the keeper doesn't have it out.
 spec fn is_watched(machines: [Machine], id: MachineId) -> Bool {
   0 <= id < machines.size and machines[id].custody is not :out
@@ -66,6 +74,8 @@ pub fn find_problems(tanks: [Tank], machines: [Machine], timing: Timing) -> List
 
   var problems = List<Problem>()
   for id, tank in tanks {
+    invariant every problem in problems { problem.is_real(tanks, machines, timing) }
+
     if tank.has_read_low { problems.push(:low_oxygen(id)) }
     if tank.sensor.reading is none { problems.push(:silent_oxygen_sensor(id)) }
     if tank.is_still_unfed(timing) { problems.push(:still_unfed(id)) }
@@ -79,6 +89,14 @@ pub fn find_problems(tanks: [Tank], machines: [Machine], timing: Timing) -> List
   }
 
   for id, machine in machines {
+    invariant every problem in problems { problem.is_real(tanks, machines, timing) }
+    invariant every problem: Problem {
+      if problem.is_real(tanks, machines, timing)
+          and (problem.machine() is not some(at) or at < id) {
+        problems.has(problem)
+      }
+    }
+
     if machine.custody is :out {
       if machine.out_for >= timing.left_out { problems.push(:left_out(id)) }
       continue

@@ -50,7 +50,9 @@ pub type Machine {
   claim if @setup.kind is :pump and @phase is :working {
     @meter.reading is some(flow) and flow >= @setup.min_flow
   }
-  claim if @custody is :out { @phase is :idle }
+  claim if @custody is :out { @phase is :idle and not @is_on_test }
+  // A test run follows a mend, so it never starts a machine that keeps tripping.
+  claim if @is_on_test { @trips == 0 }
 
 // A machine that's found running is taken to have just started, and an idle one to be rested.
 pub fn Machine.new(setup: MachineSetup, timing: Timing) -> Machine {
@@ -116,6 +118,11 @@ pub fn Machine.ask_for(edit self) {
   if @custody is :in_rota { @custody = :asked_for }
 }
 
+pub spec fn Machine.is_release_of(self, before: Machine) -> Bool {
+  before.phase is :idle
+    and identical(self, Machine { ..before, custody: :out, out_for: 0s, is_on_test: false })
+}
+
 // Returns whether it has just become the keeper's.
 pub fn Machine.release_if_stopped(edit self) -> Bool {
   if @custody is not :asked_for or @is_running() { return false }
@@ -124,6 +131,8 @@ pub fn Machine.release_if_stopped(edit self) -> Bool {
 }
 
 pub fn Machine.give_back(edit self) {
+  proved require if @custody is :out { @trips == 0 }
+
   if @custody is :out { @is_on_test = true }
   @custody = :in_rota
 }
@@ -183,6 +192,11 @@ pub fn Machine.advance(edit self, elapsed: Duration, timing: Timing) {
       or (old @has_tripped and @phase is not :working))
 
   claim @trips == (old self).trips_after(elapsed, timing)
+  claim @custody == old @custody
+  claim @out_for == if @custody is :out { old @out_for + elapsed } else { old @out_for }
+  claim @is_on_test
+    == (old @is_on_test
+      and (old @phase is :idle or (@is_running() and @since_switch < timing.min_run)))
 
   // Only a fault stops it here, and a fault ends only when it has been cleared.
   claim @is_running() == ((old self).is_running() and not @has_fault())

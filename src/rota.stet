@@ -8,6 +8,7 @@ import ./timing { Timing }
 
 // Makes all of one step's starts and stops.
 pub fn update(edit machines: [Machine], tanks: [Tank], timing: Timing) {
+  proved require every machine in machines { rules.is_up_to_date(machine, timing) }
   claim machines.size == old machines.size
   claim every id, machine in machines { rules.is_same_machine((old machines)[id], machine) }
   claim every id, machine in machines {
@@ -34,7 +35,10 @@ pub fn update(edit machines: [Machine], tanks: [Tank], timing: Timing) {
 
   claim every id, was in old machines {
     if was.phase is :idle and machines[id].phase is not :idle {
-      rules.is_needed(was, old machines, tanks) or rules.is_relief(was, old machines, timing)
+      rules.is_needed(was, old machines, tanks)
+        or rules.is_relief(was, old machines, timing)
+        or rules.was_replacement(was, old machines, machines, tanks, timing)
+        or was.is_on_test
     }
   }
 
@@ -44,7 +48,14 @@ pub fn update(edit machines: [Machine], tanks: [Tank], timing: Timing) {
     }
   }
 
+  claim every id, was in old machines {
+    if was.is_on_test and rules.is_available(was) { machines[id].phase is :proving }
+  }
+
+  claim every machine in machines { rules.is_in_hand(machine, machines, tanks, timing) }
+
   begin_tests(edit machines)
+  spec with_tests = machines
   fill_shortages(edit machines, tanks, :pump, timing)
   spec with_pumps = machines
   fill_shortages(edit machines, tanks, :aerator, timing)
@@ -53,9 +64,20 @@ pub fn update(edit machines: [Machine], tanks: [Tank], timing: Timing) {
 
   // These stops come first, since each may leave a tank depending on another that's asked for.
   stop_leavers(edit machines, tanks, timing)
+  spec thinned = machines
+  proof rules.safe_stops_keep_tanks_served(filled, thinned, tanks, :pump)
+  proof rules.safe_stops_keep_tanks_served(filled, thinned, tanks, :aerator)
   begin_handovers(edit machines, tanks, timing)
+  spec replaced = machines
+  proof rules.starts_keep_tanks_served(thinned, replaced, tanks, :pump)
+  proof rules.starts_keep_tanks_served(thinned, replaced, tanks, :aerator)
   begin_swaps(edit machines, tanks, timing)
   spec started = machines
+  proof rules.starts_establish_nothing(thinned, started, tanks)
+  prove every machine in started { rules.is_in_hand(machine, started, tanks, timing) } by {
+    rules.replacements_keep_in_hand(machine, replaced, started, tanks, timing)
+  }
+
   stop_spares(edit machines, tanks, timing)
 
   prove every id in 0..tanks.size {
@@ -66,8 +88,27 @@ pub fn update(edit machines: [Machine], tanks: [Tank], timing: Timing) {
     rules.starts_add_to_duty(old machines, with_pumps, id, :aerator)
   }
 
-  proof rules.starts_keep_tanks_served(filled, started, tanks, :pump)
-  proof rules.starts_keep_tanks_served(filled, started, tanks, :aerator)
+  prove every id in 0..tanks.size {
+    every kind: Kind {
+      rules.dependable(with_tests, id, kind) >= rules.dependable(old machines, id, kind)
+        and rules.within_reach(with_tests, id, kind) >= rules.within_reach(old machines, id, kind)
+    }
+  } by {
+    rules.starts_add_to_duty(old machines, with_tests, id, :pump)
+    rules.starts_add_to_duty(old machines, with_tests, id, :aerator)
+  }
+
+  prove every id in 0..tanks.size {
+    every kind: Kind {
+      rules.still_dependable(old machines, machines, id, kind)
+        <= rules.dependable(thinned, id, kind)
+    }
+  }
+
+  proof rules.safe_stops_keep_cover(started, machines, tanks)
+
+  proof rules.starts_keep_tanks_served(replaced, started, tanks, :pump)
+  proof rules.starts_keep_tanks_served(replaced, started, tanks, :aerator)
   proof rules.safe_stops_keep_tanks_served(started, machines, tanks, :pump)
   proof rules.safe_stops_keep_tanks_served(started, machines, tanks, :aerator)
 
@@ -78,10 +119,10 @@ pub fn update(edit machines: [Machine], tanks: [Tank], timing: Timing) {
       not rules.is_overdue(machine, machines, tanks, timing)
     }
   } by {
-    prove rules.is_undisturbed(machine, filled, started)
-    prove rules.is_undisturbed(machine, filled, machines)
-    rules.only_neighbours_matter(machine, filled, machines, tanks, timing)
-    prove if machine.phase is :working { identical(machine, filled[id]) }
+    prove rules.is_undisturbed(machine, replaced, started)
+    prove rules.is_undisturbed(machine, replaced, machines)
+    rules.only_neighbours_matter(machine, replaced, machines, tanks, timing)
+    prove if machine.phase is :working { identical(machine, replaced[id]) }
   }
 }
 
@@ -102,7 +143,7 @@ pub fn count_dependable(machines: [Machine], tank: TankId, kind: Kind) -> Size {
 
 // Counts the machines that are known to deliver to a tank, and aren't on test.
 fn count_established(machines: [Machine], tank: TankId, kind: Kind) -> Size {
-  claim result == rules.working(machines, tank, kind)
+  claim result == rules.established(machines, tank, kind)
 
   machines.count(machine => machine.serves(tank, kind) and machine.is_established())
 }
@@ -193,6 +234,15 @@ fn start_standby(edit machines: [Machine], tank: TankId, kind: Kind, timing: Tim
 
 // Starts each machine that has been given back, once it has no fault.
 fn begin_tests(edit machines: [Machine]) {
+  claim rules.only_starts(old machines, machines)
+  claim every id, was in old machines {
+    if was.is_on_test and rules.is_available(was) {
+      machines[id].phase is :proving
+    } else {
+      identical(machines[id], was)
+    }
+  }
+
   for edit machine in machines {
     if machine.is_on_test and machine.can_start() { machine.start() }
   }
@@ -325,6 +375,12 @@ fn begin_swap(edit machines: [Machine], worn: MachineId, tanks: [Tank], timing: 
 
 // Chooses the standby that takes over a tank from a machine that's asked for.
 fn next_replacement(machines: [Machine], tank: TankId, kind: Kind, timing: Timing) -> MachineId? {
+  claim (result is not none) == rules.has_replacement(machines, tank, kind, timing)
+  claim if result is some(chosen) {
+    result == next_standby(machines, tank, kind, timing)
+      and rules.can_replace(machines[chosen], timing)
+  }
+
   next = try next_standby(machines, tank, kind, timing)
   if readiness(machines[next], timing) is :last_resort { none } else { next }
 }
@@ -336,6 +392,8 @@ pub fn cannot_be_spared(
   tanks: [Tank],
   timing: Timing,
 ) -> Bool {
+  claim result == rules.is_stuck(machine, machines, tanks, timing)
+
   if not machine.is_leaving() { return false }
 
   for id, tank in tanks {
@@ -347,26 +405,74 @@ pub fn cannot_be_spared(
 }
 
 fn begin_handovers(edit machines: [Machine], tanks: [Tank], timing: Timing) {
-  for leaver in 0..machines.size { begin_handover(edit machines, leaver, tanks, timing) }
+  proved require rules.are_all_served(machines, tanks)
+  claim rules.only_starts(old machines, machines)
+  claim rules.starts_in_turn(old machines, machines, timing)
+  claim every id, was in old machines {
+    identical(machines[id], was) or rules.is_replacement(was, old machines, tanks, timing)
+  }
+
+  claim every machine in machines { rules.is_in_hand(machine, machines, tanks, timing) }
+
+  for leaver in 0..machines.size {
+    invariant every done in 0..leaver {
+      rules.is_in_hand((old machines)[done], machines, tanks, timing)
+    }
+
+    spec before = machines
+    begin_handover(edit machines, leaver, tanks, timing)
+    prove every done in 0..leaver {
+      rules.is_in_hand((old machines)[done], machines, tanks, timing)
+    } by {
+      rules.replacements_keep_in_hand((old machines)[done], before, machines, tanks, timing)
+    }
+  }
 }
 
 // If a running machine is asked for, starts a replacement in each tank that depends on it. If one
 // tank had none, the machine couldn't stop, and starting the others would be a waste.
 fn begin_handover(edit machines: [Machine], leaver: MachineId, tanks: [Tank], timing: Timing) {
   require 0 <= leaver < machines.size
+  proved require rules.are_all_served(machines, tanks)
+  claim rules.only_starts(old machines, machines)
+  claim rules.starts_in_turn(old machines, machines, timing)
+  claim every id, was in old machines {
+    identical(machines[id], was) or rules.is_replacement(was, old machines, tanks, timing)
+  }
+
+  claim rules.is_in_hand((old machines)[leaver], machines, tanks, timing)
 
   if not machines[leaver].is_leaving() { return }
   if cannot_be_spared(machines[leaver], machines, tanks, timing) { return }
 
   kind = machines[leaver].setup.kind
   for id, tank in tanks {
+    invariant rules.only_starts(old machines, machines)
+    invariant every done in 0..id {
+      not rules.depends_on((old machines)[leaver], machines, done, tanks[done])
+    }
+
+    invariant every at, was in old machines {
+      identical(machines[at], was) or rules.is_replacement(was, old machines, tanks, timing)
+    }
+
+    proof rules.starts_add_to_duty(old machines, machines, id, kind)
     if not needs_cover(machines[leaver], machines, id, tank) { continue }
+
+    // As in a swap, the replacement that `cannot_be_spared` found is still there.
+    prove identical(machines[leaver], (old machines)[leaver])
+    prove rules.depends_on(machines[leaver], old machines, id, tank)
+    prove rules.has_replacement(old machines, id, kind, timing)
+    prove rules.suffices(rules.on_duty(old machines, id, kind), tank, kind)
+    prove rules.has_replacement(machines, id, kind, timing)
     if next_replacement(machines, id, kind, timing) is some(next) { machines[next].start() }
   }
 }
 
 // Returns whether a machine shares a tank with one that's proving, and is trusted to come good.
 fn has_relief_proving(machine: Machine, machines: [Machine]) -> Bool {
+  claim result == rules.has_relief_proving(machine, machines)
+
   machines.any(
     relief => relief.phase is :proving
       and relief.is_dependable()
@@ -382,6 +488,8 @@ fn is_held_for_handover(
   tanks: [Tank],
   timing: Timing,
 ) -> Bool {
+  claim result == rules.is_held_for_handover(machine, machines, tanks, timing)
+
   machine.phase is :working
     and machines.any(
       leaver => leaver.is_leaving()
@@ -427,9 +535,20 @@ fn is_spare(machine: Machine, machines: [Machine], tanks: [Tank], timing: Timing
 
 // Stops the machines that are asked for and can be spared, in the order they're listed.
 fn stop_leavers(edit machines: [Machine], tanks: [Tank], timing: Timing) {
+  claim rules.only_safe_stops(old machines, machines, tanks)
+  claim every id, was in old machines { identical(machines[id], was) or rules.is_leaving(was) }
+  claim rules.no_leaver_lingers(machines, tanks)
+
   for id in 0..machines.size {
+    invariant every done in 0..id {
+      not (rules.is_leaving(machines[done])
+        and rules.can_be_spared(machines[done], machines, tanks))
+    }
+
+    spec before = machines
     if machines[id].is_leaving() and is_spare(machines[id], machines, tanks, timing) {
       machines[id].stop()
+      proof rules.safe_stops_keep_cover(before, machines, tanks)
     }
   }
 }
@@ -455,16 +574,28 @@ fn most_worn_spare(machines: [Machine], tanks: [Tank], timing: Timing) -> Machin
 // Stops the machines that no tank depends on. It looks again after each one, since two machines may
 // each be spare only while the other runs.
 fn stop_spares(edit machines: [Machine], tanks: [Tank], timing: Timing) {
+  proved require every machine in machines { rules.is_up_to_date(machine, timing) }
+  proved require rules.no_leaver_lingers(machines, tanks)
+  proved require every machine in machines { rules.is_in_hand(machine, machines, tanks, timing) }
+  claim every machine in machines { rules.is_in_hand(machine, machines, tanks, timing) }
   claim rules.only_safe_stops(old machines, machines, tanks)
   claim every id, was in old machines {
-    identical(machines[id], was) or rules.may_stop(was, timing)
+    identical(machines[id], was) or (rules.may_stop(was, timing) and not rules.is_leaving(was))
   }
 
   claim every machine in machines { not rules.is_needless(machine, machines, tanks, timing) }
 
   while most_worn_spare(machines, tanks, timing) is some(spare) {
     decreases machines.count(machine => machine.phase is not :idle)
+    invariant every machine in machines { rules.is_up_to_date(machine, timing) }
+    invariant rules.no_leaver_lingers(machines, tanks)
+    invariant every machine in machines { rules.is_in_hand(machine, machines, tanks, timing) }
 
+    spec before = machines
     machines[spare].stop()
+    proof rules.safe_stops_keep_cover(before, machines, tanks)
+    prove every machine in before { rules.is_in_hand(machine, machines, tanks, timing) } by {
+      rules.a_spare_keeps_in_hand(machine, spare, before, machines, tanks, timing)
+    }
   }
 }

@@ -30,8 +30,13 @@ pub spec fn is_rested_and_sound(machine: Machine, timing: Timing) -> Bool {
     and machine.since_switch >= timing.rest
 }
 
-pub spec fn working(machines: [Machine], tank: TankId, kind: Kind) -> Int {
-  machines.count(machine => reaches(machine, tank, kind) and machine.phase is :working)
+// It's known to deliver, and isn't on a test run.
+pub spec fn is_established(machine: Machine) -> Bool {
+  machine.phase is :working and not machine.is_on_test
+}
+
+pub spec fn established(machines: [Machine], tank: TankId, kind: Kind) -> Int {
+  machines.count(machine => reaches(machine, tank, kind) and is_established(machine))
 }
 
 pub spec fn on_duty(machines: [Machine], tank: TankId, kind: Kind) -> Int {
@@ -111,7 +116,7 @@ pub spec fn changes_only<T: Exact>(named: Int, before: [T], after: [T]) -> Bool 
     and every id in 0..before.size { id == named or identical(after[id], before[id]) }
 }
 
-// All that a start or a stop should leave alone is as it was.
+// All that a start or a stop should leave alone is as it was. A stop ends a test run.
 pub spec fn is_same_machine(before: Machine, after: Machine) -> Bool {
   after.setup == before.setup
     and after.running_time == before.running_time
@@ -122,6 +127,9 @@ pub spec fn is_same_machine(before: Machine, after: Machine) -> Bool {
     and after.has_tripped == before.has_tripped
     and after.trips == before.trips
     and after.custody == before.custody
+    and after.out_for == before.out_for
+    and after.is_on_test
+      == (before.is_on_test and (before.phase is :idle or after.phase is not :idle))
 }
 
 // All that has changed is that available machines have started.
@@ -141,10 +149,13 @@ pub spec fn is_ahead_of(other: Machine, chosen: Machine, tank: TankId, timing: T
     and other.running_time < chosen.running_time
 }
 
-// Each machine that has started has a tank in which none that was ahead of it was left idle.
+// Each machine that has started, other than for a test run, has a tank in which none that was ahead
+// of it was left idle.
 pub spec fn starts_in_turn(before: [Machine], after: [Machine], timing: Timing) -> Bool {
   before.size == after.size and every chosen in 0..before.size {
-    if before[chosen].phase is :idle and after[chosen].phase is not :idle {
+    if before[chosen].phase is :idle
+        and after[chosen].phase is not :idle
+        and not before[chosen].is_on_test {
       any tank in before[chosen].setup.tanks {
         every other in 0..before.size {
           not (after[other].phase is :idle
@@ -155,18 +166,28 @@ pub spec fn starts_in_turn(before: [Machine], after: [Machine], timing: Timing) 
   }
 }
 
-// Each tank that a machine serves has enough others that are known to deliver.
+// Each tank that a machine serves has enough others that are established.
 pub spec fn is_covered(stopped: Machine, machines: [Machine], tanks: [Tank]) -> Bool {
   kind = stopped.setup.kind
   every id, tank in tanks {
-    if reaches(stopped, id, kind) { suffices(working(machines, id, kind), tank, kind) }
+    if reaches(stopped, id, kind) { suffices(established(machines, id, kind), tank, kind) }
   }
 }
 
-// A machine that has lost its flow may be stopped at any time, and a sound one after `min_run`.
+// A machine that has lost its flow or is asked for may be stopped at any time, and any other after
+// `min_run`.
 pub spec fn may_stop(machine: Machine, timing: Timing) -> Bool {
   machine.phase is :failing
+    or is_leaving(machine)
     or (machine.phase is :working and machine.since_switch >= timing.min_run)
+}
+
+pub spec fn has_relief_proving(machine: Machine, machines: [Machine]) -> Bool {
+  any relief in machines {
+    relief.phase is :proving
+      and is_dependable(relief)
+      and are_neighbours(machine.setup, relief.setup)
+  }
 }
 
 // It's working, and so is a more worn neighbour, one of whose replacements may still be proving.
@@ -175,35 +196,53 @@ pub spec fn is_held(machine: Machine, machines: [Machine]) -> Bool {
     worn.phase is :working
       and worn.running_time > machine.running_time
       and are_neighbours(worn.setup, machine.setup)
-      and any relief in machines {
-        relief.phase is :proving
-          and is_dependable(relief)
-          and are_neighbours(worn.setup, relief.setup)
-      }
+      and has_relief_proving(worn, machines)
   }
 }
 
-// It may be stopped, and each tank that it serves has enough others that are known to deliver.
+// It's working, and a neighbour that's asked for has a replacement proving, or isn't stuck.
+pub spec fn is_held_for_handover(
+  machine: Machine,
+  machines: [Machine],
+  tanks: [Tank],
+  timing: Timing,
+) -> Bool {
+  machine.phase is :working and any leaver in machines {
+    is_leaving(leaver)
+      and are_neighbours(leaver.setup, machine.setup)
+      and (has_relief_proving(leaver, machines) or not is_stuck(leaver, machines, tanks, timing))
+  }
+}
+
+// Each tank that a running machine serves has enough others that are established.
+pub spec fn can_be_spared(machine: Machine, machines: [Machine], tanks: [Tank]) -> Bool {
+  kind = machine.setup.kind
+  own_share = if is_established(machine) { 1 } else { 0 }
+  every id, tank in tanks {
+    if reaches(machine, id, kind) {
+      suffices(established(machines, id, kind) - own_share, tank, kind)
+    }
+  }
+}
+
+// It may be stopped, its tanks can spare it, and nothing holds it.
 pub spec fn is_needless(
   machine: Machine,
   machines: [Machine],
   tanks: [Tank],
   timing: Timing,
 ) -> Bool {
-  kind = machine.setup.kind
-  own_share = if machine.phase is :working { 1 } else { 0 }
-  may_stop(machine, timing) and not is_held(machine, machines) and every id, tank in tanks {
-    if reaches(machine, id, kind) {
-      suffices(working(machines, id, kind) - own_share, tank, kind)
-    }
-  }
+  may_stop(machine, timing)
+    and can_be_spared(machine, machines, tanks)
+    and (is_leaving(machine)
+      or not (is_held(machine, machines) or is_held_for_handover(machine, machines, tanks, timing)))
 }
 
 // All that has changed is that machines have stopped which no tank depends on.
 pub spec fn only_safe_stops(before: [Machine], after: [Machine], tanks: [Tank]) -> Bool {
   before.size == after.size and every id in 0..before.size {
     identical(after[id], before[id])
-      or (before[id].phase is :working | :failing
+      or (before[id].phase is not :idle
         and after[id].phase is :idle
         and after[id].since_switch == 0s
         and is_same_machine(before[id], after[id])
@@ -285,6 +324,94 @@ pub spec fn is_stuck(machine: Machine, machines: [Machine], tanks: [Tank], timin
   }
 }
 
+// No tank depends on it.
+pub spec fn is_replaced(machine: Machine, machines: [Machine], tanks: [Tank]) -> Bool {
+  every id, tank in tanks { not depends_on(machine, machines, id, tank) }
+}
+
+// If it's asked for and running, either all of its replacements have been started, or it's stuck.
+pub spec fn is_in_hand(
+  machine: Machine,
+  machines: [Machine],
+  tanks: [Tank],
+  timing: Timing,
+) -> Bool {
+  not is_leaving(machine)
+    or is_replaced(machine, machines, tanks)
+    or is_stuck(machine, machines, tanks, timing)
+}
+
+// No machine that's asked for is running while its tanks could spare it.
+pub spec fn no_leaver_lingers(machines: [Machine], tanks: [Tank]) -> Bool {
+  every machine in machines {
+    not (is_leaving(machine) and can_be_spared(machine, machines, tanks))
+  }
+}
+
+// Another machine in one of its tanks is proving, or is working on a test run.
+pub spec fn is_waiting_on_another(id: Int, machines: [Machine]) -> Bool {
+  0 <= id < machines.size and any other_id, other in machines {
+    other_id != id
+      and are_neighbours(machines[id].setup, other.setup)
+      and (other.phase is :proving or (other.phase is :working and other.is_on_test))
+  }
+}
+
+pub spec fn has_leaver(machines: [Machine], id: TankId, kind: Kind) -> Bool {
+  any leaver in machines { is_leaving(leaver) and reaches(leaver, id, kind) }
+}
+
+// `standby` isn't a last resort, and one of its tanks has a machine asked for and none to spare.
+pub spec fn is_replacement(
+  standby: Machine,
+  machines: [Machine],
+  tanks: [Tank],
+  timing: Timing,
+) -> Bool {
+  kind = standby.setup.kind
+  can_replace(standby, timing) and any id, tank in tanks {
+    reaches(standby, id, kind)
+      and has_leaver(machines, id, kind)
+      and not suffices(dependable(machines, id, kind) - 1, tank, kind)
+  }
+}
+
+// The same, counting just the machines that ran both `before` and `after` a step.
+pub spec fn was_replacement(
+  standby: Machine,
+  before: [Machine],
+  after: [Machine],
+  tanks: [Tank],
+  timing: Timing,
+) -> Bool {
+  kind = standby.setup.kind
+  can_replace(standby, timing) and any id, tank in tanks {
+    reaches(standby, id, kind)
+      and has_leaver(after, id, kind)
+      and not suffices(still_dependable(before, after, id, kind) - 1, tank, kind)
+  }
+}
+
+// A step has taken in its reports and the time, so a failing pump is suspect even if it was just
+// mended, and no test run has gone on too long.
+pub spec fn is_up_to_date(machine: Machine, timing: Timing) -> Bool {
+  (machine.phase is not :failing or machine.is_suspect)
+    and not (machine.is_on_test
+      and machine.phase is :working
+      and machine.since_switch >= timing.min_run)
+}
+
+// All that has changed is that each stopped machine that was asked for is out.
+pub spec fn only_releases(before: [Machine], after: [Machine]) -> Bool {
+  before.size == after.size and every id in 0..before.size {
+    if before[id].custody is :asked_for and before[id].phase is :idle {
+      after[id].is_release_of(before[id])
+    } else {
+      identical(after[id], before[id])
+    }
+  }
+}
+
 pub spec fn are_all_served(machines: [Machine], tanks: [Tank]) -> Bool {
   every id, tank in tanks {
     is_served(machines, id, tank, :pump) and is_served(machines, id, tank, :aerator)
@@ -357,5 +484,140 @@ pub proof fn starts_keep_tanks_served(
   require only_starts(before, after)
   claim every id, tank in tanks {
     if is_served(before, id, tank, kind) { is_served(after, id, tank, kind) }
+  }
+}
+
+pub proof fn starts_establish_nothing(before: [Machine], after: [Machine], tanks: [Tank]) {
+  require only_starts(before, after)
+  claim every id in 0..tanks.size {
+    every kind: Kind {
+      established(after, id, kind) == established(before, id, kind)
+    }
+  }
+
+  claim if no_leaver_lingers(before, tanks) { no_leaver_lingers(after, tanks) }
+}
+
+pub proof fn safe_stops_keep_cover(before: [Machine], after: [Machine], tanks: [Tank]) {
+  require only_safe_stops(before, after, tanks)
+  claim every id in 0..tanks.size {
+    every kind: Kind {
+      established(after, id, kind) <= established(before, id, kind)
+    }
+  }
+
+  claim every id, tank in tanks {
+    every kind: Kind {
+      if suffices(established(before, id, kind), tank, kind) {
+        suffices(established(after, id, kind), tank, kind)
+      }
+    }
+  }
+}
+
+// A tank that has no replacement gains nothing when replacements are started.
+pub proof fn replacements_keep_in_hand(
+  machine: Machine,
+  before: [Machine],
+  after: [Machine],
+  tanks: [Tank],
+  timing: Timing,
+) {
+  require only_starts(before, after)
+  require every id, was in before { identical(after[id], was) or can_replace(was, timing) }
+  claim if is_in_hand(machine, before, tanks, timing) { is_in_hand(machine, after, tanks, timing) }
+
+  kind = machine.setup.kind
+  prove every id in 0..tanks.size {
+    on_duty(after, id, kind) >= on_duty(before, id, kind)
+      and (has_replacement(before, id, kind, timing)
+        or (on_duty(after, id, kind) == on_duty(before, id, kind)
+          and not has_replacement(after, id, kind, timing)))
+  } by {
+    starts_add_to_duty(before, after, id, kind)
+  }
+}
+
+// A spare that's stopped serves no tank that depends on a stuck machine. Beside any other that's
+// asked for, it would have been held.
+pub proof fn a_spare_keeps_in_hand(
+  machine: Machine,
+  spare: Int,
+  before: [Machine],
+  after: [Machine],
+  tanks: [Tank],
+  timing: Timing,
+) {
+  require 0 <= spare < before.size and changes_only(spare, before, after)
+  require is_needless(before[spare], before, tanks, timing) and not is_leaving(before[spare])
+  require after[spare].phase is :idle and is_same_machine(before[spare], after[spare])
+  require is_up_to_date(before[spare], timing)
+  require any other in before { identical(other, machine) }
+  claim if is_in_hand(machine, before, tanks, timing) { is_in_hand(machine, after, tanks, timing) }
+
+  kind = machine.setup.kind
+  prove every id in 0..tanks.size { established(before, id, kind) <= on_duty(before, id, kind) }
+  prove every id in 0..tanks.size {
+    if before[spare].phase is :failing or not reaches(before[spare], id, kind) {
+      on_duty(after, id, kind) == on_duty(before, id, kind)
+        and has_replacement(after, id, kind, timing) == has_replacement(before, id, kind, timing)
+    }
+  }
+}
+
+// If no tank depends on a machine, and yet one can't spare it, another there isn't established yet.
+pub proof fn a_wait_has_a_cause(id: Int, machines: [Machine], tanks: [Tank]) {
+  require 0 <= id < machines.size
+  claim if is_replaced(machines[id], machines, tanks)
+      and not can_be_spared(machines[id], machines, tanks) {
+    is_waiting_on_another(id, machines)
+  }
+}
+
+// A machine that's asked for and stopped already counts for nothing.
+pub proof fn releases_change_no_count(before: [Machine], after: [Machine], tanks: [Tank]) {
+  require only_releases(before, after)
+  claim every id in 0..tanks.size {
+    every kind: Kind {
+      established(after, id, kind) == established(before, id, kind)
+        and on_duty(after, id, kind) == on_duty(before, id, kind)
+        and dependable(after, id, kind) == dependable(before, id, kind)
+    }
+  }
+}
+
+pub proof fn releases_change_no_verdict(
+  before: [Machine],
+  after: [Machine],
+  tanks: [Tank],
+  timing: Timing,
+) {
+  require only_releases(before, after)
+  claim if are_all_served(before, tanks) { are_all_served(after, tanks) }
+  claim every id, machine in after {
+    if is_needless(machine, after, tanks, timing) { is_needless(before[id], before, tanks, timing) }
+  }
+
+  claim every id, machine in after {
+    if is_overdue(machine, after, tanks, timing) { is_overdue(before[id], before, tanks, timing) }
+  }
+
+  claim every id, machine in after {
+    if is_in_hand(before[id], before, tanks, timing) { is_in_hand(machine, after, tanks, timing) }
+  }
+
+  releases_change_no_count(before, after, tanks)
+  prove every id in 0..tanks.size {
+    every kind: Kind {
+      has_replacement(after, id, kind, timing) == has_replacement(before, id, kind, timing)
+    }
+  }
+
+  prove every id, machine in after {
+    is_stuck(machine, after, tanks, timing) == is_stuck(before[id], before, tanks, timing)
+  }
+
+  prove every id, machine in after {
+    has_relief_proving(machine, after) == has_relief_proving(before[id], before)
   }
 }
