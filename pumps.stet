@@ -836,6 +836,19 @@ export fn Hatchery.step(edit self, now: Duration) -> List<Instruction> {
     rules.a_wait_has_a_cause(id, @machines, @tanks)
   }
 
+  // The daemon is told of whatever put off a swap. This saves the prover a long search.
+  prove every at, worn in @machines {
+    if rules.is_overdue(worn, @machines, @tanks, @timing) {
+      any id, other in @machines {
+        rules.are_neighbours(worn.setup, other.setup)
+          and other.is_running() != before.machines[id].is_running()
+      }
+    }
+  } by {
+    prove rules.is_overdue(switched[at], switched, @tanks, @timing)
+    prove not rules.is_undisturbed(switched[at], advanced, switched)
+  }
+
   // A tank that the rota found short is also short by the counts that the claims use.
   prove every id in 0..@tanks.size {
     every kind: Kind {

@@ -73,6 +73,16 @@ pub fn update(edit machines: [Machine], tanks: [Tank], timing: Timing) {
   proof rules.starts_keep_tanks_served(thinned, replaced, tanks, :aerator)
   begin_swaps(edit machines, tanks, timing)
   spec started = machines
+
+  // A machine that's asked for is no standby, so stopping it puts nothing ahead of an earlier
+  // start.
+  prove rules.starts_in_turn(old machines, started, timing) by {
+    prove rules.starts_in_turn(old machines, with_pumps, timing)
+    prove rules.starts_in_turn(old machines, filled, timing)
+    prove rules.starts_in_turn(old machines, thinned, timing)
+    prove rules.starts_in_turn(old machines, replaced, timing)
+  }
+
   proof rules.starts_establish_nothing(thinned, started, tanks)
   prove every machine in started { rules.is_in_hand(machine, started, tanks, timing) } by {
     rules.replacements_keep_in_hand(machine, replaced, started, tanks, timing)
