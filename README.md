@@ -1,8 +1,8 @@
 # Hatchery pump rotation
 A library for a trout hatchery's C monitoring daemon. It chooses which pumps and aerators run, shares
 their wear evenly, checks that a started pump delivers, brings in standbys when flow or oxygen falls,
-pauses feeding where oxygen is low, and says when to call the keeper. The daemon keeps the sensors,
-the relays and the clock.
+pauses feeding where oxygen is low, hands machines over for service, and says when to call the keeper.
+The daemon keeps the sensors, the relays and the clock.
 
 ## Try it
 ```sh
@@ -32,13 +32,15 @@ out/pumps.h documents each call. These all begin with `pumps_Hatchery_`.
 | `report_fault`, `clear_fault` | When a fault line changes, or at every poll. |
 | `step` | About once a second, after the reports. Carry out its instructions in order, and free the list. |
 | `acknowledge`, `report_mended` | When the keeper answers a call, or has seen to a machine that lost its flow or tripped. |
-| `problems`, `running_time` | For a status display, and to save each machine's wear. |
+| `ask_for`, `give_back` | When the keeper wants a machine for service, and has finished with it. |
+| `problems`, `service_state`, `running_time` | For a status display, and to save each machine's wear. |
 
 Tanks and machines are numbered by their places in the lists, from 0. Times are in microseconds, flow
 is in litres a minute, and oxygen is in hundredths of a mg/L. Use a hatchery from one thread at a time.
 
 The library saves nothing. After a restart, give `new` each machine's saved running time and whether
-it's running, and report the faults and readings before the first step.
+it's running, and report the faults and readings before the first step. **Before that step, also ask
+again for each machine that was asked for or out,** or it may be started under the keeper's hands.
 
 A bad setup or report is refused with a reason. Three things abort the process, unless the call is made
 inside `pumps_TRY`: an enum value that doesn't exist, a time beyond ±2^60, and running out of memory.
@@ -46,45 +48,71 @@ Even there, the hatchery that the call was editing is lost, and the daemon has t
 
 The default times are in [src/timing.stet](src/timing.stet), and the finer rules are in [NOTES.md](NOTES.md).
 
+## Servicing a machine
+1. `ask_for` it. From then on it's never started. If it's running, it serves until its tanks can spare it,
+   and each that depends on it starts a replacement. If one has none, the keeper is called about
+   `cannot_be_spared`, and the request stands.
+2. Wait for the `release` instruction. **A release is no substitute for isolating the motor.** While the
+   machine is out, its own faults aren't called, but after eight hours the keeper is told that it's `left_out`.
+3. `give_back` counts as a mend. The first step at which the machine has no fault **starts it,** for a test
+   run of `min_run`. Before the release, `give_back` only withdraws the request.
+
+`service_state` reads `in_service`, `asked_for`, `out` or `on_test`, which includes waiting for the test.
+
 ## What's proved
 These hold for every step, whatever was reported.
 
 **The machines**
-- A machine with no fault is stopped only if each of its tanks has its full duty in other working machines.
+- A machine with no fault is stopped only if each of its tanks has its full duty in other working machines
+  that aren't on test. That holds for one that's asked for too.
   A pump counts as working only after a steady run of good readings, and no longer once its meter reads
   low or goes silent. An aerator counts once it has run for the proving time.
 - A flow over a pump's `max_flow` is refused and changes nothing, so it never helps to prove the pump.
-- No tank is short of machines while one that serves it stands idle without a fault. A machine that's
-  still within its proving time counts here, unless it lost its flow or tripped last time. With low
-  oxygen, a tank wants one more pump and every aerator.
+- No tank is short of machines while one that serves it stands idle without a fault, unless that one is
+  asked for or out. A machine that's still within its proving time counts here, unless it lost its flow or
+  tripped last time. With low oxygen, a tank wants one more pump and every aerator.
 - A machine with a reported fault is stopped, even if the fault has cleared by then, and stays off until
   the fault is cleared.
-- A machine is started only for a tank that would be short, or for a swap. A swap takes a rested, sound
-  machine that's `swap_lead` behind one that was running in one of its tanks. A standby isn't sound if it
-  has lost its flow or keeps tripping.
+- A machine is started only for a tank that would be short, a swap, a replacement or its test run. A swap
+  takes a rested, sound machine that's `swap_lead` behind one that was running in one of its tanks. A
+  standby isn't sound if it has lost its flow or keeps tripping. A replacement is never a last resort, and
+  is for a tank that has a running machine asked for, and no more that count than it wants.
 - A machine keeps tripping once a fault has stopped it three times, until it's reported mended or has run
   for `trip_free_run` without a break. It's never started for a swap, but only for a tank that would be
   short even with all of its other standbys, leaving out those that keep tripping or failed last time.
 - A swap that's due is begun, in any tank. It waits for another step only if this one started or stopped
   a machine of the same kind in one of the same tanks.
 - A machine is started only in its turn: in at least one of its tanks, no rested, sound machine of its
-  kind that has run less stays idle. Running time grows by just the time spent running.
-- A sound machine runs for at least `min_run`. After that, it's stopped as soon as its tanks can spare it,
-  unless a more worn machine in one of them shares a tank with one that's still proving, as in a swap.
+  kind that has run less stays idle, unless it's asked for or out. A test run doesn't wait its turn. Running
+  time grows by just the time spent running.
+- A sound machine that isn't asked for runs for at least `min_run`. After that, it's stopped as soon as its
+  tanks can spare it, unless a more worn machine in one of them shares a tank with one that's still
+  proving, as in a swap, or a machine in one of them is asked for and is waiting for a replacement.
+
+**Service**
+- A machine that's asked for is released once, by the first step that leaves it stopped. It's never started
+  between being asked for and being given back.
+- It's stopped as soon as its tanks can spare it. While it runs, either `cannot_be_spared` is listed, or no
+  tank depends on it and another machine in one of its tanks is proving or on test.
+- `cannot_be_spared` is listed just when a tank that depends on it has no standby but a last resort.
+- Giving back a machine that's out mends it, and the first step at which it has no fault starts it. Its
+  test ends just when it has run for `min_run`, is stopped or is released again.
 
 **The fish and the keeper**
 - A low oxygen reading or a silent sensor pauses that tank's feeding, and nothing else does. Feeding
   resumes when readings have stayed at `recovered_oxygen` for the whole recovery time, and no sooner.
 - The keeper is called about low oxygen, a silent sensor, a tank that's short of its duty, a pump with no
-  flow, a fault and a machine that keeps tripping, and again after each `reminder` until they acknowledge
-  that very problem.
+  flow, a fault, and a machine that keeps tripping, can't be spared or has been left out, and again after
+  each `reminder` until they acknowledge that very problem.
+- A machine that's out has no problem of its own but `left_out`, which is timed from its release. A fault
+  that it still has when it's given back is a new problem.
 - They're called too if a silent sensor has come back, and its tank is still unfed after the longest that
   a recovery takes. Apart from that wait, an unfed tank always has a problem listed.
 - An acknowledgement of low oxygen lapses, with a call, at the step whose reading is low and 1.00 mg/L or
   more under the highest since, counting the last one before it. Acknowledging it twice changes nothing.
 - If the step after a mend finds that the pump has no flow, it calls the keeper, whatever they acknowledged.
-- They're called about nothing else. Each problem rests on a reading, a silence, reported faults or a
-  shortage, and `problems` lists just those that are going on.
+- They're called about nothing else. Each problem rests on a reading, a silence, reported faults, a
+  shortage or a request, and `problems` lists just those that are going on.
 
 **The daemon**
 - The starts, stops, pauses and resumes are exactly the changes in what the library believes. Every
@@ -92,6 +120,8 @@ These hold for every step, whatever was reported.
 - A report or an acknowledgement changes only the thing that it reports, of the machine, tank or problem
   that it names, except that a mend also lapses the call about that pump's flow. So none loses a low flow
   or oxygen reading, and a refused report changes nothing.
+- Asking and giving back change only the machine that they name. Asking twice, or giving back one that
+  wasn't asked for, leaves its state as it was.
 - A setup or a report is refused exactly when it breaks one of the documented limits.
 - A step ends, and no call panics.
 
@@ -109,15 +139,17 @@ there is none. The header from `stet build`, which proves nothing, lists every c
 - That swaps come to an end, that a hatchery with nothing wrong settles down, and that wear evens out.
   That last is tested only among machines that serve the same tanks.
 - That a tank soon gets its sound machines, when others fail each time they're started.
-- That the most worn spare stops first, and the order among tied, unrested and last-resort standbys.
+- That a request ends in a release or a problem, and that the other machines run on while it's being met.
+- That machines that are asked for stop first, in the order they're listed, and then the most worn spare.
+- The order among tied, unrested and last-resort standbys.
 - The order of the instructions, and that a step gives none twice.
 - Which reason a refusal gives, and the C interface.
 
 Besides the examples, random hatcheries are run through random mishaps: lasting and stray readings,
-error codes, faults, repeated trips, repairs, acknowledgements, and a clock that stalls or jumps either way.
-A referee that sees only what a daemon sees checks each start and stop, and expects exactly the right
-feeding and calls. With 200 tanks and 600 machines, a step took 2 to 3 ms, and the slowest, in a scare
-across the whole site, 150 to 200 ms.
+error codes, faults, repeated trips, repairs, services, acknowledgements, and a clock that stalls or jumps
+either way. A referee that sees only what a daemon sees checks each start and stop, and expects exactly the
+right releases, feeding and calls. With 200 tanks and 600 machines, through a scare across the whole site
+and a request for every machine, a step took 2 to 4 ms, and the slowest 150 to 320 ms.
 
 ## Limits
 - It assumes that the daemon obeys it.
@@ -125,7 +157,9 @@ across the whole site, 150 to 200 ms.
   limit is still believed, and can prove a dead pump.
 - An aerator that stops without a fault, or a blocked pipe from a shared pump, shows only as low oxygen.
 - A restart forgets the recovery wait, so a first reading at `low_oxygen` resumes feeding. It forgets each
-  machine's count of trips too.
+  machine's count of trips too, and any test run. A machine that's asked for again is released again, and
+  its eight hours begin afresh.
+- A machine that's asked for or out is never started, even if its tank is left with no water.
 - A late step counts against a pump that's proving. If the daemon stalls for the proving time as a swap
   begins, a good replacement is stopped, and the keeper is told that it has no flow.
 - While the daemon's clock is frozen, no sensor goes silent and no reminder comes. The daemon needs a
