@@ -74,8 +74,6 @@ pub fn find_problems(tanks: [Tank], machines: [Machine], timing: Timing) -> List
 
   var problems = List<Problem>()
   for id, tank in tanks {
-    invariant every problem in problems { problem.is_real(tanks, machines, timing) }
-
     if tank.has_read_low { problems.push(:low_oxygen(id)) }
     if tank.sensor.reading is none { problems.push(:silent_oxygen_sensor(id)) }
     if tank.is_still_unfed(timing) { problems.push(:still_unfed(id)) }

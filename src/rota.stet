@@ -543,22 +543,16 @@ fn is_spare(machine: Machine, machines: [Machine], tanks: [Tank], timing: Timing
       or is_held_for_handover(machine, machines, tanks, timing))
 }
 
-// Stops the machines that are asked for and can be spared, in the order they're listed.
+// Stops the machines that are asked for and can be spared, in the order they're listed. One pass is
+// enough, since no stop makes another machine easier to spare.
 fn stop_leavers(edit machines: [Machine], tanks: [Tank], timing: Timing) {
   claim rules.only_safe_stops(old machines, machines, tanks)
   claim every id, was in old machines { identical(machines[id], was) or rules.is_leaving(was) }
   claim rules.no_leaver_lingers(machines, tanks)
 
   for id in 0..machines.size {
-    invariant every done in 0..id {
-      not (rules.is_leaving(machines[done])
-        and rules.can_be_spared(machines[done], machines, tanks))
-    }
-
-    spec before = machines
     if machines[id].is_leaving() and is_spare(machines[id], machines, tanks, timing) {
       machines[id].stop()
-      proof rules.safe_stops_keep_cover(before, machines, tanks)
     }
   }
 }

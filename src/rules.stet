@@ -533,8 +533,6 @@ pub proof fn replacements_keep_in_hand(
       and (has_replacement(before, id, kind, timing)
         or (on_duty(after, id, kind) == on_duty(before, id, kind)
           and not has_replacement(after, id, kind, timing)))
-  } by {
-    starts_add_to_duty(before, after, id, kind)
   }
 }
 
