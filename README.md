@@ -76,7 +76,8 @@ These hold for every step, whatever was reported.
 - A machine is started only for a tank that would be short, a swap, a replacement or its test run. A swap
   takes a rested, sound machine that's `swap_lead` behind one that was running in one of its tanks. A
   standby isn't sound if it has lost its flow or keeps tripping. A replacement is never a last resort, and
-  is for a tank that has a running machine asked for, and no more that count than it wants.
+  is for a tank that has a running machine asked for, and none to spare among those that were already
+  running and count toward its duty.
 - A machine keeps tripping once a fault has stopped it three times, until it's reported mended or has run
   for `trip_free_run` without a break. It's never started for a swap, but only for a tank that would be
   short even with all of its other standbys, leaving out those that keep tripping or failed last time.
