@@ -1,7 +1,9 @@
 # Notes
 
 ## Open questions about the spec
-None.
+- Should a machine that keeps tripping be exercised? The ticket on exercise makes no exception for it, but
+  rule 12 forbids that start, and the ticket doesn't lift the rule. So it isn't exercised until it's
+  reported mended, and may seize meanwhile. Its problem stays listed all that time.
 
 ## Rules that must always hold
 1. No machine is stopped while a tank depends on it, unless it has a fault. In a swap, the old pump
@@ -26,6 +28,8 @@ None.
 14. Asking for a machine never stops one that a tank can't spare.
 15. A request never stalls in silence: the machine is released, a replacement is proving or on test, or a
     problem says that it can't be spared.
+16. No machine is exercised before it has stood for the whole time, and no two are exercised at once.
+17. No other machine is stopped on account of one whose exercise is still going.
 
 ## Other rules
 - The spec gives no times. The owner has accepted the defaults, and the daemon can change them.
@@ -35,7 +39,7 @@ None.
   swap. The fish come before the motor.
 - Low oxygen brings in all of the tank's aerators, and one pump more than its duty.
 - A machine is swapped once it has run `swap_lead` longer, over its life, than a rested standby. So a
-  new pump among old ones stays on duty until it has caught up, and the old ones aren't exercised.
+  new pump among old ones stays on duty until it has caught up, and the old ones run only for exercise.
 - A shared machine is swapped only if each tank that depends on it has such a standby.
 - Standbys start in this order: rested, not yet rested, and then the last resorts, which have lost their
   flow, keep tripping, or haven't rested since a fault stopped them. Within each, the least worn goes
@@ -107,3 +111,17 @@ None.
 - A machine on test can be asked for, and then reads as asked for. If that's withdrawn before it's out, its
   test stands. Withdrawing a request mends nothing, and a replacement that has started runs for `min_run`,
   so the machine that was asked for may still be stopped as the spare. It isn't released.
+
+### Exercising an idle machine
+- A machine is due an exercise once it has stood for `idle_before_exercise`, counted from its last stop, or
+  from the first step if it hasn't run since. Time with a fault counts too.
+- A step begins one exercise at most, and none if the step before left any test run going. Of the machines
+  that are due, the one that has stood longest goes first, and a tie goes to the one that's listed first.
+- A machine that has a fault, keeps tripping, or is asked for or out is passed over, and holds up no other.
+  Nor does one that has been given back and is still waiting for its test.
+- A machine that's given back never waits for an exercise, and its test isn't one, however long it has
+  stood. So one step may begin both.
+- An exercise is a test run, but no mend. A pump's lack of flow, with any acknowledgement, stands until it
+  proves its flow. A machine's count of trips stands too, and a fault during the exercise adds to it.
+- A machine that's being exercised counts for a request as any test run does, even a pump that lost its flow.
+  So `cannot_be_spared` may end while that pump is proving, and is a new problem if it fails again.
