@@ -93,6 +93,7 @@ pub spec fn is_workable(tanks: [TankSetup], machines: [MachineSetup], timing: Ti
     and timing.reminder > 0s
     and timing.trip_free_run > 0s
     and timing.left_out > 0s
+    and timing.idle_before_exercise > 0s
     and every machine in machines {
       machine.tanks.size > 0
         and every tank in machine.tanks { 0 <= tank < tanks.size }

@@ -59,6 +59,8 @@ test "times that can't work are refused" {
     Timing { swap_lead: 0s },
     Timing { trip_free_run: 0s },
     Timing { left_out: 0s },
+    Timing { idle_before_exercise: 0s },
+    Timing { idle_before_exercise: -1s },
   )
 
   expect check([tank()], [pump()], times) fails :bad_timing

@@ -27,6 +27,8 @@ pub data Timing {
   trip_free_run: Duration = 1h,
   // How long after its release a machine that hasn't been given back has been left out.
   left_out: Duration = 8h,
+  // How long a machine stands idle before it's given a test run, so that its motor doesn't seize.
+  idle_before_exercise: Duration = 7 * 24h,
 }
 
 // Returns times that suit sensors that are read every second or so.
@@ -42,6 +44,7 @@ pub fn Timing.is_valid(self) -> Bool {
     @reminder,
     @trip_free_run,
     @left_out,
+    @idle_before_exercise,
   ]
 
   0s < @steady_flow < @proving <= @min_run and others.all(time => time > 0s)
