@@ -50,3 +50,12 @@ pub fn Rig.history_until(edit self, end: Duration, tick: Duration = 1s) -> Histo
 
   history
 }
+
+// Steps up to and including `last`, and returns every start, stop, release and call.
+pub fn Rig.through(edit self, last: Duration) -> History {
+  @history_until(last + 1s)
+    .filter(((_, told)) => told is not :pause_feeding(_) | :resume_feeding(_))
+}
+
+// The same, leaving the step at `time` to come next.
+pub fn Rig.until(edit self, time: Duration) -> History { @through(time - 1s) }

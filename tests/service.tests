@@ -1,16 +1,7 @@
 import /src/samples { aerator, pump, tank }
 import /src/setup { MachineSetup }
 import /src/timing { Timing }
-import ./rig { History, Rig }
-
-// Steps up to and including `last`, and returns every start, stop, release and call.
-fn Rig.through(edit self, last: Duration) -> History {
-  @history_until(last + 1s)
-    .filter(((_, told)) => told is not :pause_feeding(_) | :resume_feeding(_))
-}
-
-// The same, leaving the step at `time` to come next.
-fn Rig.until(edit self, time: Duration) -> History { @through(time - 1s) }
+import ./rig { Rig }
 
 fn running(machine: MachineSetup) -> MachineSetup { MachineSetup { ..machine, is_running: true } }
 
