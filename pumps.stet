@@ -28,7 +28,7 @@ pub type ServiceState =
   // It's never started, but it hasn't been released, and may still be running.
   | asked_for
   | out
-  // It has been given back, and is on its test run or waiting for it.
+  // It has been given back, and is on its test run or waiting for it, or it's being exercised.
   | on_test
 
 // Why a report was refused. It changed nothing.
@@ -753,6 +753,7 @@ export fn Hatchery.step(edit self, now: Duration) -> List<Instruction> {
   @last_step = now
 
   was_running = @machines.map(machine => machine.is_running())
+  was_testing = @machines.any(machine => machine.is_running_test())
   old_oxygen = @tanks.map(tank => tank.oxygen)
   for edit tank in @tanks { tank.advance(elapsed, @timing) }
 
@@ -799,6 +800,7 @@ export fn Hatchery.step(edit self, now: Duration) -> List<Instruction> {
       }
   }
 
+  if not was_testing { rota.choose_exercise(edit @machines, @timing) }
   rota.update(edit @machines, @tanks, @timing)
   spec switched = @machines
   releases = release_stopped(edit @machines)

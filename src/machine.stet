@@ -29,6 +29,8 @@ pub type Machine {
   pub readonly running_time: Duration,
   // The time since it was last started or stopped.
   pub readonly since_switch: Duration,
+  // While it's idle, the time since it was stopped, or since the first step if it hasn't run.
+  pub readonly idle_for: Duration = 0s,
   // Whether it has been failing, and has neither proved its flow nor been mended since.
   pub readonly is_suspect: Bool = false,
   // Whether a fault has stopped it, and it hasn't proved itself since.
@@ -42,7 +44,8 @@ pub type Machine {
   pub readonly custody: Custody = :in_rota,
   // While it's out, the time since it was released.
   pub readonly out_for: Duration = 0s,
-  // Whether it has been given back, and its test run hasn't ended. It may not have begun, either.
+  // Whether it has been given back or chosen for an exercise, and its test run hasn't ended. It may
+  // not have begun, either.
   pub readonly is_on_test: Bool = false,
 }
   claim @meter.good_level == @setup.min_flow
@@ -51,8 +54,8 @@ pub type Machine {
     @meter.reading is some(flow) and flow >= @setup.min_flow
   }
   claim if @custody is :out { @phase is :idle and not @is_on_test }
-  // A test run follows a mend, so it never starts a machine that keeps tripping.
-  claim if @is_on_test { @trips == 0 }
+  // A test run never starts a machine that keeps tripping.
+  claim if @is_on_test { @trips < 3 }
 
 // A machine that's found running is taken to have just started, and an idle one to be rested.
 pub fn Machine.new(setup: MachineSetup, timing: Timing) -> Machine {
@@ -104,6 +107,18 @@ pub fn Machine.has_done_min_run(self, timing: Timing) -> Bool {
   @phase is :working and @since_switch >= timing.min_run
 }
 
+// Returns whether its test run has begun, and hasn't ended.
+pub fn Machine.is_running_test(self) -> Bool { @is_on_test and @is_running() }
+
+// One that keeps tripping is started only for a short tank, and one that has been given back gets
+// its test anyway.
+pub fn Machine.is_due_exercise(self, timing: Timing) -> Bool {
+  @can_start()
+    and not @keeps_tripping()
+    and not @is_on_test
+    and @idle_for >= timing.idle_before_exercise
+}
+
 pub fn Machine.report_flow(edit self, flow: Flow) { @meter.report(flow) }
 
 pub fn Machine.report_fault(edit self) { @fault = :reported }
@@ -135,6 +150,13 @@ pub fn Machine.give_back(edit self) {
 
   if @custody is :out { @is_on_test = true }
   @custody = :in_rota
+}
+
+// Has it get a test run, as if it had been given back, but with no mend.
+pub fn Machine.put_on_test(edit self) {
+  proved require @custody is :in_rota and not @keeps_tripping()
+
+  @is_on_test = true
 }
 
 // Its count of trips `elapsed` later. A long run wipes the count, even if a fault then ends the
@@ -222,6 +244,7 @@ pub fn Machine.advance(edit self, elapsed: Duration, timing: Timing) {
   claim if @phase is :failing { @is_suspect }
 
   @since_switch += elapsed
+  @idle_for = if @is_running() { 0s } else { @idle_for + elapsed }
   if not @is_running() {
     if @fault is :clearing { @fault = :clear }
     if @custody is :out { @out_for += elapsed }

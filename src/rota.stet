@@ -242,7 +242,19 @@ fn start_standby(edit machines: [Machine], tank: TankId, kind: Kind, timing: Tim
   true
 }
 
-// Starts each machine that has been given back, once it has no fault.
+// Of the machines that are due an exercise, puts the one that has stood longest on test, for
+// `update` to start. A tie goes to the one that's listed first.
+pub fn choose_exercise(edit machines: [Machine], timing: Timing) {
+  var longest: MachineId? = none
+  for id, machine in machines {
+    if longest is some(rival) and machine.idle_for <= machines[rival].idle_for { continue }
+    if machine.is_due_exercise(timing) { longest = id }
+  }
+
+  if longest is some(id) { machines[id].put_on_test() }
+}
+
+// Starts each machine that has been given back or chosen for an exercise, once it has no fault.
 fn begin_tests(edit machines: [Machine]) {
   claim rules.only_starts(old machines, machines)
   claim every id, was in old machines {

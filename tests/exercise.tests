@@ -1,0 +1,168 @@
+import /src/samples { aerator, pump, tank }
+import /src/setup { MachineSetup, TankSetup }
+import /src/timing { Timing }
+import ./rig { Rig }
+
+const hourly = Timing { idle_before_exercise: 1h }
+
+// A hatchery whose pumps read 150, and whose tanks read 9.00.
+fn healthy(
+  machines: [MachineSetup],
+  tanks: [TankSetup] = [tank()],
+  timing: Timing = hourly,
+) -> Rig {
+  var rig = Rig(tanks, machines, timing)
+  for edit flow in rig.flows { flow = flow.map(_ => 150) }
+  for edit level in rig.oxygen { level = 9.00 }
+  rig
+}
+
+test "a pump that has stood for seven days runs for five minutes" {
+  var rig = healthy([pump(), pump(8000h)], timing: Timing {})
+  expect rig.until(168h) == [(0s, :start(0))]
+  expect rig.hatchery.service_state(1) == :in_service
+  expect rig.through(168h) == [(168h, :start(1))]
+  expect rig.hatchery.service_state(1) == :on_test
+  expect rig.until(168h + 5m) == []
+  expect rig.hatchery.service_state(1) == :on_test
+  expect rig.through(168h + 5m) == [(168h + 5m, :stop(1))]
+  expect rig.hatchery.service_state(1) == :in_service
+  expect rig.hatchery.running_time(1) == 8000h + 5m
+}
+
+test "machines are exercised one at a time, and a tie goes to the one that's listed first" {
+  var rig = healthy([pump(), pump(200h), pump(100h), aerator()])
+  expect rig.through(1h + 5m) == [(0s, :start(0)), (1h, :start(1)), (1h + 5m, :stop(1))]
+  for id in 0..4 { expect rig.hatchery.service_state(id) == :in_service }
+  expect rig.through(2h + 10m) == [
+    (1h + 5m + 1s, :start(2)),
+    (1h + 10m + 1s, :stop(2)),
+    (1h + 10m + 2s, :start(3)),
+    (1h + 15m + 2s, :stop(3)),
+    (2h + 5m, :start(1)),
+    (2h + 10m, :stop(1)),
+  ]
+}
+
+test "an exercise is no mend, so a lack of flow stands until the pump proves its flow" {
+  var rig = healthy([pump(), pump(100h)])
+  rig.flows[1] = 0
+  var history = rig.until(1h + 30s)
+  while rig.now <= 3h + 1m + 5s {
+    if rig.now == 1h + 1m { rig.hatchery.acknowledge(:no_flow(1)) }
+    if rig.now == 3h { rig.flows[1] = 150 }
+    history += rig.through(rig.now)
+    expect rig.hatchery.problems() == [:no_flow(1)]
+  }
+
+  history += rig.through(3h + 1m + 6s)
+  expect rig.hatchery.problems() == []
+  expect history + rig.through(3h + 6m) == [
+    (0s, :start(0)),
+    (1h, :start(1)),
+    (1h + 30s, :stop(1)),
+    (1h + 30s, :call_keeper(:no_flow(1))),
+    (2h + 30s, :start(1)),
+    (2h + 1m, :stop(1)),
+    (3h + 1m, :start(1)),
+    (3h + 6m, :stop(1)),
+  ]
+}
+
+test "after an exercise the more worn pump stops, wherever the clock began" {
+  origin = each(0h, 500h, -500h)
+  var rig = healthy([pump(), pump()])
+  rig.now = origin
+  expect rig.through(origin + 2h)
+    == [(origin, :start(0)), (origin + 1h, :start(1)), (origin + 1h + 5m, :stop(0))]
+}
+
+test "the machine that has stood longest goes first, in whichever tank it is" {
+  found_running = MachineSetup { ..aerator(), is_running: true }
+  machines = [found_running, pump(), pump(100h), pump(0h, [1]), pump(100h, [1])]
+  var rig = healthy(machines, [tank(), tank()])
+  expect rig.through(1h + 15m + 2s) == [
+    (0s, :start(1)),
+    (0s, :start(3)),
+    (5m, :stop(0)),
+    (1h, :start(2)),
+    (1h + 5m, :stop(2)),
+    (1h + 5m + 1s, :start(4)),
+    (1h + 10m + 1s, :stop(4)),
+    (1h + 10m + 2s, :start(0)),
+    (1h + 15m + 2s, :stop(0)),
+  ]
+}
+
+test "an exercise waits for the test of a machine that was given back" {
+  var rig = healthy([pump(), pump(100h), pump(200h)])
+  expect rig.until(10m) == [(0s, :start(0))]
+  rig.hatchery.ask_for(2)
+  expect rig.until(58m) == [(10m, :release(2))]
+  rig.hatchery.give_back(2)
+  expect rig.through(1h + 8m + 1s)
+    == [(58m, :start(2)), (1h + 3m, :stop(2)), (1h + 3m + 1s, :start(1)), (1h + 8m + 1s, :stop(1))]
+}
+
+test "a pump that's being exercised counts toward the duty, and is swapped only afterward" {
+  var rig = healthy([pump(), pump(200h), pump(100h)])
+  expect rig.until(1h + 2m) == [(0s, :start(0)), (1h, :start(1))]
+  rig.hatchery.report_fault(0)
+  expect rig.until(1h + 3m) == [(1h + 2m, :stop(0)), (1h + 2m, :call_keeper(:fault(0)))]
+  rig.hatchery.acknowledge(:fault(0))
+  expect rig.through(1h + 5m) == [(1h + 5m, :start(2))]
+  expect rig.hatchery.service_state(2) == :in_service
+  expect rig.through(1h + 30m) == [(1h + 5m + 6s, :stop(1))]
+}
+
+// Pump 1 is on duty, and aerator 2 is idle. Pump 0 has just tripped `count` times, a second apart.
+fn after_trips(count: Int) -> Rig {
+  var rig = healthy([pump(100h), pump(), aerator()])
+  rig.hatchery.report_fault(1)
+  for trip in 1..=count {
+    expect rig.run_until(rig.now + 1s).any(((_, told)) => told == :start(0))
+    if trip == count { rig.hatchery.clear_fault(1) }
+    rig.hatchery.report_fault(0)
+    rig.hatchery.clear_fault(0)
+    _ = rig.through(rig.now)
+  }
+
+  rig
+}
+
+test "a machine that keeps tripping isn't exercised until it's mended, and holds up no other" {
+  var rig = after_trips(3)
+  expect rig.run_until(3h)
+    == [(1h, :start(2)), (1h + 5m, :stop(2)), (2h + 5m, :start(2)), (2h + 10m, :stop(2))]
+
+  rig.hatchery.report_mended(0)
+  expect rig.through(3h + 5m) == [(3h, :start(0)), (3h + 5m, :stop(0))]
+}
+
+test "an exercise leaves the count of trips standing, and a fault during it adds one" {
+  var rig = after_trips(2)
+  expect rig.until(1h + 6m) == [(1h, :start(2)), (1h + 5m, :stop(2)), (1h + 5m + 1s, :start(0))]
+  rig.hatchery.report_fault(0)
+  expect rig.through(1h + 6m) == [
+    (1h + 6m, :stop(0)),
+    (1h + 6m, :call_keeper(:fault(0))),
+    (1h + 6m, :call_keeper(:keeps_tripping(0))),
+  ]
+
+  expect rig.hatchery.service_state(0) == :in_service
+}
+
+test "a machine with a fault is passed over, and exercised as soon as that's cleared" {
+  var rig = healthy([pump(), pump(100h), aerator()])
+  rig.hatchery.report_fault(1)
+  expect rig.run_until(90m) == [(0s, :start(0)), (1h, :start(2)), (1h + 5m, :stop(2))]
+  rig.hatchery.clear_fault(1)
+  expect rig.until(2h) == [(90m, :start(1)), (95m, :stop(1))]
+}
+
+test "a machine that's asked for or out is passed over" {
+  var rig = healthy([pump(), pump(100h), aerator()])
+  _ = rig.until(each(10m, 1h))
+  rig.hatchery.ask_for(1)
+  expect rig.run_until(2h) == [(1h, :start(2)), (1h + 5m, :stop(2))]
+}
