@@ -166,3 +166,51 @@ test "a machine that's asked for or out is passed over" {
   rig.hatchery.ask_for(1)
   expect rig.run_until(2h) == [(1h, :start(2)), (1h + 5m, :stop(2))]
 }
+
+test "a machine that's given back never waits for an exercise, and one step may begin both" {
+  back = each(1h, 1h + 2m)
+  var rig = healthy([pump(), pump(100h), pump(200h)])
+  rig.hatchery.ask_for(1)
+  _ = rig.until(1h)
+  earlier = rig.until(back)
+  rig.hatchery.give_back(1)
+  expect Set.of(earlier + rig.until(2h))
+    == Set.of([(1h, :start(2)), (1h + 5m, :stop(2)), (back, :start(1)), (back + 5m, :stop(1))])
+}
+
+test "a machine whose test is waiting for its fault to clear holds up no exercise" {
+  var rig = healthy([pump(), pump(100h), aerator()])
+  rig.hatchery.ask_for(1)
+  _ = rig.until(10m)
+  rig.hatchery.report_fault(1)
+  rig.hatchery.give_back(1)
+  expect rig.run_until(2h) == [(1h, :start(2)), (1h + 5m, :stop(2))]
+  expect rig.hatchery.service_state(1) == :on_test
+}
+
+test "a pump that's asked for runs until the exercise of its replacement has ended" {
+  var rig = healthy([pump(), pump(100h)])
+  _ = rig.until(1h + 1m)
+  rig.hatchery.ask_for(0)
+  expect rig.until(2h) == [(1h + 5m, :stop(0)), (1h + 5m, :release(0))]
+}
+
+test "a pump that's asked for can't be spared again once a last resort has failed its exercise" {
+  var rig = healthy([pump(), pump(100h)])
+  rig.flows[1] = 0
+  _ = rig.until(90m)
+  rig.hatchery.ask_for(0)
+  _ = rig.through(90m)
+  for problem in rig.hatchery.problems() { rig.hatchery.acknowledge(problem) }
+  expect rig.through(2h + 5m)
+    == [(2h + 30s, :start(1)), (2h + 1m, :stop(1)), (2h + 1m, :call_keeper(:cannot_be_spared(0)))]
+}
+
+test "a clock that's set back adds no idle time, and a jump forward begins one exercise" {
+  var rig = healthy([pump(), pump(100h), aerator()])
+  _ = rig.until(30m)
+  rig.now = -10h
+  expect rig.until(-10h + 30m) == []
+  rig.now = 1000h
+  expect rig.through(1000h) == [(1000h, :start(1))]
+}

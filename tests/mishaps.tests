@@ -187,21 +187,22 @@ fn give_back(edit rig: Rig, edit referee: Referee, id: Int) {
   referee.see_giving_back(id)
 }
 
+fn ask_or_give_back(edit rig: Rig, edit referee: Referee, edit rng: random.Rng) {
+  id = rng.below(referee.machines.size)
+  if rng.below(3) == 0 {
+    ask_for(edit rig, edit referee, id)
+  } else {
+    give_back(edit rig, edit referee, id)
+  }
+}
+
 test "the rules hold while machines are asked for and given back, through any mishaps" (seed: Int) {
   var rng = random.new(seed)
   (tanks, machines) = random_hatchery(edit rng)
   var rig = Rig(tanks, machines, brisk), referee = Referee(tanks, machines, brisk)
   (patience, calm) = (2 + rng.below(8), 2 + rng.below(30))
   for _ in 0..200 {
-    while rng.below(patience) == 0 {
-      id = rng.below(machines.size)
-      if rng.below(3) == 0 {
-        ask_for(edit rig, edit referee, id)
-      } else {
-        give_back(edit rig, edit referee, id)
-      }
-    }
-
+    while rng.below(patience) == 0 { ask_or_give_back(edit rig, edit referee, edit rng) }
     while rng.below(calm) == 0 { cause_mishap(edit rig, edit referee, edit rng) }
     read_sensors(edit rig, edit referee)
     take_step(edit rig, edit referee, random_tick(edit rng))
@@ -305,6 +306,56 @@ test "machines that trip now and then lose their turns, and win them back" (seed
       read_sensors(edit rig, edit referee)
       take_step(edit rig, edit referee, 1s)
     }
+  }
+}
+
+// The idle time may be shorter than a rest, or than a test run.
+fn with_exercise(edit rng: random.Rng) -> Timing {
+  Timing { ..brisk, idle_before_exercise: 1s + rng.below(40) * 1s }
+}
+
+test "the rules hold while machines are exercised, through services, trips and mishaps" (
+  seed: Int,
+) {
+  var rng = random.new(seed)
+  (tanks, machines) = random_hatchery(edit rng)
+  timing = with_exercise(edit rng)
+  var rig = Rig(tanks, machines, timing), referee = Referee(tanks, machines, timing)
+  ailments = machines.map(machine => if rng.below(2) == 0 {
+    random_ailment(machine.kind, edit rng)
+  } else {
+    :sound
+  })
+
+  (patience, calm) = (2 + rng.below(30), 2 + rng.below(30))
+  for _ in 0..250 {
+    for id, ailment in ailments { show_ailment(edit rig, edit referee, id, ailment) }
+    while rng.below(patience) == 0 { ask_or_give_back(edit rig, edit referee, edit rng) }
+    while rng.below(calm) == 0 { cause_mishap(edit rig, edit referee, edit rng) }
+    read_sensors(edit rig, edit referee)
+    take_step(edit rig, edit referee, random_tick(edit rng))
+  }
+}
+
+test "however worn it is, no machine is left standing, even one with no flow" (seed: Int) {
+  var rng = random.new(seed)
+  (tanks, machines) = random_hatchery(edit rng)
+  timing = Timing { ..with_exercise(edit rng), swap_lead: 1h }
+  var rig = Rig(tanks, machines, timing)
+  for edit flow in rig.flows {
+    if flow is not none and rng.below(4) == 0 { flow = 0 }
+  }
+
+  // At worst, it waits for each of the others to be exercised once.
+  longest = timing.idle_before_exercise + (machines.size - 1) * (timing.min_run + 1s)
+  var idle_since = machines.map(machine => if machine.is_running { none } else { some(0s) })
+  while rig.now < 10m {
+    for (at, told) in rig.run_until(rig.now + 1s) {
+      if told is :start(id) { idle_since[id] = none }
+      if told is :stop(id) { idle_since[id] = at }
+    }
+
+    expect idle_since.all(since => rig.now - (since else rig.now) <= longest)
   }
 }
 

@@ -31,7 +31,7 @@ pub data SeenMachine {
   // The keeper has asked for it, and hasn't given it back.
   is_asked_for: Bool = false,
   released_at: Duration? = none,
-  // It's on its test run, or waiting for it.
+  // It's on its test run, or has been given back and is waiting for it.
   is_on_test: Bool = false,
 }
 
@@ -138,6 +138,7 @@ pub fn Referee.wait(edit self, tick: Duration) {
 // Carries out one step's instructions, and checks every rule.
 pub fn Referee.judge(edit self, instructions: [Instruction]) {
   @date_readings()
+  if @next_exercise() is some(id) { @machines[id].is_on_test = true }
   should_feed = @tanks.map(tank => some(@should_feed(tank)))
   for id in 0..@machines.size {
     if @machines[id].is_on and @now - @machines[id].switched_at >= @timing.trip_free_run {
@@ -186,6 +187,21 @@ pub fn Referee.judge(edit self, instructions: [Instruction]) {
     machine.was_proved_last_step = is_proved
     machine.was_proved_since_start = machine.is_on and (is_proved or machine.was_proved_since_start)
   }
+}
+
+// The machine whose exercise this step has to begin, if there is one.
+fn Referee.next_exercise(self) -> Int? {
+  if @machines.any(machine => machine.is_on and machine.is_on_test) { return none }
+
+  var due = List<(Duration, Int)>()
+  for id, machine in @machines {
+    if not machine.is_standby() or machine.keeps_tripping() or machine.is_on_test { continue }
+    idle_since = max(machine.switched_at, 0s)
+    if @now - idle_since >= @timing.idle_before_exercise { due.push((idle_since, id)) }
+  }
+
+  (_, first) = try due.min()
+  first
 }
 
 // By then, each tank's oxygen is known, the test runs have begun, and the machines that were asked
