@@ -1,6 +1,6 @@
-// Runs a far larger hatchery than a daemon is likely to have through a site-wide scare, and then a
-// request for every machine, and prints how long the steps take. The tanks stand in rows, and
-// each row shares its pumps.
+// Runs a far larger hatchery than a daemon is likely to have through a site-wide scare, a request
+// for every machine, and a jump of a week that leaves every standby due an exercise. It prints how
+// long the steps take. The tanks stand in rows, and each row shares its pumps.
 #include <stdio.h>
 #include <stdlib.h>
 #include <time.h>
@@ -8,8 +8,10 @@
 #include "pumps.h"
 
 enum { ROWS = 50, ROW_TANKS = 4, ROW_PUMPS = 4, TANK_AERATORS = 2 };
-enum { ASKING = 400, GIVING_BACK = 450, STEPS = 550 };
+enum { ASKING = 400, GIVING_BACK = 450, WEEK_LATER = 550, STEPS = 750 };
 enum { TANKS = ROWS * ROW_TANKS, PUMPS = ROWS * ROW_PUMPS, MACHINES = PUMPS + TANKS * TANK_AERATORS };
+
+static const pumps_Duration WEEK = (pumps_Duration)7 * 24 * 3600 * 1000000;
 
 static pumps_TankSetup tanks[TANKS];
 static pumps_MachineSetup machines[MACHINES];
@@ -37,11 +39,12 @@ static void describe_hatchery(void) {
 int main(void) {
   describe_hatchery();
   pumps_Timing timing = pumps_default_timing();
+  timing.swap_lead = 2 * WEEK;  // Or the jump would have every standby swapped in, and none left to exercise.
   pumps_HatcheryOrBadSetup made =
     pumps_Hatchery_new((pumps_TankSetupSlice){tanks, TANKS}, (pumps_MachineSetupSlice){machines, MACHINES}, &timing);
   if (made.kind != pumps_HatcheryOrBadSetup_ok) return EXIT_FAILURE;
 
-  int running = 0, most_running = 0, released = 0;
+  int running = 0, most_running = 0, released = 0, exercised = 0;
   clock_t total = 0, slowest = 0;
   for (int step = 0; step < STEPS; step++) {
     for (int id = 0; id < TANKS; id++) pumps_Hatchery_report_oxygen(&made.ok, id, step == 100 ? 400 : 900);
@@ -51,14 +54,19 @@ int main(void) {
       if (step == GIVING_BACK) pumps_Hatchery_give_back(&made.ok, id);
     }
 
+    pumps_Duration now = (pumps_Duration)step * 5000000 + (step >= WEEK_LATER ? WEEK : 0);
     clock_t began = clock();
-    pumps_InstructionList told = pumps_Hatchery_step(&made.ok, (pumps_Duration)step * 5000000);
+    pumps_InstructionList told = pumps_Hatchery_step(&made.ok, now);
     clock_t took = clock() - began;
     total += took;
     if (took > slowest) slowest = took;
 
     for (size_t i = 0; i < told.size; i++) {
-      running += (told.data[i].kind == pumps_Instruction_start) - (told.data[i].kind == pumps_Instruction_stop);
+      if (step < WEEK_LATER) {
+        running += (told.data[i].kind == pumps_Instruction_start) - (told.data[i].kind == pumps_Instruction_stop);
+      } else if (told.data[i].kind == pumps_Instruction_start) {
+        exercised += pumps_Hatchery_service_state(&made.ok, told.data[i].start).value == pumps_ServiceState_on_test;
+      }
       released += told.data[i].kind == pumps_Instruction_release;
     }
     if (step < ASKING && running > most_running) most_running = running;
@@ -70,6 +78,8 @@ int main(void) {
          1000.0 * total / STEPS / CLOCKS_PER_SEC, 1000.0 * slowest / CLOCKS_PER_SEC);
   printf("%d machines ran during the scare, and %d afterward\n", most_running, running);
   printf("%d machines could be released at once\n", released);
+  printf("%d machines were exercised\n", exercised);
   if (released != MACHINES - (ROWS * 2 + TANKS)) return EXIT_FAILURE;
+  if (exercised != 4) return EXIT_FAILURE;  // One begins at every 61st step.
   return most_running == ROWS * 3 + TANKS * TANK_AERATORS && running == ROWS * 2 + TANKS ? EXIT_SUCCESS : EXIT_FAILURE;
 }
