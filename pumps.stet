@@ -106,6 +106,8 @@ pub type Hatchery {
         == (old @machines).map(
           machine => (machine.running_time, machine.since_switch, machine.out_for)
         )
+      and @machines.map(machine => machine.idle_for)
+        == (old @machines).map(machine => machine.idle_for)
   }
   // Between steps, each thing that the library knows is changed only by the call that reports it.
   claim every method except [step, report_oxygen] { identical(@tanks, old @tanks) }
@@ -156,6 +158,7 @@ export fn Hatchery.new(
           and machine.running_time == machines[id].running_time
           and machine.phase is :idle | :proving
           and machine.since_switch == (if machine.is_running() { 0s } else { timing.rest })
+          and machine.idle_for == 0s
           and machine.fault is :clear
           and not machine.is_suspect
           and not machine.has_tripped
@@ -435,6 +438,7 @@ export fn Hatchery.step(edit self, now: Duration) -> List<Instruction> {
   }
 
   // A test run begins at the first step with no fault. Only `min_run`, a stop or a release ends it.
+  // A step puts a machine on test just when its exercise is next.
   claim every machine in @machines {
     if machine.is_on_test and machine.fault is :clear { machine.is_running() }
   }
@@ -443,7 +447,30 @@ export fn Hatchery.step(edit self, now: Duration) -> List<Instruction> {
     was = before.machines[id]
     has_ended =
       was.is_running() and (not machine.is_running() or machine.since_switch >= @timing.min_run)
-    machine.is_on_test == (was.is_on_test and not has_ended and not result.has(:release(id)))
+    machine.is_on_test
+      == ((was.is_on_test and not has_ended and not result.has(:release(id)))
+        or rules.is_next_exercise(id, before.machines, passed, @timing))
+  }
+
+  // No machine is exercised before it has stood for the whole time. Nor are two at once: as one
+  // begins, any other that's on test was given back, and hadn't started before this step.
+  claim every id, machine in @machines {
+    was = before.machines[id]
+    if machine.is_on_test and not was.is_on_test {
+      result.has(:start(id))
+        and was.idle_for + passed >= @timing.idle_before_exercise
+        and every other_id, other in @machines {
+          earlier = before.machines[other_id]
+          other_id == id or not other.is_on_test or (earlier.is_on_test and earlier.phase is :idle)
+        }
+    }
+  }
+
+  // Idle time is counted from the last step that found a machine running, which is the one that
+  // stopped it.
+  claim every id, machine in @machines {
+    was = before.machines[id]
+    machine.idle_for == if was.is_running() { 0s } else { was.idle_for + passed }
   }
 
   // No machine is stopped while a tank depends on it, unless it has a fault. Asking for it makes no
@@ -753,7 +780,6 @@ export fn Hatchery.step(edit self, now: Duration) -> List<Instruction> {
   @last_step = now
 
   was_running = @machines.map(machine => machine.is_running())
-  was_testing = @machines.any(machine => machine.is_running_test())
   old_oxygen = @tanks.map(tank => tank.oxygen)
   for edit tank in @tanks { tank.advance(elapsed, @timing) }
 
@@ -767,40 +793,9 @@ export fn Hatchery.step(edit self, now: Duration) -> List<Instruction> {
           or (was.has_read_low and tank.oxygen is :low))
   }
 
-  for edit machine in @machines { machine.advance(elapsed, @timing) }
+  advance_machines(edit @machines, elapsed, @timing)
   spec advanced = @machines
 
-  // What each machine was like when the rota saw it. This saves the prover a long search.
-  prove every id, machine in advanced {
-    was = before.machines[id]
-    machine.setup == was.setup
-      and machine.running_time == was.running_time + (if was.is_running() { passed } else { 0s })
-      and machine.is_running() == (was.is_running() and was.fault is :clear)
-      and machine.fault
-        == (if was.fault is :clearing and not was.is_running() { :clear } else { was.fault })
-      and machine.since_switch
-        == (if machine.is_running() == was.is_running() { was.since_switch + passed } else { 0s })
-      and machine.has_tripped
-        == ((was.is_running() and not machine.is_running())
-          or (was.has_tripped and machine.phase is not :working))
-      and machine.trips == was.trips_after(passed, @timing)
-      and machine.custody == was.custody
-      and machine.out_for == (if was.custody is :out { was.out_for + passed } else { was.out_for })
-      and machine.is_on_test
-        == (was.is_on_test
-          and (was.phase is :idle
-            or (machine.is_running() and machine.since_switch < @timing.min_run)))
-      and if machine.is_running() {
-        machine.meter.follows(was.meter, passed)
-          and machine.phase == was.earned_phase(machine.meter, passed, @timing)
-          and machine.is_suspect
-            == (machine.phase is :failing or (machine.phase is :proving and was.is_suspect))
-      } else {
-        machine.is_suspect == was.is_suspect
-      }
-  }
-
-  if not was_testing { rota.choose_exercise(edit @machines, @timing) }
   rota.update(edit @machines, @tanks, @timing)
   spec switched = @machines
   releases = release_stopped(edit @machines)
@@ -810,7 +805,8 @@ export fn Hatchery.step(edit self, now: Duration) -> List<Instruction> {
     was = switched[id]
     (machine.setup, machine.phase, machine.meter, machine.fault)
         == (was.setup, was.phase, was.meter, was.fault)
-      and (machine.running_time, machine.since_switch) == (was.running_time, was.since_switch)
+      and (machine.running_time, machine.since_switch, machine.idle_for)
+        == (was.running_time, was.since_switch, was.idle_for)
       and (machine.is_suspect, machine.has_tripped, machine.trips)
         == (was.is_suspect, was.has_tripped, was.trips)
   }
@@ -876,6 +872,71 @@ export fn Hatchery.step(edit self, now: Duration) -> List<Instruction> {
     + releases
     + feeding_changes(old_oxygen, @tanks)
     + calls.map(problem => Instruction.call_keeper(problem))
+}
+
+// Brings the machines up to date for the rota, which includes putting the next exercise on test.
+fn advance_machines(edit machines: [Machine], elapsed: Duration, timing: Timing) {
+  proved require elapsed >= 0s
+  proved require every machine in machines {
+    if machine.setup.kind is :aerator { machine.is_judged_by_time(timing) }
+  }
+
+  claim machines.size == old machines.size
+  claim every machine in machines {
+    if machine.setup.kind is :aerator { machine.is_judged_by_time(timing) }
+  }
+
+  claim every id, machine in machines {
+    was = (old machines)[id]
+    machine.setup == was.setup
+      and machine.meter.patience == was.meter.patience
+      and machine.running_time == was.running_time + (if was.is_running() { elapsed } else { 0s })
+      and machine.is_running() == (was.is_running() and was.fault is :clear)
+      and machine.fault
+        == (if was.fault is :clearing and not was.is_running() { :clear } else { was.fault })
+      and machine.since_switch
+        == (if machine.is_running() == was.is_running() { was.since_switch + elapsed } else { 0s })
+      and machine.idle_for == (if was.is_running() { 0s } else { was.idle_for + elapsed })
+      and machine.has_tripped
+        == ((was.is_running() and not machine.is_running())
+          or (was.has_tripped and machine.phase is not :working))
+      and machine.trips == was.trips_after(elapsed, timing)
+      and machine.custody == was.custody
+      and machine.out_for == (if was.custody is :out { was.out_for + elapsed } else { was.out_for })
+      and if machine.is_running() {
+        machine.meter.follows(was.meter, elapsed)
+          and machine.phase == was.earned_phase(machine.meter, elapsed, timing)
+          and machine.is_suspect
+            == (machine.phase is :failing or (machine.phase is :proving and was.is_suspect))
+      } else {
+        machine.meter == was.meter and machine.is_suspect == was.is_suspect
+      }
+  }
+
+  claim every id, machine in machines {
+    was = (old machines)[id]
+    is_unfinished =
+      was.phase is :idle or (machine.is_running() and machine.since_switch < timing.min_run)
+    machine.is_on_test
+      == ((was.is_on_test and is_unfinished)
+        or rules.is_next_exercise(id, old machines, elapsed, timing))
+  }
+
+  was_testing = machines.any(machine => machine.is_running_test())
+  for edit machine in machines { machine.advance(elapsed, timing) }
+
+  prove every id, machine in machines {
+    was = (old machines)[id]
+    rules.is_due_exercise(machine, timing) == rules.will_be_due_exercise(was, elapsed, timing)
+      and (was.phase is not :idle or machine.idle_for == was.idle_for + elapsed)
+  }
+
+  prove every id in 0..machines.size {
+    (not was_testing and rules.is_longest_idle(id, machines, timing))
+      == rules.is_next_exercise(id, old machines, elapsed, timing)
+  }
+
+  rota.choose_exercise(edit machines, was_testing, timing)
 }
 
 // Lists the starts before the stops, so that a tank's water is interrupted as little as it can be.

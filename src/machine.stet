@@ -152,7 +152,11 @@ pub fn Machine.give_back(edit self) {
   @custody = :in_rota
 }
 
-// Has it get a test run, as if it had been given back, but with no mend.
+pub spec fn Machine.is_put_on_test(self, before: Machine) -> Bool {
+  identical(self, Machine { ..before, is_on_test: true })
+}
+
+// Gives it the test run that follows a giving back, but no mend.
 pub fn Machine.put_on_test(edit self) {
   proved require @custody is :in_rota and not @keeps_tripping()
 
@@ -200,6 +204,8 @@ pub fn Machine.advance(edit self, elapsed: Duration, timing: Timing) {
 
   claim @since_switch
     == if @is_running() == (old self).is_running() { old @since_switch + elapsed } else { 0s }
+
+  claim @idle_for == if (old self).is_running() { 0s } else { old @idle_for + elapsed }
 
   claim if @is_running() {
     @meter.follows(old @meter, elapsed)

@@ -242,16 +242,38 @@ fn start_standby(edit machines: [Machine], tank: TankId, kind: Kind, timing: Tim
   true
 }
 
-// Of the machines that are due an exercise, puts the one that has stood longest on test, for
-// `update` to start. A tie goes to the one that's listed first.
-pub fn choose_exercise(edit machines: [Machine], timing: Timing) {
+// Of the machines that are due an exercise, finds the one that has stood longest. A tie goes to the
+// one that's listed first.
+fn longest_idle(machines: [Machine], timing: Timing) -> MachineId? {
+  claim if result is some(id) {
+    rules.is_longest_idle(id, machines, timing)
+  } else {
+    every machine in machines { not rules.is_due_exercise(machine, timing) }
+  }
+
   var longest: MachineId? = none
   for id, machine in machines {
     if longest is some(rival) and machine.idle_for <= machines[rival].idle_for { continue }
     if machine.is_due_exercise(timing) { longest = id }
   }
 
-  if longest is some(id) { machines[id].put_on_test() }
+  longest
+}
+
+// Puts a machine that's due an exercise on test, for `update` to start, unless the last step left a
+// test run going.
+pub fn choose_exercise(edit machines: [Machine], was_testing: Bool, timing: Timing) {
+  claim machines.size == old machines.size
+  claim every id, was in old machines {
+    if not was_testing and rules.is_longest_idle(id, old machines, timing) {
+      machines[id].is_put_on_test(was)
+    } else {
+      identical(machines[id], was)
+    }
+  }
+
+  if was_testing { return }
+  if longest_idle(machines, timing) is some(id) { machines[id].put_on_test() }
 }
 
 // Starts each machine that has been given back or chosen for an exercise, once it has no fault.

@@ -120,6 +120,7 @@ pub spec fn changes_only<T: Exact>(named: Int, before: [T], after: [T]) -> Bool 
 pub spec fn is_same_machine(before: Machine, after: Machine) -> Bool {
   after.setup == before.setup
     and after.running_time == before.running_time
+    and after.idle_for == before.idle_for
     and after.meter.patience == before.meter.patience
     and (before.phase is :idle or after.meter == before.meter)
     and after.fault == before.fault
@@ -390,6 +391,53 @@ pub spec fn was_replacement(
       and has_leaver(after, id, kind)
       and not suffices(still_dependable(before, after, id, kind) - 1, tank, kind)
   }
+}
+
+pub spec fn is_due_exercise(machine: Machine, timing: Timing) -> Bool {
+  is_available(machine)
+    and machine.idle_for >= timing.idle_before_exercise
+    and not (keeps_tripping(machine) or machine.is_on_test)
+}
+
+// Of the machines that are due an exercise, it's the first that has stood longest.
+pub spec fn is_longest_idle(id: Int, machines: [Machine], timing: Timing) -> Bool {
+  0 <= id < machines.size
+    and is_due_exercise(machines[id], timing)
+    and every other_id, other in machines {
+      if is_due_exercise(other, timing) {
+        machines[id].idle_for > other.idle_for
+          or (machines[id].idle_for == other.idle_for and id <= other_id)
+      }
+    }
+}
+
+// At a step that's `passed` later, it will have stood for the whole time, with nothing to keep it
+// off.
+pub spec fn will_be_due_exercise(machine: Machine, passed: Duration, timing: Timing) -> Bool {
+  machine.phase is :idle
+    and machine.idle_for + passed >= timing.idle_before_exercise
+    and machine.fault is not :reported
+    and machine.custody is :in_rota
+    and not (keeps_tripping(machine) or machine.is_on_test)
+}
+
+// No test run is going, and of the machines that will be due, this is the first that has stood
+// longest.
+pub spec fn is_next_exercise(
+  id: Int,
+  machines: [Machine],
+  passed: Duration,
+  timing: Timing,
+) -> Bool {
+  0 <= id < machines.size
+    and will_be_due_exercise(machines[id], passed, timing)
+    and every other in machines { other.phase is :idle or not other.is_on_test }
+    and every other_id, other in machines {
+      if will_be_due_exercise(other, passed, timing) {
+        (stood, other_stood) = (machines[id].idle_for + passed, other.idle_for + passed)
+        stood > other_stood or (stood == other_stood and id <= other_id)
+      }
+    }
 }
 
 // A step has taken in its reports and the time, so a failing pump is suspect even if it was just
