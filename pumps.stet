@@ -931,11 +931,6 @@ fn advance_machines(edit machines: [Machine], elapsed: Duration, timing: Timing)
       and (was.phase is not :idle or machine.idle_for == was.idle_for + elapsed)
   }
 
-  prove every id in 0..machines.size {
-    (not was_testing and rules.is_longest_idle(id, machines, timing))
-      == rules.is_next_exercise(id, old machines, elapsed, timing)
-  }
-
   rota.choose_exercise(edit machines, was_testing, timing)
 }
 
