@@ -1,8 +1,8 @@
 # Hatchery pump rotation
 A library for a trout hatchery's C monitoring daemon. It chooses which pumps and aerators run, shares
 their wear evenly, checks that a started pump delivers, brings in standbys when flow or oxygen falls,
-pauses feeding where oxygen is low, hands machines over for service, and says when to call the keeper.
-The daemon keeps the sensors, the relays and the clock.
+pauses feeding where oxygen is low, hands machines over for service, exercises those that stand idle, and
+says when to call the keeper. The daemon keeps the sensors, the relays and the clock.
 
 ## Try it
 ```sh
@@ -59,6 +59,16 @@ The default times are in [src/timing.stet](src/timing.stet), and the finer rules
 
 `service_state` reads `in_service`, `asked_for`, `out` or `on_test`, which includes waiting for the test.
 
+## Exercising idle machines
+A machine that has stood for seven days (`idle_before_exercise`) is started for a test run, so that its motor
+doesn't seize. They go one at a time across the hatchery, and the one that has stood longest goes first. A
+machine reads as `on_test` during its exercise, but not while it waits its turn.
+
+An exercise is no mend: a pump's lack of flow stays listed until it proves its flow. A machine isn't exercised
+while it has a fault, keeps tripping, or is asked for or out.
+
+**A restart begins each machine's seven days afresh,** so a daemon that restarts more often exercises nothing.
+
 ## What's proved
 These hold for every step, whatever was reported.
 
@@ -99,6 +109,16 @@ These hold for every step, whatever was reported.
 - Giving back a machine that's out mends it, and the first step at which it has no fault starts it. Its
   test ends just when it has run for `min_run`, is stopped or is released again.
 
+**Exercise**
+- No machine is exercised before it has stood for the whole time, counted from its last stop, or from the
+  first step if it hasn't run since.
+- No two are exercised at once: a step begins one at most, and none if the step before left a test run going.
+- Any other step begins one if a machine is due, and picks the one that has stood longest, or in a tie the
+  one that's listed first. It passes over just those that have a fault, keep tripping, are asked for or out,
+  or have been given back for a test of their own.
+- An exercise is a test run, so it ends in the same ways, and no other machine is stopped on its account.
+  Beginning one clears no lack of flow, acknowledgement of that, or count of trips.
+
 **The fish and the keeper**
 - A low oxygen reading or a silent sensor pauses that tank's feeding, and nothing else does. Feeding
   resumes when readings have stayed at `recovered_oxygen` for the whole recovery time, and no sooner.
@@ -137,8 +157,9 @@ one fails `stet prove`. They don't cover a plain function in pumps.stet that edi
 there is none. The header from `stet build`, which proves nothing, lists every claim as not proved.
 
 ## What's only tested
-- That swaps come to an end, that a hatchery with nothing wrong settles down, and that wear evens out.
-  That last is tested only among machines that serve the same tanks.
+- That swaps come to an end, that a hatchery with nothing wrong settles down until an exercise is due, and
+  that wear evens out. That last is tested only among machines that serve the same tanks.
+- That a machine that's due an exercise gets its turn, after at most one for each of the others.
 - That a tank soon gets its sound machines, when others fail each time they're started.
 - That a request ends in a release or a problem, and that the other machines run on while it's being met.
 - That machines that are asked for stop first, in the order they're listed, and then the most worn spare.
@@ -149,8 +170,8 @@ there is none. The header from `stet build`, which proves nothing, lists every c
 Besides the examples, random hatcheries are run through random mishaps: lasting and stray readings,
 error codes, faults, repeated trips, repairs, services, acknowledgements, and a clock that stalls or jumps
 either way. A referee that sees only what a daemon sees checks each start and stop, and expects exactly the
-right releases, feeding and calls. With 200 tanks and 600 machines, through a scare across the whole site
-and a request for every machine, a step took 2 to 4 ms, and the slowest 150 to 320 ms.
+right exercises, releases, feeding and calls. With 200 tanks and 600 machines, through a scare across the
+whole site, a request for every machine and a week's jump, a step took 2 to 4 ms, and the slowest 150 to 320 ms.
 
 ## Limits
 - It assumes that the daemon obeys it.
@@ -161,6 +182,7 @@ and a request for every machine, a step took 2 to 4 ms, and the slowest 150 to 3
   machine's count of trips too, and any test run. A machine that's asked for again is released again, and
   its eight hours begin afresh.
 - A machine that's asked for or out is never started, even if its tank is left with no water.
+- A machine that keeps tripping isn't exercised until it's reported mended, so it may seize meanwhile.
 - A late step counts against a pump that's proving. If the daemon stalls for the proving time as a swap
   begins, a good replacement is stopped, and the keeper is told that it has no flow.
 - While the daemon's clock is frozen, no sensor goes silent and no reminder comes. The daemon needs a
