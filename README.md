@@ -70,7 +70,11 @@ while it has a fault, keeps tripping, or is asked for or out.
 **A restart begins each machine's seven days afresh,** so a daemon that restarts more often exercises nothing.
 
 ## What's proved
-These hold for every step, whatever was reported.
+These hold for every step, whatever was reported, but not across a restart. They use three terms:
+- A machine is *sound* unless it has a fault, has lost its flow or keeps tripping.
+- It *keeps tripping* once a fault has stopped it three times, until it's reported mended or has run for
+  `trip_free_run` without a break.
+- A standby is a *last resort* if it has lost its flow, keeps tripping, or hasn't rested since a fault stopped it.
 
 **The machines**
 - A machine with no fault is stopped only if each of its tanks has its full duty in other working machines
@@ -83,22 +87,21 @@ These hold for every step, whatever was reported.
   tripped last time. With low oxygen, a tank wants one more pump and every aerator.
 - A machine with a reported fault is stopped, even if the fault has cleared by then, and stays off until
   the fault is cleared.
-- A machine is started only for a tank that would be short, a swap, a replacement or its test run. A swap
-  takes a rested, sound machine that's `swap_lead` behind one that was running in one of its tanks. A
-  standby isn't sound if it has lost its flow or keeps tripping. A replacement is never a last resort, and
-  is for a tank that has a running machine asked for, and none to spare among those that were already
-  running and count toward its duty.
-- A machine keeps tripping once a fault has stopped it three times, until it's reported mended or has run
-  for `trip_free_run` without a break. It's never started for a swap, but only for a tank that would be
-  short even with all of its other standbys, leaving out those that keep tripping or failed last time.
-- A swap that's due is begun, in any tank. It waits for another step only if this one started or stopped
-  a machine of the same kind in one of the same tanks.
-- A machine is started only in its turn: in at least one of its tanks, no rested, sound machine of its
-  kind that has run less stays idle, unless it's asked for or out. A test run doesn't wait its turn. Running
-  time grows by just the time spent running.
-- A sound machine that isn't asked for runs for at least `min_run`. After that, it's stopped as soon as its
-  tanks can spare it, unless a more worn machine in one of them shares a tank with one that's still
-  proving, as in a swap, or a machine in one of them is asked for and is waiting for a replacement.
+- A machine is started only for a tank that would be short, a swap, a replacement or its test run. That no
+  more are started than are needed is only tested.
+- A swap takes a rested, sound machine that's `swap_lead` behind one that was running in one of its tanks.
+- A swap is due once a working machine has run for `min_run`, and every tank that depends on it has such a
+  standby. It's begun at once, unless that step started or stopped a machine of its kind in one of its tanks.
+- A replacement is never a last resort. It's for a tank that has a running machine asked for, and none to spare.
+- A machine that keeps tripping is started only for a tank that would be short even with all of its other
+  standbys, not counting those that keep tripping or failed last time.
+- The least worn starts first: no machine is started while its tank leaves idle a rested, sound one of its kind
+  that has run less, unless that one is asked for or out. For a shared machine, that's proved of just one of its
+  tanks. A test run doesn't wait its turn.
+- Running time grows by just the time spent running.
+- A sound machine that isn't asked for runs for at least `min_run`, and is then stopped as soon as its tanks can
+  spare it. It may run on while a machine in one of them is asked for and is waiting for a replacement, or while
+  a more worn one there shares a tank with one that's still proving, as in a swap.
 
 **Service**
 - A machine that's asked for is released once, by the first step that leaves it stopped. It's never started
@@ -113,9 +116,9 @@ These hold for every step, whatever was reported.
 - No machine is exercised before it has stood for the whole time, counted from its last stop, or from the
   first step if it hasn't run since.
 - No two are exercised at once: a step begins one at most, and none if the step before left a test run going.
-- Any other step begins one if a machine is due, and picks the one that has stood longest, or in a tie the
-  one that's listed first. It passes over just those that have a fault, keep tripping, are asked for or out,
-  or have been given back for a test of their own.
+- If the step before left no test run going and a machine is due, an exercise begins. The machine that has stood
+  longest goes, or in a tie the one that's listed first. A machine is passed over only if it has a fault, keeps
+  tripping, is asked for or out, or has been given back for a test of its own.
 - An exercise is a test run, so it ends in the same ways, and no other machine is stopped on its account.
   Beginning one clears no lack of flow, acknowledgement of that, or count of trips.
 
@@ -123,15 +126,20 @@ These hold for every step, whatever was reported.
 - A low oxygen reading or a silent sensor pauses that tank's feeding, and nothing else does. Feeding
   resumes when readings have stayed at `recovered_oxygen` for the whole recovery time, and no sooner.
 - The keeper is called about low oxygen, a silent sensor, a tank that's short of its duty, a pump with no
-  flow, a fault, and a machine that keeps tripping, can't be spared or has been left out, and again after
-  each `reminder` until they acknowledge that very problem.
-- A machine that's out has no problem of its own but `left_out`, which is timed from its release. A fault
-  that it still has when it's given back is a new problem.
-- They're called too if a silent sensor has come back, and its tank is still unfed after the longest that
-  a recovery takes. Apart from that wait, an unfed tank always has a problem listed.
-- An acknowledgement of low oxygen lapses, with a call, at the step whose reading is low and 1.00 mg/L or
-  more under the highest since, counting the last one before it. Acknowledging it twice changes nothing.
-- If the step after a mend finds that the pump has no flow, it calls the keeper, whatever they acknowledged.
+  flow, a fault, and a machine that keeps tripping, can't be spared or has been left out. A fault on an idle
+  machine is ignored if it has cleared by the next step.
+- Each call is repeated after every `reminder`, until they acknowledge that very problem. **An acknowledged
+  shortage isn't called again if it gets worse.**
+- A machine that's out has no problem of its own but `left_out`, which is timed from its release. So if a fault
+  stops a machine that's asked for, it's released, and **that fault isn't called.** A fault that it still has
+  when it's given back is a new problem.
+- The keeper is also called if a silent sensor has come back, and its tank is still unfed after the longest
+  that a recovery takes. Apart from that wait, an unfed tank always has a problem listed.
+- After they acknowledge low oxygen, they're called again if a reading is low and has fallen by 1.00 mg/L or
+  more. The fall is measured from the highest reading since they acknowledged it, or the last one before, if
+  that's higher. Acknowledging it twice changes nothing.
+- If the step after a mend finds that a running pump has no flow, it calls the keeper, whatever they
+  acknowledged. A stopped pump's mend is taken on trust until it's next started.
 - They're called about nothing else. Each problem rests on a reading, a silence, reported faults, a
   shortage or a request, and `problems` lists just those that are going on.
 
