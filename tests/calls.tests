@@ -75,7 +75,7 @@ test "acknowledging a silent sensor doesn't hush the low reading that it comes b
   var rig = Rig([tank()], [pump()])
   rig.oxygen[0] = none
   expect rig.calls_until(1m) == [(0s, :silent_oxygen_sensor(0))]
-  for problem in rig.hatchery.problems() { rig.hatchery.acknowledge(problem) }
+  rig.acknowledge_all()
   rig.oxygen[0] = 3.00
   expect rig.calls_until(2m) == [(1m, :low_oxygen(0))]
 }
@@ -231,4 +231,54 @@ test "a mend that didn't work doesn't wait for a reminder that's on its way" {
   rig.hatchery.report_mended(0)
   expect rig.calls_until(12m)
     == [(1m, :no_flow(0)), (10m + 30s, :short_of_pumps(0)), (11m, :no_flow(0))]
+}
+
+test "the keeper is called when a tank that they knew was short loses its last pump" {
+  var rig = Rig([tank(2)], [pump(), pump()])
+  _ = rig.until(10m)
+  rig.hatchery.ask_for(0)
+  _ = rig.until(20m)
+  rig.hatchery.report_fault(1)
+  _ = rig.until(21m)
+  expect rig.hatchery.problems() == [:short_of_pumps(0), :cannot_be_spared(0), :fault(1)]
+  rig.acknowledge_all()
+  expect rig.until(30m) == []
+  rig.hatchery.report_fault(0)
+  expect rig.through(40m) == [
+    (30m, :stop(0)),
+    (30m, :release(0)),
+    (30m, :call_keeper(:short_of_pumps(0))),
+    (40m, :call_keeper(:short_of_pumps(0))),
+  ]
+}
+
+test "a shortage is called each time it gets worse, even if it had eased, and not as it eases" {
+  var rig = Rig([tank(1, 3)], [pump(), aerator(), aerator(), aerator()])
+  var history = rig.until(10m)
+  rig.hatchery.report_fault(1)
+  history += rig.until(12m)
+  rig.hatchery.report_fault(2)
+  history += rig.until(13m)
+  rig.acknowledge_all()
+  history += rig.until(20m)
+  rig.hatchery.clear_fault(1)
+  expect rig.until(30m) == [(20m, :start(1))]
+  rig.hatchery.report_fault(3)
+  history += rig.until(31m)
+  rig.acknowledge_all()
+  history += rig.through(1h)
+  calls = history.filter(((_, told)) => told == :call_keeper(:short_of_aerators(0)))
+  expect calls.map(((time, _)) => time) == [10m, 12m, 30m]
+}
+
+test "a mend that the next step undoes doesn't make a shortage worse" {
+  var rig = Rig([tank()], [pump(), pump(1h)])
+  rig.flows[0] = 0
+  _ = rig.until(1m)
+  rig.hatchery.report_fault(1)
+  expect rig.run_until(1m + 30s) == [(1m, :start(0)), (1m, :stop(1))]
+  expect rig.hatchery.problems() == [:short_of_pumps(0), :no_flow(0), :fault(1)]
+  rig.acknowledge_all()
+  rig.hatchery.report_mended(0)
+  expect rig.calls_until(2m) == [(1m + 30s, :no_flow(0))]
 }

@@ -201,7 +201,7 @@ test "a pump that's asked for can't be spared again once a last resort has faile
   _ = rig.until(90m)
   rig.hatchery.ask_for(0)
   _ = rig.through(90m)
-  for problem in rig.hatchery.problems() { rig.hatchery.acknowledge(problem) }
+  rig.acknowledge_all()
   expect rig.through(2h + 5m)
     == [(2h + 30s, :start(1)), (2h + 1m, :stop(1)), (2h + 1m, :call_keeper(:cannot_be_spared(0)))]
 }

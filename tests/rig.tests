@@ -59,3 +59,7 @@ pub fn Rig.through(edit self, last: Duration) -> History {
 
 // The same, leaving the step at `time` to come next.
 pub fn Rig.until(edit self, time: Duration) -> History { @through(time - 1s) }
+
+pub fn Rig.acknowledge_all(edit self) {
+  for problem in @hatchery.problems() { @hatchery.acknowledge(problem) }
+}

@@ -184,7 +184,7 @@ test "no aerator can be spared in low oxygen, and afterward the asked one stops 
   expect rig.until(12m) == [(10m, :start(2)), (10m, :call_keeper(:low_oxygen(0)))]
   rig.hatchery.ask_for(1)
   expect rig.until(13m) == [(12m, :call_keeper(:cannot_be_spared(1)))]
-  for problem in rig.hatchery.problems() { rig.hatchery.acknowledge(problem) }
+  rig.acknowledge_all()
   expect rig.until(15m) == []
   rig.oxygen[0] = 9.00
   expect rig.history_until(1h) == [(25m, :stop(1)), (25m, :release(1)), (25m, :resume_feeding(0))]
