@@ -743,6 +743,21 @@ export fn Hatchery.step(edit self, now: Duration) -> List<Instruction> {
         and (has_fallen or not before.pager.can_wait(problem, passed, @timing.reminder)))
   }
 
+  // No tank is left short of machines that were working, in silence, whatever was acknowledged.
+  claim every id, tank in @tanks {
+    pumps = rules.dependable(@machines, id, :pump)
+    if pumps < min(tank.setup.duty_pumps, rules.working(before.machines, id, :pump)) {
+      result.has(:call_keeper(:short_of_pumps(id)))
+    }
+  }
+
+  claim every id, tank in @tanks {
+    aerators = rules.dependable(@machines, id, :aerator)
+    if aerators < min(tank.setup.duty_aerators, rules.working(before.machines, id, :aerator)) {
+      result.has(:call_keeper(:short_of_aerators(id)))
+    }
+  }
+
   // A tank's peak can only rise while its low oxygen stays acknowledged. Otherwise it follows the
   // readings. A silence leaves it alone.
   claim every id, tank in @tanks {

@@ -30,6 +30,10 @@ pub spec fn is_rested_and_sound(machine: Machine, timing: Timing) -> Bool {
     and machine.since_switch >= timing.rest
 }
 
+pub spec fn working(machines: [Machine], tank: TankId, kind: Kind) -> Int {
+  machines.count(machine => reaches(machine, tank, kind) and machine.phase is :working)
+}
+
 // It's known to deliver, and isn't on a test run.
 pub spec fn is_established(machine: Machine) -> Bool {
   machine.phase is :working and not machine.is_on_test

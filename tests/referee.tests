@@ -65,6 +65,9 @@ pub data SeenTank {
   heard_since: Duration? = none,
   // How many `levels` there were when the keeper last answered a call about its low oxygen.
   levels_when_answered: Int = 0,
+  // How many of each kind counted toward its duty after the last step.
+  pumps_last_step: Int = 0,
+  aerators_last_step: Int = 0,
 }
 
 pub data Referee {
@@ -178,6 +181,11 @@ pub fn Referee.judge(edit self, instructions: [Instruction]) {
   for id in 0..@tanks.size { @check_tank(id) }
   expect not @machines.any(machine => machine.is_on and machine.is_faulty())
   @check_calls(instructions)
+
+  for id in 0..@tanks.size {
+    @tanks[id].pumps_last_step = @count_dependable(id, :pump)
+    @tanks[id].aerators_last_step = @count_dependable(id, :aerator)
+  }
 
   for id in 0..@machines.size {
     is_proved = @is_proved(@machines[id])
@@ -456,6 +464,8 @@ fn Referee.check_calls(edit self, instructions: [Instruction]) {
 fn Referee.is_new_again(self, problem: Problem) -> Bool {
   match problem {
     :low_oxygen(id) => @acknowledged.has(problem) and @has_fallen_further(@tanks[id])
+    :short_of_pumps(id) => @count_dependable(id, :pump) < @tanks[id].pumps_last_step
+    :short_of_aerators(id) => @count_dependable(id, :aerator) < @tanks[id].aerators_last_step
     :no_flow(id) => @machines[id].is_newly_mended
     else => false
   }
