@@ -30,6 +30,7 @@
     problem says that it can't be spared.
 16. No machine is exercised before it has stood for the whole time, and no two are exercised at once.
 17. No other machine is stopped on account of one whose exercise is still going.
+18. No acknowledgement hushes a shortage that has got worse.
 
 ## Other rules
 - The spec gives no times. The owner has accepted the defaults, and the daemon can change them.
@@ -86,6 +87,9 @@
 - A fault that comes and goes between two steps still stops a running machine. On an idle one it's ignored.
 - A call is repeated every `reminder` until it's acknowledged. An acknowledgement lasts until that
   problem ends, and repeating it changes nothing.
+- A shortage is a new problem when a step leaves fewer of that kind counting toward the tank's duty than the
+  step before left, even if it has been as bad before. That step calls the keeper, acknowledged or not, and
+  reminders run from that call. One that stays the same or eases brings no new call.
 - An acknowledgement of low oxygen also lapses when a step's reading is low, and at least 1.00 mg/L under
   the highest that a step has taken since, counting the last one before it, however old. That step calls
   the keeper, and their next acknowledgement begins the comparison afresh.

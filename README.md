@@ -128,8 +128,10 @@ These hold for every step, whatever was reported, but not across a restart. They
 - The keeper is called about low oxygen, a silent sensor, a tank that's short of its duty, a pump with no
   flow, a fault, and a machine that keeps tripping, can't be spared or has been left out. A fault on an idle
   machine is ignored if it has cleared by the next step.
-- Each call is repeated after every `reminder`, until they acknowledge that very problem. **An acknowledged
-  shortage isn't called again if it gets worse.**
+- Each call is repeated after every `reminder`, until they acknowledge that very problem.
+- A step that leaves a tank short, with fewer of that kind counting toward its duty than the step before left,
+  calls about the shortage, whatever they acknowledged. Reminders run from that call. A shortage that stays the
+  same or eases brings no new call.
 - A machine that's out has no problem of its own but `left_out`, which is timed from its release. So if a fault
   stops a machine that's asked for, it's released, and **that fault isn't called.** A fault that it still has
   when it's given back is a new problem.

@@ -4,7 +4,7 @@
 // A panic would abort the daemon.
 must not panic
 
-import ./src/keeper { Pager, Problem }
+import ./src/keeper { Headcount, Pager, Problem }
 import ./src/machine { Machine }
 import ./src/rota
 import ./src/rules
@@ -44,9 +44,17 @@ pub type Hatchery {
   tanks: List<Tank>,
   machines: List<Machine>,
   timing: Timing,
+  // Each tank's, as the last step left it. It can't be counted again later, since a mend can make a
+  // pump count that the next step finds has no flow.
+  headcounts: List<Headcount>,
   pager: Pager = Pager(),
   last_step: Duration? = none,
 }
+  claim @headcounts.size == @tanks.size
+  claim every id, count in @headcounts {
+    count.pumps >= rules.working(@machines, id, :pump)
+      and count.aerators >= rules.working(@machines, id, :aerator)
+  }
   claim every tank in @tanks { tank.sensor.patience == @timing.oxygen_silence }
   claim every machine in @machines { machine.meter.patience == @timing.flow_silence }
   claim every machine in @machines {
@@ -110,6 +118,7 @@ pub type Hatchery {
         == (old @machines).map(machine => machine.idle_for)
   }
   // Between steps, each thing that the library knows is changed only by the call that reports it.
+  claim every method except [step] { @headcounts == old @headcounts }
   claim every method except [step, report_oxygen] { identical(@tanks, old @tanks) }
   claim every method except [step, report_flow] {
     @machines.map(machine => machine.meter) == (old @machines).map(machine => machine.meter)
@@ -184,6 +193,7 @@ export fn Hatchery.new(
     tanks: tanks.map(tank => Tank(tank, timing)),
     machines: machines.map(machine => Machine(machine, timing)),
     timing,
+    headcounts: tanks.map(_ => Headcount {}),
   }
 }
 
@@ -354,9 +364,9 @@ export fn Hatchery.service_state(self, machine: MachineId) -> ServiceState? {
 }
 
 // Reports that the keeper knows of a problem, so they aren't called about it again unless it ends
-// and comes back. They're also called if a tank reads low, and 1.00 mg/L under its highest reading
-// since they acknowledged its low oxygen. It does nothing if the problem is already over, or
-// acknowledged.
+// and comes back. They're also called if a shortage gets worse, or if a tank reads low, and 1.00
+// mg/L under its highest reading since they acknowledged its low oxygen. It does nothing if the
+// problem is already over, or acknowledged.
 export fn Hatchery.acknowledge(edit self, problem: Problem) {
   spec call = (old @pager).last_call(problem)
   claim @pager.last_call(problem)
@@ -731,7 +741,9 @@ export fn Hatchery.step(edit self, now: Duration) -> List<Instruction> {
   }
 
   // The keeper is called about each problem, unless they know of it or have just been called, and
-  // about nothing else. What they know doesn't cover a further fall in oxygen.
+  // about nothing else. What they know doesn't cover a further fall in oxygen, or a shortage that's
+  // worse than the step before left it.
+  claim keeper.are_headcounts(@headcounts, @tanks, @machines)
   claim every problem: Problem {
     has_fallen = problem is :low_oxygen(id)
       and 0 <= id < @tanks.size
@@ -740,7 +752,9 @@ export fn Hatchery.step(edit self, now: Duration) -> List<Instruction> {
 
     result.has(:call_keeper(problem))
       == (problem.is_real(@tanks, @machines, @timing)
-        and (has_fallen or not before.pager.can_wait(problem, passed, @timing.reminder)))
+        and (has_fallen
+          or problem.has_worsened(before.headcounts, @headcounts)
+          or not before.pager.can_wait(problem, passed, @timing.reminder)))
   }
 
   // No tank is left short of machines that were working, in silence, whatever was acknowledged.
@@ -877,10 +891,13 @@ export fn Hatchery.step(edit self, now: Duration) -> List<Instruction> {
     }
   }
 
+  headcounts = keeper.take_headcounts(@tanks, @machines)
+  problems = keeper.find_problems(@tanks, @machines, headcounts, @timing)
   @pager.lapse_where_fallen(@tanks)
-  calls =
-    @pager.advance(keeper.find_problems(@tanks, @machines, @timing), elapsed, @timing.reminder)
+  @pager.lapse_where_worse(@headcounts, headcounts)
+  calls = @pager.advance(problems, elapsed, @timing.reminder)
 
+  @headcounts = headcounts
   keeper.update_peaks(edit @tanks, @pager)
 
   switches(was_running, @machines)

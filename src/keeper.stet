@@ -65,9 +65,43 @@ pub spec fn Problem.is_real(self, tanks: [Tank], machines: [Machine], timing: Ti
   }
 }
 
+// How many machines count toward a tank's duty.
+pub data Headcount { pumps: Size = 0, aerators: Size = 0 }
+
+pub spec fn are_headcounts(counts: [Headcount], tanks: [Tank], machines: [Machine]) -> Bool {
+  counts.size == tanks.size and every id, count in counts {
+    count.pumps == rules.dependable(machines, id, :pump)
+      and count.aerators == rules.dependable(machines, id, :aerator)
+  }
+}
+
+pub fn take_headcounts(tanks: [Tank], machines: [Machine]) -> List<Headcount> {
+  claim are_headcounts(result, tanks, machines)
+
+  List.filled_by(tanks.size, id => Headcount {
+    pumps: rota.count_dependable(machines, id, :pump),
+    aerators: rota.count_dependable(machines, id, :aerator),
+  })
+}
+
+// It's a shortage, in a tank that has fewer of that kind `now` than it had `before`.
+pub spec fn Problem.has_worsened(self, before: [Headcount], now: [Headcount]) -> Bool {
+  before.size == now.size and match self {
+    :short_of_pumps(id) => 0 <= id < now.size and now[id].pumps < before[id].pumps
+    :short_of_aerators(id) => 0 <= id < now.size and now[id].aerators < before[id].aerators
+    else => false
+  }
+}
+
 // Lists what's wrong, once the standbys have been started. The tanks come first, as they're more
 // urgent.
-pub fn find_problems(tanks: [Tank], machines: [Machine], timing: Timing) -> List<Problem> {
+pub fn find_problems(
+  tanks: [Tank],
+  machines: [Machine],
+  counts: [Headcount],
+  timing: Timing,
+) -> List<Problem> {
+  proved require are_headcounts(counts, tanks, machines)
   claim every problem: Problem {
     result.has(problem) == problem.is_real(tanks, machines, timing)
   }
@@ -77,13 +111,8 @@ pub fn find_problems(tanks: [Tank], machines: [Machine], timing: Timing) -> List
     if tank.has_read_low { problems.push(:low_oxygen(id)) }
     if tank.sensor.reading is none { problems.push(:silent_oxygen_sensor(id)) }
     if tank.is_still_unfed(timing) { problems.push(:still_unfed(id)) }
-    if rota.count_dependable(machines, id, :pump) < tank.setup.duty_pumps {
-      problems.push(:short_of_pumps(id))
-    }
-
-    if rota.count_dependable(machines, id, :aerator) < tank.setup.duty_aerators {
-      problems.push(:short_of_aerators(id))
-    }
+    if counts[id].pumps < tank.setup.duty_pumps { problems.push(:short_of_pumps(id)) }
+    if counts[id].aerators < tank.setup.duty_aerators { problems.push(:short_of_aerators(id)) }
   }
 
   for id, machine in machines {
@@ -170,6 +199,27 @@ pub spec fn Pager.is_overtaken(self, problem: Problem, tanks: [Tank]) -> Bool {
     and problem is :low_oxygen(id)
     and 0 <= id < tanks.size
     and tanks[id].is_far_under(tanks[id].peak)
+}
+
+// Makes a new problem of each shortage that has got worse, whether or not it was acknowledged.
+pub fn Pager.lapse_where_worse(edit self, before: [Headcount], now: [Headcount]) {
+  require before.size == now.size
+  claim every problem: Problem {
+    call = (old self).last_call(problem)
+    @last_call(problem)
+      == if call is not none and problem.has_worsened(before, now) { some(:lapsed) } else { call }
+  }
+
+  for id, count in now {
+    invariant every problem: Problem {
+      call = (old self).last_call(problem)
+      has_lapsed = call is not none and problem.has_worsened(before[..id], now[..id])
+      @last_call(problem) == if has_lapsed { some(:lapsed) } else { call }
+    }
+
+    if count.pumps < before[id].pumps { @lapse(:short_of_pumps(id)) }
+    if count.aerators < before[id].aerators { @lapse(:short_of_aerators(id)) }
+  }
 }
 
 // The keeper has acknowledged the problem, or was called about it less than `reminder` ago.
