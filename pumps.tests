@@ -106,6 +106,13 @@ test "an impossible oxygen reading doesn't get the fish fed" {
   expect hatchery.step(0s).has(:pause_feeding(0))
 }
 
+test "oxygen is refused under 0.00 as it is over 100.00, but a negative flow is taken" {
+  var hatchery = Hatchery([tank()], [pump()])
+  expect hatchery.report_oxygen(0, each<Oxygen>(-0.01, 100.01)) fails :impossible_oxygen
+  expect hatchery.report_oxygen(0, each<Oxygen>(0.00, 100.00)) succeeds
+  expect hatchery.report_flow(0, -5) succeeds
+}
+
 test "a flow is refused only if it's over its own pump's limit" {
   var hatchery = Hatchery([tank()], [pump(), MachineSetup { ..pump(), max_flow: 500 }])
   expect hatchery.report_flow(0, Int.max_value()) succeeds

@@ -80,6 +80,19 @@ test "acknowledging a silent sensor doesn't hush the low reading that it comes b
   expect rig.calls_until(2m) == [(1m, :low_oxygen(0))]
 }
 
+test "acknowledging a probe's negative error code doesn't hush real low oxygen afterward" {
+  var rig = Rig([tank()], [pump(), pump()])
+  _ = rig.until(10m)
+  rig.oxygen[0] = -99.99
+  expect rig.history_until(12m)
+    == [(11m, :start(1)), (11m, :pause_feeding(0)), (11m, :call_keeper(:silent_oxygen_sensor(0)))]
+
+  rig.acknowledge_all()
+  expect rig.history_until(1h) == [] and rig.refused_levels == 50 * 60
+  rig.oxygen[0] = 1.50
+  expect rig.through(1h) == [(1h, :call_keeper(:low_oxygen(0)))]
+}
+
 test "a sensor that comes back with good readings raises no new alarm" {
   var rig = Rig([tank()], [pump()])
   rig.oxygen[0] = none

@@ -16,6 +16,7 @@ pub data Rig {
   // The time of the next step.
   now: Duration = 0s,
   refused_flows: Int = 0,
+  refused_levels: Int = 0,
 }
 
 pub fn Rig.new(tanks: [TankSetup], machines: [MachineSetup], timing: Timing = Timing {}) -> Rig {
@@ -41,7 +42,8 @@ pub fn Rig.history_until(edit self, end: Duration, tick: Duration = 1s) -> Histo
     }
 
     for tank, reading in @oxygen {
-      if reading is some(level) { @hatchery.report_oxygen(tank, level) }
+      level = reading else continue
+      @hatchery.report_oxygen(tank, level) catch _ { @refused_levels += 1 }
     }
 
     for instruction in @hatchery.step(@now) { history.push((@now, instruction)) }
