@@ -24,12 +24,21 @@ pub type Tank {
   pub readonly peak: Int? = none,
 }
   claim @sensor.good_level == @setup.recovered_oxygen.units
+  // Whatever a tank is judged by, or a fall is measured from, water could truly hold.
+  claim is_possible(@sensor.pending) and is_possible(@sensor.reading) and is_possible(@peak)
+
+// There's no reading, or it's from 0.00 to 100.00 mg/L.
+spec fn is_possible(reading: Int?) -> Bool { reading is not some(level) or 0 <= level <= 100_00 }
 
 pub fn Tank.new(setup: TankSetup, timing: Timing) -> Tank {
   Tank { setup, sensor: Sensor(setup.recovered_oxygen.units, timing.oxygen_silence) }
 }
 
-pub fn Tank.report_oxygen(edit self, level: Oxygen) { @sensor.report(level.units) }
+pub fn Tank.report_oxygen(edit self, level: Oxygen) {
+  proved require is_possible(level.units)
+
+  @sensor.report(level.units)
+}
 
 // Accounts for the time and the reports since the last step.
 pub fn Tank.advance(edit self, elapsed: Duration, timing: Timing) {

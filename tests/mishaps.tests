@@ -46,7 +46,21 @@ fn random_hatchery(edit rng: random.Rng) -> (List<TankSetup>, List<MachineSetup>
 }
 
 const flows: [Int?] = [none, 0, 99, 100, 100, 150, 151, 65535]
-const oxygen_levels: [Oxygen?] = [none, 5.99, 6.00, 7.00, 7.00, 9.00]
+
+const oxygen_levels: [Oxygen?] = [
+  none,
+  -0.01,
+  0.00,
+  5.99,
+  6.00,
+  6.00,
+  7.00,
+  7.00,
+  7.00,
+  9.00,
+  100.00,
+  100.01,
+]
 
 // Steps that come late, twice at one time, or after the clock has been set back or forward.
 const odd_ticks = [4s, 4s, 0s, -1s, -1h, 20s]
@@ -111,8 +125,9 @@ fn report_flow(edit rig: Rig, edit referee: Referee, id: Int, reading: Int?) {
 
 fn report_oxygen(edit rig: Rig, edit referee: Referee, id: Int, reading: Oxygen?) {
   level = reading else return
-  rig.hatchery.report_oxygen(id, level)
-  referee.tanks[id].new_levels.push(level)
+  var is_refused = false
+  rig.hatchery.report_oxygen(id, level) catch _ { is_refused = true }
+  referee.see_oxygen(id, level, is_refused)
 }
 
 fn read_sensors(edit rig: Rig, edit referee: Referee) {
@@ -394,7 +409,7 @@ test "however oxygen drifts, no acknowledgement hushes a further fall of 1.00" (
 
     level = min(level + drifts[rng.below(drifts.size)], 8.00)
     rig.oxygen[0] = if rng.below(3) == 0 { none } else { level }
-    last_taken = rig.oxygen[0] else last_taken
+    if rig.oxygen[0] is not none and level >= 0.00 { last_taken = level }
     read_sensors(edit rig, edit referee)
     take_step(edit rig, edit referee, if rng.below(5) == 0 { 4s } else { 1s })
     if last_taken < 6.00 and last_taken <= answered_for - 1.00 {

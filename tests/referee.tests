@@ -107,6 +107,12 @@ pub fn Referee.see_flow(edit self, id: Int, flow: Flow, is_refused: Bool) {
   if not is_refused { machine.new_flows.push(flow) }
 }
 
+// So does a level that water can't hold.
+pub fn Referee.see_oxygen(edit self, id: Int, level: Oxygen, is_refused: Bool) {
+  expect is_refused == (level < 0.00 or level > 100.00)
+  if not is_refused { @tanks[id].new_levels.push(level) }
+}
+
 pub fn Referee.see_mend(edit self, id: Int) {
   @machines[id] = SeenMachine {
     ..@machines[id],
