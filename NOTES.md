@@ -31,6 +31,7 @@
 16. No machine is exercised before it has stood for the whole time, and no two are exercised at once.
 17. No other machine is stopped on account of one whose exercise is still going.
 18. No acknowledgement hushes a shortage that has got worse.
+19. An oxygen reading that's refused changes nothing.
 
 ## Other rules
 - The spec gives no times. The owner has accepted the defaults, and the daemon can change them.
@@ -74,8 +75,9 @@
 - A flow over a pump's `max_flow` is refused, and is as if it had never come. So it doesn't break a run of
   good readings, and a meter that gives only those is silent. A `max_flow` of 0 is no limit, any other
   under `min_flow` is refused, and an aerator's is ignored.
-- Of several readings between two steps, the lowest counts. A negative one is just low, and oxygen over
-  100 mg/L is refused as a sensor's error code.
+- Of several readings between two steps, the lowest counts. A negative flow is just low.
+- Oxygen under 0.00 or over 100.00 mg/L is refused as a sensor's error code, and is as if it had never come. So a
+  sensor that gives only those is silent.
 - After low oxygen or silence, feeding resumes and the standbys stand down once readings have stayed at
   `recovered_oxygen` for `oxygen_recovery`. A restart forgets that wait, so a first reading at `low_oxygen`
   resumes feeding. It also forgets which machines failed and their counts of trips, and takes every idle

@@ -123,6 +123,7 @@ These hold for every step, whatever was reported, but not across a restart. They
   Beginning one clears no lack of flow, acknowledgement of that, or count of trips.
 
 **The fish and the keeper**
+- Oxygen under 0.00 or over 100.00 mg/L is refused and changes nothing, so a probe that gives only those is silent.
 - A low oxygen reading or a silent sensor pauses that tank's feeding, and nothing else does. Feeding
   resumes when readings have stayed at `recovered_oxygen` for the whole recovery time, and no sooner.
 - The keeper is called about low oxygen, a silent sensor, a tank that's short of its duty, a pump with no
@@ -185,6 +186,8 @@ whole site, a request for every machine and a week's jump, a step took 2 to 4 ms
 
 ## Limits
 - It assumes that the daemon obeys it.
+- **An oxygen probe's error code from 0.00 to 100.00 is believed,** so the daemon must not report one. If the keeper
+  acknowledges a false 0.00, a true low reading that comes straight after it isn't called.
 - It can't detect an oxygen sensor that's stuck at a good value. A flow meter that's stuck within its
   limit is still believed, and can prove a dead pump.
 - An aerator that stops without a fault, or a blocked pipe from a shared pump, shows only as low oxygen.

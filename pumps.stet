@@ -227,9 +227,9 @@ export fn Hatchery.report_flow(edit self, pump: MachineId, flow: Flow) fails Bad
 }
 
 // Reports what a tank's oxygen sensor reads now. If it can't be read, report nothing. A reading
-// over 100 mg/L is refused, so a sensor that gives only those counts as silent.
+// under 0 or over 100 mg/L is refused, so a sensor that gives only those counts as silent.
 export fn Hatchery.report_oxygen(edit self, tank: TankId, level: Oxygen) fails BadReport {
-  claim succeeds == (0 <= tank < @tanks.size and level <= setup.max_oxygen)
+  claim succeeds == (0 <= tank < @tanks.size and 0.00 <= level <= 100.00)
   claim if fails { identical(self, old self) }
   claim rules.changes_only(tank, old @tanks, @tanks)
   claim if succeeds {
@@ -241,7 +241,7 @@ export fn Hatchery.report_oxygen(edit self, tank: TankId, level: Oxygen) fails B
   }
 
   edit measured = @tanks.get(tank) else fail :no_such_tank
-  if level > setup.max_oxygen { fail :impossible_oxygen }
+  if not 0.00 <= level <= setup.max_oxygen { fail :impossible_oxygen }
   measured.report_oxygen(level)
 }
 

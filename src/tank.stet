@@ -79,7 +79,7 @@ pub fn Tank.has_fallen_further(self) -> Bool {
   @sensor.reading is some(level)
     and level < @setup.low_oxygen.units
     and @peak is some(peak)
-    and i128(peak) - level >= further_fall.units  // A reading can be as negative as an Int can.
+    and peak - level >= further_fall.units
 }
 
 // What its reading makes of an `earlier` peak.

@@ -1,6 +1,5 @@
 import /src/keeper { Problem }
 import /src/samples { aerator, pump, tank }
-import /src/setup { Oxygen }
 import ./rig { Rig }
 
 fn Rig.calls_until(edit self, end: Duration) -> List<(Duration, Problem)> {
@@ -207,7 +206,7 @@ test "if the sensor is silent at the acknowledgement, a fall counts from its las
 
 test "a fall to the lowest reading that there is calls the keeper once" {
   var rig = with_low_oxygen_acknowledged()
-  rig.oxygen[0] = Oxygen.units(Int.min_value())
+  rig.oxygen[0] = 0.00
   expect rig.acknowledge_at(2m, :low_oxygen(0)) == [(1m, :low_oxygen(0))]
   expect rig.calls_until(1h) == []
 }

@@ -23,7 +23,7 @@ test "the first step says for each tank whether to feed it" {
 
 test "a low reading pauses feeding at once" {
   var rig = settled()
-  rig.oxygen[0] = each<Oxygen>(5.99, 0.00, -0.02)
+  rig.oxygen[0] = each<Oxygen>(5.99, 0.00)
   expect rig.feeding_until(1h) == [(1m, :pause_feeding(0))]
 }
 
@@ -33,9 +33,9 @@ test "low oxygen brings in one more pump and every aerator" {
   expect rig.run_until(1h) == [(1m, :start(1)), (1m, :start(4)), (1m, :start(5))]
 }
 
-test "a silent sensor does all that a low reading does" {
+test "a silent sensor does all that a low reading does, and so does one that gives error codes" {
   var rig = settled()
-  rig.oxygen[0] = none
+  rig.oxygen[0] = each<Oxygen?>(none, -0.02, Oxygen.units(Int.min_value()), 100.01)
   history = rig.history_until(1h)
   expect history[..4]
     == [(2m, :start(1)), (2m, :start(4)), (2m, :start(5)), (2m, :pause_feeding(0))]

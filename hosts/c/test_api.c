@@ -76,7 +76,8 @@ static void test_extremes(void) {
   for (size_t i = 0; i < COUNT(times); i++) {
     int64_t flow = i % 2 ? INT64_MAX : INT64_MIN;
     EXPECT(pumps_Hatchery_report_flow(&hatchery, 0, flow).kind == pumps_NothingOrBadReport_ok);
-    EXPECT(pumps_Hatchery_report_oxygen(&hatchery, 0, INT64_MIN).kind == pumps_NothingOrBadReport_ok);
+    EXPECT(pumps_Hatchery_report_oxygen(&hatchery, 0, INT64_MIN).kind == pumps_NothingOrBadReport_failed);
+    EXPECT(pumps_Hatchery_report_oxygen(&hatchery, 0, 0).kind == pumps_NothingOrBadReport_ok);
     pumps_InstructionList told = pumps_Hatchery_step(&hatchery, times[i]);
     for (size_t at = 0; at < told.size; at++) {
       EXPECT(told.data[at].kind != pumps_Instruction_stop && told.data[at].kind != pumps_Instruction_resume_feeding);
