@@ -1,0 +1,94 @@
+// A machine that keeps tripping is no cover for another.
+
+import /src/samples { aerator, pump, tank }
+import /src/setup { MachineId }
+import ./rig { History, Rig }
+
+// A hatchery in which some machines get a fault 20 s after each start, which clears 5 s later.
+data Site { rig: Rig, tripping: List<MachineId>, started_at: Map<MachineId, Duration> = Map() }
+
+// Steps up to and including `last`, and returns every start, stop, release and call.
+fn Site.through(edit self, last: Duration) -> History {
+  var history = History()
+  while @rig.now <= last {
+    for id in @tripping {
+      if @started_at.get(id) == @rig.now - 20s { @rig.hatchery.report_fault(id) }
+      if @started_at.get(id) == @rig.now - 25s { @rig.hatchery.clear_fault(id) }
+    }
+
+    for (time, told) in @rig.through(@rig.now) {
+      if told is :start(id) { @started_at[id] = time }
+      history.push((time, told))
+    }
+  }
+
+  history
+}
+
+// The same, leaving the step at `time` to come next.
+fn Site.until(edit self, time: Duration) -> History { @through(time - 1s) }
+
+// The same as `through`, and expects each step to list a machine as one that can't be spared.
+fn Site.stuck_through(edit self, last: Duration, id: MachineId) -> History {
+  var history = History()
+  while @rig.now <= last {
+    history += @through(@rig.now)
+    expect @rig.hatchery.problems().has(:cannot_be_spared(id))
+  }
+
+  history
+}
+
+// Pump 0 is asked for, and pump 1 keeps tripping. One low reading has just had pump 1 started, at
+// 20 minutes.
+fn after_one_low_reading() -> Site {
+  var site = Site { rig: Rig([tank()], [pump(), pump()]), tripping: [1] }
+  site.rig.hatchery.report_fault(0)
+  _ = site.until(1m)
+  site.rig.hatchery.clear_fault(0)
+  expect site.until(10m) == [
+    (70s, :start(0)),
+    (70s, :stop(1)),
+    (70s, :call_keeper(:fault(1))),
+    (70s, :call_keeper(:keeps_tripping(1))),
+  ]
+
+  site.rig.hatchery.ask_for(0)
+  expect site.stuck_through(11m - 1s, 0) == [(10m, :call_keeper(:cannot_be_spared(0)))]
+  site.rig.acknowledge_all()
+  expect site.stuck_through(20m - 1s, 0) == []
+  site.rig.hatchery.report_flow(0, 99)
+  expect site.stuck_through(20m, 0)
+    == [(20m, :start(1)), (20m, :call_keeper(:short_of_pumps(0))), (20m, :call_keeper(:no_flow(0)))]
+
+  site
+}
+
+test "a sound pump isn't released on the word of one that keeps tripping" {
+  var site = after_one_low_reading()
+  expect site.stuck_through(1h, 0) == [(20m + 20s, :stop(1)), (20m + 20s, :call_keeper(:fault(1)))]
+}
+
+test "a pump that kept tripping is cover again from the step after its mend" {
+  var site = after_one_low_reading()
+  expect site.until(20m + 10s) == []
+  site.rig.hatchery.report_mended(1)
+  expect site.through(20m + 10s) == [(20m + 10s, :stop(0)), (20m + 10s, :release(0))]
+}
+
+test "a pump that keeps tripping is still stopped as the spare" {
+  var site = after_one_low_reading()
+  site.tripping = []
+  expect site.stuck_through(1h, 0) == [(25m, :stop(1))]
+}
+
+test "a pump with no flow runs on beside one that keeps tripping, until that has had a long run" {
+  var site = after_one_low_reading()
+  site.tripping = []
+  site.rig.flows[0] = 0
+  site.rig.hatchery.give_back(0)
+  expect site.until(21m) == []
+  expect site.rig.hatchery.problems() == [:no_flow(0), :keeps_tripping(1)]
+  site.rig.acknowledge_all()
+  expect site.through(80m) == [(80m, :stop(0))]
+}
