@@ -92,3 +92,33 @@ test "a pump with no flow runs on beside one that keeps tripping, until that has
   site.rig.acknowledge_all()
   expect site.through(80m) == [(80m, :stop(0))]
 }
+
+// Aerator 1 is on duty in the first tank, and 2 is its standby. Aerators 3 and 4 are the second
+// tank's only ones. They serve the first as well, and trip in turn.
+fn with_two_tripping(standby_wear: Duration) -> Site {
+  shared = aerator(200h, [0, 1])
+  machines = [pump(0h, [0, 1]), aerator(), aerator(standby_wear), shared, shared]
+  Site { rig: Rig([tank(1, 1), tank(1, 1)], machines), tripping: [3, 4] }
+}
+
+// Leaves out the calls, and the starts and stops of the machines that trip.
+fn Site.others_through(edit self, last: Duration) -> History {
+  @through(last).filter(((_, told)) => match told {
+    :start(id) | :stop(id) | :release(id) => not @tripping.has(id)
+    else => false
+  })
+}
+
+test "machines that keep tripping don't stall a request" {
+  var site = with_two_tripping(100h)
+  expect site.others_through(10m - 1s) == [(0s, :start(0)), (0s, :start(1))]
+  site.rig.hatchery.ask_for(1)
+  expect site.others_through(1h)
+    == [(10m, :start(2)), (10m + 30s, :stop(1)), (10m + 30s, :release(1))]
+}
+
+test "machines that keep tripping don't stall a swap" {
+  var site = with_two_tripping(0h)
+  expect site.others_through(12h)
+    == [(0s, :start(0)), (0s, :start(1)), (6h, :start(2)), (6h + 30s, :stop(1))]
+}
