@@ -1,7 +1,7 @@
 // A machine that keeps tripping is no cover for another.
 
 import /src/samples { aerator, pump, tank }
-import /src/setup { MachineId }
+import /src/setup { MachineId, MachineSetup }
 import ./rig { History, Rig }
 
 // A hatchery in which some machines get a fault 20 s after each start, which clears 5 s later.
@@ -121,4 +121,11 @@ test "machines that keep tripping don't stall a swap" {
   var site = with_two_tripping(0h)
   expect site.others_through(12h)
     == [(0s, :start(0)), (0s, :start(1)), (6h, :start(2)), (6h + 30s, :stop(1))]
+}
+
+test "no swap is begun if one tank has only a machine that keeps tripping to take over" {
+  worn = MachineSetup { ..aerator(100h, [0, 1]), is_running: true }
+  machines = [pump(0h, [0, 1, 2]), worn, aerator(0h, [1]), aerator(200h, [0, 2])]
+  var site = Site { rig: Rig(List.filled(3, tank(1, 1)), machines), tripping: [3] }
+  expect site.others_through(24h) == [(0s, :start(0))]
 }
