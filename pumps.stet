@@ -440,7 +440,8 @@ export fn Hatchery.step(edit self, now: Duration) -> List<Instruction> {
   }
 
   // A request never stalls in silence. Unless a problem says that the machine can't be spared, each
-  // of its tanks has a replacement, and one of those is still proving or on test.
+  // of its tanks has a replacement, and one of those is still proving or on test. One that keeps
+  // tripping is no replacement.
   claim every id, machine in @machines {
     if machine.custody is :asked_for and @pager.last_call(:cannot_be_spared(id)) is none {
       rules.is_replaced(machine, @machines, @tanks) and rules.is_waiting_on_another(id, @machines)
@@ -484,7 +485,7 @@ export fn Hatchery.step(edit self, now: Duration) -> List<Instruction> {
   }
 
   // No machine is stopped while a tank depends on it, unless it has a fault. Asking for it makes no
-  // difference, and one that's on test is no cover.
+  // difference, and one that's on test or keeps tripping is no cover.
   claim every id, machine in @machines {
     if result.has(:stop(id)) {
       machine.has_fault() or rules.is_covered(machine, @machines, @tanks)
@@ -592,7 +593,7 @@ export fn Hatchery.step(edit self, now: Duration) -> List<Instruction> {
         rules.reaches(machine, at, kind)
           and rules.has_leaver(@machines, at, kind)
           and not rules.suffices(
-            rules.still_dependable(before.machines, @machines, at, kind) - 1,
+            rules.still_cover(before.machines, @machines, at, kind) - 1,
             tank,
             kind,
           )

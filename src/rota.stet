@@ -138,7 +138,7 @@ pub fn update(edit machines: [Machine], tanks: [Tank], timing: Timing) {
 
 // Counts the machines that deliver to a tank, or still have time to prove that they do.
 fn count_on_duty(machines: [Machine], tank: TankId, kind: Kind) -> Size {
-  claim result == rules.on_duty(machines, tank, kind)
+  claim result == rules.possible_cover(machines, tank, kind)
 
   machines.count(machine => machine.serves(tank, kind) and machine.phase is :proving | :working)
 }
@@ -507,7 +507,7 @@ fn begin_handover(edit machines: [Machine], leaver: MachineId, tanks: [Tank], ti
     prove identical(machines[leaver], (old machines)[leaver])
     prove rules.depends_on(machines[leaver], old machines, id, tank)
     prove rules.has_replacement(old machines, id, kind, timing)
-    prove rules.suffices(rules.on_duty(old machines, id, kind), tank, kind)
+    prove rules.suffices(rules.possible_cover(old machines, id, kind), tank, kind)
     prove rules.has_replacement(machines, id, kind, timing)
     if next_replacement(machines, id, kind, timing) is some(next) { machines[next].start() }
   }

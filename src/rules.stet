@@ -34,17 +34,31 @@ pub spec fn working(machines: [Machine], tank: TankId, kind: Kind) -> Int {
   machines.count(machine => reaches(machine, tank, kind) and machine.phase is :working)
 }
 
-// It's known to deliver, and isn't on a test run.
+// It's known to deliver, isn't on a test run, and doesn't keep tripping.
 pub spec fn is_established(machine: Machine) -> Bool {
-  machine.phase is :working and not machine.is_on_test
+  machine.phase is :working and not machine.is_on_test and not keeps_tripping(machine)
 }
 
 pub spec fn established(machines: [Machine], tank: TankId, kind: Kind) -> Int {
   machines.count(machine => reaches(machine, tank, kind) and is_established(machine))
 }
 
-pub spec fn on_duty(machines: [Machine], tank: TankId, kind: Kind) -> Int {
-  machines.count(machine => reaches(machine, tank, kind) and machine.phase is :proving | :working)
+// It's established, or will be if it proves itself and finishes any test run.
+pub spec fn is_possible_cover(machine: Machine) -> Bool {
+  machine.phase is :proving | :working and not keeps_tripping(machine)
+}
+
+pub spec fn possible_cover(machines: [Machine], tank: TankId, kind: Kind) -> Int {
+  machines.count(machine => reaches(machine, tank, kind) and is_possible_cover(machine))
+}
+
+// Those that are possible cover `after` a step, and were already running `before` it.
+pub spec fn still_cover(before: [Machine], after: [Machine], tank: TankId, kind: Kind) -> Int {
+  range_list(0, min(before.size, after.size)).count(
+    id => before[id].phase is not :idle
+      and reaches(after[id], tank, kind)
+      and is_possible_cover(after[id])
+  )
 }
 
 // It's known to deliver, or it still has time to prove that it does and didn't fail last time.
@@ -255,11 +269,12 @@ pub spec fn only_safe_stops(before: [Machine], after: [Machine], tanks: [Tank]) 
   }
 }
 
-// The tank would be short without `worn`, even if every machine that's still proving came good.
+// The tank would have too little cover without `worn`, even if all that's possible came good.
 pub spec fn depends_on(worn: Machine, machines: [Machine], id: TankId, tank: Tank) -> Bool {
   kind = worn.setup.kind
-  own_share = if worn.phase is :proving | :working { 1 } else { 0 }
-  reaches(worn, id, kind) and not suffices(on_duty(machines, id, kind) - own_share, tank, kind)
+  own_share = if is_possible_cover(worn) { 1 } else { 0 }
+  reaches(worn, id, kind)
+    and not suffices(possible_cover(machines, id, kind) - own_share, tank, kind)
 }
 
 pub spec fn can_relieve(standby: Machine, worn: Machine, id: TankId, timing: Timing) -> Bool {
@@ -353,11 +368,13 @@ pub spec fn no_leaver_lingers(machines: [Machine], tanks: [Tank]) -> Bool {
   }
 }
 
-// Another machine in one of its tanks is proving, or is working on a test run.
+// Another machine in one of its tanks is proving, or is working on a test run, and doesn't keep
+// tripping.
 pub spec fn is_waiting_on_another(id: Int, machines: [Machine]) -> Bool {
   0 <= id < machines.size and any other_id, other in machines {
     other_id != id
       and are_neighbours(machines[id].setup, other.setup)
+      and not keeps_tripping(other)
       and (other.phase is :proving or (other.phase is :working and other.is_on_test))
   }
 }
@@ -377,7 +394,7 @@ pub spec fn is_replacement(
   can_replace(standby, timing) and any id, tank in tanks {
     reaches(standby, id, kind)
       and has_leaver(machines, id, kind)
-      and not suffices(dependable(machines, id, kind) - 1, tank, kind)
+      and not suffices(possible_cover(machines, id, kind) - 1, tank, kind)
   }
 }
 
@@ -393,7 +410,7 @@ pub spec fn was_replacement(
   can_replace(standby, timing) and any id, tank in tanks {
     reaches(standby, id, kind)
       and has_leaver(after, id, kind)
-      and not suffices(still_dependable(before, after, id, kind) - 1, tank, kind)
+      and not suffices(still_cover(before, after, id, kind) - 1, tank, kind)
   }
 }
 
@@ -497,22 +514,17 @@ pub proof fn only_neighbours_matter(
   if not is_undisturbed(worn, before, after) { return }
   kind = worn.setup.kind
   prove every id in 0..tanks.size {
-    if reaches(worn, id, kind) { on_duty(before, id, kind) == on_duty(after, id, kind) }
+    if reaches(worn, id, kind) {
+      possible_cover(before, id, kind) == possible_cover(after, id, kind)
+    }
   }
 }
 
 pub proof fn starts_add_to_duty(before: [Machine], after: [Machine], id: TankId, kind: Kind) {
   require only_starts(before, after)
   claim dependable(before, id, kind) <= dependable(after, id, kind)
-  claim dependable(before, id, kind) <= on_duty(before, id, kind)
   claim within_reach(before, id, kind) <= within_reach(after, id, kind)
-  claim if any at, was in before {
-    reaches(was, id, kind) and was.phase is :idle and after[at].phase is not :idle
-  } {
-    on_duty(after, id, kind) > on_duty(before, id, kind)
-  } else {
-    on_duty(after, id, kind) == on_duty(before, id, kind)
-  }
+  claim possible_cover(before, id, kind) <= possible_cover(after, id, kind)
 }
 
 pub proof fn safe_stops_keep_tanks_served(
@@ -581,9 +593,9 @@ pub proof fn replacements_keep_in_hand(
 
   kind = machine.setup.kind
   prove every id in 0..tanks.size {
-    on_duty(after, id, kind) >= on_duty(before, id, kind)
+    possible_cover(after, id, kind) >= possible_cover(before, id, kind)
       and (has_replacement(before, id, kind, timing)
-        or (on_duty(after, id, kind) == on_duty(before, id, kind)
+        or (possible_cover(after, id, kind) == possible_cover(before, id, kind)
           and not has_replacement(after, id, kind, timing)))
   }
 }
@@ -606,10 +618,13 @@ pub proof fn a_spare_keeps_in_hand(
   claim if is_in_hand(machine, before, tanks, timing) { is_in_hand(machine, after, tanks, timing) }
 
   kind = machine.setup.kind
-  prove every id in 0..tanks.size { established(before, id, kind) <= on_duty(before, id, kind) }
+  prove every id in 0..tanks.size {
+    established(before, id, kind) <= possible_cover(before, id, kind)
+  }
+
   prove every id in 0..tanks.size {
     if before[spare].phase is :failing or not reaches(before[spare], id, kind) {
-      on_duty(after, id, kind) == on_duty(before, id, kind)
+      possible_cover(after, id, kind) == possible_cover(before, id, kind)
         and has_replacement(after, id, kind, timing) == has_replacement(before, id, kind, timing)
     }
   }
@@ -630,7 +645,7 @@ pub proof fn releases_change_no_count(before: [Machine], after: [Machine], tanks
   claim every id in 0..tanks.size {
     every kind: Kind {
       established(after, id, kind) == established(before, id, kind)
-        and on_duty(after, id, kind) == on_duty(before, id, kind)
+        and possible_cover(after, id, kind) == possible_cover(before, id, kind)
         and dependable(after, id, kind) == dependable(before, id, kind)
     }
   }

@@ -324,6 +324,32 @@ test "machines that trip now and then lose their turns, and win them back" (seed
   }
 }
 
+test "beside machines that keep tripping, requests end and the sound machines settle" (seed: Int) {
+  var rng = random.new(seed)
+  (tanks, fresh) = random_hatchery(edit rng)
+  machines = fresh.map(machine => MachineSetup { ..machine, running_time: rng.below(9) * 10h })
+  timing = Timing { ..brisk, swap_lead: 1h }
+  var rig = Rig(tanks, machines, timing), referee = Referee(tanks, machines, timing)
+
+  // Some trip before they've proved themselves, and some after a minimum run.
+  ailments =
+    machines.map(_ => if rng.below(2) == 0 { Ailment.trips(rng.below(10) * 1s) } else { :sound })
+
+  while rig.now < 5m {
+    if rig.now < 2m and rng.below(20) == 0 { ask_or_give_back(edit rig, edit referee, edit rng) }
+    for id, ailment in ailments { show_ailment(edit rig, edit referee, id, ailment) }
+    read_sensors(edit rig, edit referee)
+    take_step(edit rig, edit referee, 1s)
+    if rig.now < 4m { continue }
+
+    for id, machine in referee.machines {
+      expect ailments[id] is not :sound or machine.switched_at < 4m
+      expect (rig.hatchery.service_state(id) == :asked_for)
+        == rig.hatchery.problems().has(:cannot_be_spared(id))
+    }
+  }
+}
+
 // The idle time may be shorter than a rest, or than a test run.
 fn with_exercise(edit rng: random.Rng) -> Timing {
   Timing { ..brisk, idle_before_exercise: 1s + rng.below(40) * 1s }

@@ -297,8 +297,11 @@ fn Referee.check_start(self, id: Int, before: Referee) {
   kind = started.setup.kind
   expect started.setup.tanks.any(
     tank => before.count_dependable(tank, kind) < @wanted(tank, kind)
-      or before.serving(tank, kind)
-        .any(worn => before.has_done_min_run(worn) and @can_relieve(started, worn))
+      or before.serving(tank, kind).any(
+        worn => @can_relieve(started, worn)
+          and before.dependents(worn).has(tank)
+          and @could_swap(worn, before)
+      )
       or (@can_replace(started)
         and before.serving(tank, kind)
           .any(asked => asked.is_asked_for and before.dependents(asked).has(tank)))
@@ -317,6 +320,16 @@ fn Referee.check_start(self, id: Int, before: Referee) {
       expect (@unreadiness(started), started.worn, id) < (@unreadiness(other), other.worn, other_id)
     }
   }
+}
+
+// Each tank that depended on it had a standby to relieve it, or has just gained some other cover.
+fn Referee.could_swap(self, worn: SeenMachine, before: Referee) -> Bool {
+  kind = worn.setup.kind
+  before.has_done_min_run(worn)
+    and before.dependents(worn).all(
+      tank => before.serving(tank, kind).any(standby => @can_relieve(standby, worn))
+        or @serving(tank, kind).any(other => @may_cover(other) and other.switched_at == @now)
+    )
 }
 
 // Its tanks can do without it. If it was sound and wasn't asked for, it had done its run, and was
@@ -383,8 +396,8 @@ fn Referee.is_held_for_handover(self, machine: SeenMachine) -> Bool {
 fn Referee.dependents(self, machine: SeenMachine) -> List<Int> {
   if not machine.is_on { return [] }
   kind = machine.setup.kind
-  own_share = if @is_useful(machine) { 1 } else { 0 }
-  machine.setup.tanks.filter(tank => @count_useful(tank, kind) - own_share < @wanted(tank, kind))
+  own_share = if @may_cover(machine) { 1 } else { 0 }
+  machine.setup.tanks.filter(tank => @count_cover(tank, kind) - own_share < @wanted(tank, kind))
 }
 
 fn Referee.can_replace(self, standby: SeenMachine) -> Bool {
@@ -405,7 +418,7 @@ fn Referee.check_service(self, machine: SeenMachine) {
   expect machine.is_on and @dependents(machine).is_empty()
   expect machine.setup.tanks
     .flat_map(tank => @serving(tank, machine.setup.kind))
-    .any(other => @is_useful(other) and not @is_established(other))
+    .any(other => @may_cover(other) and not @is_established(other))
 }
 
 // Some tanks still depend on it, though each has a standby that could take over.
@@ -523,15 +536,19 @@ fn Referee.count_proved(self, tank: Int, kind: Kind) -> Int {
 }
 
 fn Referee.is_established(self, machine: SeenMachine) -> Bool {
-  @is_proved(machine) and not machine.is_on_test
+  @is_proved(machine) and not machine.is_on_test and not machine.keeps_tripping()
 }
 
 fn Referee.count_established(self, tank: Int, kind: Kind) -> Int {
   @serving(tank, kind).count(machine => @is_established(machine))
 }
 
-fn Referee.count_useful(self, tank: Int, kind: Kind) -> Int {
-  @serving(tank, kind).count(machine => @is_useful(machine))
+fn Referee.may_cover(self, machine: SeenMachine) -> Bool {
+  @is_useful(machine) and not machine.keeps_tripping()
+}
+
+fn Referee.count_cover(self, tank: Int, kind: Kind) -> Int {
+  @serving(tank, kind).count(machine => @may_cover(machine))
 }
 
 // One that failed last time counts only once it's proved.
