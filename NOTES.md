@@ -32,6 +32,7 @@
 17. No other machine is stopped on account of one whose exercise is still going.
 18. No acknowledgement hushes a shortage that has got worse.
 19. An oxygen reading that's refused changes nothing.
+20. A machine that keeps tripping never gets another stopped, and never keeps a sound replacement idle.
 
 ## Other rules
 - The spec gives no times. The owner has accepted the defaults, and the daemon can change them.
@@ -51,8 +52,14 @@
   `trip_free_run` without a break. A fault at the very step that completes that run is the first of a
   new count.
 - A machine that keeps tripping is never started for a swap. A short tank, which includes one with low
-  oxygen, restarts it whenever its fault clears, and each trip is a new call. Once it has proved itself it
-  counts like any other, so a more worn, sound machine may then be stopped as the spare.
+  oxygen, restarts it whenever its fault clears, and each trip is a new call.
+- While a machine keeps tripping, it's no cover for another, even once it has proved itself. No other is stopped
+  on its account, even one that also keeps tripping, and it isn't counted in deciding whether a tank depends on
+  another. It's cover again from the step that finds its count back at 0.
+- It does count toward its tanks' duty, so it ends a shortage, and it's stopped when they can spare it. So if a
+  pump loses its flow while one that keeps tripping makes up the duty, that pump runs on, and no standby starts.
+- A tank whose duty is partly made up by machines that keep tripping can need more than one standby for a swap or
+  a request. It starts as many as it needs and has, in one step. If that's too few, the old machine runs on.
 - A machine that lost its flow or was stopped by a fault doesn't count toward a tank's duty until it has
   proved itself again. So a short tank starts its next standby as well, and if that still leaves it
   short, the keeper is called.
@@ -102,13 +109,14 @@
 - A running machine that's asked for is stopped as soon as its tanks can spare it, even while it's proving,
   within `min_run` or part of a swap. It goes ahead of any other spare, and of two, the one listed first goes.
 - A tank depends on it if the tank would have fewer machines than it wants without it, low oxygen included.
-  Those that are proving, on a test run or also asked for count, but not a pump that shows no flow. So two
-  that are asked for in one tank are replaced in turn, the second from the step that stops the first.
+  Those that are proving, on a test run or also asked for count, but not a pump that shows no flow or a
+  machine that keeps tripping. So two that are asked for in one tank are replaced in turn, the second from the
+  step that stops the first.
 - Each tank that depends on it starts its next standby, but never a last resort, after shortages are filled
   and before any swap. If one of them has none, no tank starts one, and the machine can't be spared.
 - The other sound machines in its tanks run on while a replacement is proving. They also run on while it's
   waiting only for a test run to end, or a short tank's last resort to prove itself, since one that stopped
-  could be wanted back at once.
+  could be wanted back at once. It never waits for one that keeps tripping.
 - A step's releases come straight after its stops. If a fault stops a machine that's asked for, it's out
   from that step, so the fault isn't called until it's given back.
 - A test run starts before any standby is chosen, and ends after `min_run` or when the machine is stopped.

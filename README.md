@@ -50,7 +50,8 @@ The default times are in [src/timing.stet](src/timing.stet), and the finer rules
 
 ## Servicing a machine
 1. `ask_for` it. From then on it's never started. If it's running, it serves until its tanks can spare it,
-   and each that depends on it starts a replacement. If one has none, the keeper is called about
+   and each that depends on it starts a replacement. A machine that keeps tripping is no replacement, even
+   while it's running. If a tank has none, the keeper is called about
    `cannot_be_spared`, and the request stands.
 2. Wait for the `release` instruction. **A release is no substitute for isolating the motor.** While the
    machine is out, its own faults aren't called, but after eight hours the keeper is told that it's `left_out`.
@@ -70,15 +71,17 @@ while it has a fault, keeps tripping, or is asked for or out.
 **A restart begins each machine's seven days afresh,** so a daemon that restarts more often exercises nothing.
 
 ## What's proved
-These hold for every step, whatever was reported, but not across a restart. They use three terms:
+These hold for every step, whatever was reported, but not across a restart. They use four terms:
 - A machine is *sound* unless it has a fault, has lost its flow or keeps tripping.
 - It *keeps tripping* once a fault has stopped it three times, until it's reported mended or has run for
   `trip_free_run` without a break.
 - A standby is a *last resort* if it has lost its flow, keeps tripping, or hasn't rested since a fault stopped it.
+- A tank *depends* on a machine if it would be short without it, counting the others that are working or still
+  proving, but none that keeps tripping.
 
 **The machines**
 - A machine with no fault is stopped only if each of its tanks has its full duty in other working machines
-  that aren't on test. That holds for one that's asked for too.
+  that aren't on test and don't keep tripping. That holds for one that's asked for or has no flow, too.
   A pump counts as working only after a steady run of good readings, and no longer once its meter reads
   low or goes silent. An aerator counts once it has run for the proving time.
 - A flow over a pump's `max_flow` is refused and changes nothing, so it never helps to prove the pump.
@@ -92,7 +95,8 @@ These hold for every step, whatever was reported, but not across a restart. They
 - A swap takes a rested, sound machine that's `swap_lead` behind one that was running in one of its tanks.
 - A swap is due once a working machine has run for `min_run`, and every tank that depends on it has such a
   standby. It's begun at once, unless that step started or stopped a machine of its kind in one of its tanks.
-- A replacement is never a last resort. It's for a tank that has a running machine asked for, and none to spare.
+- A replacement is never a last resort. It's for a tank that has a running machine asked for, and none to spare
+  but those that keep tripping.
 - A machine that keeps tripping is started only for a tank that would be short even with all of its other
   standbys, not counting those that keep tripping or failed last time.
 - The least worn starts first: no machine is started while its tank leaves idle a rested, sound one of its kind
@@ -101,13 +105,14 @@ These hold for every step, whatever was reported, but not across a restart. They
 - Running time grows by just the time spent running.
 - A sound machine that isn't asked for runs for at least `min_run`, and is then stopped as soon as its tanks can
   spare it. It may run on while a machine in one of them is asked for and is waiting for a replacement, or while
-  a more worn one there shares a tank with one that's still proving, as in a swap.
+  a more worn one there shares a tank with one that's still proving, as in a swap. All of this holds for a working
+  machine that keeps tripping too, unless its fault stops it.
 
 **Service**
 - A machine that's asked for is released once, by the first step that leaves it stopped. It's never started
   between being asked for and being given back.
 - It's stopped as soon as its tanks can spare it. While it runs, either `cannot_be_spared` is listed, or no
-  tank depends on it and another machine in one of its tanks is proving or on test.
+  tank depends on it and another machine in one of its tanks is proving or on test, and doesn't keep tripping.
 - `cannot_be_spared` is listed just when a tank that depends on it has no standby but a last resort.
 - Giving back a machine that's out mends it, and the first step at which it has no fault starts it. Its
   test ends just when it has run for `min_run`, is stopped or is released again.
@@ -170,6 +175,8 @@ there is none. The header from `stet build`, which proves nothing, lists every c
 ## What's only tested
 - That swaps come to an end, that a hatchery with nothing wrong settles down until an exercise is due, and
   that wear evens out. That last is tested only among machines that serve the same tanks.
+- That no swap is begun while a tank that depends on the machine has no standby for it, and that the sound machines
+  settle down beside those that keep tripping.
 - That a machine that's due an exercise gets its turn, after at most one for each of the others.
 - That a tank soon gets its sound machines, when others fail each time they're started.
 - That a request ends in a release or a problem, and that the other machines run on while it's being met.

@@ -849,8 +849,8 @@ export fn Hatchery.step(edit self, now: Duration) -> List<Instruction> {
 
   prove every id in 0..@tanks.size {
     every kind: Kind {
-      rules.still_dependable(before.machines, @machines, id, kind)
-        <= rules.still_dependable(advanced, switched, id, kind)
+      rules.still_cover(before.machines, @machines, id, kind)
+        <= rules.still_cover(advanced, switched, id, kind)
     }
   }
 

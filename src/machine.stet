@@ -94,8 +94,16 @@ pub fn Machine.is_dependable(self) -> Bool {
   @phase is :working or (@phase is :proving and not @is_suspect and not @has_tripped)
 }
 
+// Returns whether it's established, or will be if it proves itself and finishes any test run. One
+// that keeps tripping is no cover for another, however well it's running now.
+pub fn Machine.is_possible_cover(self) -> Bool {
+  @phase is :proving | :working and not @keeps_tripping()
+}
+
 // Returns whether another machine may be stopped on its account.
-pub fn Machine.is_established(self) -> Bool { @phase is :working and not @is_on_test }
+pub fn Machine.is_established(self) -> Bool {
+  @is_possible_cover() and @phase is :working and not @is_on_test
+}
 
 pub fn Machine.keeps_tripping(self) -> Bool { @trips >= many_trips }
 

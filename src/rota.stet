@@ -110,8 +110,7 @@ pub fn update(edit machines: [Machine], tanks: [Tank], timing: Timing) {
 
   prove every id in 0..tanks.size {
     every kind: Kind {
-      rules.still_dependable(old machines, machines, id, kind)
-        <= rules.dependable(thinned, id, kind)
+      rules.still_cover(old machines, machines, id, kind) <= rules.possible_cover(thinned, id, kind)
     }
   }
 
@@ -136,22 +135,24 @@ pub fn update(edit machines: [Machine], tanks: [Tank], timing: Timing) {
   }
 }
 
-// Counts the machines that deliver to a tank, or still have time to prove that they do.
-fn count_on_duty(machines: [Machine], tank: TankId, kind: Kind) -> Size {
+// Counts the machines that deliver to a tank, or still have time to prove that they do, apart from
+// those that keep tripping.
+fn count_possible_cover(machines: [Machine], tank: TankId, kind: Kind) -> Size {
   claim result == rules.possible_cover(machines, tank, kind)
 
-  machines.count(machine => machine.serves(tank, kind) and machine.phase is :proving | :working)
+  machines.count(machine => machine.serves(tank, kind) and machine.is_possible_cover())
 }
 
-// Counts those of them that a tank can depend on. If one that failed last time counted, two that
-// keep failing would be started in turn for ever, while a sound one stood idle.
+// Counts the machines that make up a tank's duty. If one that failed last time counted before it
+// had proved itself, two that keep failing would be started in turn for ever, while a sound one
+// stood idle.
 pub fn count_dependable(machines: [Machine], tank: TankId, kind: Kind) -> Size {
   claim result == rules.dependable(machines, tank, kind)
 
   machines.count(machine => machine.serves(tank, kind) and machine.is_dependable())
 }
 
-// Counts the machines that are known to deliver to a tank, and aren't on test.
+// Counts the machines that are known to deliver to a tank, aren't on test and don't keep tripping.
 fn count_established(machines: [Machine], tank: TankId, kind: Kind) -> Size {
   claim result == rules.established(machines, tank, kind)
 
@@ -318,19 +319,36 @@ fn fill_shortages(edit machines: [Machine], tanks: [Tank], kind: Kind, timing: T
   }
 }
 
-// Returns whether a tank would be short without this machine. A replacement that's still proving
-// counts, so that a swap or a handover is begun only once.
+// Returns whether a tank would have too little cover without this machine. A replacement that's
+// still proving counts, so that a swap or a handover is begun only once. A tank that's making up
+// its duty with machines that keep tripping can need more than one replacement.
 fn needs_cover(machine: Machine, machines: [Machine], id: TankId, tank: Tank) -> Bool {
   claim result == rules.depends_on(machine, machines, id, tank)
 
   kind = machine.setup.kind
-  own_share = if machine.phase is :proving | :working { 1 } else { 0 }
+  own_share = if machine.is_possible_cover() { 1 } else { 0 }
   machine.serves(id, kind)
-    and not tank.has_enough(kind, count_on_duty(machines, id, kind) - own_share)
+    and not tank.has_enough(kind, count_possible_cover(machines, id, kind) - own_share)
 }
 
-// Returns whether each tank that depends on a machine has a rested standby that's well behind it in
-// wear. If one tank had none, the machine couldn't stop, and starting the others would be a waste.
+// Chooses the standby that takes over a tank in a swap. It has to be rested, and well behind in
+// wear.
+fn next_relief(worn: Machine, machines: [Machine], tank: TankId, timing: Timing) -> MachineId? {
+  claim (result is not none)
+    == any standby in machines { rules.can_relieve(standby, worn, tank, timing) }
+
+  claim if result is some(chosen) {
+    result == next_standby(machines, tank, worn.setup.kind, timing)
+      and rules.can_relieve(machines[chosen], worn, tank, timing)
+  }
+
+  next = try next_standby(machines, tank, worn.setup.kind, timing)
+  if readiness(machines[next], timing) is not :rested { return none }
+  if worn.running_time - machines[next].running_time < timing.swap_lead { none } else { next }
+}
+
+// Returns whether each tank that depends on a machine has a standby to relieve it. If one tank had
+// none, the machine couldn't stop, and starting the others would be a waste.
 fn is_due(machine: Machine, machines: [Machine], tanks: [Tank], timing: Timing) -> Bool {
   claim result == rules.can_rest(machine, machines, tanks, timing)
 
@@ -338,9 +356,7 @@ fn is_due(machine: Machine, machines: [Machine], tanks: [Tank], timing: Timing) 
 
   for id, tank in tanks {
     if not needs_cover(machine, machines, id, tank) { continue }
-    next = next_standby(machines, id, machine.setup.kind, timing) else return false
-    if readiness(machines[next], timing) is not :rested { return false }
-    if machine.running_time - machines[next].running_time < timing.swap_lead { return false }
+    if next_relief(machine, machines, id, timing) is none { return false }
   }
 
   true
@@ -349,7 +365,6 @@ fn is_due(machine: Machine, machines: [Machine], tanks: [Tank], timing: Timing) 
 // Starts replacements for the machines that are due a rest. That's all there is to a swap: once
 // they've proved themselves, the old machine is the most worn spare, and `stop_spares` stops it.
 fn begin_swaps(edit machines: [Machine], tanks: [Tank], timing: Timing) {
-  proved require rules.are_all_served(machines, tanks)
   claim every id, was in old machines {
     identical(machines[id], was) or rules.is_relief(was, old machines, timing)
   }
@@ -370,17 +385,14 @@ fn begin_swaps(edit machines: [Machine], tanks: [Tank], timing: Timing) {
     }
 
     spec before = machines
-    proof rules.starts_keep_tanks_served(old machines, before, tanks, :pump)
-    proof rules.starts_keep_tanks_served(old machines, before, tanks, :aerator)
     begin_swap(edit machines, worn, tanks, timing)
     proof rules.only_neighbours_matter((old machines)[worn], old machines, before, tanks, timing)
   }
 }
 
-// If one machine is due a rest, starts a replacement in each tank that depends on it.
+// If one machine is due a rest, starts replacements in each tank that depends on it.
 fn begin_swap(edit machines: [Machine], worn: MachineId, tanks: [Tank], timing: Timing) {
   require 0 <= worn < machines.size
-  proved require rules.are_all_served(machines, tanks)
   claim every id, was in old machines {
     identical(machines[id], was) or rules.is_relief(was, old machines, timing)
   }
@@ -402,18 +414,36 @@ fn begin_swap(edit machines: [Machine], worn: MachineId, tanks: [Tank], timing: 
       identical(machines[at], was) or rules.is_relief(was, old machines, timing)
     }
 
-    proof rules.starts_add_to_duty(old machines, machines, id, machines[worn].setup.kind)
-    if not needs_cover(machines[worn], machines, id, tank) { continue }
+    start_reliefs(edit machines, worn, id, tank, timing)
+  }
+}
 
-    // No standby of this tank has been started yet, or it wouldn't need cover. So the one that
-    // `is_due` found is still there.
-    prove identical(machines[worn], (old machines)[worn])
-    prove rules.depends_on(machines[worn], old machines, id, tank)
-    prove any standby in machines { rules.can_relieve(standby, machines[worn], id, timing) }
-    prove next_standby(machines, id, machines[worn].setup.kind, timing) is some(next)
-      and rules.can_relieve(machines[next], machines[worn], id, timing)
+// Starts standbys until one tank no longer depends on a worn machine, or has none to relieve it.
+fn start_reliefs(
+  edit machines: [Machine],
+  worn: MachineId,
+  id: TankId,
+  tank: Tank,
+  timing: Timing,
+) {
+  require 0 <= worn < machines.size
+  proved require machines[worn].phase is :working
+  spec was_worn = (old machines)[worn]
+  claim rules.only_starts(old machines, machines)
+  claim rules.starts_in_turn(old machines, machines, timing)
+  claim every at, was in old machines {
+    identical(machines[at], was)
+      or (was_worn.setup.tanks.has(id) and rules.can_relieve(was, was_worn, id, timing))
+  }
 
-    _ = start_standby(edit machines, id, machines[worn].setup.kind, timing)
+  claim not rules.depends_on(was_worn, machines, id, tank)
+    or every standby in machines { not rules.can_relieve(standby, was_worn, id, timing) }
+
+  while needs_cover(machines[worn], machines, id, tank) {
+    decreases machines.count(machine => machine.phase is :idle)
+
+    next = next_relief(machines[worn], machines, id, timing) else break
+    machines[next].start()
   }
 }
 
@@ -449,7 +479,6 @@ pub fn cannot_be_spared(
 }
 
 fn begin_handovers(edit machines: [Machine], tanks: [Tank], timing: Timing) {
-  proved require rules.are_all_served(machines, tanks)
   claim rules.only_starts(old machines, machines)
   claim rules.starts_in_turn(old machines, machines, timing)
   claim every id, was in old machines {
@@ -473,11 +502,10 @@ fn begin_handovers(edit machines: [Machine], tanks: [Tank], timing: Timing) {
   }
 }
 
-// If a running machine is asked for, starts a replacement in each tank that depends on it. If one
+// If a running machine is asked for, starts replacements in each tank that depends on it. If one
 // tank had none, the machine couldn't stop, and starting the others would be a waste.
 fn begin_handover(edit machines: [Machine], leaver: MachineId, tanks: [Tank], timing: Timing) {
   require 0 <= leaver < machines.size
-  proved require rules.are_all_served(machines, tanks)
   claim rules.only_starts(old machines, machines)
   claim rules.starts_in_turn(old machines, machines, timing)
   claim every id, was in old machines {
@@ -489,27 +517,59 @@ fn begin_handover(edit machines: [Machine], leaver: MachineId, tanks: [Tank], ti
   if not machines[leaver].is_leaving() { return }
   if cannot_be_spared(machines[leaver], machines, tanks, timing) { return }
 
-  kind = machines[leaver].setup.kind
+  spec asked = machines[leaver]
   for id, tank in tanks {
     invariant rules.only_starts(old machines, machines)
     invariant every done in 0..id {
-      not rules.depends_on((old machines)[leaver], machines, done, tanks[done])
+      not rules.depends_on(asked, machines, done, tanks[done])
+        or not rules.has_replacement(machines, done, asked.setup.kind, timing)
     }
 
     invariant every at, was in old machines {
       identical(machines[at], was) or rules.is_replacement(was, old machines, tanks, timing)
     }
 
-    proof rules.starts_add_to_duty(old machines, machines, id, kind)
-    if not needs_cover(machines[leaver], machines, id, tank) { continue }
+    proof rules.starts_add_to_duty(old machines, machines, id, asked.setup.kind)
+    spec before = machines
+    start_replacements(edit machines, leaver, id, tank, timing)
+    prove every done in 0..id {
+      rules.possible_cover(before, done, asked.setup.kind)
+        <= rules.possible_cover(machines, done, asked.setup.kind)
+    } by {
+      rules.starts_add_to_duty(before, machines, done, asked.setup.kind)
+    }
+  }
+}
 
-    // As in a swap, the replacement that `cannot_be_spared` found is still there.
-    prove identical(machines[leaver], (old machines)[leaver])
-    prove rules.depends_on(machines[leaver], old machines, id, tank)
-    prove rules.has_replacement(old machines, id, kind, timing)
-    prove rules.suffices(rules.possible_cover(old machines, id, kind), tank, kind)
-    prove rules.has_replacement(machines, id, kind, timing)
-    if next_replacement(machines, id, kind, timing) is some(next) { machines[next].start() }
+// Starts standbys until one tank no longer depends on a machine that's asked for, or has no
+// replacement left.
+fn start_replacements(
+  edit machines: [Machine],
+  leaver: MachineId,
+  id: TankId,
+  tank: Tank,
+  timing: Timing,
+) {
+  require 0 <= leaver < machines.size
+  proved require rules.is_leaving(machines[leaver])
+  spec asked = (old machines)[leaver]
+  claim rules.only_starts(old machines, machines)
+  claim rules.starts_in_turn(old machines, machines, timing)
+  claim every at, was in old machines {
+    identical(machines[at], was)
+      or (rules.depends_on(asked, old machines, id, tank)
+        and rules.reaches(was, id, asked.setup.kind)
+        and rules.can_replace(was, timing))
+  }
+
+  claim not rules.depends_on(asked, machines, id, tank)
+    or not rules.has_replacement(machines, id, asked.setup.kind, timing)
+
+  while needs_cover(machines[leaver], machines, id, tank) {
+    decreases machines.count(machine => machine.phase is :idle)
+
+    next = next_replacement(machines, id, machines[leaver].setup.kind, timing) else break
+    machines[next].start()
   }
 }
 

@@ -129,3 +129,36 @@ test "no swap is begun if one tank has only a machine that keeps tripping to tak
   var site = Site { rig: Rig(List.filled(3, tank(1, 1)), machines), tripping: [3] }
   expect site.others_through(24h) == [(0s, :start(0))]
 }
+
+// The first tank has a duty of two, made up by pump 0 and pump 1. That one keeps tripping, but is
+// running well now, and the second tank can't spare it. The standbys' faults have just cleared.
+fn with_one_sound_of_two(standbys: [MachineSetup]) -> Rig {
+  machines = List.filled(1, pump(100h, [0, 2])) + [pump(0h, [0, 1])] + standbys
+  var site = Site { rig: Rig([tank(2), tank(), tank()], machines), tripping: [1] }
+  for id in 2..machines.size { site.rig.hatchery.report_fault(id) }
+  _ = site.until(80s)
+  var rig = site.rig
+  _ = rig.until(10m)
+  rig.acknowledge_all()
+  for id in 2..machines.size { rig.hatchery.clear_fault(id) }
+  rig
+}
+
+test "a tank that's leaning on a pump that keeps tripping starts two replacements at once" {
+  var rig = with_one_sound_of_two([pump(0h, [0, 2]), pump()])
+  is_asked_for = each(false, true)
+  if is_asked_for { rig.hatchery.ask_for(0) }
+  expect rig.run_until(1h) == [(10m, :start(2)), (10m, :start(3)), (10m + 6s, :stop(0))]
+  expect rig.hatchery.service_state(0) == if is_asked_for { :out } else { :in_service }
+}
+
+test "if it has only one replacement, that's started, and the pump still can't be spared" {
+  var rig = with_one_sound_of_two([pump(0h, [0, 2])])
+  rig.hatchery.ask_for(0)
+  expect rig.until(20m) == [(10m, :start(2)), (10m, :call_keeper(:cannot_be_spared(0)))]
+}
+
+test "a swap's second replacement also has to be well behind in wear" {
+  var rig = with_one_sound_of_two([pump(0h, [0, 2]), pump(99h)])
+  expect rig.run_until(1h) == [(10m, :start(2))]
+}

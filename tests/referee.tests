@@ -350,21 +350,27 @@ fn Referee.check_stop(self, id: Int, before: Referee) {
 
   expect @has_done_min_run(stopped) and not @is_held_for_handover(stopped)
   for other in @machines {
+    // Its tanks may be able to spare one that keeps tripping, and not a more worn one that's cover.
+    if stopped.keeps_tripping() and not other.keeps_tripping() and not @can_spare(other) {
+      continue
+    }
+
     if other.is_like(stopped) and @has_done_min_run(other) { expect other.worn <= stopped.worn }
   }
 }
 
-fn Referee.is_spare(self, machine: SeenMachine) -> Bool {
+fn Referee.can_spare(self, machine: SeenMachine) -> Bool {
   kind = machine.setup.kind
   own_share = if @is_established(machine) { 1 } else { 0 }
+  machine.setup.tanks.all(tank => @count_established(tank, kind) - own_share >= @wanted(tank, kind))
+}
+
+fn Referee.is_spare(self, machine: SeenMachine) -> Bool {
   may_stop = (machine.is_on and machine.is_asked_for)
     or @has_faltered(machine)
     or (@has_done_min_run(machine) and not @is_held(machine) and not @is_held_for_handover(machine))
 
-  may_stop
-    and machine.setup.tanks.all(
-      tank => @count_established(tank, kind) - own_share >= @wanted(tank, kind)
-    )
+  may_stop and @can_spare(machine)
 }
 
 // A more worn neighbour is waiting for a machine that has a clean record to prove itself.
