@@ -1,9 +1,9 @@
 # Notes
 
 ## Open questions about the spec
-- Should a machine that keeps tripping be exercised? The ticket on exercise makes no exception for it, but
-  rule 12 forbids that start, and the ticket doesn't lift the rule. So it isn't exercised until it's
-  reported mended, and may seize meanwhile. Its problem stays listed all that time.
+- Should a swap or a handover begin if a tank needs two standbys for it, and has only one? That happens only while
+  a machine that keeps tripping makes up part of the tank's duty. For now it does, so that the sound standby isn't
+  kept idle. The old machine then runs on, and a standby that another of its tanks started stops after `min_run`.
 
 ## Rules that must always hold
 1. No machine is stopped while a tank depends on it, unless it has a fault. In a swap, the old pump
@@ -133,6 +133,8 @@
   that are due, the one that has stood longest goes first, and a tie goes to the one that's listed first.
 - A machine that has a fault, keeps tripping, or is asked for or out is passed over, and holds up no other.
   Nor does one that has been given back and is still waiting for its test.
+- So a machine that keeps tripping isn't exercised until it's reported mended. Its problem stays listed, and the
+  owner takes that as warning enough.
 - A machine that's given back never waits for an exercise, and its test isn't one, however long it has
   stood. So one step may begin both.
 - An exercise is a test run, but no mend. A pump's lack of flow, with any acknowledgement, stands until it
