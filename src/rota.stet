@@ -387,6 +387,17 @@ fn begin_swaps(edit machines: [Machine], tanks: [Tank], timing: Timing) {
     spec before = machines
     begin_swap(edit machines, worn, tanks, timing)
     proof rules.only_neighbours_matter((old machines)[worn], old machines, before, tanks, timing)
+
+    // No start is undone, so a swap that has been begun stays begun.
+    prove every id, was in old machines {
+      if identical(machines[id], was) { identical(before[id], was) }
+    }
+
+    prove every was in old machines {
+      if rules.is_undisturbed(was, old machines, machines) {
+        rules.is_undisturbed(was, old machines, before)
+      }
+    }
   }
 }
 
