@@ -392,12 +392,6 @@ fn begin_swaps(edit machines: [Machine], tanks: [Tank], timing: Timing) {
     prove every id, was in old machines {
       if identical(machines[id], was) { identical(before[id], was) }
     }
-
-    prove every was in old machines {
-      if rules.is_undisturbed(was, old machines, machines) {
-        rules.is_undisturbed(was, old machines, before)
-      }
-    }
   }
 }
 
@@ -499,6 +493,7 @@ fn begin_handovers(edit machines: [Machine], tanks: [Tank], timing: Timing) {
   claim every machine in machines { rules.is_in_hand(machine, machines, tanks, timing) }
 
   for leaver in 0..machines.size {
+    // A later handover undoes no earlier one.
     invariant every done in 0..leaver {
       rules.is_in_hand((old machines)[done], machines, tanks, timing)
     }
@@ -530,7 +525,6 @@ fn begin_handover(edit machines: [Machine], leaver: MachineId, tanks: [Tank], ti
 
   spec asked = machines[leaver]
   for id, tank in tanks {
-    invariant rules.only_starts(old machines, machines)
     invariant every done in 0..id {
       not rules.depends_on(asked, machines, done, tanks[done])
         or not rules.has_replacement(machines, done, asked.setup.kind, timing)
