@@ -112,8 +112,8 @@
   Those that are proving, on a test run or also asked for count, but not a pump that shows no flow or a
   machine that keeps tripping. So two that are asked for in one tank are replaced in turn, the second from the
   step that stops the first.
-- Each tank that depends on it starts its next standby, but never a last resort, after shortages are filled
-  and before any swap. If one of them has none, no tank starts one, and the machine can't be spared.
+- Each tank that depends on it starts the standbys that it needs, but never a last resort, after shortages are
+  filled and before any swap. If one of them has none, no tank starts one, and the machine can't be spared.
 - The other sound machines in its tanks run on while a replacement is proving. They also run on while it's
   waiting only for a test run to end, or a short tank's last resort to prove itself, since one that stopped
   could be wanted back at once. It never waits for one that keeps tripping.

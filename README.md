@@ -51,8 +51,8 @@ The default times are in [src/timing.stet](src/timing.stet), and the finer rules
 ## Servicing a machine
 1. `ask_for` it. From then on it's never started. If it's running, it serves until its tanks can spare it,
    and each that depends on it starts a replacement. A machine that keeps tripping is no replacement, even
-   while it's running. If a tank has none, the keeper is called about
-   `cannot_be_spared`, and the request stands.
+   while it's running. If a tank has none, the keeper is called about `cannot_be_spared`, and the request
+   stands.
 2. Wait for the `release` instruction. **A release is no substitute for isolating the motor.** While the
    machine is out, its own faults aren't called, but after eight hours the keeper is told that it's `left_out`.
 3. `give_back` counts as a mend. The first step at which the machine has no fault **starts it,** for a test
@@ -76,8 +76,8 @@ These hold for every step, whatever was reported, but not across a restart. They
 - It *keeps tripping* once a fault has stopped it three times, until it's reported mended or has run for
   `trip_free_run` without a break.
 - A standby is a *last resort* if it has lost its flow, keeps tripping, or hasn't rested since a fault stopped it.
-- A tank *depends* on a machine if it would be short without it, counting the others that are working or still
-  proving, but none that keeps tripping.
+- A tank *depends* on a machine if it would have fewer than it wants without it, counting the others that are
+  working or still proving, but none that keeps tripping.
 
 **The machines**
 - A machine with no fault is stopped only if each of its tanks has its full duty in other working machines
@@ -112,7 +112,7 @@ These hold for every step, whatever was reported, but not across a restart. They
 - A machine that's asked for is released once, by the first step that leaves it stopped. It's never started
   between being asked for and being given back.
 - It's stopped as soon as its tanks can spare it. While it runs, either `cannot_be_spared` is listed, or no
-  tank depends on it and another machine in one of its tanks is proving or on test, and doesn't keep tripping.
+  tank depends on it and another machine in one of its tanks, which doesn't keep tripping, is proving or on test.
 - `cannot_be_spared` is listed just when a tank that depends on it has no standby but a last resort.
 - Giving back a machine that's out mends it, and the first step at which it has no fault starts it. Its
   test ends just when it has run for `min_run`, is stopped or is released again.
