@@ -1,41 +1,33 @@
 # Notes
 
 ## Open questions about the spec
-- Should a swap or a handover begin if a tank needs two standbys for it, and has only one? That happens only while
-  a machine that keeps tripping makes up part of the tank's duty. For now it does, so that the sound standby isn't
-  kept idle. The old machine then runs on, and a standby that another of its tanks started stops after `min_run`.
+There are none.
 
 ## Rules that must always hold
-1. No machine is stopped while a tank depends on it, unless it has a fault. In a swap, the old pump
-   runs until its replacement has proved its flow.
-2. No tank goes short of pumps or aerators while one that could serve it stands idle, unless the keeper
-   has asked for it. Machines that keep failing never keep a sound one idle.
-3. Fish aren't fed while their oxygen is low, and a silent sensor counts as low.
+1. No machine is stopped while a tank needs it, unless it has a fault. Asking for it makes no difference, and
+   one that's still proving, is on a test run or keeps tripping is no cover for it.
+2. No tank goes short of pumps or aerators while one that could serve it stands idle, unless the keeper has
+   asked for it.
+3. Machines that keep failing never keep a sound standby or replacement idle. One that keeps tripping is started
+   only for a tank that would otherwise be short.
 4. A machine with a fault is never left running or started.
-5. Among equally suitable rested machines, the one with the fewest running minutes starts first. A test
-   run doesn't wait its turn.
-6. The keeper is called about every problem, as soon as it's known, and about nothing else. Fish never
-   go unfed with no problem listed, for longer than a recovery takes.
-7. A daemon that follows the instructions has its relays as the library believes them to be.
-8. Wear is shared in every tank: a swap that's due is begun and comes to an end, and a machine
-   that can be spared is stopped.
-9. A report or an acknowledgement changes only what it names.
-10. No acknowledgement hushes low oxygen that has fallen by a further 1.00 mg/L.
-11. A refused flow reading never helps to prove a pump.
-12. A machine that keeps tripping is started only for a tank that would otherwise be short.
-13. A machine is released only when it's stopped, and is never started between being asked for and being
-    given back.
-14. Asking for a machine never stops one that a tank can't spare.
-15. A request never stalls in silence: the machine is released, a replacement is proving or on test, or a
+5. Among equally suitable rested machines, the one with the fewest running minutes starts first. A test run
+   doesn't wait its turn.
+6. Wear is shared in every tank: a swap that's due is begun and comes to an end, and a machine that can be
+   spared is stopped.
+7. Fish aren't fed while their oxygen is low, and a silent sensor counts as low. They never go unfed with no
+   problem listed, for longer than a recovery takes.
+8. The keeper is called about every problem, as soon as it's known, and about nothing else. No acknowledgement
+   hushes a shortage that has got worse, or low oxygen that has fallen by a further 1.00 mg/L.
+9. A machine is released only when it's stopped, and is never started between being asked for and being given back.
+10. A request never stalls in silence: the machine is released, a replacement is proving or on test, or a
     problem says that it can't be spared.
-16. No machine is exercised before it has stood for the whole time, and no two are exercised at once.
-17. No other machine is stopped on account of one whose exercise is still going.
-18. No acknowledgement hushes a shortage that has got worse.
-19. An oxygen reading that's refused changes nothing.
-20. A machine that keeps tripping never gets another stopped, and never keeps a sound replacement idle.
+11. No machine is exercised before it has stood for the whole time, and no two are exercised at once.
+12. A report or an acknowledgement changes only what it names. A reading that's refused changes nothing, so it
+    never helps to prove a pump.
+13. A daemon that follows the instructions has its relays as the library believes them to be.
 
 ## Other rules
-- The spec gives no times. The owner has accepted the defaults, and the daemon can change them.
 - Pumps are "equally suitable" if they serve the tank, and none has a fault, has lost its flow or keeps
   tripping. Size and efficiency aren't compared.
 - A machine may start before it has rested if a tank would otherwise go short, and never for a routine
@@ -59,13 +51,13 @@
 - It does count toward its tanks' duty, so it ends a shortage, and it's stopped when they can spare it. So if a
   pump loses its flow while one that keeps tripping makes up the duty, that pump runs on, and no standby starts.
 - A tank whose duty is partly made up by machines that keep tripping can need more than one standby for a swap or
-  a request. It starts as many as it needs and has, in one step. If that's too few, the old machine runs on.
+  a request. It starts as many as it needs and has, in one step, even if it needs two and has one. The old machine
+  then runs on, and a standby that another of its tanks started stops after `min_run`.
 - A machine that lost its flow or was stopped by a fault doesn't count toward a tank's duty until it has
   proved itself again. So a short tank starts its next standby as well, and if that still leaves it
   short, the keeper is called.
 - Tanks get their standbys in the order they're listed. If a later tank's shared pump makes an earlier
-  choice needless, the extra machine stops after `min_run`. That can happen at every swap, and the owner
-  accepts it.
+  choice needless, the extra machine stops after `min_run`. That can happen at every swap.
 - Of the machines that can be spared, the most worn stops first. A sound one runs for at least `min_run`,
   and runs on while a more worn machine in one of its tanks may be waiting for a replacement to prove itself.
 - Each pump has its own meter, since one on a tank can't tell a replacement's flow from the old pump's. So
@@ -133,8 +125,7 @@
   that are due, the one that has stood longest goes first, and a tie goes to the one that's listed first.
 - A machine that has a fault, keeps tripping, or is asked for or out is passed over, and holds up no other.
   Nor does one that has been given back and is still waiting for its test.
-- So a machine that keeps tripping isn't exercised until it's reported mended. Its problem stays listed, and the
-  owner takes that as warning enough.
+- So a machine that keeps tripping isn't exercised until it's reported mended. Its problem stays listed.
 - A machine that's given back never waits for an exercise, and its test isn't one, however long it has
   stood. So one step may begin both.
 - An exercise is a test run, but no mend. A pump's lack of flow, with any acknowledgement, stands until it
