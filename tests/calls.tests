@@ -2,12 +2,6 @@ import /src/keeper { Problem }
 import /src/samples { aerator, pump, tank }
 import ./rig { Rig }
 
-fn Rig.calls_until(edit self, end: Duration) -> List<(Duration, Problem)> {
-  @history_until(end).filter_map(((time, told)) => {
-    if told is :call_keeper(problem) { some((time, problem)) } else { none }
-  })
-}
-
 test "a routine swap doesn't wake the keeper" {
   var rig = Rig([tank(1, 1)], [pump(), pump(), aerator(), aerator()])
   expect rig.calls_until(7h) == []
@@ -34,7 +28,7 @@ test "answering a call about a pump doesn't stop the reminders of low oxygen els
 test "a problem that ends and comes back gets a new call" {
   var rig = Rig([tank()], [pump(), pump()])
   rig.hatchery.report_fault(1)
-  _ = rig.run_until(1m)
+  rig.run_until(1m)
   rig.hatchery.acknowledge(:fault(1))
   rig.hatchery.clear_fault(1)
   expect rig.calls_until(2m) == [] and rig.hatchery.problems() == []
@@ -81,24 +75,23 @@ test "acknowledging a silent sensor doesn't hush the low reading that it comes b
 
 test "acknowledging a probe's negative error code doesn't hush real low oxygen afterward" {
   var rig = Rig([tank()], [pump(), pump()])
-  _ = rig.until(10m)
+  rig.run_until(10m)
   rig.oxygen[0] = -99.99
-  expect rig.history_until(12m)
+  expect rig.all_until(12m)
     == [(11m, :start(1)), (11m, :pause_feeding(0)), (11m, :call_keeper(:silent_oxygen_sensor(0)))]
 
   rig.acknowledge_all()
-  expect rig.history_until(1h) == [] and rig.refused_levels == 50 * 60
+  expect rig.all_until(1h) == [] and rig.refused_levels == 50 * 60
   rig.oxygen[0] = 1.50
-  expect rig.through(1h) == [(1h, :call_keeper(:low_oxygen(0)))]
+  expect rig.all_but_feeding_through(1h) == [(1h, :call_keeper(:low_oxygen(0)))]
 }
 
 test "a sensor that comes back with good readings raises no new alarm" {
   var rig = Rig([tank()], [pump()])
   rig.oxygen[0] = none
-  _ = rig.run_until(each(1m, 30m))
+  rig.run_until(each(1m, 30m))
   rig.oxygen[0] = 9.00
-  expect rig.history_until(1h, tick: each(1s, 59s, 1m)).map(((_, told)) => told)
-    == [:resume_feeding(0)]
+  expect rig.all_until(1h, tick: each(1s, 59s, 1m)).map(((_, told)) => told) == [:resume_feeding(0)]
 }
 
 test "oxygen that hovers around the low level is one problem" {
@@ -115,7 +108,7 @@ test "oxygen that hovers around the low level is one problem" {
 test "the keeper hears if a sensor comes back with readings too low for feeding to resume" {
   var rig = Rig([tank()], [pump()])
   rig.oxygen[0] = none
-  _ = rig.run_until(1m)
+  rig.run_until(1m)
   rig.oxygen[0] = 6.50
   expect rig.calls_until(30m) == [(12m, :still_unfed(0)), (22m, :still_unfed(0))]
 
@@ -187,7 +180,7 @@ test "a fall doesn't end an acknowledgement until the reading is low" {
 test "an acknowledgement doesn't cover a fall that no step has seen yet" {
   var rig = Rig([tank()], [pump()])
   rig.oxygen[0] = 5.90
-  _ = rig.run_until(1m)
+  rig.run_until(1m)
   rig.hatchery.report_oxygen(0, 4.90)
   rig.hatchery.acknowledge(:low_oxygen(0))
   expect rig.calls_until(2m) == [(1m, :low_oxygen(0))]
@@ -196,7 +189,7 @@ test "an acknowledgement doesn't cover a fall that no step has seen yet" {
 test "if the sensor is silent at the acknowledgement, a fall counts from its last reading" {
   var rig = Rig([tank()], [pump()])
   rig.oxygen[0] = 5.90
-  _ = rig.run_until(1m)
+  rig.run_until(1m)
   rig.oxygen[0] = none
   expect rig.acknowledge_at(5m, :low_oxygen(0)) == [(2m, :silent_oxygen_sensor(0))]
   expect rig.calls_until(6m) == []
@@ -239,7 +232,7 @@ test "a mend that didn't work can't be acknowledged before a step has found that
 test "a mend that didn't work doesn't wait for a reminder that's on its way" {
   var rig = Rig([tank()], [pump()])
   rig.flows[0] = 0
-  _ = rig.run_until(1m)
+  rig.run_until(1m)
   rig.hatchery.report_mended(0)
   expect rig.calls_until(12m)
     == [(1m, :no_flow(0)), (10m + 30s, :short_of_pumps(0)), (11m, :no_flow(0))]
@@ -247,16 +240,16 @@ test "a mend that didn't work doesn't wait for a reminder that's on its way" {
 
 test "the keeper is called when a tank that they knew was short loses its last pump" {
   var rig = Rig([tank(2)], [pump(), pump()])
-  _ = rig.until(10m)
+  rig.run_until(10m)
   rig.hatchery.ask_for(0)
-  _ = rig.until(20m)
+  rig.run_until(20m)
   rig.hatchery.report_fault(1)
-  _ = rig.until(21m)
+  rig.run_until(21m)
   expect rig.hatchery.problems() == [:short_of_pumps(0), :cannot_be_spared(0), :fault(1)]
   rig.acknowledge_all()
-  expect rig.until(30m) == []
+  expect rig.all_but_feeding_until(30m) == []
   rig.hatchery.report_fault(0)
-  expect rig.through(40m) == [
+  expect rig.all_but_feeding_through(40m) == [
     (30m, :stop(0)),
     (30m, :release(0)),
     (30m, :call_keeper(:short_of_pumps(0))),
@@ -266,19 +259,19 @@ test "the keeper is called when a tank that they knew was short loses its last p
 
 test "a shortage is called each time it gets worse, even if it had eased, and not as it eases" {
   var rig = Rig([tank(1, 3)], [pump(), aerator(), aerator(), aerator()])
-  var history = rig.until(10m)
+  var history = rig.all_but_feeding_until(10m)
   rig.hatchery.report_fault(1)
-  history += rig.until(12m)
+  history += rig.all_but_feeding_until(12m)
   rig.hatchery.report_fault(2)
-  history += rig.until(13m)
+  history += rig.all_but_feeding_until(13m)
   rig.acknowledge_all()
-  history += rig.until(20m)
+  history += rig.all_but_feeding_until(20m)
   rig.hatchery.clear_fault(1)
-  expect rig.until(30m) == [(20m, :start(1))]
+  expect rig.all_but_feeding_until(30m) == [(20m, :start(1))]
   rig.hatchery.report_fault(3)
-  history += rig.until(31m)
+  history += rig.all_but_feeding_until(31m)
   rig.acknowledge_all()
-  history += rig.through(1h)
+  history += rig.all_but_feeding_through(1h)
   calls = history.filter(((_, told)) => told == :call_keeper(:short_of_aerators(0)))
   expect calls.map(((time, _)) => time) == [10m, 12m, 30m]
 }
@@ -286,9 +279,9 @@ test "a shortage is called each time it gets worse, even if it had eased, and no
 test "a mend that the next step undoes doesn't make a shortage worse" {
   var rig = Rig([tank()], [pump(), pump(1h)])
   rig.flows[0] = 0
-  _ = rig.until(1m)
+  rig.run_until(1m)
   rig.hatchery.report_fault(1)
-  expect rig.run_until(1m + 30s) == [(1m, :start(0)), (1m, :stop(1))]
+  expect rig.switches_until(1m + 30s) == [(1m, :start(0)), (1m, :stop(1))]
   expect rig.hatchery.problems() == [:short_of_pumps(0), :no_flow(0), :fault(1)]
   rig.acknowledge_all()
   rig.hatchery.report_mended(0)

@@ -8,7 +8,7 @@ import ./rig { History, Rig }
 data Site { rig: Rig, tripping: List<MachineId>, started_at: Map<MachineId, Duration> = Map() }
 
 // Steps up to and including `last`, and returns every start, stop, release and call.
-fn Site.through(edit self, last: Duration) -> History {
+fn Site.all_but_feeding_through(edit self, last: Duration) -> History {
   var history = History()
   while @rig.now <= last {
     for id in @tripping {
@@ -16,7 +16,7 @@ fn Site.through(edit self, last: Duration) -> History {
       if @started_at.get(id) == @rig.now - 25s { @rig.hatchery.clear_fault(id) }
     }
 
-    for (time, told) in @rig.through(@rig.now) {
+    for (time, told) in @rig.all_but_feeding_through(@rig.now) {
       if told is :start(id) { @started_at[id] = time }
       history.push((time, told))
     }
@@ -26,13 +26,15 @@ fn Site.through(edit self, last: Duration) -> History {
 }
 
 // The same, leaving the step at `time` to come next.
-fn Site.until(edit self, time: Duration) -> History { @through(time - 1s) }
+fn Site.all_but_feeding_until(edit self, time: Duration) -> History {
+  @all_but_feeding_through(time - 1s)
+}
 
 // The same as `through`, and expects each step to list a machine as one that can't be spared.
 fn Site.stuck_through(edit self, last: Duration, id: MachineId) -> History {
   var history = History()
   while @rig.now <= last {
-    history += @through(@rig.now)
+    history += @all_but_feeding_through(@rig.now)
     expect @rig.hatchery.problems().has(:cannot_be_spared(id))
   }
 
@@ -44,9 +46,9 @@ fn Site.stuck_through(edit self, last: Duration, id: MachineId) -> History {
 fn after_one_low_reading() -> Site {
   var site = Site { rig: Rig([tank()], [pump(), pump()]), tripping: [1] }
   site.rig.hatchery.report_fault(0)
-  _ = site.until(1m)
+  _ = site.all_but_feeding_until(1m)
   site.rig.hatchery.clear_fault(0)
-  expect site.until(10m) == [
+  expect site.all_but_feeding_until(10m) == [
     (70s, :start(0)),
     (70s, :stop(1)),
     (70s, :call_keeper(:fault(1))),
@@ -71,9 +73,10 @@ test "a sound pump isn't released on the word of one that keeps tripping" {
 
 test "a pump that kept tripping is cover again from the step after its mend" {
   var site = after_one_low_reading()
-  expect site.until(20m + 10s) == []
+  expect site.all_but_feeding_until(20m + 10s) == []
   site.rig.hatchery.report_mended(1)
-  expect site.through(20m + 10s) == [(20m + 10s, :stop(0)), (20m + 10s, :release(0))]
+  expect site.all_but_feeding_through(20m + 10s)
+    == [(20m + 10s, :stop(0)), (20m + 10s, :release(0))]
 }
 
 test "a pump that keeps tripping is still stopped as the spare" {
@@ -87,10 +90,10 @@ test "a pump with no flow runs on beside one that keeps tripping, until that has
   site.tripping = []
   site.rig.flows[0] = 0
   site.rig.hatchery.give_back(0)
-  expect site.until(21m) == []
+  expect site.all_but_feeding_until(21m) == []
   expect site.rig.hatchery.problems() == [:no_flow(0), :keeps_tripping(1)]
   site.rig.acknowledge_all()
-  expect site.through(80m) == [(80m, :stop(0))]
+  expect site.all_but_feeding_through(80m) == [(80m, :stop(0))]
 }
 
 // Aerator 1 is on duty in the first tank, and 2 is its standby. Aerators 3 and 4 are the second
@@ -103,7 +106,7 @@ fn with_two_tripping(standby_wear: Duration) -> Site {
 
 // Leaves out the calls, and the starts and stops of the machines that trip.
 fn Site.others_through(edit self, last: Duration) -> History {
-  @through(last).filter(((_, told)) => match told {
+  @all_but_feeding_through(last).filter(((_, told)) => match told {
     :start(id) | :stop(id) | :release(id) => not @tripping.has(id)
     else => false
   })
@@ -136,9 +139,9 @@ fn with_one_sound_of_two(standbys: [MachineSetup]) -> Rig {
   machines = List.filled(1, pump(100h, [0, 2])) + [pump(0h, [0, 1])] + standbys
   var site = Site { rig: Rig([tank(2), tank(), tank()], machines), tripping: [1] }
   for id in 2..machines.size { site.rig.hatchery.report_fault(id) }
-  _ = site.until(80s)
+  _ = site.all_but_feeding_until(80s)
   var rig = site.rig
-  _ = rig.until(10m)
+  rig.run_until(10m)
   rig.acknowledge_all()
   for id in 2..machines.size { rig.hatchery.clear_fault(id) }
   rig
@@ -148,17 +151,18 @@ test "a tank that's leaning on a pump that keeps tripping starts two replacement
   var rig = with_one_sound_of_two([pump(0h, [0, 2]), pump()])
   is_asked_for = each(false, true)
   if is_asked_for { rig.hatchery.ask_for(0) }
-  expect rig.run_until(1h) == [(10m, :start(2)), (10m, :start(3)), (10m + 6s, :stop(0))]
+  expect rig.switches_until(1h) == [(10m, :start(2)), (10m, :start(3)), (10m + 6s, :stop(0))]
   expect rig.hatchery.service_state(0) == if is_asked_for { :out } else { :in_service }
 }
 
 test "if it has only one replacement, that's started, and the pump still can't be spared" {
   var rig = with_one_sound_of_two([pump(0h, [0, 2])])
   rig.hatchery.ask_for(0)
-  expect rig.until(20m) == [(10m, :start(2)), (10m, :call_keeper(:cannot_be_spared(0)))]
+  expect rig.all_but_feeding_until(20m)
+    == [(10m, :start(2)), (10m, :call_keeper(:cannot_be_spared(0)))]
 }
 
 test "a swap's second replacement also has to be well behind in wear" {
   var rig = with_one_sound_of_two([pump(0h, [0, 2]), pump(99h)])
-  expect rig.run_until(1h) == [(10m, :start(2))]
+  expect rig.switches_until(1h) == [(10m, :start(2))]
 }

@@ -236,11 +236,11 @@ test "each request ends in a release or a problem, and then the hatchery settles
     for _ in 0..6 {
       id = rng.below(machines.size)
       if rng.below(3) == 0 { rig.hatchery.give_back(id) } else { rig.hatchery.ask_for(id) }
-      _ = rig.run_until(rig.now + rng.below(10) * 1s)
+      rig.run_until(rig.now + rng.below(10) * 1s)
     }
 
-    _ = rig.run_until(2m)
-    expect rig.run_until(3m) == []
+    rig.run_until(2m)
+    expect rig.switches_until(3m) == []
     for id in 0..machines.size {
       expect (rig.hatchery.service_state(id) == :asked_for)
         == rig.hatchery.problems().has(:cannot_be_spared(id))
@@ -391,7 +391,7 @@ test "however worn it is, no machine is left standing, even one with no flow" (s
   longest = timing.idle_before_exercise + (machines.size - 1) * (timing.min_run + 1s)
   var idle_since = machines.map(machine => if machine.is_running { none } else { some(0s) })
   while rig.now < 10m {
-    for (at, told) in rig.run_until(rig.now + 1s) {
+    for (at, told) in rig.switches_until(rig.now + 1s) {
       if told is :start(id) { idle_since[id] = none }
       if told is :stop(id) { idle_since[id] = at }
     }
@@ -450,8 +450,8 @@ test "a hatchery with nothing wrong doesn't keep switching machines" (seed: Int)
   var rng = random.new(seed)
   (tanks, machines) = random_hatchery(edit rng)
   var rig = Rig(tanks, machines, Timing { ..brisk, swap_lead: 1h })
-  _ = rig.run_until(30s)
-  expect rig.history_until(2m) == []
+  rig.run_until(30s)
+  expect rig.all_until(2m) == []
 }
 
 test "every swap comes to an end, whatever the times and the wear" (seed: Int) {
@@ -461,8 +461,8 @@ test "every swap comes to an end, whatever the times and the wear" (seed: Int) {
     machines = fresh.map(machine => MachineSetup { ..machine, running_time: rng.below(9) * 10h })
     (min_run, rest) = (brisk.proving + rng.below(5) * 1s, 1s + rng.below(10) * 1s)
     var rig = Rig(tanks, machines, Timing { ..brisk, min_run, rest, swap_lead: 1h })
-    _ = rig.run_until(3m)
-    expect rig.history_until(4m) == []
+    rig.run_until(3m)
+    expect rig.all_until(4m) == []
   }
 }
 
@@ -470,7 +470,7 @@ test "swaps average no more than one start a machine in each swap_lead" (seed: I
   var rng = random.new(seed)
   (tanks, machines) = random_hatchery(edit rng)
   var rig = Rig(tanks, machines, Timing { ..brisk, swap_lead: 100s })
-  starts = rig.run_until(1000s, tick: 2s).count(((_, told)) => told is :start(_))
+  starts = rig.switches_until(1000s, tick: 2s).count(((_, told)) => told is :start(_))
   expect starts <= machines.size * 10
 }
 
@@ -490,7 +490,7 @@ test "wear evens out in every tank whose machines are its own" (seed: Int) {
 
   rng.shuffle(edit machines)
   var rig = Rig(tanks, machines, Timing { ..brisk, swap_lead: 30s })
-  _ = rig.run_until(1500s)
+  rig.run_until(1500s)
 
   // The lead can grow while a standby rests, and while it proves itself.
   for id, machine in machines {
@@ -507,7 +507,7 @@ test "machines that serve the same tanks don't drift apart, whatever shares them
   var rng = random.new(seed)
   (tanks, machines) = random_hatchery(edit rng)
   var rig = Rig(tanks, machines, Timing { ..brisk, swap_lead: 30s })
-  _ = rig.run_until(1500s)
+  rig.run_until(1500s)
 
   // A swap may also wait for a minimum run, and for the other machines' swaps.
   slack = brisk.rest + brisk.min_run + machines.size * brisk.proving

@@ -1,6 +1,10 @@
 // A hatchery whose sensors report at every step, for tests that follow it over time.
+//
+// Each method that steps it is named for the instructions that it returns. One that ends in `until`
+// leaves the step at that time to come next, and one that ends in `through` takes that step too.
 
 import /pumps { Hatchery, Instruction }
+import /src/keeper { Problem }
 import /src/setup { Flow, MachineSetup, Oxygen, TankSetup }
 import /src/timing { Timing }
 
@@ -27,13 +31,8 @@ pub fn Rig.new(tanks: [TankSetup], machines: [MachineSetup], timing: Timing = Ti
   }
 }
 
-// Steps every `tick`, up to but not including `end`, and returns just the starts and stops.
-pub fn Rig.run_until(edit self, end: Duration, tick: Duration = 1s) -> History {
-  @history_until(end, tick).filter(((_, instruction)) => instruction is :start(_) | :stop(_))
-}
-
-// The same, with all of the instructions.
-pub fn Rig.history_until(edit self, end: Duration, tick: Duration = 1s) -> History {
+// Takes a step every `tick`.
+pub fn Rig.all_until(edit self, end: Duration, tick: Duration = 1s) -> History {
   var history = History()
   while @now < end {
     for pump, reading in @flows {
@@ -53,14 +52,33 @@ pub fn Rig.history_until(edit self, end: Duration, tick: Duration = 1s) -> Histo
   history
 }
 
-// Steps up to and including `last`, and returns every start, stop, release and call.
-pub fn Rig.through(edit self, last: Duration) -> History {
-  @history_until(last + 1s)
-    .filter(((_, told)) => told is not :pause_feeding(_) | :resume_feeding(_))
+// Returns no instructions, for a stretch of time that a test only has to get through.
+pub fn Rig.run_until(edit self, end: Duration) { _ = @all_until(end) }
+
+// A switch is a start or a stop.
+pub fn Rig.switches_until(edit self, end: Duration, tick: Duration = 1s) -> History {
+  @all_until(end, tick).filter(((_, told)) => told is :start(_) | :stop(_))
 }
 
-// The same, leaving the step at `time` to come next.
-pub fn Rig.until(edit self, time: Duration) -> History { @through(time - 1s) }
+pub fn Rig.calls_until(edit self, end: Duration) -> List<(Duration, Problem)> {
+  @all_until(end).filter_map(((time, told)) => {
+    if told is :call_keeper(problem) { some((time, problem)) } else { none }
+  })
+}
+
+pub fn Rig.feeding_until(edit self, end: Duration) -> History {
+  @all_until(end).filter(((_, told)) => is_about_feeding(told))
+}
+
+pub fn Rig.all_but_feeding_until(edit self, end: Duration) -> History {
+  @all_until(end).filter(((_, told)) => not is_about_feeding(told))
+}
+
+pub fn Rig.all_but_feeding_through(edit self, last: Duration) -> History {
+  @all_but_feeding_until(last + 1s)
+}
+
+fn is_about_feeding(told: Instruction) -> Bool { told is :pause_feeding(_) | :resume_feeding(_) }
 
 pub fn Rig.acknowledge_all(edit self) {
   for problem in @hatchery.problems() { @hatchery.acknowledge(problem) }

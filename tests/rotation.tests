@@ -10,7 +10,7 @@ fn running(count: Int, machines: [MachineSetup]) -> List<MachineSetup> {
 
 test "a pump is swapped when it's six hours ahead, and runs until the new one has proved its flow" {
   var rig = Rig([tank()], [pump(), pump()])
-  expect rig.run_until(7h) == [(0s, :start(0)), (6h, :start(1)), (6h + 6s, :stop(0))]
+  expect rig.switches_until(7h) == [(0s, :start(0)), (6h, :start(1)), (6h + 6s, :stop(0))]
 }
 
 test "each tank's own machines take turns, whichever tank it is" {
@@ -21,78 +21,78 @@ test "each tank's own machines take turns, whichever tank it is" {
   machines[2 * worn + 1].running_time = 6h
   machines += [pump(0h, [worn]), aerator(0h, [worn])]
   var rig = Rig([tank(1, 1), tank(1, 1), tank(1, 1)], running(6, machines))
-  expect rig.run_until(1h)
+  expect rig.switches_until(1h)
     == [(300s, :start(6)), (300s, :start(7)), (306s, :stop(2 * worn)), (330s, :stop(2 * worn + 1))]
 }
 
 test "an aerator runs until its replacement has run for the proving time" {
   var rig = Rig([tank(1, 1)], running(2, [pump(), aerator(6h), aerator()]))
-  expect rig.run_until(1h) == [(5m, :start(2)), (5m + 30s, :stop(1))]
+  expect rig.switches_until(1h) == [(5m, :start(2)), (5m + 30s, :stop(1))]
 }
 
 test "a replacement that doesn't deliver is stopped, and the old pump carries on" {
   var rig = Rig([tank()], running(1, [pump(6h), pump()]))
   rig.flows[1] = each<Int?>(99, none)
-  expect rig.run_until(2h) == [(5m, :start(1)), (5m + 30s, :stop(1))]
+  expect rig.switches_until(2h) == [(5m, :start(1)), (5m + 30s, :stop(1))]
 }
 
 test "if a replacement doesn't deliver, the next one is tried" {
   var rig = Rig([tank()], running(1, [pump(9h), pump(2h), pump(1h)]))
   rig.flows[2] = 0
-  expect rig.run_until(1h)
+  expect rig.switches_until(1h)
     == [(300s, :start(2)), (330s, :start(1)), (330s, :stop(2)), (336s, :stop(0))]
 }
 
 test "a replacement's fault during a swap leaves the old pump running" {
   var rig = Rig([tank()], running(1, [pump(6h), pump()]))
-  _ = rig.run_until(306s)
+  rig.run_until(306s)
   rig.hatchery.report_fault(1)
-  expect rig.run_until(1h) == [(306s, :stop(1))]
+  expect rig.switches_until(1h) == [(306s, :stop(1))]
 }
 
 test "two duty pumps are swapped one at a time" {
   var rig = Rig([tank(2)], running(2, [pump(8h), pump(9h), pump(1h), pump()]))
-  expect rig.run_until(1h)
+  expect rig.switches_until(1h)
     == [(300s, :start(3)), (306s, :stop(1)), (307s, :start(2)), (313s, :stop(0))]
 }
 
 test "a shared pump runs until the replacements for all its tanks have proved their flow" {
   var rig = Rig([tank(), tank()], running(1, [pump(6h, [0, 1]), pump(0h, [0]), pump(0h, [1])]))
   rig.flows[2] = 0
-  expect rig.run_until(320s) == [(300s, :start(1)), (300s, :start(2))]
+  expect rig.switches_until(320s) == [(300s, :start(1)), (300s, :start(2))]
   rig.flows[2] = 100
-  expect rig.run_until(1h) == [(325s, :stop(0))]
+  expect rig.switches_until(1h) == [(325s, :stop(0))]
 }
 
 test "a spare that a shared pump's swap is counting on runs until the swap is done" {
   machines = running(2, [pump(100h, [0, 1]), pump(0h, [0]), pump(0h, [1])])
   var rig = Rig([tank(), tank()], machines, Timing { min_run: 10m, rest: 10m })
-  expect rig.run_until(1h) == [(10m, :start(2)), (10m + 6s, :stop(0))]
+  expect rig.switches_until(1h) == [(10m, :start(2)), (10m + 6s, :stop(0))]
 }
 
 test "no swap begins unless all of a shared pump's tanks have a replacement" {
   var rig = Rig([tank(), tank()], running(1, [pump(100h, [0, 1]), pump(0h, [0])]))
-  expect rig.run_until(1h) == []
+  expect rig.switches_until(1h) == []
 }
 
 test "a swap waits for the standby to rest" {
   var rig = Rig([tank()], [pump(), pump()], Timing { swap_lead: 1m })
-  expect rig.run_until(1207s)
+  expect rig.switches_until(1207s)
     == [(0s, :start(0)), (300s, :start(1)), (306s, :stop(0)), (1206s, :start(0))]
 }
 
 test "a rested pump starts before a less worn one that has just stopped, which is next in line" {
   var rig = Rig([tank()], running(2, [pump(), pump(1h), pump(2h)]))
-  expect rig.run_until(6m) == [(5m, :stop(1))]
+  expect rig.switches_until(6m) == [(5m, :stop(1))]
   rig.hatchery.report_fault(0)
-  expect rig.run_until(7m) == [(6m, :start(2)), (6m, :stop(0))]
+  expect rig.switches_until(7m) == [(6m, :start(2)), (6m, :stop(0))]
   rig.hatchery.report_fault(2)
-  expect rig.run_until(8m) == [(7m, :start(1)), (7m, :stop(2))]
+  expect rig.switches_until(8m) == [(7m, :start(1)), (7m, :stop(2))]
 }
 
 test "wear evens out over a month, without needless starts" {
   var rig = Rig([tank(each(1, 2))], [pump(0h), pump(40h), pump(100h)])
-  history = rig.run_until(30 * 24h, tick: 10s)
+  history = rig.switches_until(30 * 24h, tick: 10s)
   expect history.count(((_, instruction)) => instruction is :start(_)) <= 30 * 6
   worn = [0, 1, 2].filter_map(id => rig.hatchery.running_time(id)).sorted()
   expect worn[2] - worn[0] <= 6h + 1m

@@ -5,13 +5,13 @@ import ./rig { History, Rig }
 // A hatchery in which one machine trips 20 s after each start, and resets itself 10 s later.
 data Tripper { rig: Rig, machine: Int, started_at: Duration? = none }
 
-fn Tripper.history_until(edit self, end: Duration) -> History {
+fn Tripper.all_until(edit self, end: Duration) -> History {
   var history = History()
   while @rig.now < end {
     now = @rig.now
     if @started_at == now - 20s { @rig.hatchery.report_fault(@machine) }
     if @started_at == now - 30s { @rig.hatchery.clear_fault(@machine) }
-    told = @rig.history_until(now + 1s)
+    told = @rig.all_until(now + 1s)
     if told.has((now, :start(@machine))) { @started_at = now }
     history += told
   }
@@ -21,12 +21,12 @@ fn Tripper.history_until(edit self, end: Duration) -> History {
 
 // The same, with just the times at which that machine is started.
 fn Tripper.starts_until(edit self, end: Duration) -> List<Duration> {
-  @history_until(end).filter(((_, told)) => told == :start(@machine)).map(((time, _)) => time)
+  @all_until(end).filter(((_, told)) => told == :start(@machine)).map(((time, _)) => time)
 }
 
 // Returns whether it's listed as keeping tripping after the step at `time`.
 fn Tripper.is_listed_at(edit self, time: Duration) -> Bool {
-  _ = @history_until(time + 1s)
+  _ = @all_until(time + 1s)
   @rig.hatchery.problems().has(:keeps_tripping(@machine))
 }
 
@@ -42,7 +42,7 @@ fn tripping_aerator() -> Tripper {
 
 test "a pump that has tripped three times gets no more turns until it's mended" {
   var tripper = tripping_pump()
-  expect tripper.history_until(8h).filter(((_, told)) => told is :start(_) | :stop(_)) == [
+  expect tripper.all_until(8h).filter(((_, told)) => told is :start(_) | :stop(_)) == [
     (0s, :start(0)),
     (20s, :start(1)),
     (20s, :stop(0)),
@@ -75,23 +75,23 @@ test "a pump that keeps tripping goes behind a standby that hasn't rested" {
   // Low oxygen brings in the other sound pump, and the first one stands down afterward.
   var rig = tripper.rig
   rig.oxygen[0] = 5.00
-  expect rig.run_until(2h + 1m) == [(2h, :start(2))]
+  expect rig.switches_until(2h + 1m) == [(2h, :start(2))]
   rig.oxygen[0] = 9.00
-  expect rig.run_until(2h + 12m) == [(2h + 11m, :stop(1))]
+  expect rig.switches_until(2h + 12m) == [(2h + 11m, :stop(1))]
   rig.hatchery.report_fault(2)
-  expect rig.run_until(3h) == [(2h + 12m, :start(1)), (2h + 12m, :stop(2))]
+  expect rig.switches_until(3h) == [(2h + 12m, :start(1)), (2h + 12m, :stop(2))]
 }
 
 test "low oxygen still brings in a machine that keeps tripping" {
   var tripper = tripping_pump()
-  _ = tripper.history_until(1h)
+  _ = tripper.all_until(1h)
   tripper.rig.oxygen[0] = 5.00
   expect tripper.starts_until(1h + 61s) == [1h, 1h + 30s, 1h + 60s]
 }
 
 test "the keeper is called about a pump that keeps tripping, until they answer" {
   var tripper = tripping_pump()
-  expect tripper.history_until(55m).filter(((_, told)) => told is :call_keeper(_)) == [
+  expect tripper.all_until(55m).filter(((_, told)) => told is :call_keeper(_)) == [
     (20s, :call_keeper(:fault(0))),
     (15m + 40s, :call_keeper(:fault(0))),
     (31m, :call_keeper(:fault(0))),
@@ -101,7 +101,7 @@ test "the keeper is called about a pump that keeps tripping, until they answer" 
   ]
 
   tripper.rig.hatchery.acknowledge(:keeps_tripping(0))
-  expect tripper.history_until(8h) == []
+  expect tripper.all_until(8h) == []
   expect tripper.rig.hatchery.problems() == [:keeps_tripping(0)]
   tripper.rig.hatchery.report_mended(0)
   expect not tripper.is_listed_at(8h)
@@ -109,13 +109,13 @@ test "the keeper is called about a pump that keeps tripping, until they answer" 
 
 test "a short tank starts a pump that keeps tripping, and an unbroken hour clears its name" {
   var tripper = tripping_pump()
-  _ = tripper.history_until(1h)
+  _ = tripper.all_until(1h)
   var rig = tripper.rig  // It trips no more.
-  expect rig.run_until(2h) == []
+  expect rig.switches_until(2h) == []
   rig.hatchery.report_fault(1)
-  expect rig.run_until(3h) == [(2h, :start(0)), (2h, :stop(1))]
+  expect rig.switches_until(3h) == [(2h, :start(0)), (2h, :stop(1))]
   expect rig.hatchery.problems() == [:keeps_tripping(0), :fault(1)]
-  expect rig.run_until(3h + 1s) == []
+  expect rig.switches_until(3h + 1s) == []
   expect rig.hatchery.problems() == [:fault(1)]
 }
 
@@ -140,12 +140,12 @@ test "only a fault that stops a machine is a trip" {
   var rig = Rig([tank()], [pump(), pump(1h)])
   for _ in 0..3 {
     rig.hatchery.report_fault(1)
-    _ = rig.run_until(rig.now + 5s)
+    rig.run_until(rig.now + 5s)
     rig.hatchery.clear_fault(1)
-    _ = rig.run_until(rig.now + 5s)
+    rig.run_until(rig.now + 5s)
   }
 
   rig.hatchery.report_fault(0)
-  _ = rig.run_until(1m)
+  rig.run_until(1m)
   expect rig.hatchery.problems() == [:fault(0)]
 }
