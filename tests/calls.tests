@@ -1,6 +1,6 @@
 import /src/keeper { Problem }
 import /src/samples { aerator, pump, tank }
-import ./rig { Rig }
+import ./rig { Rig, times_of }
 
 test "a routine swap doesn't wake the keeper" {
   var rig = Rig([tank(1, 1)], [pump(), pump(), aerator(), aerator()])
@@ -272,8 +272,7 @@ test "a shortage is called each time it gets worse, even if it had eased, and no
   history += rig.all_but_feeding_until(31m)
   rig.acknowledge_all()
   history += rig.all_but_feeding_through(1h)
-  calls = history.filter(((_, told)) => told == :call_keeper(:short_of_aerators(0)))
-  expect calls.map(((time, _)) => time) == [10m, 12m, 30m]
+  expect times_of(:call_keeper(:short_of_aerators(0)), history) == [10m, 12m, 30m]
 }
 
 test "a mend that the next step undoes doesn't make a shortage worse" {

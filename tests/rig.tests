@@ -5,7 +5,7 @@
 
 import /pumps { Hatchery, Instruction }
 import /src/keeper { Problem }
-import /src/setup { Flow, MachineSetup, Oxygen, TankSetup }
+import /src/setup { Flow, MachineId, MachineSetup, Oxygen, TankSetup }
 import /src/timing { Timing }
 
 // Instructions, each with the time of the step that gave it.
@@ -17,6 +17,10 @@ pub data Rig {
   flows: List<Flow?>,
   // What each tank's sensor reads, in the same way.
   oxygen: List<Oxygen?>,
+  // Each of these machines gets a fault 20 s after each start, which clears `reset_time` later.
+  tripping: List<MachineId> = [],
+  reset_time: Duration = 5s,
+  started_at: Map<MachineId, Duration> = Map(),
   // The time of the next step.
   now: Duration = 0s,
   refused_flows: Int = 0,
@@ -31,21 +35,37 @@ pub fn Rig.new(tanks: [TankSetup], machines: [MachineSetup], timing: Timing = Ti
   }
 }
 
+fn Rig.report_trips(edit self) {
+  for id in @tripping {
+    started_at = @started_at.get(id) else continue
+    if @now == started_at + 20s { @hatchery.report_fault(id) }
+    if @now == started_at + 20s + @reset_time { @hatchery.clear_fault(id) }
+  }
+}
+
+fn Rig.report_readings(edit self) {
+  for pump, reading in @flows {
+    flow = reading else continue
+    @hatchery.report_flow(pump, flow) catch _ { @refused_flows += 1 }
+  }
+
+  for tank, reading in @oxygen {
+    level = reading else continue
+    @hatchery.report_oxygen(tank, level) catch _ { @refused_levels += 1 }
+  }
+}
+
 // Takes a step every `tick`.
 pub fn Rig.all_until(edit self, end: Duration, tick: Duration = 1s) -> History {
   var history = History()
   while @now < end {
-    for pump, reading in @flows {
-      flow = reading else continue
-      @hatchery.report_flow(pump, flow) catch _ { @refused_flows += 1 }
+    @report_trips()
+    @report_readings()
+    for told in @hatchery.step(@now) {
+      if told is :start(id) { @started_at[id] = @now }
+      history.push((@now, told))
     }
 
-    for tank, reading in @oxygen {
-      level = reading else continue
-      @hatchery.report_oxygen(tank, level) catch _ { @refused_levels += 1 }
-    }
-
-    for instruction in @hatchery.step(@now) { history.push((@now, instruction)) }
     @now += tick
   }
 
@@ -79,6 +99,11 @@ pub fn Rig.all_but_feeding_through(edit self, last: Duration) -> History {
 }
 
 fn is_about_feeding(told: Instruction) -> Bool { told is :pause_feeding(_) | :resume_feeding(_) }
+
+// The times at which one instruction was given.
+pub fn times_of(wanted: Instruction, history: History) -> List<Duration> {
+  history.filter(((_, told)) => told == wanted).map(((time, _)) => time)
+}
 
 pub fn Rig.acknowledge_all(edit self) {
   for problem in @hatchery.problems() { @hatchery.acknowledge(problem) }

@@ -1,48 +1,35 @@
 import /src/samples { aerator, pump, tank }
+import /src/setup { MachineId }
 import /src/timing { Timing }
-import ./rig { History, Rig }
+import ./rig { Rig, times_of }
 
-// A hatchery in which one machine trips 20 s after each start, and resets itself 10 s later.
-data Tripper { rig: Rig, machine: Int, started_at: Duration? = none }
-
-fn Tripper.all_until(edit self, end: Duration) -> History {
-  var history = History()
-  while @rig.now < end {
-    now = @rig.now
-    if @started_at == now - 20s { @rig.hatchery.report_fault(@machine) }
-    if @started_at == now - 30s { @rig.hatchery.clear_fault(@machine) }
-    told = @rig.all_until(now + 1s)
-    if told.has((now, :start(@machine))) { @started_at = now }
-    history += told
-  }
-
-  history
+// Has one machine trip 20 s after each start, and reset itself 10 s later.
+fn with_trips(id: MachineId, take rig: Rig) -> Rig {
+  Rig { ..rig, tripping: [id], reset_time: 10s }
 }
 
-// The same, with just the times at which that machine is started.
-fn Tripper.starts_until(edit self, end: Duration) -> List<Duration> {
-  @all_until(end).filter(((_, told)) => told == :start(@machine)).map(((time, _)) => time)
+// Returns the times at which the machine that trips is started.
+fn Rig.starts_until(edit self, end: Duration) -> List<Duration> {
+  times_of(:start(@tripping[0]), @all_until(end))
 }
 
 // Returns whether it's listed as keeping tripping after the step at `time`.
-fn Tripper.is_listed_at(edit self, time: Duration) -> Bool {
-  _ = @all_until(time + 1s)
-  @rig.hatchery.problems().has(:keeps_tripping(@machine))
+fn Rig.is_listed_at(edit self, time: Duration) -> Bool {
+  @run_until(time + 1s)
+  @hatchery.problems().has(:keeps_tripping(@tripping[0]))
 }
 
 // Pump 0 trips, and pump 1 is sound and far more worn.
-fn tripping_pump() -> Tripper {
-  Tripper { rig: Rig([tank()], [pump(), pump(100h)]), machine: 0 }
-}
+fn tripping_pump() -> Rig { with_trips(0, Rig([tank()], [pump(), pump(100h)])) }
 
 // The same, of aerators 1 and 2.
-fn tripping_aerator() -> Tripper {
-  Tripper { rig: Rig([tank(1, 1)], [pump(), aerator(), aerator(100h)]), machine: 1 }
+fn tripping_aerator() -> Rig {
+  with_trips(1, Rig([tank(1, 1)], [pump(), aerator(), aerator(100h)]))
 }
 
 test "a pump that has tripped three times gets no more turns until it's mended" {
-  var tripper = tripping_pump()
-  expect tripper.all_until(8h).filter(((_, told)) => told is :start(_) | :stop(_)) == [
+  var rig = tripping_pump()
+  expect rig.switches_until(8h) == [
     (0s, :start(0)),
     (20s, :start(1)),
     (20s, :stop(0)),
@@ -56,24 +43,24 @@ test "a pump that has tripped three times gets no more turns until it's mended" 
     (31m, :stop(0)),
   ]
 
-  tripper.rig.hatchery.report_mended(0)
-  expect tripper.starts_until(8h + 1s) == [8h]
+  rig.hatchery.report_mended(0)
+  expect rig.starts_until(8h + 1s) == [8h]
 }
 
 test "an aerator loses its turns in the same way, and a mend begins its count again" {
-  var tripper = tripping_aerator()
-  expect tripper.starts_until(1h) == [0s, 15m + 20s, 30m + 40s]
-  tripper.rig.hatchery.report_mended(1)
-  expect tripper.starts_until(3h) == [1h, 1h + 15m + 20s, 1h + 30m + 40s]
+  var rig = tripping_aerator()
+  expect rig.starts_until(1h) == [0s, 15m + 20s, 30m + 40s]
+  rig.hatchery.report_mended(1)
+  expect rig.starts_until(3h) == [1h, 1h + 15m + 20s, 1h + 30m + 40s]
 }
 
 test "a pump that keeps tripping goes behind a standby that hasn't rested" {
   machines = [pump(), pump(100h), pump(101h)]
-  var tripper = Tripper { rig: Rig([tank()], machines), machine: 0 }
-  expect tripper.starts_until(2h).size == 3
+  var rig = with_trips(0, Rig([tank()], machines))
+  expect rig.starts_until(2h).size == 3
 
   // Low oxygen brings in the other sound pump, and the first one stands down afterward.
-  var rig = tripper.rig
+  rig.tripping = []
   rig.oxygen[0] = 5.00
   expect rig.switches_until(2h + 1m) == [(2h, :start(2))]
   rig.oxygen[0] = 9.00
@@ -83,15 +70,15 @@ test "a pump that keeps tripping goes behind a standby that hasn't rested" {
 }
 
 test "low oxygen still brings in a machine that keeps tripping" {
-  var tripper = tripping_pump()
-  _ = tripper.all_until(1h)
-  tripper.rig.oxygen[0] = 5.00
-  expect tripper.starts_until(1h + 61s) == [1h, 1h + 30s, 1h + 60s]
+  var rig = tripping_pump()
+  rig.run_until(1h)
+  rig.oxygen[0] = 5.00
+  expect rig.starts_until(1h + 61s) == [1h, 1h + 30s, 1h + 60s]
 }
 
 test "the keeper is called about a pump that keeps tripping, until they answer" {
-  var tripper = tripping_pump()
-  expect tripper.all_until(55m).filter(((_, told)) => told is :call_keeper(_)) == [
+  var rig = tripping_pump()
+  expect rig.all_until(55m).filter(((_, told)) => told is :call_keeper(_)) == [
     (20s, :call_keeper(:fault(0))),
     (15m + 40s, :call_keeper(:fault(0))),
     (31m, :call_keeper(:fault(0))),
@@ -100,17 +87,17 @@ test "the keeper is called about a pump that keeps tripping, until they answer" 
     (51m, :call_keeper(:keeps_tripping(0))),
   ]
 
-  tripper.rig.hatchery.acknowledge(:keeps_tripping(0))
-  expect tripper.all_until(8h) == []
-  expect tripper.rig.hatchery.problems() == [:keeps_tripping(0)]
-  tripper.rig.hatchery.report_mended(0)
-  expect not tripper.is_listed_at(8h)
+  rig.hatchery.acknowledge(:keeps_tripping(0))
+  expect rig.all_until(8h) == []
+  expect rig.hatchery.problems() == [:keeps_tripping(0)]
+  rig.hatchery.report_mended(0)
+  expect not rig.is_listed_at(8h)
 }
 
 test "a short tank starts a pump that keeps tripping, and an unbroken hour clears its name" {
-  var tripper = tripping_pump()
-  _ = tripper.all_until(1h)
-  var rig = tripper.rig  // It trips no more.
+  var rig = tripping_pump()
+  rig.run_until(1h)
+  rig.tripping = []
   expect rig.switches_until(2h) == []
   rig.hatchery.report_fault(1)
   expect rig.switches_until(3h) == [(2h, :start(0)), (2h, :stop(1))]
@@ -120,20 +107,20 @@ test "a short tank starts a pump that keeps tripping, and an unbroken hour clear
 }
 
 test "an aerator that's mended keeps tripping again after three more trips" {
-  var tripper = tripping_aerator()
-  expect not tripper.is_listed_at(31m - 1s)
-  expect tripper.is_listed_at(31m)
-  expect tripper.is_listed_at(1h - 1s)
-  tripper.rig.hatchery.report_mended(1)
-  expect not tripper.is_listed_at(1h)
-  expect not tripper.is_listed_at(1h + 31m - 1s)
-  expect tripper.is_listed_at(1h + 31m)
+  var rig = tripping_aerator()
+  expect not rig.is_listed_at(31m - 1s)
+  expect rig.is_listed_at(31m)
+  expect rig.is_listed_at(1h - 1s)
+  rig.hatchery.report_mended(1)
+  expect not rig.is_listed_at(1h)
+  expect not rig.is_listed_at(1h + 31m - 1s)
+  expect rig.is_listed_at(1h + 31m)
 }
 
 test "a trip that ends a long enough run is the first of a new count" {
   trip_free_run = each(20s, 21s)
-  var tripper = Tripper { rig: Rig([tank()], [pump()], Timing { trip_free_run }), machine: 0 }
-  expect tripper.is_listed_at(10m) == (trip_free_run > 20s)
+  var rig = with_trips(0, Rig([tank()], [pump()], Timing { trip_free_run }))
+  expect rig.is_listed_at(10m) == (trip_free_run > 20s)
 }
 
 test "only a fault that stops a machine is a trip" {
