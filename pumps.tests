@@ -1,4 +1,4 @@
-import ./src/samples { aerator, pump, tank }
+import ./src/samples { aerator, pump, running, tank }
 
 // Takes a step with good oxygen in every tank, and returns just its starts and stops.
 fn Hatchery.switches(edit self, now: Duration) -> List<Instruction> {
@@ -24,7 +24,7 @@ test "one pump can be the duty pump of two tanks" {
 }
 
 test "a pump that's already running is left to run" {
-  var hatchery = Hatchery([tank()], [pump(), MachineSetup { ..pump(1h), is_running: true }])
+  var hatchery = Hatchery([tank()], [pump(), running(pump(1h))])
   expect hatchery.switches(0s) == []
 }
 

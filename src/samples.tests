@@ -13,3 +13,8 @@ pub fn pump(worn: Duration = 0s, tanks: [TankId] = [0]) -> MachineSetup {
 pub fn aerator(worn: Duration = 0s, tanks: [TankId] = [0]) -> MachineSetup {
   MachineSetup { kind: :aerator, tanks, running_time: worn }
 }
+
+// The same machine, already running when the daemon starts.
+pub fn running(machine: MachineSetup) -> MachineSetup {
+  MachineSetup { ..machine, is_running: true }
+}

@@ -1,6 +1,6 @@
 // A machine that keeps tripping is no cover for another.
 
-import /src/samples { aerator, pump, tank }
+import /src/samples { aerator, pump, running, tank }
 import /src/setup { MachineId, MachineSetup }
 import ./rig { History, Rig }
 
@@ -101,7 +101,7 @@ test "machines that keep tripping don't stall a swap" {
 }
 
 test "no swap is begun if one tank has only a machine that keeps tripping to take over" {
-  worn = MachineSetup { ..aerator(100h, [0, 1]), is_running: true }
+  worn = running(aerator(100h, [0, 1]))
   machines = [pump(0h, [0, 1, 2]), worn, aerator(0h, [1]), aerator(200h, [0, 2])]
   var rig = Rig { ..Rig(List.filled(3, tank(1, 1)), machines), tripping: [3] }
   expect rig.others_through(24h) == [(0s, :start(0))]

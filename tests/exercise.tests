@@ -1,24 +1,15 @@
-import /src/samples { aerator, pump, tank }
+import /src/samples { aerator, pump, running, tank }
 import /src/setup { MachineSetup, TankSetup }
 import /src/timing { Timing }
 import ./rig { Rig }
 
-const hourly = Timing { idle_before_exercise: 1h }
-
-// A hatchery whose pumps read 150, and whose tanks read 9.00.
-fn healthy(
-  machines: [MachineSetup],
-  tanks: [TankSetup] = [tank()],
-  timing: Timing = hourly,
-) -> Rig {
-  var rig = Rig(tanks, machines, timing)
-  for edit flow in rig.flows { flow = flow.map(_ => 150) }
-  for edit level in rig.oxygen { level = 9.00 }
-  rig
+// A healthy hatchery that exercises a machine once it has stood for an hour.
+fn hourly(machines: [MachineSetup], tanks: [TankSetup] = [tank()]) -> Rig {
+  Rig.healthy(tanks, machines, Timing { idle_before_exercise: 1h })
 }
 
 test "a pump that has stood for seven days runs for five minutes" {
-  var rig = healthy([pump(), pump(8000h)], timing: Timing {})
+  var rig = Rig.healthy([tank()], [pump(), pump(8000h)])
   expect rig.all_but_feeding_until(168h) == [(0s, :start(0))]
   expect rig.hatchery.service_state(1) == :in_service
   expect rig.all_but_feeding_through(168h) == [(168h, :start(1))]
@@ -31,7 +22,7 @@ test "a pump that has stood for seven days runs for five minutes" {
 }
 
 test "machines are exercised one at a time, and a tie goes to the one that's listed first" {
-  var rig = healthy([pump(), pump(200h), pump(100h), aerator()])
+  var rig = hourly([pump(), pump(200h), pump(100h), aerator()])
   expect rig.all_but_feeding_through(1h + 5m)
     == [(0s, :start(0)), (1h, :start(1)), (1h + 5m, :stop(1))]
   for id in 0..4 { expect rig.hatchery.service_state(id) == :in_service }
@@ -46,7 +37,7 @@ test "machines are exercised one at a time, and a tie goes to the one that's lis
 }
 
 test "an exercise is no mend, so a lack of flow stands until the pump proves its flow" {
-  var rig = healthy([pump(), pump(100h)])
+  var rig = hourly([pump(), pump(100h)])
   rig.flows[1] = 0
   var history = rig.all_but_feeding_until(1h + 30s)
   while rig.now <= 3h + 1m + 5s {
@@ -72,16 +63,16 @@ test "an exercise is no mend, so a lack of flow stands until the pump proves its
 
 test "after an exercise the more worn pump stops, wherever the clock began" {
   origin = each(0h, 500h, -500h)
-  var rig = healthy([pump(), pump()])
+  var rig = hourly([pump(), pump()])
   rig.now = origin
   expect rig.all_but_feeding_through(origin + 2h)
     == [(origin, :start(0)), (origin + 1h, :start(1)), (origin + 1h + 5m, :stop(0))]
 }
 
 test "the machine that has stood longest goes first, in whichever tank it is" {
-  found_running = MachineSetup { ..aerator(), is_running: true }
+  found_running = running(aerator())
   machines = [found_running, pump(), pump(100h), pump(0h, [1]), pump(100h, [1])]
-  var rig = healthy(machines, [tank(), tank()])
+  var rig = hourly(machines, [tank(), tank()])
   expect rig.all_but_feeding_through(1h + 15m + 2s) == [
     (0s, :start(1)),
     (0s, :start(3)),
@@ -96,7 +87,7 @@ test "the machine that has stood longest goes first, in whichever tank it is" {
 }
 
 test "an exercise waits for the test of a machine that was given back" {
-  var rig = healthy([pump(), pump(100h), pump(200h)])
+  var rig = hourly([pump(), pump(100h), pump(200h)])
   expect rig.all_but_feeding_until(10m) == [(0s, :start(0))]
   rig.hatchery.ask_for(2)
   expect rig.all_but_feeding_until(58m) == [(10m, :release(2))]
@@ -106,7 +97,7 @@ test "an exercise waits for the test of a machine that was given back" {
 }
 
 test "a pump that's being exercised counts toward the duty, and is swapped only afterward" {
-  var rig = healthy([pump(), pump(200h), pump(100h)])
+  var rig = hourly([pump(), pump(200h), pump(100h)])
   expect rig.all_but_feeding_until(1h + 2m) == [(0s, :start(0)), (1h, :start(1))]
   rig.hatchery.report_fault(0)
   expect rig.all_but_feeding_until(1h + 3m)
@@ -119,7 +110,7 @@ test "a pump that's being exercised counts toward the duty, and is swapped only 
 
 // Pump 1 is on duty, and aerator 2 is idle. Pump 0 has just tripped `count` times, a second apart.
 fn after_trips(count: Int) -> Rig {
-  var rig = healthy([pump(100h), pump(), aerator()])
+  var rig = hourly([pump(100h), pump(), aerator()])
   rig.hatchery.report_fault(1)
   for trip in 1..=count {
     expect rig.switches_until(rig.now + 1s).any(((_, told)) => told == :start(0))
@@ -156,7 +147,7 @@ test "an exercise leaves the count of trips standing, and a fault during it adds
 }
 
 test "a machine with a fault is passed over, and exercised as soon as that's cleared" {
-  var rig = healthy([pump(), pump(100h), aerator()])
+  var rig = hourly([pump(), pump(100h), aerator()])
   rig.hatchery.report_fault(1)
   expect rig.switches_until(90m) == [(0s, :start(0)), (1h, :start(2)), (1h + 5m, :stop(2))]
   rig.hatchery.clear_fault(1)
@@ -164,7 +155,7 @@ test "a machine with a fault is passed over, and exercised as soon as that's cle
 }
 
 test "a machine that's asked for or out is passed over" {
-  var rig = healthy([pump(), pump(100h), aerator()])
+  var rig = hourly([pump(), pump(100h), aerator()])
   rig.run_until(each(10m, 1h))
   rig.hatchery.ask_for(1)
   expect rig.switches_until(2h) == [(1h, :start(2)), (1h + 5m, :stop(2))]
@@ -172,7 +163,7 @@ test "a machine that's asked for or out is passed over" {
 
 test "a machine that's given back never waits for an exercise, and one step may begin both" {
   back = each(1h, 1h + 2m)
-  var rig = healthy([pump(), pump(100h), pump(200h)])
+  var rig = hourly([pump(), pump(100h), pump(200h)])
   rig.hatchery.ask_for(1)
   rig.run_until(1h)
   earlier = rig.all_but_feeding_until(back)
@@ -182,7 +173,7 @@ test "a machine that's given back never waits for an exercise, and one step may 
 }
 
 test "a machine whose test is waiting for its fault to clear holds up no exercise" {
-  var rig = healthy([pump(), pump(100h), aerator()])
+  var rig = hourly([pump(), pump(100h), aerator()])
   rig.hatchery.ask_for(1)
   rig.run_until(10m)
   rig.hatchery.report_fault(1)
@@ -192,14 +183,14 @@ test "a machine whose test is waiting for its fault to clear holds up no exercis
 }
 
 test "a pump that's asked for runs until the exercise of its replacement has ended" {
-  var rig = healthy([pump(), pump(100h)])
+  var rig = hourly([pump(), pump(100h)])
   rig.run_until(1h + 1m)
   rig.hatchery.ask_for(0)
   expect rig.all_but_feeding_until(2h) == [(1h + 5m, :stop(0)), (1h + 5m, :release(0))]
 }
 
 test "a pump that's asked for can't be spared again once a last resort has failed its exercise" {
-  var rig = healthy([pump(), pump(100h)])
+  var rig = hourly([pump(), pump(100h)])
   rig.flows[1] = 0
   rig.run_until(90m)
   rig.hatchery.ask_for(0)
@@ -210,7 +201,7 @@ test "a pump that's asked for can't be spared again once a last resort has faile
 }
 
 test "a clock that's set back adds no idle time, and a jump forward begins one exercise" {
-  var rig = healthy([pump(), pump(100h), aerator()])
+  var rig = hourly([pump(), pump(100h), aerator()])
   rig.run_until(30m)
   rig.now = -10h
   expect rig.all_but_feeding_until(-10h + 30m) == []

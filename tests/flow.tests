@@ -1,4 +1,4 @@
-import /src/samples { aerator, pump, tank }
+import /src/samples { aerator, pump, running, tank }
 import /src/setup { MachineSetup }
 import ./rig { Rig }
 
@@ -107,7 +107,7 @@ test "a pump that lost its flow is tried when there's no other" {
 }
 
 test "two pumps that trip as soon as they start don't keep a sound one idle" {
-  var rig = Rig([tank()], [MachineSetup { ..pump(9h), is_running: true }, pump(), pump(1h)])
+  var rig = Rig([tank()], [running(pump(9h)), pump(), pump(1h)])
   expect rig.switches_until(6m) == [(300s, :start(1)), (306s, :stop(0))]
   rig.hatchery.report_fault(1)
   expect rig.switches_until(361s) == [(360s, :start(2)), (360s, :stop(1))]
@@ -133,7 +133,7 @@ test "a shared pump that's tried again for one tank doesn't keep another's stand
 }
 
 test "two pumps that keep losing their flow don't keep a third from another try" {
-  var rig = Rig([tank()], [MachineSetup { ..pump(2h), is_running: true }, pump(), pump(1h)])
+  var rig = Rig([tank()], [running(pump(2h)), pump(), pump(1h)])
   rig.run_until(1m)
   rig.flows = [0, 100, 100]
   expect rig.switches_until(2m) == [(60s, :start(1)), (66s, :stop(0))]
@@ -171,7 +171,7 @@ test "reporting a pump mended doesn't hide a dip while it's proving its flow" {
 
 test "of the machines that a restart finds running, the most worn extra ones stop" {
   machines = [pump(2h), pump(1h), pump(3h), aerator()]
-  var rig = Rig([tank()], machines.map(machine => MachineSetup { ..machine, is_running: true }))
+  var rig = Rig([tank()], machines.map(machine => running(machine)))
   expect rig.switches_until(10m) == [(5m, :stop(0)), (5m, :stop(2)), (5m, :stop(3))]
 }
 

@@ -27,12 +27,26 @@ pub data Rig {
   refused_levels: Int = 0,
 }
 
+// Each pump reads just its `min_flow`, and each tank just its `recovered_oxygen`.
 pub fn Rig.new(tanks: [TankSetup], machines: [MachineSetup], timing: Timing = Timing {}) -> Rig {
   Rig {
     hatchery: Hatchery(tanks, machines, timing),
     flows: machines.map(machine => if machine.kind is :pump { machine.min_flow } else { none }),
     oxygen: tanks.map(tank => some(tank.recovered_oxygen)),
   }
+}
+
+// The same, with readings that are well clear of the limits: 150 for each pump, and 9.00 for each
+// tank.
+pub fn Rig.healthy(
+  tanks: [TankSetup],
+  machines: [MachineSetup],
+  timing: Timing = Timing {},
+) -> Rig {
+  var rig = Rig(tanks, machines, timing)
+  for edit flow in rig.flows { flow = flow.map(_ => 150) }
+  for edit level in rig.oxygen { level = 9.00 }
+  rig
 }
 
 fn Rig.report_trips(edit self) {

@@ -1,9 +1,6 @@
-import /src/samples { aerator, pump, tank }
-import /src/setup { MachineSetup }
+import /src/samples { aerator, pump, running, tank }
 import /src/timing { Timing }
 import ./rig { Rig }
-
-fn running(machine: MachineSetup) -> MachineSetup { MachineSetup { ..machine, is_running: true } }
 
 test "a machine that's out stays off for a short tank, and its fault waits until it's back" {
   var rig = Rig([tank()], [pump(), pump(1h)])
