@@ -286,3 +286,28 @@ test "a mend that the next step undoes doesn't make a shortage worse" {
   rig.hatchery.report_mended(0)
   expect rig.calls_until(2m) == [(1m + 30s, :no_flow(0))]
 }
+
+test "a shortage's reminders run from when it got worse, and a fault's from its own call" {
+  var rig = Rig.healthy([tank(3)], [pump(), pump(), pump()])
+  var history = rig.all_until(10m)
+  rig.hatchery.report_fault(0)
+  history += rig.all_until(14m)
+  rig.hatchery.report_fault(1)
+  history += rig.all_but_feeding_through(35m)
+  expect times_of(:call_keeper(:short_of_pumps(0)), history) == [10m, 14m, 24m, 34m]
+  expect times_of(:call_keeper(:fault(0)), history) == [10m, 20m, 30m]
+}
+
+test "after an acknowledged 0.00, a fall is measured from the true reading that follows" {
+  var rig = Rig.healthy([tank()], [pump()])
+  expect rig.calls_until(10m) == []
+  rig.oxygen[0] = 0.00
+  expect rig.acknowledge_at(11m, :low_oxygen(0)) == [(10m, :low_oxygen(0))]
+  expect rig.calls_until(20m) == []
+  rig.oxygen[0] = 1.50
+  expect rig.calls_until(30m) == []
+  rig.oxygen[0] = 0.51
+  expect rig.calls_until(40m) == []
+  rig.oxygen[0] = 0.50
+  expect rig.calls_until(40m + 1s) == [(40m, :low_oxygen(0))]
+}

@@ -140,3 +140,28 @@ test "a swap's second replacement also has to be well behind in wear" {
   var rig = with_one_sound_of_two([pump(0h, [0, 2]), pump(99h)])
   expect rig.switches_until(1h) == [(10m, :start(2))]
 }
+
+test "a swap begins even if one tank needs two standbys and has one" {
+  machines = [running(pump(100h, [0, 2])), pump(200h, [0, 1]), pump(0h, [0]), pump(0h, [2])]
+  var rig = Rig { ..Rig.healthy([tank(2), tank(), tank()], machines), tripping: [1] }
+  cleared = 10m + 10s
+  for id in [2, 3] { rig.hatchery.report_fault(id) }
+  expect rig.others_through(cleared - 1s) == []
+  for id in [2, 3] { rig.hatchery.clear_fault(id) }
+  expect rig.others_through(6h)
+    == [(cleared, :start(2)), (cleared, :start(3)), (cleared + 5m, :stop(3))]
+}
+
+test "a pump with no flow gets no standby while one that keeps tripping makes up the duty" {
+  machines = [pump(), pump(1h), pump(200h, [0, 1])]
+  var rig = Rig { ..Rig.healthy([tank(), tank()], machines), tripping: [2] }
+  rig.run_until(10m + 7s)
+  rig.flows[0] = 0
+  expect rig.all_until(10m + 20s) == [(10m + 7s, :call_keeper(:no_flow(0)))]
+  expect rig.switches_until(10m + 27s) == [
+    (10m + 20s, :start(1)),
+    (10m + 20s, :stop(2)),
+    (10m + 25s, :start(2)),
+    (10m + 26s, :stop(0)),
+  ]
+}

@@ -208,3 +208,16 @@ test "a clock that's set back adds no idle time, and a jump forward begins one e
   rig.now = 1000h
   expect rig.all_but_feeding_through(1000h) == [(1000h, :start(1))]
 }
+
+test "a pump that low oxygen keeps running after its exercise holds up no other" {
+  var rig = hourly([pump(), pump(100h), pump(200h)])
+  expect rig.switches_until(1h + 2m) == [(0s, :start(0)), (1h, :start(1))]
+  rig.oxygen[0] = 5.00
+  expect rig.switches_until(1h + 20m) == [(1h + 5m + 1s, :start(2)), (1h + 10m + 1s, :stop(2))]
+  rig.oxygen[0] = 9.00
+  expect rig.all_until(2h + 1s) == [
+    (1h + 22m, :call_keeper(:low_oxygen(0))),
+    (1h + 30m, :stop(1)),
+    (1h + 30m, :resume_feeding(0)),
+  ]
+}

@@ -95,3 +95,16 @@ test "wear evens out over a month, without needless starts" {
   worn = [0, 1, 2].filter_map(id => rig.hatchery.running_time(id)).sorted()
   expect worn[2] - worn[0] <= 6h + 1m
 }
+
+test "if the daemon stalls as a swap begins, a good replacement is taken to have no flow" {
+  var rig = Rig.healthy([tank()], [pump(), pump()])
+  expect rig.all_but_feeding_through(6h) == [(0s, :start(0)), (6h, :start(1))]
+  rig.now = 6h + 30s
+  expect rig.all_until(6h + 10m) == [(6h + 30s, :stop(1)), (6h + 30s, :call_keeper(:no_flow(1)))]
+}
+
+test "a pump that lists its tank twice counts once" {
+  var rig = Rig.healthy([tank(2)], [pump(0h, [0, 0]), pump(1h), pump(2h)])
+  expect rig.switches_until(9h + 1s)
+    == [(0s, :start(0)), (0s, :start(1)), (7h, :start(2)), (7h + 6s, :stop(1))]
+}
