@@ -5,8 +5,8 @@ import /src/keeper { Problem }
 import /src/samples { aerator, pump, tank }
 import /src/setup { Kind, MachineSetup, Oxygen, TankSetup }
 import /src/timing { Timing }
-import ./referee { Referee }
 import ./rig { Rig }
+import ./trial { Trial }
 
 // Short times, so that a few hundred steps see many swaps.
 const brisk = Timing {
@@ -69,22 +69,20 @@ fn random_tick(edit rng: random.Rng) -> Duration {
   if rng.below(10) == 0 { odd_ticks[rng.below(odd_ticks.size)] } else { 1s }
 }
 
-fn cause_mishap(edit rig: Rig, edit referee: Referee, edit rng: random.Rng) {
-  id = rng.below(referee.machines.size)
-  tank_id = rng.below(referee.tanks.size)
-  is_pump = referee.machines[id].setup.kind is :pump
+fn Trial.cause_mishap(edit self, edit rng: random.Rng) {
+  id = rng.below(@referee.machines.size)
+  tank_id = rng.below(@referee.tanks.size)
+  is_pump = @referee.machines[id].setup.kind is :pump
   flow = flows[rng.below(flows.size)]
   level = oxygen_levels[rng.below(oxygen_levels.size)]
   match rng.below(11) {
-    0 => set_fault(edit rig, edit referee, id, rng.below(2) == 0)
-    1 => for has_fault in [true, false] { set_fault(edit rig, edit referee, id, has_fault) }
-    2 => mend(edit rig, edit referee, id)
+    0 => @set_fault(id, rng.below(2) == 0)
+    1 => for has_fault in [true, false] { @set_fault(id, has_fault) }
+    2 => @mend(id)
     // A stray reading, beside the regular one.
-    3 => report_oxygen(edit rig, edit referee, tank_id, level)
-    4 => if is_pump { report_flow(edit rig, edit referee, id, flow) }
-    5 => if rng.choice(rig.hatchery.problems()) is some(problem) {
-      acknowledge(edit rig, edit referee, problem)
-    }
+    3 => @report_oxygen(tank_id, level)
+    4 => if is_pump { @report_flow(id, flow) }
+    5 => if rng.choice(@rig.hatchery.problems()) is some(problem) { @acknowledge(problem) }
     // This one may not have begun, or may be about a machine that doesn't exist.
     6 => {
       guesses = [
@@ -93,139 +91,74 @@ fn cause_mishap(edit rig: Rig, edit referee: Referee, edit rng: random.Rng) {
         :no_flow(id),
         :fault(id - 1),
       ]
-      acknowledge(edit rig, edit referee, guesses[rng.below(guesses.size)])
+      @acknowledge(guesses[rng.below(guesses.size)])
     }
     // A lasting change.
-    7 => rig.oxygen[tank_id] = level
-    else => if is_pump { rig.flows[id] = flow }
+    7 => @rig.oxygen[tank_id] = level
+    else => if is_pump { @rig.flows[id] = flow }
   }
 }
 
-fn set_fault(edit rig: Rig, edit referee: Referee, id: Int, has_fault: Bool) {
-  if has_fault { rig.hatchery.report_fault(id) } else { rig.hatchery.clear_fault(id) }
-  referee.see_fault_line(id, has_fault)
-}
-
-fn mend(edit rig: Rig, edit referee: Referee, id: Int) {
-  rig.hatchery.report_mended(id)
-  referee.see_mend(id)
-}
-
-fn acknowledge(edit rig: Rig, edit referee: Referee, problem: Problem) {
-  rig.hatchery.acknowledge(problem)
-  referee.see_acknowledgement(problem)
-}
-
-fn report_flow(edit rig: Rig, edit referee: Referee, id: Int, reading: Int?) {
-  flow = reading else return
-  var is_refused = false
-  rig.hatchery.report_flow(id, flow) catch _ { is_refused = true }
-  referee.see_flow(id, flow, is_refused)
-}
-
-fn report_oxygen(edit rig: Rig, edit referee: Referee, id: Int, reading: Oxygen?) {
-  level = reading else return
-  var is_refused = false
-  rig.hatchery.report_oxygen(id, level) catch _ { is_refused = true }
-  referee.see_oxygen(id, level, is_refused)
-}
-
-fn read_sensors(edit rig: Rig, edit referee: Referee) {
-  for id in 0..rig.flows.size { report_flow(edit rig, edit referee, id, rig.flows[id]) }
-  for id in 0..rig.oxygen.size { report_oxygen(edit rig, edit referee, id, rig.oxygen[id]) }
-}
-
-fn take_step(edit rig: Rig, edit referee: Referee, tick: Duration) {
-  referee.judge(rig.hatchery.step(rig.now))
-  for id, machine in referee.machines {
-    expect rig.hatchery.running_time(id) == machine.worn
-    expect rig.hatchery.service_state(id) == machine.service_state()
-  }
-
-  expect Set.of(rig.hatchery.problems()) == Set.of(referee.last_calls.keys())
-  rig.now += tick
-  referee.wait(tick)
-}
-
-fn suffer_mishaps(edit rig: Rig, edit referee: Referee, edit rng: random.Rng, steps: Int) {
+fn Trial.suffer_mishaps(edit self, edit rng: random.Rng, steps: Int) {
   calm = 2 + rng.below(14)
   for _ in 0..steps {
     // Mishaps come both before and after the regular readings.
-    while rng.below(calm) == 0 { cause_mishap(edit rig, edit referee, edit rng) }
-    read_sensors(edit rig, edit referee)
-    while rng.below(calm) == 0 { cause_mishap(edit rig, edit referee, edit rng) }
-    take_step(edit rig, edit referee, random_tick(edit rng))
+    while rng.below(calm) == 0 { @cause_mishap(edit rng) }
+    @read_sensors()
+    while rng.below(calm) == 0 { @cause_mishap(edit rng) }
+    @step(random_tick(edit rng))
   }
 }
 
-fn put_all_right(edit rig: Rig, edit referee: Referee) {
-  for edit level in rig.oxygen { level = 9.00 }
-  for id in 0..referee.machines.size {
-    set_fault(edit rig, edit referee, id, false)
-    if referee.machines[id].setup.kind is :pump { rig.flows[id] = 100 }
+fn Trial.put_all_right(edit self) {
+  for edit level in @rig.oxygen { level = 9.00 }
+  for id in 0..@referee.machines.size {
+    @set_fault(id, false)
+    if @referee.machines[id].setup.kind is :pump { @rig.flows[id] = 100 }
   }
 
-  for _ in 0..20 {
-    read_sensors(edit rig, edit referee)
-    take_step(edit rig, edit referee, 1s)
-  }
+  for _ in 0..20 { @read_and_step() }
 }
 
 test "the rules hold through any mishaps, and all is well once they're put right" (seed: Int) {
   var rng = random.new(seed)
   (tanks, machines) = random_hatchery(edit rng)
-  var rig = Rig(tanks, machines, brisk), referee = Referee(tanks, machines, brisk)
-  suffer_mishaps(edit rig, edit referee, edit rng, 200)
-  put_all_right(edit rig, edit referee)
-  expect referee.tanks.all(seen => seen.is_fed == true)
+  var trial = Trial(tanks, machines, brisk)
+  trial.suffer_mishaps(edit rng, 200)
+  trial.put_all_right()
+  expect trial.referee.tanks.all(seen => seen.is_fed == true)
 
   // Pumps that were stopped for lack of flow wait for the keeper. So do machines that kept
   // tripping, unless they get a long run.
-  for problem in rig.hatchery.problems() {
+  for problem in trial.rig.hatchery.problems() {
     expect problem is :keeps_tripping(_)
-      or (problem is :no_flow(id) and not referee.machines[id].is_on)
+      or (problem is :no_flow(id) and not trial.referee.machines[id].is_on)
   }
 
-  for id in 0..machines.size { mend(edit rig, edit referee, id) }
-  read_sensors(edit rig, edit referee)
-  take_step(edit rig, edit referee, 1s)
-  expect rig.hatchery.problems() == []
+  for id in 0..machines.size { trial.mend(id) }
+  trial.read_and_step()
+  expect trial.rig.hatchery.problems() == []
 }
 
-fn ask_for(edit rig: Rig, edit referee: Referee, id: Int) {
-  rig.hatchery.ask_for(id)
-  referee.machines[id].is_asked_for = true
-}
-
-fn give_back(edit rig: Rig, edit referee: Referee, id: Int) {
-  rig.hatchery.give_back(id)
-  referee.see_giving_back(id)
-}
-
-fn ask_or_give_back(edit rig: Rig, edit referee: Referee, edit rng: random.Rng) {
-  id = rng.below(referee.machines.size)
-  if rng.below(3) == 0 {
-    ask_for(edit rig, edit referee, id)
-  } else {
-    give_back(edit rig, edit referee, id)
-  }
+fn Trial.ask_or_give_back(edit self, edit rng: random.Rng) {
+  id = rng.below(@referee.machines.size)
+  if rng.below(3) == 0 { @ask_for(id) } else { @give_back(id) }
 }
 
 test "the rules hold while machines are asked for and given back, through any mishaps" (seed: Int) {
   var rng = random.new(seed)
   (tanks, machines) = random_hatchery(edit rng)
-  var rig = Rig(tanks, machines, brisk), referee = Referee(tanks, machines, brisk)
+  var trial = Trial(tanks, machines, brisk)
   (patience, calm) = (2 + rng.below(8), 2 + rng.below(30))
   for _ in 0..200 {
-    while rng.below(patience) == 0 { ask_or_give_back(edit rig, edit referee, edit rng) }
-    while rng.below(calm) == 0 { cause_mishap(edit rig, edit referee, edit rng) }
-    read_sensors(edit rig, edit referee)
-    take_step(edit rig, edit referee, random_tick(edit rng))
+    while rng.below(patience) == 0 { trial.ask_or_give_back(edit rng) }
+    while rng.below(calm) == 0 { trial.cause_mishap(edit rng) }
+    trial.read_and_step(random_tick(edit rng))
   }
 
-  for id in 0..machines.size { give_back(edit rig, edit referee, id) }
-  put_all_right(edit rig, edit referee)
-  for id in 0..machines.size { expect rig.hatchery.service_state(id) == :in_service }
+  for id in 0..machines.size { trial.give_back(id) }
+  trial.put_all_right()
+  for id in 0..machines.size { expect trial.rig.hatchery.service_state(id) == :in_service }
 }
 
 test "each request ends in a release or a problem, and then the hatchery settles" (seed: Int) {
@@ -262,48 +195,47 @@ fn random_ailment(kind: Kind, edit rng: random.Rng) -> Ailment {
   }
 }
 
-fn show_ailment(edit rig: Rig, edit referee: Referee, id: Int, ailment: Ailment) {
-  is_on = referee.machines[id].is_on
-  run = referee.now - referee.machines[id].switched_at
+fn Trial.show_ailment(edit self, id: Int, ailment: Ailment) {
+  is_on = @referee.machines[id].is_on
+  run = @referee.now - @referee.machines[id].switched_at
   match ailment {
     :sound => {}
-    :trips(onset) => set_fault(edit rig, edit referee, id, is_on and run >= onset)
-    :loses_flow(onset) => rig.flows[id] = if run >= onset { 0 } else { 100 }
+    :trips(onset) => @set_fault(id, is_on and run >= onset)
+    :loses_flow(onset) => @rig.flows[id] = if run >= onset { 0 } else { 100 }
   }
 }
 
 // Sound machines make up the tank's duty, or all that it has are running.
-fn has_sound_machines(referee: Referee, ailments: [Ailment], tank_id: Int, kind: Kind) -> Bool {
+fn Trial.has_sound_machines(self, ailments: [Ailment], tank_id: Int, kind: Kind) -> Bool {
   var running = 0, idle = 0
-  for id, machine in referee.machines {
+  for id, machine in @referee.machines {
     if ailments[id] is not :sound or not machine.setup.serves(tank_id, kind) { continue }
     if machine.is_on { running += 1 } else { idle += 1 }
   }
 
-  idle == 0 or running >= referee.tanks[tank_id].setup.duty(kind)
+  idle == 0 or running >= @referee.tanks[tank_id].setup.duty(kind)
 }
 
 test "however the other machines fail, no tank waits long for its sound ones" (seed: Int) {
   var rng = random.new(seed)
   (tanks, machines) = random_hatchery(edit rng)
   timing = Timing { ..brisk, rest: 1h }
-  var rig = Rig(tanks, machines, timing), referee = Referee(tanks, machines, timing)
-  suffer_mishaps(edit rig, edit referee, edit rng, 40)  // This leaves some unrested or suspect.
-  put_all_right(edit rig, edit referee)
+  var trial = Trial(tanks, machines, timing)
+  trial.suffer_mishaps(edit rng, 40)  // This leaves some unrested or suspect.
+  trial.put_all_right()
 
   ailments = machines.map(machine => random_ailment(machine.kind, edit rng))
-  var last_served = List.filled(tanks.size, referee.now)
+  var last_served = List.filled(tanks.size, trial.referee.now)
   for _ in 0..200 {
-    for id, ailment in ailments { show_ailment(edit rig, edit referee, id, ailment) }
-    read_sensors(edit rig, edit referee)
-    take_step(edit rig, edit referee, 1s)
+    for id, ailment in ailments { trial.show_ailment(id, ailment) }
+    trial.read_and_step()
     for id in 0..tanks.size {
-      if Kind.all.all(kind => has_sound_machines(referee, ailments, id, kind)) {
-        last_served[id] = referee.now
+      if Kind.all.all(kind => trial.has_sound_machines(ailments, id, kind)) {
+        last_served[id] = trial.referee.now
       }
 
       // That's time for each machine to be tried, and to fail.
-      expect referee.now - last_served[id] <= machines.size * (latest_onset + 1s)
+      expect trial.referee.now - last_served[id] <= machines.size * (latest_onset + 1s)
     }
   }
 }
@@ -311,15 +243,14 @@ test "however the other machines fail, no tank waits long for its sound ones" (s
 test "machines that trip now and then lose their turns, and win them back" (seed: Int) {
   var rng = random.new(seed)
   (tanks, machines) = random_hatchery(edit rng)
-  var rig = Rig(tanks, machines, brisk), referee = Referee(tanks, machines, brisk)
+  var trial = Trial(tanks, machines, brisk)
   for _ in 0..3 {
     // Some trip as they start, and some at about the end of a trip-free run.
     onsets = machines.map(_ => [0s, 3s, 6s, 9s, 24s, 25s, 26s, 1h][rng.below(8)])
     for _ in 0..80 {
-      for id, onset in onsets { show_ailment(edit rig, edit referee, id, :trips(onset)) }
-      if rng.below(20) == 0 { cause_mishap(edit rig, edit referee, edit rng) }
-      read_sensors(edit rig, edit referee)
-      take_step(edit rig, edit referee, 1s)
+      for id, onset in onsets { trial.show_ailment(id, :trips(onset)) }
+      if rng.below(20) == 0 { trial.cause_mishap(edit rng) }
+      trial.read_and_step()
     }
   }
 }
@@ -329,23 +260,22 @@ test "beside machines that keep tripping, requests end and the sound machines se
   (tanks, fresh) = random_hatchery(edit rng)
   machines = fresh.map(machine => MachineSetup { ..machine, running_time: rng.below(9) * 10h })
   timing = Timing { ..brisk, swap_lead: 1h }
-  var rig = Rig(tanks, machines, timing), referee = Referee(tanks, machines, timing)
+  var trial = Trial(tanks, machines, timing)
 
   // Some trip before they've proved themselves, and some after a minimum run.
   ailments =
     machines.map(_ => if rng.below(2) == 0 { Ailment.trips(rng.below(10) * 1s) } else { :sound })
 
-  while rig.now < 5m {
-    if rig.now < 2m and rng.below(20) == 0 { ask_or_give_back(edit rig, edit referee, edit rng) }
-    for id, ailment in ailments { show_ailment(edit rig, edit referee, id, ailment) }
-    read_sensors(edit rig, edit referee)
-    take_step(edit rig, edit referee, 1s)
-    if rig.now < 4m { continue }
+  while trial.rig.now < 5m {
+    if trial.rig.now < 2m and rng.below(20) == 0 { trial.ask_or_give_back(edit rng) }
+    for id, ailment in ailments { trial.show_ailment(id, ailment) }
+    trial.read_and_step()
+    if trial.rig.now < 4m { continue }
 
-    for id, machine in referee.machines {
+    for id, machine in trial.referee.machines {
       expect ailments[id] is not :sound or machine.switched_at < 4m
-      expect (rig.hatchery.service_state(id) == :asked_for)
-        == rig.hatchery.problems().has(:cannot_be_spared(id))
+      expect (trial.rig.hatchery.service_state(id) == :asked_for)
+        == trial.rig.hatchery.problems().has(:cannot_be_spared(id))
     }
   }
 }
@@ -361,7 +291,7 @@ test "the rules hold while machines are exercised, through services, trips and m
   var rng = random.new(seed)
   (tanks, machines) = random_hatchery(edit rng)
   timing = with_exercise(edit rng)
-  var rig = Rig(tanks, machines, timing), referee = Referee(tanks, machines, timing)
+  var trial = Trial(tanks, machines, timing)
   ailments = machines.map(machine => if rng.below(2) == 0 {
     random_ailment(machine.kind, edit rng)
   } else {
@@ -370,11 +300,10 @@ test "the rules hold while machines are exercised, through services, trips and m
 
   (patience, calm) = (2 + rng.below(30), 2 + rng.below(30))
   for _ in 0..250 {
-    for id, ailment in ailments { show_ailment(edit rig, edit referee, id, ailment) }
-    while rng.below(patience) == 0 { ask_or_give_back(edit rig, edit referee, edit rng) }
-    while rng.below(calm) == 0 { cause_mishap(edit rig, edit referee, edit rng) }
-    read_sensors(edit rig, edit referee)
-    take_step(edit rig, edit referee, random_tick(edit rng))
+    for id, ailment in ailments { trial.show_ailment(id, ailment) }
+    while rng.below(patience) == 0 { trial.ask_or_give_back(edit rng) }
+    while rng.below(calm) == 0 { trial.cause_mishap(edit rng) }
+    trial.read_and_step(random_tick(edit rng))
   }
 }
 
@@ -402,16 +331,16 @@ test "however worn it is, no machine is left standing, even one with no flow" (s
 
 test "whatever its sensor does, a tank isn't left unfed with no problem listed" (seed: Int) {
   var rng = random.new(seed)
-  var rig = Rig([tank()], [pump()], brisk), referee = Referee([tank()], [pump()], brisk)
+  var trial = Trial([tank()], [pump()], brisk)
   var unexplained = 0s
   for _ in 0..10 {
     level = oxygen_levels[rng.below(oxygen_levels.size)]
     period = 1 + rng.below(5)
     for second in 0..rng.below(30) {
-      rig.oxygen[0] = if second % period == 0 { level } else { none }
-      read_sensors(edit rig, edit referee)
-      take_step(edit rig, edit referee, 1s)
-      is_unexplained = referee.tanks[0].is_fed == false and rig.hatchery.problems().is_empty()
+      trial.rig.oxygen[0] = if second % period == 0 { level } else { none }
+      trial.read_and_step()
+      is_unexplained =
+        trial.referee.tanks[0].is_fed == false and trial.rig.hatchery.problems().is_empty()
       unexplained = if is_unexplained { unexplained + 1s } else { 0s }
 
       // That's the longest that a recovery can take, if nothing interrupts it.
@@ -425,23 +354,22 @@ const drifts: [Oxygen] = [0.00, 0.01, -0.01, 0.50, -0.50, 0.99, -0.99, 2.00, -2.
 
 test "however oxygen drifts, no acknowledgement hushes a further fall of 1.00" (seed: Int) {
   var rng = random.new(seed)
-  var rig = Rig([tank()], [pump()], brisk), referee = Referee([tank()], [pump()], brisk)
+  var trial = Trial([tank()], [pump()], brisk)
   var level: Oxygen = 5.90, last_taken = level, answered_for = level
   for _ in 0..200 {
     if rng.below(4) == 0 {
-      acknowledge(edit rig, edit referee, :low_oxygen(0))
+      trial.acknowledge(:low_oxygen(0))
       answered_for = last_taken
     }
 
     level = min(level + drifts[rng.below(drifts.size)], 8.00)
-    rig.oxygen[0] = if rng.below(3) == 0 { none } else { level }
-    if rig.oxygen[0] is not none and level >= 0.00 { last_taken = level }
-    read_sensors(edit rig, edit referee)
-    take_step(edit rig, edit referee, if rng.below(5) == 0 { 4s } else { 1s })
+    trial.rig.oxygen[0] = if rng.below(3) == 0 { none } else { level }
+    if trial.rig.oxygen[0] is not none and level >= 0.00 { last_taken = level }
+    trial.read_and_step(if rng.below(5) == 0 { 4s } else { 1s })
     if last_taken < 6.00 and last_taken <= answered_for - 1.00 {
       // The next reminder is still to come.
-      var later = copy rig.hatchery
-      expect later.step(rig.now + brisk.reminder).has(:call_keeper(:low_oxygen(0)))
+      var later = copy trial.rig.hatchery
+      expect later.step(trial.rig.now + brisk.reminder).has(:call_keeper(:low_oxygen(0)))
     }
   }
 }
@@ -474,6 +402,19 @@ test "swaps average no more than one start a machine in each swap_lead" (seed: I
   expect starts <= machines.size * 10
 }
 
+// No machine has run for more than `lead` longer than another of its kind that serves the same
+// tanks.
+fn expect_even_wear(rig: Rig, machines: [MachineSetup], lead: Duration) {
+  for id, machine in machines {
+    for other_id, other in machines {
+      if machine.kind != other.kind or machine.tanks != other.tanks { continue }
+      expect rig.hatchery.running_time(id) is some(worn)
+        and rig.hatchery.running_time(other_id) is some(other_worn)
+        and worn - other_worn <= lead
+    }
+  }
+}
+
 test "wear evens out in every tank whose machines are its own" (seed: Int) {
   var rng = random.new(seed)
   tanks = List.filled_by(3, _ => tank(1 + rng.below(2), 1 + rng.below(2)))
@@ -493,14 +434,7 @@ test "wear evens out in every tank whose machines are its own" (seed: Int) {
   rig.run_until(1500s)
 
   // The lead can grow while a standby rests, and while it proves itself.
-  for id, machine in machines {
-    for other_id, other in machines {
-      if machine.kind != other.kind or machine.tanks != other.tanks { continue }
-      expect rig.hatchery.running_time(id) is some(worn)
-        and rig.hatchery.running_time(other_id) is some(other_worn)
-        and worn - other_worn <= 30s + brisk.rest + brisk.proving
-    }
-  }
+  expect_even_wear(rig, machines, 30s + brisk.rest + brisk.proving)
 }
 
 test "machines that serve the same tanks don't drift apart, whatever shares them" (seed: Int) {
@@ -511,12 +445,5 @@ test "machines that serve the same tanks don't drift apart, whatever shares them
 
   // A swap may also wait for a minimum run, and for the other machines' swaps.
   slack = brisk.rest + brisk.min_run + machines.size * brisk.proving
-  for id, machine in machines {
-    for other_id, other in machines {
-      if machine.kind != other.kind or machine.tanks != other.tanks { continue }
-      expect rig.hatchery.running_time(id) is some(worn)
-        and rig.hatchery.running_time(other_id) is some(other_worn)
-        and worn - other_worn <= 30s + slack
-    }
-  }
+  expect_even_wear(rig, machines, 30s + slack)
 }
