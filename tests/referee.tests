@@ -13,7 +13,7 @@ pub data SeenMachine {
   switched_at: Duration,
   has_fault: Bool = false,
   // A fault was reported since the last step, while it was on. That counts even if it has cleared.
-  has_tripped: Bool = false,
+  has_new_fault: Bool = false,
   // Its readings since the last step.
   new_flows: List<Flow> = [],
   // The lowest of each step's readings since it was last started.
@@ -25,7 +25,7 @@ pub data SeenMachine {
   // It has been reported mended since the last step.
   is_newly_mended: Bool = false,
   // A fault has stopped it, and it hasn't been proved since.
-  was_stopped_by_fault: Bool = false,
+  has_tripped: Bool = false,
   // The times that a fault has stopped it, since it was last mended or had a long run.
   trips: Int = 0,
   // The keeper has asked for it, and hasn't given it back.
@@ -45,7 +45,7 @@ fn SeenMachine.is_standby(self) -> Bool { not (@is_on or @is_faulty() or @is_ask
 
 fn SeenMachine.keeps_tripping(self) -> Bool { @trips >= 3 }
 
-fn SeenMachine.is_faulty(self) -> Bool { @has_fault or @has_tripped }
+fn SeenMachine.is_faulty(self) -> Bool { @has_fault or @has_new_fault }
 
 fn SeenMachine.is_like(self, other: SeenMachine) -> Bool {
   @setup.kind == other.setup.kind and @setup.tanks == other.setup.tanks
@@ -97,7 +97,7 @@ pub fn Referee.new(tanks: [TankSetup], machines: [MachineSetup], timing: Timing)
 pub fn Referee.see_fault_line(edit self, id: Int, has_fault: Bool) {
   edit machine = @machines[id]
   machine.has_fault = has_fault
-  if has_fault and machine.is_on { machine.has_tripped = true }
+  if has_fault and machine.is_on { machine.has_new_fault = true }
 }
 
 // A reading over the meter's limit has to be refused, and is then as if it had never come.
@@ -146,48 +146,63 @@ pub fn Referee.wait(edit self, tick: Duration) {
 
 // Carries out one step's instructions, and checks every rule.
 pub fn Referee.judge(edit self, instructions: [Instruction]) {
-  @date_readings()
-  if @next_exercise() is some(id) { @machines[id].is_on_test = true }
-  should_feed = @tanks.map(tank => some(@should_feed(tank)))
-  for id in 0..@machines.size {
-    if @machines[id].is_on and @now - @machines[id].switched_at >= @timing.trip_free_run {
-      @machines[id].trips = 0
-    }
-
-    if @machines[id].is_on and @now - @machines[id].switched_at >= @timing.min_run {
-      @machines[id].is_on_test = false
-    }
-
-    if @has_faltered(@machines[id]) { @machines[id].is_suspect = true }
-    if @is_proved(@machines[id]) {
-      @machines[id] = SeenMachine {
-        ..@machines[id],
-        is_suspect: false,
-        was_stopped_by_fault: false,
-      }
-    }
-  }
-
+  @begin_step()
   before = copy self
-  choosing = @when_standbys_are_chosen(instructions)
   for instruction in instructions { @obey(instruction) }
-  expect @tanks.map(tank => tank.is_fed) == should_feed
+  @check_instructions(instructions, before)
+  @check_nothing_is_left_undone(before)
+  @check_calls(instructions)
+  @end_step()
+}
+
+// Works out what the reports and the time have changed, before any instruction is carried out.
+fn Referee.begin_step(edit self) {
+  @date_readings()
+
+  // This comes before any test run ends, since one that the last step left going puts it off.
+  if @next_exercise() is some(id) { @machines[id].is_on_test = true }
+  for id in 0..@machines.size { @update_record(id) }
+}
+
+// Notes what a running machine's flow, and the length of its run, have earned it.
+fn Referee.update_record(edit self, id: Int) {
+  (has_faltered, is_proved) = (@has_faltered(@machines[id]), @is_proved(@machines[id]))
+  edit machine = @machines[id]
+  if not machine.is_on { return }
+
+  run = @now - machine.switched_at
+  if run >= @timing.trip_free_run { machine.trips = 0 }
+  if run >= @timing.min_run { machine.is_on_test = false }
+  if has_faltered { machine.is_suspect = true }
+  if is_proved { (machine.is_suspect, machine.has_tripped) = (false, false) }
+}
+
+// The instructions come in order, the right tanks are fed, and each start and stop has a reason.
+fn Referee.check_instructions(self, instructions: [Instruction], before: Referee) {
   expect instructions.map(place_in_order).is_sorted()
+  expect @tanks.map(tank => tank.is_fed) == before.tanks.map(tank => some(before.should_feed(tank)))
+
+  choosing = before.when_standbys_are_chosen(instructions)
   for instruction in instructions {
     if instruction is :start(id) and not @machines[id].is_on_test { @check_start(id, choosing) }
     if instruction is :stop(id) and not @machines[id].is_faulty() { @check_stop(id, before) }
   }
+}
 
+// No start or stop that was due is missing.
+fn Referee.check_nothing_is_left_undone(self, before: Referee) {
   for machine in @machines {
+    expect not (machine.is_on and machine.is_faulty())
     expect not @is_spare(machine)
     @check_service(machine)
     if @is_overdue(machine) { expect @has_switched_near(machine, before) }
   }
 
   for id in 0..@tanks.size { @check_tank(id) }
-  expect not @machines.any(machine => machine.is_on and machine.is_faulty())
-  @check_calls(instructions)
+}
 
+// Keeps what the next step is compared with, and forgets what was only news to this one.
+fn Referee.end_step(edit self) {
   for id in 0..@tanks.size {
     @tanks[id].pumps_last_step = @count_dependable(id, :pump)
     @tanks[id].aerators_last_step = @count_dependable(id, :aerator)
@@ -196,7 +211,7 @@ pub fn Referee.judge(edit self, instructions: [Instruction]) {
   for id in 0..@machines.size {
     is_proved = @is_proved(@machines[id])
     edit machine = @machines[id]
-    machine.has_tripped = false
+    machine.has_new_fault = false
     machine.is_newly_mended = false
     machine.was_proved_last_step = is_proved
     machine.was_proved_since_start = machine.is_on and (is_proved or machine.was_proved_since_start)
@@ -265,7 +280,7 @@ fn Referee.obey(edit self, instruction: Instruction) {
       }
 
       if @machines[id].is_faulty() {
-        @machines[id].was_stopped_by_fault = true
+        @machines[id].has_tripped = true
         @machines[id].trips += 1
       }
     }
@@ -317,7 +332,7 @@ fn Referee.check_start(self, id: Int, before: Referee) {
   for other_id, other in @machines {
     is_idle = not other.is_on and not before.machines[other_id].is_on
     if other.is_like(started) and is_idle and other.is_standby() {
-      expect (@unreadiness(started), started.worn, id) < (@unreadiness(other), other.worn, other_id)
+      expect @place_in_line(started, id) < @place_in_line(other, other_id)
     }
   }
 }
@@ -350,13 +365,15 @@ fn Referee.check_stop(self, id: Int, before: Referee) {
 
   expect @has_done_min_run(stopped) and not @is_held_for_handover(stopped)
   for other in @machines {
-    // Its tanks may be able to spare one that keeps tripping, and not a more worn one that's cover.
-    if stopped.keeps_tripping() and not other.keeps_tripping() and not @can_spare(other) {
-      continue
-    }
-
-    if other.is_like(stopped) and @has_done_min_run(other) { expect other.worn <= stopped.worn }
+    if @could_stop_instead(other, stopped) { expect other.worn <= stopped.worn }
   }
+}
+
+// Of two like machines that have done their run, a tank can spare either, unless it counts `other`
+// as cover and not `stopped`.
+fn Referee.could_stop_instead(self, other: SeenMachine, stopped: SeenMachine) -> Bool {
+  is_better_cover = stopped.keeps_tripping() and not other.keeps_tripping()
+  other.is_like(stopped) and @has_done_min_run(other) and (not is_better_cover or @can_spare(other))
 }
 
 fn Referee.can_spare(self, machine: SeenMachine) -> Bool {
@@ -407,7 +424,7 @@ fn Referee.dependents(self, machine: SeenMachine) -> List<Int> {
 }
 
 fn Referee.can_replace(self, standby: SeenMachine) -> Bool {
-  standby.is_standby() and @unreadiness(standby) < 2
+  standby.is_standby() and @readiness(standby) is not :last_resort
 }
 
 fn Referee.cannot_be_spared(self, machine: SeenMachine) -> Bool {
@@ -448,16 +465,22 @@ fn Referee.has_switched_near(self, machine: SeenMachine, before: Referee) -> Boo
 
 fn Referee.can_relieve(self, standby: SeenMachine, worn: SeenMachine) -> Bool {
   standby.is_standby()
-    and @unreadiness(standby) == 0
+    and @readiness(standby) is :rested
     and worn.worn - standby.worn >= @timing.swap_lead
 }
 
-// Rested standbys come first, then unrested ones, and then those that have lost their flow, keep
-// tripping or have just tripped.
-fn Referee.unreadiness(self, standby: SeenMachine) -> Int {
-  if standby.is_suspect or standby.keeps_tripping() { return 2 }
-  if @now - standby.switched_at >= @timing.rest { return 0 }
-  if standby.was_stopped_by_fault { 2 } else { 1 }
+// Standbys start in this order.
+type Readiness = rested | unrested | last_resort
+
+fn Referee.readiness(self, standby: SeenMachine) -> Readiness {
+  if standby.is_suspect or standby.keeps_tripping() { return :last_resort }
+  if @now - standby.switched_at >= @timing.rest { return :rested }
+  if standby.has_tripped { :last_resort } else { :unrested }
+}
+
+// The standby with the lowest starts first.
+fn Referee.place_in_line(self, standby: SeenMachine, id: Int) -> (Int, Duration, Int) {
+  (Int(@readiness(standby)), standby.worn, id)
 }
 
 fn Referee.has_done_min_run(self, machine: SeenMachine) -> Bool {
@@ -559,16 +582,15 @@ fn Referee.count_cover(self, tank: Int, kind: Kind) -> Int {
 
 // One that failed last time counts only once it's proved.
 fn Referee.count_dependable(self, tank: Int, kind: Kind) -> Int {
-  @serving(tank, kind).count(
-    machine => @is_useful(machine) and not machine.is_suspect and not machine.was_stopped_by_fault
-  )
+  @serving(tank, kind)
+    .count(machine => @is_useful(machine) and not machine.is_suspect and not machine.has_tripped)
 }
 
 fn Referee.count_trusted_standbys(self, tank: Int, kind: Kind) -> Int {
   @serving(tank, kind).count(
     machine => machine.is_standby()
       and not machine.keeps_tripping()
-      and not (machine.is_suspect or machine.was_stopped_by_fault)
+      and not (machine.is_suspect or machine.has_tripped)
   )
 }
 
