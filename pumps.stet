@@ -503,7 +503,7 @@ export fn Hatchery.step(edit self, now: Duration) -> List<Instruction> {
     }
   }
 
-  claim every machine in @machines { not rules.is_needless(machine, @machines, @tanks, @timing) }
+  claim every machine in @machines { not rules.is_spare(machine, @machines, @tanks, @timing) }
 
   // Each sensor's record follows its readings and the clock. A started pump's begins afresh.
   claim every id, tank in @tanks { tank.sensor.follows(before.tanks[id].sensor, passed) }
@@ -569,8 +569,8 @@ export fn Hatchery.step(edit self, now: Duration) -> List<Instruction> {
   claim every id, machine in @machines {
     kind = machine.setup.kind
     is_for_shortage = any at, tank in @tanks {
-      rules.reaches(machine, at, kind)
-        and not rules.suffices(
+      rules.serves(machine, at, kind)
+        and not rules.has_enough(
           rules.still_dependable(before.machines, @machines, at, kind),
           tank,
           kind,
@@ -590,9 +590,9 @@ export fn Hatchery.step(edit self, now: Duration) -> List<Instruction> {
       and not rules.keeps_tripping(machine)
       and (before.machines[id].since_switch + passed >= @timing.rest or not machine.has_tripped)
       and any at, tank in @tanks {
-        rules.reaches(machine, at, kind)
+        rules.serves(machine, at, kind)
           and rules.has_leaver(@machines, at, kind)
-          and not rules.suffices(
+          and not rules.has_enough(
             rules.still_cover(before.machines, @machines, at, kind) - 1,
             tank,
             kind,
@@ -611,7 +611,7 @@ export fn Hatchery.step(edit self, now: Duration) -> List<Instruction> {
     if result.has(:start(id)) and rules.keeps_tripping(machine) {
       any at, tank in @tanks {
         others = rules.still_within_reach(before.machines, @machines, at, kind)
-        rules.reaches(machine, at, kind) and not rules.suffices(others, tank, kind)
+        rules.serves(machine, at, kind) and not rules.has_enough(others, tank, kind)
       }
     }
   }
@@ -857,7 +857,8 @@ export fn Hatchery.step(edit self, now: Duration) -> List<Instruction> {
   proof rules.releases_change_no_count(switched, @machines, @tanks)
   proof rules.releases_change_no_verdict(switched, @machines, @tanks, @timing)
   prove every id, machine in @machines {
-    if machine.custody is :asked_for and not rules.is_stuck(machine, @machines, @tanks, @timing) {
+    if machine.custody is :asked_for
+        and not rules.cannot_be_spared(machine, @machines, @tanks, @timing) {
       rules.is_replaced(machine, @machines, @tanks) and rules.is_waiting_on_another(id, @machines)
     }
   } by {

@@ -58,7 +58,7 @@ pub spec fn Problem.is_real(self, tanks: [Tank], machines: [Machine], timing: Ti
       and tanks[id].heard_for >= timing.oxygen_recovery + timing.oxygen_silence
     :keeps_tripping(id) => is_watched(machines, id) and rules.keeps_tripping(machines[id])
     :cannot_be_spared(id) =>
-      0 <= id < machines.size and rules.is_stuck(machines[id], machines, tanks, timing)
+      0 <= id < machines.size and rules.cannot_be_spared(machines[id], machines, tanks, timing)
     :left_out(id) => 0 <= id < machines.size
       and machines[id].custody is :out
       and machines[id].out_for >= timing.left_out

@@ -14,7 +14,7 @@ pub fn update(edit machines: [Machine], tanks: [Tank], timing: Timing) {
   claim every id, machine in machines {
     was = (old machines)[id]
     identical(machine, was)
-      or (rules.is_available(was) and rules.has_just_started(machine))
+      or (rules.can_start(was) and rules.has_just_started(machine))
       or (rules.may_stop(was, timing)
         and machine.phase is :idle
         and machine.since_switch == 0s
@@ -26,7 +26,7 @@ pub fn update(edit machines: [Machine], tanks: [Tank], timing: Timing) {
     rules.is_served(machines, id, tank, :pump) and rules.is_served(machines, id, tank, :aerator)
   }
 
-  claim every machine in machines { not rules.is_needless(machine, machines, tanks, timing) }
+  claim every machine in machines { not rules.is_spare(machine, machines, tanks, timing) }
   claim every machine in machines {
     if rules.is_overdue(machine, machines, tanks, timing) {
       not rules.is_undisturbed(machine, old machines, machines)
@@ -49,7 +49,7 @@ pub fn update(edit machines: [Machine], tanks: [Tank], timing: Timing) {
   }
 
   claim every id, was in old machines {
-    if was.is_on_test and rules.is_available(was) { machines[id].phase is :proving }
+    if was.is_on_test and rules.can_start(was) { machines[id].phase is :proving }
   }
 
   claim every machine in machines { rules.is_in_hand(machine, machines, tanks, timing) }
@@ -216,12 +216,12 @@ fn start_standby(edit machines: [Machine], tank: TankId, kind: Kind, timing: Tim
   }
 
   claim result or every machine in machines {
-    not (rules.reaches(machine, tank, kind) and rules.is_available(machine))
+    not (rules.serves(machine, tank, kind) and rules.can_start(machine))
   }
 
   claim if result {
     any id, was in old machines {
-      rules.reaches(was, tank, kind) and was.phase is :idle and machines[id].phase is :proving
+      rules.serves(was, tank, kind) and was.phase is :idle and machines[id].phase is :proving
     }
   } else {
     identical(machines, old machines)
@@ -281,7 +281,7 @@ pub fn choose_exercise(edit machines: [Machine], was_testing: Bool, timing: Timi
 fn begin_tests(edit machines: [Machine]) {
   claim rules.only_starts(old machines, machines)
   claim every id, was in old machines {
-    if was.is_on_test and rules.is_available(was) {
+    if was.is_on_test and rules.can_start(was) {
       machines[id].phase is :proving
     } else {
       identical(machines[id], was)
@@ -322,7 +322,7 @@ fn fill_shortages(edit machines: [Machine], tanks: [Tank], kind: Kind, timing: T
 // Returns whether a tank would have too little cover without this machine. A replacement that's
 // still proving counts, so that a swap or a handover is begun only once. A tank that's making up
 // its duty with machines that keep tripping can need more than one replacement.
-fn needs_cover(machine: Machine, machines: [Machine], id: TankId, tank: Tank) -> Bool {
+fn depends_on(machine: Machine, machines: [Machine], id: TankId, tank: Tank) -> Bool {
   claim result == rules.depends_on(machine, machines, id, tank)
 
   kind = machine.setup.kind
@@ -349,13 +349,13 @@ fn next_relief(worn: Machine, machines: [Machine], tank: TankId, timing: Timing)
 
 // Returns whether each tank that depends on a machine has a standby to relieve it. If one tank had
 // none, the machine couldn't stop, and starting the others would be a waste.
-fn is_due(machine: Machine, machines: [Machine], tanks: [Tank], timing: Timing) -> Bool {
-  claim result == rules.can_rest(machine, machines, tanks, timing)
+fn is_due_swap(machine: Machine, machines: [Machine], tanks: [Tank], timing: Timing) -> Bool {
+  claim result == rules.is_due_swap(machine, machines, tanks, timing)
 
   if not machine.has_done_min_run(timing) { return false }
 
   for id, tank in tanks {
-    if not needs_cover(machine, machines, id, tank) { continue }
+    if not depends_on(machine, machines, id, tank) { continue }
     if next_relief(machine, machines, id, timing) is none { return false }
   }
 
@@ -408,7 +408,7 @@ fn begin_swap(edit machines: [Machine], worn: MachineId, tanks: [Tank], timing: 
     not rules.is_undisturbed((old machines)[worn], old machines, machines)
   }
 
-  if not is_due(machines[worn], machines, tanks, timing) { return }
+  if not is_due_swap(machines[worn], machines, tanks, timing) { return }
   for id, tank in tanks {
     invariant not rules.is_undisturbed((old machines)[worn], old machines, machines)
       or (identical(machines, old machines) and every done in 0..id {
@@ -444,7 +444,7 @@ fn start_reliefs(
   claim not rules.depends_on(was_worn, machines, id, tank)
     or every standby in machines { not rules.can_relieve(standby, was_worn, id, timing) }
 
-  while needs_cover(machines[worn], machines, id, tank) {
+  while depends_on(machines[worn], machines, id, tank) {
     decreases machines.count(machine => machine.phase is :idle)
 
     next = next_relief(machines[worn], machines, id, timing) else break
@@ -471,12 +471,12 @@ pub fn cannot_be_spared(
   tanks: [Tank],
   timing: Timing,
 ) -> Bool {
-  claim result == rules.is_stuck(machine, machines, tanks, timing)
+  claim result == rules.cannot_be_spared(machine, machines, tanks, timing)
 
   if not machine.is_leaving() { return false }
 
   for id, tank in tanks {
-    if not needs_cover(machine, machines, id, tank) { continue }
+    if not depends_on(machine, machines, id, tank) { continue }
     if next_replacement(machines, id, machine.setup.kind, timing) is none { return true }
   }
 
@@ -563,14 +563,14 @@ fn start_replacements(
   claim every at, was in old machines {
     identical(machines[at], was)
       or (rules.depends_on(asked, old machines, id, tank)
-        and rules.reaches(was, id, asked.setup.kind)
+        and rules.serves(was, id, asked.setup.kind)
         and rules.can_replace(was, timing))
   }
 
   claim not rules.depends_on(asked, machines, id, tank)
     or not rules.has_replacement(machines, id, asked.setup.kind, timing)
 
-  while needs_cover(machines[leaver], machines, id, tank) {
+  while depends_on(machines[leaver], machines, id, tank) {
     decreases machines.count(machine => machine.phase is :idle)
 
     next = next_replacement(machines, id, machines[leaver].setup.kind, timing) else break
@@ -611,7 +611,7 @@ fn is_held_for_handover(
 // Returns whether a more worn neighbour's swap may be counting on a working machine. If it stopped
 // before the other replacements had proved themselves, that swap would have to begin again.
 fn is_held_for_swap(machine: Machine, machines: [Machine]) -> Bool {
-  claim result == rules.is_held(machine, machines)
+  claim result == rules.is_held_for_swap(machine, machines)
 
   machine.phase is :working
     and machines.any(
@@ -624,7 +624,7 @@ fn is_held_for_swap(machine: Machine, machines: [Machine]) -> Bool {
 
 // Returns whether a machine is running, and isn't needed by its tanks, a swap or a handover.
 fn is_spare(machine: Machine, machines: [Machine], tanks: [Tank], timing: Timing) -> Bool {
-  claim result == rules.is_needless(machine, machines, tanks, timing)
+  claim result == rules.is_spare(machine, machines, tanks, timing)
 
   if not (machine.is_leaving() or machine.phase is :failing or machine.has_done_min_run(timing)) {
     return false
@@ -662,7 +662,7 @@ fn most_worn_spare(machines: [Machine], tanks: [Tank], timing: Timing) -> Machin
   }
 
   claim if result is none {
-    every machine in machines { not rules.is_needless(machine, machines, tanks, timing) }
+    every machine in machines { not rules.is_spare(machine, machines, tanks, timing) }
   }
 
   var worst: MachineId? = none
@@ -686,7 +686,7 @@ fn stop_spares(edit machines: [Machine], tanks: [Tank], timing: Timing) {
     identical(machines[id], was) or (rules.may_stop(was, timing) and not rules.is_leaving(was))
   }
 
-  claim every machine in machines { not rules.is_needless(machine, machines, tanks, timing) }
+  claim every machine in machines { not rules.is_spare(machine, machines, tanks, timing) }
 
   while most_worn_spare(machines, tanks, timing) is some(spare) {
     decreases machines.count(machine => machine.phase is not :idle)

@@ -6,11 +6,11 @@ import ./setup { Kind, MachineSetup, TankId }
 import ./tank { Tank }
 import ./timing { Timing }
 
-pub spec fn reaches(machine: Machine, tank: TankId, kind: Kind) -> Bool {
+pub spec fn serves(machine: Machine, tank: TankId, kind: Kind) -> Bool {
   machine.setup.kind == kind and machine.setup.tanks.has(tank)
 }
 
-pub spec fn is_available(machine: Machine) -> Bool {
+pub spec fn can_start(machine: Machine) -> Bool {
   machine.phase is :idle and machine.fault is :clear and machine.custody is :in_rota
 }
 
@@ -24,14 +24,14 @@ pub spec fn has_just_started(machine: Machine) -> Bool {
 pub spec fn keeps_tripping(machine: Machine) -> Bool { machine.trips >= 3 }
 
 pub spec fn is_rested_and_sound(machine: Machine, timing: Timing) -> Bool {
-  is_available(machine)
+  can_start(machine)
     and not machine.is_suspect
     and not keeps_tripping(machine)
     and machine.since_switch >= timing.rest
 }
 
 pub spec fn working(machines: [Machine], tank: TankId, kind: Kind) -> Int {
-  machines.count(machine => reaches(machine, tank, kind) and machine.phase is :working)
+  machines.count(machine => serves(machine, tank, kind) and machine.phase is :working)
 }
 
 // It's known to deliver, isn't on a test run, and doesn't keep tripping.
@@ -40,7 +40,7 @@ pub spec fn is_established(machine: Machine) -> Bool {
 }
 
 pub spec fn established(machines: [Machine], tank: TankId, kind: Kind) -> Int {
-  machines.count(machine => reaches(machine, tank, kind) and is_established(machine))
+  machines.count(machine => serves(machine, tank, kind) and is_established(machine))
 }
 
 // It's established, or will be if it proves itself and finishes any test run.
@@ -49,14 +49,14 @@ pub spec fn is_possible_cover(machine: Machine) -> Bool {
 }
 
 pub spec fn possible_cover(machines: [Machine], tank: TankId, kind: Kind) -> Int {
-  machines.count(machine => reaches(machine, tank, kind) and is_possible_cover(machine))
+  machines.count(machine => serves(machine, tank, kind) and is_possible_cover(machine))
 }
 
 // Those that are possible cover `after` a step, and were already running `before` it.
 pub spec fn still_cover(before: [Machine], after: [Machine], tank: TankId, kind: Kind) -> Int {
   range_list(0, min(before.size, after.size)).count(
     id => before[id].phase is not :idle
-      and reaches(after[id], tank, kind)
+      and serves(after[id], tank, kind)
       and is_possible_cover(after[id])
   )
 }
@@ -71,28 +71,27 @@ pub spec fn is_dependable(machine: Machine) -> Bool {
 }
 
 pub spec fn dependable(machines: [Machine], tank: TankId, kind: Kind) -> Int {
-  machines.count(machine => reaches(machine, tank, kind) and is_dependable(machine))
+  machines.count(machine => serves(machine, tank, kind) and is_dependable(machine))
 }
 
 // Those that are dependable `after` a step, and were already running `before` it.
 pub spec fn still_dependable(before: [Machine], after: [Machine], tank: TankId, kind: Kind) -> Int {
   range_list(0, min(before.size, after.size)).count(
     id => before[id].phase is not :idle
-      and reaches(after[id], tank, kind)
+      and serves(after[id], tank, kind)
       and is_dependable(after[id])
   )
 }
 
 // It's idle with nothing against it, so a tank could depend on it as soon as it was started.
 pub spec fn is_trusted_standby(machine: Machine) -> Bool {
-  is_available(machine)
-    and not (machine.is_suspect or machine.has_tripped or keeps_tripping(machine))
+  can_start(machine) and not (machine.is_suspect or machine.has_tripped or keeps_tripping(machine))
 }
 
 // How many a tank could depend on, if all of its trusted standbys were started.
 pub spec fn within_reach(machines: [Machine], tank: TankId, kind: Kind) -> Int {
   machines.count(
-    machine => reaches(machine, tank, kind)
+    machine => serves(machine, tank, kind)
       and (is_dependable(machine) or is_trusted_standby(machine))
   )
 }
@@ -105,7 +104,7 @@ pub spec fn still_within_reach(
   kind: Kind,
 ) -> Int {
   range_list(0, min(before.size, after.size)).count(
-    id => reaches(after[id], tank, kind)
+    id => serves(after[id], tank, kind)
       and if before[id].phase is :idle {
         is_trusted_standby(before[id])
       } else {
@@ -115,7 +114,7 @@ pub spec fn still_within_reach(
 }
 
 // Whether this many machines are enough for a tank. With low oxygen, no number of aerators is.
-pub spec fn suffices(count: Int, tank: Tank, kind: Kind) -> Bool {
+pub spec fn has_enough(count: Int, tank: Tank, kind: Kind) -> Bool {
   match kind {
     :pump => count >= tank.setup.duty_pumps + if tank.oxygen is :low { 1 } else { 0 }
     :aerator => count >= tank.setup.duty_aerators and tank.oxygen is not :low
@@ -124,8 +123,8 @@ pub spec fn suffices(count: Int, tank: Tank, kind: Kind) -> Bool {
 
 // The tank has enough dependable machines, or there's none left that could be started for it.
 pub spec fn is_served(machines: [Machine], id: TankId, tank: Tank, kind: Kind) -> Bool {
-  suffices(dependable(machines, id, kind), tank, kind)
-    or every machine in machines { not (reaches(machine, id, kind) and is_available(machine)) }
+  has_enough(dependable(machines, id, kind), tank, kind)
+    or every machine in machines { not (serves(machine, id, kind) and can_start(machine)) }
 }
 
 // Every tank or machine but the one that's named is as it was.
@@ -155,7 +154,7 @@ pub spec fn is_same_machine(before: Machine, after: Machine) -> Bool {
 pub spec fn only_starts(before: [Machine], after: [Machine]) -> Bool {
   before.size == after.size and every id in 0..before.size {
     identical(after[id], before[id])
-      or (is_available(before[id])
+      or (can_start(before[id])
         and has_just_started(after[id])
         and is_same_machine(before[id], after[id]))
   }
@@ -164,7 +163,7 @@ pub spec fn only_starts(before: [Machine], after: [Machine]) -> Bool {
 // `other` is rested and sound, could serve the tank in place of `chosen`, and has run less.
 pub spec fn is_ahead_of(other: Machine, chosen: Machine, tank: TankId, timing: Timing) -> Bool {
   is_rested_and_sound(other, timing)
-    and reaches(other, tank, chosen.setup.kind)
+    and serves(other, tank, chosen.setup.kind)
     and other.running_time < chosen.running_time
 }
 
@@ -185,14 +184,6 @@ pub spec fn starts_in_turn(before: [Machine], after: [Machine], timing: Timing) 
   }
 }
 
-// Each tank that a machine serves has enough others that are established.
-pub spec fn is_covered(stopped: Machine, machines: [Machine], tanks: [Tank]) -> Bool {
-  kind = stopped.setup.kind
-  every id, tank in tanks {
-    if reaches(stopped, id, kind) { suffices(established(machines, id, kind), tank, kind) }
-  }
-}
-
 // A machine that has lost its flow or is asked for may be stopped at any time, and any other after
 // `min_run`.
 pub spec fn may_stop(machine: Machine, timing: Timing) -> Bool {
@@ -210,7 +201,7 @@ pub spec fn has_relief_proving(machine: Machine, machines: [Machine]) -> Bool {
 }
 
 // It's working, and so is a more worn neighbour, one of whose replacements may still be proving.
-pub spec fn is_held(machine: Machine, machines: [Machine]) -> Bool {
+pub spec fn is_held_for_swap(machine: Machine, machines: [Machine]) -> Bool {
   machine.phase is :working and any worn in machines {
     worn.phase is :working
       and worn.running_time > machine.running_time
@@ -219,7 +210,7 @@ pub spec fn is_held(machine: Machine, machines: [Machine]) -> Bool {
   }
 }
 
-// It's working, and a neighbour that's asked for has a replacement proving, or isn't stuck.
+// It's working, and a neighbour that's asked for has a replacement proving, or can be spared.
 pub spec fn is_held_for_handover(
   machine: Machine,
   machines: [Machine],
@@ -229,32 +220,29 @@ pub spec fn is_held_for_handover(
   machine.phase is :working and any leaver in machines {
     is_leaving(leaver)
       and are_neighbours(leaver.setup, machine.setup)
-      and (has_relief_proving(leaver, machines) or not is_stuck(leaver, machines, tanks, timing))
+      and (has_relief_proving(leaver, machines)
+        or not cannot_be_spared(leaver, machines, tanks, timing))
   }
 }
 
-// Each tank that a running machine serves has enough others that are established.
-pub spec fn can_be_spared(machine: Machine, machines: [Machine], tanks: [Tank]) -> Bool {
+// Each tank that a machine serves has enough others that are established.
+pub spec fn is_covered(machine: Machine, machines: [Machine], tanks: [Tank]) -> Bool {
   kind = machine.setup.kind
   own_share = if is_established(machine) { 1 } else { 0 }
   every id, tank in tanks {
-    if reaches(machine, id, kind) {
-      suffices(established(machines, id, kind) - own_share, tank, kind)
+    if serves(machine, id, kind) {
+      has_enough(established(machines, id, kind) - own_share, tank, kind)
     }
   }
 }
 
 // It may be stopped, its tanks can spare it, and nothing holds it.
-pub spec fn is_needless(
-  machine: Machine,
-  machines: [Machine],
-  tanks: [Tank],
-  timing: Timing,
-) -> Bool {
+pub spec fn is_spare(machine: Machine, machines: [Machine], tanks: [Tank], timing: Timing) -> Bool {
   may_stop(machine, timing)
-    and can_be_spared(machine, machines, tanks)
+    and is_covered(machine, machines, tanks)
     and (is_leaving(machine)
-      or not (is_held(machine, machines) or is_held_for_handover(machine, machines, tanks, timing)))
+      or not (is_held_for_swap(machine, machines)
+        or is_held_for_handover(machine, machines, tanks, timing)))
 }
 
 // All that has changed is that machines have stopped which no tank depends on.
@@ -273,18 +261,18 @@ pub spec fn only_safe_stops(before: [Machine], after: [Machine], tanks: [Tank]) 
 pub spec fn depends_on(worn: Machine, machines: [Machine], id: TankId, tank: Tank) -> Bool {
   kind = worn.setup.kind
   own_share = if is_possible_cover(worn) { 1 } else { 0 }
-  reaches(worn, id, kind)
-    and not suffices(possible_cover(machines, id, kind) - own_share, tank, kind)
+  serves(worn, id, kind)
+    and not has_enough(possible_cover(machines, id, kind) - own_share, tank, kind)
 }
 
 pub spec fn can_relieve(standby: Machine, worn: Machine, id: TankId, timing: Timing) -> Bool {
-  reaches(standby, id, worn.setup.kind)
+  serves(standby, id, worn.setup.kind)
     and is_rested_and_sound(standby, timing)
     and worn.running_time - standby.running_time >= timing.swap_lead
 }
 
 // It has done its minimum run, and each tank that depends on it has a standby that can relieve it.
-pub spec fn can_rest(worn: Machine, machines: [Machine], tanks: [Tank], timing: Timing) -> Bool {
+pub spec fn is_due_swap(worn: Machine, machines: [Machine], tanks: [Tank], timing: Timing) -> Bool {
   worn.phase is :working and worn.since_switch >= timing.min_run and every id, tank in tanks {
     if depends_on(worn, machines, id, tank) {
       any standby in machines { can_relieve(standby, worn, id, timing) }
@@ -292,9 +280,9 @@ pub spec fn can_rest(worn: Machine, machines: [Machine], tanks: [Tank], timing: 
   }
 }
 
-// It can rest, and its swap hasn't been begun.
+// It's due a swap, which hasn't been begun.
 pub spec fn is_overdue(worn: Machine, machines: [Machine], tanks: [Tank], timing: Timing) -> Bool {
-  can_rest(worn, machines, tanks, timing)
+  is_due_swap(worn, machines, tanks, timing)
     and any id, tank in tanks { depends_on(worn, machines, id, tank) }
 }
 
@@ -309,7 +297,7 @@ pub spec fn is_relief(standby: Machine, machines: [Machine], timing: Timing) -> 
 pub spec fn is_needed(machine: Machine, machines: [Machine], tanks: [Tank]) -> Bool {
   kind = machine.setup.kind
   any id, tank in tanks {
-    reaches(machine, id, kind) and not suffices(dependable(machines, id, kind), tank, kind)
+    serves(machine, id, kind) and not has_enough(dependable(machines, id, kind), tank, kind)
   }
 }
 
@@ -317,7 +305,7 @@ pub spec fn is_needed(machine: Machine, machines: [Machine], tanks: [Tank]) -> B
 pub spec fn is_last_hope(machine: Machine, machines: [Machine], tanks: [Tank]) -> Bool {
   kind = machine.setup.kind
   any id, tank in tanks {
-    reaches(machine, id, kind) and not suffices(within_reach(machines, id, kind), tank, kind)
+    serves(machine, id, kind) and not has_enough(within_reach(machines, id, kind), tank, kind)
   }
 }
 
@@ -327,17 +315,22 @@ pub spec fn is_leaving(machine: Machine) -> Bool {
 
 // It could be started, and isn't a last resort.
 pub spec fn can_replace(standby: Machine, timing: Timing) -> Bool {
-  is_available(standby)
+  can_start(standby)
     and not (standby.is_suspect or keeps_tripping(standby))
     and (standby.since_switch >= timing.rest or not standby.has_tripped)
 }
 
 pub spec fn has_replacement(machines: [Machine], id: TankId, kind: Kind, timing: Timing) -> Bool {
-  any standby in machines { reaches(standby, id, kind) and can_replace(standby, timing) }
+  any standby in machines { serves(standby, id, kind) and can_replace(standby, timing) }
 }
 
 // It's asked for and running, and a tank that depends on it has nothing to replace it with.
-pub spec fn is_stuck(machine: Machine, machines: [Machine], tanks: [Tank], timing: Timing) -> Bool {
+pub spec fn cannot_be_spared(
+  machine: Machine,
+  machines: [Machine],
+  tanks: [Tank],
+  timing: Timing,
+) -> Bool {
   is_leaving(machine) and any id, tank in tanks {
     depends_on(machine, machines, id, tank)
       and not has_replacement(machines, id, machine.setup.kind, timing)
@@ -349,7 +342,8 @@ pub spec fn is_replaced(machine: Machine, machines: [Machine], tanks: [Tank]) ->
   every id, tank in tanks { not depends_on(machine, machines, id, tank) }
 }
 
-// If it's asked for and running, either all of its replacements have been started, or it's stuck.
+// If it's asked for and running, either all of its replacements have been started, or it can't be
+// spared.
 pub spec fn is_in_hand(
   machine: Machine,
   machines: [Machine],
@@ -358,13 +352,13 @@ pub spec fn is_in_hand(
 ) -> Bool {
   not is_leaving(machine)
     or is_replaced(machine, machines, tanks)
-    or is_stuck(machine, machines, tanks, timing)
+    or cannot_be_spared(machine, machines, tanks, timing)
 }
 
 // No machine that's asked for is running while its tanks could spare it.
 pub spec fn no_leaver_lingers(machines: [Machine], tanks: [Tank]) -> Bool {
   every machine in machines {
-    not (is_leaving(machine) and can_be_spared(machine, machines, tanks))
+    not (is_leaving(machine) and is_covered(machine, machines, tanks))
   }
 }
 
@@ -380,7 +374,7 @@ pub spec fn is_waiting_on_another(id: Int, machines: [Machine]) -> Bool {
 }
 
 pub spec fn has_leaver(machines: [Machine], id: TankId, kind: Kind) -> Bool {
-  any leaver in machines { is_leaving(leaver) and reaches(leaver, id, kind) }
+  any leaver in machines { is_leaving(leaver) and serves(leaver, id, kind) }
 }
 
 // `standby` isn't a last resort, and one of its tanks has a machine asked for and none to spare.
@@ -392,9 +386,9 @@ pub spec fn is_replacement(
 ) -> Bool {
   kind = standby.setup.kind
   can_replace(standby, timing) and any id, tank in tanks {
-    reaches(standby, id, kind)
+    serves(standby, id, kind)
       and has_leaver(machines, id, kind)
-      and not suffices(possible_cover(machines, id, kind) - 1, tank, kind)
+      and not has_enough(possible_cover(machines, id, kind) - 1, tank, kind)
   }
 }
 
@@ -408,14 +402,14 @@ pub spec fn was_replacement(
 ) -> Bool {
   kind = standby.setup.kind
   can_replace(standby, timing) and any id, tank in tanks {
-    reaches(standby, id, kind)
+    serves(standby, id, kind)
       and has_leaver(after, id, kind)
-      and not suffices(still_cover(before, after, id, kind) - 1, tank, kind)
+      and not has_enough(still_cover(before, after, id, kind) - 1, tank, kind)
   }
 }
 
 pub spec fn is_due_exercise(machine: Machine, timing: Timing) -> Bool {
-  is_available(machine)
+  can_start(machine)
     and machine.idle_for >= timing.idle_before_exercise
     and not (keeps_tripping(machine) or machine.is_on_test)
 }
@@ -514,7 +508,7 @@ pub proof fn only_neighbours_matter(
   if not is_undisturbed(worn, before, after) { return }
   kind = worn.setup.kind
   prove every id in 0..tanks.size {
-    if reaches(worn, id, kind) {
+    if serves(worn, id, kind) {
       possible_cover(before, id, kind) == possible_cover(after, id, kind)
     }
   }
@@ -572,8 +566,8 @@ pub proof fn safe_stops_keep_cover(before: [Machine], after: [Machine], tanks: [
 
   claim every id, tank in tanks {
     every kind: Kind {
-      if suffices(established(before, id, kind), tank, kind) {
-        suffices(established(after, id, kind), tank, kind)
+      if has_enough(established(before, id, kind), tank, kind) {
+        has_enough(established(after, id, kind), tank, kind)
       }
     }
   }
@@ -600,8 +594,8 @@ pub proof fn replacements_keep_in_hand(
   }
 }
 
-// A spare that's stopped serves no tank that depends on a stuck machine. Beside any other that's
-// asked for, it would have been held.
+// A spare that's stopped serves no tank that depends on a machine that can't be spared. Beside any
+// other that's asked for, it would have been held.
 pub proof fn a_spare_keeps_in_hand(
   machine: Machine,
   spare: Int,
@@ -611,7 +605,7 @@ pub proof fn a_spare_keeps_in_hand(
   timing: Timing,
 ) {
   require 0 <= spare < before.size and changes_only(spare, before, after)
-  require is_needless(before[spare], before, tanks, timing) and not is_leaving(before[spare])
+  require is_spare(before[spare], before, tanks, timing) and not is_leaving(before[spare])
   require after[spare].phase is :idle and is_same_machine(before[spare], after[spare])
   require is_up_to_date(before[spare], timing)
   require any other in before { identical(other, machine) }
@@ -623,7 +617,7 @@ pub proof fn a_spare_keeps_in_hand(
   }
 
   prove every id in 0..tanks.size {
-    if before[spare].phase is :failing or not reaches(before[spare], id, kind) {
+    if before[spare].phase is :failing or not serves(before[spare], id, kind) {
       possible_cover(after, id, kind) == possible_cover(before, id, kind)
         and has_replacement(after, id, kind, timing) == has_replacement(before, id, kind, timing)
     }
@@ -634,7 +628,7 @@ pub proof fn a_spare_keeps_in_hand(
 pub proof fn a_wait_has_a_cause(id: Int, machines: [Machine], tanks: [Tank]) {
   require 0 <= id < machines.size
   claim if is_replaced(machines[id], machines, tanks)
-      and not can_be_spared(machines[id], machines, tanks) {
+      and not is_covered(machines[id], machines, tanks) {
     is_waiting_on_another(id, machines)
   }
 }
@@ -660,7 +654,7 @@ pub proof fn releases_change_no_verdict(
   require only_releases(before, after)
   claim if are_all_served(before, tanks) { are_all_served(after, tanks) }
   claim every id, machine in after {
-    if is_needless(machine, after, tanks, timing) { is_needless(before[id], before, tanks, timing) }
+    if is_spare(machine, after, tanks, timing) { is_spare(before[id], before, tanks, timing) }
   }
 
   claim every id, machine in after {
@@ -679,7 +673,8 @@ pub proof fn releases_change_no_verdict(
   }
 
   prove every id, machine in after {
-    is_stuck(machine, after, tanks, timing) == is_stuck(before[id], before, tanks, timing)
+    cannot_be_spared(machine, after, tanks, timing)
+      == cannot_be_spared(before[id], before, tanks, timing)
   }
 
   prove every id, machine in after {

@@ -373,10 +373,12 @@ fn Referee.check_stop(self, id: Int, before: Referee) {
 // as cover and not `stopped`.
 fn Referee.could_stop_instead(self, other: SeenMachine, stopped: SeenMachine) -> Bool {
   is_better_cover = stopped.keeps_tripping() and not other.keeps_tripping()
-  other.is_like(stopped) and @has_done_min_run(other) and (not is_better_cover or @can_spare(other))
+  other.is_like(stopped)
+    and @has_done_min_run(other)
+    and (not is_better_cover or @is_covered(other))
 }
 
-fn Referee.can_spare(self, machine: SeenMachine) -> Bool {
+fn Referee.is_covered(self, machine: SeenMachine) -> Bool {
   kind = machine.setup.kind
   own_share = if @is_established(machine) { 1 } else { 0 }
   machine.setup.tanks.all(tank => @count_established(tank, kind) - own_share >= @wanted(tank, kind))
@@ -385,13 +387,15 @@ fn Referee.can_spare(self, machine: SeenMachine) -> Bool {
 fn Referee.is_spare(self, machine: SeenMachine) -> Bool {
   may_stop = (machine.is_on and machine.is_asked_for)
     or @has_faltered(machine)
-    or (@has_done_min_run(machine) and not @is_held(machine) and not @is_held_for_handover(machine))
+    or (@has_done_min_run(machine)
+      and not @is_held_for_swap(machine)
+      and not @is_held_for_handover(machine))
 
-  may_stop and @can_spare(machine)
+  may_stop and @is_covered(machine)
 }
 
 // A more worn neighbour is waiting for a machine that has a clean record to prove itself.
-fn Referee.is_held(self, machine: SeenMachine) -> Bool {
+fn Referee.is_held_for_swap(self, machine: SeenMachine) -> Bool {
   kind = machine.setup.kind
   machine.setup.tanks
     .flat_map(tank => @serving(tank, kind))
