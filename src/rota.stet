@@ -35,9 +35,9 @@ pub fn update(edit machines: [Machine], tanks: [Tank], timing: Timing) {
 
   claim every id, was in old machines {
     if was.phase is :idle and machines[id].phase is not :idle {
-      rules.is_needed(was, old machines, tanks)
-        or rules.is_relief(was, old machines, timing)
-        or rules.was_replacement(was, old machines, machines, tanks, timing)
+      rules.is_for_shortage(was, old machines, tanks)
+        or rules.is_for_swap(was, old machines, timing)
+        or rules.was_for_handover(was, old machines, machines, tanks, timing)
         or was.is_on_test
     }
   }
@@ -299,7 +299,7 @@ fn fill_shortages(edit machines: [Machine], tanks: [Tank], kind: Kind, timing: T
   claim rules.starts_in_turn(old machines, machines, timing)
   claim every id, tank in tanks { rules.is_served(machines, id, tank, kind) }
   claim every id, was in old machines {
-    identical(machines[id], was) or rules.is_needed(was, old machines, tanks)
+    identical(machines[id], was) or rules.is_for_shortage(was, old machines, tanks)
   }
 
   claim every id, was in old machines {
@@ -319,9 +319,41 @@ fn fill_shortages(edit machines: [Machine], tanks: [Tank], kind: Kind, timing: T
   }
 }
 
+// The two ways in which a running machine, the outgoing one, gives up its tanks. In both, each tank
+// that depends on it starts standbys, which are its replacements. That's all there is to it: once
+// they've proved themselves, the outgoing machine is stopped like any other that's spare.
+pub type Takeover =
+  // It's due a rest. A replacement has to be rested, and well behind it in wear.
+  | swap
+  // The keeper has asked for it. Any standby will do but a last resort.
+  | handover
+
+// Chooses the standby that takes over a tank.
+fn next_replacement(
+  outgoing: Machine,
+  takeover: Takeover,
+  machines: [Machine],
+  tank: TankId,
+  timing: Timing,
+) -> MachineId? {
+  claim (result is not none) == rules.has_replacement(outgoing, takeover, machines, tank, timing)
+  claim if result is some(chosen) {
+    result == next_standby(machines, tank, outgoing.setup.kind, timing)
+      and rules.can_replace(machines[chosen], outgoing, takeover, tank, timing)
+  }
+
+  next = try next_standby(machines, tank, outgoing.setup.kind, timing)
+  will_do = match takeover {
+    :swap => readiness(machines[next], timing) is :rested
+      and outgoing.running_time - machines[next].running_time >= timing.swap_lead
+    :handover => readiness(machines[next], timing) is not :last_resort
+  }
+
+  if will_do { next } else { none }
+}
+
 // Returns whether a tank would have too little cover without this machine. A replacement that's
-// still proving counts, so that a swap or a handover is begun only once. A tank that's making up
-// its duty with machines that keep tripping can need more than one replacement.
+// still proving counts, so that a takeover is begun only once.
 fn depends_on(machine: Machine, machines: [Machine], id: TankId, tank: Tank) -> Bool {
   claim result == rules.depends_on(machine, machines, id, tank)
 
@@ -331,46 +363,162 @@ fn depends_on(machine: Machine, machines: [Machine], id: TankId, tank: Tank) -> 
     and not tank.has_enough(kind, count_possible_cover(machines, id, kind) - own_share)
 }
 
-// Chooses the standby that takes over a tank in a swap. It has to be rested, and well behind in
-// wear.
-fn next_relief(worn: Machine, machines: [Machine], tank: TankId, timing: Timing) -> MachineId? {
-  claim (result is not none)
-    == any standby in machines { rules.can_relieve(standby, worn, tank, timing) }
-
-  claim if result is some(chosen) {
-    result == next_standby(machines, tank, worn.setup.kind, timing)
-      and rules.can_relieve(machines[chosen], worn, tank, timing)
-  }
-
-  next = try next_standby(machines, tank, worn.setup.kind, timing)
-  if readiness(machines[next], timing) is not :rested { return none }
-  if worn.running_time - machines[next].running_time < timing.swap_lead { none } else { next }
-}
-
-// Returns whether each tank that depends on a machine has a standby to relieve it. If one tank had
+// Returns whether each tank that depends on a machine has a replacement for it. If one tank had
 // none, the machine couldn't stop, and starting the others would be a waste.
-fn is_due_swap(machine: Machine, machines: [Machine], tanks: [Tank], timing: Timing) -> Bool {
-  claim result == rules.is_due_swap(machine, machines, tanks, timing)
-
-  if not machine.has_done_min_run(timing) { return false }
+fn is_replaceable(
+  outgoing: Machine,
+  takeover: Takeover,
+  machines: [Machine],
+  tanks: [Tank],
+  timing: Timing,
+) -> Bool {
+  claim result == rules.is_replaceable(outgoing, takeover, machines, tanks, timing)
 
   for id, tank in tanks {
-    if not depends_on(machine, machines, id, tank) { continue }
-    if next_relief(machine, machines, id, timing) is none { return false }
+    if not depends_on(outgoing, machines, id, tank) { continue }
+    if next_replacement(outgoing, takeover, machines, id, timing) is none { return false }
   }
 
   true
 }
 
-// Starts replacements for the machines that are due a rest. That's all there is to a swap: once
-// they've proved themselves, the old machine is the most worn spare, and `stop_spares` stops it.
-fn begin_swaps(edit machines: [Machine], tanks: [Tank], timing: Timing) {
-  claim every id, was in old machines {
-    identical(machines[id], was) or rules.is_relief(was, old machines, timing)
-  }
+fn is_due_swap(machine: Machine, machines: [Machine], tanks: [Tank], timing: Timing) -> Bool {
+  claim result == rules.is_due_swap(machine, machines, tanks, timing)
 
+  machine.has_done_min_run(timing) and is_replaceable(machine, :swap, machines, tanks, timing)
+}
+
+// Returns whether a machine is asked for, and a tank that depends on it has no replacement.
+pub fn cannot_be_spared(
+  machine: Machine,
+  machines: [Machine],
+  tanks: [Tank],
+  timing: Timing,
+) -> Bool {
+  claim result == rules.cannot_be_spared(machine, machines, tanks, timing)
+
+  machine.is_leaving() and not is_replaceable(machine, :handover, machines, tanks, timing)
+}
+
+// Starts replacements until one tank no longer depends on a machine, or has none left. A tank
+// that's making up its duty with machines that keep tripping can need more than one.
+fn start_replacements(
+  edit machines: [Machine],
+  outgoing: MachineId,
+  takeover: Takeover,
+  id: TankId,
+  tank: Tank,
+  timing: Timing,
+) {
+  require 0 <= outgoing < machines.size
+  proved require machines[outgoing].phase is not :idle
+  spec going = (old machines)[outgoing]
   claim rules.only_starts(old machines, machines)
   claim rules.starts_in_turn(old machines, machines, timing)
+  claim every at, was in old machines {
+    identical(machines[at], was)
+      or (rules.depends_on(going, old machines, id, tank)
+        and rules.can_replace(was, going, takeover, id, timing))
+  }
+
+  claim not rules.depends_on(going, machines, id, tank)
+    or not rules.has_replacement(going, takeover, machines, id, timing)
+
+  while depends_on(machines[outgoing], machines, id, tank) {
+    decreases machines.count(machine => machine.phase is :idle)
+
+    next = next_replacement(machines[outgoing], takeover, machines, id, timing) else break
+    machines[next].start()
+  }
+}
+
+// Starts replacements in each tank that depends on a machine.
+fn begin_takeover(
+  edit machines: [Machine],
+  outgoing: MachineId,
+  takeover: Takeover,
+  tanks: [Tank],
+  timing: Timing,
+) {
+  require 0 <= outgoing < machines.size
+  proved require machines[outgoing].phase is not :idle
+  spec going = (old machines)[outgoing]
+  claim rules.only_starts(old machines, machines)
+  claim rules.starts_in_turn(old machines, machines, timing)
+  claim every at, was in old machines {
+    identical(machines[at], was) or any id, tank in tanks {
+      rules.depends_on(going, old machines, id, tank)
+        and rules.can_replace(was, going, takeover, id, timing)
+    }
+  }
+
+  claim every id, tank in tanks {
+    not rules.depends_on(going, machines, id, tank)
+      or not rules.has_replacement(going, takeover, machines, id, timing)
+  }
+
+  for id, tank in tanks {
+    invariant every done in 0..id {
+      not rules.depends_on(going, machines, done, tanks[done])
+        or not rules.has_replacement(going, takeover, machines, done, timing)
+    }
+
+    proof rules.starts_add_to_duty(old machines, machines, id, going.setup.kind)
+    spec before = machines
+    start_replacements(edit machines, outgoing, takeover, id, tank, timing)
+    prove every done in 0..id {
+      rules.possible_cover(before, done, going.setup.kind)
+        <= rules.possible_cover(machines, done, going.setup.kind)
+    } by {
+      rules.starts_add_to_duty(before, machines, done, going.setup.kind)
+    }
+  }
+}
+
+// Begins a handover for each running machine that's asked for, unless it can't be spared.
+fn begin_handovers(edit machines: [Machine], tanks: [Tank], timing: Timing) {
+  claim rules.only_starts(old machines, machines)
+  claim rules.starts_in_turn(old machines, machines, timing)
+  claim every id, was in old machines {
+    identical(machines[id], was) or rules.is_for_handover(was, old machines, tanks, timing)
+  }
+
+  claim every machine in machines { rules.is_in_hand(machine, machines, tanks, timing) }
+
+  for leaver in 0..machines.size {
+    // A later handover undoes no earlier one.
+    invariant every done in 0..leaver {
+      rules.is_in_hand((old machines)[done], machines, tanks, timing)
+    }
+
+    if not machines[leaver].is_leaving() { continue }
+    if cannot_be_spared(machines[leaver], machines, tanks, timing) { continue }
+
+    spec before = machines
+    begin_takeover(edit machines, leaver, :handover, tanks, timing)
+    prove every id in 0..tanks.size {
+      rules.possible_cover(old machines, id, before[leaver].setup.kind)
+        <= rules.possible_cover(before, id, before[leaver].setup.kind)
+    } by {
+      rules.starts_add_to_duty(old machines, before, id, before[leaver].setup.kind)
+    }
+
+    prove every done in 0..leaver {
+      rules.is_in_hand((old machines)[done], machines, tanks, timing)
+    } by {
+      rules.replacements_keep_in_hand((old machines)[done], before, machines, tanks, timing)
+    }
+  }
+}
+
+// Begins a swap for each machine that's due one.
+fn begin_swaps(edit machines: [Machine], tanks: [Tank], timing: Timing) {
+  claim rules.only_starts(old machines, machines)
+  claim rules.starts_in_turn(old machines, machines, timing)
+  claim every id, was in old machines {
+    identical(machines[id], was) or rules.is_for_swap(was, old machines, timing)
+  }
+
   claim every was in old machines {
     if rules.is_overdue(was, old machines, tanks, timing) {
       not rules.is_undisturbed(was, old machines, machines)
@@ -384,208 +532,29 @@ fn begin_swaps(edit machines: [Machine], tanks: [Tank], timing: Timing) {
       }
     }
 
+    proof rules.only_neighbours_matter((old machines)[worn], old machines, machines, tanks, timing)
+    if not is_due_swap(machines[worn], machines, tanks, timing) { continue }
+
     spec before = machines
-    begin_swap(edit machines, worn, tanks, timing)
-    proof rules.only_neighbours_matter((old machines)[worn], old machines, before, tanks, timing)
+    begin_takeover(edit machines, worn, :swap, tanks, timing)
 
     // No start is undone, so a swap that has been begun stays begun.
     prove every id, was in old machines {
       if identical(machines[id], was) { identical(before[id], was) }
     }
-  }
-}
 
-// If one machine is due a rest, starts replacements in each tank that depends on it.
-fn begin_swap(edit machines: [Machine], worn: MachineId, tanks: [Tank], timing: Timing) {
-  require 0 <= worn < machines.size
-  claim every id, was in old machines {
-    identical(machines[id], was) or rules.is_relief(was, old machines, timing)
-  }
-
-  claim rules.only_starts(old machines, machines)
-  claim rules.starts_in_turn(old machines, machines, timing)
-  claim if rules.is_overdue((old machines)[worn], old machines, tanks, timing) {
-    not rules.is_undisturbed((old machines)[worn], old machines, machines)
-  }
-
-  if not is_due_swap(machines[worn], machines, tanks, timing) { return }
-  for id, tank in tanks {
-    invariant not rules.is_undisturbed((old machines)[worn], old machines, machines)
-      or (identical(machines, old machines) and every done in 0..id {
-        not rules.depends_on((old machines)[worn], old machines, done, tanks[done])
-      })
-
-    invariant every at, was in old machines {
-      identical(machines[at], was) or rules.is_relief(was, old machines, timing)
-    }
-
-    start_reliefs(edit machines, worn, id, tank, timing)
-  }
-}
-
-// Starts standbys until one tank no longer depends on a worn machine, or has none to relieve it.
-fn start_reliefs(
-  edit machines: [Machine],
-  worn: MachineId,
-  id: TankId,
-  tank: Tank,
-  timing: Timing,
-) {
-  require 0 <= worn < machines.size
-  proved require machines[worn].phase is :working
-  spec was_worn = (old machines)[worn]
-  claim rules.only_starts(old machines, machines)
-  claim rules.starts_in_turn(old machines, machines, timing)
-  claim every at, was in old machines {
-    identical(machines[at], was)
-      or (was_worn.setup.tanks.has(id) and rules.can_relieve(was, was_worn, id, timing))
-  }
-
-  claim not rules.depends_on(was_worn, machines, id, tank)
-    or every standby in machines { not rules.can_relieve(standby, was_worn, id, timing) }
-
-  while depends_on(machines[worn], machines, id, tank) {
-    decreases machines.count(machine => machine.phase is :idle)
-
-    next = next_relief(machines[worn], machines, id, timing) else break
-    machines[next].start()
-  }
-}
-
-// Chooses the standby that takes over a tank from a machine that's asked for.
-fn next_replacement(machines: [Machine], tank: TankId, kind: Kind, timing: Timing) -> MachineId? {
-  claim (result is not none) == rules.has_replacement(machines, tank, kind, timing)
-  claim if result is some(chosen) {
-    result == next_standby(machines, tank, kind, timing)
-      and rules.can_replace(machines[chosen], timing)
-  }
-
-  next = try next_standby(machines, tank, kind, timing)
-  if readiness(machines[next], timing) is :last_resort { none } else { next }
-}
-
-// Returns whether a machine is asked for, and a tank that depends on it has no replacement.
-pub fn cannot_be_spared(
-  machine: Machine,
-  machines: [Machine],
-  tanks: [Tank],
-  timing: Timing,
-) -> Bool {
-  claim result == rules.cannot_be_spared(machine, machines, tanks, timing)
-
-  if not machine.is_leaving() { return false }
-
-  for id, tank in tanks {
-    if not depends_on(machine, machines, id, tank) { continue }
-    if next_replacement(machines, id, machine.setup.kind, timing) is none { return true }
-  }
-
-  false
-}
-
-fn begin_handovers(edit machines: [Machine], tanks: [Tank], timing: Timing) {
-  claim rules.only_starts(old machines, machines)
-  claim rules.starts_in_turn(old machines, machines, timing)
-  claim every id, was in old machines {
-    identical(machines[id], was) or rules.is_replacement(was, old machines, tanks, timing)
-  }
-
-  claim every machine in machines { rules.is_in_hand(machine, machines, tanks, timing) }
-
-  for leaver in 0..machines.size {
-    // A later handover undoes no earlier one.
-    invariant every done in 0..leaver {
-      rules.is_in_hand((old machines)[done], machines, tanks, timing)
-    }
-
-    spec before = machines
-    begin_handover(edit machines, leaver, tanks, timing)
-    prove every done in 0..leaver {
-      rules.is_in_hand((old machines)[done], machines, tanks, timing)
-    } by {
-      rules.replacements_keep_in_hand((old machines)[done], before, machines, tanks, timing)
-    }
-  }
-}
-
-// If a running machine is asked for, starts replacements in each tank that depends on it. If one
-// tank had none, the machine couldn't stop, and starting the others would be a waste.
-fn begin_handover(edit machines: [Machine], leaver: MachineId, tanks: [Tank], timing: Timing) {
-  require 0 <= leaver < machines.size
-  claim rules.only_starts(old machines, machines)
-  claim rules.starts_in_turn(old machines, machines, timing)
-  claim every id, was in old machines {
-    identical(machines[id], was) or rules.is_replacement(was, old machines, tanks, timing)
-  }
-
-  claim rules.is_in_hand((old machines)[leaver], machines, tanks, timing)
-
-  if not machines[leaver].is_leaving() { return }
-  if cannot_be_spared(machines[leaver], machines, tanks, timing) { return }
-
-  spec asked = machines[leaver]
-  for id, tank in tanks {
-    invariant every done in 0..id {
-      not rules.depends_on(asked, machines, done, tanks[done])
-        or not rules.has_replacement(machines, done, asked.setup.kind, timing)
-    }
-
-    invariant every at, was in old machines {
-      identical(machines[at], was) or rules.is_replacement(was, old machines, tanks, timing)
-    }
-
-    proof rules.starts_add_to_duty(old machines, machines, id, asked.setup.kind)
-    spec before = machines
-    start_replacements(edit machines, leaver, id, tank, timing)
-    prove every done in 0..id {
-      rules.possible_cover(before, done, asked.setup.kind)
-        <= rules.possible_cover(machines, done, asked.setup.kind)
-    } by {
-      rules.starts_add_to_duty(before, machines, done, asked.setup.kind)
-    }
-  }
-}
-
-// Starts standbys until one tank no longer depends on a machine that's asked for, or has no
-// replacement left.
-fn start_replacements(
-  edit machines: [Machine],
-  leaver: MachineId,
-  id: TankId,
-  tank: Tank,
-  timing: Timing,
-) {
-  require 0 <= leaver < machines.size
-  proved require rules.is_leaving(machines[leaver])
-  spec asked = (old machines)[leaver]
-  claim rules.only_starts(old machines, machines)
-  claim rules.starts_in_turn(old machines, machines, timing)
-  claim every at, was in old machines {
-    identical(machines[at], was)
-      or (rules.depends_on(asked, old machines, id, tank)
-        and rules.serves(was, id, asked.setup.kind)
-        and rules.can_replace(was, timing))
-  }
-
-  claim not rules.depends_on(asked, machines, id, tank)
-    or not rules.has_replacement(machines, id, asked.setup.kind, timing)
-
-  while depends_on(machines[leaver], machines, id, tank) {
-    decreases machines.count(machine => machine.phase is :idle)
-
-    next = next_replacement(machines, id, machines[leaver].setup.kind, timing) else break
-    machines[next].start()
+    proof rules.only_neighbours_matter((old machines)[worn], old machines, machines, tanks, timing)
   }
 }
 
 // Returns whether a machine shares a tank with one that's proving, and is trusted to come good.
-fn has_relief_proving(machine: Machine, machines: [Machine]) -> Bool {
-  claim result == rules.has_relief_proving(machine, machines)
+fn has_replacement_proving(machine: Machine, machines: [Machine]) -> Bool {
+  claim result == rules.has_replacement_proving(machine, machines)
 
   machines.any(
-    relief => relief.phase is :proving
-      and relief.is_dependable()
-      and machine.setup.is_neighbour_of(relief.setup)
+    other => other.phase is :proving
+      and other.is_dependable()
+      and machine.setup.is_neighbour_of(other.setup)
   )
 }
 
@@ -603,7 +572,7 @@ fn is_held_for_handover(
     and machines.any(
       leaver => leaver.is_leaving()
         and leaver.setup.is_neighbour_of(machine.setup)
-        and (has_relief_proving(leaver, machines)
+        and (has_replacement_proving(leaver, machines)
           or not cannot_be_spared(leaver, machines, tanks, timing))
     )
 }
@@ -618,7 +587,7 @@ fn is_held_for_swap(machine: Machine, machines: [Machine]) -> Bool {
       worn => worn.phase is :working
         and worn.running_time > machine.running_time
         and worn.setup.is_neighbour_of(machine.setup)
-        and has_relief_proving(worn, machines)
+        and has_replacement_proving(worn, machines)
     )
 }
 

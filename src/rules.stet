@@ -2,6 +2,7 @@
 // code, so that a slip there doesn't also change what's claimed.
 
 import ./machine { Machine }
+import ./rota { Takeover }
 import ./setup { Kind, MachineSetup, TankId }
 import ./tank { Tank }
 import ./timing { Timing }
@@ -192,11 +193,9 @@ pub spec fn may_stop(machine: Machine, timing: Timing) -> Bool {
     or (machine.phase is :working and machine.since_switch >= timing.min_run)
 }
 
-pub spec fn has_relief_proving(machine: Machine, machines: [Machine]) -> Bool {
-  any relief in machines {
-    relief.phase is :proving
-      and is_dependable(relief)
-      and are_neighbours(machine.setup, relief.setup)
+pub spec fn has_replacement_proving(machine: Machine, machines: [Machine]) -> Bool {
+  any other in machines {
+    other.phase is :proving and is_dependable(other) and are_neighbours(machine.setup, other.setup)
   }
 }
 
@@ -206,7 +205,7 @@ pub spec fn is_held_for_swap(machine: Machine, machines: [Machine]) -> Bool {
     worn.phase is :working
       and worn.running_time > machine.running_time
       and are_neighbours(worn.setup, machine.setup)
-      and has_relief_proving(worn, machines)
+      and has_replacement_proving(worn, machines)
   }
 }
 
@@ -220,7 +219,7 @@ pub spec fn is_held_for_handover(
   machine.phase is :working and any leaver in machines {
     is_leaving(leaver)
       and are_neighbours(leaver.setup, machine.setup)
-      and (has_relief_proving(leaver, machines)
+      and (has_replacement_proving(leaver, machines)
         or not cannot_be_spared(leaver, machines, tanks, timing))
   }
 }
@@ -257,27 +256,58 @@ pub spec fn only_safe_stops(before: [Machine], after: [Machine], tanks: [Tank]) 
   }
 }
 
-// The tank would have too little cover without `worn`, even if all that's possible came good.
-pub spec fn depends_on(worn: Machine, machines: [Machine], id: TankId, tank: Tank) -> Bool {
-  kind = worn.setup.kind
-  own_share = if is_possible_cover(worn) { 1 } else { 0 }
-  serves(worn, id, kind)
+// The tank would have too little cover without a machine, even if all that's possible came good.
+pub spec fn depends_on(machine: Machine, machines: [Machine], id: TankId, tank: Tank) -> Bool {
+  kind = machine.setup.kind
+  own_share = if is_possible_cover(machine) { 1 } else { 0 }
+  serves(machine, id, kind)
     and not has_enough(possible_cover(machines, id, kind) - own_share, tank, kind)
 }
 
-pub spec fn can_relieve(standby: Machine, worn: Machine, id: TankId, timing: Timing) -> Bool {
-  serves(standby, id, worn.setup.kind)
-    and is_rested_and_sound(standby, timing)
-    and worn.running_time - standby.running_time >= timing.swap_lead
+// `standby` could take over a tank from `outgoing`.
+pub spec fn can_replace(
+  standby: Machine,
+  outgoing: Machine,
+  takeover: Takeover,
+  id: TankId,
+  timing: Timing,
+) -> Bool {
+  serves(standby, id, outgoing.setup.kind) and match takeover {
+    :swap => is_rested_and_sound(standby, timing)
+      and outgoing.running_time - standby.running_time >= timing.swap_lead
+    :handover => can_start(standby) and not is_last_resort(standby, timing)
+  }
 }
 
-// It has done its minimum run, and each tank that depends on it has a standby that can relieve it.
-pub spec fn is_due_swap(worn: Machine, machines: [Machine], tanks: [Tank], timing: Timing) -> Bool {
-  worn.phase is :working and worn.since_switch >= timing.min_run and every id, tank in tanks {
-    if depends_on(worn, machines, id, tank) {
-      any standby in machines { can_relieve(standby, worn, id, timing) }
+pub spec fn has_replacement(
+  outgoing: Machine,
+  takeover: Takeover,
+  machines: [Machine],
+  id: TankId,
+  timing: Timing,
+) -> Bool {
+  any standby in machines { can_replace(standby, outgoing, takeover, id, timing) }
+}
+
+// Each tank that depends on it has a standby that could take over.
+pub spec fn is_replaceable(
+  outgoing: Machine,
+  takeover: Takeover,
+  machines: [Machine],
+  tanks: [Tank],
+  timing: Timing,
+) -> Bool {
+  every id, tank in tanks {
+    if depends_on(outgoing, machines, id, tank) {
+      has_replacement(outgoing, takeover, machines, id, timing)
     }
   }
+}
+
+pub spec fn is_due_swap(worn: Machine, machines: [Machine], tanks: [Tank], timing: Timing) -> Bool {
+  worn.phase is :working
+    and worn.since_switch >= timing.min_run
+    and is_replaceable(worn, :swap, machines, tanks, timing)
 }
 
 // It's due a swap, which hasn't been begun.
@@ -287,14 +317,15 @@ pub spec fn is_overdue(worn: Machine, machines: [Machine], tanks: [Tank], timing
 }
 
 // `standby` is rested and sound, and well behind a working machine in one of its tanks.
-pub spec fn is_relief(standby: Machine, machines: [Machine], timing: Timing) -> Bool {
+pub spec fn is_for_swap(standby: Machine, machines: [Machine], timing: Timing) -> Bool {
   any worn in machines {
-    worn.phase is :working and any id in worn.setup.tanks { can_relieve(standby, worn, id, timing) }
+    worn.phase is :working
+      and any id in worn.setup.tanks { can_replace(standby, worn, :swap, id, timing) }
   }
 }
 
 // One of a machine's tanks has too few that are dependable.
-pub spec fn is_needed(machine: Machine, machines: [Machine], tanks: [Tank]) -> Bool {
+pub spec fn is_for_shortage(machine: Machine, machines: [Machine], tanks: [Tank]) -> Bool {
   kind = machine.setup.kind
   any id, tank in tanks {
     serves(machine, id, kind) and not has_enough(dependable(machines, id, kind), tank, kind)
@@ -313,15 +344,10 @@ pub spec fn is_leaving(machine: Machine) -> Bool {
   machine.custody is :asked_for and machine.phase is not :idle
 }
 
-// It could be started, and isn't a last resort.
-pub spec fn can_replace(standby: Machine, timing: Timing) -> Bool {
-  can_start(standby)
-    and not (standby.is_suspect or keeps_tripping(standby))
-    and (standby.since_switch >= timing.rest or not standby.has_tripped)
-}
-
-pub spec fn has_replacement(machines: [Machine], id: TankId, kind: Kind, timing: Timing) -> Bool {
-  any standby in machines { serves(standby, id, kind) and can_replace(standby, timing) }
+pub spec fn is_last_resort(standby: Machine, timing: Timing) -> Bool {
+  standby.is_suspect
+    or keeps_tripping(standby)
+    or (standby.has_tripped and standby.since_switch < timing.rest)
 }
 
 // It's asked for and running, and a tank that depends on it has nothing to replace it with.
@@ -331,10 +357,7 @@ pub spec fn cannot_be_spared(
   tanks: [Tank],
   timing: Timing,
 ) -> Bool {
-  is_leaving(machine) and any id, tank in tanks {
-    depends_on(machine, machines, id, tank)
-      and not has_replacement(machines, id, machine.setup.kind, timing)
-  }
+  is_leaving(machine) and not is_replaceable(machine, :handover, machines, tanks, timing)
 }
 
 // No tank depends on it.
@@ -378,14 +401,14 @@ pub spec fn has_leaver(machines: [Machine], id: TankId, kind: Kind) -> Bool {
 }
 
 // `standby` isn't a last resort, and one of its tanks has a machine asked for and none to spare.
-pub spec fn is_replacement(
+pub spec fn is_for_handover(
   standby: Machine,
   machines: [Machine],
   tanks: [Tank],
   timing: Timing,
 ) -> Bool {
   kind = standby.setup.kind
-  can_replace(standby, timing) and any id, tank in tanks {
+  not is_last_resort(standby, timing) and any id, tank in tanks {
     serves(standby, id, kind)
       and has_leaver(machines, id, kind)
       and not has_enough(possible_cover(machines, id, kind) - 1, tank, kind)
@@ -393,7 +416,7 @@ pub spec fn is_replacement(
 }
 
 // The same, counting just the machines that ran both `before` and `after` a step.
-pub spec fn was_replacement(
+pub spec fn was_for_handover(
   standby: Machine,
   before: [Machine],
   after: [Machine],
@@ -401,7 +424,7 @@ pub spec fn was_replacement(
   timing: Timing,
 ) -> Bool {
   kind = standby.setup.kind
-  can_replace(standby, timing) and any id, tank in tanks {
+  not is_last_resort(standby, timing) and any id, tank in tanks {
     serves(standby, id, kind)
       and has_leaver(after, id, kind)
       and not has_enough(still_cover(before, after, id, kind) - 1, tank, kind)
@@ -582,15 +605,15 @@ pub proof fn replacements_keep_in_hand(
   timing: Timing,
 ) {
   require only_starts(before, after)
-  require every id, was in before { identical(after[id], was) or can_replace(was, timing) }
+  require every id, was in before { identical(after[id], was) or not is_last_resort(was, timing) }
   claim if is_in_hand(machine, before, tanks, timing) { is_in_hand(machine, after, tanks, timing) }
 
   kind = machine.setup.kind
   prove every id in 0..tanks.size {
     possible_cover(after, id, kind) >= possible_cover(before, id, kind)
-      and (has_replacement(before, id, kind, timing)
+      and (has_replacement(machine, :handover, before, id, timing)
         or (possible_cover(after, id, kind) == possible_cover(before, id, kind)
-          and not has_replacement(after, id, kind, timing)))
+          and not has_replacement(machine, :handover, after, id, timing)))
   }
 }
 
@@ -619,7 +642,8 @@ pub proof fn a_spare_keeps_in_hand(
   prove every id in 0..tanks.size {
     if before[spare].phase is :failing or not serves(before[spare], id, kind) {
       possible_cover(after, id, kind) == possible_cover(before, id, kind)
-        and has_replacement(after, id, kind, timing) == has_replacement(before, id, kind, timing)
+        and has_replacement(machine, :handover, after, id, timing)
+          == has_replacement(machine, :handover, before, id, timing)
     }
   }
 }
@@ -666,9 +690,10 @@ pub proof fn releases_change_no_verdict(
   }
 
   releases_change_no_count(before, after, tanks)
-  prove every id in 0..tanks.size {
-    every kind: Kind {
-      has_replacement(after, id, kind, timing) == has_replacement(before, id, kind, timing)
+  prove every at, machine in after {
+    every id in 0..tanks.size {
+      has_replacement(machine, :handover, after, id, timing)
+        == has_replacement(before[at], :handover, before, id, timing)
     }
   }
 
@@ -678,6 +703,6 @@ pub proof fn releases_change_no_verdict(
   }
 
   prove every id, machine in after {
-    has_relief_proving(machine, after) == has_relief_proving(before[id], before)
+    has_replacement_proving(machine, after) == has_replacement_proving(before[id], before)
   }
 }

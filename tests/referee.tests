@@ -313,11 +313,11 @@ fn Referee.check_start(self, id: Int, before: Referee) {
   expect started.setup.tanks.any(
     tank => before.count_dependable(tank, kind) < @wanted(tank, kind)
       or before.serving(tank, kind).any(
-        worn => @can_relieve(started, worn)
+        worn => @can_replace_in_swap(started, worn)
           and before.dependents(worn).has(tank)
           and @could_swap(worn, before)
       )
-      or (@can_replace(started)
+      or (@can_replace_in_handover(started)
         and before.serving(tank, kind)
           .any(asked => asked.is_asked_for and before.dependents(asked).has(tank)))
   )
@@ -337,12 +337,12 @@ fn Referee.check_start(self, id: Int, before: Referee) {
   }
 }
 
-// Each tank that depended on it had a standby to relieve it, or has just gained some other cover.
+// Each tank that depended on it had a standby to replace it, or has just gained some other cover.
 fn Referee.could_swap(self, worn: SeenMachine, before: Referee) -> Bool {
   kind = worn.setup.kind
   before.has_done_min_run(worn)
     and before.dependents(worn).all(
-      tank => before.serving(tank, kind).any(standby => @can_relieve(standby, worn))
+      tank => before.serving(tank, kind).any(standby => @can_replace_in_swap(standby, worn))
         or @serving(tank, kind).any(other => @may_cover(other) and other.switched_at == @now)
     )
 }
@@ -427,14 +427,16 @@ fn Referee.dependents(self, machine: SeenMachine) -> List<Int> {
   machine.setup.tanks.filter(tank => @count_cover(tank, kind) - own_share < @wanted(tank, kind))
 }
 
-fn Referee.can_replace(self, standby: SeenMachine) -> Bool {
+fn Referee.can_replace_in_handover(self, standby: SeenMachine) -> Bool {
   standby.is_standby() and @readiness(standby) is not :last_resort
 }
 
 fn Referee.cannot_be_spared(self, machine: SeenMachine) -> Bool {
   machine.is_asked_for
-    and @dependents(machine)
-      .any(tank => not @serving(tank, machine.setup.kind).any(standby => @can_replace(standby)))
+    and @dependents(machine).any(
+      tank => not @serving(tank, machine.setup.kind)
+        .any(standby => @can_replace_in_handover(standby))
+    )
 }
 
 // No test is kept waiting, and no request stalls in silence.
@@ -454,7 +456,9 @@ fn Referee.is_overdue(self, worn: SeenMachine) -> Bool {
   dependents = @dependents(worn)
   @has_done_min_run(worn)
     and not dependents.is_empty()
-    and dependents.all(tank => @serving(tank, kind).any(standby => @can_relieve(standby, worn)))
+    and dependents.all(
+      tank => @serving(tank, kind).any(standby => @can_replace_in_swap(standby, worn))
+    )
 }
 
 // This step started or stopped a machine of its kind in one of its tanks, so a swap may wait a
@@ -467,7 +471,7 @@ fn Referee.has_switched_near(self, machine: SeenMachine, before: Referee) -> Boo
   )
 }
 
-fn Referee.can_relieve(self, standby: SeenMachine, worn: SeenMachine) -> Bool {
+fn Referee.can_replace_in_swap(self, standby: SeenMachine, worn: SeenMachine) -> Bool {
   standby.is_standby()
     and @readiness(standby) is :rested
     and worn.worn - standby.worn >= @timing.swap_lead
