@@ -54,84 +54,66 @@ pub fn update(edit machines: [Machine], tanks: [Tank], timing: Timing) {
 
   claim every machine in machines { rules.is_in_hand(machine, machines, tanks, timing) }
 
+  // A machine on test may end a shortage, so it starts before any standby is chosen.
   begin_tests(edit machines)
-  spec with_tests = machines
+  spec tested = machines
   fill_shortages(edit machines, tanks, :pump, timing)
   spec with_pumps = machines
   fill_shortages(edit machines, tanks, :aerator, timing)
   spec filled = machines
-  proof rules.starts_keep_tanks_served(with_pumps, filled, tanks, :pump)
 
-  // These stops come first, since each may leave a tank depending on another that's asked for.
+  // These stops come before the handovers, since each may leave a tank depending on another machine
+  // that's asked for.
   stop_leavers(edit machines, tanks, timing)
   spec thinned = machines
-  proof rules.safe_stops_keep_tanks_served(filled, thinned, tanks, :pump)
-  proof rules.safe_stops_keep_tanks_served(filled, thinned, tanks, :aerator)
   begin_handovers(edit machines, tanks, timing)
-  spec replaced = machines
-  proof rules.starts_keep_tanks_served(thinned, replaced, tanks, :pump)
-  proof rules.starts_keep_tanks_served(thinned, replaced, tanks, :aerator)
+  spec handed_over = machines
   begin_swaps(edit machines, tanks, timing)
-  spec started = machines
+  spec swapped = machines
 
-  // A machine that's asked for is no standby, so stopping it puts nothing ahead of an earlier
-  // start.
-  prove rules.starts_in_turn(old machines, started, timing) by {
-    prove rules.starts_in_turn(old machines, with_pumps, timing)
-    prove rules.starts_in_turn(old machines, filled, timing)
-    prove rules.starts_in_turn(old machines, thinned, timing)
-    prove rules.starts_in_turn(old machines, replaced, timing)
-  }
-
-  proof rules.starts_establish_nothing(thinned, started, tanks)
-  prove every machine in started { rules.is_in_hand(machine, started, tanks, timing) } by {
-    rules.replacements_keep_in_hand(machine, replaced, started, tanks, timing)
-  }
-
+  // This comes last, since a takeover that has just begun may be counting on a spare.
   stop_spares(edit machines, tanks, timing)
 
-  prove every id in 0..tanks.size {
-    rules.dependable(with_pumps, id, :aerator) >= rules.dependable(old machines, id, :aerator)
-      and rules.within_reach(with_pumps, id, :aerator)
-        >= rules.within_reach(old machines, id, :aerator)
-  } by {
-    rules.starts_add_to_duty(old machines, with_pumps, id, :aerator)
-  }
+  // The rest shows that no stage undoes what an earlier one did.
+  proof {
+    rules.starts_keep_tanks_served(with_pumps, filled, tanks)
+    rules.safe_stops_keep_tanks_served(filled, thinned, tanks)
+    rules.starts_keep_tanks_served(thinned, handed_over, tanks)
+    rules.starts_keep_tanks_served(handed_over, swapped, tanks)
+    rules.safe_stops_keep_tanks_served(swapped, machines, tanks)
 
-  prove every id in 0..tanks.size {
-    every kind: Kind {
-      rules.dependable(with_tests, id, kind) >= rules.dependable(old machines, id, kind)
-        and rules.within_reach(with_tests, id, kind) >= rules.within_reach(old machines, id, kind)
+    rules.starts_add_to_duty(old machines, tested, tanks)
+    rules.starts_add_to_duty(old machines, with_pumps, tanks)
+    rules.safe_stops_keep_cover(swapped, machines, tanks)
+    rules.starts_establish_nothing(thinned, swapped, tanks)
+    prove every id in 0..tanks.size {
+      every kind: Kind {
+        rules.still_cover(old machines, machines, id, kind)
+          <= rules.possible_cover(thinned, id, kind)
+      }
     }
-  } by {
-    rules.starts_add_to_duty(old machines, with_tests, id, :pump)
-    rules.starts_add_to_duty(old machines, with_tests, id, :aerator)
-  }
 
-  prove every id in 0..tanks.size {
-    every kind: Kind {
-      rules.still_cover(old machines, machines, id, kind) <= rules.possible_cover(thinned, id, kind)
+    // A machine that's asked for is no standby, so stopping it puts nothing ahead of an earlier
+    // start.
+    prove rules.starts_in_turn(old machines, swapped, timing) by {
+      prove rules.starts_in_turn(old machines, with_pumps, timing)
+      prove rules.starts_in_turn(old machines, filled, timing)
+      prove rules.starts_in_turn(old machines, thinned, timing)
+      prove rules.starts_in_turn(old machines, handed_over, timing)
     }
-  }
 
-  proof rules.safe_stops_keep_cover(started, machines, tanks)
-
-  proof rules.starts_keep_tanks_served(replaced, started, tanks, :pump)
-  proof rules.starts_keep_tanks_served(replaced, started, tanks, :aerator)
-  proof rules.safe_stops_keep_tanks_served(started, machines, tanks, :pump)
-  proof rules.safe_stops_keep_tanks_served(started, machines, tanks, :aerator)
-
-  // If a machine's neighbours are as they were, `begin_swaps` saw what's there now, and passed it
-  // by.
-  prove every id, machine in machines {
-    if rules.is_undisturbed(machine, old machines, machines) {
-      not rules.is_overdue(machine, machines, tanks, timing)
+    // If a machine's neighbours are as they were, `begin_swaps` saw what's there now, and passed it
+    // by.
+    prove every id, machine in machines {
+      if rules.is_undisturbed(machine, old machines, machines) {
+        not rules.is_overdue(machine, machines, tanks, timing)
+      }
+    } by {
+      prove rules.is_undisturbed(machine, handed_over, swapped)
+      prove rules.is_undisturbed(machine, handed_over, machines)
+      rules.only_neighbours_matter(machine, handed_over, machines, tanks, timing)
+      prove if machine.phase is :working { identical(machine, handed_over[id]) }
     }
-  } by {
-    prove rules.is_undisturbed(machine, replaced, started)
-    prove rules.is_undisturbed(machine, replaced, machines)
-    rules.only_neighbours_matter(machine, replaced, machines, tanks, timing)
-    prove if machine.phase is :working { identical(machine, replaced[id]) }
   }
 }
 
@@ -313,7 +295,7 @@ fn fill_shortages(edit machines: [Machine], tanks: [Tank], kind: Kind, timing: T
       decreases machines.count(machine => machine.phase is :idle)
       invariant every done in 0..id { rules.is_served(machines, done, tanks[done], kind) }
 
-      proof rules.starts_add_to_duty(old machines, machines, id, kind)
+      proof rules.starts_add_to_duty(old machines, machines, tanks)
       if not start_standby(edit machines, id, kind, timing) { break }
     }
   }
@@ -463,15 +445,10 @@ fn begin_takeover(
         or not rules.has_replacement(going, takeover, machines, done, timing)
     }
 
-    proof rules.starts_add_to_duty(old machines, machines, id, going.setup.kind)
+    proof rules.starts_add_to_duty(old machines, machines, tanks)
     spec before = machines
     start_replacements(edit machines, outgoing, takeover, id, tank, timing)
-    prove every done in 0..id {
-      rules.possible_cover(before, done, going.setup.kind)
-        <= rules.possible_cover(machines, done, going.setup.kind)
-    } by {
-      rules.starts_add_to_duty(before, machines, done, going.setup.kind)
-    }
+    proof rules.starts_add_to_duty(before, machines, tanks)
   }
 }
 
@@ -484,6 +461,11 @@ fn begin_handovers(edit machines: [Machine], tanks: [Tank], timing: Timing) {
   }
 
   claim every machine in machines { rules.is_in_hand(machine, machines, tanks, timing) }
+  claim if rules.no_leaver_lingers(old machines, tanks) {
+    rules.no_leaver_lingers(machines, tanks)
+  } by {
+    rules.starts_establish_nothing(old machines, machines, tanks)
+  }
 
   for leaver in 0..machines.size {
     // A later handover undoes no earlier one.
@@ -496,13 +478,7 @@ fn begin_handovers(edit machines: [Machine], tanks: [Tank], timing: Timing) {
 
     spec before = machines
     begin_takeover(edit machines, leaver, :handover, tanks, timing)
-    prove every id in 0..tanks.size {
-      rules.possible_cover(old machines, id, before[leaver].setup.kind)
-        <= rules.possible_cover(before, id, before[leaver].setup.kind)
-    } by {
-      rules.starts_add_to_duty(old machines, before, id, before[leaver].setup.kind)
-    }
-
+    proof rules.starts_add_to_duty(old machines, before, tanks)
     prove every done in 0..leaver {
       rules.is_in_hand((old machines)[done], machines, tanks, timing)
     } by {
@@ -523,6 +499,20 @@ fn begin_swaps(edit machines: [Machine], tanks: [Tank], timing: Timing) {
     if rules.is_overdue(was, old machines, tanks, timing) {
       not rules.is_undisturbed(was, old machines, machines)
     }
+  }
+
+  claim if rules.no_leaver_lingers(old machines, tanks) {
+    rules.no_leaver_lingers(machines, tanks)
+  } by {
+    rules.starts_establish_nothing(old machines, machines, tanks)
+  }
+
+  claim every id, machine in machines {
+    if rules.is_in_hand((old machines)[id], old machines, tanks, timing) {
+      rules.is_in_hand(machine, machines, tanks, timing)
+    }
+  } by {
+    rules.replacements_keep_in_hand(machine, old machines, machines, tanks, timing)
   }
 
   for worn in 0..machines.size {

@@ -537,34 +537,32 @@ pub proof fn only_neighbours_matter(
   }
 }
 
-pub proof fn starts_add_to_duty(before: [Machine], after: [Machine], id: TankId, kind: Kind) {
+pub proof fn starts_add_to_duty(before: [Machine], after: [Machine], tanks: [Tank]) {
   require only_starts(before, after)
-  claim dependable(before, id, kind) <= dependable(after, id, kind)
-  claim within_reach(before, id, kind) <= within_reach(after, id, kind)
-  claim possible_cover(before, id, kind) <= possible_cover(after, id, kind)
-}
-
-pub proof fn safe_stops_keep_tanks_served(
-  before: [Machine],
-  after: [Machine],
-  tanks: [Tank],
-  kind: Kind,
-) {
-  require only_safe_stops(before, after, tanks)
-  claim every id, tank in tanks {
-    if is_served(before, id, tank, kind) { is_served(after, id, tank, kind) }
+  claim every id in 0..tanks.size {
+    every kind: Kind {
+      dependable(before, id, kind) <= dependable(after, id, kind)
+        and within_reach(before, id, kind) <= within_reach(after, id, kind)
+        and possible_cover(before, id, kind) <= possible_cover(after, id, kind)
+    }
   }
 }
 
-pub proof fn starts_keep_tanks_served(
-  before: [Machine],
-  after: [Machine],
-  tanks: [Tank],
-  kind: Kind,
-) {
+pub proof fn safe_stops_keep_tanks_served(before: [Machine], after: [Machine], tanks: [Tank]) {
+  require only_safe_stops(before, after, tanks)
+  claim every id, tank in tanks {
+    every kind: Kind {
+      if is_served(before, id, tank, kind) { is_served(after, id, tank, kind) }
+    }
+  }
+}
+
+pub proof fn starts_keep_tanks_served(before: [Machine], after: [Machine], tanks: [Tank]) {
   require only_starts(before, after)
   claim every id, tank in tanks {
-    if is_served(before, id, tank, kind) { is_served(after, id, tank, kind) }
+    every kind: Kind {
+      if is_served(before, id, tank, kind) { is_served(after, id, tank, kind) }
+    }
   }
 }
 
