@@ -4,7 +4,7 @@
 // A panic would abort the daemon.
 must not panic
 
-import ./src/keeper { Headcount, Pager, Problem }
+import ./src/keeper { Pager, Problem }
 import ./src/machine { Machine }
 import ./src/rota
 import ./src/rules
@@ -44,16 +44,14 @@ pub type Hatchery {
   tanks: List<Tank>,
   machines: List<Machine>,
   timing: Timing,
-  // Each tank's, as the last step left it. It can't be counted again later, since a mend can make a
-  // pump count that the next step finds has no flow.
-  headcounts: List<Headcount>,
-  pager: Pager = Pager(),
+  pager: Pager,
   last_step: Duration? = none,
 }
-  claim @headcounts.size == @tanks.size
-  claim every id, count in @headcounts {
-    count.pumps >= rules.working(@machines, id, :pump)
-      and count.aerators >= rules.working(@machines, id, :aerator)
+  claim @pager.baselines.size == @tanks.size
+  claim every id, baseline in @pager.baselines {
+    every kind: Kind {
+      baseline.headcount.get(kind) >= rules.working(@machines, id, kind)
+    }
   }
   claim every tank in @tanks { tank.sensor.patience == @timing.oxygen_silence }
   claim every machine in @machines { machine.meter.patience == @timing.flow_silence }
@@ -66,19 +64,22 @@ pub type Hatchery {
       and (machine.meter.reading is not some(flow) or machine.setup.can_show(flow))
   }
   // No acknowledgement hushes low oxygen that has fallen by a further 1.00 mg/L.
-  claim every id, tank in @tanks {
+  claim every id, baseline in @pager.baselines {
     if @pager.last_call(:low_oxygen(id)) is some(:acknowledged) {
-      tank.peak is not none and not tank.is_far_under(tank.peak)
+      baseline.peak is not none and not baseline.is_far_above(@tanks[id])
     }
   }
   // Until the keeper answers, the peak is the latest reading, so that's what they answer for.
-  claim every id, tank in @tanks {
+  claim every id, baseline in @pager.baselines {
+    reading = @tanks[id].sensor.reading
     if @pager.last_call(:low_oxygen(id)) is some(:unanswered(_)) {
-      tank.peak is not none and (tank.sensor.reading is none or tank.sensor.reading == tank.peak)
+      baseline.peak is not none and (reading is none or reading == baseline.peak)
     }
   }
   // So there's always a reading to measure a fall from, even if the sensor has gone silent.
-  claim every tank in @tanks { tank.peak is not none or not tank.has_read_low }
+  claim every id, baseline in @pager.baselines {
+    baseline.peak is not none or not @tanks[id].has_read_low
+  }
   // No call about a fault outlasts a release, so one that's still there afterward is a new problem.
   claim every id, machine in @machines {
     if machine.custody is :out { @pager.last_call(:fault(id)) is none }
@@ -118,7 +119,7 @@ pub type Hatchery {
         == (old @machines).map(machine => machine.idle_for)
   }
   // Between steps, each thing that the library knows is changed only by the call that reports it.
-  claim every method except [step] { @headcounts == old @headcounts }
+  claim every method except [step] { @pager.baselines == old @pager.baselines }
   claim every method except [step, report_oxygen] { identical(@tanks, old @tanks) }
   claim every method except [step, report_flow] {
     @machines.map(machine => machine.meter) == (old @machines).map(machine => machine.meter)
@@ -180,10 +181,10 @@ export fn Hatchery.new(
       and every tank in result.tanks {
         tank.oxygen is :unknown
           and not tank.has_read_low
-          and tank.peak is none
           and tank.sensor.pending is none
           and tank.sensor.reading is none
       }
+      and every baseline in result.pager.baselines { baseline.peak is none }
       and result.last_step is none
       and every problem: Problem { result.pager.last_call(problem) is none }
   }
@@ -193,7 +194,7 @@ export fn Hatchery.new(
     tanks: tanks.map(tank => Tank(tank, timing)),
     machines: machines.map(machine => Machine(machine, timing)),
     timing,
-    headcounts: tanks.map(_ => Headcount {}),
+    pager: Pager(tanks.size),
   }
 }
 
@@ -237,7 +238,6 @@ export fn Hatchery.report_oxygen(edit self, tank: TankId, level: Oxygen) fails B
     @tanks[tank].sensor.has_noted(level.units, was.sensor)
       and @tanks[tank].has_read_low == was.has_read_low
       and @tanks[tank].heard_for == was.heard_for
-      and @tanks[tank].peak == was.peak
   }
 
   edit measured = @tanks.get(tank) else fail :no_such_tank
@@ -295,7 +295,7 @@ export fn Hatchery.report_mended(edit self, machine: MachineId) fails BadReport 
 
   edit mended = @machines.get(machine) else fail :no_such_machine
   mended.report_mended()
-  @pager.lapse(:no_flow(machine))
+  @pager.lapse_after_mend(machine)
 }
 
 // Asks for a machine, so that the keeper can service it. It's never started again until
@@ -744,40 +744,30 @@ export fn Hatchery.step(edit self, now: Duration) -> List<Instruction> {
   // The keeper is called about each problem, unless they know of it or have just been called, and
   // about nothing else. What they know doesn't cover a further fall in oxygen, or a shortage that's
   // worse than the step before left it.
-  claim keeper.are_headcounts(@headcounts, @tanks, @machines)
   claim every problem: Problem {
-    has_fallen = problem is :low_oxygen(id)
-      and 0 <= id < @tanks.size
-      and before.pager.last_call(problem) is some(:acknowledged)
-      and @tanks[id].is_far_under(before.tanks[id].peak)
-
+    counts = @pager.baselines.map(baseline => baseline.headcount)
     result.has(:call_keeper(problem))
       == (problem.is_real(@tanks, @machines, @timing)
-        and (has_fallen
-          or problem.has_worsened(before.headcounts, @headcounts)
+        and (before.pager.has_worsened(problem, @tanks, counts)
           or not before.pager.can_wait(problem, passed, @timing.reminder)))
   }
 
   // No tank is left short of machines that were working, in silence, whatever was acknowledged.
   claim every id, tank in @tanks {
-    pumps = rules.dependable(@machines, id, :pump)
-    if pumps < min(tank.setup.duty_pumps, rules.working(before.machines, id, :pump)) {
-      result.has(:call_keeper(:short_of_pumps(id)))
+    every kind: Kind {
+      expected = min(tank.setup.duty(kind), rules.working(before.machines, id, kind))
+      if rules.dependable(@machines, id, kind) < expected {
+        result.has(:call_keeper(keeper.shortage(kind, id)))
+      }
     }
   }
 
-  claim every id, tank in @tanks {
-    aerators = rules.dependable(@machines, id, :aerator)
-    if aerators < min(tank.setup.duty_aerators, rules.working(before.machines, id, :aerator)) {
-      result.has(:call_keeper(:short_of_aerators(id)))
-    }
-  }
-
-  // A tank's peak can only rise while its low oxygen stays acknowledged. Otherwise it follows the
-  // readings. A silence leaves it alone.
-  claim every id, tank in @tanks {
+  // Each baseline has the tank's true headcount. Its peak can only rise while its low oxygen stays
+  // acknowledged, and otherwise follows the readings. A silence leaves it alone.
+  claim every id, baseline in @pager.baselines {
     is_acknowledged = @pager.last_call(:low_oxygen(id)) is some(:acknowledged)
-    tank.peak == tank.peak_after(before.tanks[id].peak, is_acknowledged)
+    baseline.headcount.is_true_of(@machines, id)
+      and baseline.peak == before.pager.baselines[id].peak_after(@tanks[id], is_acknowledged)
   }
 
   // `problems` lists the real ones, so one that has ended is new if it comes back.
@@ -893,14 +883,7 @@ export fn Hatchery.step(edit self, now: Duration) -> List<Instruction> {
     }
   }
 
-  headcounts = keeper.take_headcounts(@tanks, @machines)
-  problems = keeper.find_problems(@tanks, @machines, headcounts, @timing)
-  @pager.lapse_where_fallen(@tanks)
-  @pager.lapse_where_worse(@headcounts, headcounts)
-  calls = @pager.advance(problems, elapsed, @timing.reminder)
-
-  @headcounts = headcounts
-  keeper.update_peaks(edit @tanks, @pager)
+  calls = @pager.update(@tanks, @machines, elapsed, @timing)
 
   switches(was_running, @machines)
     + releases

@@ -1,9 +1,10 @@
 // Decides what the keeper is called about, and when.
 
+import ./baseline { Baseline, Headcount }
 import ./machine { Machine }
 import ./rota
 import ./rules
-import ./setup { MachineId, TankId }
+import ./setup { Kind, MachineId, TankId }
 import ./tank { Tank }
 import ./timing { Timing }
 
@@ -65,37 +66,18 @@ pub spec fn Problem.is_real(self, tanks: [Tank], machines: [Machine], timing: Ti
   }
 }
 
-// How many machines count toward a tank's duty.
-pub data Headcount { pumps: Size = 0, aerators: Size = 0 }
-
-pub spec fn are_headcounts(counts: [Headcount], tanks: [Tank], machines: [Machine]) -> Bool {
-  counts.size == tanks.size and every id, count in counts {
-    count.pumps == rules.dependable(machines, id, :pump)
-      and count.aerators == rules.dependable(machines, id, :aerator)
-  }
+pub table shortage(kind: Kind, tank: TankId) -> Problem {
+  :pump    | _ => :short_of_pumps(tank)
+  :aerator | _ => :short_of_aerators(tank)
 }
 
-pub fn take_headcounts(tanks: [Tank], machines: [Machine]) -> List<Headcount> {
-  claim are_headcounts(result, tanks, machines)
-
-  List.filled_by(tanks.size, id => Headcount {
-    pumps: rota.count_dependable(machines, id, :pump),
-    aerators: rota.count_dependable(machines, id, :aerator),
-  })
-}
-
-// It's a shortage, in a tank that has fewer of that kind `now` than it had `before`.
-pub spec fn Problem.has_worsened(self, before: [Headcount], now: [Headcount]) -> Bool {
-  before.size == now.size and match self {
-    :short_of_pumps(id) => 0 <= id < now.size and now[id].pumps < before[id].pumps
-    :short_of_aerators(id) => 0 <= id < now.size and now[id].aerators < before[id].aerators
-    else => false
-  }
+spec fn are_headcounts(counts: [Headcount], tanks: [Tank], machines: [Machine]) -> Bool {
+  counts.size == tanks.size and every id, count in counts { count.is_true_of(machines, id) }
 }
 
 // Lists what's wrong, once the standbys have been started. The tanks come first, as they're more
 // urgent.
-pub fn find_problems(
+fn find_problems(
   tanks: [Tank],
   machines: [Machine],
   counts: [Headcount],
@@ -111,8 +93,9 @@ pub fn find_problems(
     if tank.has_read_low { problems.push(:low_oxygen(id)) }
     if tank.sensor.reading is none { problems.push(:silent_oxygen_sensor(id)) }
     if tank.is_still_unfed(timing) { problems.push(:still_unfed(id)) }
-    if counts[id].pumps < tank.setup.duty_pumps { problems.push(:short_of_pumps(id)) }
-    if counts[id].aerators < tank.setup.duty_aerators { problems.push(:short_of_aerators(id)) }
+    for kind in Kind.all {
+      if counts[id].get(kind) < tank.setup.duty(kind) { problems.push(shortage(kind, id)) }
+    }
   }
 
   for id, machine in machines {
@@ -154,10 +137,21 @@ pub spec fn Call.aged(self, elapsed: Duration) -> Call {
   }
 }
 
-// The last call about each problem that's still going on.
-pub type Pager { calls: Map<Problem, Call> }
+// Remembers the last call about each problem that's still going on.
+//
+// A call covers its problem until a reminder is due, or for good once it's acknowledged. But if
+// there's news that the keeper hasn't heard, the call lapses, and is made again. There are three
+// kinds of news:
+// - Low oxygen that they acknowledged has fallen further.
+// - A shortage has got worse.
+// - A pump that they mended still has no flow.
+// A step finds the first two by comparing each tank with its baseline, in `lapse_where_worse`. The
+// third needs no comparison, so `lapse_after_mend` doesn't wait for a step.
+pub type Pager { calls: Map<Problem, Call>, pub readonly baselines: List<Baseline> }
 
-pub fn Pager.new() -> Pager { Pager { calls: Map() } }
+pub fn Pager.new(tanks: Size) -> Pager {
+  Pager { calls: Map(), baselines: List.filled(tanks, Baseline()) }
+}
 
 pub spec fn Pager.last_call(self, problem: Problem) -> Call? { @calls.get(problem) }
 
@@ -168,57 +162,95 @@ pub fn Pager.acknowledge(edit self, problem: Problem) {
   if @calls.get(problem) is some(:unanswered(_)) { @calls[problem] = :acknowledged }
 }
 
-pub fn Pager.is_acknowledged(self, problem: Problem) -> Bool {
+// Finds a step's problems, and returns those that the keeper has to be called about now.
+pub fn Pager.update(
+  edit self,
+  tanks: [Tank],
+  machines: [Machine],
+  elapsed: Duration,
+  timing: Timing,
+) -> List<Problem> {
+  proved require @baselines.size == tanks.size
+
+  counts = List.filled_by(tanks.size, id => Headcount(machines, id))
+  problems = find_problems(tanks, machines, counts, timing)
+
+  // Calls lapse first, so that this very step makes them again. The baselines move last, since the
+  // lapses go by the old ones, and a peak is held only while its acknowledgement still stands.
+  @lapse_where_worse(tanks, counts)
+  due = @advance(problems, elapsed, timing.reminder)
+  @update_baselines(tanks, counts)
+  due
+}
+
+fn Pager.is_acknowledged(self, problem: Problem) -> Bool {
   @calls.get(problem) is some(:acknowledged)
 }
 
 // Has the next `advance` call about a problem, if it's still going on.
-pub fn Pager.lapse(edit self, problem: Problem) {
+fn Pager.lapse(edit self, problem: Problem) {
   if edit @calls.get(problem) is some(call) { call = :lapsed }
 }
 
-// Ends each acknowledgement of low oxygen that a further fall has overtaken.
-pub fn Pager.lapse_where_fallen(edit self, tanks: [Tank]) {
+// Makes a new problem of any lack of flow that the next step finds.
+pub fn Pager.lapse_after_mend(edit self, machine: MachineId) { @lapse(:no_flow(machine)) }
+
+// It's acknowledged low oxygen that has fallen far under its peak, or a shortage in a tank that has
+// fewer of that kind than the last step left.
+pub spec fn Pager.has_worsened(self, problem: Problem, tanks: [Tank], counts: [Headcount]) -> Bool {
+  match problem {
+    :low_oxygen(id) => 0 <= id < min(tanks.size, @baselines.size)
+      and @calls.get(problem) is some(:acknowledged)
+      and @baselines[id].is_far_above(tanks[id])
+    :short_of_pumps(id) => @has_fewer(id, :pump, counts)
+    :short_of_aerators(id) => @has_fewer(id, :aerator, counts)
+    else => false
+  }
+}
+
+spec fn Pager.has_fewer(self, id: TankId, kind: Kind, counts: [Headcount]) -> Bool {
+  0 <= id < min(counts.size, @baselines.size)
+    and counts[id].get(kind) < @baselines[id].headcount.get(kind)
+}
+
+fn Pager.lapse_where_worse(edit self, tanks: [Tank], counts: [Headcount]) {
+  proved require @baselines.size == tanks.size and counts.size == tanks.size
+  claim @baselines == old @baselines
   claim every problem: Problem {
-    @last_call(problem)
-      == if (old self).is_overtaken(problem, tanks) {
-        some(:lapsed)
-      } else {
-        (old self).last_call(problem)
-      }
+    call = (old self).last_call(problem)
+    has_lapsed = call is not none and (old self).has_worsened(problem, tanks, counts)
+    @last_call(problem) == if has_lapsed { some(:lapsed) } else { call }
   }
 
   for id, tank in tanks {
-    if tank.has_fallen_further() and @is_acknowledged(:low_oxygen(id)) { @lapse(:low_oxygen(id)) }
-  }
-}
-
-// It's acknowledged low oxygen, in a tank that reads low and at least 1.00 mg/L under its peak.
-pub spec fn Pager.is_overtaken(self, problem: Problem, tanks: [Tank]) -> Bool {
-  @calls.get(problem) is some(:acknowledged)
-    and problem is :low_oxygen(id)
-    and 0 <= id < tanks.size
-    and tanks[id].is_far_under(tanks[id].peak)
-}
-
-// Makes a new problem of each shortage that has got worse, whether or not it was acknowledged.
-pub fn Pager.lapse_where_worse(edit self, before: [Headcount], now: [Headcount]) {
-  require before.size == now.size
-  claim every problem: Problem {
-    call = (old self).last_call(problem)
-    @last_call(problem)
-      == if call is not none and problem.has_worsened(before, now) { some(:lapsed) } else { call }
-  }
-
-  for id, count in now {
     invariant every problem: Problem {
       call = (old self).last_call(problem)
-      has_lapsed = call is not none and problem.has_worsened(before[..id], now[..id])
+      has_lapsed = call is not none and (old self).has_worsened(problem, tanks[..id], counts[..id])
       @last_call(problem) == if has_lapsed { some(:lapsed) } else { call }
     }
 
-    if count.pumps < before[id].pumps { @lapse(:short_of_pumps(id)) }
-    if count.aerators < before[id].aerators { @lapse(:short_of_aerators(id)) }
+    if @baselines[id].has_oxygen_fallen(tank) and @is_acknowledged(:low_oxygen(id)) {
+      @lapse(:low_oxygen(id))
+    }
+
+    for kind in Kind.all {
+      if @baselines[id].has_headcount_fallen(counts[id], kind) { @lapse(shortage(kind, id)) }
+    }
+  }
+}
+
+fn Pager.update_baselines(edit self, tanks: [Tank], counts: [Headcount]) {
+  proved require @baselines.size == tanks.size and counts.size == tanks.size
+  claim identical(@calls, old @calls) and @baselines.size == tanks.size
+  claim every id, baseline in @baselines {
+    is_acknowledged = @last_call(:low_oxygen(id)) is some(:acknowledged)
+    baseline.headcount == counts[id]
+      and baseline.peak == (old @baselines)[id].peak_after(tanks[id], is_acknowledged)
+  }
+
+  for id, tank in tanks {
+    is_acknowledged = @is_acknowledged(:low_oxygen(id))
+    @baselines[id].update(tank, counts[id], is_acknowledged)
   }
 }
 
@@ -233,7 +265,7 @@ pub spec fn Pager.can_wait(self, problem: Problem, elapsed: Duration, reminder: 
 
 // Returns the problems to call about now: the new ones, and those whose call has gone unanswered
 // for `reminder`. A problem that has ended is forgotten, so it's new if it comes back.
-pub fn Pager.advance(
+fn Pager.advance(
   edit self,
   problems: [Problem],
   elapsed: Duration,
@@ -269,18 +301,4 @@ pub fn Pager.advance(
 
   @calls = calls
   due
-}
-
-// Brings each tank's peak up to date, once a step's calls have been made.
-pub fn update_peaks(edit tanks: [Tank], pager: Pager) {
-  claim tanks.size == old tanks.size
-  claim every id, tank in tanks {
-    was = (old tanks)[id]
-    is_acknowledged = pager.last_call(:low_oxygen(id)) is some(:acknowledged)
-    tank.peak == was.peak_after(was.peak, is_acknowledged)
-      and (tank.setup, tank.sensor, tank.oxygen) == (was.setup, was.sensor, was.oxygen)
-      and (tank.has_read_low, tank.heard_for) == (was.has_read_low, was.heard_for)
-  }
-
-  for id, edit tank in tanks { tank.update_peak(pager.is_acknowledged(:low_oxygen(id))) }
 }

@@ -7,9 +7,6 @@ import ./timing { Timing }
 // It's `unknown` only until the first step, which then has a change to tell the daemon either way.
 pub type OxygenState = unknown | fine | low
 
-// An acknowledgement of low oxygen doesn't cover a further fall of this much.
-const further_fall: Oxygen = 1.00
-
 pub type Tank {
   pub readonly setup: TankSetup,
   pub readonly sensor: Sensor,
@@ -19,16 +16,15 @@ pub type Tank {
   pub readonly has_read_low: Bool = false,
   // The time since the reading that ended its sensor's last silence.
   pub readonly heard_for: Duration = 0s,
-  // While its low oxygen is acknowledged, the highest reading since then, counting the last one
-  // before. At other times it's the last reading, even if the sensor has gone silent since.
-  pub readonly peak: Int? = none,
 }
   claim @sensor.good_level == @setup.recovered_oxygen.units
-  // Whatever a tank is judged by, or a fall is measured from, water could truly hold.
-  claim is_possible(@sensor.pending) and is_possible(@sensor.reading) and is_possible(@peak)
+  // Whatever a tank is judged by, water could truly hold.
+  claim is_possible(@sensor.pending) and is_possible(@sensor.reading)
 
 // There's no reading, or it's from 0.00 to 100.00 mg/L.
-spec fn is_possible(reading: Int?) -> Bool { reading is not some(level) or 0 <= level <= 100_00 }
+pub spec fn is_possible(reading: Int?) -> Bool {
+  reading is not some(level) or 0 <= level <= 100_00
+}
 
 pub fn Tank.new(setup: TankSetup, timing: Timing) -> Tank {
   Tank { setup, sensor: Sensor(setup.recovered_oxygen.units, timing.oxygen_silence) }
@@ -42,7 +38,7 @@ pub fn Tank.report_oxygen(edit self, level: Oxygen) {
 
 // Accounts for the time and the reports since the last step.
 pub fn Tank.advance(edit self, elapsed: Duration, timing: Timing) {
-  claim @setup == old @setup and @peak == old @peak and @oxygen is not :unknown
+  claim @setup == old @setup and @oxygen is not :unknown
   claim @sensor.follows(old @sensor, elapsed)
 
   // Oxygen is low if the sensor is silent or reads low. Otherwise it's fine, once it has recovered.
@@ -64,37 +60,6 @@ pub fn Tank.advance(edit self, elapsed: Duration, timing: Timing) {
   } else if @oxygen is not :low or @sensor.has_been_good_for(timing.oxygen_recovery) {
     (@oxygen, @has_read_low) = (:fine, false)
   }
-}
-
-// It reads low, and at least 1.00 mg/L under `peak`.
-pub spec fn Tank.is_far_under(self, peak: Int?) -> Bool {
-  @sensor.reading is some(level)
-    and level < @setup.low_oxygen.units
-    and peak is some(highest)
-    and level <= highest - 100
-}
-
-// Returns whether it reads low, and too far under its peak for an acknowledgement to cover.
-pub fn Tank.has_fallen_further(self) -> Bool {
-  @sensor.reading is some(level)
-    and level < @setup.low_oxygen.units
-    and @peak is some(peak)
-    and peak - level >= further_fall.units
-}
-
-// What its reading makes of an `earlier` peak.
-pub spec fn Tank.peak_after(self, earlier: Int?, is_acknowledged: Bool) -> Int? {
-  match (@sensor.reading, earlier) {
-    (none, _) => earlier
-    (some(level), some(peak)) if is_acknowledged and level < peak => earlier
-    (some(_), _) => @sensor.reading
-  }
-}
-
-// Takes this step's reading into the peak.
-pub fn Tank.update_peak(edit self, is_acknowledged: Bool) {
-  level = @sensor.reading else return
-  @peak = if is_acknowledged and @peak is some(peak) { max(peak, level) } else { level }
 }
 
 // Returns whether a silence paused its feeding, and its sensor has been back for longer than an
