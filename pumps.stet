@@ -398,6 +398,12 @@ export fn Hatchery.step(edit self, now: Duration) -> List<Instruction> {
   claim @last_step == now and @timing == before.timing
   claim @machines.size == before.machines.size and @tanks.size == before.tanks.size
 
+  // The claims go by subject. One that's marked as a safeguard may follow from the exact ones
+  // beside it. It stays because it rules out the harm in other terms, and so would catch a slip in
+  // theirs.
+
+  // ---- The instructions ----
+
   // The daemon can index its arrays by any tank or machine that it's told of.
   claim every told in result {
     match told {
@@ -419,62 +425,26 @@ export fn Hatchery.step(edit self, now: Duration) -> List<Instruction> {
       and result.has(:stop(id)) == (was_running and not machine.is_running())
   }
 
-  // A machine that's asked for is released by the first step that leaves it stopped, and by no
-  // other.
+  // Feeding is paused and resumed exactly as the oxygen becomes low and fine.
+  claim every id, tank in @tanks {
+    was = before.tanks[id].oxygen
+    result.has(:pause_feeding(id)) == (tank.oxygen is :low and was is not :low)
+      and result.has(:resume_feeding(id)) == (tank.oxygen is :fine and was is not :fine)
+  }
+
+  // ---- Time and wear ----
+
+  // Wear is the time spent running.
   claim every id, machine in @machines {
     was = before.machines[id]
-    result.has(:release(id)) == (was.custody is :asked_for and not machine.is_running())
-      and machine.custody == (if result.has(:release(id)) { :out } else { was.custody })
+    machine.running_time == was.running_time + if was.is_running() { passed } else { 0s }
   }
 
+  // A rest, a run and a proving time are each counted from the last start or stop.
   claim every id, machine in @machines {
     was = before.machines[id]
-    if machine.custody is :out {
-      machine.out_for == if was.custody is :out { was.out_for + passed } else { 0s }
-    }
-  }
-
-  // No motor starts under the keeper's hands.
-  claim every id, was in before.machines {
-    if was.custody is not :in_rota { not result.has(:start(id)) }
-  }
-
-  // A request never stalls in silence. Unless a problem says that the machine can't be spared, each
-  // of its tanks has a replacement, and one of those is still proving or on test. One that keeps
-  // tripping is no replacement.
-  claim every id, machine in @machines {
-    if machine.custody is :asked_for and @pager.last_call(:cannot_be_spared(id)) is none {
-      rules.is_replaced(machine, @machines, @tanks) and rules.is_waiting_on_another(id, @machines)
-    }
-  }
-
-  // A test run begins at the first step with no fault. Only `min_run`, a stop or a release ends it.
-  // A step puts a machine on test just when its exercise is next.
-  claim every machine in @machines {
-    if machine.is_on_test and machine.fault is :clear { machine.is_running() }
-  }
-
-  claim every id, machine in @machines {
-    was = before.machines[id]
-    has_ended =
-      was.is_running() and (not machine.is_running() or machine.since_switch >= @timing.min_run)
-    machine.is_on_test
-      == ((was.is_on_test and not has_ended and not result.has(:release(id)))
-        or rules.is_next_exercise(id, before.machines, passed, @timing))
-  }
-
-  // No machine is exercised before it has stood for the whole time. Nor are two at once: as one
-  // begins, any other that's on test was given back, and hadn't started before this step.
-  claim every id, machine in @machines {
-    was = before.machines[id]
-    if machine.is_on_test and not was.is_on_test {
-      result.has(:start(id))
-        and was.idle_for + passed >= @timing.idle_before_exercise
-        and every other_id, other in @machines {
-          earlier = before.machines[other_id]
-          other_id == id or not other.is_on_test or (earlier.is_on_test and earlier.phase is :idle)
-        }
-    }
+    machine.since_switch
+      == if machine.is_running() == was.is_running() { was.since_switch + passed } else { 0s }
   }
 
   // Idle time is counted from the last step that found a machine running, which is the one that
@@ -484,29 +454,37 @@ export fn Hatchery.step(edit self, now: Duration) -> List<Instruction> {
     machine.idle_for == if was.is_running() { 0s } else { was.idle_for + passed }
   }
 
-  // No machine is stopped while a tank depends on it, unless it has a fault. Asking for it makes no
-  // difference, and one that's on test or keeps tripping is no cover.
+  // ---- Faults ----
+
+  // A machine with a fault isn't running, even if the fault has come and gone since the last step.
+  // A step invents no fault, and ends only one that has been cleared.
   claim every id, machine in @machines {
-    if result.has(:stop(id)) {
-      machine.has_fault() or rules.is_covered(machine, @machines, @tanks)
-    }
+    was = before.machines[id]
+    machine.fault
+        == (if was.fault is :clearing and not was.is_running() { :clear } else { was.fault })
+      and (machine.fault is :clear or not machine.is_running())
   }
 
-  // A sound machine runs for at least `min_run`, and is stopped as soon as it can be spared,
-  // unless a neighbour's swap or handover may be counting on it. One that's asked for doesn't wait.
+  // A machine has tripped from when a fault stops it until it proves itself again.
   claim every id, machine in @machines {
-    if result.has(:stop(id))
-        and machine.fault is :clear
-        and not machine.is_suspect
-        and machine.custody is :in_rota {
-      before.machines[id].since_switch + passed >= @timing.min_run
-    }
+    was = before.machines[id]
+    machine.has_tripped
+      == if not was.is_running() {
+        was.has_tripped
+      } else {
+        was.fault is not :clear
+          or (was.has_tripped and was.earned_phase(machine.meter, passed, @timing) is not :working)
+      }
   }
 
-  claim every machine in @machines { not rules.is_spare(machine, @machines, @tanks, @timing) }
+  // Each stop by a fault is counted, and only a long run wipes the count.
+  claim every id, machine in @machines {
+    machine.trips == before.machines[id].trips_after(passed, @timing)
+  }
 
-  // Each sensor's record follows its readings and the clock. A started pump's begins afresh.
-  claim every id, tank in @tanks { tank.sensor.follows(before.tanks[id].sensor, passed) }
+  // ---- Flow ----
+
+  // A running pump's meter follows its readings and the clock, and a started pump's begins afresh.
   claim every id, machine in @machines {
     was = before.machines[id]
     if was.is_running() and was.fault is :clear { machine.meter.follows(was.meter, passed) }
@@ -518,7 +496,19 @@ export fn Hatchery.step(edit self, now: Duration) -> List<Instruction> {
     }
   }
 
-  // A pump comes to count as working only by a steady run of good readings.
+  // A pump is suspect from when it fails until it proves its flow, even if this step stops it.
+  claim every id, machine in @machines {
+    was = before.machines[id]
+    if was.is_running() and was.fault is :clear {
+      earned = was.earned_phase(machine.meter, passed, @timing)
+      (machine.phase == earned or machine.phase is :idle)
+        and machine.is_suspect == (earned is :failing or (earned is :proving and was.is_suspect))
+    } else {
+      machine.phase is :idle | :proving and machine.is_suspect == was.is_suspect
+    }
+  }
+
+  // Safeguard: a pump comes to count as working only by a steady run of good readings.
   claim every id, machine in @machines {
     if machine.setup.kind is :pump
         and machine.phase is :working
@@ -527,7 +517,7 @@ export fn Hatchery.step(edit self, now: Duration) -> List<Instruction> {
     }
   }
 
-  // It stops counting at a low reading, or when its meter has been quiet for too long.
+  // Safeguard: it stops counting at a low reading, or when its meter has been quiet for too long.
   claim every id, machine in @machines {
     meter = before.machines[id].meter
     if machine.setup.kind is :pump and machine.phase is :working {
@@ -538,16 +528,64 @@ export fn Hatchery.step(edit self, now: Duration) -> List<Instruction> {
     }
   }
 
+  // Safeguard: a machine can't go on proving for ever.
+  claim every id, machine in @machines {
+    if before.machines[id].is_running() and machine.phase is :proving {
+      machine.since_switch < @timing.proving
+    }
+  }
+
+  // ---- Oxygen and feeding ----
+
+  // Each sensor's record follows its readings and the clock.
+  claim every id, tank in @tanks { tank.sensor.follows(before.tanks[id].sensor, passed) }
+
+  // Feeding stays paused for the whole recovery time, and no longer. Nothing else pauses it.
+  claim every id, tank in @tanks {
+    tank.oxygen is not :unknown
+      and (tank.oxygen is :fine)
+        == if before.tanks[id].oxygen is :low {
+          tank.sensor.reading is some(level)
+            and level >= max(tank.setup.low_oxygen, tank.setup.recovered_oxygen).units
+            and tank.sensor.good_for is some(span)
+            and span >= @timing.oxygen_recovery
+        } else {
+          tank.sensor.reading is some(level) and level >= tank.setup.low_oxygen.units
+        }
+  }
+
+  // Safeguard: a low reading makes the oxygen low, and so does a sensor that has been quiet for too
+  // long.
+  claim every id, tank in @tanks {
+    sensor = before.tanks[id].sensor
+    if sensor.pending is some(level) {
+      if level < tank.setup.low_oxygen.units { tank.oxygen is :low }
+    } else {
+      if sensor.age + passed > @timing.oxygen_silence or sensor.reading is none {
+        tank.oxygen is :low
+      }
+    }
+  }
+
+  // A tank has read low from a low reading until it's fed again.
+  claim every id, tank in @tanks {
+    tank.has_read_low
+      == ((tank.sensor.reading is some(level) and level < tank.setup.low_oxygen.units)
+        or (before.tanks[id].has_read_low and tank.oxygen is :low))
+  }
+
+  // It's heard for as long as its sensor isn't silent.
+  claim every id, tank in @tanks {
+    was = before.tanks[id]
+    is_unbroken = was.sensor.reading is not none and tank.sensor.reading is not none
+    tank.heard_for == if is_unbroken { was.heard_for + passed } else { 0s }
+  }
+
+  // ---- Starts ----
+
   // No tank is short of machines while one that could serve it stands idle.
   claim every id, tank in @tanks {
     rules.is_served(@machines, id, tank, :pump) and rules.is_served(@machines, id, tank, :aerator)
-  }
-
-  // A machine whose fault hasn't been cleared isn't running.
-  claim every id, machine in @machines {
-    if before.machines[id].fault is :reported {
-      machine.fault is :reported and not machine.is_running()
-    }
   }
 
   // A machine is started only in its turn: in one of its tanks, no rested one that has run less
@@ -616,6 +654,30 @@ export fn Hatchery.step(edit self, now: Duration) -> List<Instruction> {
     }
   }
 
+  // ---- Stops and swaps ----
+
+  // No machine is stopped while a tank depends on it, unless it has a fault. Asking for it makes no
+  // difference, and one that's on test or keeps tripping is no cover.
+  claim every id, machine in @machines {
+    if result.has(:stop(id)) {
+      machine.has_fault() or rules.is_covered(machine, @machines, @tanks)
+    }
+  }
+
+  // A sound machine runs for at least `min_run`, unless it's asked for.
+  claim every id, machine in @machines {
+    if result.has(:stop(id))
+        and machine.fault is :clear
+        and not machine.is_suspect
+        and machine.custody is :in_rota {
+      before.machines[id].since_switch + passed >= @timing.min_run
+    }
+  }
+
+  // It's then stopped as soon as it's spare, unless a neighbour's swap or handover may be counting
+  // on it.
+  claim every machine in @machines { not rules.is_spare(machine, @machines, @tanks, @timing) }
+
   // Wear is shared in every tank. A swap that's due is left for the next step only if this one has
   // just started or stopped a machine of that kind in one of the same tanks.
   claim every worn in @machines {
@@ -627,118 +689,75 @@ export fn Hatchery.step(edit self, now: Duration) -> List<Instruction> {
     }
   }
 
-  // Wear is the time spent running.
+  // ---- Service ----
+
+  // A machine that's asked for is released by the first step that leaves it stopped, and by no
+  // other.
   claim every id, machine in @machines {
     was = before.machines[id]
-    machine.running_time == was.running_time + if was.is_running() { passed } else { 0s }
+    result.has(:release(id)) == (was.custody is :asked_for and not machine.is_running())
+      and machine.custody == (if result.has(:release(id)) { :out } else { was.custody })
   }
 
-  // A rest, a run and a proving time are each counted from the last start or stop.
+  // Its time out is counted from that step.
   claim every id, machine in @machines {
     was = before.machines[id]
-    machine.since_switch
-      == if machine.is_running() == was.is_running() { was.since_switch + passed } else { 0s }
-  }
-
-  // Feeding is paused and resumed exactly as the oxygen becomes low and fine.
-  claim every id, tank in @tanks {
-    was = before.tanks[id].oxygen
-    result.has(:pause_feeding(id)) == (tank.oxygen is :low and was is not :low)
-      and result.has(:resume_feeding(id)) == (tank.oxygen is :fine and was is not :fine)
-  }
-
-  // A low reading makes it low, and so does a sensor that has been quiet for too long.
-  claim every id, tank in @tanks {
-    sensor = before.tanks[id].sensor
-    if sensor.pending is some(level) {
-      if level < tank.setup.low_oxygen.units { tank.oxygen is :low }
-    } else {
-      if sensor.age + passed > @timing.oxygen_silence or sensor.reading is none {
-        tank.oxygen is :low
-      }
+    if machine.custody is :out {
+      machine.out_for == if was.custody is :out { was.out_for + passed } else { 0s }
     }
   }
 
-  // Feeding stays paused for the whole recovery time, and no longer. Nothing else pauses it.
-  claim every id, tank in @tanks {
-    tank.oxygen is not :unknown
-      and (tank.oxygen is :fine)
-        == if before.tanks[id].oxygen is :low {
-          tank.sensor.reading is some(level)
-            and level >= max(tank.setup.low_oxygen, tank.setup.recovered_oxygen).units
-            and tank.sensor.good_for is some(span)
-            and span >= @timing.oxygen_recovery
-        } else {
-          tank.sensor.reading is some(level) and level >= tank.setup.low_oxygen.units
-        }
+  // No motor starts under the keeper's hands.
+  claim every id, was in before.machines {
+    if was.custody is not :in_rota { not result.has(:start(id)) }
   }
 
-  // A machine can't go on proving for ever, and a failing pump or a low reading is a problem.
+  // A request never stalls in silence. Unless a problem says that the machine can't be spared, each
+  // of its tanks has a replacement, and one of those is still proving or on test. One that keeps
+  // tripping is no replacement.
   claim every id, machine in @machines {
-    if before.machines[id].is_running() and machine.phase is :proving {
-      machine.since_switch < @timing.proving
+    if machine.custody is :asked_for and @pager.last_call(:cannot_be_spared(id)) is none {
+      rules.is_replaced(machine, @machines, @tanks) and rules.is_waiting_on_another(id, @machines)
     }
   }
 
+  // ---- Test runs and exercise ----
+
+  // A test run begins at the first step with no fault.
   claim every machine in @machines {
-    if machine.phase is :failing { machine.is_suspect }
+    if machine.is_on_test and machine.fault is :clear { machine.is_running() }
   }
 
-  claim every id, tank in @tanks {
-    if before.tanks[id].sensor.pending is some(level) and level < tank.setup.low_oxygen.units {
-      tank.has_read_low
+  // Only `min_run`, a stop or a release ends it. A step puts a machine on test just when its
+  // exercise is next.
+  claim every id, machine in @machines {
+    was = before.machines[id]
+    has_ended =
+      was.is_running() and (not machine.is_running() or machine.since_switch >= @timing.min_run)
+    machine.is_on_test
+      == ((was.is_on_test and not has_ended and not result.has(:release(id)))
+        or rules.is_next_exercise(id, before.machines, passed, @timing))
+  }
+
+  // Safeguard: no machine is exercised before it has stood for the whole time. Nor are two at once:
+  // as one begins, any other that's on test was given back, and hadn't started before this step.
+  claim every id, machine in @machines {
+    was = before.machines[id]
+    if machine.is_on_test and not was.is_on_test {
+      result.has(:start(id))
+        and was.idle_for + passed >= @timing.idle_before_exercise
+        and every other_id, other in @machines {
+          earlier = before.machines[other_id]
+          other_id == id or not other.is_on_test or (earlier.is_on_test and earlier.phase is :idle)
+        }
     }
   }
 
-  // What the calls are based on is true. A tank has read low from a low reading until it's fed
-  // again.
-  claim every id, tank in @tanks {
-    tank.has_read_low
-      == ((tank.sensor.reading is some(level) and level < tank.setup.low_oxygen.units)
-        or (before.tanks[id].has_read_low and tank.oxygen is :low))
-  }
+  // ---- Calls ----
 
-  claim every id, tank in @tanks {
-    was = before.tanks[id]
-    is_unbroken = was.sensor.reading is not none and tank.sensor.reading is not none
-    tank.heard_for == if is_unbroken { was.heard_for + passed } else { 0s }
-  }
-
-  // A pump is suspect from when it fails until it proves its flow, even if this step stops it.
-  claim every id, machine in @machines {
-    was = before.machines[id]
-    if was.is_running() and was.fault is :clear {
-      earned = was.earned_phase(machine.meter, passed, @timing)
-      (machine.phase == earned or machine.phase is :idle)
-        and machine.is_suspect == (earned is :failing or (earned is :proving and was.is_suspect))
-    } else {
-      machine.phase is :idle | :proving and machine.is_suspect == was.is_suspect
-    }
-  }
-
-  // A machine has tripped from when a fault stops it until it proves itself again.
-  claim every id, machine in @machines {
-    was = before.machines[id]
-    machine.has_tripped
-      == if not was.is_running() {
-        was.has_tripped
-      } else {
-        was.fault is not :clear
-          or (was.has_tripped and was.earned_phase(machine.meter, passed, @timing) is not :working)
-      }
-  }
-
-  // Each stop by a fault is counted, and only a long run wipes the count.
-  claim every id, machine in @machines {
-    machine.trips == before.machines[id].trips_after(passed, @timing)
-  }
-
-  // A step invents no fault. One that has come and gone since the last step still stops a machine.
-  claim every id, machine in @machines {
-    was = before.machines[id]
-    machine.fault
-        == (if was.fault is :clearing and not was.is_running() { :clear } else { was.fault })
-      and (machine.fault is :clear or not machine.is_running())
+  // `problems` lists the real ones, so one that has ended is new if it comes back.
+  claim every problem: Problem {
+    (@pager.last_call(problem) is not none) == problem.is_real(@tanks, @machines, @timing)
   }
 
   // The keeper is called about each problem, unless they know of it or have just been called, and
@@ -752,12 +771,13 @@ export fn Hatchery.step(edit self, now: Duration) -> List<Instruction> {
           or not before.pager.can_wait(problem, passed, @timing.reminder)))
   }
 
-  // No tank is left short of machines that were working, in silence, whatever was acknowledged.
-  claim every id, tank in @tanks {
-    every kind: Kind {
-      expected = min(tank.setup.duty(kind), rules.working(before.machines, id, kind))
-      if rules.dependable(@machines, id, kind) < expected {
-        result.has(:call_keeper(keeper.shortage(kind, id)))
+  // The record of calls is true: a step notes each call that it makes, and acknowledges none.
+  claim every problem: Problem {
+    if @pager.last_call(problem) is some(call) {
+      if result.has(:call_keeper(problem)) {
+        call == :unanswered(0s)
+      } else {
+        before.pager.last_call(problem) is some(earlier) and call == earlier.aged(passed)
       }
     }
   }
@@ -770,12 +790,19 @@ export fn Hatchery.step(edit self, now: Duration) -> List<Instruction> {
       and baseline.peak == before.pager.baselines[id].peak_after(@tanks[id], is_acknowledged)
   }
 
-  // `problems` lists the real ones, so one that has ended is new if it comes back.
-  claim every problem: Problem {
-    (@pager.last_call(problem) is not none) == problem.is_real(@tanks, @machines, @timing)
+  // Safeguard: no tank is left short of machines that were working, in silence, whatever was
+  // acknowledged.
+  claim every id, tank in @tanks {
+    every kind: Kind {
+      expected = min(tank.setup.duty(kind), rules.working(before.machines, id, kind))
+      if rules.dependable(@machines, id, kind) < expected {
+        result.has(:call_keeper(keeper.shortage(kind, id)))
+      }
+    }
   }
 
-  // Fish never go unfed with no problem listed, once their sensor has had time to show a recovery.
+  // Safeguard: fish never go unfed with no problem listed, once their sensor has had time to show a
+  // recovery.
   claim every id, tank in @tanks {
     tank.oxygen is :fine
       or (tank.sensor.reading is not none
@@ -785,16 +812,7 @@ export fn Hatchery.step(edit self, now: Duration) -> List<Instruction> {
       or @pager.last_call(:still_unfed(id)) is not none
   }
 
-  // The record of calls is true: a step notes each call that it makes, and acknowledges none.
-  claim every problem: Problem {
-    if @pager.last_call(problem) is some(call) {
-      if result.has(:call_keeper(problem)) {
-        call == :unanswered(0s)
-      } else {
-        before.pager.last_call(problem) is some(earlier) and call == earlier.aged(passed)
-      }
-    }
-  }
+  // ---- The work ----
 
   elapsed = time_between(@last_step, now)
   @last_step = now

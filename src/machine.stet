@@ -236,26 +236,8 @@ pub fn Machine.advance(edit self, elapsed: Duration, timing: Timing) {
 
   // Only a fault stops it here, and a fault ends only when it has been cleared.
   claim @is_running() == ((old self).is_running() and not @has_fault())
-  claim if old @fault is :reported { @fault is :reported }
-  claim if old @fault is :clear { not @has_fault() }
-  claim if old @fault is :clearing {
-    @fault == if (old self).is_running() { :clearing } else { :clear }
-  }
-
-  // A pump is proved only by steady flow, and no machine is given longer than the proving time.
-  claim if @setup.kind is :pump and @phase is :working and old @phase is not :working {
-    @meter.good_for is some(span) and span >= timing.steady_flow
-  }
-
-  claim if @setup.kind is :pump and @phase is :working {
-    match old @meter.pending {
-      some(flow) => flow >= @setup.min_flow
-      none => old @meter.age + elapsed <= @meter.patience
-    }
-  }
-
-  claim if @phase is :proving { old @phase is :proving and @since_switch < timing.proving }
-  claim if @phase is :failing { @is_suspect }
+  claim @fault
+    == if old @fault is :clearing and not (old self).is_running() { :clear } else { old @fault }
 
   @since_switch += elapsed
   @idle_for = if @is_running() { 0s } else { @idle_for + elapsed }
