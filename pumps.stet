@@ -764,31 +764,18 @@ export fn Hatchery.step(edit self, now: Duration) -> List<Instruction> {
   // about nothing else. What they know doesn't cover a further fall in oxygen, or a shortage that's
   // worse than the step before left it.
   claim every problem: Problem {
-    counts = @pager.baselines.map(baseline => baseline.headcount)
     result.has(:call_keeper(problem))
       == (problem.is_real(@tanks, @machines, @timing)
-        and (before.pager.has_worsened(problem, @tanks, counts)
+        and (before.pager.has_worsened(problem, @tanks, @pager.headcounts())
           or not before.pager.can_wait(problem, passed, @timing.reminder)))
   }
 
   // The record of calls is true: a step notes each call that it makes, and acknowledges none.
   claim every problem: Problem {
-    if @pager.last_call(problem) is some(call) {
-      if result.has(:call_keeper(problem)) {
-        call == :unanswered(0s)
-      } else {
-        before.pager.last_call(problem) is some(earlier) and call == earlier.aged(passed)
-      }
-    }
+    @pager.call_follows(before.pager, problem, result.has(:call_keeper(problem)), passed)
   }
 
-  // Each baseline has the tank's true headcount. Its peak can only rise while its low oxygen stays
-  // acknowledged, and otherwise follows the readings. A silence leaves it alone.
-  claim every id, baseline in @pager.baselines {
-    is_acknowledged = @pager.last_call(:low_oxygen(id)) is some(:acknowledged)
-    baseline.headcount.is_true_of(@machines, id)
-      and baseline.peak == before.pager.baselines[id].peak_after(@tanks[id], is_acknowledged)
-  }
+  claim @pager.baselines_follow(before.pager, @tanks, @machines)
 
   // Safeguard: no tank is left short of machines that were working, in silence, whatever was
   // acknowledged.
@@ -818,90 +805,40 @@ export fn Hatchery.step(edit self, now: Duration) -> List<Instruction> {
   @last_step = now
 
   was_running = @machines.map(machine => machine.is_running())
+  was_testing = @machines.any(machine => machine.is_running_test())
   old_oxygen = @tanks.map(tank => tank.oxygen)
+
   for edit tank in @tanks { tank.advance(elapsed, @timing) }
-
-  // What the readings made of each tank. This saves the prover a long search.
-  prove every id, tank in @tanks {
-    was = before.tanks[id]
-    is_unbroken = was.sensor.reading is not none and tank.sensor.reading is not none
-    tank.heard_for == (if is_unbroken { was.heard_for + passed } else { 0s })
-      and tank.has_read_low
-        == ((tank.sensor.reading is some(level) and level < tank.setup.low_oxygen.units)
-          or (was.has_read_low and tank.oxygen is :low))
-  }
-
   advance_machines(edit @machines, elapsed, @timing)
   spec advanced = @machines
-
+  rota.choose_exercise(edit @machines, was_testing, @timing)
+  spec chosen = @machines
   rota.update(edit @machines, @tanks, @timing)
   spec switched = @machines
   releases = release_stopped(edit @machines)
-
-  // A release changes nothing that the rota went by.
-  prove every id, machine in @machines {
-    was = switched[id]
-    (machine.setup, machine.phase, machine.meter, machine.fault)
-        == (was.setup, was.phase, was.meter, was.fault)
-      and (machine.running_time, machine.since_switch, machine.idle_for)
-        == (was.running_time, was.since_switch, was.idle_for)
-      and (machine.is_suspect, machine.has_tripped, machine.trips)
-        == (was.is_suspect, was.has_tripped, was.trips)
-  }
-
-  prove every id in 0..@tanks.size {
-    every kind: Kind {
-      rules.has_leaver(@machines, id, kind) == rules.has_leaver(switched, id, kind)
-    }
-  }
-
-  prove every id in 0..@tanks.size {
-    every kind: Kind {
-      rules.still_cover(before.machines, @machines, id, kind)
-        <= rules.still_cover(advanced, switched, id, kind)
-    }
-  }
-
-  proof rules.releases_change_no_count(switched, @machines, @tanks)
-  proof rules.releases_change_no_verdict(switched, @machines, @tanks, @timing)
-  prove every id, machine in @machines {
-    if machine.custody is :asked_for
-        and not rules.cannot_be_spared(machine, @machines, @tanks, @timing) {
-      rules.is_replaced(machine, @machines, @tanks) and rules.is_waiting_on_another(id, @machines)
-    }
-  } by {
-    rules.a_wait_has_a_cause(id, @machines, @tanks)
-  }
-
-  // The daemon is told of whatever put off a swap. This saves the prover a long search.
-  prove every at, worn in @machines {
-    if rules.is_overdue(worn, @machines, @tanks, @timing) {
-      any id, other in @machines {
-        rules.are_neighbours(worn.setup, other.setup)
-          and other.is_running() != before.machines[id].is_running()
-      }
-    }
-  } by {
-    prove rules.is_overdue(switched[at], switched, @tanks, @timing)
-    prove not rules.is_undisturbed(switched[at], advanced, switched)
-  }
-
-  // A tank that the rota found short is also short by the counts that the claims use.
-  prove every id in 0..@tanks.size {
-    every kind: Kind {
-      rules.still_dependable(before.machines, @machines, id, kind)
-        <= rules.dependable(advanced, id, kind)
-    }
-  }
-
-  prove every id in 0..@tanks.size {
-    every kind: Kind {
-      rules.still_within_reach(before.machines, @machines, id, kind)
-        <= rules.within_reach(advanced, id, kind)
-    }
-  }
-
   calls = @pager.update(@tanks, @machines, elapsed, @timing)
+
+  // The stages' claims are about what each was given, and the step's are about `before`.
+  proof {
+    rules.next_exercise_is_longest_idle(before.machines, advanced, passed, @timing)
+    rules.releases_change_no_count(switched, @machines, @tanks)
+    rules.releases_change_no_verdict(switched, @machines, @tanks, @timing)
+    rules.requests_are_waiting(@machines, @tanks, @timing)
+    rules.still_counts_are_no_greater(before.machines, chosen, switched, @machines, @tanks)
+    prove every at, worn in @machines {
+      if rules.is_overdue(worn, @machines, @tanks, @timing) {
+        any id, other in @machines {
+          rules.are_neighbours(worn.setup, other.setup)
+            and other.is_running() != before.machines[id].is_running()
+        }
+      }
+    } by {
+      prove rules.is_overdue(switched[at], switched, @tanks, @timing)
+      prove not rules.is_undisturbed(switched[at], chosen, switched)
+    }
+
+    prove rules.starts_in_turn(chosen, @machines, @timing)
+  }
 
   switches(was_running, @machines)
     + releases
@@ -909,7 +846,6 @@ export fn Hatchery.step(edit self, now: Duration) -> List<Instruction> {
     + calls.map(problem => Instruction.call_keeper(problem))
 }
 
-// Brings the machines up to date for the rota, which includes putting the next exercise on test.
 fn advance_machines(edit machines: [Machine], elapsed: Duration, timing: Timing) {
   proved require elapsed >= 0s
   proved require every machine in machines {
@@ -917,56 +853,9 @@ fn advance_machines(edit machines: [Machine], elapsed: Duration, timing: Timing)
   }
 
   claim machines.size == old machines.size
-  claim every machine in machines {
-    if machine.setup.kind is :aerator { machine.is_judged_by_time(timing) }
-  }
+  claim every id, machine in machines { machine.follows((old machines)[id], elapsed, timing) }
 
-  claim every id, machine in machines {
-    was = (old machines)[id]
-    machine.setup == was.setup
-      and machine.meter.patience == was.meter.patience
-      and machine.running_time == was.running_time + (if was.is_running() { elapsed } else { 0s })
-      and machine.is_running() == (was.is_running() and was.fault is :clear)
-      and machine.fault
-        == (if was.fault is :clearing and not was.is_running() { :clear } else { was.fault })
-      and machine.since_switch
-        == (if machine.is_running() == was.is_running() { was.since_switch + elapsed } else { 0s })
-      and machine.idle_for == (if was.is_running() { 0s } else { was.idle_for + elapsed })
-      and machine.has_tripped
-        == ((was.is_running() and not machine.is_running())
-          or (was.has_tripped and machine.phase is not :working))
-      and machine.trips == was.trips_after(elapsed, timing)
-      and machine.custody == was.custody
-      and machine.out_for == (if was.custody is :out { was.out_for + elapsed } else { was.out_for })
-      and if machine.is_running() {
-        machine.meter.follows(was.meter, elapsed)
-          and machine.phase == was.earned_phase(machine.meter, elapsed, timing)
-          and machine.is_suspect
-            == (machine.phase is :failing or (machine.phase is :proving and was.is_suspect))
-      } else {
-        machine.meter == was.meter and machine.is_suspect == was.is_suspect
-      }
-  }
-
-  claim every id, machine in machines {
-    was = (old machines)[id]
-    is_unfinished =
-      was.phase is :idle or (machine.is_running() and machine.since_switch < timing.min_run)
-    machine.is_on_test
-      == ((was.is_on_test and is_unfinished)
-        or rules.is_next_exercise(id, old machines, elapsed, timing))
-  }
-
-  was_testing = machines.any(machine => machine.is_running_test())
   for edit machine in machines { machine.advance(elapsed, timing) }
-
-  prove every id, machine in machines {
-    was = (old machines)[id]
-    rules.is_due_exercise(machine, timing) == rules.will_be_due_exercise(was, elapsed, timing)
-      and (was.phase is not :idle or machine.idle_for == was.idle_for + elapsed)
-  }
-
-  rota.choose_exercise(edit machines, was_testing, timing)
 }
 
 // Lists the starts before the stops, so that a tank's water is interrupted as little as it can be.

@@ -162,6 +162,40 @@ pub fn Pager.acknowledge(edit self, problem: Problem) {
   if @calls.get(problem) is some(:unanswered(_)) { @calls[problem] = :acknowledged }
 }
 
+pub spec fn Pager.headcounts(self) -> [Headcount] { @baselines.map(baseline => baseline.headcount) }
+
+// If a problem is going on, its last call is the one just made, or else the one from `before`.
+pub spec fn Pager.call_follows(
+  self,
+  before: Pager,
+  problem: Problem,
+  is_called: Bool,
+  elapsed: Duration,
+) -> Bool {
+  match @last_call(problem) {
+    none => true
+    some(call) if is_called => call == :unanswered(0s)
+    some(call) => before.last_call(problem) is some(earlier) and call == earlier.aged(elapsed)
+  }
+}
+
+// Each baseline has its tank's true headcount. Its peak can only rise while its low oxygen stays
+// acknowledged, and otherwise follows the readings. A silence leaves it alone.
+pub spec fn Pager.baselines_follow(
+  self,
+  before: Pager,
+  tanks: [Tank],
+  machines: [Machine],
+) -> Bool {
+  @baselines.size == tanks.size
+    and before.baselines.size == tanks.size
+    and every id, baseline in @baselines {
+      is_acknowledged = @last_call(:low_oxygen(id)) is some(:acknowledged)
+      baseline.headcount.is_true_of(machines, id)
+        and baseline.peak == before.baselines[id].peak_after(tanks[id], is_acknowledged)
+    }
+}
+
 // Finds a step's problems, and returns those that the keeper has to be called about now.
 pub fn Pager.update(
   edit self,
@@ -171,6 +205,17 @@ pub fn Pager.update(
   timing: Timing,
 ) -> List<Problem> {
   proved require @baselines.size == tanks.size
+  spec before = old self
+  claim @baselines_follow(before, tanks, machines)
+  claim every problem: Problem {
+    is_real = problem.is_real(tanks, machines, timing)
+    is_news = before.has_worsened(problem, tanks, @headcounts())
+      or not before.can_wait(problem, elapsed, timing.reminder)
+
+    result.has(problem) == (is_real and is_news)
+      and (@last_call(problem) is not none) == is_real
+      and @call_follows(before, problem, result.has(problem), elapsed)
+  }
 
   counts = List.filled_by(tanks.size, id => Headcount(machines, id))
   problems = find_problems(tanks, machines, counts, timing)

@@ -202,42 +202,39 @@ pub spec fn Machine.is_judged_by_time(self, timing: Timing) -> Bool {
     and (@phase is not :working or @since_switch >= timing.proving)
 }
 
+// It's what the time and the reports make of `was`, before the rota starts or stops anything. Only
+// a fault stops it, and a fault ends only when it has been cleared.
+pub spec fn Machine.follows(self, was: Machine, elapsed: Duration, timing: Timing) -> Bool {
+  is_test_unfinished = was.phase is :idle or (@is_running() and @since_switch < timing.min_run)
+  @setup == was.setup
+    and @meter.patience == was.meter.patience
+    and @custody == was.custody
+    and @is_running() == (was.is_running() and was.fault is :clear)
+    and @fault == (if was.fault is :clearing and not was.is_running() { :clear } else { was.fault })
+    and @running_time == was.running_time + (if was.is_running() { elapsed } else { 0s })
+    and @since_switch
+      == (if @is_running() == was.is_running() { was.since_switch + elapsed } else { 0s })
+    and @idle_for == (if was.is_running() { 0s } else { was.idle_for + elapsed })
+    and @out_for == (if was.custody is :out { was.out_for + elapsed } else { was.out_for })
+    and @has_tripped
+      == ((was.is_running() and not @is_running()) or (was.has_tripped and @phase is not :working))
+    and @trips == was.trips_after(elapsed, timing)
+    and @is_on_test == (was.is_on_test and is_test_unfinished)
+    and if @is_running() {
+      @meter.follows(was.meter, elapsed)
+        and @phase == was.earned_phase(@meter, elapsed, timing)
+        and @is_suspect == (@phase is :failing or (@phase is :proving and was.is_suspect))
+    } else {
+      @meter == was.meter and @is_suspect == was.is_suspect
+    }
+}
+
 // Accounts for the time and the reports since the last step.
 pub fn Machine.advance(edit self, elapsed: Duration, timing: Timing) {
   proved require elapsed >= 0s
   proved require if @setup.kind is :aerator { @is_judged_by_time(timing) }
   claim if @setup.kind is :aerator { @is_judged_by_time(timing) }
-  claim @setup == old @setup and @meter.patience == old @meter.patience
-  claim @running_time == old @running_time + if (old self).is_running() { elapsed } else { 0s }
-
-  claim @since_switch
-    == if @is_running() == (old self).is_running() { old @since_switch + elapsed } else { 0s }
-
-  claim @idle_for == if (old self).is_running() { 0s } else { old @idle_for + elapsed }
-
-  claim if @is_running() {
-    @meter.follows(old @meter, elapsed)
-      and @phase == (old self).earned_phase(@meter, elapsed, timing)
-      and @is_suspect == (@phase is :failing or (@phase is :proving and old @is_suspect))
-  } else {
-    @is_suspect == old @is_suspect
-  }
-
-  claim @has_tripped
-    == (((old self).is_running() and not @is_running())
-      or (old @has_tripped and @phase is not :working))
-
-  claim @trips == (old self).trips_after(elapsed, timing)
-  claim @custody == old @custody
-  claim @out_for == if @custody is :out { old @out_for + elapsed } else { old @out_for }
-  claim @is_on_test
-    == (old @is_on_test
-      and (old @phase is :idle or (@is_running() and @since_switch < timing.min_run)))
-
-  // Only a fault stops it here, and a fault ends only when it has been cleared.
-  claim @is_running() == ((old self).is_running() and not @has_fault())
-  claim @fault
-    == if old @fault is :clearing and not (old self).is_running() { :clear } else { old @fault }
+  claim @follows(old self, elapsed, timing)
 
   @since_switch += elapsed
   @idle_for = if @is_running() { 0s } else { @idle_for + elapsed }

@@ -647,7 +647,7 @@ pub proof fn a_spare_keeps_in_hand(
 }
 
 // If no tank depends on a machine, and yet one can't spare it, another there isn't established yet.
-pub proof fn a_wait_has_a_cause(id: Int, machines: [Machine], tanks: [Tank]) {
+proof fn a_wait_has_a_cause(id: Int, machines: [Machine], tanks: [Tank]) {
   require 0 <= id < machines.size
   claim if is_replaced(machines[id], machines, tanks)
       and not is_covered(machines[id], machines, tanks) {
@@ -655,14 +655,88 @@ pub proof fn a_wait_has_a_cause(id: Int, machines: [Machine], tanks: [Tank]) {
   }
 }
 
+pub proof fn requests_are_waiting(machines: [Machine], tanks: [Tank], timing: Timing) {
+  require every machine in machines {
+    is_in_hand(machine, machines, tanks, timing) and not is_spare(machine, machines, tanks, timing)
+  }
+
+  claim every id, machine in machines {
+    if is_leaving(machine) and not cannot_be_spared(machine, machines, tanks, timing) {
+      is_replaced(machine, machines, tanks) and is_waiting_on_another(id, machines)
+    }
+  } by {
+    a_wait_has_a_cause(id, machines, tanks)
+  }
+}
+
+// The exercise that's chosen once the time has passed is the one that could be foretold.
+pub proof fn next_exercise_is_longest_idle(
+  before: [Machine],
+  advanced: [Machine],
+  passed: Duration,
+  timing: Timing,
+) {
+  require advanced.size == before.size
+  require every id, machine in advanced { machine.follows(before[id], passed, timing) }
+  claim every id in 0..before.size {
+    is_next_exercise(id, before, passed, timing)
+      == (is_longest_idle(id, advanced, timing)
+        and every other in before { other.phase is :idle or not other.is_on_test })
+  }
+
+  prove every id, was in before {
+    is_due_exercise(advanced[id], timing) == will_be_due_exercise(was, passed, timing)
+      and (was.phase is not :idle or advanced[id].idle_for == was.idle_for + passed)
+  }
+}
+
+// A tank that the rota found short is also short by the counts that a step's claims use. The rota
+// was `given` the machines as the step's reports left them, and made them `switched`.
+pub proof fn still_counts_are_no_greater(
+  before: [Machine],
+  given: [Machine],
+  switched: [Machine],
+  after: [Machine],
+  tanks: [Tank],
+) {
+  require only_releases(switched, after)
+  require given.size == before.size and switched.size == before.size
+  require every id, was in before {
+    is_same_machine(given[id], switched[id])
+      and (was.phase is :idle
+        or switched[id].phase == given[id].phase
+        or switched[id].phase is :idle)
+      and (not is_trusted_standby(was) or is_trusted_standby(given[id]))
+  }
+
+  claim every id in 0..tanks.size {
+    every kind: Kind {
+      still_cover(before, after, id, kind) <= still_cover(given, switched, id, kind)
+        and still_dependable(before, after, id, kind) <= dependable(given, id, kind)
+        and still_within_reach(before, after, id, kind) <= within_reach(given, id, kind)
+    }
+  }
+}
+
 // A machine that's asked for and stopped already counts for nothing.
 pub proof fn releases_change_no_count(before: [Machine], after: [Machine], tanks: [Tank]) {
   require only_releases(before, after)
+  claim every id, machine in after {
+    was = before[id]
+    (machine.setup, machine.phase, machine.meter, machine.fault)
+        == (was.setup, was.phase, was.meter, was.fault)
+      and (machine.running_time, machine.since_switch, machine.idle_for)
+        == (was.running_time, was.since_switch, was.idle_for)
+      and (machine.is_suspect, machine.has_tripped, machine.trips)
+        == (was.is_suspect, was.has_tripped, was.trips)
+  }
+
   claim every id in 0..tanks.size {
     every kind: Kind {
       established(after, id, kind) == established(before, id, kind)
         and possible_cover(after, id, kind) == possible_cover(before, id, kind)
         and dependable(after, id, kind) == dependable(before, id, kind)
+        and has_leaver(after, id, kind) == has_leaver(before, id, kind)
     }
   }
 }

@@ -51,6 +51,13 @@ pub fn Tank.advance(edit self, elapsed: Duration, timing: Timing) {
     == ((@sensor.reading is some(level) and level < @setup.low_oxygen.units)
       or (old @has_read_low and @oxygen is :low))
 
+  claim @heard_for
+    == if old @sensor.reading is none or @sensor.reading is none {
+      0s
+    } else {
+      old @heard_for + elapsed
+    }
+
   was_silent = @sensor.reading is none
   @sensor.advance(elapsed)
   @heard_for = if was_silent or @sensor.reading is none { 0s } else { @heard_for + elapsed }
