@@ -23,6 +23,20 @@ pub type Instruction =
   // still have to isolate its motor.
   | release(MachineId)
 
+// The tank or machine that it names is one of so many.
+spec fn Instruction.is_in_range(self, tanks: Int, machines: Int) -> Bool {
+  match self {
+    :start(id) | :stop(id) | :release(id) => 0 <= id < machines
+    :pause_feeding(id) | :resume_feeding(id) => 0 <= id < tanks
+    :call_keeper(problem) => match problem {
+      :low_oxygen(id) | :silent_oxygen_sensor(id) | :still_unfed(id) => 0 <= id < tanks
+      :short_of_pumps(id) | :short_of_aerators(id) => 0 <= id < tanks
+      :no_flow(id) | :fault(id) | :keeps_tripping(id) => 0 <= id < machines
+      :cannot_be_spared(id) | :left_out(id) => 0 <= id < machines
+    }
+  }
+}
+
 pub type ServiceState =
   | in_service
   // It's never started, but it hasn't been released, and may still be running.
@@ -405,18 +419,7 @@ export fn Hatchery.step(edit self, now: Duration) -> List<Instruction> {
   // ---- The instructions ----
 
   // The daemon can index its arrays by any tank or machine that it's told of.
-  claim every told in result {
-    match told {
-      :start(id) | :stop(id) | :release(id) => 0 <= id < @machines.size
-      :pause_feeding(id) | :resume_feeding(id) => 0 <= id < @tanks.size
-      :call_keeper(problem) => match problem {
-        :low_oxygen(id) | :silent_oxygen_sensor(id) | :still_unfed(id) => 0 <= id < @tanks.size
-        :short_of_pumps(id) | :short_of_aerators(id) => 0 <= id < @tanks.size
-        :no_flow(id) | :fault(id) | :keeps_tripping(id) => 0 <= id < @machines.size
-        :cannot_be_spared(id) | :left_out(id) => 0 <= id < @machines.size
-      }
-    }
-  }
+  claim every told in result { told.is_in_range(@tanks.size, @machines.size) }
 
   // The instructions say exactly which machines have started and stopped.
   claim every id, machine in @machines {
@@ -592,65 +595,32 @@ export fn Hatchery.step(edit self, now: Duration) -> List<Instruction> {
   // stays idle. A test run doesn't wait its turn.
   claim every id, machine in @machines {
     if result.has(:start(id)) and not machine.is_on_test {
-      any tank in machine.setup.tanks {
-        every other_id, other in @machines {
-          before.machines[other_id].is_running()
-            or not rules.is_ahead_of(other, machine, tank, @timing)
-        }
-      }
+      rules.was_in_turn(machine, before.machines, @machines, @timing)
     }
   }
 
   // A machine is started only for a tank that would be short, a swap, a handover or its test run. A
-  // swap takes a rested, sound machine that's `swap_lead` behind one that was running, and a
-  // handover takes no last resort.
+  // swap takes a rested, sound machine, and a handover takes no last resort.
   claim every id, machine in @machines {
-    kind = machine.setup.kind
-    is_for_shortage = any at, tank in @tanks {
-      rules.serves(machine, at, kind)
-        and not rules.has_enough(
-          rules.still_dependable(before.machines, @machines, at, kind),
-          tank,
-          kind,
-        )
-    }
-
-    is_for_swap = not machine.is_suspect
-      and not rules.keeps_tripping(machine)
-      and before.machines[id].since_switch + passed >= @timing.rest
-      and any at, worn in @machines {
-        before.machines[at].is_running()
-          and rules.are_neighbours(worn.setup, machine.setup)
-          and worn.running_time - machine.running_time >= @timing.swap_lead
-      }
-
-    is_for_handover = not machine.is_suspect
-      and not rules.keeps_tripping(machine)
-      and (before.machines[id].since_switch + passed >= @timing.rest or not machine.has_tripped)
-      and any at, tank in @tanks {
-        rules.serves(machine, at, kind)
-          and rules.has_leaver(@machines, at, kind)
-          and not rules.has_enough(
-            rules.still_cover(before.machines, @machines, at, kind) - 1,
-            tank,
-            kind,
-          )
-      }
-
+    is_sound = not machine.is_suspect and not rules.keeps_tripping(machine)
+    is_rested = before.machines[id].since_switch + passed >= @timing.rest
     if result.has(:start(id)) {
-      is_for_shortage or is_for_swap or is_for_handover or machine.is_on_test
+      rules.was_for_shortage(machine, before.machines, @machines, @tanks)
+        or (is_sound
+          and is_rested
+          and rules.was_for_swap(machine, before.machines, @machines, @timing))
+        or (is_sound
+          and (is_rested or not machine.has_tripped)
+          and rules.was_for_handover(machine, before.machines, @machines, @tanks))
+        or machine.is_on_test
     }
   }
 
   // One that keeps tripping is started only for a tank that would be short even with all of its
   // trusted standbys.
   claim every id, machine in @machines {
-    kind = machine.setup.kind
     if result.has(:start(id)) and rules.keeps_tripping(machine) {
-      any at, tank in @tanks {
-        others = rules.still_within_reach(before.machines, @machines, at, kind)
-        rules.serves(machine, at, kind) and not rules.has_enough(others, tank, kind)
-      }
+      rules.was_last_hope(machine, before.machines, @machines, @tanks)
     }
   }
 
@@ -825,6 +795,8 @@ export fn Hatchery.step(edit self, now: Duration) -> List<Instruction> {
     rules.releases_change_no_verdict(switched, @machines, @tanks, @timing)
     rules.requests_are_waiting(@machines, @tanks, @timing)
     rules.still_counts_are_no_greater(before.machines, chosen, switched, @machines, @tanks)
+
+    // The daemon is told of whatever put off a swap.
     prove every at, worn in @machines {
       if rules.is_overdue(worn, @machines, @tanks, @timing) {
         any id, other in @machines {

@@ -37,7 +37,8 @@ pub fn update(edit machines: [Machine], tanks: [Tank], timing: Timing) {
     if was.phase is :idle and machines[id].phase is not :idle {
       rules.is_for_shortage(was, old machines, tanks)
         or rules.is_for_swap(was, old machines, timing)
-        or rules.was_for_handover(was, old machines, machines, tanks, timing)
+        or (not rules.is_last_resort(was, timing)
+          and rules.was_for_handover(was, old machines, machines, tanks))
         or was.is_on_test
     }
   }

@@ -415,17 +415,72 @@ pub spec fn is_for_handover(
   }
 }
 
-// The same, counting just the machines that ran both `before` and `after` a step.
-pub spec fn was_for_handover(
-  standby: Machine,
+// In one of its tanks, none that was ahead of it stayed idle throughout the step.
+pub spec fn was_in_turn(
+  machine: Machine,
+  before: [Machine],
+  after: [Machine],
+  timing: Timing,
+) -> Bool {
+  before.size == after.size and any tank in machine.setup.tanks {
+    every id, other in after {
+      before[id].is_running() or not is_ahead_of(other, machine, tank, timing)
+    }
+  }
+}
+
+// One of its tanks had too few that were dependable.
+pub spec fn was_for_shortage(
+  machine: Machine,
   before: [Machine],
   after: [Machine],
   tanks: [Tank],
+) -> Bool {
+  kind = machine.setup.kind
+  any id, tank in tanks {
+    serves(machine, id, kind)
+      and not has_enough(still_dependable(before, after, id, kind), tank, kind)
+  }
+}
+
+// One of its tanks would have had too few, even with all of its trusted standbys.
+pub spec fn was_last_hope(
+  machine: Machine,
+  before: [Machine],
+  after: [Machine],
+  tanks: [Tank],
+) -> Bool {
+  kind = machine.setup.kind
+  any id, tank in tanks {
+    serves(machine, id, kind)
+      and not has_enough(still_within_reach(before, after, id, kind), tank, kind)
+  }
+}
+
+// It's `swap_lead` behind a machine that was running in one of its tanks.
+pub spec fn was_for_swap(
+  machine: Machine,
+  before: [Machine],
+  after: [Machine],
   timing: Timing,
 ) -> Bool {
-  kind = standby.setup.kind
-  not is_last_resort(standby, timing) and any id, tank in tanks {
-    serves(standby, id, kind)
+  before.size == after.size and any id, worn in after {
+    before[id].is_running()
+      and are_neighbours(worn.setup, machine.setup)
+      and worn.running_time - machine.running_time >= timing.swap_lead
+  }
+}
+
+// One of its tanks has a running machine asked for, and had none to spare.
+pub spec fn was_for_handover(
+  machine: Machine,
+  before: [Machine],
+  after: [Machine],
+  tanks: [Tank],
+) -> Bool {
+  kind = machine.setup.kind
+  any id, tank in tanks {
+    serves(machine, id, kind)
       and has_leaver(after, id, kind)
       and not has_enough(still_cover(before, after, id, kind) - 1, tank, kind)
   }
