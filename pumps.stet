@@ -644,8 +644,8 @@ export fn Hatchery.step(edit self, now: Duration) -> List<Instruction> {
     }
   }
 
-  // It's then stopped as soon as it's spare, unless a neighbour's swap or handover may be counting
-  // on it.
+  // It's then stopped as soon as its tanks can spare it, unless a neighbour's swap or handover may
+  // be counting on it. One that's asked for doesn't wait.
   claim every machine in @machines { not rules.is_spare(machine, @machines, @tanks, @timing) }
 
   // Wear is shared in every tank. A swap that's due is left for the next step only if this one has

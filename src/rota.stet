@@ -118,6 +118,8 @@ pub fn update(edit machines: [Machine], tanks: [Tank], timing: Timing) {
   }
 }
 
+// ---- Counts, which rules/counts.stet compares ----
+
 // Counts the machines that deliver to a tank, or still have time to prove that they do, apart from
 // those that keep tripping.
 fn count_possible_cover(machines: [Machine], tank: TankId, kind: Kind) -> Size {
@@ -141,6 +143,8 @@ fn count_established(machines: [Machine], tank: TankId, kind: Kind) -> Size {
 
   machines.count(machine => machine.serves(tank, kind) and machine.is_established())
 }
+
+// ---- Standbys ----
 
 fn is_standby(machine: Machine, tank: TankId, kind: Kind) -> Bool {
   machine.serves(tank, kind) and machine.can_start()
@@ -226,6 +230,34 @@ fn start_standby(edit machines: [Machine], tank: TankId, kind: Kind, timing: Tim
   true
 }
 
+// Starts machines until each tank has enough, or has no standby left.
+fn fill_shortages(edit machines: [Machine], tanks: [Tank], kind: Kind, timing: Timing) {
+  claim rules.only_starts(old machines, machines)
+  claim rules.starts_in_turn(old machines, machines, timing)
+  claim every id, tank in tanks { rules.is_served(machines, id, tank, kind) }
+  claim every id, was in old machines {
+    identical(machines[id], was) or rules.is_for_shortage(was, old machines, tanks)
+  }
+
+  claim every id, was in old machines {
+    if rules.keeps_tripping(was) and not identical(machines[id], was) {
+      was.setup.kind == kind and rules.is_last_hope(was, old machines, tanks)
+    }
+  }
+
+  for id, tank in tanks {
+    while not tank.has_enough(kind, count_dependable(machines, id, kind)) {
+      decreases machines.count(machine => machine.phase is :idle)
+      invariant every done in 0..id { rules.is_served(machines, done, tanks[done], kind) }
+
+      proof rules.starts_add_to_duty(old machines, machines, tanks)
+      if not start_standby(edit machines, id, kind, timing) { break }
+    }
+  }
+}
+
+// ---- Test runs and exercise ----
+
 // Of the machines that are due an exercise, finds the one that has stood longest. A tie goes to the
 // one that's listed first.
 fn longest_idle(machines: [Machine], timing: Timing) -> MachineId? {
@@ -276,31 +308,7 @@ fn begin_tests(edit machines: [Machine]) {
   }
 }
 
-// Starts machines until each tank has enough, or has no standby left.
-fn fill_shortages(edit machines: [Machine], tanks: [Tank], kind: Kind, timing: Timing) {
-  claim rules.only_starts(old machines, machines)
-  claim rules.starts_in_turn(old machines, machines, timing)
-  claim every id, tank in tanks { rules.is_served(machines, id, tank, kind) }
-  claim every id, was in old machines {
-    identical(machines[id], was) or rules.is_for_shortage(was, old machines, tanks)
-  }
-
-  claim every id, was in old machines {
-    if rules.keeps_tripping(was) and not identical(machines[id], was) {
-      was.setup.kind == kind and rules.is_last_hope(was, old machines, tanks)
-    }
-  }
-
-  for id, tank in tanks {
-    while not tank.has_enough(kind, count_dependable(machines, id, kind)) {
-      decreases machines.count(machine => machine.phase is :idle)
-      invariant every done in 0..id { rules.is_served(machines, done, tanks[done], kind) }
-
-      proof rules.starts_add_to_duty(old machines, machines, tanks)
-      if not start_standby(edit machines, id, kind, timing) { break }
-    }
-  }
-}
+// ---- Swaps and handovers ----
 
 // The two ways in which a running machine, the outgoing one, gives up its tanks. In both, each tank
 // that depends on it starts standbys, which are its replacements. That's all there is to it: once
@@ -537,6 +545,8 @@ fn begin_swaps(edit machines: [Machine], tanks: [Tank], timing: Timing) {
     proof rules.only_neighbours_matter((old machines)[worn], old machines, machines, tanks, timing)
   }
 }
+
+// ---- Stops ----
 
 // Returns whether a machine shares a tank with one that's proving, and is trusted to come good.
 fn has_replacement_proving(machine: Machine, machines: [Machine]) -> Bool {
