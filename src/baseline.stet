@@ -1,7 +1,6 @@
 // What a tank's problems are measured against, to tell when they've got worse. The pager keeps one
 // for each tank.
 
-import arrays
 import ./machine { Machine }
 import ./rota
 import ./rules
@@ -14,7 +13,12 @@ pub type Headcount { by_kind: [Size; 2] }
 pub fn Headcount.new(machines: [Machine], tank: TankId) -> Headcount {
   claim result.is_true_of(machines, tank)
 
-  Headcount { by_kind: arrays.map(Kind.all, kind => rota.count_dependable(machines, tank, kind)) }
+  var by_kind: [Size; 2] = [0; 2]
+  for kind in Kind.all {
+    by_kind[Int(kind)] = rota.count_dependable(machines, tank, kind)
+  }
+
+  Headcount { by_kind }
 }
 
 pub fn Headcount.get(self, kind: Kind) -> Size { @by_kind[Int(kind)] }
