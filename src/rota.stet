@@ -510,11 +510,7 @@ fn begin_swaps(edit machines: [Machine], tanks: [Tank], timing: Timing) {
     }
   }
 
-  claim if rules.no_leaver_lingers(old machines, tanks) {
-    rules.no_leaver_lingers(machines, tanks)
-  } by {
-    rules.starts_establish_nothing(old machines, machines, tanks)
-  }
+  claim if rules.no_leaver_lingers(old machines, tanks) { rules.no_leaver_lingers(machines, tanks) }
 
   claim every id, machine in machines {
     if rules.is_in_hand((old machines)[id], old machines, tanks, timing) {
@@ -531,7 +527,6 @@ fn begin_swaps(edit machines: [Machine], tanks: [Tank], timing: Timing) {
       }
     }
 
-    proof rules.only_neighbours_matter((old machines)[worn], old machines, machines, tanks, timing)
     if not is_due_swap(machines[worn], machines, tanks, timing) { continue }
 
     spec before = machines

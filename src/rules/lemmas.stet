@@ -149,11 +149,6 @@ pub proof fn next_exercise_is_longest_idle(
       == (is_longest_idle(id, advanced, timing)
         and every other in before { other.phase is :idle or not other.is_on_test })
   }
-
-  prove every id, was in before {
-    is_due_exercise(advanced[id], timing) == will_be_due_exercise(was, passed, timing)
-      and (was.phase is not :idle or advanced[id].idle_for == was.idle_for + passed)
-  }
 }
 
 // A machine that's asked for and stopped already counts for nothing.
@@ -211,21 +206,9 @@ pub proof fn releases_change_no_verdict(
     cannot_be_spared(machine, after, tanks, timing)
       == cannot_be_spared(before[id], before, tanks, timing)
   }
-
-  prove every id, machine in after {
-    has_replacement_proving(machine, after) == has_replacement_proving(before[id], before)
-  }
 }
 
 // If no tank depends on a machine, and yet one can't spare it, another there isn't established yet.
-proof fn a_wait_has_a_cause(id: Int, machines: [Machine], tanks: [Tank]) {
-  require 0 <= id < machines.size
-  claim if is_replaced(machines[id], machines, tanks)
-      and not is_covered(machines[id], machines, tanks) {
-    is_waiting_on_another(id, machines)
-  }
-}
-
 pub proof fn requests_are_waiting(machines: [Machine], tanks: [Tank], timing: Timing) {
   require every machine in machines {
     is_in_hand(machine, machines, tanks, timing) and not is_spare(machine, machines, tanks, timing)
@@ -235,8 +218,6 @@ pub proof fn requests_are_waiting(machines: [Machine], tanks: [Tank], timing: Ti
     if is_leaving(machine) and not cannot_be_spared(machine, machines, tanks, timing) {
       is_replaced(machine, machines, tanks) and is_waiting_on_another(id, machines)
     }
-  } by {
-    a_wait_has_a_cause(id, machines, tanks)
   }
 }
 
