@@ -793,8 +793,28 @@ export fn Hatchery.step(edit self, now: Duration) -> List<Instruction> {
     rules.next_exercise_is_longest_idle(before.machines, advanced, passed, @timing)
     rules.releases_change_no_count(switched, @machines, @tanks)
     rules.releases_change_no_verdict(switched, @machines, @tanks, @timing)
+    rules.turns_still_show(before.machines, chosen, @machines, @timing)
     rules.requests_are_waiting(@machines, @tanks, @timing)
     rules.still_counts_are_no_greater(before.machines, chosen, switched, @machines, @tanks)
+
+    // The rota's reasons for a start still show afterward.
+    prove every id, machine in @machines {
+      if rules.is_for_swap(chosen[id], chosen, @timing) {
+        rules.was_for_swap(machine, before.machines, @machines, @timing)
+      }
+    }
+
+    prove every id, machine in @machines {
+      if rules.is_for_shortage(chosen[id], chosen, @tanks) {
+        rules.was_for_shortage(machine, before.machines, @machines, @tanks)
+      }
+    }
+
+    prove every id, machine in @machines {
+      if rules.was_for_handover(chosen[id], chosen, switched, @tanks) {
+        rules.was_for_handover(machine, before.machines, @machines, @tanks)
+      }
+    }
 
     // The daemon is told of whatever put off a swap.
     prove every at, worn in @machines {
@@ -808,8 +828,6 @@ export fn Hatchery.step(edit self, now: Duration) -> List<Instruction> {
       prove rules.is_overdue(switched[at], switched, @tanks, @timing)
       prove not rules.is_undisturbed(switched[at], chosen, switched)
     }
-
-    prove rules.starts_in_turn(chosen, @machines, @timing)
   }
 
   switches(was_running, @machines)

@@ -482,12 +482,23 @@ fn begin_handovers(edit machines: [Machine], tanks: [Tank], timing: Timing) {
       rules.is_in_hand((old machines)[done], machines, tanks, timing)
     }
 
+    // This saves the prover a long search.
+    spec asked = (old machines)[leaver]
+    prove if rules.is_leaving(asked) {
+      identical(machines[leaver], asked)
+    } else {
+      not rules.is_leaving(machines[leaver])
+    }
+
     if not machines[leaver].is_leaving() { continue }
     if cannot_be_spared(machines[leaver], machines, tanks, timing) { continue }
 
     spec before = machines
     begin_takeover(edit machines, leaver, :handover, tanks, timing)
     proof rules.starts_add_to_duty(old machines, before, tanks)
+
+    // Each tank that still depends on it has run out of replacements.
+    prove rules.is_in_hand(asked, machines, tanks, timing)
     prove every done in 0..leaver {
       rules.is_in_hand((old machines)[done], machines, tanks, timing)
     } by {
@@ -527,6 +538,8 @@ fn begin_swaps(edit machines: [Machine], tanks: [Tank], timing: Timing) {
       }
     }
 
+    // If no earlier swap has disturbed it, it's as due as it was.
+    proof rules.only_neighbours_matter((old machines)[worn], old machines, machines, tanks, timing)
     if not is_due_swap(machines[worn], machines, tanks, timing) { continue }
 
     spec before = machines

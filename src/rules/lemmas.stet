@@ -248,3 +248,23 @@ pub proof fn still_counts_are_no_greater(
     }
   }
 }
+
+// A standby that stayed idle throughout a step is as the rota was `given` it.
+pub proof fn turns_still_show(
+  before: [Machine],
+  given: [Machine],
+  after: [Machine],
+  timing: Timing,
+) {
+  require given.size == before.size and starts_in_turn(given, after, timing)
+  require every id, machine in after {
+    (machine.setup, machine.running_time) == (given[id].setup, given[id].running_time)
+      and (before[id].is_running() or not can_start(machine) or identical(machine, given[id]))
+  }
+
+  claim every id, machine in after {
+    if given[id].phase is :idle and machine.phase is not :idle and not given[id].is_on_test {
+      was_in_turn(machine, before, after, timing)
+    }
+  }
+}
