@@ -81,8 +81,8 @@ claims in [pumps.stet](pumps.stet), which `stet prove --list-claims` lists.
   out. A machine that has just started counts, unless it failed last time. With low oxygen, a tank wants one more
   pump and every aerator.
 - **A machine with a fault is stopped,** and stays off until the fault is cleared.
-- **The least worn starts first,** among a tank's rested standbys that have nothing wrong with them. For a shared
-  machine, that's proved of just one of its tanks. A test run doesn't wait its turn.
+- **The least worn starts first,** among a tank's rested standbys that have nothing wrong with them and aren't asked
+  for. For a shared machine, that's proved of just one of its tanks. A test run doesn't wait its turn.
 - **A machine is started only for a reason:** a short tank, a swap, a request or its own test run. A swap that's
   due is begun at once, unless that step has started or stopped a machine of its kind in one of its tanks.
 - **Low oxygen or a silent sensor pauses feeding,** and nothing else does. Feeding resumes when the readings have
